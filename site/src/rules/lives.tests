@@ -1,0 +1,50 @@
+import ./calendar { day_of, day_text }
+import ./family { Move, Tie }
+
+const today = day_of(2027, 3, 1)
+
+fn life_for(person: Person) -> Life { Lives.of(Family { people: [person] }, today).lives[0] }
+fn text_of(span: Span) -> Text { "{day_text(span.first)} to {day_text(span.last)}" }
+
+test "a year of birth gives two ages, until the year's last day" {
+  ada = life_for(Person { id: 1, name: "Ada", born: :year(1900), death: :on(:year(1950)) })
+  expect ada.ages(day_of(1912, 4, 11)).text() == "11–12"
+  expect ada.ages(day_of(1912, 1, 1)).text() == "11–12"
+  expect ada.ages(day_of(1912, 12, 31)).text() == "12"
+  expect ada.ages(day_of(1900, 6, 1)).text() == "0"
+  expect [1899, 1900, 1901, 1949, 1950, 1951].map(year => ada.presence(day_of(year, 6, 1)).name)
+    == ["unborn", "maybe", "alive", "alive", "maybe", "gone"]
+}
+
+test "a move narrows a guessed birth, and leaves two places for its year" {
+  moves = [Move { place: "Cork", when: :year(1891) }, Move { place: " galway", when: :year(1900) }]
+  ada = life_for(Person { id: 1, name: "Ada", born: :about(1890), birthplace: "Galway", moves })
+  expect text_of(ada.born) == "1 January 1887 to 31 December 1891"
+  expect ada.homes.map(home => home.place else 9) == [0, 1, 0]
+  expect ada.places_on(day_of(1899, 6, 1)) == [some(1)]
+  expect ada.places_on(day_of(1900, 6, 1)) == [some(1), some(0)]
+}
+
+test "a baby of this year has been born by today" {
+  baby = life_for(Person { id: 1, name: "Bo", born: :year(2027) })
+  expect baby.presence(today) == :alive
+  expect baby.homes[0].place is none
+}
+
+test "an unknown death comes after the last sign of life, and by the age of 100" {
+  ada = Person { id: 1, name: "Ada", born: :year(1850), death: :unknown }
+  expect text_of(life_for(ada).died) == "1 January 1850 to 31 December 1950"
+  expect text_of(life_for(Person { ..ada, born: :year(1990) }).died)
+    == "1 January 1990 to 1 March 2027"
+
+  moved = Person { ..ada, moves: [Move { place: "Cork", when: :year(1953) }] }
+  expect text_of(life_for(moved).died) == "1 January 1953 to 31 December 1953"
+
+  son = Person { id: 2, name: "Cy", born: :year(1880), tie: Tie { role: :son, to: 1 } }
+  expect text_of(Lives.of(Family { people: [ada, son] }, today).lives[0].died)
+    == "1 January 1879 to 31 December 1950"
+}
+
+test "any family has lives, even one whose dates make no sense" (family: Family) {
+  expect Lives.of(family, today).lives.size == family.people.size
+}
