@@ -1,0 +1,158 @@
+// The rules of passing a story on. Nothing here searches: these only say whether a chain is fair.
+import ./calendar { Day, Span, year_length }
+import ./life { Life }
+
+pub type MemoryAge = Int where 2 <= it <= 12
+
+// How a vague date is read. The hopeful reading allows whatever could have happened, and the
+// certain one allows only what holds whichever day the date really means.
+pub type Reading = hopeful | certain
+
+// The day to use for something that has to have happened already, such as a birth.
+pub fn Reading.start(self, date: Span) -> Day {
+  if self == :hopeful { date.first } else { date.last }
+}
+
+// The day to use for something that mustn't have happened yet, such as a death.
+pub fn Reading.end(self, date: Span) -> Day {
+  if self == :hopeful { date.last } else { date.first }
+}
+
+// One person's time in one place. `home` counts that person's homes from 0.
+pub data Stay {
+  person: Size,
+  home: Size,
+  place: Size?,
+  born: Span,
+  died: Span,
+  arrived: Span,
+  left: Span,
+}
+
+pub fn stays_of(lives: [Life]) -> List<Stay> {
+  claim every stay in result {
+    stay.person < lives.size
+      and stay.home < lives[stay.person].homes.size
+      and stay == stay_at(lives, stay.person, stay.home)
+  }
+
+  claim every person in 0..lives.size {
+    every home in 0..lives[person].homes.size { result.has(stay_at(lives, person, home)) }
+  }
+
+  var stays = List<Stay>()
+  for person, life in lives {
+    for home in 0..life.homes.size { stays.push(stay_at(lives, person, home)) }
+  }
+
+  stays
+}
+
+fn stay_at(lives: [Life], person: Size, home: Size) -> Stay {
+  (life, there) = (lives[person], lives[person].homes[home])
+  Stay {
+    person,
+    home,
+    place: there.place,
+    born: life.born,
+    died: life.died,
+    arrived: there.arrived,
+    left: there.left,
+  }
+}
+
+// News with no place was known everywhere.
+pub data News { when: Span, place: Size? }
+
+pub data Puzzle {
+  stays: List<Stay>,
+  news: News,
+  listener: Size,
+  memory_age: MemoryAge,
+  reading: Reading,
+}
+
+// Someone comes to know the story on `day`, during the stay `heard_in`, from a teller who is in the
+// stay `told_in`. A chain's first step is the witness's, and its `told_in` means nothing.
+pub data Step { told_in: Size, heard_in: Size, day: Int }
+
+pub fn Puzzle.is_old_enough(self, stay: Stay, day: Int) -> Bool {
+  day >= @reading.start(stay.born) + @memory_age * year_length
+}
+
+// Whether the person is alive, living in this place and old enough to remember.
+pub fn Puzzle.is_present(self, stay: Stay, day: Int) -> Bool {
+  @is_old_enough(stay, day)
+    and day <= @reading.end(stay.died)
+    and @reading.start(stay.arrived) <= day <= @reading.end(stay.left)
+}
+
+// A witness was there, and old enough, by the time that it happened, and is still there after it.
+pub fn Puzzle.is_witness(self, step: Step) -> Bool {
+  stay = @stays.get(step.heard_in) else return false
+  happened = @reading.end(@news.when)
+  was_there = stay.place == @news.place and @reading.start(stay.arrived) <= happened
+  (@news.place is none or was_there)
+    and @is_old_enough(stay, happened)
+    and step.day >= @reading.start(@news.when)
+    and @is_present(stay, step.day)
+}
+
+// Whether the person who heard in `before` can tell the story in `step`.
+pub fn Puzzle.is_handover(self, before: Step, step: Step) -> Bool {
+  heard = @stays.get(before.heard_in) else return false
+  teller = @stays.get(step.told_in) else return false
+  listener = @stays.get(step.heard_in) else return false
+
+  // In the year of a move a person could be in either home, but a story can't go back to the old
+  // one.
+  teller.person == heard.person
+    and teller.home >= heard.home
+    and step.day >= before.day
+    and teller.place is not none
+    and teller.place == listener.place
+    and @is_present(teller, step.day)
+    and @is_present(listener, step.day)
+}
+
+// A trail starts with a witness, and goes on by handovers.
+pub fn Puzzle.is_trail(self, steps: [Step]) -> Bool {
+  claim result
+    == (steps.size > 0
+      and @is_witness(steps[0])
+      and every at in 1..steps.size { @is_handover(steps[at - 1], steps[at]) })
+
+  if steps.is_empty() or not @is_witness(steps[0]) { return false }
+  for at in 1..steps.size {
+    if not @is_handover(steps[at - 1], steps[at]) { return false }
+  }
+
+  true
+}
+
+pub fn Puzzle.hearer(self, step: Step) -> Size? { @stays.get(step.heard_in)?.person }
+
+// A chain is a trail that ends with the listener, and has nobody in it twice.
+pub spec fn Puzzle.is_chain(self, steps: [Step]) -> Bool {
+  @is_trail(steps)
+    and @hearer(steps[steps.size - 1]) == some(@listener)
+    and every later in 0..steps.size {
+      every earlier in 0..later { @hearer(steps[earlier]) != @hearer(steps[later]) }
+    }
+}
+
+// The real dates of a stay, which the family knows only roughly.
+pub data Truth { born: Day, died: Day, arrived: Day, left: Day }
+
+// Whatever the real dates are, the certain reading never puts someone where they weren't, and the
+// hopeful one never misses someone who was there.
+pub proof fn readings_surround_the_truth(puzzle: Puzzle, stay: Stay, truth: Truth, day: Day) {
+  require stay.born.has(truth.born) and stay.died.has(truth.died)
+  require stay.arrived.has(truth.arrived) and stay.left.has(truth.left)
+
+  spec was_there = truth.born <= day <= truth.died
+    and truth.arrived <= day <= truth.left
+    and calendar.age_on(day, truth.born) >= puzzle.memory_age
+  claim if puzzle.reading == :certain and puzzle.is_present(stay, day) { was_there }
+  claim if puzzle.reading == :hopeful and was_there { puzzle.is_present(stay, day) }
+}
