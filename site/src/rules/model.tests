@@ -1,0 +1,121 @@
+// A slow, plain model of the whole question, on tiny families. It knows nothing of stays or
+// readings: it tries every real life that each person could have had, a year at a time.
+import random
+import ./calendar { Span, year_length }
+import ./handover { News, Puzzle, Reading }
+import ./life { Home, Life }
+
+const memory_age = 2
+
+// A date that's one of the years from `first` to `last`.
+pub data Vague { first: Int, last: Int }
+
+// The dates are a birth, then a move to each place after the first, and then a death.
+pub data Sketch { dates: List<Vague>, places: List<Size> }
+pub data Tale { people: List<Sketch>, when: Vague, place: Size? }
+
+// Each person is born a little before the last, so that stories need several tellers.
+pub fn random_tale(seed: u64) -> Tale {
+  var rng = random.new(seed)
+  count = 2 + rng.below(4)
+  people = List.filled_by(count, at => random_sketch(edit rng, (count - 1 - at) * 2))
+  first = 2 + rng.below(3)
+  place: Size? = if rng.below(4) == 0 { none } else { Size(rng.below(2)) }
+  Tale { people, when: Vague { first, last: first + rng.below(2) }, place }
+}
+
+fn random_sketch(edit rng: random.Rng, born: Int) -> Sketch {
+  homes = 1 + rng.below(3)
+  var dates = [Vague { first: born, last: born + rng.below(2) }].list()
+  for _ in 0..homes {
+    before = dates[dates.size - 1]
+    first = before.first + if homes == 1 { 3 + rng.below(4) } else { rng.below(4) }
+    dates.push(Vague { first, last: max(before.last, first + rng.below(2)) })
+  }
+
+  Sketch { dates, places: List.filled_by(homes, _ => Size(rng.below(2))) }
+}
+
+fn Vague.span(self) -> Span {
+  Span { first: @first * year_length, last: @last * year_length }
+}
+
+fn Sketch.life(self) -> Life {
+  homes = List.filled_by(@places.size, at => Home {
+    place: @places[at],
+    arrived: @dates[at].span(),
+    left: @dates[at + 1].span(),
+  })
+
+  Life { born: @dates[0].span(), died: @dates[@places.size].span(), homes }
+}
+
+pub fn Tale.puzzle(self, reading: Reading) -> Puzzle {
+  stays = handover.stays_of(@people.map(person => person.life()))
+  Puzzle {
+    stays,
+    news: News { when: @when.span(), place: @place },
+    listener: 0,
+    memory_age,
+    reading,
+  }
+}
+
+// Every way to pick real years, in order, for these dates.
+pub fn real_lives(dates: [Vague]) -> List<List<Int>> {
+  date = dates.last() else return [[]]
+  var lives = List<List<Int>>()
+  for earlier in real_lives(dates[..dates.size - 1]) {
+    for year in max(date.first, earlier.last() else 0)..=date.last { lives.push(earlier + [year]) }
+  }
+
+  lives
+}
+
+pub fn is_at_home(real: [Int], home: Size, year: Int) -> Bool {
+  real[home] <= year <= real[home + 1] and year - real[0] >= memory_age
+}
+
+// Somewhere that the story could be heard. With no place, it's everywhere.
+data Telling { place: Size?, year: Int }
+
+// The fewest people who could have carried the story to person 0, if there's any way.
+pub fn Tale.fewest(self) -> Int? {
+  @fewest_after(
+    List.filled_by(@when.last - @when.first + 1, at => Telling {
+      place: @place,
+      year: @when.first + at,
+    }),
+    [],
+  )
+}
+
+fn Tale.fewest_after(self, heard: [Telling], used: [Size]) -> Int? {
+  var counts = List<Int>()
+  for at, person in @people {
+    if used.has(at) { continue }
+    told = person.retellings(heard)
+    if told.is_empty() { continue }
+    if at == 0 { return 1 }
+    if @fewest_after(told, used + [at]) is some(rest) { counts.push(1 + rest) }
+  }
+
+  counts.min()
+}
+
+// Wherever this person could tell the story, having heard any one of these tellings.
+fn Sketch.retellings(self, heard: [Telling]) -> List<Telling> {
+  var told = Set<Telling>()
+  for real in real_lives(@dates) {
+    var has_heard = false
+    for home, place in @places {
+      for year in real[home]..=real[home + 1] {
+        if not is_at_home(real, home, year) { continue }
+        if heard.any(it => it.year == year and (it.place else place) == place) { has_heard = true }
+        if has_heard { _ = told.add(Telling { place, year }) }
+      }
+    }
+  }
+
+  told.keys()
+}
