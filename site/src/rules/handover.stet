@@ -29,6 +29,13 @@ pub data Stay {
   left: Span,
 }
 
+// The first day on which someone is both living in this place and old enough.
+pub fn Stay.first_day(self, reading: Reading, memory_age: MemoryAge) -> Int {
+  max(reading.start(@born) + memory_age * year_length, reading.start(@arrived))
+}
+
+pub fn Stay.last_day(self, reading: Reading) -> Day { min(reading.end(@died), reading.end(@left)) }
+
 pub fn stays_of(lives: [Life]) -> List<Stay> {
   claim every stay in result {
     stay.person < lives.size
@@ -71,6 +78,8 @@ pub data Puzzle {
   memory_age: MemoryAge,
   reading: Reading,
 }
+
+pub fn Puzzle.read_as(self, reading: Reading) -> Puzzle { Puzzle { ..self, reading } }
 
 // Someone comes to know the story on `day`, during the stay `heard_in`, from a teller who is in the
 // stay `told_in`. A chain's first step is the witness's, and its `told_in` means nothing.

@@ -10,6 +10,8 @@ const memory_age = 2
 // A date that's one of the years from `first` to `last`.
 pub data Vague { first: Int, last: Int }
 
+pub fn exactly(year: Int) -> Vague { Vague { first: year, last: year } }
+
 // The dates are a birth, then a move to each place after the first, and then a death.
 pub data Sketch { dates: List<Vague>, places: List<Size> }
 pub data Tale { people: List<Sketch>, when: Vague, place: Size? }

@@ -2,8 +2,7 @@
 //
 // Hearing a story sooner is never worse than hearing it later in the same stay. So the search keeps
 // one trail for each stay, the one that gets there soonest, and allows one more person each round.
-import ./calendar { year_length }
-import ./handover { Puzzle, Stay, Step }
+import ./handover { Puzzle, Step }
 
 part proofs/search
 
@@ -125,7 +124,10 @@ fn witness_trails(puzzle: Puzzle, closed: [Size]) -> Trails {
 
   var trails = Trails()
   for at, stay in puzzle.stays {
-    day = max(puzzle.reading.start(puzzle.news.when), first_day(puzzle, stay))
+    day = max(
+      puzzle.reading.start(puzzle.news.when),
+      stay.first_day(puzzle.reading, puzzle.memory_age),
+    )
     step = Step { told_in: at, heard_in: at, day }
     trails.push(if puzzle.is_witness(step) and not closed.has(at) { [step] } else { [] })
   }
@@ -180,7 +182,7 @@ fn tell_everyone(puzzle: Puzzle, closed: [Size], trail: [Step], told_in: Size, e
   }
 
   before = trail[trail.size - 1]
-  ready = max(before.day, first_day(puzzle, puzzle.stays[told_in]))
+  ready = max(before.day, puzzle.stays[told_in].first_day(puzzle.reading, puzzle.memory_age))
   for heard_in, stay in puzzle.stays {
     invariant is_extended(puzzle, next, old next, trail)
     invariant every step: Step {
@@ -192,14 +194,13 @@ fn tell_everyone(puzzle: Puzzle, closed: [Size], trail: [Step], told_in: Size, e
     }
 
     if stay.place != puzzle.stays[told_in].place or closed.has(heard_in) { continue }
-    step = Step { told_in, heard_in, day: max(ready, first_day(puzzle, stay)) }
+    step = Step {
+      told_in,
+      heard_in,
+      day: max(ready, stay.first_day(puzzle.reading, puzzle.memory_age)),
+    }
+
     is_sooner = not (next[heard_in].last() is some(known) and known.day <= step.day)
     if is_sooner and puzzle.is_handover(before, step) { next[heard_in] = trail + [step] }
   }
-}
-
-// The first day on which someone is both living in a place and old enough.
-pub fn first_day(puzzle: Puzzle, stay: Stay) -> Int {
-  old_enough = puzzle.reading.start(stay.born) + puzzle.memory_age * year_length
-  max(old_enough, puzzle.reading.start(stay.arrived))
 }

@@ -1,4 +1,4 @@
-import ./model { Sketch, Tale, Vague, random_tale }
+import ./model { Sketch, Tale, Vague, exactly, random_tale }
 
 fn people_in(tale: Tale) -> List<Size>? {
   puzzle = tale.puzzle(:hopeful)
@@ -18,8 +18,6 @@ test "the search agrees with trying every real life that people could have had" 
   // The tales are varied enough to mean something.
   expect [0, 1, 2, 3, 4].all(length => lengths.has(length))
 }
-
-fn exactly(year: Int) -> Vague { Vague { first: year, last: year } }
 
 // The news breaks in place 1 in year 10, and the listener is only in place 0, in year 12. The
 // witness moved from place 0 to place 1 at some time in years 10 to 12.

@@ -1,0 +1,68 @@
+// Says which vague dates a link in a chain is relying on.
+import ./calendar { Span, year_length }
+import ./handover { Puzzle, Stay }
+
+// What has to have gone the right way, and for which person.
+pub type Doubt =
+  | old_enough(Size)
+  | arrived(Size)
+  | not_yet_left(Size)
+  | still_alive(Size)
+  | had_heard(Size)
+
+// A handover needs both stays to have begun by `latest_start`, and to last until `earliest_end`.
+// A date that's known exactly is never in doubt.
+pub fn doubts_about(
+  puzzle: Puzzle,
+  stay: Stay,
+  latest_start: Int,
+  earliest_end: Int,
+) -> List<Doubt> {
+  old_enough = stay.born.last + puzzle.memory_age * year_length
+  checks = [
+    (Doubt.old_enough(stay.person), stay.born, old_enough > latest_start),
+    (Doubt.arrived(stay.person), stay.arrived, stay.home > 0 and stay.arrived.last > latest_start),
+    (
+      Doubt.not_yet_left(stay.person),
+      stay.left,
+      stay.left != stay.died and stay.left.first < earliest_end,
+    ),
+    (Doubt.still_alive(stay.person), stay.died, stay.died.first < earliest_end),
+  ]
+
+  checks.filter(((_, date, is_risky)) => is_risky and not date.is_one_day()).map(check => check.0)
+}
+
+// What might have kept someone from witnessing the news. Here an exact date can be in doubt too,
+// since the news itself may be vague.
+pub fn witness_doubts(puzzle: Puzzle, stay: Stay) -> List<Doubt> {
+  // There's no doubt just when they were a witness whichever day it happened, and whatever their
+  // dates.
+  claim result.is_empty() == every day: Int {
+    if puzzle.news.when.has(day) { surely_witnessed(puzzle, stay, day) }
+  }
+
+  Span { first, last } = puzzle.news.when
+  prove if every day: Int {
+    if puzzle.news.when.has(day) { surely_witnessed(puzzle, stay, day) }
+  } {
+    surely_witnessed(puzzle, stay, first) and surely_witnessed(puzzle, stay, last)
+  }
+
+  var doubts = List<Doubt>()
+  if stay.born.last + puzzle.memory_age * year_length > first {
+    doubts.push(:old_enough(stay.person))
+  }
+
+  if stay.died.first < last { doubts.push(:still_alive(stay.person)) }
+  if puzzle.news.place is none { return doubts }
+
+  if stay.arrived != stay.born and stay.arrived.last > first { doubts.push(:arrived(stay.person)) }
+  if stay.left != stay.died and stay.left.first < last { doubts.push(:not_yet_left(stay.person)) }
+  doubts
+}
+
+pub spec fn surely_witnessed(puzzle: Puzzle, stay: Stay, day: Int) -> Bool {
+  stay.born.last + puzzle.memory_age * year_length <= day <= stay.died.first
+    and (puzzle.news.place is none or stay.arrived.last <= day <= stay.left.first)
+}
