@@ -1,0 +1,134 @@
+// The chain that the page shows: as short as can be, and as sure as we can make it at that length.
+import ./doubts { Doubt, surely_witnessed, witness_doubts }
+import ./handover { Puzzle, Step }
+import ./links { Link, are_links_of, links_of }
+import ./search { fewest_tellers }
+
+pub data Chain { steps: List<Step>, witness: Size, witness_doubts: List<Doubt>, links: List<Link> }
+
+// Everyone in the chain, from the witness to the listener.
+pub fn Chain.people(self) -> List<Size> { [@witness] + @links.map(link => link.listener) }
+
+pub fn Chain.guess_count(self) -> Int {
+  @links.count(link => link.is_guess()) + (if @witness_doubts.is_empty() { 0 } else { 1 })
+}
+
+// With the certain reading, this looks only among the chains that need no guess.
+pub fn find_chain(puzzle: Puzzle) -> Chain? {
+  claim if result is some(chain) { is_fair(puzzle.read_as(:hopeful), chain) }
+  claim every rival: List<Step> {
+    if puzzle.is_chain(rival) { result is some(chain) and chain.steps.size <= rival.size }
+  }
+
+  var steps = try fewest_tellers(puzzle)
+  if fewest_tellers(puzzle.read_as(:certain)) is some(sure) and sure.size == steps.size {
+    proof certain_is_possible(puzzle.read_as(:certain), sure)
+    steps = sure
+  } else {
+    proof certain_is_possible(puzzle, steps)
+  }
+
+  with_best_homes(puzzle.read_as(:hopeful), steps)
+}
+
+// The chain follows the rules, and all that it shows is true of its steps.
+pub spec fn is_fair(puzzle: Puzzle, chain: Chain) -> Bool {
+  puzzle.is_chain(chain.steps)
+    and are_links_of(puzzle, chain.steps, chain.links)
+    and puzzle.hearer(chain.steps[0]) == chain.witness
+    and chain.witness_doubts.is_empty() == every day: Int {
+      if puzzle.news.when.has(day) {
+        surely_witnessed(puzzle, puzzle.stays[chain.steps[0].heard_in], day)
+      }
+    }
+}
+
+proof fn certain_is_possible(puzzle: Puzzle, steps: [Step]) {
+  require puzzle.is_chain(steps)
+  claim puzzle.read_as(:hopeful).is_chain(steps)
+}
+
+// The search takes each pair's first chance to talk, which may be a doubtful few months before they
+// moved house together. So this tries the same people in their other homes.
+fn with_best_homes(puzzle: Puzzle, steps: [Step]) -> Chain {
+  proved require puzzle.reading == :hopeful and puzzle.is_chain(steps)
+  claim is_fair(puzzle, result) and result.steps.size == steps.size
+
+  var best = chain_of(puzzle, steps)
+  for at in reverse 0..steps.size {
+    invariant is_fair(puzzle, best) and best.steps.size == steps.size
+
+    for other in other_homes(puzzle, best.steps, at) {
+      invariant is_fair(puzzle, best) and best.steps.size == steps.size
+
+      if not (puzzle.is_trail(other) and has_same_people(puzzle, other, steps)) { continue }
+      rival = chain_of(puzzle, other)
+      if rival.rank() < best.rank() { best = rival }
+    }
+  }
+
+  best
+}
+
+// Fewer guesses are better, and then more shared time.
+fn Chain.rank(self) -> (Int, Int, Int) {
+  (
+    @guess_count(),
+    -@links.sum(link => link.years().length()),
+    -@links.sum(link => link.possible.length()),
+  )
+}
+
+// The steps with one of them moved to each pair of homes that its two people had, fair or not.
+fn other_homes(puzzle: Puzzle, steps: [Step], at: Size) -> List<List<Step>> {
+  var others = List<List<Step>>(), moved = steps.list()
+  for told_in in stays_like(puzzle, steps[at].told_in) {
+    for heard_in in stays_like(puzzle, steps[at].heard_in) {
+      moved[at] = Step { told_in, heard_in, day: 0 }
+      others.push(as_soon_as_possible(puzzle, moved))
+    }
+  }
+
+  others
+}
+
+// All the stays of the person who had this one.
+fn stays_like(puzzle: Puzzle, stay: Size) -> List<Size> {
+  all = List.filled_by(puzzle.stays.size, at => Size(at))
+  all.filter(at => puzzle.stays.get(stay)?.person == puzzle.stays[at].person)
+}
+
+fn as_soon_as_possible(puzzle: Puzzle, take steps: List<Step>) -> List<Step> {
+  var day: Int = puzzle.news.when.first
+  for at in 0..steps.size {
+    step = steps[at]
+    for stay in [if at == 0 { step.heard_in } else { step.told_in }, step.heard_in] {
+      day = max(day, puzzle.stays[stay].first_day(puzzle.reading, puzzle.memory_age))
+    }
+
+    steps[at].day = day
+  }
+
+  steps
+}
+
+fn has_same_people(puzzle: Puzzle, a: [Step], b: [Step]) -> Bool {
+  claim if result {
+    a.size == b.size and every at in 0..a.size { puzzle.hearer(a[at]) == puzzle.hearer(b[at]) }
+  }
+
+  a.map(step => puzzle.hearer(step)) == b.map(step => puzzle.hearer(step))
+}
+
+fn chain_of(puzzle: Puzzle, steps: [Step]) -> Chain {
+  proved require puzzle.reading == :hopeful and puzzle.is_chain(steps)
+  claim is_fair(puzzle, result) and result.steps == steps
+
+  stay = puzzle.stays[steps[0].heard_in]
+  Chain {
+    steps,
+    witness: stay.person,
+    witness_doubts: witness_doubts(puzzle, stay),
+    links: links_of(puzzle, steps),
+  }
+}

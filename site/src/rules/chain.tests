@@ -1,0 +1,59 @@
+import ./calendar { year_length }
+import ./model { Sketch, Tale, Vague, exactly, is_at_home, random_tale, real_lives }
+
+fn chain_for(tale: Tale) -> Chain {
+  find_chain(tale.puzzle(:hopeful)) else panic("there's no chain")
+}
+
+test "of two chains that are equally short, the one with no guess is shown" {
+  girl = Sketch { dates: [exactly(20), exactly(40)], places: [0] }
+  doubtful = Sketch { dates: [exactly(0), Vague { first: 10, last: 30 }], places: [0] }
+  sure = Sketch { dates: [exactly(0), exactly(25)], places: [0] }
+  expect chain_for(Tale { people: [girl, doubtful, sure], when: exactly(5), place: 0 }).people()
+    == [2, 0]
+}
+
+test "two people who moved house together are shown where they had longest" {
+  move = Vague { first: 12, last: 13 }
+  girl = Sketch { dates: [exactly(10), move, exactly(40)], places: [0, 1] }
+  granny = Sketch { dates: [Vague { first: 0, last: 4 }, move, exactly(30)], places: [0, 1] }
+  chain = chain_for(Tale { people: [girl, granny], when: exactly(5), place: 0 })
+  expect chain.witness_doubts == [:old_enough(1)]
+  expect chain.links[0].place == 1 and not chain.links[0].is_guess()
+}
+
+test "an unmarked link is true of every real life, and a marked one says why it may not be" {
+  set_time_limit(120s)
+  var sure_count = 0, guess_count = 0
+  for seed in 0..3000 {
+    tale = random_tale(u64(seed))
+    puzzle = tale.puzzle(:hopeful)
+    chain = find_chain(puzzle) else continue
+    for at, link in chain.links {
+      expect link.is_guess() == not link.doubts.is_empty()
+      if link.is_guess() { guess_count += 1 } else { sure_count += 1 }
+      sure = link.sure else continue
+      for stay in [chain.steps[at + 1].told_in, chain.steps[at + 1].heard_in].map(
+        it => puzzle.stays[it]
+      ) {
+        for real in real_lives(tale.people[stay.person].dates) {
+          expect [sure.first, sure.last].all(day => is_at_home(real, stay.home, day / year_length))
+        }
+      }
+    }
+  }
+
+  expect sure_count > 200 and guess_count > 200
+}
+
+test "leaving out guesses leaves no marks, and finds a chain whenever an unmarked one was shown" {
+  set_time_limit(120s)
+  for seed in 0..3000 {
+    tale = random_tale(u64(seed))
+    (any_chain, sure_chain) = (find_chain(tale.puzzle(:hopeful)), find_chain(tale.puzzle(:certain)))
+    if sure_chain is some(sure) { expect (seed, sure.guess_count()) == (seed, 0) }
+    if any_chain is some(chain) {
+      expect (seed, chain.guess_count() == 0) == (seed, sure_chain?.steps.size == chain.steps.size)
+    }
+  }
+}
