@@ -1,0 +1,23 @@
+// Ways for page tests to read the page back.
+import test_tabs { BrowserTab, css }
+
+pub fn in_lane(name: Str, part: Str) -> Text { css(".plot .lane[data-name='{name}'] {part}") }
+
+// Where a moment falls across the window, going by the labels on the ruler.
+pub fn x_of(tab: BrowserTab, year: F64) -> F64 {
+  labels = tab.texts(css(".tick")).map(label => label.to_float())
+  boxes = tab.bounding_boxes(css(".tick"))
+  var marks = List<(F64, F64)>()
+  for at, box in boxes {
+    if labels[at] is some(label) { marks.push((label, box.x + box.width / 2.0)) }
+  }
+
+  (first, last) = (marks[0], marks[marks.size - 1])
+  first.1 + (year - first.0) / (last.0 - first.0) * (last.1 - first.1)
+}
+
+// Whether something is drawn from one moment to another, to within a pixel and a half.
+pub fn covers(tab: BrowserTab, target: Str, from: F64, to: F64) -> Bool {
+  box = tab.bounding_box(target)
+  (box.x - x_of(tab, from)).abs() < 1.5 and (box.x + box.width - x_of(tab, to)).abs() < 1.5
+}

@@ -1,0 +1,53 @@
+// The stretch of time that the timeline shows, and where days fall across it.
+import ./calendar { Day, Span, month_length, year_length }
+
+// Its edges are days, with fractions so that zooming is smooth.
+pub data Frame { from: F64, to: F64 }
+
+// A frame for these days, with this share of their length to spare on each side.
+pub fn Frame.around(days: Span, margin: F64) -> Frame {
+  spare = max(F64(days.length()) * margin, F64(year_length) / 2.0)
+  Frame { from: F64(days.first) - spare, to: F64(days.last + 1) + spare }
+}
+
+pub fn Frame.width(self) -> F64 { @to - @from }
+
+// How far across the frame a day begins, in percent.
+pub fn Frame.percent(self, day: Int) -> F64 { (F64(day) - @from) / @width() * 100.0 }
+
+pub fn Frame.shows(self, day: Int) -> Bool { 0.0 <= @percent(day) <= 100.0 }
+
+// A part of the frame's width, in percent.
+pub data Band { left: F64, width: F64 }
+
+// The part of the frame that these days cover, or none if they're out of sight.
+pub fn Frame.band(self, days: Span) -> Band? {
+  (left, right) = (max(@percent(days.first), 0.0), min(@percent(days.last + 1), 100.0))
+  if left < right { Band { left, width: right - left } } else { none }
+}
+
+// A narrow screen labels only the major ticks.
+pub data Tick { key day: Day, label: Text, is_major: Bool }
+
+const most_ticks = 14.0
+const months_between_ticks = [1, 3, 6, 12, 24, 60, 120, 240, 600, 1200, 2400, 12_000]
+
+pub fn Frame.ticks(self) -> List<Tick> {
+  months = months_between_ticks.first_where(it => F64(it * month_length) * most_ticks >= @width())
+  step = (months else 24_000) * month_length
+  var ticks = List<Tick>()
+  for count in (@from / F64(step)).ceil().to_int_clamped(0, 200_000)..=(@to / F64(step)).floor()
+      .to_int_clamped(0, 200_000) {
+    day = Day(count * step)
+    month = calendar.month_of(day)
+    label = if month == 1 {
+      "{calendar.year_of(day)}"
+    } else {
+      calendar.month_name(month).first_bytes(3)
+    }
+
+    ticks.push(Tick { day, label, is_major: count % 2 == 0 })
+  }
+
+  ticks
+}

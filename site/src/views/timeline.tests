@@ -1,0 +1,40 @@
+import test_tabs { css, open_tab }
+import ../helpers { covers, in_lane }
+
+with test_tabs
+
+test "everyone is listed from the first born, with how they're related" {
+  tab = open_tab("/")
+  names = tab.texts(css(".name strong"))
+  relations = tab.texts(css(".name small"))
+  expect List.filled_by(names.size, at => "{names[at]}: {relations[at]}") == [
+    "Honora Joyce: 6× great-grandmother",
+    "Patrick Joyce: 5× great-grandfather",
+    "Bridget Flynn: 4× great-grandmother",
+    "Michael Flynn: 3× great-grandfather",
+    "Tom Flynn: 4× great-uncle",
+    "Nora Keane: great-great-grandmother",
+    "Adaeze Eze: great-great-grandmother",
+    "Lily Flynn: first cousin 4 times removed",
+    "Kathleen Doyle: great-grandmother",
+    "Emeka Eze: great-grandfather",
+    "Frank Doyle: great-uncle",
+    "Rose Walsh: grandmother",
+    "Ngozi Okafor: grandmother",
+    "Daniel Okafor: father",
+    "Claire Okafor: mother",
+    "Maya Okafor: that’s you",
+    "Theo Okafor: brother",
+  ]
+}
+
+test "a bar runs from birth to death, changes color at a move, and is striped where it's vague" {
+  tab = open_tab("/")
+  expect tab.texts(in_lane("Bridget Flynn", ".home")) == ["Galway", "Cobh"]
+  expect covers(tab, in_lane("Bridget Flynn", ".is-first"), 1826.0, 1890.5)
+  expect covers(tab, in_lane("Bridget Flynn", ".is-last"), 1890.5, 1912.0)
+  expect covers(tab, in_lane("Adaeze Eze", ".vague:last-child"), 1918.0, 1999.0)
+  expect tab.count(in_lane("Rose Walsh", ".vague")) == 0
+  expect tab.attribute(in_lane("Bridget Flynn", ".is-last"), "data-color")
+    == tab.attribute(in_lane("Nora Keane", ".is-first"), "data-color")
+}

@@ -1,0 +1,95 @@
+.timeline {
+  --ruler-height: 50px;
+  --bar-height: 18px;
+  --names-width: 178px;
+  display: flex;
+  flex: 1;
+  flex-direction: column;
+  min-width: 0;
+  overflow: hidden;
+  border: 1px solid var(--rule);
+  border-radius: 12px;
+  background: var(--paper);
+}
+
+.chart {
+  display: grid;
+  flex: 1;
+  grid-template: minmax(calc(var(--ruler-height) + var(--rows) * 32px), 1fr) / var(--names-width) 1fr;
+  min-height: 0;
+  overflow: hidden auto;
+}
+
+.names, .plot { display: flex; flex-direction: column; min-width: 0 }
+.names { border-right: 1px solid var(--rule) }
+.plot { position: relative; overflow-x: clip; user-select: none }
+
+/* The rows share the height that there is, between a least and a most. */
+.lanes {
+  position: relative;
+  display: grid;
+  flex: 1;
+  grid-auto-rows: minmax(0, 1fr);
+  grid-template-columns: minmax(0, 1fr);
+  max-height: calc(var(--rows) * 60px);
+  margin: 0;
+  padding: 0;
+  list-style: none;
+}
+
+.lane { position: relative; margin: 0 }
+
+.corner, .ruler {
+  position: sticky;
+  top: 0;
+  z-index: 5;
+  flex: none;
+  height: var(--ruler-height);
+  border-bottom: 1px solid var(--rule);
+  background: var(--paper);
+}
+
+.tick { position: absolute; bottom: 2px; translate: -50%; color: var(--faint-ink); font-size: 0.75rem }
+.gridline { position: absolute; inset-block: 0; border-left: 1px solid var(--rule); opacity: 0.6 }
+
+.name {
+  display: flex;
+  flex-direction: column;
+  align-items: stretch;
+  justify-content: center;
+  gap: 0;
+  width: 100%;
+  height: 100%;
+  min-height: 0;
+  padding: 0 6px 0 14px;
+  line-height: 1.15;
+  text-align: start;
+}
+
+.name > * { overflow: hidden; text-overflow: ellipsis; white-space: nowrap }
+.name strong { font-size: 0.82rem; font-weight: 600 }
+.name small { color: var(--faint-ink); font-size: 0.7rem }
+
+.home, .vague { position: absolute; top: calc(50% - var(--bar-height) / 2); height: var(--bar-height) }
+
+.home {
+  container-type: inline-size;
+  min-width: 2px;
+  overflow: hidden;
+  background: var(--place, var(--rule));
+  font-size: 0.7rem;
+  line-height: var(--bar-height);
+  text-align: center;
+  text-overflow: ellipsis;
+  white-space: nowrap;
+}
+
+.home span { position: relative; z-index: 1 }
+.home.is-first { border-start-start-radius: 5px; border-end-start-radius: 5px }
+.home.is-last { border-start-end-radius: 5px; border-end-end-radius: 5px }
+@container (width < 34px) { .home span { display: none } }
+
+.vague {
+  background: repeating-linear-gradient(120deg, var(--paper) 0 2.5px, transparent 2.5px 5px);
+  opacity: 0.85;
+}
