@@ -1,5 +1,6 @@
 @import "stet/look";
 @import "./styles/page.css";
 @import "./styles/timeline.css";
+@import "./styles/cursor.css";
 
 @palette { color: #b5371f; gray: warm }

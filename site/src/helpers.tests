@@ -21,3 +21,12 @@ pub fn covers(tab: BrowserTab, target: Str, from: F64, to: F64) -> Bool {
   box = tab.bounding_box(target)
   (box.x - x_of(tab, from)).abs() < 1.5 and (box.x + box.width - x_of(tab, to)).abs() < 1.5
 }
+
+pub fn go_to(tab: BrowserTab, date: Str) {
+  tab.type("Cursor’s date", date)
+  tab.press("enter")
+}
+
+pub fn point_at_year(tab: BrowserTab, year: F64) {
+  tab.point_at(css(".plot"), x_of(tab, year) - tab.bounding_box(css(".plot")).x, 35.0)
+}

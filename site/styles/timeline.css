@@ -61,7 +61,7 @@
   width: 100%;
   height: 100%;
   min-height: 0;
-  padding: 0 6px 0 14px;
+  padding: 0 6px 0 10px;
   line-height: 1.15;
   text-align: start;
 }

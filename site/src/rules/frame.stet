@@ -17,6 +17,12 @@ pub fn Frame.percent(self, day: Int) -> F64 { (F64(day) - @from) / @width() * 10
 
 pub fn Frame.shows(self, day: Int) -> Bool { 0.0 <= @percent(day) <= 100.0 }
 
+// The day at this share of the way across, from 0 to 1.
+pub fn Frame.day_at(self, share: F64) -> Day {
+  (@from + share.clamp(0.0, 1.0) * @width()).floor()
+    .to_int_clamped(0, calendar.day_of(9999, 12, 31))
+}
+
 // A part of the frame's width, in percent.
 pub data Band { left: F64, width: F64 }
 

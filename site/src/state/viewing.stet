@@ -1,5 +1,5 @@
-// Which years the timeline shows.
-import ../rules/calendar { Span }
+// Which years the timeline shows, and the day that its cursor is on.
+import ../rules/calendar { Day, Span }
 import ../rules/frame { Frame }
 import ./library
 
@@ -11,3 +11,13 @@ live history = {
 }
 
 pub live frame = Frame.around(@history, 0.025)
+
+var chosen_day: Day? = none
+
+// The cursor stays on a real day of the timeline, and never goes into the future.
+pub live first_day = Frame.around(@history, 0.025).day_at(0.0)
+
+pub live cursor: Day =
+  calendar.real_day((@chosen_day else library.today).clamp(@first_day, library.today))
+
+pub fn move_cursor(day: Int) { @chosen_day = day.clamp(@first_day, library.today) }

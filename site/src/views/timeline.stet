@@ -3,11 +3,14 @@ import ../rules/album { Relative }
 import ../state/library
 import ../state/viewing
 import ./bars { LifeBar }
+import ./cursor { AgeTag, CursorFlag, CursorLine, DateField }
+import ./surface { Surface }
 
 pub view Timeline() {
   live rows = library.album.rows()
 
   <section class="timeline" aria-label="Timeline">
+    <div class="toolbar"><DateField/></div>
     <div class="chart" style.--rows="{@rows.size}">
       <div class="names">
         <div class="corner"></div>
@@ -15,23 +18,29 @@ pub view Timeline() {
           for relative in @rows { <Name relative={relative}/> }
         </ol>
       </div>
-      <div class="plot">
+      <Surface>
         <Ruler/>
         <div class="lanes">
           for tick in viewing.frame.ticks() {
             <div class="gridline" style.left="{viewing.frame.percent(tick.day)}%"></div>
           }
-          for relative in @rows {
-            <div class="lane" data-name={relative.name}><LifeBar life={relative.life}/></div>
-          }
+          for relative in @rows { <Lane relative={relative}/> }
+          <CursorLine/>
         </div>
-      </div>
+      </Surface>
     </div>
   </section>
 }
 
+view Lane(relative: Relative) {
+  <div class="lane" data-name={relative.name}>
+    <div class="life"><LifeBar life={relative.life}/></div>
+    <AgeTag life={relative.life}/>
+  </div>
+}
+
 view Name(relative: Relative) {
-  <li class="lane">
+  <li class="lane" data-presence={relative.life.presence(viewing.cursor)}>
     <div class="name">
       <strong>{relative.name}</strong>
       <small>{relative.relation}</small>
@@ -42,13 +51,12 @@ view Name(relative: Relative) {
 view Ruler() {
   <div class="ruler">
     for tick in viewing.frame.ticks() {
-      <span
-        class="tick"
-        class.minor={not tick.is_major}
-        style.left="{viewing.frame.percent(tick.day)}%"
-      >
-        {tick.label}
-      </span>
+      left = viewing.frame.percent(tick.day)
+      // A label at the very edge would be cut in half.
+      if 2.0 < left < 98.0 {
+        <span class="tick" class.minor={not tick.is_major} style.left="{left}%">{tick.label}</span>
+      }
     }
+    <CursorFlag/>
   </div>
 }
