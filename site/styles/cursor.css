@@ -59,3 +59,6 @@
 .names [data-presence="alive"] { border-left-color: var(--ink); background: var(--desk) }
 .names [data-presence="maybe"] { border-left: 4px dotted var(--faint-ink) }
 .names :is([data-presence="unborn"], [data-presence="gone"]) strong { color: var(--faint-ink); font-weight: 400 }
+
+.toolbar .zoomable-buttons { position: static }
+.toolbar .zoomable-buttons button { background: var(--desk); color: var(--ink) }

@@ -93,3 +93,21 @@
   background: repeating-linear-gradient(120deg, var(--paper) 0 2.5px, transparent 2.5px 5px);
   opacity: 0.85;
 }
+
+.overview {
+  display: grid;
+  grid-template-columns: var(--names-width) minmax(0, 1fr);
+  align-items: center;
+  border-top: 1px solid var(--rule);
+}
+
+.years-shown { margin: 0; padding-left: 14px; color: var(--faint-ink); font-size: 0.78rem }
+.overview svg { width: 100%; height: 34px; cursor: grab; fill: var(--faint-ink); touch-action: none }
+.overview rect { fill-opacity: 0.45 }
+
+.overview .window {
+  fill: var(--guess);
+  fill-opacity: 0.1;
+  stroke: var(--faint-ink);
+  vector-effect: non-scaling-stroke;
+}

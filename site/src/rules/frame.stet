@@ -23,6 +23,35 @@ pub fn Frame.day_at(self, share: F64) -> Day {
     .to_int_clamped(0, calendar.day_of(9999, 12, 31))
 }
 
+// The timeline zooms in until it shows one year.
+pub const least_width = F64(year_length)
+
+// Enlarges the picture by `scale`, keeping still whatever is this share of the way across.
+pub fn Frame.zoomed(self, scale: F64, share: F64, whole: Frame) -> Frame {
+  width = min(max(@width() / scale, least_width), whole.width())
+  from = @from + (@width() - width) * share
+  Frame { from, to: from + width }.inside(whole)
+}
+
+// Moves on in time by this share of the frame's width.
+pub fn Frame.panned(self, share: F64) -> Frame {
+  Frame { from: @from + @width() * share, to: @to + @width() * share }
+}
+
+pub fn Frame.centered_on(self, day: Int) -> Frame { @panned(@percent(day) / 100.0 - 0.5) }
+
+// Slides the frame, and shrinks it if need be, until it's all within `whole`.
+pub fn Frame.inside(self, whole: Frame) -> Frame {
+  if @width() >= whole.width() { return whole }
+  from = max(min(@from, whole.to - @width()), whole.from)
+  Frame { from, to: from + @width() }
+}
+
+// The frame that's this share of the way to another.
+pub fn Frame.toward(self, other: Frame, share: F64) -> Frame {
+  Frame { from: @from + (other.from - @from) * share, to: @to + (other.to - @to) * share }
+}
+
 // A part of the frame's width, in percent.
 pub data Band { left: F64, width: F64 }
 

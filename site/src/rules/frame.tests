@@ -19,3 +19,23 @@ test "ticks fall on round years, and on months when there's room" {
   expect years(1911, 1913).ticks().map(it => it.label).join(" ")
     == "1911 Apr Jul Oct 1912 Apr Jul Oct 1913"
 }
+
+test "a zoom keeps the pointer's day still, until it reaches an edge or a limit" {
+  whole = years(1800, 2000)
+  expect whole.zoomed(2.0, 0.25, whole) == years(1825, 1925)
+  expect years(1800, 1850).zoomed(0.5, 0.5, whole) == years(1800, 1900)
+  expect years(1900, 1902).zoomed(100.0, 0.0, whole) == years(1900, 1901)
+  expect years(1900, 1902).zoomed(0.0, 0.5, whole) == whole
+}
+
+test "no run of zooms and pans loses the family" (moves: List<(u8, u8, i8)>) {
+  whole = years(1800, 2000)
+  var frame = whole
+  for (scale, share, pan) in moves {
+    frame = frame.zoomed(F64(scale) / 16.0, F64(share) / 255.0, whole)
+      .panned(F64(pan) / 16.0)
+      .inside(whole)
+    expect frame.from >= whole.from and frame.to <= whole.to + 0.001
+    expect frame.width() >= least_width - 0.001
+  }
+}

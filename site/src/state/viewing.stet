@@ -1,23 +1,66 @@
 // Which years the timeline shows, and the day that its cursor is on.
 import ../rules/calendar { Day, Span }
-import ../rules/frame { Frame }
+import ../rules/frame { Frame, least_width }
 import ./library
+
+const glide_ms = 450.0
+
+var zoomed: Frame? = none
+var chosen_day: Day? = none
 
 // From the earliest birth or event until today.
 live history = {
-  starts = library.album.relatives.map(it => it.life.born.first)
-    + library.family.events.map(it => it.when.span().first)
-  Span { first: min(starts.min() else library.today, library.today), last: library.today }
+  births = library.album.relatives.map(it => it.life.born.first)
+  events = library.family.events.map(it => it.when.span().first)
+  Span {
+    first: min((births + events).min() else library.today, library.today),
+    last: library.today,
+  }
 }
 
-pub live frame = Frame.around(@history, 0.025)
-
-var chosen_day: Day? = none
+pub live whole = Frame.around(@history, 0.025)
+pub live frame = (@zoomed else @whole).inside(@whole)
+pub live can_zoom_in = @frame.width() > least_width + 1.0
+pub live can_zoom_out = @frame.width() < @whole.width() - 1.0
 
 // The cursor stays on a real day of the timeline, and never goes into the future.
-pub live first_day = Frame.around(@history, 0.025).day_at(0.0)
+pub live first_day = @whole.day_at(0.0)
 
 pub live cursor: Day =
   calendar.real_day((@chosen_day else library.today).clamp(@first_day, library.today))
 
 pub fn move_cursor(day: Int) { @chosen_day = day.clamp(@first_day, library.today) }
+
+// Moves the cursor, and brings the frame along if it would be left behind.
+pub fn go_to(day: Int) {
+  move_cursor(day)
+  if not @frame.shows(@cursor) { show(@frame.centered_on(@cursor)) }
+}
+
+pub fn show(frame: Frame) {
+  glide_to.stop()
+  @zoomed = frame.inside(@whole)
+}
+
+// Zooms about the cursor if that's in sight. A scale of 0 shows everything.
+pub fn zoom_by(scale: F64) {
+  share = if @frame.shows(@cursor) { @frame.percent(@cursor) / 100.0 } else { 0.5 }
+  if scale == 0.0 { glide_to(none) } else { show(@frame.zoomed(scale, share, @whole)) }
+}
+
+// With no target, it zooms all the way out, and stays that way as the family grows.
+pub action glide_to(target: Frame?) {
+  restart if running
+
+  (start, end) = (@frame, (target else @whole).inside(@whole))
+  if start != end and not Window.matches_media("(prefers-reduced-motion: reduce)") {
+    began = await Window.next_frame()
+    loop {
+      share = (await Window.next_frame() - began) / glide_ms
+      if share >= 1.0 { break }
+      @zoomed = start.toward(end, share * share * (3.0 - 2.0 * share))
+    }
+  }
+
+  @zoomed = target
+}

@@ -14,8 +14,8 @@ pub view LifeBar(life: Life) {
     <Stretch
       days={Span { first, last: max(first, last) }}
       class="home"
-      class.is-first={at == 0}
-      class.is-last={at + 1 == life.homes.size}
+      class.is-first={at == 0 and viewing.frame.shows(first)}
+      class.is-last={at + 1 == life.homes.size and viewing.frame.shows(last)}
       data-color={color_of(home.place)}
     >
       if home.place is not none { <span>{library.album.lives.place_name(home.place)}</span> }

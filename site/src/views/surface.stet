@@ -14,13 +14,20 @@ pub view Surface(children: view()) {
     if not event.touch { point_at(event) }
   }
 
+  // One pointer moves the cursor, and two fingers pinch.
+  fn move(event: PointerEvent) {
+    motion = @pointers.move(event) else return
+    if motion.pointer_count > 1 { follow(motion, event.width) } else { point_at(event) }
+  }
+
   <div
     class="plot"
     tabindex="-1"
     on.pointerdown={press(event)}
-    on.pointermove={if @pointers.move(event) is not none { point_at(event) }}
+    on.pointermove={move(event)}
     on.pointerup={if @pointers.lift(event) { point_at(event) }}
     on.pointercancel={@pointers.cancel(event)}
+    on.wheel={turn_wheel(event)}
     on.keydown={press_key(event)}
   >
     children()
@@ -33,14 +40,32 @@ fn point_at(event: PointerEvent) {
   }
 }
 
+// The wheel zooms, as on a map, and a sideways swipe pans.
+fn turn_wheel(event: PointerEvent) {
+  event.prevent_default()
+  follow(
+    gestures.wheel(event, always_zooms: event.dy.abs() > event.dx.abs() and not event.shift),
+    event.width,
+  )
+}
+
+fn follow(motion: gestures.Motion, width: F64) {
+  if width <= 0.0 { return }
+  panned = viewing.frame.panned(-motion.dx / width)
+  viewing.show(panned.zoomed(motion.scale, motion.x / width, viewing.whole))
+}
+
 fn press_key(event: KeyEvent) {
   if event.ctrl or event.meta or event.alt { return }
   step = if event.shift { month_length } else { year_length }
   match event.key {
-    "ArrowLeft" => viewing.move_cursor(viewing.cursor - step)
-    "ArrowRight" => viewing.move_cursor(viewing.cursor + step)
-    "Home" => viewing.move_cursor(viewing.first_day)
-    "End" => viewing.move_cursor(library.today)
+    "ArrowLeft" => viewing.go_to(viewing.cursor - step)
+    "ArrowRight" => viewing.go_to(viewing.cursor + step)
+    "Home" => viewing.go_to(viewing.first_day)
+    "End" => viewing.go_to(library.today)
+    "+" | "=" => viewing.zoom_by(2.0)
+    "-" => viewing.zoom_by(0.5)
+    "0" => viewing.zoom_by(0.0)
     else => return
   }
 

@@ -1,16 +1,25 @@
 // Everyone's lives, one to a row, under a ruler of years.
+import extra/zoomable/buttons
 import ../rules/album { Relative }
 import ../state/library
 import ../state/viewing
 import ./bars { LifeBar }
 import ./cursor { AgeTag, CursorFlag, CursorLine, DateField }
+import ./overview { Overview }
 import ./surface { Surface }
 
 pub view Timeline() {
   live rows = library.album.rows()
 
   <section class="timeline" aria-label="Timeline">
-    <div class="toolbar"><DateField/></div>
+    <div class="toolbar">
+      <DateField/>
+      <buttons.Buttons
+        can_zoom_in={viewing.can_zoom_in}
+        can_zoom_out={viewing.can_zoom_out}
+        on.zoom={viewing.zoom_by(value)}
+      />
+    </div>
     <div class="chart" style.--rows="{@rows.size}">
       <div class="names">
         <div class="corner"></div>
@@ -29,6 +38,7 @@ pub view Timeline() {
         </div>
       </Surface>
     </div>
+    <Overview/>
   </section>
 }
 
