@@ -2,5 +2,6 @@
 @import "./styles/page.css";
 @import "./styles/timeline.css";
 @import "./styles/cursor.css";
+@import "./styles/story.css";
 
 @palette { color: #b5371f; gray: warm }

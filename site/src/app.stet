@@ -1,4 +1,5 @@
 // Who Could Have Met: a family's lifetimes, and the shortest way for a story to come down them.
+import ./views/story_panel { StoryPanel }
 import ./views/timeline { Timeline }
 
 view Page() {
@@ -9,6 +10,9 @@ view Page() {
         <p>"How few people does it take to carry a story down to you?"</p>
       </hgroup>
     </header>
-    <main><Timeline/></main>
+    <main>
+      <Timeline/>
+      <aside class="panel"><StoryPanel/></aside>
+    </main>
   </div>
 }

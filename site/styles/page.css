@@ -33,3 +33,13 @@ body { background: var(--desk); color: var(--ink) }
 [data-color="7"] { --hue: 95 }
 [data-color="8"] { --hue: 315 }
 [data-color="9"] { --hue: 30 }
+
+.panel {
+  flex: none;
+  width: clamp(320px, 30vw, 440px);
+  padding: 14px 16px;
+  overflow-y: auto;
+  border: 1px solid var(--rule);
+  border-radius: 12px;
+  background: var(--paper);
+}

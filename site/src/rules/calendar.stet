@@ -67,6 +67,13 @@ pub fn Span.middle(self) -> Day { (@first + @last) / 2 }
 pub fn Span.length(self) -> Int { @last - @first + 1 }
 pub fn Span.is_one_day(self) -> Bool { @first == @last }
 
+// A day to stand for them all. The exact middle is often New Year's Eve, which is the one day when
+// a year of birth gives a single age, so this takes the 1st of July if it can.
+pub fn Span.typical_day(self) -> Day {
+  july = day_of(year_of(@middle()), 7, 1)
+  if @has(july) and @length() > month_length { july } else { @middle() }
+}
+
 pub fn span_between(first: Int, last: Int) -> Span? {
   if first > last { return none }
   Span { first, last }

@@ -1,6 +1,7 @@
 // A family as it's typed in and saved.
 import json { Json }
 import unicode
+import ./calendar { Day, Span }
 import ./dates { When }
 import ./roles { Role }
 
@@ -26,6 +27,12 @@ pub data Person {
 
 // An event with no place is one that was known everywhere, such as the Moon landing.
 pub data Event { key id: Int, title: Text, when: When, place: Text = "" }
+
+// The days on which it could have happened, given that it already has.
+pub fn Event.days(self, today: Day) -> Span {
+  Span { first, last } = @when.span()
+  Span { first, last: max(first, min(last, today)) }
+}
 
 // The first person is the child whose family it is.
 pub data Family { people: List<Person> = [], events: List<Event> = [] }

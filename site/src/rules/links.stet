@@ -79,8 +79,11 @@ fn link_of(puzzle: Puzzle, before: Step, step: Step, heard_by: Int, deadline: In
   until = min(deadline, together_until(puzzle, step, :certain))
   var doubts = List<Doubt>()
   if from > until {
-    doubts = doubts_about(puzzle, teller, until, from) + doubts_about(puzzle, listener, until, from)
-    if heard_by > max(until, before.day) { doubts.push(:had_heard(teller.person)) }
+    // Dates that could break the link all alone come first. Failing those, it takes two together.
+    doubts = doubts_within(puzzle, before, step, heard_by, deadline, step.day)
+    if doubts.is_empty() {
+      doubts = doubts_within(puzzle, before, step, heard_by, until, from)
+    }
   }
 
   Link {
@@ -91,6 +94,20 @@ fn link_of(puzzle: Puzzle, before: Step, step: Step, heard_by: Int, deadline: In
     sure: span_between(from, until),
     doubts,
   }
+}
+
+fn doubts_within(
+  puzzle: Puzzle,
+  before: Step,
+  step: Step,
+  heard_by: Int,
+  latest_start: Int,
+  earliest_end: Int,
+) -> List<Doubt> {
+  stays = [puzzle.stays[step.told_in], puzzle.stays[step.heard_in]]
+  var doubts = stays.flat_map(stay => doubts_about(puzzle, stay, latest_start, earliest_end))
+  if heard_by > max(latest_start, before.day) { doubts.push(:had_heard(stays[0].person)) }
+  doubts
 }
 
 // The last day for each handover that still leaves time for the rest.

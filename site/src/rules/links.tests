@@ -25,6 +25,8 @@ test "a guess names each date that it relies on, and no others" {
   expect links_between([girl, at_home(exactly(0), exactly(12))])[0].doubts == [:old_enough(0)]
   expect links_between([girl, at_home(exactly(0), Vague { first: 12, last: 30 })])[0].doubts
     == [:still_alive(1), :old_enough(0)]
+  expect links_between([girl, at_home(exactly(0), Vague { first: 5, last: 30 })])[0].doubts
+    == [:still_alive(1)]
 
   leaver = Sketch {
     dates: [exactly(0), Vague { first: 20, last: 21 }, exactly(30)],

@@ -30,7 +30,7 @@ pub view DateField() {
     } else if days.last < viewing.first_day {
       @problem = "That’s before this timeline starts."
     } else {
-      viewing.go_to(days.middle())
+      viewing.go_to(days.typical_day())
     }
   }
 

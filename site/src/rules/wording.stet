@@ -1,0 +1,86 @@
+// Puts a story into sentences that a child can read.
+import ./album { Album }
+import ./calendar { Day, Span, year_length, year_of }
+import ./chain { Chain }
+import ./doubts { Doubt }
+import ./family { Event }
+import ./life { Ages }
+import ./links { Link }
+import ./story { DeadEnd }
+
+// The child is always "you".
+fn who(album: Album, person: Size) -> Text {
+  if person == 0 { "you" } else { album.relatives[person].short_name }
+}
+
+fn who_was(album: Album, person: Size) -> Text {
+  if person == 0 { "you were" } else { "{who(album, person)} was" }
+}
+
+pub fn event_text(event: Event) -> Text {
+  "{if event.place.is_blank() { "Known everywhere" } else { event.place }}, {event.when}"
+}
+
+pub fn headline(chain: Chain, event: Span, today: Day) -> Text {
+  if chain.links.is_empty() { return "You could remember this yourself" }
+  tellers = chain.links.size.with_noun("teller", "tellers")
+  "{tellers} could have carried it to you{how_long(event, today)}"
+}
+
+fn how_long(event: Span, today: Day) -> Text {
+  least = max(today - event.last, 0) / year_length
+  most = max(today - event.first, 0) / year_length
+  if least < 2 { return "" }
+  if least == most { ", across {most} years" } else { ", across {least}–{most} years" }
+}
+
+pub fn witness_text(album: Album, chain: Chain, event: Event, days: Span) -> Text {
+  life = album.relatives[chain.witness].life
+  youngest = life.ages(max(days.first, life.born.first)).youngest
+  oldest = life.ages(max(days.last, life.born.first)).oldest
+  age = "aged {Ages { youngest, oldest }.text()}"
+  if event.place.is_blank() {
+    "Could have heard the news, {age}"
+  } else {
+    "Could have seen it, {age}"
+  }
+}
+
+pub fn shared_years_text(album: Album, link: Link) -> Text {
+  "{album.lives.place_name(link.place)}, {link.years().years_text()}"
+}
+
+pub fn handover_text(album: Album, link: Link, day: Day) -> Text {
+  ages = [link.teller, link.listener].map(person => {
+    "{who_was(album, person)} {album.relatives[person].life.ages(day).text()}"
+  })
+
+  "In {year_of(day)}, {ages.join(" and ")}."
+}
+
+pub fn doubts_text(album: Album, doubts: [Doubt]) -> Text {
+  conditions = doubts.map(doubt => match doubt {
+    :old_enough(person) => "{who_was(album, person)} already old enough"
+    :arrived(person) => "{who(album, person)} had already arrived"
+    :not_yet_left(person) => "{who(album, person)} hadn’t moved away yet"
+    :still_alive(person) => "{who_was(album, person)} still alive"
+    :had_heard(person) => "{who(album, person)} had heard in time"
+  })
+
+  "Only if {conditions.join(", and ")}."
+}
+
+pub fn dead_end_text(album: Album, dead_end: DeadEnd, event: Event, memory_age: Int) -> Text {
+  match dead_end {
+    :too_young =>
+      "You aren’t {memory_age} yet, so nobody can have told you a story that you’d remember."
+    :no_witness if event.place.is_blank() =>
+      "Nobody here was alive then and old enough to remember. Can you find an older relative?"
+    :no_witness => "Nobody here was in {event.place} then and old enough to remember. Can you find someone who was?"
+    :lost(stay) => {
+      bearer = album.relatives[stay.person]
+      place = if stay.place is none { "" } else { " in {album.lives.place_name(stay.place)}" }
+      "The last person who could have known it is {bearer.name}{place}. Is a relative or a move missing?"
+    }
+  }
+}

@@ -1,0 +1,47 @@
+// The event that's chosen, and the story of how it could have come down to the child.
+import ../rules/calendar { Day }
+import ../rules/chain { Chain }
+import ../rules/family { Event }
+import ../rules/handover { MemoryAge }
+import ../rules/story { Story, likely_days }
+import ./library
+import ./viewing
+
+var chosen_id: Int? = none
+pub var memory_age: MemoryAge = 5
+pub var leaves_out_guesses = false
+
+pub live events = library.family.events.sorted_by(it => it.when.span().middle())
+
+pub live event: Event? =
+  library.family.events.first_where(it => it.id == @chosen_id) else library.family.events.first()
+
+pub live story: Story? =
+  @event.map(it => Story.of(it, library.album.lives, @memory_age, library.today))
+
+pub live chain: Chain? = match @story {
+  some(:told(fewest, without_guesses)) => if @leaves_out_guesses { without_guesses } else { fewest }
+  else => none
+}
+
+// The event's day, and then a day for each of the chain's links.
+pub live days: List<Day> = if @chain is some(chain) and @event is some(event) {
+  likely_days(chain, event.days(library.today))
+} else {
+  []
+}
+
+task start_at_the_event { show_event() }
+
+pub fn choose(id: Int) {
+  @chosen_id = id
+  show_event()
+}
+
+pub fn set_memory_age(age: MemoryAge) { @memory_age = age }
+pub fn leave_out_guesses(is_left_out: Bool) { @leaves_out_guesses = is_left_out }
+
+fn show_event() {
+  viewing.move_cursor(@event?.days(library.today).typical_day() else library.today)
+  viewing.glide_to(none)
+}

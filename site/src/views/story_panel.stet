@@ -1,0 +1,86 @@
+// Choosing an event, and reading how its story could have been passed down.
+import ../rules/chain { Chain }
+import ../rules/calendar { year_of }
+import ../rules/family { Event }
+import ../rules/wording
+import ../state/library
+import ../state/telling
+import ./tellers { Tellers }
+
+pub view StoryPanel() {
+  <div class="events" role="group" aria-label="Events">
+    for event in telling.events {
+      <button
+        class="chip-button"
+        aria-label={event.title}
+        aria-pressed={event.id == telling.event?.id}
+        on.click={telling.choose(event.id)}
+      >
+        <b>"{year_of(event.when.span().middle())}"</b>
+        {event.title}
+      </button>
+    }
+  </div>
+  if telling.event is some(event) {
+    <article class="story">
+      <header>
+        <hgroup>
+          <h2>{event.title}</h2>
+          <p>{wording.event_text(event)}</p>
+        </hgroup>
+      </header>
+      <Outcome event={event}/>
+    </article>
+    <Settings/>
+  } else {
+    <p class="empty">
+      "Add something that happened long ago, and see who could have told you about it."
+    </p>
+  }
+}
+
+view Outcome(event: Event) {
+  if telling.chain is some(chain) {
+    <p class="headline" role="status">
+      {wording.headline(chain, event.days(library.today), library.today)}
+    </p>
+    <Tellers chain={chain} event={event}/>
+    if chain.guess_count() > 0 and telling.story is some(:told(_, without_guesses)) {
+      <p class="aside">{guessless_text(without_guesses)}</p>
+    }
+  } else if telling.story is some(:untold(dead_end)) {
+    <p class="headline is-lost" role="status">"This story couldn’t have reached you"</p>
+    <p class="aside">{wording.dead_end_text(library.album, dead_end, event, telling.memory_age)}</p>
+  } else {
+    <p class="headline is-lost" role="status">"No chain is sure"</p>
+    <p class="aside">
+      "This story can only reach you by a guess. More exact dates might settle it."
+    </p>
+  }
+}
+
+fn guessless_text(without_guesses: Chain?) -> Text {
+  chain = without_guesses
+    else return "Every chain for this story relies on a guess. More exact dates might settle it."
+  "With no guesses, it takes {chain.links.size.with_noun("teller", "tellers")}."
+}
+
+view Settings() {
+  <div class="settings">
+    <label>
+      <input
+        type="checkbox"
+        role="switch"
+        checked={telling.leaves_out_guesses}
+        on.change={telling.leave_out_guesses(checked)}
+      />
+      "Leave out guesses"
+    </label>
+    <label>
+      "Remembers from age"
+      <select value={telling.memory_age} on.change={telling.set_memory_age(value)}>
+        for age in 2..=12 { <option value="{age}">"{age}"</option> }
+      </select>
+    </label>
+  </div>
+}
