@@ -3,5 +3,6 @@
 @import "./styles/timeline.css";
 @import "./styles/cursor.css";
 @import "./styles/story.css";
+@import "./styles/thread.css";
 
 @palette { color: #b5371f; gray: warm }

@@ -1,4 +1,5 @@
 // Who Could Have Met: a family's lifetimes, and the shortest way for a story to come down them.
+import widgets/tooltips
 import ./views/story_panel { StoryPanel }
 import ./views/timeline { Timeline }
 
@@ -14,5 +15,6 @@ view Page() {
       <Timeline/>
       <aside class="panel"><StoryPanel/></aside>
     </main>
+    <tooltips.Tooltips/>
   </div>
 }

@@ -32,7 +32,7 @@
 
 .flag.is-away { opacity: 0.45 }
 
-.cursor-line { position: absolute; inset-block: 0; z-index: 3; width: 2px; translate: -50%; background: var(--ink) }
+.cursor-line { position: absolute; inset-block: 0; z-index: 1; width: 2px; translate: -50%; background: var(--ink) }
 
 .age {
   position: absolute;

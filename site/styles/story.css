@@ -25,7 +25,7 @@
 .panel h2 { margin: 0; font: 700 1.35rem / 1.15 var(--font-heading) }
 .panel hgroup p { margin: 1px 0 0; color: var(--faint-ink); font-size: 0.82rem }
 
-.headline { margin: 8px 0; color: var(--thread); font: italic 600 1.05rem / 1.25 var(--font-heading) }
+.headline { margin: 8px 0; color: var(--thread); font: italic 600 1.05rem / 1.25 var(--font-heading); text-wrap: balance }
 .headline.is-lost { color: var(--ink) }
 .aside { margin: 8px 0; color: var(--faint-ink); font-size: 0.85rem }
 

@@ -88,6 +88,7 @@
 .home.is-first { border-start-start-radius: 5px; border-end-start-radius: 5px }
 .home.is-last { border-start-end-radius: 5px; border-end-end-radius: 5px }
 @container (width < 34px) { .home span { display: none } }
+@container (width > 190px) { .home span { display: block; padding-left: 34px; text-align: start } }
 
 .vague {
   background: repeating-linear-gradient(120deg, var(--paper) 0 2.5px, transparent 2.5px 5px);
@@ -110,4 +111,15 @@
   fill-opacity: 0.1;
   stroke: var(--faint-ink);
   vector-effect: non-scaling-stroke;
+}
+
+.corner { display: flex; align-items: center; gap: 6px; padding-left: 14px; color: var(--faint-ink); font-size: 0.72rem }
+
+.key-stripes {
+  flex: none;
+  width: 26px;
+  height: 12px;
+  border-radius: 3px;
+  background: repeating-linear-gradient(120deg, transparent 0 2.5px, var(--faint-ink) 2.5px 5px);
+  opacity: 0.6;
 }

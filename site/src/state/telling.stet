@@ -31,6 +31,12 @@ pub live days: List<Day> = if @chain is some(chain) and @event is some(event) {
   []
 }
 
+// Who has the story on the cursor's day, as the thread is drawn.
+pub live bearer: Size? = {
+  at = @days.find_last_where(day => day <= viewing.cursor)
+  if at is some(step) and @chain is some(chain) { chain.people().get(step) } else { none }
+}
+
 task start_at_the_event { show_event() }
 
 pub fn choose(id: Int) {
@@ -40,6 +46,18 @@ pub fn choose(id: Int) {
 
 pub fn set_memory_age(age: MemoryAge) { @memory_age = age }
 pub fn leave_out_guesses(is_left_out: Bool) { @leaves_out_guesses = is_left_out }
+
+pub fn zoom_to_link(at: Size) {
+  link = (@chain else return).links.get(at) else return
+  ids = [link.listener, link.teller].map(person => library.album.relatives[person].id)
+  viewing.visit(link.years(), @days[at + 1], ids)
+}
+
+pub fn play_or_stop() {
+  if viewing.is_playing { return viewing.move_cursor(viewing.cursor) }
+  Window.scroll_into_view("timeline")
+  viewing.play(@days + [library.today])
+}
 
 fn show_event() {
   viewing.move_cursor(@event?.days(library.today).typical_day() else library.today)

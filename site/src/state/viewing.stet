@@ -4,6 +4,7 @@ import ../rules/frame { Frame, least_width }
 import ./library
 
 const glide_ms = 450.0
+const leg_ms = 1500.0
 
 var zoomed: Frame? = none
 var chosen_day: Day? = none
@@ -29,7 +30,12 @@ pub live first_day = @whole.day_at(0.0)
 pub live cursor: Day =
   calendar.real_day((@chosen_day else library.today).clamp(@first_day, library.today))
 
-pub fn move_cursor(day: Int) { @chosen_day = day.clamp(@first_day, library.today) }
+pub live is_playing = play.running
+
+pub fn move_cursor(day: Int) {
+  play.stop()
+  @chosen_day = day.clamp(@first_day, library.today)
+}
 
 // Moves the cursor, and brings the frame along if it would be left behind.
 pub fn go_to(day: Int) {
@@ -58,9 +64,37 @@ pub action glide_to(target: Frame?) {
     loop {
       share = (await Window.next_frame() - began) / glide_ms
       if share >= 1.0 { break }
-      @zoomed = start.toward(end, share * share * (3.0 - 2.0 * share))
+      @zoomed = start.toward(end, eased(share))
     }
   }
 
   @zoomed = target
 }
+
+// Zooms in on some years that two people shared, and scrolls to their rows.
+pub fn visit(years: Span, day: Day, ids: [Int]) {
+  move_cursor(day)
+  glide_to(Frame.around(years, 0.3))
+  for id in ids { Window.scroll_into_view("lane-{id}") }
+}
+
+// Sweeps the cursor from each of these days to the next, with a rest at each.
+pub action play(days: List<Day>) {
+  restart if running
+
+  glide_to(none)
+  for at, day in days {
+    from = days[max(at - 1, 0)]
+    began = await Window.next_frame()
+    while from < day {
+      share = (await Window.next_frame() - began) / leg_ms
+      if share >= 1.0 { break }
+      @chosen_day = from + (F64(day - from) * eased(share)).to_int_clamped(0, day - from)
+    }
+
+    @chosen_day = day
+    await sleep(700ms)
+  }
+}
+
+fn eased(share: F64) -> F64 { share * share * (3.0 - 2.0 * share) }

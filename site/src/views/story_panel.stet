@@ -1,10 +1,12 @@
 // Choosing an event, and reading how its story could have been passed down.
+import icons { Icon }
 import ../rules/chain { Chain }
 import ../rules/calendar { year_of }
 import ../rules/family { Event }
 import ../rules/wording
 import ../state/library
 import ../state/telling
+import ../state/viewing
 import ./tellers { Tellers }
 
 pub view StoryPanel() {
@@ -28,6 +30,7 @@ pub view StoryPanel() {
           <h2>{event.title}</h2>
           <p>{wording.event_text(event)}</p>
         </hgroup>
+        if telling.chain is not none { <PlayButton/> }
       </header>
       <Outcome event={event}/>
     </article>
@@ -37,6 +40,16 @@ pub view StoryPanel() {
       "Add something that happened long ago, and see who could have told you about it."
     </p>
   }
+}
+
+view PlayButton() {
+  <button class="small" on.click={telling.play_or_stop()}>
+    if viewing.is_playing {
+      <Icon name={icons.square}/> "Stop"
+    } else {
+      <Icon name={icons.play}/> "Play"
+    }
+  </button>
 }
 
 view Outcome(event: Event) {

@@ -1,4 +1,5 @@
 // A chain as a list: each person, and between them the handover.
+import icons { Icon }
 import ../rules/chain { Chain }
 import ../rules/doubts { Doubt }
 import ../rules/family { Event }
@@ -6,6 +7,7 @@ import ../rules/links { Link }
 import ../rules/wording
 import ../state/library
 import ../state/telling
+import ../state/viewing
 
 pub view Tellers(chain: Chain, event: Event) {
   <ol class="tellers">
@@ -37,12 +39,17 @@ view Handover(at: Size, link: Link) {
   day = telling.days.get(at + 1) else return
 
   <li class="handover" class.is-guess={link.is_guess()}>
-    <div class="handover-card">
+    <button
+      class="handover-card plain"
+      aria-current={link.years().has(viewing.cursor)}
+      on.click={telling.zoom_to_link(at)}
+    >
       <span class="step-number">"{at + 1}"</span>
       <span class="shared-years">{wording.shared_years_text(library.album, link)}</span>
+      <Icon name={icons.zoom_in}/>
       <span class="ages">{wording.handover_text(library.album, link, day)}</span>
       if link.is_guess() { <Guess doubts={link.doubts}/> }
-    </div>
+    </button>
   </li>
 }
 

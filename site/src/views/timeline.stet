@@ -2,16 +2,18 @@
 import extra/zoomable/buttons
 import ../rules/album { Relative }
 import ../state/library
+import ../state/telling
 import ../state/viewing
 import ./bars { LifeBar }
 import ./cursor { AgeTag, CursorFlag, CursorLine, DateField }
 import ./overview { Overview }
 import ./surface { Surface }
+import ./thread { EventPins, Thread }
 
 pub view Timeline() {
   live rows = library.album.rows()
 
-  <section class="timeline" aria-label="Timeline">
+  <section id="timeline" class="timeline" aria-label="Timeline">
     <div class="toolbar">
       <DateField/>
       <buttons.Buttons
@@ -22,7 +24,7 @@ pub view Timeline() {
     </div>
     <div class="chart" style.--rows="{@rows.size}">
       <div class="names">
-        <div class="corner"></div>
+        <div class="corner"><span class="key-stripes"></span>"Stripes: not sure"</div>
         <ol class="lanes">
           for relative in @rows { <Name relative={relative}/> }
         </ol>
@@ -34,6 +36,7 @@ pub view Timeline() {
             <div class="gridline" style.left="{viewing.frame.percent(tick.day)}%"></div>
           }
           for relative in @rows { <Lane relative={relative}/> }
+          if telling.chain is some(chain) { <Thread chain={chain}/> }
           <CursorLine/>
         </div>
       </Surface>
@@ -43,7 +46,15 @@ pub view Timeline() {
 }
 
 view Lane(relative: Relative) {
-  <div class="lane" data-name={relative.name}>
+  live is_bystander = telling.chain is some(chain) and not chain.people().has(relative.index)
+
+  <div
+    id="lane-{relative.id}"
+    class="lane"
+    class.is-bystander={@is_bystander}
+    class.is-bearer={telling.bearer == relative.index}
+    data-name={relative.name}
+  >
     <div class="life"><LifeBar life={relative.life}/></div>
     <AgeTag life={relative.life}/>
   </div>
@@ -67,6 +78,7 @@ view Ruler() {
         <span class="tick" class.minor={not tick.is_major} style.left="{left}%">{tick.label}</span>
       }
     }
+    <EventPins/>
     <CursorFlag/>
   </div>
 }

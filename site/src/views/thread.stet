@@ -1,0 +1,115 @@
+// The story's red thread, drawn over the lives that it passes through.
+import ../rules/calendar { Day }
+import ../rules/chain { Chain }
+import ../rules/links { Link }
+import ../rules/wording
+import ../state/library
+import ../state/telling
+import ../state/viewing
+import ./bars { Stretch }
+
+// The thread drops to each person on the day that they hear, and runs along their life to the next.
+pub view Thread(chain: Chain) {
+  live rows = chain.people().map(row_of)
+  live days = telling.days + [library.today]
+  live drawn_until = if viewing.is_playing { viewing.cursor } else { library.today }
+
+  for at, link in chain.links key at { <SharedYears link={link}/> }
+  <svg
+    class="thread"
+    viewBox="0 0 100 {library.album.relatives.size}"
+    preserveAspectRatio="none"
+    aria-hidden="true"
+  >
+    for at, row in @rows key at {
+      (heard, told) = (@days.get(at) else continue, @days.get(at + 1) else continue)
+      if heard > @drawn_until { continue }
+      is_guess = if at == 0 {
+        not chain.witness_doubts.is_empty()
+      } else {
+        chain.links[at - 1].is_guess()
+      }
+      from = if at == 0 { -1.0 } else { @rows[at - 1] + 0.5 }
+      <line
+        class="drop"
+        class.is-guess={is_guess}
+        x1={across(heard)}
+        x2={across(heard)}
+        y1={from}
+        y2={row + 0.5}
+      />
+      <line
+        class="run"
+        x1={across(heard)}
+        x2={across(min(told, @drawn_until))}
+        y1={row + 0.5}
+        y2={row + 0.5}
+      />
+    }
+  </svg>
+  for at, link in chain.links key at {
+    day = @days.get(at + 1) else continue
+    if day <= @drawn_until and viewing.frame.shows(day) { <Knot at={at} link={link} day={day}/> }
+  }
+}
+
+// Far-off points are brought in close, since a browser draws very long dashed lines badly.
+fn across(day: Day) -> F64 { viewing.frame.percent(day).clamp(-5.0, 105.0) }
+
+fn row_of(person: Size) -> F64 { F64(library.album.relatives.get(person)?.row else 0) }
+
+view SharedYears(link: Link) {
+  live rows = [row_of(link.teller), row_of(link.listener)]
+
+  <Stretch
+    days={link.years()}
+    class="shared"
+    class.is-guess={link.is_guess()}
+    style.--first-row="{min(@rows[0], @rows[1])}"
+    style.--last-row="{max(@rows[0], @rows[1])}"
+  />
+}
+
+view Knot(at: Size, link: Link, day: Day) {
+  // Zoomed in, the knot moves to the start of the shared years, and leaves their middle to the
+  // ages.
+  live left = if viewing.frame.band(link.years()) is some(band) and band.width > 40.0 {
+    max(band.left, 4.0)
+  } else {
+    across(day)
+  }
+
+  <button
+    class="knot step-number plain"
+    class.is-guess={link.is_guess()}
+    aria-label="Handover {at + 1} on the timeline"
+    data-tip={wording.shared_years_text(library.album, link)}
+    style.left="{@left}%"
+    style.--row="{(row_of(link.teller) + row_of(link.listener)) / 2.0}"
+    on.pointerdown={event.stop_propagation()}
+    on.click={telling.zoom_to_link(at)}
+  >
+    "{at + 1}"
+    if link.is_guess() { "?" }
+  </button>
+}
+
+// A pin on the ruler for each event. The chosen one is where the thread starts.
+pub view EventPins() {
+  for happening in telling.events {
+    day = happening.days(library.today).typical_day()
+    if not viewing.frame.shows(day) { continue }
+    is_chosen = happening.id == telling.event?.id
+    <button
+      class="pin plain"
+      aria-label="{happening.title} on the timeline"
+      aria-pressed={is_chosen}
+      data-tip={happening.title}
+      style.left="{across(day)}%"
+      on.pointerdown={event.stop_propagation()}
+      on.click={telling.choose(happening.id)}
+    >
+      "★"
+    </button>
+  }
+}

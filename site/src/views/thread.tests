@@ -1,0 +1,71 @@
+import test_tabs { BrowserTab, css, open_tab, wait }
+import ../helpers { covers, go_to, in_lane, point_at_year, x_of }
+
+with test_tabs
+
+fn middle_of_bar(tab: BrowserTab, name: Str) -> F64 {
+  box = tab.bounding_boxes(in_lane(name, ".home"))[0]
+  box.y + box.height / 2.0
+}
+
+test "the thread runs along each teller's life, from the day they hear to the day they tell" {
+  tab = open_tab("/")
+  names = ["Bridget Flynn", "Nora Keane", "Frank Doyle", "Maya Okafor"]
+  years = [1839.0, 1904.5, 1960.5, 2024.5, 2027.2]
+  runs = tab.bounding_boxes(css(".thread .run"))
+  expect runs.size == 4
+  for at, run in runs {
+    middle = x_of(tab, (years[at] + years[at + 1]) / 2.0)
+    expect (run.x + run.width / 2.0 - middle).abs() < 2.0
+    expect (run.y + run.height / 2.0 - middle_of_bar(tab, names[at]) - 9.0).abs() < 2.0
+  }
+}
+
+test "a handover zooms to its shared years, which join the two lives" {
+  tab = open_tab("/")
+  tab.click(css(".handover-card", showing: "Liverpool"))
+  wait(1s)
+  expect tab.texts(css(".years-shown")) == ["Showing 1944–1977"]
+  expect tab.value("Cursor’s date") == "1 July 1960"
+  expect tab.texts(in_lane("Frank Doyle", ".age")) == ["15–16"]
+  expect covers(tab, css(".shared"), 1951.0, 1971.0)
+  box = tab.bounding_box(css(".shared"))
+  expect (box.y + 12.0 - middle_of_bar(tab, "Nora Keane")).abs() < 2.0
+  expect (box.y + box.height - 13.0 - middle_of_bar(tab, "Frank Doyle")).abs() < 2.0
+}
+
+test "the timeline's own pins and knots can be pressed, and a guess is marked there too" {
+  tab = open_tab("/")
+  expect tab.count(css(".plot .is-guess")) == 0
+  tab.click("The great canoe race on the timeline")
+  expect tab.texts(css(".knot")) == ["1?", "2"] and tab.count(css(".shared.is-guess")) == 1
+  tab.click("Handover 1 on the timeline")
+  wait(1s)
+  expect tab.texts(css(".years-shown")) == ["Showing 1954–1967"]
+}
+
+test "the age of whoever has the story is picked out" {
+  tab = open_tab("/")
+  go_to(tab, "1930")
+  expect tab.attribute(css(".is-bearer"), "data-name") == "Nora Keane"
+  go_to(tab, "1838")
+  expect tab.count(css(".is-bearer")) == 0
+}
+
+test "Play draws the thread down to today, unless the cursor is taken over" {
+  tab = open_tab("/")
+  tab.set_frame_rate(10)
+  tab.click("Play")
+  wait(1500ms)
+  expect tab.count(css(".thread .run")) == 1 and tab.is_visible("Stop")
+  wait(12s)
+  expect tab.value("Cursor’s date") == "1 March 2027" and tab.count(css(".thread .run")) == 4
+
+  tab.click("Play")
+  wait(1500ms)
+  point_at_year(tab, 1800.5)
+  tab.pointer_down()
+  tab.pointer_up()
+  wait(3s)
+  expect tab.texts(css(".flag")) == ["1800"] and tab.is_visible("Play")
+}

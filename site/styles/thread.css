@@ -1,0 +1,70 @@
+.plot .lane { scroll-margin-block: calc(var(--ruler-height) + 20px) 20px }
+.life { transition: opacity 0.3s }
+.is-bystander .life { opacity: 0.5 }
+.is-bearer .age { border-color: var(--thread); background: var(--thread); color: var(--paper) }
+
+/* The thread runs along the foot of each bar, so that it doesn't cross out the place names. */
+.thread {
+  position: absolute;
+  inset: 0;
+  z-index: 2;
+  width: 100%;
+  height: 100%;
+  overflow: visible;
+  translate: 0 calc(var(--bar-height) / 2);
+  pointer-events: none;
+}
+
+.thread line { stroke: var(--thread); stroke-linecap: round; stroke-width: 3px; vector-effect: non-scaling-stroke }
+.thread .is-guess { stroke: var(--guess); stroke-dasharray: 1 6 }
+
+.shared {
+  --tone: var(--thread);
+  position: absolute;
+  top: calc((var(--first-row) + 0.5) / var(--rows) * 100% - var(--bar-height) / 2 - 3px);
+  height: calc((var(--last-row) - var(--first-row)) / var(--rows) * 100% + var(--bar-height) + 7px);
+  min-width: 3px;
+  border: 1px solid color-mix(in srgb, var(--tone) 55%, transparent);
+  border-radius: 5px;
+  background: color-mix(in srgb, var(--tone) 11%, transparent);
+}
+
+.shared.is-guess { --tone: var(--guess); border: 1.5px dashed var(--guess) }
+
+.knot {
+  position: absolute;
+  top: calc((var(--row) + 0.5) / var(--rows) * 100%);
+  z-index: 4;
+  width: auto;
+  min-width: 22px;
+  height: 22px;
+  min-height: 0;
+  padding: 0 4px;
+  translate: -50% -50%;
+  border: 2px solid var(--paper);
+  border-radius: 11px;
+  cursor: zoom-in;
+}
+
+.knot.is-guess { background: var(--guess) }
+
+.pin {
+  position: absolute;
+  top: 2px;
+  display: block;
+  width: 20px;
+  height: 24px;
+  min-height: 0;
+  padding: 0;
+  translate: -50%;
+  color: var(--faint-ink);
+  font-size: 0.85rem;
+  line-height: 24px;
+  text-align: center;
+}
+
+.pin[aria-pressed="true"] { z-index: 1; background: none; color: var(--thread); font-size: 1.35rem }
+
+.handover-card { cursor: zoom-in }
+.handover-card > svg { color: var(--faint-ink) }
+.handover-card:hover, .handover-card[aria-current="true"] { border-color: var(--thread); background: var(--desk) }
