@@ -4,5 +4,6 @@
 @import "./styles/cursor.css";
 @import "./styles/story.css";
 @import "./styles/thread.css";
+@import "./styles/people.css";
 
 @palette { color: #b5371f; gray: warm }

@@ -1,6 +1,6 @@
 // Who Could Have Met: a family's lifetimes, and the shortest way for a story to come down them.
 import widgets/tooltips
-import ./views/story_panel { StoryPanel }
+import ./views/side_panel { SidePanel }
 import ./views/timeline { Timeline }
 
 view Page() {
@@ -13,7 +13,7 @@ view Page() {
     </header>
     <main>
       <Timeline/>
-      <aside class="panel"><StoryPanel/></aside>
+      <SidePanel/>
     </main>
     <tooltips.Tooltips/>
   </div>

@@ -37,9 +37,13 @@ body { background: var(--desk); color: var(--ink) }
 .panel {
   flex: none;
   width: clamp(320px, 30vw, 440px);
-  padding: 14px 16px;
+  padding: 4px 16px 14px;
   overflow-y: auto;
   border: 1px solid var(--rule);
   border-radius: 12px;
   background: var(--paper);
 }
+
+.panel [role="tablist"] { margin-bottom: 12px }
+.panel [role="tab"] { font-size: 0.85rem }
+.panel [role="tabpanel"] { display: block; margin: 0; padding: 0 }

@@ -19,7 +19,7 @@
 .chip-button:hover { background: var(--desk) }
 .chip-button[aria-pressed="true"] { border-color: var(--thread); background: var(--thread); color: var(--paper) }
 
-.panel article { margin-top: 12px; padding-top: 12px; border-top: 1px solid var(--rule) }
+.story { margin-top: 12px; padding-top: 12px; border-top: 1px solid var(--rule) }
 .panel article > header { display: flex; align-items: start; gap: 4px }
 .panel hgroup { flex: 1; min-width: 0; margin: 0; overflow-wrap: anywhere }
 .panel h2 { margin: 0; font: 700 1.35rem / 1.15 var(--font-heading) }

@@ -4,6 +4,7 @@ import ../rules/chain { Chain }
 import ../rules/links { Link }
 import ../rules/wording
 import ../state/library
+import ../state/panel
 import ../state/telling
 import ../state/viewing
 import ./bars { Stretch }
@@ -107,7 +108,7 @@ pub view EventPins() {
       data-tip={happening.title}
       style.left="{across(day)}%"
       on.pointerdown={event.stop_propagation()}
-      on.click={telling.choose(happening.id)}
+      on.click={panel.show_event(happening.id)}
     >
       "★"
     </button>

@@ -2,11 +2,13 @@
 import extra/zoomable/buttons
 import ../rules/album { Relative }
 import ../state/library
+import ../state/panel
 import ../state/telling
 import ../state/viewing
 import ./bars { LifeBar }
 import ./cursor { AgeTag, CursorFlag, CursorLine, DateField }
 import ./overview { Overview }
+import ./person_panel { MeetingMarks }
 import ./surface { Surface }
 import ./thread { EventPins, Thread }
 
@@ -36,7 +38,7 @@ pub view Timeline() {
             <div class="gridline" style.left="{viewing.frame.percent(tick.day)}%"></div>
           }
           for relative in @rows { <Lane relative={relative}/> }
-          if telling.chain is some(chain) { <Thread chain={chain}/> }
+          if panel.tab == :story and telling.chain is some(chain) { <Thread chain={chain}/> }
           <CursorLine/>
         </div>
       </Surface>
@@ -46,26 +48,33 @@ pub view Timeline() {
 }
 
 view Lane(relative: Relative) {
-  live is_bystander = telling.chain is some(chain) and not chain.people().has(relative.index)
+  live is_bystander = panel.featured is some(people) and not people.has(relative.index)
 
   <div
     id="lane-{relative.id}"
     class="lane"
     class.is-bystander={@is_bystander}
-    class.is-bearer={telling.bearer == relative.index}
+    class.is-bearer={panel.tab == :story and telling.bearer == relative.index}
     data-name={relative.name}
   >
     <div class="life"><LifeBar life={relative.life}/></div>
+    if panel.tab == :person { <MeetingMarks person={relative.index}/> }
     <AgeTag life={relative.life}/>
   </div>
 }
 
 view Name(relative: Relative) {
   <li class="lane" data-presence={relative.life.presence(viewing.cursor)}>
-    <div class="name">
+    <button
+      class="name plain"
+      aria-label={relative.name}
+      aria-description={relative.relation}
+      aria-current={panel.tab == :person and panel.person?.id == relative.id}
+      on.click={panel.show_person(relative.id)}
+    >
       <strong>{relative.name}</strong>
       <small>{relative.relation}</small>
-    </div>
+    </button>
   </li>
 }
 

@@ -1,0 +1,70 @@
+// One person, and everyone they could have met.
+import icons { Icon }
+import ../rules/meetings { Meeting }
+import ../state/library
+import ../state/panel
+import ../state/telling
+import ../state/viewing
+import ./bars { Stretch, color_of }
+
+pub view PersonPanel() {
+  person = panel.person else return
+
+  <article class="person">
+    <header>
+      <hgroup>
+        <h2>{person.name}</h2>
+        <p class="relation">
+          {person.relation}
+          if not person.route.is_empty() { ": your {person.route}" }
+        </p>
+        <p class="dates">{person.dates}</p>
+      </hgroup>
+    </header>
+    <p class="headline">{count_text()}</p>
+    <ul class="meetings">
+      for at, meeting in panel.meetings key at { <MeetingRow id={person.id} meeting={meeting}/> }
+    </ul>
+    <p class="aside">
+      "Two people count if they lived in the same place when both were at least {telling.memory_age}. "
+      "Pick any name on the timeline to see whom they could have met."
+    </p>
+  </article>
+}
+
+fn count_text() -> Text {
+  count = Set.of(panel.meetings.map(it => it.other)).size
+  if count == 0 { return "Couldn’t remember meeting anyone here" }
+  "Could have met {count.with_noun("person", "people")} here"
+}
+
+view MeetingRow(id: Int, meeting: Meeting) {
+  other = library.album.relatives.get(meeting.other) else return
+
+  <li>
+    <button
+      class="meeting plain"
+      on.click={viewing.visit(meeting.years, meeting.years.typical_day(), [other.id, id])}
+    >
+      <span class="swatch" data-color={color_of(meeting.place)}></span>
+      <span>
+        <strong>{other.name}</strong>
+        " "
+        <small>
+          "{library.album.lives.place_name(meeting.place)}, {meeting.years.years_text()}"
+        </small>
+      </span>
+      if meeting.is_guess { <span class="guess">" " <b>"Guess"</b></span> }
+      <Icon name={icons.zoom_in}/>
+    </button>
+  </li>
+}
+
+// On the timeline, this outlines the years of one life that were shared with the chosen person.
+pub view MeetingMarks(person: Size) {
+  for at, meeting in panel.meetings key at {
+    if meeting.other == person {
+      <Stretch days={meeting.years} class="met" class.is-guess={meeting.is_guess}/>
+    }
+  }
+}
