@@ -9,6 +9,9 @@
   --faint-ink: light-dark(#6c5f4f, #b3a794);
   --thread: light-dark(#c3331a, #ff7d5e);
   --guess: light-dark(#8a5a00, #f2c14e);
+  --background: var(--paper);
+  --card: var(--paper);
+  --popover: var(--paper);
 }
 
 body { background: var(--desk); color: var(--ink) }

@@ -23,3 +23,9 @@
 .meeting small { display: block; color: var(--faint-ink); font-size: 0.78rem }
 .meeting > svg { flex: none; color: var(--faint-ink) }
 .swatch { flex: none; width: 10px; height: 26px; border-radius: 4px; background: var(--place) }
+
+.roll-call hgroup { margin-bottom: 10px }
+.roll-call table { font-size: 0.85rem }
+.roll-call :is(th, td) { padding-inline: 8px; white-space: normal }
+.roll-call td { padding-block: 5px; line-height: 1.25 }
+.roll-call small { display: block; color: var(--faint-ink); font-size: 0.75rem }

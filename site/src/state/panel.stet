@@ -6,6 +6,7 @@ import ./telling
 
 pub table Tab | label: Str {
   story       | "The story"
+  alive       | "Who was alive"
   person      | "Who met whom"
 }
 
@@ -24,6 +25,7 @@ pub live meetings: List<Meeting> = if @person is some(chosen) {
 // The timeline dims those who have no part in what the panel shows.
 pub live featured: List<Size>? = match @tab {
   :story => telling.chain?.people()
+  :alive => none
   :person => @person.map(chosen => [chosen.index] + @meetings.map(it => it.other))
 }
 

@@ -1,6 +1,7 @@
 import widgets/tabs
 import ../state/panel { Tab }
 import ./person_panel { PersonPanel }
+import ./roll_call { RollCall }
 import ./story_panel { StoryPanel }
 
 pub view SidePanel() {
@@ -17,6 +18,7 @@ pub view SidePanel() {
     <tabs.Panel id="panel">
       match panel.tab {
         :story => <StoryPanel/>
+        :alive => <RollCall/>
         :person => <PersonPanel/>
       }
     </tabs.Panel>
