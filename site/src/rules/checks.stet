@@ -1,0 +1,93 @@
+// What a family has to be like, whether it's typed in or opened from a file.
+import ./calendar { Day, year_length }
+import ./family { Event, Family, Person }
+import ./lives { is_parent_of }
+
+pub const max_name_length = 50
+pub const max_moves = 12
+
+const oldest_age = 120
+const youngest_parent = 10
+
+// The part of a form that a problem is with.
+pub type Field = name | tie | born | birthplace | move_place(Size) | move_date(Size) | died | when | place
+
+pub data Problem { field: Field, message: Text }
+
+pub fn refuse(field: Field, message: Str) -> never fails Problem { fail Problem { field, message } }
+
+// Dates are only refused if they can't be right however they fall.
+pub fn check_person(person: Person, family: Family, today: Day) fails Problem {
+  check_name(person.name, :name, "Type a name.")
+  check_length(person.birthplace, :birthplace)
+  if person.born.span().first > today { refuse(:born, "That date hasn’t come yet.") }
+  last_move = check_moves(person, today)
+  check_death(person, last_move, today)
+  for other in family.people { check_generations(person, other) }
+}
+
+pub fn check_event(event: Event, today: Day) fails Problem {
+  check_name(event.title, :name, "Say what happened.")
+  check_length(event.place, :place)
+  if event.when.span().first > today { refuse(:when, "That date hasn’t come yet.") }
+}
+
+fn check_name(name: Str, field: Field, if_blank: Str) fails Problem {
+  if name.is_blank() { refuse(field, if_blank) }
+  check_length(name, field)
+}
+
+fn check_length(name: Str, field: Field) fails Problem {
+  if name.char_count() > max_name_length { refuse(field, "Use {max_name_length} letters or fewer.") }
+}
+
+// Returns the earliest day that all the moves could have been made by.
+fn check_moves(person: Person, today: Day) -> Day fails Problem {
+  if person.moves.size > max_moves { refuse(:birthplace, "There’s room for {max_moves} moves.") }
+  born = person.born.span()
+  var earliest = born.first
+  for at, move in person.moves {
+    check_name(move.place, :move_place(at), "Say where the move was to.")
+    days = move.when.span()
+    if days.first > today { refuse(:move_date(at), "That date hasn’t come yet.") }
+    if days.last < born.first { refuse(:move_date(at), "That’s before {person.name} was born.") }
+    if days.last < earliest { refuse(:move_date(at), "The moves aren’t in order.") }
+    if is_too_old(person, days.first) { refuse(:move_date(at), too_old_text(person)) }
+    earliest = max(earliest, days.first)
+  }
+
+  earliest
+}
+
+fn check_death(person: Person, last_move: Day, today: Day) fails Problem {
+  match person.death {
+    :living => if is_too_old(person, today) {
+      refuse(:born, "{too_old_text(person)} Check the year, or say that they’ve died.")
+    }
+    :on(when) => {
+      days = when.span()
+      if days.first > today { refuse(:died, "That date hasn’t come yet.") }
+      if days.last < person.born.span().first { refuse(:died, "That’s before {person.name} was born.") }
+      if days.last < last_move { refuse(:died, "That’s before {person.name}’s last move.") }
+      if is_too_old(person, days.first) { refuse(:died, too_old_text(person)) }
+    }
+    :unknown => {}
+  }
+}
+
+fn is_too_old(person: Person, day: Day) -> Bool {
+  day - person.born.span().last >= (oldest_age + 1) * year_length
+}
+
+fn too_old_text(person: Person) -> Text { "That would make {person.name} over {oldest_age}." }
+
+// This catches a mistyped century, or a mother who was meant to be a daughter.
+fn check_generations(person: Person, other: Person) fails Problem {
+  if other.id == person.id { return }
+  for (parent, child) in [(person, other), (other, person)] {
+    gap = child.born.span().last - parent.born.span().first
+    if is_parent_of(parent, child) and gap < youngest_parent * year_length {
+      refuse(:born, "{parent.name} would be too young to be {child.name}’s parent.")
+    }
+  }
+}

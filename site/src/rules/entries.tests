@@ -1,0 +1,77 @@
+import ./invented { invented_family }
+
+const today = calendar.day_of(2027, 3, 1)
+
+// She's the mother of Daniel, who was born on 21 January 1981.
+const ada = PersonEntry { name: "Ada", role: :mother, tied_to: 4, born: "1950" }
+
+fn verdict(take entry: PersonEntry, id: Int = 99) -> Text {
+  entry.tidy()
+  _ = entry.read(id, invented_family, today) catch problem { return problem.message }
+  "fine"
+}
+
+fn moving(dates: [Str]) -> PersonEntry {
+  PersonEntry {
+    ..ada,
+    moves: List.filled_by(dates.size, row => MoveEntry {
+      row,
+      place: "Place {row}",
+      when: dates[row],
+    }),
+  }
+}
+
+fn dying(date: Str) -> PersonEntry { PersonEntry { ..moving(["1990"]), fate: :died, died: date } }
+
+test "everyone in the invented family comes back from a form unchanged" {
+  for person in invented_family.people {
+    expect PersonEntry.of(person).read(person.id, invented_family, today) == person
+  }
+
+  for event in invented_family.events { expect EventEntry.of(event).read(event.id, today) == event }
+}
+
+test "what's missing is asked for" {
+  expect verdict(ada) == "fine"
+  expect verdict(PersonEntry { ..ada, name: " " }) == "Type a name."
+  expect verdict(PersonEntry { ..ada, name: "a".repeat(51) }) == "Use 50 letters or fewer."
+  expect verdict(PersonEntry { ..ada, role: none }).starts_with("Choose how")
+  expect verdict(PersonEntry { ..ada, tied_to: 77 }).starts_with("Choose how")
+  expect verdict(dying("")).starts_with("Type a date")
+  expect verdict(PersonEntry { ..ada, moves: [MoveEntry { row: 0, when: "1960" }] })
+    == "Say where the move was to."
+  expect EventEntry { title: "Fire", when: "1900" }.read(1, today) fails Problem {
+    field: :place,
+    ..,
+  }
+}
+
+test "dates that can't be right are refused, and those that just could be aren't" {
+  expect verdict(PersonEntry { ..ada, born: "2 March 2027" }) == "That date hasn’t come yet."
+  expect verdict(PersonEntry { ..ada, born: "1905" }).starts_with("That would make Ada over 120.")
+  expect verdict(PersonEntry { ..ada, born: "1906" }) == "fine"
+  expect verdict(moving(["1949"])) == "That’s before Ada was born."
+  expect verdict(moving(["about 1949"])) == "fine"
+  expect verdict(dying("1949")) == "That’s before Ada was born."
+  expect verdict(dying("1989")) == "That’s before Ada’s last move."
+  expect verdict(dying("1990")) == "fine"
+  expect verdict(dying("2028")) == "That date hasn’t come yet."
+}
+
+test "a parent has to be older than their child, whichever of them is being typed" {
+  expect verdict(PersonEntry { ..ada, born: "1990" })
+    == "Ada would be too young to be Daniel Okafor’s parent."
+  expect verdict(PersonEntry { ..ada, role: :daughter })
+    == "Daniel Okafor would be too young to be Ada’s parent."
+  daniel = PersonEntry { name: "Daniel", role: :father, tied_to: 1, born: "1951" }
+  expect verdict(daniel, id: 4) == "Ngozi Okafor would be too young to be Daniel’s parent."
+}
+
+test "moves are sorted only if they're plainly out of order" {
+  var muddled = moving(["1990", "1960"]), visit = moving(["June 1990", "1990"])
+  muddled.moves.push(MoveEntry { row: 2 })
+  muddled.tidy()
+  visit.tidy()
+  expect muddled.moves.map(it => it.row) == [1, 0] and visit.moves.map(it => it.row) == [0, 1]
+}
