@@ -5,5 +5,6 @@
 @import "./styles/story.css";
 @import "./styles/thread.css";
 @import "./styles/people.css";
+@import "./styles/forms.css";
 
 @palette { color: #b5371f; gray: warm }

@@ -1,20 +1,27 @@
 // Who Could Have Met: a family's lifetimes, and the shortest way for a story to come down them.
+import widgets/toasts
 import widgets/tooltips
+import ./rules/family { Family }
+import ./state/forms
+import ./state/library
+import ./views/masthead { Masthead }
+import ./views/person_form { PersonForm }
 import ./views/side_panel { SidePanel }
 import ./views/timeline { Timeline }
 
 view Page() {
   <div class="page">
-    <header class="masthead">
-      <hgroup>
-        <h1>"Who Could Have Met"</h1>
-        <p>"How few people does it take to carry a story down to you?"</p>
-      </hgroup>
-    </header>
+    <Masthead/>
     <main>
       <Timeline/>
       <SidePanel/>
     </main>
+    match forms.current {
+      some(:first_person) => <PersonForm family={Family {}} id={none}/>
+      some(:person(id)) => <PersonForm family={library.family} id={id}/>
+      none => {}
+    }
+    <toasts.ToastList/>
     <tooltips.Tooltips/>
   </div>
 }

@@ -30,3 +30,23 @@ pub fn go_to(tab: BrowserTab, date: Str) {
 pub fn point_at_year(tab: BrowserTab, year: F64) {
   tab.point_at(css(".plot"), x_of(tab, year) - tab.bounding_box(css(".plot")).x, 35.0)
 }
+
+pub fn start_own_family(tab: BrowserTab) {
+  tab.click("My family")
+  tab.type("Name", "Ivy Lund")
+  tab.type("Born", "2 May 2017")
+  tab.type("Birthplace", "Leeds")
+  tab.click("Save")
+}
+
+// Leaves the form open, so that more can be filled in.
+pub fn describe(tab: BrowserTab, name: Str, role: Str, of: Str, born: Str, birthplace: Str) {
+  tab.click("Add a relative")
+  tab.type("Name", name)
+  tab.type("Is the", role)
+  tab.type("Of", of)
+  tab.type("Birthplace", birthplace)
+  tab.type("Born", born)
+}
+
+pub fn names(tab: BrowserTab) -> List<Text> { tab.texts(css(".name strong")) }

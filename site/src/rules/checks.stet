@@ -10,7 +10,16 @@ const oldest_age = 120
 const youngest_parent = 10
 
 // The part of a form that a problem is with.
-pub type Field = name | tie | born | birthplace | move_place(Size) | move_date(Size) | died | when | place
+pub type Field =
+  | name
+  | tie
+  | born
+  | birthplace
+  | move_place(Size)
+  | move_date(Size)
+  | died
+  | when
+  | place
 
 pub data Problem { field: Field, message: Text }
 
@@ -38,7 +47,9 @@ fn check_name(name: Str, field: Field, if_blank: Str) fails Problem {
 }
 
 fn check_length(name: Str, field: Field) fails Problem {
-  if name.char_count() > max_name_length { refuse(field, "Use {max_name_length} letters or fewer.") }
+  if name.char_count() > max_name_length {
+    refuse(field, "Use {max_name_length} letters or fewer.")
+  }
 }
 
 // Returns the earliest day that all the moves could have been made by.
@@ -50,7 +61,10 @@ fn check_moves(person: Person, today: Day) -> Day fails Problem {
     check_name(move.place, :move_place(at), "Say where the move was to.")
     days = move.when.span()
     if days.first > today { refuse(:move_date(at), "That date hasn’t come yet.") }
-    if days.last < born.first { refuse(:move_date(at), "That’s before {person.name} was born.") }
+    if days.last < born.first {
+      refuse(:move_date(at), "That’s before {person.name} was born.")
+    }
+
     if days.last < earliest { refuse(:move_date(at), "The moves aren’t in order.") }
     if is_too_old(person, days.first) { refuse(:move_date(at), too_old_text(person)) }
     earliest = max(earliest, days.first)
@@ -67,7 +81,10 @@ fn check_death(person: Person, last_move: Day, today: Day) fails Problem {
     :on(when) => {
       days = when.span()
       if days.first > today { refuse(:died, "That date hasn’t come yet.") }
-      if days.last < person.born.span().first { refuse(:died, "That’s before {person.name} was born.") }
+      if days.last < person.born.span().first {
+        refuse(:died, "That’s before {person.name} was born.")
+      }
+
       if days.last < last_move { refuse(:died, "That’s before {person.name}’s last move.") }
       if is_too_old(person, days.first) { refuse(:died, too_old_text(person)) }
     }

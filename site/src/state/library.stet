@@ -1,11 +1,74 @@
-// The family that's open.
+// The two families that this browser keeps, and which of them is open.
+import json { Json }
 import locale
+import storage
 import time
+import widgets/toasts
 import ../rules/album { Album }
 import ../rules/calendar { Day }
-import ../rules/invented { invented_family }
+import ../rules/family { Family, Person }
+import ../rules/invented { famous_events, invented_family }
+
+// `invented` is none until someone changes the invented family.
+data Shelf { own: Family = Family {}, invented: Family? = none }
+Shelf is Json
+
+// An Undo after another tab has saved would erase that tab's work.
+live shelf = storage.slot("families", Shelf {}, on.outside_change: offer_undo.stop())
 
 pub var today: Day = calendar.day_from(locale.local_date(Clock.now()) else time.date(Clock.now()))
+var wants_own = not @shelf.value.own.people.is_empty()
 
-pub live family = invented_family
+pub live has_own = not @shelf.value.own.people.is_empty()
+pub live is_own_open = @wants_own and @has_own
+
+pub live family: Family = if @is_own_open {
+  @shelf.value.own
+} else {
+  @shelf.value.invented else invented_family
+}
+
 pub live album = Album.of(@family, @today)
+
+pub fn open_own(is_own: Bool) { @wants_own = is_own }
+
+pub fn start_own(child: Person) {
+  offer_undo.stop()
+  @shelf.change(it => if it.own.people.is_empty() {
+    it.own = Family { people: [child], events: famous_events }
+  })
+
+  @wants_own = true
+}
+
+// A new person has no id yet. This returns the one that they get.
+pub fn save_person(id: Int?, person: Person) -> Int {
+  offer_undo.stop()
+  is_own = @is_own_open
+  @shelf.change(it => {
+    edit opened = it.open(is_own)
+    given_id = id else opened.new_person_id()
+    opened.put_person(Person { ..person, id: given_id })
+    given_id
+  })
+}
+
+pub fn remove_person(id: Int) {
+  name = copy (@family.person(id) else return).name
+  (before, is_own) = (copy @shelf.value, @is_own_open)
+  @shelf.change(it => it.open(is_own).remove_person(id))
+  offer_undo("Removed {name}.", before)
+}
+
+fn Shelf.open(edit self, is_own: Bool) -> edit Family {
+  if is_own { return @own }
+  if @invented is none { @invented = invented_family }
+  @invented else panic("it has just been set")
+}
+
+// Any later change stops this, since Undo would take that back too.
+action offer_undo(message: Text, before: Shelf) {
+  restart if running
+
+  if await toasts.show_with_button(message, "Undo") { @shelf.set(before) }
+}

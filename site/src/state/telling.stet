@@ -37,7 +37,12 @@ pub live bearer: Size? = {
   if at is some(step) and @chain is some(chain) { chain.people().get(step) } else { none }
 }
 
-task start_at_the_event { show_event() }
+task start_at_the_first_event {
+  restart on library.is_own_open
+
+  @chosen_id = none
+  show_event()
+}
 
 pub fn choose(id: Int) {
   @chosen_id = id

@@ -78,6 +78,12 @@ pub fn visit(years: Span, day: Day, ids: [Int]) {
   for id in ids { Window.scroll_into_view("lane-{id}") }
 }
 
+// Brings a person's whole life into sight.
+pub fn show_life(id: Int) {
+  glide_to(none)
+  Window.scroll_into_view("lane-{id}")
+}
+
 // Sweeps the cursor from each of these days to the next, with a rest at each.
 pub action play(days: List<Day>) {
   restart if running

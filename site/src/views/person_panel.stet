@@ -1,6 +1,7 @@
 // One person, and everyone they could have met.
 import icons { Icon }
 import ../rules/meetings { Meeting }
+import ../state/forms
 import ../state/library
 import ../state/panel
 import ../state/telling
@@ -20,6 +21,9 @@ pub view PersonPanel() {
         </p>
         <p class="dates">{person.dates}</p>
       </hgroup>
+      <button class="small" on.click={forms.open(:person(person.id))}>
+        <Icon name={icons.pencil}/>"Change"
+      </button>
     </header>
     <p class="headline">{count_text()}</p>
     <ul class="meetings">

@@ -1,0 +1,58 @@
+// The pieces that the forms share.
+import text_search
+import unicode
+import widgets/combobox
+import ../rules/checks { Field, Problem }
+
+pub fn id_of(field: Field) -> HtmlName {
+  match field {
+    :name => "field-name"
+    :tie => "field-tie"
+    :born => "field-born"
+    :birthplace => "field-birthplace"
+    :move_place(at) => "field-move-place-{at}"
+    :move_date(at) => "field-move-date-{at}"
+    :died => "field-died"
+    :when => "field-when"
+    :place => "field-place"
+  }
+}
+
+pub view TextField(label: Str, field: Field, edit text: Text, problem: Problem?, ...input) {
+  <label>
+    {label}
+    <input
+      id={id_of(field)}
+      autocomplete="off"
+      aria-invalid={problem?.field == field}
+      value={edit @text}
+      ...
+    />
+  </label>
+}
+
+// Two people only meet if their place is spelled the same way, so this offers the known spellings.
+pub view PlaceField(label: Str, field: Field, edit text: Text, places: [Text], problem: Problem?) {
+  live matches =
+    places.filter(place => text_search.contains(place, unicode.trim(@text)) and place != @text)
+
+  <div class="place-field">
+    <label for={id_of(field)}>{label}</label>
+    <combobox.Combobox
+      id={id_of(field)}
+      placeholder="A town or city"
+      aria-invalid={problem?.field == field}
+      text={@text}
+      options={@matches}
+      no_options=""
+      on.input={@text = value}
+      on.pick={@text = value}
+    >
+      view row(place) { {place} }
+    </combobox.Combobox>
+  </div>
+}
+
+pub view ProblemNote(problem: Problem?) {
+  if problem is some(found) { <p class="alert danger" role="alert">{found.message}</p> }
+}

@@ -1,0 +1,175 @@
+// Adding a relative, or changing one.
+import icons { Icon }
+import widgets/dialog
+import ../rules/checks { Problem, max_moves }
+import ../rules/entries { Fate, MoveEntry, PersonEntry }
+import ../rules/family { Family }
+import ../rules/kinship
+import ../rules/roles { Role }
+import ../state/forms
+import ../state/library
+import ../state/viewing
+import ./form_parts { PlaceField, ProblemNote, TextField, id_of }
+
+// With an empty family, this asks the child about herself.
+pub view PersonForm(family: Family, id: Int?) {
+  var entry = first_entry(family, id)
+  var problem: Problem? = none
+
+  live own_id = id else family.new_person_id()
+  live is_child = family.people.is_empty() or family.is_child(@own_id)
+  live title = title_for(family, id)
+
+  fn save() {
+    @entry.tidy()
+    person = @entry.read(@own_id, family, library.today) catch found {
+      Window.focus(id_of(found.field))
+      @problem = found
+      return
+    }
+
+    if family.people.is_empty() {
+      library.start_own(person)
+    } else {
+      viewing.show_life(library.save_person(id, person))
+    }
+
+    forms.close()
+  }
+
+  <dialog.AlertDialog class="entry" role="dialog" aria-label={@title} on.close={forms.close()}>
+    <form on.submit={save()} on.input={@problem = none}>
+      <h2>{@title}</h2>
+      <TextField label="Name" field={:name} text={edit @entry.name} problem={@problem} autofocus/>
+      if not @is_child {
+        <TieFields entry={edit @entry} family={family} id={@own_id} problem={@problem}/>
+      }
+      <div class="pair">
+        <TextField
+          label="Born"
+          field={:born}
+          text={edit @entry.born}
+          problem={@problem}
+          placeholder={if @is_child { "14 March 2016" } else { "1931" }}
+        />
+        <PlaceField
+          label="Birthplace"
+          field={:birthplace}
+          text={edit @entry.birthplace}
+          places={family.places()}
+          problem={@problem}
+        />
+      </div>
+      <p class="hint">
+        "A year is enough. If you’re guessing, write “about 1931”. People can only meet if you say where they lived."
+      </p>
+      <MoveFields moves={edit @entry.moves} places={family.places()} problem={@problem}/>
+      if not @is_child { <DeathFields entry={edit @entry} problem={@problem}/> }
+      <ProblemNote problem={@problem}/>
+      <footer>
+        if id is some(saved) and not @is_child {
+          <button
+            type="button"
+            class="ghost danger"
+            on.click={
+              library.remove_person(saved)
+              forms.close()
+            }
+          >
+            "Remove"
+          </button>
+        }
+        <button type="button" on.click={forms.close()}>"Cancel"</button>
+        <button class="primary">"Save"</button>
+      </footer>
+    </form>
+  </dialog.AlertDialog>
+}
+
+fn title_for(family: Family, id: Int?) -> Text {
+  if id is not none { return "Change details" }
+  if family.people.is_empty() { return "Start with yourself" }
+  if library.is_own_open { "Add to your family" } else { "Add to the invented family" }
+}
+
+fn first_entry(family: Family, id: Int?) -> PersonEntry {
+  if id is some(saved) and family.person(saved) is some(person) { return PersonEntry.of(person) }
+  PersonEntry { tied_to: family.people.first()?.id }
+}
+
+view TieFields(edit entry: PersonEntry, family: Family, id: Int, problem: Problem?) {
+  // Tying someone to a person who is tied through them would cut both off from the child.
+  live others = family.people.filter(other => not kinship.is_tied_through(family, other.id, id))
+
+  <div class="pair">
+    <label>
+      "Is the"
+      <select id={id_of(:tie)} aria-invalid={problem?.field == :tie} value={edit @entry.role}>
+        <option value="">"Choose…"</option>
+        for role in Role.all { <option value={role.name}>{role.name}</option> }
+      </select>
+    </label>
+    <label>
+      "Of"
+      <select value={edit @entry.tied_to}>
+        <option value="">"Choose…"</option>
+        for other in @others { <option value="{other.id}">{other.name}</option> }
+      </select>
+    </label>
+  </div>
+  if @entry.role is some(role)
+      and @entry.tied_to is some(to)
+      and kinship.path_to(family, to) is some(path) {
+    <p class="hint preview">
+      "That makes them your " <b>{kinship.relation_text(path + [role])}</b> "."
+    </p>
+  }
+}
+
+view MoveFields(edit moves: List<MoveEntry>, places: [Text], problem: Problem?) {
+  fn add() {
+    @moves.push(MoveEntry { row: (@moves.map(it => it.row).max() else 0) + 1 })
+    Window.focus(id_of(:move_place(@moves.size - 1)))
+  }
+
+  for at, move in @moves {
+    <div class="pair move" role="group" aria-label="Move {at + 1}">
+      <PlaceField
+        label="Moved to"
+        field={:move_place(at)}
+        text={edit @moves[at].place}
+        places={places}
+        problem={problem}
+      />
+      <TextField label="When" field={:move_date(at)} text={edit @moves[at].when} problem={problem}/>
+      <button
+        type="button"
+        class="ghost icon"
+        aria-label="Remove move {at + 1}"
+        on.click={@moves.retain(it => it.row != move.row)}
+      >
+        <Icon name={icons.x}/>
+      </button>
+    </div>
+  }
+  <div class="row">
+    <button type="button" class="small" disabled={@moves.size >= max_moves} on.click={add()}>
+      <Icon name={icons.plus}/>"Add a move"
+    </button>
+    <span class="hint">"A visit is a move there and a move back."</span>
+  </div>
+}
+
+view DeathFields(edit entry: PersonEntry, problem: Problem?) {
+  <div class="pair">
+    <label>
+      "Today"
+      <select value={edit @entry.fate}>
+        for fate in Fate.all { <option value={fate.name}>{fate.label}</option> }
+      </select>
+    </label>
+    if @entry.fate == :died {
+      <TextField label="Died" field={:died} text={edit @entry.died} problem={problem}/>
+    }
+  </div>
+}

@@ -1,0 +1,118 @@
+import test_tabs { BrowserTab, css, open_tab, role }
+import ../helpers { describe, in_lane, names, start_own_family }
+
+with test_tabs
+
+fn add_mum_and_gran(tab: BrowserTab) {
+  describe(tab, "Mum", "mother", "Ivy Lund", "1985", "Bergen")
+  tab.click("Add a move")
+  tab.type("Moved to", " leeds")
+  tab.type("When", "2010")
+  tab.click("Save")
+  describe(tab, "Gran", "mother", "Mum", "about 1950", "Bergen")
+  expect tab.is_visible("That makes them your grandmother.")
+  tab.type("Today", "Has died")
+  tab.type("Died", "2015")
+  tab.click("Save")
+}
+
+test "a child types in her family, finds a chain, and has it all after a reload" {
+  tab = open_tab("/")
+  start_own_family(tab)
+  expect names(tab) == ["Ivy Lund"]
+    and tab.has_text(css(".story"), "Can you find an older relative?")
+  add_mum_and_gran(tab)
+
+  tab.reload()
+  expect names(tab) == ["Gran", "Mum", "Ivy Lund"]
+  expect tab.texts(css(".shared-years")) == ["Bergen, 1990–2010", "Leeds, 2022–2027"]
+  tab.click("Invented family")
+  expect names(tab).size == 17 and tab.value("Cursor’s date") == "6 January 1839"
+}
+
+test "a mistake is explained at its field, and nothing that was typed is lost" {
+  tab = open_tab("/")
+  start_own_family(tab)
+  describe(tab, "Old Per", "father", "Ivy Lund", "1885", "Bergen")
+  tab.click("Save")
+  expect tab.texts(css("dialog .alert"))
+    == ["That would make Old Per over 120. Check the year, or say that they’ve died."]
+  expect tab.is_focused("Born") and tab.value("Birthplace") == "Bergen"
+
+  tab.type("Born", "1985")
+  expect tab.count(css("dialog .alert")) == 0
+  tab.double_click("Save")
+  expect names(tab) == ["Old Per", "Ivy Lund"]
+}
+
+test "a form that's left half filled changes nothing, and starts afresh" {
+  tab = open_tab("/")
+  tab.click("My family")
+  tab.type("Name", "Ivy")
+  tab.press("escape")
+  expect names(tab).size == 17
+  tab.click("Add a relative")
+  expect tab.value("Name") == "" and tab.is_visible("Add to the invented family")
+}
+
+test "moves are put in order, and a known place is offered" {
+  tab = open_tab("/")
+  tab.click("Lily Flynn")
+  tab.click("Change")
+  tab.click("Add a move")
+  tab.type("Moved to", "liv")
+  tab.click(role(:option, "Liverpool"))
+  tab.type("When", "1960")
+  tab.click("Add a move")
+  tab.type(css("#field-move-place-1"), "Paris")
+  tab.type(css("#field-move-date-1"), "1930")
+  tab.click("Add a move")
+  tab.click("Save")
+  expect tab.texts(in_lane("Lily Flynn", ".home")) == ["Boston", "Paris", "Liverpool"]
+
+  // Now the story can get out of Boston.
+  tab.click("The molasses flood on the timeline")
+  expect tab.texts(css(".teller strong")) == ["Lily Flynn", "Frank Doyle", "Maya Okafor"]
+}
+
+test "nobody can be tied to themselves, or to someone who is tied through them" {
+  tab = open_tab("/")
+  start_own_family(tab)
+  add_mum_and_gran(tab)
+  tab.click("Mum")
+  tab.click("Change")
+  expect tab.count(css("option", text: "Ivy Lund")) == 1
+  expect tab.count(css("option", text: "Mum")) + tab.count(css("option", text: "Gran")) == 0
+}
+
+test "a removal can be undone, until something else changes" {
+  tab = open_tab("/")
+  start_own_family(tab)
+  add_mum_and_gran(tab)
+  for undoes in [true, false] {
+    tab.click("Mum")
+    tab.click("Change")
+    tab.click("Remove")
+    expect tab.texts(css(".name small")) == ["not linked yet", "that’s you"]
+    expect tab.is_visible("Undo")
+    if undoes {
+      tab.click("Undo")
+      expect tab.texts(css(".name small")) == ["grandmother", "mother", "that’s you"]
+    }
+  }
+
+  describe(tab, "Dad", "father", "Ivy Lund", "1980", "Leeds")
+  tab.click("Save")
+  expect not tab.is_visible("Undo")
+}
+
+test "two tabs can add people at the same time" {
+  first = open_tab("/")
+  start_own_family(first)
+  second = open_tab("/")
+  describe(first, "Mum", "mother", "Ivy Lund", "1985", "Leeds")
+  describe(second, "Dad", "father", "Ivy Lund", "1980", "Leeds")
+  first.click("Save")
+  second.click("Save")
+  expect names(first) == ["Dad", "Mum", "Ivy Lund"] and names(second) == names(first)
+}
