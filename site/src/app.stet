@@ -4,6 +4,7 @@ import widgets/tooltips
 import ./rules/family { Family }
 import ./state/forms
 import ./state/library
+import ./views/event_form { EventForm }
 import ./views/masthead { Masthead }
 import ./views/person_form { PersonForm }
 import ./views/side_panel { SidePanel }
@@ -19,6 +20,7 @@ view Page() {
     match forms.current {
       some(:first_person) => <PersonForm family={Family {}} id={none}/>
       some(:person(id)) => <PersonForm family={library.family} id={id}/>
+      some(:event(id)) => <EventForm id={id}/>
       none => {}
     }
     <toasts.ToastList/>

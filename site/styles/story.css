@@ -16,6 +16,8 @@
 }
 
 .chip-button b { flex: none }
+.chip-button.add { border-style: dashed; border-color: var(--faint-ink) }
+.chip-button svg { width: 12px; height: 12px }
 .chip-button:hover { background: var(--desk) }
 .chip-button[aria-pressed="true"] { border-color: var(--thread); background: var(--thread); color: var(--paper) }
 

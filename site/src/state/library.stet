@@ -6,7 +6,7 @@ import time
 import widgets/toasts
 import ../rules/album { Album }
 import ../rules/calendar { Day }
-import ../rules/family { Family, Person }
+import ../rules/family { Event, Family, Person }
 import ../rules/invented { famous_events, invented_family }
 
 // `invented` is none until someone changes the invented family.
@@ -58,6 +58,24 @@ pub fn remove_person(id: Int) {
   (before, is_own) = (copy @shelf.value, @is_own_open)
   @shelf.change(it => it.open(is_own).remove_person(id))
   offer_undo("Removed {name}.", before)
+}
+
+pub fn save_event(id: Int?, event: Event) -> Int {
+  offer_undo.stop()
+  is_own = @is_own_open
+  @shelf.change(it => {
+    edit opened = it.open(is_own)
+    given_id = id else opened.new_event_id()
+    opened.put_event(Event { ..event, id: given_id })
+    given_id
+  })
+}
+
+pub fn remove_event(id: Int) {
+  title = copy (@family.event(id) else return).title
+  (before, is_own) = (copy @shelf.value, @is_own_open)
+  @shelf.change(it => it.open(is_own).remove_event(id))
+  offer_undo("Removed “{title}”.", before)
 }
 
 fn Shelf.open(edit self, is_own: Bool) -> edit Family {

@@ -4,6 +4,7 @@ import ../rules/chain { Chain }
 import ../rules/calendar { year_of }
 import ../rules/family { Event }
 import ../rules/wording
+import ../state/forms
 import ../state/library
 import ../state/telling
 import ../state/viewing
@@ -22,6 +23,9 @@ pub view StoryPanel() {
         {event.title}
       </button>
     }
+    <button class="chip-button add" on.click={forms.open(:event(none))}>
+      <Icon name={icons.plus}/>"Add an event"
+    </button>
   </div>
   if telling.event is some(event) {
     <article class="story">
@@ -30,6 +34,14 @@ pub view StoryPanel() {
           <h2>{event.title}</h2>
           <p>{wording.event_text(event)}</p>
         </hgroup>
+        <button
+          class="small ghost icon"
+          aria-label="Change this event"
+          data-tip="Change this event"
+          on.click={forms.open(:event(event.id))}
+        >
+          <Icon name={icons.pencil}/>
+        </button>
         if telling.chain is not none { <PlayButton/> }
       </header>
       <Outcome event={event}/>
