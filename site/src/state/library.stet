@@ -18,6 +18,7 @@ live shelf = storage.slot("families", Shelf {}, on.outside_change: offer_undo.st
 
 pub var today: Day = calendar.day_from(locale.local_date(Clock.now()) else time.date(Clock.now()))
 var wants_own = not @shelf.value.own.people.is_empty()
+pub var times_replaced = 0
 
 pub live has_own = not @shelf.value.own.people.is_empty()
 pub live is_own_open = @wants_own and @has_own
@@ -76,6 +77,20 @@ pub fn remove_event(id: Int) {
   (before, is_own) = (copy @shelf.value, @is_own_open)
   @shelf.change(it => it.open(is_own).remove_event(id))
   offer_undo("Removed “{title}”.", before)
+}
+
+pub fn replace_own(own: Family, message: Str) {
+  before = copy @shelf.value
+  @shelf.change(it => it.own = own)
+  @wants_own = true
+  @times_replaced += 1
+  offer_undo(message, before)
+}
+
+pub fn restore_invented() {
+  before = copy @shelf.value
+  @shelf.change(it => it.invented = none)
+  offer_undo("The invented family is back as it was.", before)
 }
 
 fn Shelf.open(edit self, is_own: Bool) -> edit Family {

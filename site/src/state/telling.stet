@@ -38,7 +38,7 @@ pub live bearer: Size? = {
 }
 
 task start_at_the_first_event {
-  restart on library.is_own_open
+  restart on library.is_own_open, library.times_replaced
 
   @chosen_id = none
   show_event()

@@ -3,6 +3,7 @@ import icons { Icon }
 import ../rules/family { max_people }
 import ../state/forms
 import ../state/library
+import ./family_menu { FamilyMenu }
 
 pub view Masthead() {
   live is_full = library.family.people.size >= max_people
@@ -22,6 +23,7 @@ pub view Masthead() {
       <Icon name={icons.user_plus}/>
       if @is_full { "{max_people} people is the most" } else { "Add a relative" }
     </button>
+    <FamilyMenu/>
   </header>
 }
 

@@ -1,0 +1,23 @@
+import ./invented { invented_family }
+
+const today = calendar.day_of(2027, 3, 1)
+
+fn verdict(from: Str, to: Str) -> Text {
+  _ = read_file(json.encode(invented_family).replace(from, to), today) catch bad {
+    return bad.reason
+  }
+
+  "fine"
+}
+
+expect read_file(file_text(invented_family), today) == invented_family
+expect read_file("\{}", today) fails BadFile { .. }
+
+test "a file that has been spoiled is refused" {
+  expect verdict("Theo", "Leo") == "fine"
+  expect verdict(`"id":2,"name"`, `"id":3,"name"`) == not_a_family().reason
+  expect verdict("14 March 2016", "31 February 2016") == not_a_family().reason
+  expect verdict(`"1987"`, `"1887"`)
+    == "The file has a mistake in “Lily Flynn”. That’s before Lily Flynn was born."
+  expect verdict("20 July 1969", "2969").contains("The Moon landing")
+}

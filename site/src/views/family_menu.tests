@@ -1,0 +1,72 @@
+import test_tabs { BrowserTab, css, open_tab, role }
+import ../helpers { describe, names, start_own_family }
+
+with test_tabs
+
+fn pick(tab: BrowserTab, item: Str) {
+  tab.click("More")
+  tab.click(role(:menuitem, item))
+}
+
+fn open_file(tab: BrowserTab, bytes: [u8]) {
+  pick(tab, "Open a file")
+  tab.add_file("family.json", "application/json", bytes)
+  tab.drop_files(css(".drop-zone"), ["family.json"])
+}
+
+test "a family that's saved at home opens at school" {
+  home = open_tab("/")
+  start_own_family(home)
+  describe(home, "Mum", "mother", "Ivy Lund", "1960", "Leeds")
+  home.click("Save")
+  pick(home, "Save to a file")
+
+  school = open_tab("/", browser: "school")
+  open_file(school, home.downloads()[0].body)
+  expect names(school) == ["Mum", "Ivy Lund"] and school.value("Cursor’s date") == "20 July 1969"
+  expect school.texts(css(".shared-years")) == ["Leeds, 2022–2027"]
+}
+
+test "the wrong file is refused, and the family stays" {
+  tab = open_tab("/")
+  start_own_family(tab)
+  open_file(tab, "my essay".bytes)
+  expect tab.is_visible("That isn’t a family that was saved from this page.")
+  tab.click("Cancel")
+  expect names(tab) == ["Ivy Lund"]
+}
+
+test "clearing a family asks first, and can be undone" {
+  tab = open_tab("/")
+  start_own_family(tab)
+  pick(tab, "Clear my family")
+  tab.click("Cancel")
+  expect names(tab) == ["Ivy Lund"]
+  pick(tab, "Clear my family")
+  tab.click("Clear")
+  expect names(tab).size == 17
+  tab.click("Undo")
+  expect names(tab) == ["Ivy Lund"]
+}
+
+test "a form isn't saved into the invented family after another tab has cleared its own" {
+  tab = open_tab("/")
+  start_own_family(tab)
+  describe(tab, "Mum", "mother", "Ivy Lund", "1960", "Leeds")
+  expect tab.count(css("dialog")) == 1
+  other = open_tab("/")
+  pick(other, "Clear my family")
+  other.click("Clear")
+  expect tab.count(css("dialog")) == 0
+}
+
+test "changes to the invented family last until it's put back" {
+  tab = open_tab("/")
+  tab.click("Frank Doyle")
+  tab.click("Change")
+  tab.click("Remove")
+  tab.reload()
+  expect names(tab).size == 16 and tab.count(css(".handover")) == 4
+  pick(tab, "Put the invented family back")
+  expect names(tab).size == 17 and tab.count(css(".handover")) == 3
+}
