@@ -6,5 +6,6 @@
 @import "./styles/thread.css";
 @import "./styles/people.css";
 @import "./styles/forms.css";
+@import "./styles/small_and_print.css";
 
 @palette { color: #b5371f; gray: warm }

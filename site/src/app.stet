@@ -7,6 +7,7 @@ import ./state/forms
 import ./state/library
 import ./views/event_form { EventForm }
 import ./views/family_menu { OpenFileForm }
+import ./views/help { Help }
 import ./views/masthead { Masthead }
 import ./views/person_form { PersonForm }
 import ./views/side_panel { SidePanel }
@@ -24,6 +25,7 @@ view Page() {
       some(:person(id)) => <PersonForm family={library.family} id={id}/>
       some(:event(id)) => <EventForm id={id}/>
       some(:open_file) => <OpenFileForm/>
+      some(:help) => <Help/>
       none => {}
     }
     <dialog.ConfirmDialog/>

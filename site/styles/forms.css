@@ -14,3 +14,10 @@ dialog.entry { width: min(31rem, 100vw - 20px); max-width: none }
 .hint { color: var(--faint-ink); font-size: 0.8rem }
 .entry p.hint { margin: -6px 0 0 }
 .preview b { color: var(--thread) }
+
+.help .stack { --gap: 8px; font-size: 0.9rem }
+.help h2 { outline: none }
+.help h3 { margin: 6px 0 0; font-size: 0.95rem }
+.help :is(p, p.hint, ul) { margin: 0 }
+.help ul { padding-left: 22px; list-style: disc }
+.help .guess { font-size: inherit }

@@ -7,7 +7,7 @@ import ./lives { Lives }
 import ./search
 
 // Why a story couldn't have got to the child. A story that's `lost` was last known in that stay.
-pub type DeadEnd = too_young | no_witness | lost(Stay)
+pub type DeadEnd = too_young | no_home | no_witness | lost(Stay)
 
 // `fewest` may rely on guesses, and `without_guesses` never does.
 pub type Story = told(fewest: Chain, without_guesses: Chain?) | untold(DeadEnd)
@@ -46,7 +46,8 @@ fn dead_end(puzzle: Puzzle) -> DeadEnd {
     if reached[at] and stay.person != puzzle.listener { bearers.push(stay) }
   }
 
-  :lost(bearers.max_by(stay => (stay.last_day(:hopeful), stay.home)) else return :no_witness)
+  last = bearers.max_by(stay => (stay.last_day(:hopeful), stay.home)) else return :no_witness
+  if own_stays.all(stay => stay.place is none) { :no_home } else { :lost(last) }
 }
 
 // One way that it could have gone: a day for the event, and then one in each link's shared years.

@@ -1,8 +1,8 @@
-// Which form is open, if any.
+// Which form or other dialog is open, if any.
 import ./library
 
 // A form that has no id adds something new.
-pub type Form = first_person | person(Int?) | event(Int?) | open_file
+pub type Form = first_person | person(Int?) | event(Int?) | open_file | help
 
 pub var current: Form? = none
 

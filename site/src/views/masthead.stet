@@ -7,6 +7,7 @@ import ./family_menu { FamilyMenu }
 
 pub view Masthead() {
   live is_full = library.family.people.size >= max_people
+  live add_label = if @is_full { "{max_people} people is the most" } else { "Add a relative" }
 
   <header class="masthead">
     <hgroup>
@@ -19,9 +20,22 @@ pub view Masthead() {
       </button>
       <button aria-pressed={library.is_own_open} on.click={open_own()}>"My family"</button>
     </div>
-    <button class="primary" disabled={@is_full} on.click={forms.open(:person(none))}>
+    <button
+      class="primary"
+      aria-label={@add_label}
+      disabled={@is_full}
+      on.click={forms.open(:person(none))}
+    >
       <Icon name={icons.user_plus}/>
-      if @is_full { "{max_people} people is the most" } else { "Add a relative" }
+      <span class="words">{@add_label}</span>
+    </button>
+    <button
+      class="icon"
+      aria-label="How it works"
+      data-tip="How it works"
+      on.click={forms.open(:help)}
+    >
+      <Icon name={icons.circle_question_mark}/>
     </button>
     <FamilyMenu/>
   </header>
