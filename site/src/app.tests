@@ -42,3 +42,24 @@ test "random clicking and typing never breaks the page" {
   set_time_limit(120s)
   open_tab("/").run_random_steps(80)
 }
+
+test "the whole invented family fits a short window, and the wheel scrolls rows that don't" {
+  tab = open_tab("/")
+  tab.resize(1366, 640)
+  last_row = tab.bounding_box("Theo Okafor")
+  expect last_row.y + last_row.height <= tab.bounding_box(css(".overview")).y + 1.0
+
+  tab.resize(1366, 480)
+  before = tab.bounding_box("Theo Okafor").y
+  tab.point_at(css(".plot"), 300.0, 100.0)
+  tab.scroll_by(css(".plot"), 0.0, 60.0)
+  expect tab.bounding_box("Theo Okafor").y < before and tab.is_disabled("Zoom out")
+}
+
+test "a damaged save is reported, and the page still opens" {
+  tab = open_tab("/")
+  tab.store(:local, "families", "\{\"own\": 7}")
+  tab.reload()
+  expect tab.is_visible("The family that was saved in this browser couldn’t be read.")
+  expect tab.count(css(".name")) == 17
+}

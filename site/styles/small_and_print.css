@@ -2,6 +2,13 @@
   .masthead hgroup { flex-direction: column; gap: 0 }
 }
 
+/* A school laptop's window is short, so each name shares one line with its relation. */
+@media screen and (width >= 1120px) and (height < 780px) {
+  .timeline { --names-width: 250px; --least-row-height: 22px; --bar-height: 16px }
+  .name { flex-direction: row; align-items: center; justify-content: start; gap: 6px }
+  .name strong { flex: none; max-width: 70% }
+}
+
 /* On a narrow screen the story goes under the timeline, and the whole page scrolls. */
 @media screen and (width < 860px) {
   .page { height: auto }

@@ -18,7 +18,7 @@
 .thread line { stroke: var(--thread); stroke-linecap: round; stroke-width: 3px; vector-effect: non-scaling-stroke }
 .thread .is-guess { stroke: var(--guess); stroke-dasharray: 1 6 }
 
-.shared {
+.shared, .fringe {
   --tone: var(--thread);
   position: absolute;
   top: calc((var(--first-row) + 0.5) / var(--rows) * 100% - var(--bar-height) / 2 - 3px);
@@ -26,9 +26,10 @@
   min-width: 3px;
   border: 1px solid color-mix(in srgb, var(--tone) 55%, transparent);
   border-radius: 5px;
-  background: color-mix(in srgb, var(--tone) 11%, transparent);
+  background: color-mix(in srgb, var(--tone) 9%, transparent);
 }
 
+.fringe { border: 0; opacity: 0.5 }
 .shared.is-guess { --tone: var(--guess); border: 1.5px dashed var(--guess) }
 
 .knot {

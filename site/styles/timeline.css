@@ -2,6 +2,7 @@
   --ruler-height: 50px;
   --bar-height: 18px;
   --names-width: 178px;
+  --least-row-height: 32px;
   display: flex;
   flex: 1;
   flex-direction: column;
@@ -15,7 +16,9 @@
 .chart {
   display: grid;
   flex: 1;
-  grid-template: minmax(calc(var(--ruler-height) + var(--rows) * 32px), 1fr) / var(--names-width) 1fr;
+  grid-template:
+    minmax(calc(var(--ruler-height) + var(--rows) * var(--least-row-height)), 1fr) /
+    var(--names-width) 1fr;
   min-height: 0;
   overflow: hidden auto;
 }

@@ -4,9 +4,10 @@ import ./calendar { Day, Span, month_length, year_length }
 // Its edges are days, with fractions so that zooming is smooth.
 pub data Frame { from: F64, to: F64 }
 
-// A frame for these days, with this share of their length to spare on each side.
+// A frame for these days, with this share of their length to spare on each side, and
+// always enough for a vague year.
 pub fn Frame.around(days: Span, margin: F64) -> Frame {
-  spare = max(F64(days.length()) * margin, F64(year_length) / 2.0)
+  spare = max(F64(days.length()) * margin, F64(year_length) * 1.25)
   Frame { from: F64(days.first) - spare, to: F64(days.last + 1) + spare }
 }
 

@@ -31,6 +31,16 @@ pub live family: Family = if @is_own_open {
 
 pub live album = Album.of(@family, @today)
 
+task warn_of_damage {
+  run while @shelf.is_unreadable
+
+  toasts.show(
+    "The family that was saved in this browser couldn’t be read.",
+    kind: :error,
+    duration: 0s,
+  )
+}
+
 pub fn open_own(is_own: Bool) { @wants_own = is_own }
 
 pub fn start_own(child: Person) {

@@ -33,7 +33,7 @@ pub view Help() {
       </p>
       <h3>"Getting around"</h3>
       <p>
-        "Drag across the bars to move through time, or use the ← and → keys. Scroll or pinch to zoom, and drag the box at the bottom to slide along. "
+        "Drag across the bars to move through time, and then nudge the cursor with the ← and → keys. Pinch or press + and − to zoom, and drag the box at the bottom to slide along. "
         "Pick a name to see more about that person, or to change them."
       </p>
       <p class="hint">"Your family is kept in this browser, and isn’t sent anywhere."</p>

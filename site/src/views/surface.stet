@@ -1,4 +1,5 @@
 // The part of the timeline that answers to the pointer and the keys.
+import page
 import extra/gestures
 import ../rules/calendar { month_length, year_length }
 import ../state/library
@@ -40,13 +41,14 @@ fn point_at(event: PointerEvent) {
   }
 }
 
-// The wheel zooms, as on a map, and a sideways swipe pans.
+// The wheel zooms, as on a map, unless it's needed to scroll the rows. A sideways swipe pans, and a
+// pinch on a trackpad arrives with Ctrl held.
 fn turn_wheel(event: PointerEvent) {
+  is_upright = event.dy.abs() > event.dx.abs() and not event.shift
+  has_hidden_rows = page.rect(".chart") is some(chart) and event.height > chart.height + 1.0
+  if is_upright and has_hidden_rows and not (event.ctrl or event.meta) { return }
   event.prevent_default()
-  follow(
-    gestures.wheel(event, always_zooms: event.dy.abs() > event.dx.abs() and not event.shift),
-    event.width,
-  )
+  follow(gestures.wheel(event, always_zooms: is_upright), event.width)
 }
 
 fn follow(motion: gestures.Motion, width: F64) {

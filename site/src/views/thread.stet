@@ -59,16 +59,18 @@ fn across(day: Day) -> F64 { viewing.frame.percent(day).clamp(-5.0, 105.0) }
 
 fn row_of(person: Size) -> F64 { F64(library.album.relatives.get(person)?.row else 0) }
 
+// A paler fringe shows how much longer a sure link's years may have been.
 view SharedYears(link: Link) {
   live rows = [row_of(link.teller), row_of(link.listener)]
 
-  <Stretch
-    days={link.years()}
-    class="shared"
-    class.is-guess={link.is_guess()}
+  <div
     style.--first-row="{min(@rows[0], @rows[1])}"
     style.--last-row="{max(@rows[0], @rows[1])}"
-  />
+    style.display="contents"
+  >
+    if not link.is_guess() { <Stretch days={link.possible} class="fringe"/> }
+    <Stretch days={link.years()} class="shared" class.is-guess={link.is_guess()}/>
+  </div>
 }
 
 view Knot(at: Size, link: Link, day: Day) {

@@ -29,6 +29,7 @@ test "a handover zooms to its shared years, which join the two lives" {
   expect tab.value("Cursor’s date") == "1 July 1960"
   expect tab.texts(in_lane("Frank Doyle", ".age")) == ["15–16"]
   expect covers(tab, css(".shared"), 1951.0, 1971.0)
+  expect covers(tab, css(".fringe"), 1950.0, 1972.0)
   box = tab.bounding_box(css(".shared"))
   expect (box.y + 12.0 - middle_of_bar(tab, "Nora Keane")).abs() < 2.0
   expect (box.y + box.height - 13.0 - middle_of_bar(tab, "Frank Doyle")).abs() < 2.0
