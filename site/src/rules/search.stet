@@ -67,10 +67,10 @@ fn shortest_trail(puzzle: Puzzle, closed: [Size]) -> List<Step>? {
     }
   }
 
-  var trails = witness_trails(puzzle, closed)
+  var trails = witness_trails(puzzle, closed), earlier = Trails()
   spec var people = 1
   loop {
-    invariant are_sound(puzzle, trails)
+    invariant are_sound(puzzle, trails) and covers_handovers(puzzle, closed, earlier, trails)
     invariant people >= 1 and every trail in trails { trail.size <= people }
     invariant covers_witnesses(puzzle, closed, trails)
     invariant covers_trails(puzzle, closed, trails, people)
@@ -82,7 +82,7 @@ fn shortest_trail(puzzle: Puzzle, closed: [Size]) -> List<Step>? {
       if stay.person == puzzle.listener and not trails[at].is_empty() { return trails[at] }
     }
 
-    next = spread(puzzle, closed, trails)
+    next = spread(puzzle, closed, trails, earlier)
     if next == trails {
       prove every rival: List<Step> {
         if puzzle.is_trail(rival) and avoids(rival, closed) { covers(trails, last(rival)) }
@@ -101,20 +101,20 @@ fn shortest_trail(puzzle: Puzzle, closed: [Size]) -> List<Step>? {
       one_more_is_covered(puzzle, closed, trails, next, people, rival)
     }
 
-    trails = next
+    (earlier, trails) = (trails, next)
     spec people += 1
   }
 }
 
 // For each stay, whether the story could have been heard in it, by a trail of any length.
 pub fn reached_stays(puzzle: Puzzle) -> List<Bool> {
-  var trails = witness_trails(puzzle, [])
+  var trails = witness_trails(puzzle, []), earlier = Trails()
   loop {
-    invariant are_sound(puzzle, trails)
+    invariant are_sound(puzzle, trails) and covers_handovers(puzzle, [], earlier, trails)
 
-    next = spread(puzzle, [], trails)
+    next = spread(puzzle, [], trails, earlier)
     if next == trails { return trails.map(trail => not trail.is_empty()) }
-    trails = next
+    (earlier, trails) = (trails, next)
   }
 }
 
@@ -136,8 +136,9 @@ fn witness_trails(puzzle: Puzzle, closed: [Size]) -> Trails {
 }
 
 // Lets everyone who has the story tell it once more, in any home from the one where they heard it.
-fn spread(puzzle: Puzzle, closed: [Size], trails: Trails) -> Trails {
-  proved require are_sound(puzzle, trails)
+// A trail that's the same as in the `earlier` round has already been followed.
+fn spread(puzzle: Puzzle, closed: [Size], trails: Trails, earlier: Trails) -> Trails {
+  proved require are_sound(puzzle, trails) and covers_handovers(puzzle, closed, earlier, trails)
   claim are_sound(puzzle, result) and is_no_later(result, trails) and grew_by_one(result, trails)
   claim covers_handovers(puzzle, closed, trails, result)
 
@@ -148,7 +149,8 @@ fn spread(puzzle: Puzzle, closed: [Size], trails: Trails) -> Trails {
       if trails[at].size > 0 { covers_after(puzzle, closed, last(trails[at]), next) }
     }
 
-    if not trail.is_empty() { carry_on(puzzle, closed, trail, edit next) }
+    is_followed = heard_in < earlier.size and earlier[heard_in] == trail
+    if not trail.is_empty() and not is_followed { carry_on(puzzle, closed, trail, edit next) }
   }
 
   next
@@ -159,7 +161,7 @@ fn carry_on(puzzle: Puzzle, closed: [Size], trail: [Step], edit next: Trails) {
   claim is_extended(puzzle, next, old next, trail)
   claim covers_after(puzzle, closed, last(trail), next)
 
-  teller = puzzle.hearer(trail[trail.size - 1])
+  heard = puzzle.stays[trail[trail.size - 1].heard_in]
   for told_in, stay in puzzle.stays {
     invariant is_extended(puzzle, next, old next, trail)
     invariant every step: Step {
@@ -168,7 +170,9 @@ fn carry_on(puzzle: Puzzle, closed: [Size], trail: [Step], edit next: Trails) {
       }
     }
 
-    if teller == stay.person { tell_everyone(puzzle, closed, trail, told_in, edit next) }
+    if stay.person == heard.person and stay.home >= heard.home {
+      tell_everyone(puzzle, closed, trail, told_in, edit next)
+    }
   }
 }
 
@@ -182,6 +186,7 @@ fn tell_everyone(puzzle: Puzzle, closed: [Size], trail: [Step], told_in: Size, e
   }
 
   before = trail[trail.size - 1]
+  place = puzzle.stays[told_in].place
   ready = max(before.day, puzzle.stays[told_in].first_day(puzzle.reading, puzzle.memory_age))
   for heard_in, stay in puzzle.stays {
     invariant is_extended(puzzle, next, old next, trail)
@@ -193,7 +198,7 @@ fn tell_everyone(puzzle: Puzzle, closed: [Size], trail: [Step], told_in: Size, e
       }
     }
 
-    if stay.place != puzzle.stays[told_in].place or closed.has(heard_in) { continue }
+    if stay.place != place or stay.left.last < ready or closed.has(heard_in) { continue }
     step = Step {
       told_in,
       heard_in,
