@@ -44,7 +44,7 @@
   .story { margin: 0; padding: 0; border: 0 }
   .tellers li { break-inside: avoid }
 
-  .masthead > :not(hgroup), .zoomable-buttons, .overview, .events, .settings, [role="tablist"],
+  .masthead > :not(hgroup), .zoomable-buttons, .overview, .nudge, .events, .settings, [role="tablist"],
   .panel header button, .panel button > svg {
     display: none !important;
   }

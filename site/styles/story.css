@@ -72,7 +72,7 @@
 
 .handover-card > :is(.ages, .guess) { grid-column: 1 / -1 }
 .shared-years { font-size: 0.85rem; font-weight: 600 }
-.ages { color: var(--faint-ink); font-size: 0.76rem }
+.ages { color: var(--faint-ink); font-size: 0.76rem; text-wrap: balance }
 
 .step-number {
   display: grid;

@@ -126,3 +126,18 @@
   background: repeating-linear-gradient(120deg, transparent 0 2.5px, var(--faint-ink) 2.5px 5px);
   opacity: 0.6;
 }
+
+.timeline:has(.nudge) .chart { --least-row-height: 48px; flex: none }
+
+.nudge {
+  display: grid;
+  flex: 1;
+  place-content: center;
+  justify-items: center;
+  gap: 12px;
+  padding: 20px;
+  border-top: 1px solid var(--rule);
+  text-align: center;
+}
+
+.nudge p { margin: 0; font: italic 1.2rem var(--font-heading) }

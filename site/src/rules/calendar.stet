@@ -68,10 +68,11 @@ pub fn Span.length(self) -> Int { @last - @first + 1 }
 pub fn Span.is_one_day(self) -> Bool { @first == @last }
 
 // A day to stand for them all. The exact middle is often New Year's Eve, which is the one day when
-// a year of birth gives a single age, so this takes the 1st of July if it can.
+// a year of birth gives a single age, so this takes the 1st of July, or else the day after the
+// middle.
 pub fn Span.typical_day(self) -> Day {
   july = day_of(year_of(@middle()), 7, 1)
-  if @has(july) and @length() > month_length { july } else { @middle() }
+  if @has(july) and @length() > month_length { july } else { min(@middle() + 1, @last) }
 }
 
 pub fn span_between(first: Int, last: Int) -> Span? {
@@ -92,3 +93,6 @@ expect age_on(day_of(2021, 3, 13), day_of(2016, 3, 14)) == 4
 expect age_on(day_of(2021, 3, 14), day_of(2016, 3, 14)) == 5
 expect age_on(day_of(2021, 2, 28), day_of(2016, 2, 29)) == 4
 expect age_on(day_of(2021, 3, 1), day_of(2016, 2, 29)) == 5
+
+expect Span { first: day_of(1763, 12, 31), last: day_of(1764, 1, 1) }.typical_day()
+  == day_of(1764, 1, 1)

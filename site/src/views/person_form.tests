@@ -116,3 +116,10 @@ test "two tabs can add people at the same time" {
   second.click("Save")
   expect names(first) == ["Dad", "Mum", "Ivy Lund"] and names(second) == names(first)
 }
+
+test "a family that has just been started asks for the next person" {
+  tab = open_tab("/")
+  start_own_family(tab)
+  tab.click("Add the next person")
+  expect tab.is_visible("Add to your family")
+}

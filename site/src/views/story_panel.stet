@@ -74,7 +74,7 @@ view Outcome(event: Event) {
       <p class="aside">{guessless_text(without_guesses)}</p>
     }
   } else if telling.story is some(:untold(dead_end)) {
-    <p class="headline is-lost" role="status">"This story couldn’t have reached you"</p>
+    <p class="headline is-lost" role="status">"Nobody here could have carried it to you"</p>
     <p class="aside">{wording.dead_end_text(library.album, dead_end, event, telling.memory_age)}</p>
   } else {
     <p class="headline is-lost" role="status">"No chain is sure"</p>

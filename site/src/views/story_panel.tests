@@ -44,7 +44,8 @@ test "a handover that relies on an unknown death is marked" {
 test "a story that never left Boston says where it stopped" {
   tab = open_tab("/")
   tab.click("The molasses flood")
-  expect tab.is_visible("This story couldn’t have reached you") and tab.count(css(".teller")) == 0
+  expect tab.is_visible("Nobody here could have carried it to you")
+    and tab.count(css(".teller")) == 0
   expect tab.has_text(
     css(".story"),
     "The last person who could have known it is Lily Flynn in Boston.",

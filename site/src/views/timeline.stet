@@ -1,6 +1,7 @@
 // Everyone's lives, one to a row, under a ruler of years.
 import extra/zoomable/buttons
 import ../rules/album { Relative }
+import ../state/forms
 import ../state/library
 import ../state/panel
 import ../state/telling
@@ -43,8 +44,23 @@ pub view Timeline() {
         </div>
       </Surface>
     </div>
+    if library.is_own_open and @rows.size < 4 { <Nudge is_alone={@rows.size == 1}/> }
     <Overview/>
   </section>
+}
+
+// This fills the room under a family that has only just been started.
+view Nudge(is_alone: Bool) {
+  <div class="nudge">
+    <p>
+      if is_alone {
+        "That’s you! Now add a parent, and then their parents."
+      } else {
+        "Keep going. Who is the oldest person that anyone in your family remembers?"
+      }
+    </p>
+    <button on.click={forms.open(:person(none))}>"Add the next person"</button>
+  </div>
 }
 
 view Lane(relative: Relative) {
