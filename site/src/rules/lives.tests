@@ -1,5 +1,6 @@
 import ./calendar { day_of, day_text }
-import ./family { Move, Tie }
+import ./dates { When }
+import ./family { Death, Move, Tie }
 
 const today = day_of(2027, 3, 1)
 
@@ -47,4 +48,33 @@ test "an unknown death comes after the last sign of life, and by the age of 100"
 
 test "any family has lives, even one whose dates make no sense" (family: Family) {
   expect Lives.of(family, today).lives.size == family.people.size
+}
+
+type Blur = exact | month | year | about(Int)
+
+// What a family might remember of a day. A guess is up to three years out.
+fn blurred(day: Day, blur: Blur) -> When {
+  (year, month) = (calendar.year_of(day), calendar.month_of(day))
+  match blur {
+    :exact => dates.read_date(day_text(day)) else panic("a day reads back")
+    :month => :month(year, month)
+    :year => :year(year)
+    :about(error) => :about(year + error % 4)
+  }
+}
+
+test "narrowing never rules out the day that something really happened" (
+  birth: Blur,
+  later: List<(u8, Blur)>,
+) {
+  var real: List<Day> = [day_of(1900, 6, 15)], moves = List<Move>()
+  for (gap, blur) in later[..min(later.size, 8)] {
+    real.push(calendar.real_day(real[real.size - 1] + Int(gap) * 4))
+    moves.push(Move { place: "Cork", when: blurred(real[real.size - 1], blur) })
+  }
+
+  death: Death = if moves.pop() is some(last) { :on(last.when) } else { :unknown }
+  life = life_for(Person { id: 1, name: "Ada", born: blurred(real[0], birth), moves, death })
+  spans = life.homes.map(home => home.arrived) + [life.died]
+  for at, day in real { expect spans[at].has(day) }
 }
