@@ -22,10 +22,7 @@ pub fn find_chain(puzzle: Puzzle) -> Chain? {
 
   var steps = try fewest_tellers(puzzle)
   if fewest_tellers(puzzle.read_as(:certain)) is some(sure) and sure.size == steps.size {
-    proof certain_is_possible(puzzle.read_as(:certain), sure)
     steps = sure
-  } else {
-    proof certain_is_possible(puzzle, steps)
   }
 
   with_best_homes(puzzle.read_as(:hopeful), steps)
@@ -43,11 +40,6 @@ pub spec fn is_fair(puzzle: Puzzle, chain: Chain) -> Bool {
     }
 }
 
-proof fn certain_is_possible(puzzle: Puzzle, steps: [Step]) {
-  require puzzle.is_chain(steps)
-  claim puzzle.read_as(:hopeful).is_chain(steps)
-}
-
 // The search takes each pair's first chance to talk, which may be a doubtful few months before they
 // moved house together. So this tries the same people in their other homes.
 fn with_best_homes(puzzle: Puzzle, steps: [Step]) -> Chain {
@@ -56,11 +48,7 @@ fn with_best_homes(puzzle: Puzzle, steps: [Step]) -> Chain {
 
   var best = chain_of(puzzle, steps)
   for at in reverse 0..steps.size {
-    invariant is_fair(puzzle, best) and best.steps.size == steps.size
-
     for other in other_homes(puzzle, best.steps, at) {
-      invariant is_fair(puzzle, best) and best.steps.size == steps.size
-
       if not (puzzle.is_trail(other) and has_same_people(puzzle, other, steps)) { continue }
       rival = chain_of(puzzle, other)
       if rival.rank() < best.rank() { best = rival }

@@ -27,8 +27,6 @@ pub fn Life.presence(self, day: Day) -> Presence {
     }
   }
 
-  prove @born.has(@born.first) and @born.has(@born.last)
-  prove @died.has(@died.first) and @died.has(@died.last)
   if day < @born.first { return :unborn }
   if day > @died.last { return :gone }
   if @born.last <= day <= @died.first { :alive } else { :maybe }

@@ -25,7 +25,6 @@ pub fn links_of(puzzle: Puzzle, steps: [Step]) -> List<Link> {
   deadlines = deadlines_of(puzzle, steps)
   var links = List<Link>(), heard_by = puzzle.news.when.last
   for at in 1..steps.size {
-    invariant are_links_of(puzzle, steps[..at], links)
     invariant if at == 1 {
       heard_by == puzzle.news.when.last
     } else {

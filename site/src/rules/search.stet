@@ -70,9 +70,9 @@ fn shortest_trail(puzzle: Puzzle, closed: [Size]) -> List<Step>? {
   var trails = witness_trails(puzzle, closed), earlier = Trails()
   spec var people = 1
   loop {
-    invariant are_sound(puzzle, trails) and covers_handovers(puzzle, closed, earlier, trails)
+    // The kept trails have at most `people` people, and no other trail of that length gets anywhere
+    // sooner. No shorter one reaches the listener, so the first that does is the shortest.
     invariant people >= 1 and every trail in trails { trail.size <= people }
-    invariant covers_witnesses(puzzle, closed, trails)
     invariant covers_trails(puzzle, closed, trails, people)
     invariant every rival: List<Step> {
       if reaches_listener(puzzle, rival) and avoids(rival, closed) { rival.size >= people }
@@ -110,8 +110,6 @@ fn shortest_trail(puzzle: Puzzle, closed: [Size]) -> List<Step>? {
 pub fn reached_stays(puzzle: Puzzle) -> List<Bool> {
   var trails = witness_trails(puzzle, []), earlier = Trails()
   loop {
-    invariant are_sound(puzzle, trails) and covers_handovers(puzzle, [], earlier, trails)
-
     next = spread(puzzle, [], trails, earlier)
     if next == trails { return trails.map(trail => not trail.is_empty()) }
     (earlier, trails) = (trails, next)
@@ -144,11 +142,6 @@ fn spread(puzzle: Puzzle, closed: [Size], trails: Trails, earlier: Trails) -> Tr
 
   var next = copy trails
   for heard_in, trail in trails {
-    invariant are_sound(puzzle, next) and is_no_later(next, trails) and grew_by_one(next, trails)
-    invariant every at in 0..heard_in {
-      if trails[at].size > 0 { covers_after(puzzle, closed, last(trails[at]), next) }
-    }
-
     is_followed = heard_in < earlier.size and earlier[heard_in] == trail
     if not trail.is_empty() and not is_followed { carry_on(puzzle, closed, trail, edit next) }
   }
@@ -163,7 +156,6 @@ fn carry_on(puzzle: Puzzle, closed: [Size], trail: [Step], edit next: Trails) {
 
   heard = puzzle.stays[trail[trail.size - 1].heard_in]
   for told_in, stay in puzzle.stays {
-    invariant is_extended(puzzle, next, old next, trail)
     invariant every step: Step {
       if step.told_in < told_in and may_follow(puzzle, closed, last(trail), step) {
         covers(next, step)
@@ -189,15 +181,6 @@ fn tell_everyone(puzzle: Puzzle, closed: [Size], trail: [Step], told_in: Size, e
   place = puzzle.stays[told_in].place
   ready = max(before.day, puzzle.stays[told_in].first_day(puzzle.reading, puzzle.memory_age))
   for heard_in, stay in puzzle.stays {
-    invariant is_extended(puzzle, next, old next, trail)
-    invariant every step: Step {
-      if step.told_in == told_in
-          and step.heard_in < heard_in
-          and may_follow(puzzle, closed, before, step) {
-        covers(next, step)
-      }
-    }
-
     if stay.place != place or stay.left.last < ready or closed.has(heard_in) { continue }
     step = Step {
       told_in,

@@ -1,3 +1,4 @@
+// What the search's claims are stated in, and the two lemmas that its main loop needs.
 part of search
 
 spec fn last(steps: [Step]) -> Step {
