@@ -3,7 +3,7 @@ import icons { Icon }
 import widgets/dialog
 import ../rules/checks { Problem, max_moves }
 import ../rules/entries { Fate, MoveEntry, PersonEntry }
-import ../rules/family { Family }
+import ../rules/family { Family, Person }
 import ../rules/kinship
 import ../rules/roles { Role }
 import ../state/forms
@@ -113,7 +113,9 @@ view TieFields(edit entry: PersonEntry, family: Family, id: Int, problem: Proble
       "Of"
       <select value={edit @entry.tied_to}>
         <option value="">"Choose…"</option>
-        for other in @others { <option value="{other.id}">{other.name}</option> }
+        for other in @others {
+          <option value="{other.id}">{option_text(family, other)}</option>
+        }
       </select>
     </label>
   </div>
@@ -124,6 +126,12 @@ view TieFields(edit entry: PersonEntry, family: Family, id: Int, problem: Proble
       "That makes them your " <b>{kinship.relation_text(path + [role])}</b> "."
     </p>
   }
+}
+
+// Names run in families, so two people who share one are told apart by their births.
+fn option_text(family: Family, person: Person) -> Text {
+  is_shared = family.people.count(other => other.name == person.name) > 1
+  if is_shared { "{person.name}, born {person.born}" } else { person.name }
 }
 
 view MoveFields(edit moves: List<MoveEntry>, places: [Text], problem: Problem?) {

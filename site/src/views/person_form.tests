@@ -123,3 +123,12 @@ test "a family that has just been started asks for the next person" {
   tab.click("Add the next person")
   expect tab.is_visible("Add to your family")
 }
+
+test "two relatives with the same name can be told apart" {
+  tab = open_tab("/")
+  start_own_family(tab)
+  describe(tab, "Ivy Lund", "mother", "Ivy Lund", "1985", "Leeds")
+  tab.click("Save")
+  describe(tab, "Per", "father", "Ivy Lund, born 1985", "1950", "Leeds")
+  expect tab.is_visible("That makes them your grandfather.")
+}
