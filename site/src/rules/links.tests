@@ -61,3 +61,23 @@ test "shared years stop when the story has to move on" {
   expect links_of(puzzle, steps).map(link => years_of(link.years()))
     == [(7, 15), (12, 15), (22, 40)]
 }
+
+test "a link is in doubt if its teller may not have heard in time" {
+  last = at_home(exactly(0), Vague { first: 12, last: 20 })
+  middle = at_home(Vague { first: 10, last: 11 }, exactly(40))
+  tale = Tale {
+    people: [last, middle, at_home(exactly(0), exactly(30))],
+    when: exactly(2),
+    place: 0,
+  }
+
+  steps = [(2, 2, 2), (2, 1, 12), (1, 0, 12)].map(((told_in, heard_in, year)) => Step {
+    told_in,
+    heard_in,
+    day: year * year_length,
+  })
+
+  links = links_of(tale.puzzle(:hopeful), steps)
+  expect links[0].doubts.is_empty()
+    and links[1].doubts == [:old_enough(1), :still_alive(0), :had_heard(1)]
+}

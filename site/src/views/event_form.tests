@@ -59,3 +59,16 @@ test "with every event removed, the page asks for one" {
   tab.click("Undo")
   expect tab.texts(css(".story h2")) == ["Halley’s Comet"]
 }
+
+test "a witness's age allows for every day that a guessed event could have been on" {
+  tab = open_tab("/")
+  add_event(tab, "The big snow", "about 1940", "Boston")
+  tab.click("Lily Flynn")
+  tab.click("Change")
+  tab.click("Add a move")
+  tab.type("Moved to", "Liverpool")
+  tab.type("When", "1960")
+  tab.click("Save")
+  tab.click("The story")
+  expect tab.texts(css(".witness")) == ["Could have seen it, aged 37–44"]
+}

@@ -37,6 +37,7 @@ test "a handover that relies on an unknown death is marked" {
   tab.click("The great canoe race")
   expect tab.texts(css(".headline"))
     == ["2 tellers could have carried it to you, across 120–121 years"]
+  expect tab.texts(css(".witness")) == ["Could have seen it, aged 7–14"]
   expect tab.texts(css(".is-guess .shared-years")) == ["Onitsha, 1957–1964"]
   expect tab.texts(css(".guess")) == ["Guess Only if Adaeze was still alive."]
 }

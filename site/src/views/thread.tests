@@ -38,7 +38,11 @@ test "a handover zooms to its shared years, which join the two lives" {
 test "the timeline's own pins and knots can be pressed, and a guess is marked there too" {
   tab = open_tab("/")
   expect tab.count(css(".plot .is-guess")) == 0
+  tab.click("French ships land on the timeline")
+  expect tab.count(css(".thread .is-guess")) == 1
+    and tab.attribute(css(".thread .is-guess"), "y1") == "-1"
   tab.click("The great canoe race on the timeline")
+  expect tab.attribute(css(".thread .is-guess"), "y1") == "6.5"
   expect tab.texts(css(".knot")) == ["1?", "2"] and tab.count(css(".shared.is-guess")) == 1
   tab.click("Handover 1 on the timeline")
   wait(1s)

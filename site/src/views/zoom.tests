@@ -58,3 +58,12 @@ test "two fingers zoom without moving the cursor, and an interrupted touch is fo
   tab.finger_up()
   expect shown(tab) == before and tab.value("Cursor’s date") != "1 May 1900"
 }
+
+test "taking hold of the overview's box near its edge doesn't move it" {
+  tab = open_tab("/")
+  go_to(tab, "1890")
+  tab.click("Zoom in")
+  tab.point_at(css(".overview svg"), 30.0, 5.0)
+  tab.pointer_down()
+  expect shown(tab) == "Showing 1824–1962"
+}
