@@ -23,6 +23,8 @@ pub fn links_of(puzzle: Puzzle, steps: [Step]) -> List<Link> {
   claim are_links_of(puzzle, steps, result)
 
   deadlines = deadlines_of(puzzle, steps)
+
+  // `heard_by` is when the teller is sure to have had the story, if the links so far did work.
   var links = List<Link>(), heard_by = puzzle.news.when.last
   for at in 1..steps.size {
     invariant if at == 1 {

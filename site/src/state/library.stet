@@ -18,6 +18,8 @@ live shelf = storage.slot("families", Shelf {}, on.outside_change: offer_undo.st
 
 pub var today: Day = calendar.day_from(locale.local_date(Clock.now()) else time.date(Clock.now()))
 var wants_own = not @shelf.value.own.people.is_empty()
+
+// The story starts over whenever this changes, since the family is then a different one.
 pub var times_replaced = 0
 
 pub live has_own = not @shelf.value.own.people.is_empty()
