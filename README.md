@@ -52,15 +52,16 @@ These hold for any lives, once each date has been turned into the span of days t
 The claims are in site/src/rules.
 
 - **Every chain that's found keeps rule 1,** starts with a witness, ends with the listener, and has
-  nobody in it twice (`find_chain`). The rule itself is written out in handover.stet.
+  nobody in it twice (`find_chain`). The rule itself is written out in handover.stet, and that it
+  says what the brief means is tested.
 - **No chain that keeps those rules is shorter,** and if there's any such chain, one is found.
 - **Every day of a link's shared years is a fair day for that handover,** and leaves time for the
   next (`links_of`).
 - **An unmarked link holds whatever the real dates are.** On each of its days both people were
-  alive, there and old enough, and none comes before the teller's own first day (`links_of`,
-  `readings_surround_the_truth`).
+  alive, there and old enough. It starts no earlier than the link before it, or for the first link,
+  the event's last possible day (`links_of`, `readings_surround_the_truth`).
 - **A witness is marked just when** some way that the dates could fall would make them too young,
-  dead or elsewhere (`witness_doubts`).
+  dead, or away from the home that they're shown in (`witness_doubts`).
 - **An age range has the real age in it, and is no wider than it has to be** (`Life.ages`). Ages go
   up on birthdays. Someone counts as alive just when they must have been, and as maybe alive just
   when they otherwise could have been (`Life.presence`).
@@ -87,5 +88,5 @@ draws it.
 It uses Stet's look, dialogs, tabs, menus, toasts, tooltips, combobox, icons, uploads, data table,
 gestures and zoom buttons. It leaves out `Zoomable`, which scales a picture both ways where the
 timeline stretches only time, and the range slider, whose two thumbs can't be dragged along together
-as the overview's box is. It leaves out extra/undo, since only removals have an Undo, on their toast.
+as the overview's box is. It leaves out extra/undo, since only removing or replacing has an Undo, on a toast.
 Nor does it use panes or shortcuts, since the panel has one width and the few keys are the timeline's.
