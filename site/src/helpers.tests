@@ -49,4 +49,12 @@ pub fn describe(tab: BrowserTab, name: Str, role: Str, of: Str, born: Str, birth
   tab.type("Born", born)
 }
 
+pub fn add_event(tab: BrowserTab, title: Str, when: Str, place: Str) {
+  tab.click("Add an event")
+  tab.type("What happened", title)
+  tab.type("Where", place)
+  tab.type("When", when)
+  tab.click("Save")
+}
+
 pub fn names(tab: BrowserTab) -> List<Text> { tab.texts(css(".name strong")) }

@@ -1,15 +1,7 @@
-import test_tabs { BrowserTab, css, open_tab }
-import ../helpers { start_own_family }
+import test_tabs { css, open_tab }
+import ../helpers { add_event, start_own_family }
 
 with test_tabs
-
-fn add_event(tab: BrowserTab, title: Str, when: Str, place: Str) {
-  tab.click("Add an event")
-  tab.type("What happened", title)
-  tab.type("Where", place)
-  tab.type("When", when)
-  tab.click("Save")
-}
 
 test "a new event is chosen at once, and a year alone can put its witness in doubt" {
   tab = open_tab("/")
