@@ -1,5 +1,7 @@
 import ./calendar { year_length }
-import ./model { Sketch, Tale, Vague, exactly, is_at_home, random_tale, real_lives }
+import ./model {
+  Sketch, Tale, Vague, exactly, is_at_home, random_tale, real_lives, tales_of_both_kinds,
+}
 
 fn chain_for(tale: Tale) -> Chain {
   find_chain(tale.puzzle(:hopeful)) else panic("there's no chain")
@@ -56,4 +58,48 @@ test "leaving out guesses leaves no marks, and finds a chain whenever an unmarke
       expect (seed, chain.guess_count() == 0) == (seed, sure_chain?.steps.size == chain.steps.size)
     }
   }
+}
+
+test "a link is marked just when the two could have missed each other, or the story came too late" {
+  set_time_limit(120s)
+  var short_stay_count = 0
+  for number, tale in tales_of_both_kinds(4000) {
+    puzzle = tale.puzzle(:hopeful)
+    chain = find_chain(puzzle) else continue
+    var bearers = tale.people[chain.witness].bearers(tale.when)
+    for at, link in chain.links {
+      step = chain.steps[at + 1]
+      (told, heard) = (puzzle.stays[step.told_in], puzzle.stays[step.heard_in])
+      (teller, listener) = (tale.people[told.person], tale.people[heard.person])
+      outcomes = listener.hearings(heard.home, bearers, told.home)
+      can_break = outcomes.has(none) or not teller.always_meets(told.home, listener, heard.home)
+      expect (number, at, link.is_guess()) == (number, at, can_break)
+      expect (number, at, link.doubts.is_empty()) == (number, at, not can_break)
+      if not can_break and [told, heard].any(stay => stay.arrived.last > stay.left.first) {
+        short_stay_count += 1
+      }
+
+      // The next link is judged supposing that this one worked.
+      bearers = outcomes.filter_map(it => it)
+    }
+  }
+
+  expect short_stay_count > 100
+}
+
+test "with no guesses, a chain is as short as any that works whatever the real lives were" {
+  set_time_limit(120s)
+  var lengths = Set<Int>()
+  for number, tale in tales_of_both_kinds(4000) {
+    fewest = tale.fewest_sure()
+    sure = find_chain(tale.puzzle(:certain))
+    expect (number, sure?.steps.size, sure?.guess_count() else 0) == (number, fewest, 0)
+    _ = lengths.add(fewest else 0)
+
+    // Such a chain is preferred to one with guesses, if it's as short.
+    shown = find_chain(tale.puzzle(:hopeful)) else continue
+    expect (number, shown.guess_count() == 0) == (number, fewest == shown.steps.size)
+  }
+
+  expect [0, 1, 2, 3, 4].all(length => lengths.has(length))
 }

@@ -5,7 +5,7 @@ import ./calendar { Span, year_length }
 import ./handover { News, Puzzle, Reading }
 import ./life { Home, Life }
 
-const memory_age = 2
+pub const memory_age = 2
 
 // A date that's one of the years from `first` to `last`.
 pub data Vague { first: Int, last: Int }
@@ -38,11 +38,37 @@ fn random_sketch(edit rng: random.Rng, born: Int) -> Sketch {
   Sketch { dates, places: List.filled_by(homes, _ => Size(rng.below(2))) }
 }
 
+// Here people move about within a few vague years, so that many stays have no day that's certain.
+pub fn restless_tale(seed: u64) -> Tale {
+  var rng = random.new(seed)
+  people = List.filled_by(2 + rng.below(3), at => restless_sketch(edit rng, is_child: at == 0))
+  first = 2 + rng.below(4)
+  place: Size? = if rng.below(4) == 0 { none } else { Size(rng.below(3)) }
+  Tale { people, when: Vague { first, last: first + rng.below(2) }, place }
+}
+
+fn restless_sketch(edit rng: random.Rng, is_child: Bool = false) -> Sketch {
+  homes = 1 + rng.below(4)
+  born = if is_child { 3 + rng.below(3) } else { rng.below(3) }
+  var dates = [Vague { first: born, last: born + rng.below(2) }].list()
+  for home in 1..=homes {
+    before = dates[home - 1]
+    first = max(before.first, if home == homes { 7 + rng.below(5) } else { 4 + rng.below(5) })
+    dates.push(Vague { first, last: max(before.last, first + rng.below(3)) })
+  }
+
+  Sketch { dates, places: List.filled_by(homes, _ => Size(rng.below(3))) }
+}
+
+pub fn tales_of_both_kinds(count: Size) -> List<Tale> {
+  List.filled_by(count, at => if at % 2 == 0 { random_tale(u64(at)) } else { restless_tale(u64(at)) })
+}
+
 fn Vague.span(self) -> Span {
   Span { first: @first * year_length, last: @last * year_length }
 }
 
-fn Sketch.life(self) -> Life {
+pub fn Sketch.life(self) -> Life {
   homes = List.filled_by(@places.size, at => Home {
     place: @places[at],
     arrived: @dates[at].span(),
@@ -120,4 +146,78 @@ fn Sketch.retellings(self, heard: [Telling]) -> List<Telling> {
   }
 
   told.keys()
+}
+
+// One way that things could have gone for someone: their real dates, and when they got the story.
+pub data Bearer { real: List<Int>, heard: Int }
+
+// The first year in which the teller has the story and the two are at home together.
+fn Bearer.tells(self, told_in: Size, listener: [Int], heard_in: Size) -> Int? {
+  for year in @heard..=@real[told_in + 1] {
+    if is_at_home(@real, told_in, year) and is_at_home(listener, heard_in, year) { return year }
+  }
+
+  none
+}
+
+// Every way that telling this person could go. Where it doesn't work, there's a none.
+pub fn Sketch.hearings(self, heard_in: Size, tellers: [Bearer], told_in: Size) -> List<Bearer?> {
+  var outcomes = Set<Bearer?>()
+  for real in real_lives(@dates) {
+    for teller in tellers {
+      _ = outcomes.add(teller.tells(told_in, real, heard_in).map(heard => Bearer { real, heard }))
+    }
+  }
+
+  outcomes.keys()
+}
+
+// Each of this person's real lives, with each year in which they might have got a story.
+pub fn Sketch.bearers(self, when: Vague) -> List<Bearer> {
+  real_lives(@dates).flat_map(real => {
+    List.filled_by(when.last - when.first + 1, at => Bearer { real, heard: when.first + at })
+  })
+}
+
+pub fn Sketch.always_meets(self, home: Size, other: Sketch, other_home: Size) -> Bool {
+  not other.hearings(other_home, @bearers(exactly(0)), home).has(none)
+}
+
+// The fewest people in a chain that works from end to end, whichever real lives they had.
+pub fn Tale.fewest_sure(self) -> Int? {
+  var counts = List<Int>()
+  for at, person in @people {
+    bearers = person.bearers(@when)
+    for home, place in person.places {
+      is_witness = bearers.all(it => if @place is none {
+        it.real[0] + memory_age <= it.heard <= it.real[person.places.size]
+      } else {
+        place == @place and is_at_home(it.real, home, it.heard)
+      })
+
+      if is_witness and @fewest_sure_from([at], home, bearers) is some(count) { counts.push(count) }
+    }
+  }
+
+  counts.min()
+}
+
+// The last person in `chain` got the story in `home`, in one of the ways that `bearers` lists.
+fn Tale.fewest_sure_from(self, chain: [Size], home: Size, bearers: [Bearer]) -> Int? {
+  teller = chain[chain.size - 1]
+  if teller == 0 { return chain.size }
+  var counts = List<Int>()
+  for told_in in home..@people[teller].places.size {
+    for at, person in @people {
+      for heard_in, place in person.places {
+        if chain.has(at) or place != @people[teller].places[told_in] { continue }
+        outcomes = person.hearings(heard_in, bearers, told_in)
+        if outcomes.has(none) { continue }
+        count = @fewest_sure_from(chain + [at], heard_in, outcomes.filter_map(it => it))
+        counts.push(count else continue)
+      }
+    }
+  }
+
+  counts.min()
 }
