@@ -2,6 +2,8 @@
 import ./calendar { Day, Span, year_length }
 import ./life { Life }
 
+part proofs/handover
+
 pub type MemoryAge = Int where 2 <= it <= 12
 
 // How a vague date is read. The hopeful reading allows whatever could have happened, and the
@@ -29,12 +31,27 @@ pub data Stay {
   left: Span,
 }
 
+pub fn Stay.old_enough_from(self, reading: Reading, memory_age: MemoryAge) -> Int {
+  reading.start(@born) + memory_age * year_length
+}
+
 // The first day on which someone is both living in this place and old enough.
 pub fn Stay.first_day(self, reading: Reading, memory_age: MemoryAge) -> Int {
-  max(reading.start(@born) + memory_age * year_length, reading.start(@arrived))
+  max(@old_enough_from(reading, memory_age), reading.start(@arrived))
 }
 
 pub fn Stay.last_day(self, reading: Reading) -> Day { min(reading.end(@died), reading.end(@left)) }
+
+// Whether two stays share a day however the dates fall. It needn't be the same day each time.
+pub fn surely_meet(a: Stay, b: Stay, memory_age: MemoryAge) -> Bool {
+  a.surely_lasts_for(b, memory_age) and b.surely_lasts_for(a, memory_age)
+}
+
+// Nobody leaves before they've arrived, so a stay's own arrival doesn't come into this.
+fn Stay.surely_lasts_for(self, other: Stay, memory_age: MemoryAge) -> Bool {
+  max(@old_enough_from(:certain, memory_age), other.first_day(:certain, memory_age))
+    <= @last_day(:certain)
+}
 
 pub fn stays_of(lives: [Life]) -> List<Stay> {
   claim every stay in result {
@@ -86,7 +103,7 @@ pub fn Puzzle.read_as(self, reading: Reading) -> Puzzle { Puzzle { ..self, readi
 pub data Step { told_in: Size, heard_in: Size, day: Int }
 
 pub fn Puzzle.is_old_enough(self, stay: Stay, day: Int) -> Bool {
-  day >= @reading.start(stay.born) + @memory_age * year_length
+  day >= stay.old_enough_from(@reading, @memory_age)
 }
 
 // Whether the person is alive, living in this place and old enough to remember.
@@ -164,4 +181,41 @@ pub proof fn readings_surround_the_truth(puzzle: Puzzle, stay: Stay, truth: Trut
     and calendar.age_on(day, truth.born) >= puzzle.memory_age
   claim if puzzle.reading == :certain and puzzle.is_present(stay, day) { was_there }
   claim if puzzle.reading == :hopeful and was_there { puzzle.is_present(stay, day) }
+}
+
+// These could be the stay's real dates: each is within its span, and they come in order.
+pub spec fn Stay.allows(self, truth: Truth) -> Bool {
+  @born.has(truth.born)
+    and @arrived.has(truth.arrived)
+    and @left.has(truth.left)
+    and @died.has(truth.died)
+    and truth.born <= truth.arrived <= truth.left <= truth.died
+}
+
+// The first day on which both had really arrived, and were old enough.
+pub spec fn both_ready(one: Truth, other: Truth, memory_age: MemoryAge) -> Int {
+  max(max(one.arrived, other.arrived), max(one.born, other.born) + memory_age * year_length)
+}
+
+pub spec fn really_met(one: Truth, other: Truth, memory_age: MemoryAge) -> Bool {
+  both_ready(one, other, memory_age) <= min(one.left, other.left)
+}
+
+// No date's span starts or ends after the next one's, as is so once a life's dates are narrowed.
+pub spec fn Stay.is_in_order(self) -> Bool {
+  @born.first <= @arrived.first <= @left.first <= @died.first
+    and @born.last <= @arrived.last <= @left.last <= @died.last
+}
+
+// Two people surely met just when there's no way for their real dates to keep them apart.
+pub proof fn sure_meetings_always_happen(a: Stay, b: Stay, memory_age: MemoryAge) {
+  require a.is_in_order() and b.is_in_order()
+  claim surely_meet(a, b, memory_age) == every one: Truth {
+    every other: Truth {
+      if a.allows(one) and b.allows(other) { really_met(one, other, memory_age) }
+    }
+  }
+
+  if not a.surely_lasts_for(b, memory_age) { can_be_missed(a, b, memory_age) }
+  if not b.surely_lasts_for(a, memory_age) { can_be_missed(b, a, memory_age) }
 }

@@ -50,6 +50,18 @@ test "any family has lives, even one whose dates make no sense" (family: Family)
   expect Lives.of(family, today).lives.size == family.people.size
 }
 
+// What's proved about marks relies on this.
+test "no date of a life starts or ends after the next one" (family: Family) {
+  for life in Lives.of(family, today).lives {
+    for home in life.homes {
+      spans = [life.born, home.arrived, home.left, life.died]
+      for days in [spans.map(it => it.first), spans.map(it => it.last)] {
+        expect days == days.sorted()
+      }
+    }
+  }
+}
+
 type Blur = exact | month | year | about(Int)
 
 // What a family might remember of a day. A guess is up to three years out.

@@ -1,10 +1,10 @@
 // Everyone whom one person could have met, whatever the story.
 import ./calendar { Span, span_between }
-import ./handover { MemoryAge, Reading, Stay }
+import ./handover { MemoryAge, Reading, Stay, surely_meet }
 import ./life { Life }
 
-// Years in one place, when both were old enough to remember. They're a guess unless some of them
-// hold however the vague dates fall, and then only those are given.
+// Years in one place, when both were old enough to remember. They're a guess if the vague dates
+// could have kept the two apart. If some days hold however the dates fall, only those are given.
 pub data Meeting { other: Size, place: Size?, years: Span, is_guess: Bool }
 
 // The earliest come first.
@@ -14,12 +14,11 @@ pub fn meetings_of(person: Size, lives: [Life], memory_age: MemoryAge) -> List<M
   for own in stays.filter(stay => stay.person == person and stay.place is not none) {
     for other in stays.filter(stay => stay.person != person and stay.place == own.place) {
       possible = shared_days(own, other, :hopeful, memory_age) else continue
-      sure = shared_days(own, other, :certain, memory_age)
       meetings.push(Meeting {
         other: other.person,
         place: own.place,
-        years: sure else possible,
-        is_guess: sure is none,
+        years: shared_days(own, other, :certain, memory_age) else possible,
+        is_guess: not surely_meet(own, other, memory_age),
       })
     }
   }

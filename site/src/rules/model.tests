@@ -61,7 +61,11 @@ fn restless_sketch(edit rng: random.Rng, is_child: Bool = false) -> Sketch {
 }
 
 pub fn tales_of_both_kinds(count: Size) -> List<Tale> {
-  List.filled_by(count, at => if at % 2 == 0 { random_tale(u64(at)) } else { restless_tale(u64(at)) })
+  List.filled_by(count, at => if at % 2 == 0 {
+    random_tale(u64(at))
+  } else {
+    restless_tale(u64(at))
+  })
 }
 
 fn Vague.span(self) -> Span {
