@@ -58,10 +58,11 @@ fn with_best_homes(puzzle: Puzzle, steps: [Step]) -> Chain {
   best
 }
 
-// Fewer guesses are better, and then more shared time.
-fn Chain.rank(self) -> (Int, Int, Int) {
+// Fewer guesses are better, then links that have days which are certain, and then more shared time.
+fn Chain.rank(self) -> (Int, Int, Int, Int) {
   (
     @guess_count(),
+    @links.count(link => link.certain is none),
     -@links.sum(link => link.years().length()),
     -@links.sum(link => link.possible.length()),
   )

@@ -24,6 +24,18 @@ test "two people who moved house together are shown where they had longest" {
   expect chain.links[0].place == 1 and not chain.links[0].is_guess()
 }
 
+test "years that are certain are shown before a visit, even one that could have been longer" {
+  girl = Sketch { dates: [exactly(0), exactly(1), exactly(40)], places: [2, 0] }
+  visit = Vague { first: 10, last: 16 }
+  granny = Sketch {
+    dates: [exactly(0), visit, visit, exactly(20), exactly(22)],
+    places: [1, 0, 1, 0],
+  }
+
+  link = chain_for(Tale { people: [girl, granny], when: exactly(5), place: 1 }).links[0]
+  expect link.years().first == 20 * year_length and not link.is_guess()
+}
+
 test "an unmarked link is true of every real life, and a marked one says why it may not be" {
   set_time_limit(120s)
   var sure_count = 0, guess_count = 0
@@ -34,7 +46,7 @@ test "an unmarked link is true of every real life, and a marked one says why it 
     for at, link in chain.links {
       expect link.is_guess() == not link.doubts.is_empty()
       if link.is_guess() { guess_count += 1 } else { sure_count += 1 }
-      sure = link.sure else continue
+      sure = link.certain else continue
       for stay in [chain.steps[at + 1].told_in, chain.steps[at + 1].heard_in].map(
         it => puzzle.stays[it]
       ) {
@@ -63,7 +75,7 @@ test "leaving out guesses leaves no marks, and finds a chain whenever an unmarke
 test "a link is marked just when the two could have missed each other, or the story came too late" {
   set_time_limit(120s)
   var short_stay_count = 0
-  for number, tale in tales_of_both_kinds(4000) {
+  for number, tale in tales_of_both_kinds(8000) {
     puzzle = tale.puzzle(:hopeful)
     chain = find_chain(puzzle) else continue
     var bearers = tale.people[chain.witness].bearers(tale.when)
@@ -81,6 +93,8 @@ test "a link is marked just when the two could have missed each other, or the st
 
       // The next link is judged supposing that this one worked.
       bearers = outcomes.filter_map(it => it)
+      soonest = bearers.map(it => it.heard * year_length).min()
+      expect (number, at, soonest) == (number, at, some(link.possible.first))
     }
   }
 

@@ -10,17 +10,17 @@ pub type Doubt =
   | still_alive(Size)
   | had_heard(Size)
 
-// A handover needs both stays to have begun by `latest_start`, and to last until `earliest_end`.
-// A date that's known exactly is never in doubt.
-pub fn doubts_about(
-  puzzle: Puzzle,
-  stay: Stay,
-  latest_start: Int,
-  earliest_end: Int,
-) -> List<Doubt> {
-  old_enough = stay.born.last + puzzle.memory_age * year_length
+// Which of a stay's dates could keep it from overlapping `other` on or after `from`, when the rest
+// go by the puzzle's reading. Its arrival can't come after its own end, so those two aren't
+// compared. A date that's known exactly is never in doubt.
+pub fn doubts_about(puzzle: Puzzle, stay: Stay, other: Stay, from: Int) -> List<Doubt> {
+  (reading, memory_age) = (puzzle.reading, puzzle.memory_age)
+  latest_start = other.last_day(reading)
+  both_ready = max(stay.old_enough_from(reading, memory_age), other.first_day(reading, memory_age))
+  earliest_end = max(from, both_ready)
+  old_enough = stay.old_enough_from(:certain, memory_age)
   checks = [
-    (Doubt.old_enough(stay.person), stay.born, old_enough > latest_start),
+    (Doubt.old_enough(stay.person), stay.born, old_enough > min(latest_start, stay.last_day(reading))),
     (Doubt.arrived(stay.person), stay.arrived, stay.home > 0 and stay.arrived.last > latest_start),
     (
       Doubt.not_yet_left(stay.person),

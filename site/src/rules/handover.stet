@@ -40,6 +40,13 @@ pub fn Stay.first_day(self, reading: Reading, memory_age: MemoryAge) -> Int {
   max(@old_enough_from(reading, memory_age), reading.start(@arrived))
 }
 
+// The first day that a step can give for hearing the story. If a stay is so short that no day of it
+// is certain, that's before the person has surely come, and means that they hear when they do come.
+pub fn Stay.hears_from(self, reading: Reading, memory_age: MemoryAge) -> Int {
+  arrived = max(@arrived.first, min(reading.start(@arrived), @last_day(reading)))
+  max(@old_enough_from(reading, memory_age), arrived)
+}
+
 pub fn Stay.last_day(self, reading: Reading) -> Day { min(reading.end(@died), reading.end(@left)) }
 
 // Whether two stays share a day however the dates fall. It needn't be the same day each time.
@@ -99,7 +106,8 @@ pub data Puzzle {
 pub fn Puzzle.read_as(self, reading: Reading) -> Puzzle { Puzzle { ..self, reading } }
 
 // Someone comes to know the story on `day`, during the stay `heard_in`, from a teller who is in the
-// stay `told_in`. A chain's first step is the witness's, and its `told_in` means nothing.
+// stay `told_in`. A chain's first step is the witness's, and its `told_in` means nothing. With
+// the certain reading, they know it by `day` or else on arriving, however the dates fall.
 pub data Step { told_in: Size, heard_in: Size, day: Int }
 
 pub fn Puzzle.is_old_enough(self, stay: Stay, day: Int) -> Bool {
@@ -113,6 +121,16 @@ pub fn Puzzle.is_present(self, stay: Stay, day: Int) -> Bool {
     and @reading.start(stay.arrived) <= day <= @reading.end(stay.left)
 }
 
+fn Puzzle.can_hear(self, stay: Stay, day: Int) -> Bool {
+  stay.hears_from(@reading, @memory_age) <= day <= stay.last_day(@reading)
+}
+
+// Someone whose stay has no certain day has still told the story by the last day they could come.
+fn Puzzle.can_tell(self, stay: Stay, day: Int) -> Bool {
+  @is_present(stay, day)
+    or (day == stay.first_day(@reading, @memory_age) and day <= stay.last_day(:hopeful))
+}
+
 // A witness was there, and old enough, by the time that it happened, and is still there after it.
 pub fn Puzzle.is_witness(self, step: Step) -> Bool {
   stay = @stays.get(step.heard_in) else return false
@@ -121,7 +139,7 @@ pub fn Puzzle.is_witness(self, step: Step) -> Bool {
   (@news.place is none or was_there)
     and @is_old_enough(stay, happened)
     and step.day >= @reading.start(@news.when)
-    and @is_present(stay, step.day)
+    and @can_hear(stay, step.day)
 }
 
 // Whether the person who heard in `before` can tell the story in `step`.
@@ -137,8 +155,10 @@ pub fn Puzzle.is_handover(self, before: Step, step: Step) -> Bool {
     and step.day >= before.day
     and teller.place is not none
     and teller.place == listener.place
-    and @is_present(teller, step.day)
-    and @is_present(listener, step.day)
+    and @can_tell(teller, step.day)
+    and @can_hear(listener, step.day)
+    and (@reading == :hopeful
+      or (surely_meet(teller, listener, @memory_age) and before.day <= teller.last_day(:certain)))
 }
 
 // A trail starts with a witness, and goes on by handovers.

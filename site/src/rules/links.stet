@@ -1,21 +1,23 @@
 // Turns a trail's steps into the shared years that the page shows, and marks the guesses.
 import ./calendar { Day, Span, span_between }
 import ./doubts { Doubt, doubts_about }
-import ./handover { Puzzle, Reading, Step }
+import ./handover { Puzzle, Reading, Step, surely_meet }
 
 // One handover. It could have been on any day of `possible`, with time left for those after it. On
-// the days of `sure` that holds however the vague dates fall, and without those it's a guess.
+// the days of `certain` that holds however the vague dates fall. A link can be sure without any
+// such day, if some day always works, as one does when somebody visits.
 pub data Link {
   teller: Size,
   listener: Size,
   place: Size?,
   possible: Span,
-  sure: Span?,
+  certain: Span?,
+  is_sure: Bool,
   doubts: List<Doubt>,
 }
 
-pub fn Link.is_guess(self) -> Bool { @sure is none }
-pub fn Link.years(self) -> Span { @sure else @possible }
+pub fn Link.is_guess(self) -> Bool { not @is_sure }
+pub fn Link.years(self) -> Span { @certain else @possible }
 
 // There's a link for each step after the witness's.
 pub fn links_of(puzzle: Puzzle, steps: [Step]) -> List<Link> {
@@ -25,7 +27,7 @@ pub fn links_of(puzzle: Puzzle, steps: [Step]) -> List<Link> {
   deadlines = deadlines_of(puzzle, steps)
 
   // `heard_by` is when the teller is sure to have had the story, if the links so far did work.
-  var links = List<Link>(), heard_by = puzzle.news.when.last
+  var links = List<Link>(), heard_by: Int = puzzle.news.when.last
   for at in 1..steps.size {
     invariant if at == 1 {
       heard_by == puzzle.news.when.last
@@ -33,9 +35,9 @@ pub fn links_of(puzzle: Puzzle, steps: [Step]) -> List<Link> {
       heard_by >= links[at - 2].years().first and links[at - 2].possible.last == deadlines[at - 1]
     }
 
-    step = steps[at]
-    links.push(link_of(puzzle, steps[at - 1], step, heard_by, deadlines[at]))
-    heard_by = min(max(max(heard_by, step.day), surely_together_from(puzzle, step)), deadlines[at])
+    links.push(link_of(puzzle, steps, at, heard_by, deadlines[at]))
+    heard_by =
+      min(surely_told_by(puzzle, steps[at], heard_by), together_until(puzzle, steps[at], :hopeful))
   }
 
   links
@@ -44,70 +46,84 @@ pub fn links_of(puzzle: Puzzle, steps: [Step]) -> List<Link> {
 pub spec fn are_links_of(puzzle: Puzzle, steps: [Step], links: [Link]) -> Bool {
   links.size + 1 == steps.size
     and (every at in 0..links.size { shows_step(puzzle, steps[at], steps[at + 1], links[at]) })
-    // Each link leaves time for the next, and a sure one never starts before its teller has heard.
+    // Each link leaves time for the next, and its certain days never start before its teller has
+    // heard.
     and (every at in 1..links.size { links[at - 1].possible.last <= links[at].possible.last })
     and every at in 0..links.size {
       heard = if at == 0 { puzzle.news.when.last } else { links[at - 1].years().first }
-      if links[at].sure is some(sure) { sure.first >= heard }
+      if links[at].certain is some(certain) { certain.first >= heard }
     }
 }
 
-// Every day that a link shows is a fair one for its step, and every sure day is certainly so.
+// Every day that a link shows is a fair one for its step, and on its certain days both were surely
+// there.
 pub spec fn shows_step(puzzle: Puzzle, before: Step, step: Step, link: Link) -> Bool {
   puzzle.hearer(before) == link.teller
     and puzzle.hearer(step) == link.listener
     and puzzle.stays.get(step.heard_in)?.place == link.place
     and link.possible.first == step.day
+    and (link.is_sure or link.certain is none)
     and every day: Day {
       (if link.possible.has(day) { puzzle.is_handover(before, Step { ..step, day }) })
-        and if link.sure is some(sure) and sure.has(day) {
+        and if link.certain is some(certain) and certain.has(day) {
           link.possible.has(day)
-            and puzzle.read_as(:certain).is_handover(before, Step { ..step, day })
+            and puzzle.read_as(:certain).is_present(puzzle.stays[step.told_in], day)
+            and puzzle.read_as(:certain).is_present(puzzle.stays[step.heard_in], day)
         }
     }
 }
 
-fn link_of(puzzle: Puzzle, before: Step, step: Step, heard_by: Int, deadline: Int) -> Link {
-  proved require puzzle.reading == :hopeful and puzzle.is_handover(before, step)
-  proved require step.day <= deadline <= together_until(puzzle, step, :hopeful)
-  claim shows_step(puzzle, before, step, result) and result.possible.last == deadline
-  claim if result.sure is some(sure) {
-    sure.first == max(max(heard_by, step.day), surely_together_from(puzzle, step))
+fn link_of(puzzle: Puzzle, steps: [Step], at: Size, heard_by: Int, deadline: Int) -> Link {
+  proved require puzzle.reading == :hopeful and 1 <= at < steps.size
+  proved require puzzle.is_handover(steps[at - 1], steps[at])
+  proved require steps[at].day <= deadline <= together_until(puzzle, steps[at], :hopeful)
+  claim shows_step(puzzle, steps[at - 1], steps[at], result) and result.possible.last == deadline
+  claim if result.certain is some(certain) {
+    certain.first == surely_told_by(puzzle, steps[at], heard_by)
   }
 
+  step = steps[at]
   (teller, listener) = (puzzle.stays[step.told_in], puzzle.stays[step.heard_in])
-  from = max(max(heard_by, step.day), surely_together_from(puzzle, step))
-  until = min(deadline, together_until(puzzle, step, :certain))
+  is_sure = surely_meet(teller, listener, puzzle.memory_age)
+    and heard_by <= needed_by(puzzle, steps, at, :certain)
   var doubts = List<Doubt>()
-  if from > until {
+  if not is_sure {
     // Dates that could break the link all alone come first. Failing those, it takes two together.
-    doubts = doubts_within(puzzle, before, step, heard_by, deadline, step.day)
+    doubts = doubts_within(puzzle, steps, at, heard_by)
     if doubts.is_empty() {
-      doubts = doubts_within(puzzle, before, step, heard_by, until, from)
+      doubts = doubts_within(puzzle.read_as(:certain), steps, at, heard_by)
     }
   }
 
+  until = min(deadline, together_until(puzzle, step, :certain))
   Link {
     teller: teller.person,
     listener: listener.person,
     place: listener.place,
     possible: Span { first: step.day, last: deadline },
-    sure: span_between(from, until),
+    certain: span_between(surely_told_by(puzzle, step, heard_by), until),
+    is_sure,
     doubts,
   }
 }
 
-fn doubts_within(
-  puzzle: Puzzle,
-  before: Step,
-  step: Step,
-  heard_by: Int,
-  latest_start: Int,
-  earliest_end: Int,
-) -> List<Doubt> {
-  stays = [puzzle.stays[step.told_in], puzzle.stays[step.heard_in]]
-  var doubts = stays.flat_map(stay => doubts_about(puzzle, stay, latest_start, earliest_end))
-  if heard_by > max(latest_start, before.day) { doubts.push(:had_heard(stays[0].person)) }
+// When the teller has to have the story. Anyone who was told it had it before they left that home
+// or any later one, so only a witness can move on too soon.
+fn needed_by(puzzle: Puzzle, steps: [Step], at: Size, reading: Reading) -> Int {
+  if at == 1 { return together_until(puzzle, steps[at], reading) }
+  puzzle.stays[steps[at].heard_in].last_day(reading)
+}
+
+fn doubts_within(puzzle: Puzzle, steps: [Step], at: Size, heard_by: Int) -> List<Doubt> {
+  (teller, listener) = (puzzle.stays[steps[at].told_in], puzzle.stays[steps[at].heard_in])
+  soonest = steps[at - 1].day
+  heard = if puzzle.reading == :hopeful { soonest } else { heard_by }
+  var doubts = doubts_about(puzzle, teller, listener, if at == 1 { heard } else { 0 })
+    + doubts_about(puzzle, listener, teller, heard)
+  if heard_by > max(needed_by(puzzle, steps, at, puzzle.reading), soonest) {
+    doubts.push(:had_heard(teller.person))
+  }
+
   doubts
 }
 
@@ -127,6 +143,11 @@ fn deadlines_of(puzzle: Puzzle, steps: [Step]) -> List<Int> {
   }
 
   deadlines
+}
+
+// The last day that a handover could have had to wait for.
+fn surely_told_by(puzzle: Puzzle, step: Step, heard_by: Int) -> Int {
+  max(max(heard_by, step.day), surely_together_from(puzzle, step))
 }
 
 fn surely_together_from(puzzle: Puzzle, step: Step) -> Int {

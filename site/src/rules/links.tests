@@ -81,3 +81,39 @@ test "a link is in doubt if its teller may not have heard in time" {
   expect links[0].doubts.is_empty()
     and links[1].doubts == [:old_enough(1), :still_alive(0), :had_heard(1)]
 }
+
+// Born in year 0, with all their moves at some time in years 20 to 21.
+fn traveler(places: List<Size>) -> Sketch {
+  moves = List.filled(places.size - 1, Vague { first: 20, last: 21 })
+  Sketch { dates: [exactly(0)].list() + moves + [exactly(40)], places }
+}
+
+test "a visitor's own arrival isn't blamed when it's the other person who may come too late" {
+  expect links_between([traveler([2, 1]), traveler([0, 1, 0])])[0].doubts
+    == [:not_yet_left(1), :arrived(0)]
+}
+
+test "a link is judged supposing that the one before it worked" {
+  links = links_between([traveler([4]), traveler([2, 1, 4, 2]), traveler([0, 1, 0])])
+  expect links.map(link => link.is_guess()) == [true, false]
+  expect links[1].certain is none and years_of(links[1].years()) == (20, 21)
+}
+
+test "a link isn't marked because the next one may come too soon" {
+  links = links_between([
+    Sketch { dates: [exactly(0), exactly(20)], places: [1] },
+    traveler([2, 0, 1]),
+    traveler([0]),
+  ])
+
+  expect links.map(link => link.doubts) == [[], [:arrived(1), :had_heard(1)]]
+  expect not links[0].is_guess() and years_of(links[0].years()) == (20, 20)
+}
+
+test "the first link is in doubt if the witness may have moved on before it happened" {
+  girl = Sketch { dates: [exactly(0), exactly(40)], places: [1] }
+  tale = Tale { people: [girl, traveler([0, 1, 2])], when: Vague { first: 20, last: 21 }, place: 0 }
+  puzzle = tale.puzzle(:hopeful)
+  links = links_of(puzzle, search.fewest_tellers(puzzle) else panic("there's no chain"))
+  expect links[0].doubts == [:not_yet_left(1), :had_heard(1)]
+}

@@ -124,7 +124,7 @@ fn witness_trails(puzzle: Puzzle, closed: [Size]) -> Trails {
   for at, stay in puzzle.stays {
     day = max(
       puzzle.reading.start(puzzle.news.when),
-      stay.first_day(puzzle.reading, puzzle.memory_age),
+      stay.hears_from(puzzle.reading, puzzle.memory_age),
     )
     step = Step { told_in: at, heard_in: at, day }
     trails.push(if puzzle.is_witness(step) and not closed.has(at) { [step] } else { [] })
@@ -185,7 +185,7 @@ fn tell_everyone(puzzle: Puzzle, closed: [Size], trail: [Step], told_in: Size, e
     step = Step {
       told_in,
       heard_in,
-      day: max(ready, stay.first_day(puzzle.reading, puzzle.memory_age)),
+      day: max(ready, stay.hears_from(puzzle.reading, puzzle.memory_age)),
     }
 
     is_sooner = not (next[heard_in].last() is some(known) and known.day <= step.day)
