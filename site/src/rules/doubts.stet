@@ -20,7 +20,11 @@ pub fn doubts_about(puzzle: Puzzle, stay: Stay, other: Stay, from: Int) -> List<
   earliest_end = max(from, both_ready)
   old_enough = stay.old_enough_from(:certain, memory_age)
   checks = [
-    (Doubt.old_enough(stay.person), stay.born, old_enough > min(latest_start, stay.last_day(reading))),
+    (
+      Doubt.old_enough(stay.person),
+      stay.born,
+      old_enough > min(latest_start, stay.last_day(reading)),
+    ),
     (Doubt.arrived(stay.person), stay.arrived, stay.home > 0 and stay.arrived.last > latest_start),
     (
       Doubt.not_yet_left(stay.person),

@@ -2,6 +2,9 @@
 import ./calendar { Day, Span, span_between }
 import ./doubts { Doubt, doubts_about }
 import ./handover { Puzzle, Reading, Step, surely_meet }
+import ./real_chains { World, always_works, gets_to, real_day }
+
+part proofs/links
 
 // One handover. It could have been on any day of `possible`, with time left for those after it. On
 // the days of `certain` that holds however the vague dates fall. A link can be sure without any
@@ -35,6 +38,11 @@ pub fn links_of(puzzle: Puzzle, steps: [Step]) -> List<Link> {
       heard_by >= links[at - 2].years().first and links[at - 2].possible.last == deadlines[at - 1]
     }
 
+    invariant has_heard_by(puzzle, steps, at, heard_by)
+    invariant every done, link in links {
+      if link.is_sure { always_works(puzzle, steps, done + 1) }
+    }
+
     links.push(link_of(puzzle, steps, at, heard_by, deadlines[at]))
     heard_by =
       min(surely_told_by(puzzle, steps[at], heard_by), together_until(puzzle, steps[at], :hopeful))
@@ -46,6 +54,9 @@ pub fn links_of(puzzle: Puzzle, steps: [Step]) -> List<Link> {
 pub spec fn are_links_of(puzzle: Puzzle, steps: [Step], links: [Link]) -> Bool {
   links.size + 1 == steps.size
     and (every at in 0..links.size { shows_step(puzzle, steps[at], steps[at + 1], links[at]) })
+    and (every at, link in links {
+      if not link.is_guess() { always_works(puzzle, steps, at + 1) }
+    })
     // Each link leaves time for the next, and its certain days never start before its teller has
     // heard.
     and (every at in 1..links.size { links[at - 1].possible.last <= links[at].possible.last })
@@ -75,9 +86,10 @@ pub spec fn shows_step(puzzle: Puzzle, before: Step, step: Step, link: Link) -> 
 
 fn link_of(puzzle: Puzzle, steps: [Step], at: Size, heard_by: Int, deadline: Int) -> Link {
   proved require puzzle.reading == :hopeful and 1 <= at < steps.size
-  proved require puzzle.is_handover(steps[at - 1], steps[at])
+  proved require puzzle.is_trail(steps) and has_heard_by(puzzle, steps, at, heard_by)
   proved require steps[at].day <= deadline <= together_until(puzzle, steps[at], :hopeful)
   claim shows_step(puzzle, steps[at - 1], steps[at], result) and result.possible.last == deadline
+  claim if result.is_sure { always_works(puzzle, steps, at) }
   claim if result.certain is some(certain) {
     certain.first == surely_told_by(puzzle, steps[at], heard_by)
   }

@@ -1,0 +1,55 @@
+// What it means for a chain to work, given everyone's real dates. Only claims use this.
+import ./calendar { Day }
+import ./handover { Puzzle, Step, Truth, both_ready }
+
+// One way that all the dates could fall: the event's day, and the real dates of each stay.
+pub data World { happened: Day, truths: List<Truth> }
+
+// Each person's own dates keep their order. Nothing ties one person's dates to another's.
+pub spec fn is_possible(puzzle: Puzzle, world: World) -> Bool {
+  puzzle.news.when.has(world.happened)
+    and world.truths.size == puzzle.stays.size
+    and (every at, stay in puzzle.stays { stay.allows(world.truths[at]) })
+    and every at, stay in puzzle.stays {
+      every later_at, later in puzzle.stays {
+        if later.person == stay.person and later.home >= stay.home {
+          world.truths[at].left <= world.truths[later_at].left
+        }
+      }
+    }
+}
+
+// The day of a step, if everyone passes the story on as soon as they can.
+pub spec fn real_day(puzzle: Puzzle, steps: [Step], world: World, at: Size) -> Int {
+  require at < steps.size and puzzle.is_trail(steps) and world.truths.size == puzzle.stays.size
+
+  if at == 0 { return world.happened }
+  (teller, listener) = (world.truths[steps[at].told_in], world.truths[steps[at].heard_in])
+  max(real_day(puzzle, steps, world, at - 1), both_ready(teller, listener, puzzle.memory_age))
+}
+
+// On that day, neither has left or died.
+pub spec fn works(puzzle: Puzzle, steps: [Step], world: World, at: Size) -> Bool {
+  real_day(puzzle, steps, world, at)
+    <= min(world.truths[steps[at].told_in].left, world.truths[steps[at].heard_in].left)
+}
+
+pub spec fn gets_to(puzzle: Puzzle, steps: [Step], world: World, at: Size) -> Bool {
+  is_possible(puzzle, world) and every earlier in 1..at { works(puzzle, steps, world, earlier) }
+}
+
+// However the dates fall, this handover works if those before it did.
+pub spec fn always_works(puzzle: Puzzle, steps: [Step], at: Size) -> Bool {
+  every world: World {
+    if gets_to(puzzle, steps, world, at) { works(puzzle, steps, world, at) }
+  }
+}
+
+// If that's so of every handover, the chain works from end to end with nothing supposed.
+pub proof fn sure_links_make_a_sure_chain(puzzle: Puzzle, steps: [Step], world: World, end: Size) {
+  require puzzle.is_trail(steps) and end <= steps.size and is_possible(puzzle, world)
+  require every at in 1..end { always_works(puzzle, steps, at) }
+  claim every at in 1..end { works(puzzle, steps, world, at) }
+
+  if end > 1 { sure_links_make_a_sure_chain(puzzle, steps, world, end - 1) }
+}
