@@ -178,10 +178,11 @@ fn tell_everyone(puzzle: Puzzle, closed: [Size], trail: [Step], told_in: Size, e
   }
 
   before = trail[trail.size - 1]
-  place = puzzle.stays[told_in].place
+  (place, gone) = (puzzle.stays[told_in].place, puzzle.stays[told_in].left.last)
   ready = max(before.day, puzzle.stays[told_in].first_day(puzzle.reading, puzzle.memory_age))
   for heard_in, stay in puzzle.stays {
-    if stay.place != place or stay.left.last < ready or closed.has(heard_in) { continue }
+    if stay.place != place or stay.left.last < ready or stay.arrived.first > gone { continue }
+    if closed.has(heard_in) { continue }
     step = Step {
       told_in,
       heard_in,
