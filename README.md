@@ -27,7 +27,15 @@ been tried only in Chromium.
    the teller could already have heard.
 2. The chain has the fewest people possible, and nobody is in it twice.
 3. An age from a vague date is a range.
-4. A link that relies on a guess is marked, and says what it relies on.
+4. A link that relies on a guess is marked, and says what it relies on. It's sure if, however the
+   vague dates fall, there's some day on which the handover works. That needn't be the same day each
+   time, so a visit can be sure. Each person's own dates keep their order, and different people's
+   dates fall independently. **Who met whom** marks its meetings in the same way.
+
+A link is judged for one stay of each person. So if Gran visited twice, and either visit might have
+missed you, the link is marked even if they can't both have. It's also judged supposing that the
+links before it worked, which settles only when its teller had the story: the two still have to be
+sure to meet. The first link has to work whichever day the event was, even if its witness is marked.
 
 The brief left these open, so they were decided here.
 
@@ -41,10 +49,11 @@ The brief left these open, so they were decided here.
 - "Fewest" counts the chains that need a guess. One with no guesses is shown if it's as short, and
   **Leave out guesses** asks for the shortest such chain, however long.
 - A sure link's years are those that hold however the dates fall, with a paler fringe for the rest.
-  A link is judged supposing that those before it worked.
+  If no single day is certain, it shows all the years in which it could have happened. When the same
+  two people also have a stay with certain days, that one is preferred.
 - On 31 December a year of birth gives a single age, since that year's birthday has surely come.
 - Brothers and sisters are taken to have the same parents, so nobody is called a half-sister.
-- A family has up to 150 people, with 12 moves each. At both limits a search takes a second or two.
+- A family has up to 150 people, with 12 moves each. At both limits a search takes under a second.
 
 ## What's proved
 
@@ -57,9 +66,14 @@ The claims are in site/src/rules.
 - **No chain that keeps those rules is shorter,** and if there's any such chain, one is found.
 - **Every day of a link's shared years is a fair day for that handover,** and leaves time for the
   next (`links_of`).
-- **An unmarked link holds whatever the real dates are.** On each of its days both people were
-  alive, there and old enough. It starts no earlier than the link before it, or for the first link,
-  the event's last possible day (`links_of`, `readings_surround_the_truth`).
+- **An unmarked link works whatever the real dates are,** if the links before it did. There's a day,
+  once the teller has the story, when both are alive, there and old enough (`links_of`). So a chain
+  with no marks works from end to end (`sure_links_make_a_sure_chain`).
+- **On each of a link's certain days both people were alive, there and old enough.** Those days
+  start no earlier than the link before it, or for the first link, the event's last possible day
+  (`links_of`, `readings_surround_the_truth`).
+- **Two stays count as sure to meet just when** no real dates could keep the two people apart
+  (`sure_meetings_always_happen`). That takes each life's spans to be in order, which is tested.
 - **A witness is marked just when** some way that the dates could fall would make them too young,
   dead, or away from the home that they're shown in (`witness_doubts`).
 - **An age range has the real age in it, and is no wider than it has to be** (`Life.ages`). Ages go
@@ -71,14 +85,16 @@ A proof is about a call that returns. That the search always ends, and doesn't p
 ## What's only tested
 
 - Reading dates, matching places, and turning what was typed into those spans of days.
-- That a link isn't marked needlessly, the reasons that a mark gives, preferring a chain with no
-  guesses, and that **Leave out guesses** leaves no marks.
+- That a link isn't marked needlessly, the reasons that a mark gives, and preferring a chain with no
+  guesses.
+- That **Leave out guesses** leaves no marks, and misses no shorter chain that always works.
 - The names of relations, the "Who met whom" list, and why a story couldn't arrive.
 - The forms, saving, files, zooming, and all that's drawn. Page tests read back the ages, lists and
   the positions of the bars and the thread.
 
-The search is also compared with a slow model, which tries every real life that the people in 1,500
-small families could have had. The printout and the dark colors have only been looked at.
+The search, with guesses and without, and the marks on links and meetings are also compared with a
+slow model, which tries every real life that the people in thousands of small families could have
+had. The printout and the dark colors have only been looked at.
 
 ## The code
 

@@ -119,8 +119,8 @@ fn link_of(puzzle: Puzzle, steps: [Step], at: Size, heard_by: Int, deadline: Int
   }
 }
 
-// When the teller has to have the story. Anyone who was told it had it before they left that home
-// or any later one, so only a witness can move on too soon.
+// The day by which the teller needs the story. Anyone who was told it had it before they left that
+// home or any later one, so only a witness can move on too soon.
 fn needed_by(puzzle: Puzzle, steps: [Step], at: Size, reading: Reading) -> Int {
   if at == 1 { return together_until(puzzle, steps[at], reading) }
   puzzle.stays[steps[at].heard_in].last_day(reading)
