@@ -53,7 +53,7 @@ The brief left these open, so they were decided here.
   two people also have a stay with certain days, that one is preferred.
 - On 31 December a year of birth gives a single age, since that year's birthday has surely come.
 - Brothers and sisters are taken to have the same parents, so nobody is called a half-sister.
-- A family has up to 150 people, with 12 moves each. At both limits a search takes under a second.
+- A family has up to 150 people, with 12 moves each. At both limits a search takes a second or two.
 
 ## What's proved
 
