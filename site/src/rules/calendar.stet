@@ -6,7 +6,8 @@ import time
 pub const month_length = 31
 pub const year_length = 372
 
-pub type Day = Int where 0 <= it <= 11_000 * year_length
+pub const last_day = 11_000 * year_length
+pub type Day = Int where 0 <= it <= last_day
 
 const month_names: List<Text> = [
   "January", "February", "March", "April", "May", "June", "July", "August", "September", "October",

@@ -60,6 +60,36 @@ fn restless_sketch(edit rng: random.Rng, is_child: Bool = false) -> Sketch {
   Sketch { dates, places: List.filled_by(homes, _ => Size(rng.below(3))) }
 }
 
+// Here the story has to get from place 4 to place 0. Each traveler makes some of those journeys in
+// the wrong order, within the same two years, so it often seems to get through by one of them
+// twice.
+pub fn tangled_tale(seed: u64) -> Tale {
+  var rng = random.new(seed), people = [settler(0), settler(4)].list()
+  for place in 1..4 {
+    if rng.below(2) == 0 { people.push(settler(place)) }
+  }
+
+  for _ in 0..2 + rng.below(3) {
+    var places = List<Size>()
+    for to in 0..4 {
+      if rng.below(3) > 0 { places.extend([to + 1, to]) }
+    }
+
+    if not places.is_empty() { people.push(traveler(places, from: 10 + rng.below(3) / 2)) }
+  }
+
+  Tale { people, when: exactly(3), place: 4 }
+}
+
+pub fn traveler(places: List<Size>, from: Int = 10) -> Sketch {
+  moves = List.filled(places.size - 1, Vague { first: from, last: 11 })
+  Sketch { dates: [exactly(0)].list() + moves + [exactly(12)], places }
+}
+
+pub fn settler(place: Size) -> Sketch {
+  Sketch { dates: [exactly(0), exactly(12)], places: [place] }
+}
+
 pub fn tales_of_both_kinds(count: Size) -> List<Tale> {
   List.filled_by(count, at => if at % 2 == 0 {
     random_tale(u64(at))

@@ -2,12 +2,17 @@
 //
 // Hearing a story sooner is never worse than hearing it later in the same stay. So the search keeps
 // one trail for each stay, the one that gets there soonest, and allows one more person each round.
+//
+// Someone who moves within a vague year could seem to hear the story in one home, and then hear it
+// again in a home that they had already left. So each stay also keeps how soon the story could come
+// without each person on its trail, and nobody is told it before it could have come without them.
 import ./handover { Puzzle, Step }
+import ./routes { Route }
 
 part proofs/search
 
-// Each stay's best trail so far, which is empty if the story hasn't got there.
-type Trails = List<List<Step>>
+// There's one for each stay.
+type Routes = List<Route>
 
 pub fn fewest_tellers(puzzle: Puzzle) -> List<Step>? {
   claim if result is some(chain) { puzzle.is_chain(chain) }
@@ -18,9 +23,8 @@ pub fn fewest_tellers(puzzle: Puzzle) -> List<Step>? {
   shortest_chain(puzzle, [])
 }
 
-// The shortest trail may use someone twice, to get the story back to a home that they had left
-// earlier in the same year. A chain has them hear it in at most one of those two stays, so this
-// tries again with each one closed.
+// A trail may still have someone in it twice, if the story could also have gone round them. A chain
+// has them hear it in at most one of those two stays, so this tries again with each one closed.
 fn shortest_chain(puzzle: Puzzle, closed: [Size]) -> List<Step>? {
   claim if result is some(chain) { puzzle.is_chain(chain) }
   claim every rival: List<Step> {
@@ -62,134 +66,138 @@ fn repeated_stays(puzzle: Puzzle, trail: [Step]) -> (Size, Size)? {
 fn shortest_trail(puzzle: Puzzle, closed: [Size]) -> List<Step>? {
   claim if result is some(trail) { reaches_listener(puzzle, trail) }
   claim every rival: List<Step> {
-    if reaches_listener(puzzle, rival) and avoids(rival, closed) {
+    if puzzle.is_chain(rival) and avoids(rival, closed) {
       result is some(trail) and trail.size <= rival.size
     }
   }
 
-  var trails = witness_trails(puzzle, closed), earlier = Trails()
+  var routes = witness_routes(puzzle, closed), earlier = Routes()
   spec var people = 1
   loop {
-    // The kept trails have at most `people` people, and no other trail of that length gets anywhere
-    // sooner. No shorter one reaches the listener, so the first that does is the shortest.
-    invariant people >= 1 and every trail in trails { trail.size <= people }
-    invariant covers_trails(puzzle, closed, trails, people)
+    // The kept trails have at most `people` people, and no chain gets anywhere sooner with that
+    // many. No shorter chain reaches the listener, so none is shorter than the first trail that
+    // does.
+    invariant people >= 1 and every route in routes { route.trail.size <= people }
+    invariant covers_chains(puzzle, closed, routes, people)
     invariant every rival: List<Step> {
-      if reaches_listener(puzzle, rival) and avoids(rival, closed) { rival.size >= people }
+      if puzzle.is_chain(rival) and avoids(rival, closed) { rival.size >= people }
     }
 
     for at, stay in puzzle.stays {
-      if stay.person == puzzle.listener and not trails[at].is_empty() { return trails[at] }
+      if stay.person == puzzle.listener and not routes[at].trail.is_empty() {
+        return routes[at].trail
+      }
     }
 
-    next = spread(puzzle, closed, trails, earlier)
-    if next == trails {
+    next = spread(puzzle, closed, routes, earlier)
+    if next == routes {
       prove every rival: List<Step> {
-        if puzzle.is_trail(rival) and avoids(rival, closed) { covers(trails, last(rival)) }
+        if puzzle.is_chain(rival) and avoids(rival, closed) { covers(routes, last(rival)) }
       } by {
-        settled_covers_all(puzzle, closed, trails, rival)
+        settled_covers_all(puzzle, closed, routes, rival, rival.size - 1)
       }
 
       return none
     }
 
-    prove every rival: List<Step> {
-      if puzzle.is_trail(rival) and avoids(rival, closed) and rival.size <= people + 1 {
-        covers(next, last(rival))
-      }
-    } by {
-      one_more_is_covered(puzzle, closed, trails, next, people, rival)
-    }
-
-    (earlier, trails) = (trails, next)
+    proof one_more_is_covered(puzzle, closed, routes, next, people)
+    (earlier, routes) = (routes, next)
     spec people += 1
   }
 }
 
 // For each stay, whether the story could have been heard in it, by a trail of any length.
 pub fn reached_stays(puzzle: Puzzle) -> List<Bool> {
-  var trails = witness_trails(puzzle, []), earlier = Trails()
+  var routes = witness_routes(puzzle, []), earlier = Routes()
   loop {
-    next = spread(puzzle, [], trails, earlier)
-    if next == trails { return trails.map(trail => not trail.is_empty()) }
-    (earlier, trails) = (trails, next)
+    next = spread(puzzle, [], routes, earlier)
+    if next == routes { return routes.map(route => not route.trail.is_empty()) }
+    (earlier, routes) = (routes, next)
   }
 }
 
-fn witness_trails(puzzle: Puzzle, closed: [Size]) -> Trails {
+fn witness_routes(puzzle: Puzzle, closed: [Size]) -> Routes {
   claim are_sound(puzzle, result) and covers_witnesses(puzzle, closed, result)
-  claim every trail in result { trail.size <= 1 }
+  claim every route in result { route.trail.size <= 1 }
 
-  var trails = Trails()
+  var routes = Routes()
   for at, stay in puzzle.stays {
     day = max(
       puzzle.reading.start(puzzle.news.when),
       stay.hears_from(puzzle.reading, puzzle.memory_age),
     )
     step = Step { told_in: at, heard_in: at, day }
-    trails.push(if puzzle.is_witness(step) and not closed.has(at) { [step] } else { [] })
+    saw_it = puzzle.is_witness(step) and not closed.has(at)
+    routes.push(if saw_it { Route {}.then(step, stay.person) } else { Route {} })
   }
 
-  trails
+  routes
 }
 
 // Lets everyone who has the story tell it once more, in any home from the one where they heard it.
-// A trail that's the same as in the `earlier` round has already been followed.
-fn spread(puzzle: Puzzle, closed: [Size], trails: Trails, earlier: Trails) -> Trails {
-  proved require are_sound(puzzle, trails) and covers_handovers(puzzle, closed, earlier, trails)
-  claim are_sound(puzzle, result) and is_no_later(result, trails) and grew_by_one(result, trails)
-  claim covers_handovers(puzzle, closed, trails, result)
+// A route that's the same as in the `earlier` round has already been followed.
+fn spread(puzzle: Puzzle, closed: [Size], routes: Routes, earlier: Routes) -> Routes {
+  proved require are_sound(puzzle, routes) and covers_handovers(puzzle, closed, earlier, routes)
+  claim are_sound(puzzle, result) and is_no_later(result, routes) and grew_by_one(result, routes)
+  claim covers_handovers(puzzle, closed, routes, result)
 
-  var next = copy trails
-  for heard_in, trail in trails {
-    is_followed = heard_in < earlier.size and earlier[heard_in] == trail
-    if not trail.is_empty() and not is_followed { carry_on(puzzle, closed, trail, edit next) }
+  var next = copy routes
+  for heard_in, route in routes {
+    is_followed = heard_in < earlier.size and earlier[heard_in] == route
+    if not route.trail.is_empty() and not is_followed { carry_on(puzzle, closed, route, edit next) }
   }
 
   next
 }
 
-fn carry_on(puzzle: Puzzle, closed: [Size], trail: [Step], edit next: Trails) {
-  proved require puzzle.is_trail(trail) and are_sound(puzzle, next)
-  claim is_extended(puzzle, next, old next, trail)
-  claim covers_after(puzzle, closed, last(trail), next)
+fn carry_on(puzzle: Puzzle, closed: [Size], route: Route, edit next: Routes) {
+  proved require puzzle.is_trail(route.trail) and are_sound(puzzle, next)
+  claim is_extended(puzzle, next, old next, route.trail)
+  claim covers_after(puzzle, closed, route, next)
 
-  heard = puzzle.stays[trail[trail.size - 1].heard_in]
+  heard = puzzle.stays[route.trail[route.trail.size - 1].heard_in]
   for told_in, stay in puzzle.stays {
     invariant every step: Step {
-      if step.told_in < told_in and may_follow(puzzle, closed, last(trail), step) {
-        covers(next, step)
+      if step.told_in < told_in and may_follow(puzzle, closed, route, step) {
+        follows(puzzle, route, step, next)
       }
     }
 
     if stay.person == heard.person and stay.home >= heard.home {
-      tell_everyone(puzzle, closed, trail, told_in, edit next)
+      tell_everyone(puzzle, closed, route, told_in, edit next)
     }
   }
 }
 
-fn tell_everyone(puzzle: Puzzle, closed: [Size], trail: [Step], told_in: Size, edit next: Trails) {
-  proved require puzzle.is_trail(trail) and are_sound(puzzle, next)
-  claim is_extended(puzzle, next, old next, trail)
+fn tell_everyone(puzzle: Puzzle, closed: [Size], route: Route, told_in: Size, edit next: Routes) {
+  proved require puzzle.is_trail(route.trail) and are_sound(puzzle, next)
+  claim is_extended(puzzle, next, old next, route.trail)
   claim every step: Step {
-    if step.told_in == told_in and may_follow(puzzle, closed, last(trail), step) {
-      covers(next, step)
+    if step.told_in == told_in and may_follow(puzzle, closed, route, step) {
+      follows(puzzle, route, step, next)
     }
   }
 
-  before = trail[trail.size - 1]
+  before = route.trail[route.trail.size - 1]
   (place, gone) = (puzzle.stays[told_in].place, puzzle.stays[told_in].left.last)
   ready = max(before.day, puzzle.stays[told_in].first_day(puzzle.reading, puzzle.memory_age))
   for heard_in, stay in puzzle.stays {
-    if stay.place != place or stay.left.last < ready or stay.arrived.first > gone { continue }
-    if closed.has(heard_in) { continue }
-    step = Step {
-      told_in,
-      heard_in,
-      day: max(ready, stay.hears_from(puzzle.reading, puzzle.memory_age)),
+    invariant is_extended(puzzle, next, old next, route.trail)
+    invariant every step: Step {
+      if step.told_in == told_in
+          and step.heard_in < heard_in
+          and may_follow(puzzle, closed, route, step) {
+        follows(puzzle, route, step, next)
+      }
     }
 
-    is_sooner = not (next[heard_in].last() is some(known) and known.day <= step.day)
-    if is_sooner and puzzle.is_handover(before, step) { next[heard_in] = trail + [step] }
+    if stay.place != place or stay.left.last < ready or stay.arrived.first > gone { continue }
+    together = max(ready, stay.hears_from(puzzle.reading, puzzle.memory_age))
+    step = Step { told_in, heard_in, day: max(together, route.day_without(stay.person)) }
+    if next[heard_in].gains_from(route, step, stay.person)
+        and puzzle.is_handover(before, step)
+        and not closed.has(heard_in) {
+      next[heard_in] = next[heard_in].best_with(route.then(step, stay.person))
+    }
   }
 }

@@ -1,4 +1,5 @@
-import ./model { Sketch, Tale, Vague, exactly, random_tale }
+import ./model { Sketch, Tale, Vague, exactly, random_tale, settler, tangled_tale, traveler }
+import ./calendar
 
 fn people_in(tale: Tale) -> List<Size>? {
   puzzle = tale.puzzle(:hopeful)
@@ -39,10 +40,37 @@ test "nor can it get back there by being told to the same person twice" {
   }
 
   tale = Tale { people: [listener, witness, wanderer], when: exactly(10), place: 1 }
-  expect shortest_trail(tale.puzzle(:hopeful), [])?.size == 4
+  puzzle = tale.puzzle(:hopeful)
+  twice = [(2, 2, 10), (2, 4, 11), (5, 1, 11), (1, 0, 12)].map(((told_in, heard_in, year)) => {
+    Step { told_in, heard_in, day: year * calendar.year_length }
+  })
+
+  expect puzzle.is_trail(twice) and shortest_trail(puzzle, []) is none
   expect people_in(tale) is none and tale.fewest() is none
 
   // With a neighbor to carry it, there's a fair chain that's as long as the unfair one.
   neighbor = Sketch { dates: [exactly(0), exactly(20)], places: [0] }
   expect people_in(Tale { ..tale, people: tale.people + [neighbor] }) == [1, 2, 3, 0]
+}
+
+test "two people can't make three journeys, though either could make any one of them" {
+  twin = traveler([3, 0, 2, 3, 1, 2])
+  people = List.filled_by(4, place => settler(place)) + [twin, twin]
+  tale = Tale { people, when: exactly(3), place: 1 }
+  expect shortest_trail(tale.puzzle(:hopeful), []) is not none
+  expect people_in(tale) is none and tale.fewest() is none
+  expect people_in(Tale { ..tale, people: tale.people + [twin] })?.size == 5
+}
+
+test "it agrees with the model when everyone moves at once, too" {
+  set_time_limit(120s)
+  var retry_count = 0
+  for seed in 0..1000 {
+    tale = tangled_tale(u64(seed))
+    expect (seed, people_in(tale)?.size) == (seed, tale.fewest())
+    puzzle = tale.puzzle(:hopeful)
+    if shortest_trail(puzzle, []) != fewest_tellers(puzzle) { retry_count += 1 }
+  }
+
+  expect retry_count > 300
 }

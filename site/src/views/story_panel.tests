@@ -1,4 +1,6 @@
+import json
 import test_tabs { css, open_tab }
+import ../rules/tangles { aunts, family_with }
 
 with test_tabs
 
@@ -67,4 +69,12 @@ test "the age for remembering applies to witnesses and to the child" {
   expect tab.texts(css(".shared-years")).last() == "Toronto, 2023–2027"
   tab.type("Remembers from age", "11")
   expect tab.has_text(css(".story"), "You aren’t 11 yet")
+}
+
+test "a saved family of aunts who all move in one year opens, and has no chain" {
+  tab = open_tab("/")
+  tab.store(:local, "families", "\{\"own\": {json.encode(family_with(aunts(40)))}}")
+  tab.reload()
+  expect tab.count(css(".name")) == 42
+    and tab.is_visible("Nobody here could have carried it to you")
 }

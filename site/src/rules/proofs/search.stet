@@ -1,4 +1,4 @@
-// What the search's claims are stated in, and the two lemmas that its main loop needs.
+// What the search's claims are stated in, and the lemmas that its main loop needs.
 part of search
 
 spec fn last(steps: [Step]) -> Step {
@@ -15,112 +15,149 @@ spec fn reaches_listener(puzzle: Puzzle, steps: [Step]) -> Bool {
   puzzle.is_trail(steps) and puzzle.hearer(last(steps)) == some(puzzle.listener)
 }
 
-spec fn may_follow(puzzle: Puzzle, closed: [Size], before: Step, step: Step) -> Bool {
-  puzzle.is_handover(before, step) and not closed.has(step.heard_in)
+// The route could go on by this step, without having been through its hearer.
+spec fn may_follow(puzzle: Puzzle, closed: [Size], route: Route, step: Step) -> Bool {
+  route.trail.size > 0
+    and puzzle.is_handover(last(route.trail), step)
+    and not closed.has(step.heard_in)
+    and route.can_spare(puzzle.stays[step.heard_in].person, step.day)
 }
 
 // Each kept trail follows the rules, and ends in its own stay.
-spec fn are_sound(puzzle: Puzzle, trails: [List<Step>]) -> Bool {
-  trails.size == puzzle.stays.size and every at, trail in trails {
-    if trail.size > 0 { puzzle.is_trail(trail) and last(trail).heard_in == at }
+spec fn are_sound(puzzle: Puzzle, routes: [Route]) -> Bool {
+  routes.size == puzzle.stays.size and every at, route in routes {
+    if route.trail.size > 0 {
+      puzzle.is_trail(route.trail) and last(route.trail).heard_in == at
+    }
   }
 }
 
-spec fn grew_by_one(next: [List<Step>], trails: [List<Step>]) -> Bool {
-  every trail in next {
-    any earlier in trails { trail.size <= earlier.size + 1 }
+spec fn grew_by_one(next: [Route], routes: [Route]) -> Bool {
+  every route in next {
+    any earlier in routes { route.trail.size <= earlier.trail.size + 1 }
   }
 }
 
 // Some of the kept trails have been replaced by sooner ones, which go on from `trail`.
-spec fn is_extended(
-  puzzle: Puzzle,
-  next: [List<Step>],
-  trails: [List<Step>],
-  trail: [Step],
-) -> Bool {
-  are_sound(puzzle, next) and is_no_later(next, trails) and every at in 0..next.size {
-    next[at].size == trails[at].size or next[at].size == trail.size + 1
+spec fn is_extended(puzzle: Puzzle, next: [Route], routes: [Route], trail: [Step]) -> Bool {
+  are_sound(puzzle, next) and is_no_later(next, routes) and every at in 0..next.size {
+    next[at].trail.size == routes[at].trail.size or next[at].trail.size == trail.size + 1
   }
 }
 
 // A kept trail gets to this step's stay at least as soon as the step does.
-spec fn covers(trails: [List<Step>], step: Step) -> Bool {
-  step.heard_in < trails.size
-    and trails[step.heard_in].size > 0
-    and last(trails[step.heard_in]).day <= step.day
+spec fn covers(routes: [Route], step: Step) -> Bool {
+  step.heard_in < routes.size and routes[step.heard_in].day() <= step.day
 }
 
-spec fn is_no_later(next: [List<Step>], trails: [List<Step>]) -> Bool {
-  next.size == trails.size and every at, trail in trails {
-    if trail.size > 0 { next[at].size > 0 and last(next[at]).day <= last(trail).day }
-  }
+// It does so without that person, too.
+spec fn spares(routes: [Route], step: Step, person: Size) -> Bool {
+  step.heard_in < routes.size and routes[step.heard_in].can_spare(person, step.day)
 }
 
-spec fn covers_witnesses(puzzle: Puzzle, closed: [Size], trails: [List<Step>]) -> Bool {
+spec fn is_no_later(next: [Route], routes: [Route]) -> Bool {
+  next.size == routes.size and every at, route in routes { next[at].is_as_soon_as(route) }
+}
+
+spec fn covers_witnesses(puzzle: Puzzle, closed: [Size], routes: [Route]) -> Bool {
   every step: Step {
-    if puzzle.is_witness(step) and not closed.has(step.heard_in) { covers(trails, step) }
-  }
-}
-
-spec fn covers_handovers(
-  puzzle: Puzzle,
-  closed: [Size],
-  trails: [List<Step>],
-  next: [List<Step>],
-) -> Bool {
-  every trail in trails {
-    if trail.size > 0 { covers_after(puzzle, closed, last(trail), next) }
-  }
-}
-
-spec fn covers_after(puzzle: Puzzle, closed: [Size], before: Step, next: [List<Step>]) -> Bool {
-  every step: Step {
-    if may_follow(puzzle, closed, before, step) { covers(next, step) }
-  }
-}
-
-spec fn covers_trails(puzzle: Puzzle, closed: [Size], trails: [List<Step>], people: Int) -> Bool {
-  every rival: List<Step> {
-    if puzzle.is_trail(rival) and avoids(rival, closed) and rival.size <= people {
-      covers(trails, last(rival))
+    if puzzle.is_witness(step) and not closed.has(step.heard_in) {
+      covers(routes, step) and every person: Size {
+        if puzzle.hearer(step) != person { spares(routes, step, person) }
+      }
     }
   }
+}
+
+// `next` gets where this step does as soon, and can spare whoever the route could, but its hearer.
+spec fn follows(puzzle: Puzzle, route: Route, step: Step, next: [Route]) -> Bool {
+  covers(next, step) and every person: Size {
+    if puzzle.hearer(step) != person and route.can_spare(person, step.day) {
+      spares(next, step, person)
+    }
+  }
+}
+
+spec fn covers_handovers(puzzle: Puzzle, closed: [Size], routes: [Route], next: [Route]) -> Bool {
+  every route in routes { covers_after(puzzle, closed, route, next) }
+}
+
+spec fn covers_after(puzzle: Puzzle, closed: [Size], route: Route, next: [Route]) -> Bool {
+  every step: Step {
+    if may_follow(puzzle, closed, route, step) { follows(puzzle, route, step, next) }
+  }
+}
+
+// The routes keep up with a chain as far as one of its steps, and can spare all who come after it.
+spec fn keeps_up(puzzle: Puzzle, routes: [Route], chain: [Step], at: Size) -> Bool {
+  require puzzle.is_trail(chain) and at < chain.size
+
+  covers(routes, chain[at]) and every later in at + 1..chain.size {
+    spares(routes, chain[at], puzzle.stays[chain[later].heard_in].person)
+  }
+}
+
+spec fn covers_chains(puzzle: Puzzle, closed: [Size], routes: [Route], people: Int) -> Bool {
+  every rival: List<Step> {
+    if puzzle.is_chain(rival) and avoids(rival, closed) and people <= rival.size {
+      people >= 1 and keeps_up(puzzle, routes, rival, people - 1)
+    }
+  }
+}
+
+proof fn keeps_up_once_more(
+  puzzle: Puzzle,
+  closed: [Size],
+  routes: [Route],
+  next: [Route],
+  chain: [Step],
+  at: Size,
+) {
+  require are_sound(puzzle, routes) and covers_handovers(puzzle, closed, routes, next)
+  require puzzle.is_chain(chain) and avoids(chain, closed) and 1 <= at < chain.size
+  require keeps_up(puzzle, routes, chain, at - 1)
+  claim keeps_up(puzzle, next, chain, at)
+
+  kept = routes[chain[at - 1].heard_in]
+  prove spares(routes, chain[at - 1], puzzle.stays[chain[at].heard_in].person)
+  prove may_follow(puzzle, closed, kept, chain[at])
+  prove follows(puzzle, kept, chain[at], next)
 }
 
 proof fn one_more_is_covered(
   puzzle: Puzzle,
   closed: [Size],
-  trails: [List<Step>],
-  next: [List<Step>],
+  routes: [Route],
+  next: [Route],
   people: Int,
-  rival: [Step],
 ) {
-  require people >= 1
-    and are_sound(puzzle, trails)
-    and covers_trails(puzzle, closed, trails, people)
-  require is_no_later(next, trails) and covers_handovers(puzzle, closed, trails, next)
-  require puzzle.is_trail(rival) and avoids(rival, closed) and rival.size <= people + 1
-  claim covers(next, last(rival))
+  require are_sound(puzzle, routes) and covers_handovers(puzzle, closed, routes, next)
+  require people >= 1 and covers_chains(puzzle, closed, routes, people)
+  claim covers_chains(puzzle, closed, next, people + 1)
 
-  if rival.size > people {
-    shorter_rival = rival[..rival.size - 1]
-    prove puzzle.is_trail(shorter_rival) and avoids(shorter_rival, closed)
-    prove covers(trails, last(shorter_rival))
-    kept = trails[last(shorter_rival).heard_in]
-    prove may_follow(puzzle, closed, last(kept), last(rival))
+  prove every rival: List<Step> {
+    if puzzle.is_chain(rival) and avoids(rival, closed) and people < rival.size {
+      keeps_up(puzzle, next, rival, people)
+    }
+  } by {
+    keeps_up_once_more(puzzle, closed, routes, next, rival, people)
   }
 }
 
-proof fn settled_covers_all(puzzle: Puzzle, closed: [Size], trails: [List<Step>], rival: [Step]) {
-  require every at, trail in trails {
-    if trail.size > 0 { last(trail).heard_in == at }
+proof fn settled_covers_all(
+  puzzle: Puzzle,
+  closed: [Size],
+  routes: [Route],
+  chain: [Step],
+  at: Size,
+) {
+  require are_sound(puzzle, routes) and covers_witnesses(puzzle, closed, routes)
+  require covers_handovers(puzzle, closed, routes, routes)
+  require puzzle.is_chain(chain) and avoids(chain, closed) and at < chain.size
+  claim keeps_up(puzzle, routes, chain, at)
+
+  if at > 0 {
+    settled_covers_all(puzzle, closed, routes, chain, at - 1)
+    keeps_up_once_more(puzzle, closed, routes, routes, chain, at)
   }
-
-  require covers_witnesses(puzzle, closed, trails)
-    and covers_handovers(puzzle, closed, trails, trails)
-  require puzzle.is_trail(rival) and avoids(rival, closed)
-  claim covers(trails, last(rival))
-
-  prove every at in 0..rival.size { covers(trails, rival[at]) }
 }

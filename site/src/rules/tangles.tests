@@ -1,0 +1,92 @@
+// Large families in which the story seems to get through by being told to someone twice. The event
+// is in Cork in 1950, where only Nan saw it, and Ivy lives in Leeds.
+import ./calendar { day_of }
+import ./family { Event, Family, Move, Person }
+import ./lives { Lives }
+import ./story { Story }
+import ./dates
+
+pub const today = day_of(2027, 3, 1)
+pub const regatta = Event { id: 1, title: "The regatta", when: :year(1950), place: "Cork" }
+
+pub fn trips(year: Int, places: [Text]) -> List<Move> {
+  places.map(place => Move { place, when: :year(year) })
+}
+
+pub fn adult(name: Str, birthplace: Str, moves: List<Move> = []) -> Person {
+  Person { id: 0, name, born: :year(1960), birthplace, moves }
+}
+
+// Each goes to Leeds, then Cork, and then back to a town of her own, all in 2024.
+pub fn aunts(count: Size) -> List<Person> {
+  List.filled_by(count, at => {
+    adult("Aunt {at}", "Town {at}", trips(2024, ["Leeds", "Cork", "Town {at}"]))
+  })
+}
+
+// Each stays in an aunt's town, so he could seem to tell her the story before she set out.
+pub fn uncles(count: Size) -> List<Person> {
+  List.filled_by(count, at => adult("Uncle {at}", "Town {at}"))
+}
+
+// Between them they take the story from `start` to every aunt's town, in that year.
+pub fn pedlars(towns: Size, start: Str, year: Int) -> List<Person> {
+  List
+    .filled_by(towns, at => Text("Town {at}"))
+    .chunks(12)
+    .list()
+    .map(round => { adult("Pedlar", start, trips(year, round)) })
+}
+
+// Each takes the story from one of these places to the next, a year after the last one did.
+pub fn relay(places: [Text], year: Int) -> List<Person> {
+  List.filled_by(places.size - 1, at => {
+    adult("Cousin {at}", places[at], trips(year + at, [places[at + 1]]))
+  })
+}
+
+pub fn family_with(relatives: [Person]) -> Family {
+  ivy = Person {
+    id: 0,
+    name: "Ivy",
+    born: dates.read_date("2 May 2017") else panic("that's a date"),
+    birthplace: "Leeds",
+  }
+
+  people = [ivy, Person { id: 0, name: "Nan", born: :year(1935), birthplace: "Cork" }] + relatives
+  Family {
+    people: List.filled_by(people.size, id => Person { ..people[id], id }),
+    events: [regatta],
+  }
+}
+
+// How many people the shortest chain has, if there is one.
+pub fn fewest_with(relatives: [Person]) -> Int? {
+  match Story.of(regatta, Lives.of(family_with(relatives), today), 5, today) {
+    :told(chain, _) => chain.steps.size
+    :untold(_) => none
+  }
+}
+
+// A search that tried each aunt both ways would never finish these. They're all at the limit
+// of 150.
+test "aunts who each go to Leeds before Cork can't bring the story back" {
+  expect fewest_with(aunts(148)) is none
+}
+
+test "nor can they by hearing it at home from someone whom they told there later" {
+  expect fewest_with(aunts(74) + uncles(74)) is none
+}
+
+test "nor if the story also gets to their towns without them, but too late" {
+  expect fewest_with(aunts(71) + uncles(71) + pedlars(71, "Cork", 2026)) is none
+}
+
+test "they can if it gets there in time" {
+  expect fewest_with(aunts(71) + uncles(71) + pedlars(71, "Cork", 2000)) == 4
+}
+
+test "a long way round isn't hidden by their short cuts" {
+  cousins = relay(["Cork", "Cobh", "Bray", "Hull", "York", "Leeds"], 1980)
+  expect fewest_with(aunts(71) + uncles(71) + cousins) == 7
+}
