@@ -31,6 +31,9 @@ pub data Stay {
   left: Span,
 }
 
+// Whether `later` is this stay, or one that the same person had after it.
+pub fn Stay.leads_to(self, later: Stay) -> Bool { later.person == @person and later.home >= @home }
+
 pub fn Stay.old_enough_from(self, reading: Reading, memory_age: MemoryAge) -> Int {
   reading.start(@born) + memory_age * year_length
 }

@@ -135,48 +135,57 @@ fn witness_routes(puzzle: Puzzle, closed: [Size]) -> Routes {
 }
 
 // Lets everyone who has the story tell it once more, in any home from the one where they heard it.
-// A route that's the same as in the `earlier` round has already been followed.
 fn spread(puzzle: Puzzle, closed: [Size], routes: Routes, earlier: Routes) -> Routes {
   proved require are_sound(puzzle, routes) and covers_handovers(puzzle, closed, earlier, routes)
   claim are_sound(puzzle, result) and is_no_later(result, routes) and grew_by_one(result, routes)
   claim covers_handovers(puzzle, closed, routes, result)
 
   var next = copy routes
-  for heard_in, route in routes {
-    is_followed = heard_in < earlier.size and earlier[heard_in] == route
-    if not route.trail.is_empty() and not is_followed { carry_on(puzzle, closed, route, edit next) }
+  carried = carried_on(puzzle, routes, earlier)
+  for told_in, route in carried {
+    invariant are_sound(puzzle, next) and is_no_later(next, routes) and grew_by_one(next, routes)
+    invariant every done in 0..told_in { covers_from(puzzle, closed, carried[done], done, next) }
+
+    if not route.trail.is_empty() { tell_everyone(puzzle, closed, route, told_in, edit next) }
+  }
+
+  prove every at, route in routes { covers_after(puzzle, closed, route, next) } by {
+    if is_new(routes, earlier, at) { carried_covers(puzzle, closed, routes, at, carried, next) }
   }
 
   next
 }
 
-fn carry_on(puzzle: Puzzle, closed: [Size], route: Route, edit next: Routes) {
-  proved require puzzle.is_trail(route.trail) and are_sound(puzzle, next)
-  claim is_extended(puzzle, next, old next, route.trail)
-  claim covers_after(puzzle, closed, route, next)
+// For each stay, the best that its person brings to it from there or from an earlier home. A route
+// that's the same as in the `earlier` round is left out, since it has already been followed.
+fn carried_on(puzzle: Puzzle, routes: Routes, earlier: Routes) -> Routes {
+  proved require are_sound(puzzle, routes)
+  claim come_from(puzzle, result, routes)
+  claim every at, route in routes {
+    if is_new(routes, earlier, at) { is_carried(puzzle, route, at, result) }
+  }
 
-  heard = puzzle.stays[route.trail[route.trail.size - 1].heard_in]
-  for told_in, stay in puzzle.stays {
-    invariant every step: Step {
-      if step.told_in < told_in and may_follow(puzzle, closed, route, step) {
-        follows(puzzle, route, step, next)
+  var carried = List.filled(routes.size, Route {})
+  for heard_in, heard in puzzle.stays {
+    if not is_new(routes, earlier, heard_in) { continue }
+    for told_in, stay in puzzle.stays {
+      if heard.leads_to(stay) {
+        carried[told_in] = carried[told_in].best_with(routes[heard_in])
       }
     }
-
-    if stay.person == heard.person and stay.home >= heard.home {
-      tell_everyone(puzzle, closed, route, told_in, edit next)
-    }
   }
+
+  carried
+}
+
+fn is_new(routes: Routes, earlier: Routes, at: Size) -> Bool {
+  not routes[at].trail.is_empty() and not (at < earlier.size and earlier[at] == routes[at])
 }
 
 fn tell_everyone(puzzle: Puzzle, closed: [Size], route: Route, told_in: Size, edit next: Routes) {
   proved require puzzle.is_trail(route.trail) and are_sound(puzzle, next)
   claim is_extended(puzzle, next, old next, route.trail)
-  claim every step: Step {
-    if step.told_in == told_in and may_follow(puzzle, closed, route, step) {
-      follows(puzzle, route, step, next)
-    }
-  }
+  claim covers_from(puzzle, closed, route, told_in, next)
 
   before = route.trail[route.trail.size - 1]
   (place, gone) = (puzzle.stays[told_in].place, puzzle.stays[told_in].left.last)

@@ -88,6 +88,62 @@ spec fn covers_after(puzzle: Puzzle, closed: [Size], route: Route, next: [Route]
   }
 }
 
+spec fn covers_from(
+  puzzle: Puzzle,
+  closed: [Size],
+  route: Route,
+  told_in: Size,
+  next: [Route],
+) -> Bool {
+  every step: Step {
+    if step.told_in == told_in and may_follow(puzzle, closed, route, step) {
+      follows(puzzle, route, step, next)
+    }
+  }
+}
+
+// Each carried trail is a kept one, from the same stay or an earlier home.
+spec fn come_from(puzzle: Puzzle, carried: [Route], routes: [Route]) -> Bool {
+  carried.size == routes.size
+    and routes.size == puzzle.stays.size
+    and every told_in, route in carried {
+      route.trail.size == 0 or any at, kept in routes {
+        route.trail == kept.trail and puzzle.stays[at].leads_to(puzzle.stays[told_in])
+      }
+    }
+}
+
+spec fn is_carried(puzzle: Puzzle, route: Route, heard_in: Size, carried: [Route]) -> Bool {
+  carried.size == puzzle.stays.size
+    and heard_in < carried.size
+    and every told_in, stay in puzzle.stays {
+      if puzzle.stays[heard_in].leads_to(stay) { carried[told_in].is_as_soon_as(route) }
+    }
+}
+
+// Whatever a route could do in a later home, so can the one that was carried there.
+proof fn carried_covers(
+  puzzle: Puzzle,
+  closed: [Size],
+  routes: [Route],
+  at: Size,
+  carried: [Route],
+  next: [Route],
+) {
+  require are_sound(puzzle, routes) and come_from(puzzle, carried, routes) and at < routes.size
+  require is_carried(puzzle, routes[at], at, carried)
+  require every told_in, route in carried { covers_from(puzzle, closed, route, told_in, next) }
+  claim covers_after(puzzle, closed, routes[at], next)
+
+  prove every step: Step {
+    if may_follow(puzzle, closed, routes[at], step) { follows(puzzle, routes[at], step, next) }
+  } by {
+    prove carried[step.told_in].is_as_soon_as(routes[at])
+    prove may_follow(puzzle, closed, carried[step.told_in], step)
+    prove follows(puzzle, carried[step.told_in], step, next)
+  }
+}
+
 // The routes keep up with a chain as far as one of its steps, and can spare all who come after it.
 spec fn keeps_up(puzzle: Puzzle, routes: [Route], chain: [Step], at: Size) -> Bool {
   require puzzle.is_trail(chain) and at < chain.size
