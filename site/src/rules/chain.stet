@@ -71,20 +71,14 @@ fn Chain.rank(self) -> (Int, Int, Int, Int) {
 // The steps with one of them moved to each pair of homes that its two people had, fair or not.
 fn other_homes(puzzle: Puzzle, steps: [Step], at: Size) -> List<List<Step>> {
   var others = List<List<Step>>(), moved = steps.list()
-  for told_in in stays_like(puzzle, steps[at].told_in) {
-    for heard_in in stays_like(puzzle, steps[at].heard_in) {
+  for told_in in puzzle.stays_like(steps[at].told_in) {
+    for heard_in in puzzle.stays_like(steps[at].heard_in) {
       moved[at] = Step { told_in, heard_in, day: 0 }
       others.push(as_soon_as_possible(puzzle, moved))
     }
   }
 
   others
-}
-
-// All the stays of the person who had this one.
-fn stays_like(puzzle: Puzzle, stay: Size) -> List<Size> {
-  all = List.filled_by(puzzle.stays.size, at => Size(at))
-  all.filter(at => puzzle.stays.get(stay)?.person == puzzle.stays[at].person)
 }
 
 fn as_soon_as_possible(puzzle: Puzzle, take steps: List<Step>) -> List<Step> {

@@ -108,6 +108,16 @@ pub data Puzzle {
 
 pub fn Puzzle.read_as(self, reading: Reading) -> Puzzle { Puzzle { ..self, reading } }
 
+// All the stays of the person who had this one.
+pub fn Puzzle.stays_like(self, stay: Size) -> List<Size> {
+  claim every at: Size {
+    result.has(at) == (at < @stays.size and @stays.get(stay)?.person == @stays[at].person)
+  }
+
+  all = List.filled_by(@stays.size, at => Size(at))
+  all.filter(at => @stays.get(stay)?.person == @stays[at].person)
+}
+
 // Someone comes to know the story on `day`, during the stay `heard_in`, from a teller who is in the
 // stay `told_in`. A chain's first step is the witness's, and its `told_in` means nothing. With
 // the certain reading, they know it by `day` or else on arriving, however the dates fall.

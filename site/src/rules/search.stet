@@ -14,39 +14,58 @@ part proofs/search
 // There's one for each stay.
 type Routes = List<Route>
 
+// A trail to the listener, which may have someone in it twice. No chain has fewer than `least`
+// people.
+data Lead { trail: List<Step>, least: Size }
+
 pub fn fewest_tellers(puzzle: Puzzle) -> List<Step>? {
   claim if result is some(chain) { puzzle.is_chain(chain) }
   claim every rival: List<Step> {
     if puzzle.is_chain(rival) { result is some(chain) and chain.size <= rival.size }
   }
 
-  shortest_chain(puzzle, [])
+  claim terminates
+
+  prove every rival: List<Step> {
+    if puzzle.is_chain(rival) { rival.size <= puzzle.stays.size }
+  } by {
+    chains_fit_the_stays(puzzle, rival)
+  }
+
+  shortest_chain(puzzle, [], puzzle.stays.size)
 }
 
-// A trail may still have someone in it twice, if the story could also have gone round them. A chain
-// has them hear it in at most one of those two stays, so this tries again with each one closed.
-fn shortest_chain(puzzle: Puzzle, closed: [Size]) -> List<Step>? {
-  claim if result is some(chain) { puzzle.is_chain(chain) }
+// Looks among the chains of at most `most` people in which nobody hears the story in a `closed`
+// stay.
+//
+// A trail may still have someone in it twice, if the story could also have gone round them. In a
+// chain they hear it in the first of those stays and no other, or else not in that one, so this
+// tries again both ways.
+fn shortest_chain(puzzle: Puzzle, closed: [Size], most: Size) -> List<Step>? {
+  decreases open_count(puzzle, closed)
+  claim if result is some(chain) { puzzle.is_chain(chain) and chain.size <= most }
   claim every rival: List<Step> {
-    if puzzle.is_chain(rival) and avoids(rival, closed) {
+    if puzzle.is_chain(rival) and avoids(rival, closed) and rival.size <= most {
       result is some(chain) and chain.size <= rival.size
     }
   }
 
-  trail = try shortest_trail(puzzle, closed)
+  Lead { trail, least } = try shortest_trail(puzzle, closed, most)
   (one, other) = repeated_stays(puzzle, trail) else return trail
   if one == other { panic("a shortest trail never comes back to the same stay") }
+  rest = puzzle.stays_like(one).filter(at => at != one)
   prove every rival: List<Step> {
     if puzzle.is_chain(rival) and avoids(rival, closed) {
-      avoids(rival, closed + [one]) or avoids(rival, closed + [other])
+      avoids(rival, closed + [one]) or avoids(rival, closed + rest)
     }
   }
 
-  shorter(shortest_chain(puzzle, closed + [one]), shortest_chain(puzzle, closed + [other]))
-}
-
-fn shorter(take first: List<Step>?, take second: List<Step>?) -> List<Step>? {
-  if second is some(b) and not (first is some(a) and a.size <= b.size) { second } else { first }
+  proof closing_leaves_fewer(puzzle, closed, [one], one)
+  proof closing_leaves_fewer(puzzle, closed, rest, other)
+  first = shortest_chain(puzzle, closed + [one], most)
+    else return shortest_chain(puzzle, closed + rest, most)
+  if first.size <= least { return first }
+  shortest_chain(puzzle, closed + rest, first.size - 1) else first
 }
 
 // Two stays in which the same person hears the story.
@@ -62,30 +81,33 @@ fn repeated_stays(puzzle: Puzzle, trail: [Step]) -> (Size, Size)? {
   none
 }
 
-// Nobody may hear the story in a stay that's `closed`.
-fn shortest_trail(puzzle: Puzzle, closed: [Size]) -> List<Step>? {
-  claim if result is some(trail) { reaches_listener(puzzle, trail) }
+fn shortest_trail(puzzle: Puzzle, closed: [Size], most: Size) -> Lead? {
+  claim if result is some(lead) {
+    reaches_listener(puzzle, lead.trail)
+      and avoids(lead.trail, closed)
+      and lead.trail.size <= lead.least <= most
+  }
+
   claim every rival: List<Step> {
-    if puzzle.is_chain(rival) and avoids(rival, closed) {
-      result is some(trail) and trail.size <= rival.size
+    if puzzle.is_chain(rival) and avoids(rival, closed) and rival.size <= most {
+      result is some(lead) and lead.least <= rival.size
     }
   }
 
   var routes = witness_routes(puzzle, closed), earlier = Routes()
-  spec var people = 1
-  loop {
-    // The kept trails have at most `people` people, and no chain gets anywhere sooner with that
+  for round in 0..most {
+    // The kept trails have at most `round + 1` people, and no chain gets anywhere sooner with that
     // many. No shorter chain reaches the listener, so none is shorter than the first trail that
     // does.
-    invariant people >= 1 and every route in routes { route.trail.size <= people }
-    invariant covers_chains(puzzle, closed, routes, people)
+    invariant every route in routes { route.trail.size <= round + 1 }
+    invariant covers_chains(puzzle, closed, routes, round + 1)
     invariant every rival: List<Step> {
-      if puzzle.is_chain(rival) and avoids(rival, closed) { rival.size >= people }
+      if puzzle.is_chain(rival) and avoids(rival, closed) { rival.size > round }
     }
 
     for at, stay in puzzle.stays {
       if stay.person == puzzle.listener and not routes[at].trail.is_empty() {
-        return routes[at].trail
+        return Lead { trail: routes[at].trail, least: round + 1 }
       }
     }
 
@@ -100,24 +122,27 @@ fn shortest_trail(puzzle: Puzzle, closed: [Size]) -> List<Step>? {
       return none
     }
 
-    proof one_more_is_covered(puzzle, closed, routes, next, people)
+    proof one_more_is_covered(puzzle, closed, routes, next, round + 1)
     (earlier, routes) = (routes, next)
-    spec people += 1
   }
+
+  none
 }
 
-// For each stay, whether the story could have been heard in it, by a trail of any length.
+// For each stay, whether the story could have been heard in it.
 pub fn reached_stays(puzzle: Puzzle) -> List<Bool> {
   var routes = witness_routes(puzzle, []), earlier = Routes()
-  loop {
+  for _ in puzzle.stays {
     next = spread(puzzle, [], routes, earlier)
-    if next == routes { return routes.map(route => not route.trail.is_empty()) }
+    if next == routes { break }
     (earlier, routes) = (routes, next)
   }
+
+  routes.map(route => not route.trail.is_empty())
 }
 
 fn witness_routes(puzzle: Puzzle, closed: [Size]) -> Routes {
-  claim are_sound(puzzle, result) and covers_witnesses(puzzle, closed, result)
+  claim are_sound(puzzle, closed, result) and covers_witnesses(puzzle, closed, result)
   claim every route in result { route.trail.size <= 1 }
 
   var routes = Routes()
@@ -136,14 +161,19 @@ fn witness_routes(puzzle: Puzzle, closed: [Size]) -> Routes {
 
 // Lets everyone who has the story tell it once more, in any home from the one where they heard it.
 fn spread(puzzle: Puzzle, closed: [Size], routes: Routes, earlier: Routes) -> Routes {
-  proved require are_sound(puzzle, routes) and covers_handovers(puzzle, closed, earlier, routes)
-  claim are_sound(puzzle, result) and is_no_later(result, routes) and grew_by_one(result, routes)
+  proved require are_sound(puzzle, closed, routes)
+    and covers_handovers(puzzle, closed, earlier, routes)
+  claim are_sound(puzzle, closed, result)
+    and is_no_later(result, routes)
+    and grew_by_one(result, routes)
   claim covers_handovers(puzzle, closed, routes, result)
 
   var next = copy routes
   carried = carried_on(puzzle, routes, earlier)
   for told_in, route in carried {
-    invariant are_sound(puzzle, next) and is_no_later(next, routes) and grew_by_one(next, routes)
+    invariant are_sound(puzzle, closed, next)
+      and is_no_later(next, routes)
+      and grew_by_one(next, routes)
     invariant every done in 0..told_in { covers_from(puzzle, closed, carried[done], done, next) }
 
     if not route.trail.is_empty() { tell_everyone(puzzle, closed, route, told_in, edit next) }
@@ -159,7 +189,7 @@ fn spread(puzzle: Puzzle, closed: [Size], routes: Routes, earlier: Routes) -> Ro
 // For each stay, the best that its person brings to it from there or from an earlier home. A route
 // that's the same as in the `earlier` round is left out, since it has already been followed.
 fn carried_on(puzzle: Puzzle, routes: Routes, earlier: Routes) -> Routes {
-  proved require are_sound(puzzle, routes)
+  proved require routes.size == puzzle.stays.size
   claim come_from(puzzle, result, routes)
   claim every at, route in routes {
     if is_new(routes, earlier, at) { is_carried(puzzle, route, at, result) }
@@ -183,15 +213,16 @@ fn is_new(routes: Routes, earlier: Routes, at: Size) -> Bool {
 }
 
 fn tell_everyone(puzzle: Puzzle, closed: [Size], route: Route, told_in: Size, edit next: Routes) {
-  proved require puzzle.is_trail(route.trail) and are_sound(puzzle, next)
-  claim is_extended(puzzle, next, old next, route.trail)
+  proved require puzzle.is_trail(route.trail) and avoids(route.trail, closed)
+  proved require are_sound(puzzle, closed, next)
+  claim is_extended(puzzle, closed, next, old next, route.trail)
   claim covers_from(puzzle, closed, route, told_in, next)
 
   before = route.trail[route.trail.size - 1]
   (place, gone) = (puzzle.stays[told_in].place, puzzle.stays[told_in].left.last)
   ready = max(before.day, puzzle.stays[told_in].first_day(puzzle.reading, puzzle.memory_age))
   for heard_in, stay in puzzle.stays {
-    invariant is_extended(puzzle, next, old next, route.trail)
+    invariant is_extended(puzzle, closed, next, old next, route.trail)
     invariant every step: Step {
       if step.told_in == told_in
           and step.heard_in < heard_in

@@ -6,6 +6,10 @@ fn people_in(tale: Tale) -> List<Size>? {
   (try fewest_tellers(puzzle)).map(step => puzzle.stays[step.heard_in].person)
 }
 
+fn first_trail(puzzle: Puzzle) -> List<Step>? {
+  shortest_trail(puzzle, [], puzzle.stays.size)?.trail
+}
+
 test "the search agrees with trying every real life that people could have had" {
   set_time_limit(120s)
   var lengths = Set<Int>()
@@ -45,7 +49,7 @@ test "nor can it get back there by being told to the same person twice" {
     Step { told_in, heard_in, day: year * calendar.year_length }
   })
 
-  expect puzzle.is_trail(twice) and shortest_trail(puzzle, []) is none
+  expect puzzle.is_trail(twice) and first_trail(puzzle) is none
   expect people_in(tale) is none and tale.fewest() is none
 
   // With a neighbor to carry it, there's a fair chain that's as long as the unfair one.
@@ -57,7 +61,7 @@ test "two people can't make three journeys, though either could make any one of 
   twin = traveler([3, 0, 2, 3, 1, 2])
   people = List.filled_by(4, place => settler(place)) + [twin, twin]
   tale = Tale { people, when: exactly(3), place: 1 }
-  expect shortest_trail(tale.puzzle(:hopeful), []) is not none
+  expect first_trail(tale.puzzle(:hopeful)) is not none
   expect people_in(tale) is none and tale.fewest() is none
   expect people_in(Tale { ..tale, people: tale.people + [twin] })?.size == 5
 }
@@ -69,7 +73,7 @@ test "it agrees with the model when everyone moves at once, too" {
     tale = tangled_tale(u64(seed))
     expect (seed, people_in(tale)?.size) == (seed, tale.fewest())
     puzzle = tale.puzzle(:hopeful)
-    if shortest_trail(puzzle, []) != fewest_tellers(puzzle) { retry_count += 1 }
+    if first_trail(puzzle) != fewest_tellers(puzzle) { retry_count += 1 }
   }
 
   expect retry_count > 300

@@ -90,3 +90,21 @@ test "a long way round isn't hidden by their short cuts" {
   cousins = relay(["Cork", "Cobh", "Bray", "Hull", "York", "Leeds"], 1980)
   expect fewest_with(aunts(71) + uncles(71) + cousins) == 7
 }
+
+// Each could take the story on any leg from Cork to Leeds, but only on one, since she makes them in
+// the wrong order. Somebody lives at each stop.
+pub fn couriers(count: Size, legs: Size) -> List<Person> {
+  stops = List.filled_by(legs - 1, at => Text("Town {at}"))
+  way = [Text("Cork")].list() + stops + [Text("Leeds")]
+  var places = List<Text>()
+  for leg in reverse 0..legs { places.extend(way[leg..leg + 2]) }
+  uncles(legs - 1) + List.filled(count, adult("Courier", places[0], trips(2024, places[1..])))
+}
+
+test "the retries stop at a chain that's as short as any could be" {
+  expect fewest_with(couriers(40, 6)) == 8
+}
+
+test "one courier too few can't do it, however they share out the legs" {
+  expect fewest_with(couriers(4, 5)) is none
+}

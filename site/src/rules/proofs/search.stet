@@ -23,11 +23,13 @@ spec fn may_follow(puzzle: Puzzle, closed: [Size], route: Route, step: Step) -> 
     and route.can_spare(puzzle.stays[step.heard_in].person, step.day)
 }
 
-// Each kept trail follows the rules, and ends in its own stay.
-spec fn are_sound(puzzle: Puzzle, routes: [Route]) -> Bool {
+// Each kept trail follows the rules, keeps out of the closed stays, and ends in its own stay.
+spec fn are_sound(puzzle: Puzzle, closed: [Size], routes: [Route]) -> Bool {
   routes.size == puzzle.stays.size and every at, route in routes {
     if route.trail.size > 0 {
-      puzzle.is_trail(route.trail) and last(route.trail).heard_in == at
+      puzzle.is_trail(route.trail)
+        and avoids(route.trail, closed)
+        and last(route.trail).heard_in == at
     }
   }
 }
@@ -39,8 +41,14 @@ spec fn grew_by_one(next: [Route], routes: [Route]) -> Bool {
 }
 
 // Some of the kept trails have been replaced by sooner ones, which go on from `trail`.
-spec fn is_extended(puzzle: Puzzle, next: [Route], routes: [Route], trail: [Step]) -> Bool {
-  are_sound(puzzle, next) and is_no_later(next, routes) and every at in 0..next.size {
+spec fn is_extended(
+  puzzle: Puzzle,
+  closed: [Size],
+  next: [Route],
+  routes: [Route],
+  trail: [Step],
+) -> Bool {
+  are_sound(puzzle, closed, next) and is_no_later(next, routes) and every at in 0..next.size {
     next[at].trail.size == routes[at].trail.size or next[at].trail.size == trail.size + 1
   }
 }
@@ -130,7 +138,9 @@ proof fn carried_covers(
   carried: [Route],
   next: [Route],
 ) {
-  require are_sound(puzzle, routes) and come_from(puzzle, carried, routes) and at < routes.size
+  require are_sound(puzzle, closed, routes)
+    and come_from(puzzle, carried, routes)
+    and at < routes.size
   require is_carried(puzzle, routes[at], at, carried)
   require every told_in, route in carried { covers_from(puzzle, closed, route, told_in, next) }
   claim covers_after(puzzle, closed, routes[at], next)
@@ -169,7 +179,7 @@ proof fn keeps_up_once_more(
   chain: [Step],
   at: Size,
 ) {
-  require are_sound(puzzle, routes) and covers_handovers(puzzle, closed, routes, next)
+  require are_sound(puzzle, closed, routes) and covers_handovers(puzzle, closed, routes, next)
   require puzzle.is_chain(chain) and avoids(chain, closed) and 1 <= at < chain.size
   require keeps_up(puzzle, routes, chain, at - 1)
   claim keeps_up(puzzle, next, chain, at)
@@ -187,7 +197,7 @@ proof fn one_more_is_covered(
   next: [Route],
   people: Int,
 ) {
-  require are_sound(puzzle, routes) and covers_handovers(puzzle, closed, routes, next)
+  require are_sound(puzzle, closed, routes) and covers_handovers(puzzle, closed, routes, next)
   require people >= 1 and covers_chains(puzzle, closed, routes, people)
   claim covers_chains(puzzle, closed, next, people + 1)
 
@@ -207,7 +217,7 @@ proof fn settled_covers_all(
   chain: [Step],
   at: Size,
 ) {
-  require are_sound(puzzle, routes) and covers_witnesses(puzzle, closed, routes)
+  require are_sound(puzzle, closed, routes) and covers_witnesses(puzzle, closed, routes)
   require covers_handovers(puzzle, closed, routes, routes)
   require puzzle.is_chain(chain) and avoids(chain, closed) and at < chain.size
   claim keeps_up(puzzle, routes, chain, at)
@@ -216,4 +226,22 @@ proof fn settled_covers_all(
     settled_covers_all(puzzle, closed, routes, chain, at - 1)
     keeps_up_once_more(puzzle, closed, routes, routes, chain, at)
   }
+}
+
+// Nobody is in a chain twice, so no stay is.
+proof fn chains_fit_the_stays(puzzle: Puzzle, chain: [Step]) {
+  require puzzle.is_chain(chain)
+  claim chain.size <= puzzle.stays.size
+
+  pigeonhole_in_range(chain, step => step.heard_in, 0, puzzle.stays.size)
+}
+
+spec fn open_count(puzzle: Puzzle, closed: [Size]) -> Int {
+  range_list(0, puzzle.stays.size).count(at => not closed.has(at))
+}
+
+// Each retry closes a stay that was open, so they come to an end.
+proof fn closing_leaves_fewer(puzzle: Puzzle, closed: [Size], more: [Size], stay: Size) {
+  require stay < puzzle.stays.size and more.has(stay) and not closed.has(stay)
+  claim open_count(puzzle, closed + more) < open_count(puzzle, closed)
 }
