@@ -68,6 +68,9 @@ pub fn Span.middle(self) -> Day { (@first + @last) / 2 }
 pub fn Span.length(self) -> Int { @last - @first + 1 }
 pub fn Span.is_one_day(self) -> Bool { @first == @last }
 
+// This span neither starts nor ends after the other one does.
+pub fn Span.leads(self, later: Span) -> Bool { @first <= later.first and @last <= later.last }
+
 // A day to stand for them all. The exact middle is often New Year's Eve, which is the one day when
 // a year of birth gives a single age, so this takes the 1st of July, or else the day after the
 // middle.

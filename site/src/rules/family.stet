@@ -30,6 +30,10 @@ pub data Event { key id: Int, title: Text, when: When, place: Text = "" }
 
 // The days on which it could have happened, given that it already has.
 pub fn Event.days(self, today: Day) -> Span {
+  claim every day: Day {
+    if @when.span().first <= today { result.has(day) == (@when.span().has(day) and day <= today) }
+  }
+
   Span { first, last } = @when.span()
   Span { first, last: max(first, min(last, today)) }
 }

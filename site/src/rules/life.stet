@@ -5,7 +5,44 @@ import ./calendar { Day, Span, age_on }
 pub data Home { place: Size?, arrived: Span, left: Span }
 
 // The homes are in the order that they were lived in. For someone who's living, `died` is today.
-pub data Life { born: Span, died: Span, homes: List<Home> }
+pub type Life { pub readonly born: Span, pub readonly died: Span, pub readonly homes: List<Home> }
+  // The homes fill the life, with no gaps.
+  claim @homes.size > 0 and @homes[0].arrived == @born and @homes[@homes.size - 1].left == @died
+  claim every at in 1..@homes.size { @homes[at - 1].left == @homes[at].arrived }
+  // No date's span starts or ends after a later one's.
+  claim every later, home in @homes {
+    home.arrived.leads(home.left)
+      and every earlier in 0..later { @homes[earlier].left.leads(home.arrived) }
+  }
+
+// The dates are a birth, then a move to each place after the first, and then a death.
+pub fn Life.of(dates: [Span], places: [Size?]) -> Life {
+  proved require places.size > 0 and dates.size == places.size + 1 and are_in_order(dates)
+  claim result.homes.size == places.size and every at, home in result.homes {
+    home == Home { place: places[at], arrived: dates[at], left: dates[at + 1] }
+  }
+
+  homes = List.filled_by(places.size, at => Home {
+    place: places[at],
+    arrived: dates[at],
+    left: dates[at + 1],
+  })
+
+  Life { born: dates[0], died: dates[places.size], homes }
+}
+
+pub spec fn are_in_order(dates: [Span]) -> Bool {
+  every later, date in dates {
+    every earlier in 0..later { dates[earlier].leads(date) }
+  }
+}
+
+// These could be the real days of the birth, of each move and of the death.
+pub spec fn Life.allows(self, real: [Day]) -> Bool {
+  real.size == @homes.size + 1 and every at, home in @homes {
+    home.arrived.has(real[at]) and home.left.has(real[at + 1]) and real[at] <= real[at + 1]
+  }
+}
 
 // From the first day that they may have been alive to the last.
 pub fn Life.extent(self) -> Span {

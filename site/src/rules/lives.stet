@@ -2,7 +2,9 @@
 import unicode
 import ./calendar { Day, Span, year_length }
 import ./family { Family, Person }
-import ./life { Home, Life }
+import ./life { Life, are_in_order }
+
+part proofs/lives
 
 // Someone whose death isn't known may have lived to this age.
 pub const guessed_lifetime = 100
@@ -11,9 +13,51 @@ pub const guessed_lifetime = 100
 pub data Lives { places: List<Text>, lives: List<Life> }
 
 pub fn Lives.of(family: Family, today: Day) -> Lives {
+  claim result.lives.size == family.people.size
+  claim every at, life in result.lives { is_life_of(life, family.people[at], family, today) }
+
   places = family.places()
   keys = places.map(place => unicode.name_key(place))
   Lives { places, lives: family.people.map(person => life_of(person, family, keys, today)) }
+}
+
+// The life allows all the real dates that fit what was typed, and no others unless nothing fits.
+pub spec fn is_life_of(life: Life, person: Person, family: Family, today: Day) -> Bool {
+  every real: List<Day> {
+    if could_be(real, person, family, today) {
+      life.allows(real) and every other: List<Day> {
+        if life.allows(other) { could_be(other, person, family, today) }
+      }
+    }
+  }
+}
+
+// These days of birth, of each move and of death fit what was typed. A living person's last is
+// today.
+pub spec fn could_be(real: [Day], person: Person, family: Family, today: Day) -> Bool {
+  if real.size != person.moves.size + 2 { return false }
+  died = real[real.size - 1]
+  person.born.span().has(real[0])
+    and (every at, move in person.moves { move.when.span().has(real[at + 1]) })
+    and (every at in 1..real.size { real[at - 1] <= real[at] })
+    and died <= today
+    and match person.death {
+      :living => died == today
+      :on(when) => when.span().has(died)
+      :unknown => could_have_died(died, person, family)
+    }
+}
+
+// That's at most a year before any child's birth, and by 100 unless a move or a child came later.
+pub spec fn could_have_died(day: Day, person: Person, family: Family) -> Bool {
+  (every child in family.people {
+    if is_parent_of(person, child) { day + year_length >= child.born.span().first }
+  })
+    and (day <= person.born.span().last + guessed_lifetime * year_length
+      or (any move in person.moves { day <= move.when.span().last })
+      or any child in family.people {
+        is_parent_of(person, child) and day + year_length <= child.born.span().first
+      })
 }
 
 pub fn Lives.find_place(self, name: Str) -> Size? {
@@ -24,26 +68,27 @@ pub fn Lives.find_place(self, name: Str) -> Size? {
 pub fn Lives.place_name(self, place: Size?) -> Text { @places[place else return "somewhere"] }
 
 fn life_of(person: Person, family: Family, place_keys: [Text], today: Day) -> Life {
-  typed = [person.born.span()] + person.moves.map(move => move.when.span())
-  dates = narrowed(typed + [death_span(person, family, typed, today)], today)
-  places = [person.birthplace] + person.moves.map(move => move.place)
-  homes = List.filled_by(places.size, at => Home {
-    place: place_keys.find(unicode.name_key(places[at])),
-    arrived: dates[at],
-    left: dates[at + 1],
-  })
+  claim is_life_of(result, person, family, today)
 
-  Life { born: dates[0], died: dates[places.size], homes }
+  typed = [person.born.span()] + person.moves.map(move => move.when.span())
+  dates = narrowed(typed + [death_span(person, family, today)], today)
+  places = [person.birthplace] + person.moves.map(move => move.place)
+  Life.of(dates, places.map(place => place_keys.find(unicode.name_key(place))))
 }
 
-fn death_span(person: Person, family: Family, earlier: [Span], today: Day) -> Span {
+fn death_span(person: Person, family: Family, today: Day) -> Span {
+  claim every day: Day {
+    if person.death == :unknown { result.has(day) == could_have_died(day, person, family) }
+  }
+
   match person.death {
     :living => Span.on(today)
     :on(when) => when.span()
     :unknown => {
       first = last_sign_of_life(person, family)
       oldest = person.born.span().last + guessed_lifetime * year_length
-      Span { first, last: max(max(first, oldest), earlier.map(it => it.last).max() else 0) }
+      last_move = person.moves.map(move => move.when.span().last).max() else 0
+      Span { first, last: max(max(first, oldest), last_move) }
     }
   }
 }
@@ -61,14 +106,38 @@ pub fn is_parent_of(parent: Person, child: Person) -> Bool {
 
 // The dates of a life come in order, and none is after today, so each can narrow its neighbors.
 // Someone born about 1890 who moved in 1891 wasn't born in 1893.
-fn narrowed(take dates: List<Span>, today: Day) -> List<Span> {
-  var floor: Day = 0, ceiling = today
-  for edit date in dates {
+fn narrowed(typed: [Span], today: Day) -> List<Span> {
+  claim result.size == typed.size and are_in_order(result)
+  claim every real: List<Day> {
+    if fits(real, typed, today) {
+      every at, date in result {
+        date.has(real[at])
+          and typed[at].first <= date.first
+          and date.last <= min(typed[at].last, today)
+      }
+    }
+  }
+
+  var dates = List<Span>(), floor: Day = 0, ceiling = today
+  for at, date in typed {
+    invariant dates.size == at and starts_are_narrowed(dates, typed, today)
+    invariant floor == if at == 0 { 0 } else { dates[at - 1].first }
+
     floor = max(floor, date.first)
-    date = Span { first: floor, last: max(floor, date.last) }
+    dates.push(Span { first: floor, last: max(floor, date.last) })
   }
 
   for at in reverse 0..dates.size {
+    invariant dates.size == typed.size and starts_are_narrowed(dates, typed, today)
+    invariant ceiling <= today and are_in_order(dates[at..])
+    invariant every done in at..dates.size { ceiling <= dates[done].last }
+    invariant every real: List<Day> {
+      if fits(real, typed, today) {
+        (at == 0 or real[at - 1] <= ceiling)
+          and every done in at..dates.size { dates[done].last <= today }
+      }
+    }
+
     ceiling = min(ceiling, dates[at].last)
     dates[at].last = max(dates[at].first, ceiling)
   }

@@ -50,7 +50,6 @@ test "any family has lives, even one whose dates make no sense" (family: Family)
   expect Lives.of(family, today).lives.size == family.people.size
 }
 
-// What's proved about marks relies on this.
 test "no date of a life starts or ends after the next one" (family: Family) {
   for life in Lives.of(family, today).lives {
     for home in life.homes {

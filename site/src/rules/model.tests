@@ -3,7 +3,7 @@
 import random
 import ./calendar { Span, year_length }
 import ./handover { News, Puzzle, Reading }
-import ./life { Home, Life }
+import ./life { Life }
 
 pub const memory_age = 2
 
@@ -103,13 +103,7 @@ fn Vague.span(self) -> Span {
 }
 
 pub fn Sketch.life(self) -> Life {
-  homes = List.filled_by(@places.size, at => Home {
-    place: @places[at],
-    arrived: @dates[at].span(),
-    left: @dates[at + 1].span(),
-  })
-
-  Life { born: @dates[0].span(), died: @dates[@places.size].span(), homes }
+  Life.of(@dates.map(date => date.span()), @places.map(place => some(place)))
 }
 
 pub fn Tale.puzzle(self, reading: Reading) -> Puzzle {
