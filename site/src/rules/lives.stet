@@ -1,7 +1,7 @@
 // Works out each person's life from what was typed about them.
 import unicode
 import ./calendar { Day, Span, year_length }
-import ./family { Family, Person }
+import ./family { Family, Person, is_same_place }
 import ./life { Life, are_in_order }
 
 part proofs/lives
@@ -15,10 +15,11 @@ pub data Lives { places: List<Text>, lives: List<Life> }
 pub fn Lives.of(family: Family, today: Day) -> Lives {
   claim result.lives.size == family.people.size
   claim every at, life in result.lives { is_life_of(life, family.people[at], family, today) }
+  claim every at, life in result.lives { has_homes_of(life, family.people[at], result.places) }
 
   places = family.places()
   keys = places.map(place => unicode.name_key(place))
-  Lives { places, lives: family.people.map(person => life_of(person, family, keys, today)) }
+  Lives { places, lives: family.people.map(person => life_of(person, family, places, keys, today)) }
 }
 
 // The life allows all the real dates that fit what was typed, and no others unless nothing fits.
@@ -60,20 +61,53 @@ pub spec fn could_have_died(day: Day, person: Person, family: Family) -> Bool {
       })
 }
 
+// Each home is in the place that was typed for it, and is nowhere just when that was left blank.
+pub spec fn has_homes_of(life: Life, person: Person, places: [Text]) -> Bool {
+  life.homes.size == person.moves.size + 1 and every at, home in life.homes {
+    name = if at == 0 { person.birthplace } else { person.moves[at - 1].place }
+    if home.place is some(number) {
+      not name.is_blank() and is_number_of(number, name, places)
+    } else {
+      name.is_blank()
+    }
+  }
+}
+
+// A name's number is that of the first place that matches it. So two names share one just when they
+// match.
+pub spec fn is_number_of(number: Size, name: Str, places: [Text]) -> Bool {
+  number < places.size
+    and is_same_place(places[number], name)
+    and every earlier in 0..number { not is_same_place(places[earlier], name) }
+}
+
 pub fn Lives.find_place(self, name: Str) -> Size? {
+  claim if result is some(number) {
+    is_number_of(number, name, @places)
+  } else {
+    every place in @places { not is_same_place(place, name) }
+  }
+
   key = unicode.name_key(name)
   @places.find_where(place => unicode.name_key(place) == key)
 }
 
 pub fn Lives.place_name(self, place: Size?) -> Text { @places[place else return "somewhere"] }
 
-fn life_of(person: Person, family: Family, place_keys: [Text], today: Day) -> Life {
+fn life_of(person: Person, family: Family, places: [Text], keys: [Text], today: Day) -> Life {
+  proved require keys.size == places.size
+    and every at, key in keys { key == unicode.name_key(places[at]) }
   claim is_life_of(result, person, family, today)
+  claim if person.is_listed_in(places) { has_homes_of(result, person, places) }
 
   typed = [person.born.span()] + person.moves.map(move => move.when.span())
   dates = narrowed(typed + [death_span(person, family, today)], today)
-  places = [person.birthplace] + person.moves.map(move => move.place)
-  Life.of(dates, places.map(place => place_keys.find(unicode.name_key(place))))
+  names = [person.birthplace] + person.moves.map(move => move.place)
+  Life.of(dates, names.map(name => if name.is_blank() {
+    none
+  } else {
+    keys.find(unicode.name_key(name))
+  }))
 }
 
 fn death_span(person: Person, family: Family, today: Day) -> Span {
