@@ -1,8 +1,12 @@
 // The chain that the page shows: as short as can be, and as sure as we can make it at that length.
 import ./doubts { Doubt, surely_witnessed, witness_doubts }
-import ./handover { Puzzle, Step }
-import ./links { Link, are_links_of, links_of }
+import ./handover { Puzzle, Step, are_whole_lives }
+import ./links { Link, are_links_of, is_plainly_sure, links_of }
+import ./real_chains { could_fail }
 import ./search { fewest_tellers }
+import ./worlds
+
+part proofs/chain
 
 pub data Chain { steps: List<Step>, witness: Size, witness_doubts: List<Doubt>, links: List<Link> }
 
@@ -20,12 +24,30 @@ pub fn find_chain(puzzle: Puzzle) -> Chain? {
     if puzzle.is_chain(rival) { result is some(chain) and chain.steps.size <= rival.size }
   }
 
+  claim if are_whole_lives(puzzle.stays) and puzzle.reading == :hopeful and result is some(chain) {
+    has_no_needless_marks(puzzle, chain)
+  }
+
   var steps = try fewest_tellers(puzzle)
   if fewest_tellers(puzzle.read_as(:certain)) is some(sure) and sure.size == steps.size {
     steps = sure
   }
 
-  with_best_homes(puzzle.read_as(:hopeful), steps)
+  chain = with_best_homes(puzzle.read_as(:hopeful), steps)
+  proof if are_whole_lives(puzzle.stays) and puzzle.reading == :hopeful {
+    shortest_chains_need_their_marks(puzzle, chain)
+  }
+
+  chain
+}
+
+// A link is marked only if there are real dates on which it fails.
+pub spec fn has_no_needless_marks(puzzle: Puzzle, chain: Chain) -> Bool {
+  puzzle.is_trail(chain.steps)
+    and chain.links.size < chain.steps.size
+    and every at, link in chain.links {
+      if link.is_guess() { could_fail(puzzle, chain.steps, at + 1) }
+    }
 }
 
 // The chain follows the rules, and all that it shows is true of its steps.
@@ -45,6 +67,7 @@ pub spec fn is_fair(puzzle: Puzzle, chain: Chain) -> Bool {
 fn with_best_homes(puzzle: Puzzle, steps: [Step]) -> Chain {
   proved require puzzle.reading == :hopeful and puzzle.is_chain(steps)
   claim is_fair(puzzle, result) and result.steps.size == steps.size
+  claim leaves_plain_links_unmarked(puzzle, result)
 
   var best = chain_of(puzzle, steps)
   for at in reverse 0..steps.size {
@@ -106,6 +129,7 @@ fn has_same_people(puzzle: Puzzle, a: [Step], b: [Step]) -> Bool {
 fn chain_of(puzzle: Puzzle, steps: [Step]) -> Chain {
   proved require puzzle.reading == :hopeful and puzzle.is_chain(steps)
   claim is_fair(puzzle, result) and result.steps == steps
+  claim leaves_plain_links_unmarked(puzzle, result)
 
   stay = puzzle.stays[steps[0].heard_in]
   Chain {

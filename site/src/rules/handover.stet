@@ -58,7 +58,7 @@ pub fn surely_meet(a: Stay, b: Stay, memory_age: MemoryAge) -> Bool {
 }
 
 // Nobody leaves before they've arrived, so a stay's own arrival doesn't come into this.
-fn Stay.surely_lasts_for(self, other: Stay, memory_age: MemoryAge) -> Bool {
+pub fn Stay.surely_lasts_for(self, other: Stay, memory_age: MemoryAge) -> Bool {
   max(@old_enough_from(:certain, memory_age), other.first_day(:certain, memory_age))
     <= @last_day(:certain)
 }
@@ -74,6 +74,8 @@ pub fn stays_of(lives: [Life]) -> List<Stay> {
     every home in 0..lives[person].homes.size { result.has(stay_at(lives, person, home)) }
   }
 
+  claim are_whole_lives(result)
+
   var stays = List<Stay>()
   for person, life in lives {
     for home in 0..life.homes.size { stays.push(stay_at(lives, person, home)) }
@@ -82,7 +84,10 @@ pub fn stays_of(lives: [Life]) -> List<Stay> {
   stays
 }
 
-fn stay_at(lives: [Life], person: Size, home: Size) -> Stay {
+pub fn stay_at(lives: [Life], person: Size, home: Size) -> Stay {
+  require person < lives.size and home < lives[person].homes.size
+  claim never panics
+
   (life, there) = (lives[person], lives[person].homes[home])
   Stay {
     person,
@@ -93,6 +98,27 @@ fn stay_at(lives: [Life], person: Size, home: Size) -> Stay {
     arrived: there.arrived,
     left: there.left,
   }
+}
+
+// Each person's stays run from their birth to their death, one after another.
+pub spec fn are_whole_lives(stays: [Stay]) -> Bool {
+  every stay in stays {
+    stay.is_in_order()
+      and (stay.home > 0 or stay.arrived == stay.born)
+      and (stay.left == stay.died
+        or any later in stays { stay.leads_to(later) and later.home > stay.home })
+      and every later in stays {
+        if stay.leads_to(later) { stay.agrees_with(later) }
+      }
+  }
+}
+
+pub spec fn Stay.agrees_with(self, later: Stay) -> Bool {
+  if later.home == @home { return later == self }
+  later.born == @born
+    and later.died == @died
+    and @left.leads(later.arrived)
+    and (later.home > @home + 1 or later.arrived == @left)
 }
 
 // News with no place was known everywhere.

@@ -26,6 +26,9 @@ pub fn Link.years(self) -> Span { @certain else @possible }
 pub fn links_of(puzzle: Puzzle, steps: [Step]) -> List<Link> {
   proved require puzzle.reading == :hopeful and puzzle.is_trail(steps)
   claim are_links_of(puzzle, steps, result)
+  claim every at, link in result {
+    if is_plainly_sure(puzzle, steps, at + 1) { link.is_sure }
+  }
 
   deadlines = deadlines_of(puzzle, steps)
 
@@ -36,6 +39,11 @@ pub fn links_of(puzzle: Puzzle, steps: [Step]) -> List<Link> {
       heard_by == puzzle.news.when.last
     } else {
       heard_by >= links[at - 2].years().first and links[at - 2].possible.last == deadlines[at - 1]
+    }
+
+    invariant at == 1 or heard_by <= together_until(puzzle, steps[at - 1], :hopeful)
+    invariant every done, link in links {
+      if is_plainly_sure(puzzle, steps, done + 1) { link.is_sure }
     }
 
     invariant has_heard_by(puzzle, steps, at, heard_by)
@@ -63,6 +71,19 @@ pub spec fn are_links_of(puzzle: Puzzle, steps: [Step], links: [Link]) -> Bool {
     and every at in 0..links.size {
       heard = if at == 0 { puzzle.news.when.last } else { links[at - 1].years().first }
       if links[at].certain is some(certain) { certain.first >= heard }
+    }
+}
+
+// The two surely meet, and the story can't have come after the listener has gone.
+pub spec fn is_plainly_sure(puzzle: Puzzle, steps: [Step], at: Size) -> Bool {
+  require puzzle.is_trail(steps) and 1 <= at < steps.size
+
+  (teller, listener) = (puzzle.stays[steps[at].told_in], puzzle.stays[steps[at].heard_in])
+  surely_meet(teller, listener, puzzle.memory_age)
+    and if at == 1 {
+      puzzle.news.when.last <= together_until(puzzle, steps[at], :certain)
+    } else {
+      together_until(puzzle, steps[at - 1], :hopeful) <= listener.last_day(:certain)
     }
 }
 
@@ -169,6 +190,6 @@ fn surely_together_from(puzzle: Puzzle, step: Step) -> Int {
   )
 }
 
-fn together_until(puzzle: Puzzle, step: Step, reading: Reading) -> Int {
+pub fn together_until(puzzle: Puzzle, step: Step, reading: Reading) -> Int {
   min(puzzle.stays[step.told_in].last_day(reading), puzzle.stays[step.heard_in].last_day(reading))
 }

@@ -1,6 +1,6 @@
 // What it means for a chain to work, given everyone's real dates. Only claims use this.
 import ./calendar { Day }
-import ./handover { Puzzle, Step, Truth, both_ready }
+import ./handover { Puzzle, Step, Truth, both_ready, really_met }
 
 // One way that all the dates could fall: the event's day, and the real dates of each stay.
 pub data World { happened: Day, truths: List<Truth> }
@@ -17,6 +17,27 @@ pub spec fn is_possible(puzzle: Puzzle, world: World) -> Bool {
         }
       }
     }
+}
+
+// `is_possible` allows some worlds that can't be, which does no harm to a claim about them all. A
+// claim that there is a world needs this: each person has one birth, one death, and no gap between
+// homes.
+pub spec fn is_true_to_life(puzzle: Puzzle, world: World) -> Bool {
+  is_possible(puzzle, world) and every at, stay in puzzle.stays {
+    truth = world.truths[at]
+    (stay.home > 0 or truth.arrived == truth.born)
+      and (truth.left == truth.died
+        or any later in puzzle.stays { stay.leads_to(later) and later.home > stay.home })
+      and every later_at, later in puzzle.stays {
+        if stay.leads_to(later) and later.home > stay.home {
+          then = world.truths[later_at]
+          then.born == truth.born
+            and then.died == truth.died
+            and truth.left <= then.arrived
+            and (later.home > stay.home + 1 or truth.left == then.arrived)
+        }
+      }
+  }
 }
 
 // The day of a step, if everyone passes the story on as soon as they can.
@@ -52,4 +73,19 @@ pub proof fn sure_links_make_a_sure_chain(puzzle: Puzzle, steps: [Step], world: 
   claim every at in 1..end { works(puzzle, steps, world, at) }
 
   if end > 1 { sure_links_make_a_sure_chain(puzzle, steps, world, end - 1) }
+}
+
+// The two never overlapped, or for the first handover, they parted before there was a story to
+// tell. Neither is the fault of an earlier handover.
+pub spec fn could_fail(puzzle: Puzzle, steps: [Step], at: Size) -> Bool {
+  require puzzle.is_trail(steps) and 1 <= at < steps.size
+
+  any world: World {
+    is_true_to_life(puzzle, world)
+      and (not really_met(
+        world.truths[steps[at].told_in],
+        world.truths[steps[at].heard_in],
+        puzzle.memory_age,
+      ) or (at == 1 and not works(puzzle, steps, world, at)))
+  }
 }

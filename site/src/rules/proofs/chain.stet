@@ -1,0 +1,75 @@
+// Why the shortest chain has no link that's marked needlessly.
+part of chain
+
+spec fn leaves_plain_links_unmarked(puzzle: Puzzle, chain: Chain) -> Bool {
+  puzzle.is_trail(chain.steps)
+    and chain.links.size < chain.steps.size
+    and every at, link in chain.links {
+      if is_plainly_sure(puzzle, chain.steps, at + 1) { link.is_sure }
+    }
+}
+
+spec fn is_shortest(puzzle: Puzzle, steps: [Step]) -> Bool {
+  puzzle.is_chain(steps) and every rival: List<Step> {
+    if puzzle.is_chain(rival) { steps.size <= rival.size }
+  }
+}
+
+proof fn shortest_chains_need_their_marks(puzzle: Puzzle, chain: Chain) {
+  require are_whole_lives(puzzle.stays) and puzzle.reading == :hopeful
+  require is_shortest(puzzle, chain.steps) and leaves_plain_links_unmarked(puzzle, chain)
+  claim has_no_needless_marks(puzzle, chain)
+
+  prove every at, link in chain.links {
+    if link.is_guess() { could_fail(puzzle, chain.steps, at + 1) }
+  } by {
+    other_links_can_fail(puzzle, chain.steps, at + 1)
+  }
+}
+
+proof fn other_links_can_fail(puzzle: Puzzle, steps: [Step], at: Size) {
+  require are_whole_lives(puzzle.stays) and puzzle.reading == :hopeful
+  require is_shortest(puzzle, steps) and 1 <= at < steps.size
+  require not is_plainly_sure(puzzle, steps, at)
+  claim could_fail(puzzle, steps, at)
+
+  step = steps[at]
+  (teller, listener) = (puzzle.stays[step.told_in], puzzle.stays[step.heard_in])
+  if not handover.surely_meet(teller, listener, puzzle.memory_age) {
+    worlds.doubtful_meetings_can_fail(puzzle, steps, at)
+  } else if at == 1 {
+    leaves_first = teller.last_day(:certain) < listener.last_day(:certain)
+    worlds.late_news_can_fail(
+      puzzle,
+      steps,
+      if leaves_first { step.told_in } else { step.heard_in },
+    )
+  } else {
+    // The teller might hear after the listener has left, so hasn't moved in between. Then whoever
+    // told them could have told the listener directly, and this chain wouldn't be the shortest.
+    before = steps[at - 1]
+    prove puzzle.is_handover(steps[at - 2], before) and puzzle.is_handover(before, step)
+    prove puzzle.stays[before.heard_in].agrees_with(teller) and listener.is_in_order()
+    prove puzzle.stays[before.heard_in] == teller
+    day = max(before.day, listener.hears_from(:hopeful, puzzle.memory_age))
+    direct = Step { told_in: before.told_in, heard_in: step.heard_in, day }
+    prove puzzle.is_handover(steps[at - 2], direct)
+    short_cuts_make_shorter_chains(puzzle, steps, at, direct)
+  }
+}
+
+proof fn short_cuts_make_shorter_chains(puzzle: Puzzle, steps: [Step], at: Size, direct: Step) {
+  require puzzle.is_chain(steps)
+    and 2 <= at < steps.size
+    and puzzle.is_handover(steps[at - 2], direct)
+  require direct.heard_in == steps[at].heard_in and direct.day <= steps[at].day
+  claim not is_shortest(puzzle, steps)
+
+  shorter = steps[..at - 1] + [direct] + steps[at + 1..]
+  prove every i in 0..shorter.size {
+    shorter[i] == if i < at - 1 { steps[i] } else if i == at - 1 { direct } else { steps[i + 1] }
+  }
+
+  prove puzzle.is_trail(shorter)
+  prove puzzle.is_chain(shorter)
+}
