@@ -1,7 +1,7 @@
 // The chain that the page shows: as short as can be, and as sure as we can make it at that length.
 import ./doubts { Doubt, surely_witnessed, witness_doubts }
 import ./handover { Puzzle, Step, are_whole_lives }
-import ./links { Link, are_links_of, is_plainly_sure, links_of }
+import ./links { Link, are_links_of, is_certain_trail, is_plainly_sure, links_of }
 import ./real_chains { could_fail }
 import ./search { fewest_tellers }
 import ./worlds
@@ -14,7 +14,13 @@ pub data Chain { steps: List<Step>, witness: Size, witness_doubts: List<Doubt>, 
 pub fn Chain.people(self) -> List<Size> { [@witness] + @links.map(link => link.listener) }
 
 pub fn Chain.guess_count(self) -> Int {
+  claim result >= 0 and (result == 0) == @is_unmarked()
+
   @links.count(link => link.is_guess()) + (if @witness_doubts.is_empty() { 0 } else { 1 })
+}
+
+pub spec fn Chain.is_unmarked(self) -> Bool {
+  @witness_doubts.is_empty() and every link in @links { not link.is_guess() }
 }
 
 // With the certain reading, this looks only among the chains that need no guess.
@@ -28,9 +34,20 @@ pub fn find_chain(puzzle: Puzzle) -> Chain? {
     has_no_needless_marks(puzzle, chain)
   }
 
+  // The certain reading leaves no marks, and either one prefers a chain that it finds to be as
+  // short.
+  claim if are_whole_lives(puzzle.stays) and result is some(chain) {
+    (puzzle.reading == :hopeful or chain.is_unmarked()) and every rival: List<Step> {
+      if puzzle.read_as(:certain).is_chain(rival) and rival.size == chain.steps.size {
+        chain.is_unmarked()
+      }
+    }
+  }
+
   var steps = try fewest_tellers(puzzle)
-  if fewest_tellers(puzzle.read_as(:certain)) is some(sure) and sure.size == steps.size {
-    steps = sure
+  if fewest_tellers(puzzle.read_as(:certain)) is some(sure) {
+    prove puzzle.is_chain(sure)
+    if sure.size == steps.size { steps = sure }
   }
 
   chain = with_best_homes(puzzle.read_as(:hopeful), steps)
@@ -68,6 +85,7 @@ fn with_best_homes(puzzle: Puzzle, steps: [Step]) -> Chain {
   proved require puzzle.reading == :hopeful and puzzle.is_chain(steps)
   claim is_fair(puzzle, result) and result.steps.size == steps.size
   claim leaves_plain_links_unmarked(puzzle, result)
+  claim if is_certain_trail(puzzle, steps) { result.is_unmarked() }
 
   var best = chain_of(puzzle, steps)
   for at in reverse 0..steps.size {
@@ -130,6 +148,7 @@ fn chain_of(puzzle: Puzzle, steps: [Step]) -> Chain {
   proved require puzzle.reading == :hopeful and puzzle.is_chain(steps)
   claim is_fair(puzzle, result) and result.steps == steps
   claim leaves_plain_links_unmarked(puzzle, result)
+  claim if is_certain_trail(puzzle, steps) { result.is_unmarked() }
 
   stay = puzzle.stays[steps[0].heard_in]
   Chain {

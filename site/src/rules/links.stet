@@ -1,7 +1,7 @@
 // Turns a trail's steps into the shared years that the page shows, and marks the guesses.
 import ./calendar { Day, Span, span_between }
 import ./doubts { Doubt, doubts_about }
-import ./handover { Puzzle, Reading, Step, surely_meet }
+import ./handover { Puzzle, Reading, Step, are_whole_lives, surely_meet }
 import ./real_chains { World, always_works, gets_to, real_day }
 
 part proofs/links
@@ -30,6 +30,10 @@ pub fn links_of(puzzle: Puzzle, steps: [Step]) -> List<Link> {
     if is_plainly_sure(puzzle, steps, at + 1) { link.is_sure }
   }
 
+  claim if is_certain_trail(puzzle, steps) {
+    every link in result { link.is_sure }
+  }
+
   deadlines = deadlines_of(puzzle, steps)
 
   // `heard_by` is when the teller is sure to have had the story, if the links so far did work.
@@ -44,6 +48,14 @@ pub fn links_of(puzzle: Puzzle, steps: [Step]) -> List<Link> {
     invariant at == 1 or heard_by <= together_until(puzzle, steps[at - 1], :hopeful)
     invariant every done, link in links {
       if is_plainly_sure(puzzle, steps, done + 1) { link.is_sure }
+    }
+
+    invariant if is_certain_trail(puzzle, steps) {
+      (every link in links { link.is_sure })
+        and heard_by <= max(
+          steps[at - 1].day,
+          puzzle.stays[steps[at - 1].heard_in].first_day(:certain, puzzle.memory_age),
+        )
     }
 
     invariant has_heard_by(puzzle, steps, at, heard_by)
@@ -72,6 +84,10 @@ pub spec fn are_links_of(puzzle: Puzzle, steps: [Step], links: [Link]) -> Bool {
       heard = if at == 0 { puzzle.news.when.last } else { links[at - 1].years().first }
       if links[at].certain is some(certain) { certain.first >= heard }
     }
+}
+
+pub spec fn is_certain_trail(puzzle: Puzzle, steps: [Step]) -> Bool {
+  are_whole_lives(puzzle.stays) and puzzle.read_as(:certain).is_trail(steps)
 }
 
 // The two surely meet, and the story can't have come after the listener has gone.

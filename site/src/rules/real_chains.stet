@@ -1,5 +1,5 @@
 // What it means for a chain to work, given everyone's real dates. Only claims use this.
-import ./calendar { Day }
+import ./calendar { Day, year_length }
 import ./handover { Puzzle, Step, Truth, both_ready, really_met }
 
 // One way that all the dates could fall: the event's day, and the real dates of each stay.
@@ -87,5 +87,21 @@ pub spec fn could_fail(puzzle: Puzzle, steps: [Step], at: Size) -> Bool {
         world.truths[steps[at].heard_in],
         puzzle.memory_age,
       ) or (at == 1 and not works(puzzle, steps, world, at)))
+  }
+}
+
+// The chain's first person was alive, old enough and in the right place when it happened.
+pub spec fn saw_it(puzzle: Puzzle, steps: [Step], world: World) -> Bool {
+  truth = world.truths[steps[0].heard_in]
+  truth.born + puzzle.memory_age * year_length <= world.happened <= truth.died
+    and (puzzle.news.place is none or truth.arrived <= world.happened <= truth.left)
+}
+
+// This chain gets the story from the event to the listener, whatever the real dates are.
+pub spec fn never_fails(puzzle: Puzzle, steps: [Step]) -> Bool {
+  puzzle.is_chain(steps) and every world: World {
+    if is_true_to_life(puzzle, world) {
+      saw_it(puzzle, steps, world) and every at in 1..steps.size { works(puzzle, steps, world, at) }
+    }
   }
 }
