@@ -2,8 +2,9 @@
 import ./doubts { Doubt, surely_witnessed, witness_doubts }
 import ./handover { Puzzle, Step, are_whole_lives }
 import ./links { Link, are_links_of, is_certain_trail, is_plainly_sure, links_of }
-import ./real_chains { could_fail }
+import ./real_chains { could_fail, never_fails }
 import ./search { fewest_tellers }
+import ./sure_chains { sure_chains_are_certain }
 import ./worlds
 
 part proofs/chain
@@ -34,14 +35,27 @@ pub fn find_chain(puzzle: Puzzle) -> Chain? {
     has_no_needless_marks(puzzle, chain)
   }
 
-  // The certain reading leaves no marks, and either one prefers a chain that it finds to be as
-  // short.
-  claim if are_whole_lives(puzzle.stays) and result is some(chain) {
-    (puzzle.reading == :hopeful or chain.is_unmarked()) and every rival: List<Step> {
-      if puzzle.read_as(:certain).is_chain(rival) and rival.size == chain.steps.size {
-        chain.is_unmarked()
+  claim if are_whole_lives(puzzle.stays) and puzzle.reading == :certain and result is some(chain) {
+    chain.is_unmarked()
+  }
+
+  // No chain that's sure to work is missed, and one is shown if it's as short as any.
+  claim every rival: List<Step> {
+    if are_whole_lives(puzzle.stays) and never_fails(puzzle.read_as(:hopeful), rival) {
+      result is some(chain)
+        and (chain.steps.size < rival.size
+          or (chain.steps.size == rival.size and chain.is_unmarked()))
+    }
+  }
+
+  prove every rival: List<Step> {
+    if are_whole_lives(puzzle.stays) and never_fails(puzzle.read_as(:hopeful), rival) {
+      any sure: List<Step> {
+        puzzle.read_as(:certain).is_chain(sure) and sure.size == rival.size
       }
     }
+  } by {
+    sure_chains_are_certain(puzzle.read_as(:hopeful), rival)
   }
 
   var steps = try fewest_tellers(puzzle)
