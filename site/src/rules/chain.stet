@@ -2,7 +2,10 @@
 import ./doubts { Doubt, surely_witnessed, witness_doubts }
 import ./handover { Puzzle, Step, are_whole_lives }
 import ./links { Link, are_links_of, is_certain_trail, is_plainly_sure, links_of }
-import ./real_chains { could_fail, never_fails }
+import ./real_chains {
+  World, always_works, could_fail, is_true_to_life, never_fails, saw_it,
+  sure_links_make_a_sure_chain, works,
+}
 import ./search { fewest_tellers }
 import ./sure_chains { sure_chains_are_certain }
 import ./worlds
@@ -31,12 +34,9 @@ pub fn find_chain(puzzle: Puzzle) -> Chain? {
     if puzzle.is_chain(rival) { result is some(chain) and chain.steps.size <= rival.size }
   }
 
-  claim if are_whole_lives(puzzle.stays) and puzzle.reading == :hopeful and result is some(chain) {
-    has_no_needless_marks(puzzle, chain)
-  }
-
-  claim if are_whole_lives(puzzle.stays) and puzzle.reading == :certain and result is some(chain) {
-    chain.is_unmarked()
+  claim if are_whole_lives(puzzle.stays) and result is some(chain) {
+    has_true_marks(puzzle.read_as(:hopeful), chain)
+      and (puzzle.reading == :hopeful or chain.is_unmarked())
   }
 
   // No chain that's sure to work is missed, and one is shown if it's as short as any.
@@ -65,20 +65,19 @@ pub fn find_chain(puzzle: Puzzle) -> Chain? {
   }
 
   chain = with_best_homes(puzzle.read_as(:hopeful), steps)
-  proof if are_whole_lives(puzzle.stays) and puzzle.reading == :hopeful {
-    shortest_chains_need_their_marks(puzzle, chain)
+  proof if are_whole_lives(puzzle.stays) {
+    if puzzle.reading == :hopeful { shortest_chains_need_their_marks(puzzle, chain) }
+    marks_tell_the_truth(puzzle.read_as(:hopeful), chain)
   }
 
   chain
 }
 
-// A link is marked only if there are real dates on which it fails.
-pub spec fn has_no_needless_marks(puzzle: Puzzle, chain: Chain) -> Bool {
-  puzzle.is_trail(chain.steps)
-    and chain.links.size < chain.steps.size
-    and every at, link in chain.links {
-      if link.is_guess() { could_fail(puzzle, chain.steps, at + 1) }
-    }
+// The chain has a mark just when it could fail, and so does each link.
+pub spec fn has_true_marks(puzzle: Puzzle, chain: Chain) -> Bool {
+  is_fair(puzzle, chain)
+    and chain.is_unmarked() == never_fails(puzzle, chain.steps)
+    and every at, link in chain.links { link.is_guess() == could_fail(puzzle, chain.steps, at + 1) }
 }
 
 // The chain follows the rules, and all that it shows is true of its steps.

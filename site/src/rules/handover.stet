@@ -64,17 +64,7 @@ pub fn Stay.surely_lasts_for(self, other: Stay, memory_age: MemoryAge) -> Bool {
 }
 
 pub fn stays_of(lives: [Life]) -> List<Stay> {
-  claim every stay in result {
-    stay.person < lives.size
-      and stay.home < lives[stay.person].homes.size
-      and stay == stay_at(lives, stay.person, stay.home)
-  }
-
-  claim every person in 0..lives.size {
-    every home in 0..lives[person].homes.size { result.has(stay_at(lives, person, home)) }
-  }
-
-  claim are_whole_lives(result)
+  claim are_stays_of(result, lives) and are_whole_lives(result)
 
   var stays = List<Stay>()
   for person, life in lives {
@@ -84,7 +74,7 @@ pub fn stays_of(lives: [Life]) -> List<Stay> {
   stays
 }
 
-pub fn stay_at(lives: [Life], person: Size, home: Size) -> Stay {
+fn stay_at(lives: [Life], person: Size, home: Size) -> Stay {
   require person < lives.size and home < lives[person].homes.size
   claim never panics
 
@@ -98,6 +88,18 @@ pub fn stay_at(lives: [Life], person: Size, home: Size) -> Stay {
     arrived: there.arrived,
     left: there.left,
   }
+}
+
+// There's a stay for each home of each life, and no other.
+pub spec fn are_stays_of(stays: [Stay], lives: [Life]) -> Bool {
+  (every stay in stays {
+    stay.person < lives.size
+      and stay.home < lives[stay.person].homes.size
+      and stay == stay_at(lives, stay.person, stay.home)
+  })
+    and every person in 0..lives.size {
+      every home in 0..lives[person].homes.size { stays.has(stay_at(lives, person, home)) }
+    }
 }
 
 // Each person's stays run from their birth to their death, one after another.

@@ -107,10 +107,13 @@ pub spec fn is_plainly_sure(puzzle: Puzzle, steps: [Step], at: Size) -> Bool {
 // there.
 pub spec fn shows_step(puzzle: Puzzle, before: Step, step: Step, link: Link) -> Bool {
   puzzle.hearer(before) == link.teller
+    and step.told_in < puzzle.stays.size
     and puzzle.hearer(step) == link.listener
     and puzzle.stays.get(step.heard_in)?.place == link.place
     and link.possible.first == step.day
     and (link.is_sure or link.certain is none)
+    and (link.is_guess()
+      or surely_meet(puzzle.stays[step.told_in], puzzle.stays[step.heard_in], puzzle.memory_age))
     and every day: Day {
       (if link.possible.has(day) { puzzle.is_handover(before, Step { ..step, day }) })
         and if link.certain is some(certain) and certain.has(day) {

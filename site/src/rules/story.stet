@@ -1,9 +1,10 @@
 // What became of one event's story in one family.
 import ./calendar { Day, Span }
-import ./chain { Chain, find_chain }
-import ./family { Event }
-import ./handover { MemoryAge, News, Puzzle, Stay }
-import ./lives { Lives }
+import ./chain { Chain, find_chain, has_true_marks, is_fair }
+import ./family { Event, is_same_place }
+import ./handover { MemoryAge, News, Puzzle, Stay, Step, are_stays_of, are_whole_lives }
+import ./lives { Lives, is_number_of }
+import ./real_chains { never_fails }
 import ./search
 
 // Why a story couldn't have got to the child. A story that's `lost` was last known in that stay.
@@ -13,6 +14,33 @@ pub type DeadEnd = too_young | no_home | no_witness | lost(Stay)
 pub type Story = told(fewest: Chain, without_guesses: Chain?) | untold(DeadEnd)
 
 pub fn Story.of(event: Event, lives: Lives, memory_age: MemoryAge, today: Day) -> Story {
+  spec asked = puzzle_for(event, lives, memory_age, today)
+
+  // The story is told if it could have been, by as few people as could be.
+  claim every rival: List<Step> {
+    if asked.is_chain(rival) {
+      result is :told(fewest, _) and fewest.steps.size <= rival.size
+    }
+  }
+
+  claim if result is :told(fewest, _) { is_fair(asked, fewest) and has_true_marks(asked, fewest) }
+
+  claim if result is :told(_, some(sure)) {
+    is_fair(asked, sure) and sure.is_unmarked() and never_fails(asked, sure.steps)
+  }
+
+  // If a chain is sure to work, leaving out guesses finds one as short, and only a shorter guess is
+  // shown before it.
+  claim every rival: List<Step> {
+    if never_fails(asked, rival) {
+      result is :told(fewest, some(sure))
+        and sure.steps.size <= rival.size
+        and (fewest.is_unmarked() or fewest.steps.size < rival.size)
+    }
+  }
+
+  claim terminates
+
   puzzle = puzzle_for(event, lives, memory_age, today)
   fewest = find_chain(puzzle) else return :untold(dead_end(puzzle))
   without_guesses = if fewest.guess_count() == 0 {
@@ -25,6 +53,16 @@ pub fn Story.of(event: Event, lives: Lives, memory_age: MemoryAge, today: Day) -
 }
 
 fn puzzle_for(event: Event, lives: Lives, memory_age: MemoryAge, today: Day) -> Puzzle {
+  claim are_stays_of(result.stays, lives.lives) and are_whole_lives(result.stays)
+  claim result.listener == 0 and result.memory_age == memory_age and result.reading == :hopeful
+  claim result.news.when == event.days(today)
+  claim (result.news.place is none) == event.place.is_blank()
+  claim if result.news.place is some(number) {
+    is_number_of(number, event.place, lives.places)
+      or (number == lives.places.size
+        and every place in lives.places { not is_same_place(place, event.place) })
+  }
+
   // A place that nobody has named gets a number of its own, so that it isn't taken for everywhere.
   place: Size? = if event.place.is_blank() {
     none

@@ -1,4 +1,4 @@
-// Why the shortest chain has no link that's marked needlessly.
+// Why a chain's marks can be trusted, and why the shortest has none that's needless.
 part of chain
 
 spec fn leaves_plain_links_unmarked(puzzle: Puzzle, chain: Chain) -> Bool {
@@ -6,6 +6,14 @@ spec fn leaves_plain_links_unmarked(puzzle: Puzzle, chain: Chain) -> Bool {
     and chain.links.size < chain.steps.size
     and every at, link in chain.links {
       if is_plainly_sure(puzzle, chain.steps, at + 1) { link.is_sure }
+    }
+}
+
+spec fn has_no_needless_marks(puzzle: Puzzle, chain: Chain) -> Bool {
+  puzzle.is_trail(chain.steps)
+    and chain.links.size < chain.steps.size
+    and every at, link in chain.links {
+      if link.is_guess() { could_fail(puzzle, chain.steps, at + 1) }
     }
 }
 
@@ -72,4 +80,37 @@ proof fn short_cuts_make_shorter_chains(puzzle: Puzzle, steps: [Step], at: Size,
 
   prove puzzle.is_trail(shorter)
   prove puzzle.is_chain(shorter)
+}
+
+proof fn marks_tell_the_truth(puzzle: Puzzle, chain: Chain) {
+  require are_whole_lives(puzzle.stays)
+    and is_fair(puzzle, chain)
+    and has_no_needless_marks(puzzle, chain)
+  claim has_true_marks(puzzle, chain)
+
+  prove every at, link in chain.links {
+    link.is_guess() or not could_fail(puzzle, chain.steps, at + 1)
+  }
+
+  if never_fails(puzzle, chain.steps) {
+    sure_chains.sure_witnesses(puzzle, chain.steps)
+    prove every at in 1..chain.steps.size { not could_fail(puzzle, chain.steps, at) }
+  }
+
+  if chain.is_unmarked() {
+    prove every at in 1..chain.steps.size { always_works(puzzle, chain.steps, at) } by {
+      prove not chain.links[at - 1].is_guess()
+    }
+
+    prove every world: World {
+      if is_true_to_life(puzzle, world) {
+        saw_it(puzzle, chain.steps, world)
+          and every at in 1..chain.steps.size { works(puzzle, chain.steps, world, at) }
+      }
+    } by {
+      prove surely_witnessed(puzzle, puzzle.stays[chain.steps[0].heard_in], world.happened)
+      prove puzzle.stays[chain.steps[0].heard_in].allows(world.truths[chain.steps[0].heard_in])
+      sure_links_make_a_sure_chain(puzzle, chain.steps, world, chain.steps.size)
+    }
+  }
 }
