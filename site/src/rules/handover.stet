@@ -52,6 +52,12 @@ pub fn Stay.hears_from(self, reading: Reading, memory_age: MemoryAge) -> Int {
 
 pub fn Stay.last_day(self, reading: Reading) -> Day { min(reading.end(@died), reading.end(@left)) }
 
+// Whether the person is alive, living in this place and old enough to remember.
+pub fn Stay.is_present(self, reading: Reading, memory_age: MemoryAge, day: Int) -> Bool {
+  @old_enough_from(reading, memory_age) <= day <= reading.end(@died)
+    and reading.start(@arrived) <= day <= reading.end(@left)
+}
+
 // Whether two stays share a day however the dates fall. It needn't be the same day each time.
 pub fn surely_meet(a: Stay, b: Stay, memory_age: MemoryAge) -> Bool {
   a.surely_lasts_for(b, memory_age) and b.surely_lasts_for(a, memory_age)
@@ -155,11 +161,8 @@ pub fn Puzzle.is_old_enough(self, stay: Stay, day: Int) -> Bool {
   day >= stay.old_enough_from(@reading, @memory_age)
 }
 
-// Whether the person is alive, living in this place and old enough to remember.
 pub fn Puzzle.is_present(self, stay: Stay, day: Int) -> Bool {
-  @is_old_enough(stay, day)
-    and day <= @reading.end(stay.died)
-    and @reading.start(stay.arrived) <= day <= @reading.end(stay.left)
+  stay.is_present(@reading, @memory_age, day)
 }
 
 fn Puzzle.can_hear(self, stay: Stay, day: Int) -> Bool {
@@ -262,6 +265,14 @@ pub spec fn really_met(one: Truth, other: Truth, memory_age: MemoryAge) -> Bool 
   both_ready(one, other, memory_age) <= min(one.left, other.left)
 }
 
+pub spec fn always_meet(a: Stay, b: Stay, memory_age: MemoryAge) -> Bool {
+  every one: Truth {
+    every other: Truth {
+      if a.allows(one) and b.allows(other) { really_met(one, other, memory_age) }
+    }
+  }
+}
+
 // No date's span starts or ends after the next one's, as is so once a life's dates are narrowed.
 pub spec fn Stay.is_in_order(self) -> Bool {
   @born.first <= @arrived.first <= @left.first <= @died.first
@@ -271,11 +282,7 @@ pub spec fn Stay.is_in_order(self) -> Bool {
 // Two people surely met just when there's no way for their real dates to keep them apart.
 pub proof fn sure_meetings_always_happen(a: Stay, b: Stay, memory_age: MemoryAge) {
   require a.is_in_order() and b.is_in_order()
-  claim surely_meet(a, b, memory_age) == every one: Truth {
-    every other: Truth {
-      if a.allows(one) and b.allows(other) { really_met(one, other, memory_age) }
-    }
-  }
+  claim surely_meet(a, b, memory_age) == always_meet(a, b, memory_age)
 
   if not a.surely_lasts_for(b, memory_age) { can_be_missed(a, b, memory_age) }
   if not b.surely_lasts_for(a, memory_age) { can_be_missed(b, a, memory_age) }
