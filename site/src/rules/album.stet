@@ -23,6 +23,15 @@ pub data Relative {
 pub data Album { relatives: List<Relative>, lives: Lives }
 
 pub fn Album.of(family: Family, today: Day) -> Album {
+  // A chain's people are looked up here by position, to get their names and ages.
+  claim result.lives == Lives.of(family, today) and result.relatives.size == family.people.size
+  claim every at, relative in result.relatives {
+    relative.index == at
+      and relative.id == family.people[at].id
+      and relative.name == family.people[at].name
+      and relative.life == result.lives.lives[at]
+  }
+
   lives = Lives.of(family, today)
   by_birth =
     List.filled_by(family.people.size, at => at).sorted_by(at => lives.lives[at].born.middle())

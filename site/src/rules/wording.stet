@@ -4,7 +4,6 @@ import ./calendar { Day, Span, year_length, year_of }
 import ./chain { Chain }
 import ./doubts { Doubt }
 import ./family { Event }
-import ./life { Ages }
 import ./links { Link }
 import ./story { DeadEnd }
 
@@ -35,10 +34,7 @@ fn how_long(event: Span, today: Day) -> Text {
 }
 
 pub fn witness_text(album: Album, chain: Chain, event: Event, days: Span) -> Text {
-  life = album.relatives[chain.witness].life
-  youngest = life.ages(max(days.first, life.born.first)).youngest
-  oldest = life.ages(max(days.last, life.born.first)).oldest
-  age = "aged {Ages { youngest, oldest }.text()}"
+  age = "aged {album.relatives[chain.witness].life.ages_during(days).text()}"
   if event.place.is_blank() {
     "Could have heard the news, {age}"
   } else {
