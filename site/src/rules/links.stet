@@ -58,6 +58,8 @@ pub fn links_of(puzzle: Puzzle, steps: [Step]) -> List<Link> {
         )
     }
 
+    invariant leave_time(puzzle.news.when, links) and puzzle.news.when.first <= steps[at - 1].day
+    invariant every link in links { link.years().first <= min(heard_by, deadlines[at - 1]) }
     invariant has_heard_by(puzzle, steps, at, heard_by)
     invariant every done, link in links {
       if link.is_sure { always_works(puzzle, steps, done + 1) }
@@ -77,6 +79,7 @@ pub spec fn are_links_of(puzzle: Puzzle, steps: [Step], links: [Link]) -> Bool {
     and (every at, link in links {
       if not link.is_guess() { always_works(puzzle, steps, at + 1) }
     })
+    and leave_time(puzzle.news.when, links)
     // Each link leaves time for the next, and its certain days never start before its teller has
     // heard.
     and (every at in 1..links.size { links[at - 1].possible.last <= links[at].possible.last })
@@ -84,6 +87,14 @@ pub spec fn are_links_of(puzzle: Puzzle, steps: [Step], links: [Link]) -> Bool {
       heard = if at == 0 { puzzle.news.when.last } else { links[at - 1].years().first }
       if links[at].certain is some(certain) { certain.first >= heard }
     }
+}
+
+// No link's years end before the event's start, or before an earlier link's do.
+pub spec fn leave_time(event: Span, links: [Link]) -> Bool {
+  every later, link in links {
+    event.first <= link.years().last
+      and every earlier in 0..later { links[earlier].years().first <= link.years().last }
+  }
 }
 
 pub spec fn is_certain_trail(puzzle: Puzzle, steps: [Step]) -> Bool {

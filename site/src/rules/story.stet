@@ -3,6 +3,7 @@ import ./calendar { Day, Span }
 import ./chain { Chain, find_chain, has_true_marks, is_fair }
 import ./family { Event, is_same_place }
 import ./handover { MemoryAge, News, Puzzle, Stay, Step, are_stays_of, are_whole_lives }
+import ./links { leave_time }
 import ./lives { Lives, is_number_of }
 import ./real_chains { never_fails }
 import ./search
@@ -90,9 +91,25 @@ fn dead_end(puzzle: Puzzle) -> DeadEnd {
 
 // One way that it could have gone: a day for the event, and then one in each link's shared years.
 pub fn likely_days(chain: Chain, event: Span) -> List<Day> {
+  claim result.size == chain.links.size + 1
+  claim if leave_time(event, chain.links) {
+    event.has(result[0]) and every at, link in chain.links {
+      link.years().has(result[at + 1]) and result[at] <= result[at + 1]
+    }
+  }
+
   spans = [event] + chain.links.map(link => link.years())
   var days = List<Day>()
   for at, span in spans {
+    invariant days.size == at
+      and if leave_time(event, chain.links) {
+        every done, day in days {
+          spans[done].has(day)
+            and (done == 0 or days[done - 1] <= day)
+            and every later in done..spans.size { day <= spans[later].last }
+        }
+      }
+
     deadline = spans[at..].map(later => later.last).min() else span.last
     days.push(min(max(span.typical_day(), days.last() else 0), deadline))
   }
