@@ -129,7 +129,7 @@ fn shortest_trail(puzzle: Puzzle, closed: [Size], most: Size) -> Lead? {
   none
 }
 
-// For each stay, whether the story could have been heard in it.
+// For each stay, whether its person could have known the story by its end.
 pub fn reached_stays(puzzle: Puzzle) -> List<Bool> {
   var routes = witness_routes(puzzle, []), earlier = Routes()
   for _ in puzzle.stays {
@@ -138,7 +138,7 @@ pub fn reached_stays(puzzle: Puzzle) -> List<Bool> {
     (earlier, routes) = (routes, next)
   }
 
-  routes.map(route => not route.trail.is_empty())
+  carried_on(puzzle, routes, []).map(route => not route.trail.is_empty())
 }
 
 fn witness_routes(puzzle: Puzzle, closed: [Size]) -> Routes {

@@ -1,4 +1,4 @@
-import ./model { random_tale }
+import ./model { Tale, random_tale, tales_of_both_kinds, tangled_tale }
 
 test "the days that the page picks come in order, each within its shared years" {
   set_time_limit(120s)
@@ -11,4 +11,33 @@ test "the days that the page picks come in order, each within its shared years" 
       expect (seed, link.years().has(days[at + 1])) == (seed, true)
     }
   }
+}
+
+// Whether the model can get the story to this person, in one of their homes up to that one.
+fn could_know(tale: Tale, person: Size, home: Size) -> Bool {
+  var people = copy tale.people
+  people.swap(0, person)
+  people[0].places.truncate(home + 1)
+  people[0].dates.truncate(home + 2)
+  Tale { ..tale, people }.fewest() is not none
+}
+
+test "a story that's lost is left with the last person who could really have known it" {
+  set_time_limit(120s)
+  var lost_count = 0
+  for number, tale in tales_of_both_kinds(2000) + List.filled_by(300, at => tangled_tale(u64(at))) {
+    puzzle = tale.puzzle(:hopeful)
+    if find_chain(puzzle) is not none { continue }
+    bearers = puzzle.stays.filter(stay => could_know(tale, stay.person, stay.home))
+    match dead_end(puzzle) {
+      :no_witness => expect (number, bearers.size) == (number, 0)
+      :lost(last) => {
+        expect (number, some(last)) == (number, bearers.max_by(it => (it.left.last, it.home)))
+        lost_count += 1
+      }
+      :too_young | :no_home => {}
+    }
+  }
+
+  expect lost_count > 200
 }
