@@ -60,6 +60,8 @@ pub fn links_of(puzzle: Puzzle, steps: [Step]) -> List<Link> {
 
     invariant leave_time(puzzle.news.when, links) and puzzle.news.when.first <= steps[at - 1].day
     invariant every link in links { link.years().first <= min(heard_by, deadlines[at - 1]) }
+
+    // This is why an unmarked link always works.
     invariant has_heard_by(puzzle, steps, at, heard_by)
     invariant every done, link in links {
       if link.is_sure { always_works(puzzle, steps, done + 1) }

@@ -85,9 +85,7 @@ fn meeting_of(own: Stay, other: Stay, memory_age: MemoryAge) -> Meeting? {
   prove own.allows(longest(own)) and other.allows(longest(other))
   if other.place != own.place or own.place is none or other.person == own.person { return none }
   possible = try shared_days(own, other, :hopeful, memory_age)
-  prove really_met(longest(own), longest(other), memory_age)
   certain = shared_days(own, other, :certain, memory_age)
-  prove if certain is some(days) { are_together(own, other, :certain, memory_age, days.first) }
   Meeting {
     other: other.person,
     place: own.place,

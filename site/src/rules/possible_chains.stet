@@ -110,6 +110,4 @@ proof fn turns_follow_the_chain(puzzle: Puzzle, steps: [Step], at: Size) {
   spec heard = puzzle.stays[steps[at].heard_in]
   claim turn_of(puzzle, steps, heard.person).0 == heard.home
   claim turn_of(puzzle, steps, heard.person).1 == steps[min(at + 1, steps.size - 1)].day
-
-  unfold turn_of(puzzle, steps, heard.person)
 }

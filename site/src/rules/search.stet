@@ -97,10 +97,11 @@ fn shortest_trail(puzzle: Puzzle, closed: [Size], most: Size) -> Lead? {
   var routes = witness_routes(puzzle, closed), earlier = Routes()
   for round in 0..most {
     // The kept trails have at most `round + 1` people, and no chain gets anywhere sooner with that
-    // many. No shorter chain reaches the listener, so none is shorter than the first trail that
-    // does.
+    // many.
     invariant every route in routes { route.trail.size <= round + 1 }
     invariant covers_chains(puzzle, closed, routes, round + 1)
+
+    // No shorter chain reaches the listener, so none is shorter than the first trail that does.
     invariant every rival: List<Step> {
       if puzzle.is_chain(rival) and avoids(rival, closed) { rival.size > round }
     }
@@ -222,7 +223,6 @@ fn tell_everyone(puzzle: Puzzle, closed: [Size], route: Route, told_in: Size, ed
   (place, gone) = (puzzle.stays[told_in].place, puzzle.stays[told_in].left.last)
   ready = max(before.day, puzzle.stays[told_in].first_day(puzzle.reading, puzzle.memory_age))
   for heard_in, stay in puzzle.stays {
-    invariant is_extended(puzzle, closed, next, old next, route.trail)
     invariant every step: Step {
       if step.told_in == told_in
           and step.heard_in < heard_in

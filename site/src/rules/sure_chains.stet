@@ -92,11 +92,7 @@ proof fn later_people_change_nothing(puzzle: Puzzle, steps: [Step], later: Size,
   claim real_day(puzzle, steps, world_where(puzzle, puzzle.news.when.last, person, 0), at)
     == real_day(puzzle, steps, all_late(puzzle), at)
 
-  if at > 0 {
-    later_people_change_nothing(puzzle, steps, later, at - 1)
-    prove puzzle.stays[steps[at].told_in].person != person
-    prove puzzle.stays[steps[at].heard_in].person != person
-  }
+  if at > 0 { later_people_change_nothing(puzzle, steps, later, at - 1) }
 }
 
 // The witness hears the story in the stay `first`.
@@ -140,7 +136,6 @@ proof fn is_certain_from(puzzle: Puzzle, steps: [Step], first: Size) {
     certain_handovers(puzzle, steps, first, at)
   }
 
-  prove every at in 0..steps.size { puzzle.hearer(sure[at]) == puzzle.hearer(steps[at]) }
   prove puzzle.read_as(:certain).is_chain(sure)
 }
 

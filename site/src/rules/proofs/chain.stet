@@ -53,14 +53,13 @@ proof fn other_links_can_fail(puzzle: Puzzle, steps: [Step], at: Size) {
       if leaves_first { step.told_in } else { step.heard_in },
     )
   } else {
-    // The teller might hear after the listener has left, so hasn't moved in between. Then whoever
-    // told them could have told the listener directly, and this chain wouldn't be the shortest.
+    // The teller might hear after the listener has left, so can't have moved in between.
     before = steps[at - 1]
-    prove puzzle.is_handover(steps[at - 2], before) and puzzle.is_handover(before, step)
-    prove puzzle.stays[before.heard_in].agrees_with(teller) and listener.is_in_order()
     prove puzzle.stays[before.heard_in] == teller
     day = max(before.day, listener.hears_from(:hopeful, puzzle.memory_age))
     direct = Step { told_in: before.told_in, heard_in: step.heard_in, day }
+
+    // Then whoever told them could have told the listener, and this chain wouldn't be the shortest.
     prove puzzle.is_handover(steps[at - 2], direct)
     short_cuts_make_shorter_chains(puzzle, steps, at, direct)
   }
@@ -74,9 +73,6 @@ proof fn short_cuts_make_shorter_chains(puzzle: Puzzle, steps: [Step], at: Size,
   claim not is_shortest(puzzle, steps)
 
   shorter = steps[..at - 1] + [direct] + steps[at + 1..]
-  prove every i in 0..shorter.size {
-    shorter[i] == if i < at - 1 { steps[i] } else if i == at - 1 { direct } else { steps[i + 1] }
-  }
 
   prove puzzle.is_trail(shorter)
   prove puzzle.is_chain(shorter)

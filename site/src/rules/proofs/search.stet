@@ -144,14 +144,6 @@ proof fn carried_covers(
   require is_carried(puzzle, routes[at], at, carried)
   require every told_in, route in carried { covers_from(puzzle, closed, route, told_in, next) }
   claim covers_after(puzzle, closed, routes[at], next)
-
-  prove every step: Step {
-    if may_follow(puzzle, closed, routes[at], step) { follows(puzzle, routes[at], step, next) }
-  } by {
-    prove carried[step.told_in].is_as_soon_as(routes[at])
-    prove may_follow(puzzle, closed, carried[step.told_in], step)
-    prove follows(puzzle, carried[step.told_in], step, next)
-  }
 }
 
 // The routes keep up with a chain as far as one of its steps, and can spare all who come after it.
@@ -185,8 +177,6 @@ proof fn keeps_up_once_more(
   claim keeps_up(puzzle, next, chain, at)
 
   kept = routes[chain[at - 1].heard_in]
-  prove spares(routes, chain[at - 1], puzzle.stays[chain[at].heard_in].person)
-  prove may_follow(puzzle, closed, kept, chain[at])
   prove follows(puzzle, kept, chain[at], next)
 }
 
