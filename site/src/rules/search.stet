@@ -6,7 +6,7 @@
 // Someone who moves within a vague year could seem to hear the story in one home, and then hear it
 // again in a home that they had already left. So each stay also keeps how soon the story could come
 // without each person on its trail, and nobody is told it before it could have come without them.
-import ./handover { Puzzle, Step }
+import ./handover { Puzzle, Stay, Step }
 import ./routes { Route }
 
 part proofs/search
@@ -171,13 +171,16 @@ fn spread(puzzle: Puzzle, closed: [Size], routes: Routes, earlier: Routes) -> Ro
 
   var next = copy routes
   carried = carried_on(puzzle, routes, earlier)
+  by_place = stays_by(puzzle, stay => stay.place)
   for told_in, route in carried {
     invariant are_sound(puzzle, closed, next)
       and is_no_later(next, routes)
       and grew_by_one(next, routes)
     invariant every done in 0..told_in { covers_from(puzzle, closed, carried[done], done, next) }
 
-    if not route.trail.is_empty() { tell_everyone(puzzle, closed, route, told_in, edit next) }
+    if not route.trail.is_empty() and by_place.get(puzzle.stays[told_in].place) is some(neighbors) {
+      tell_everyone(puzzle, closed, route, told_in, neighbors, edit next)
+    }
   }
 
   prove every at, route in routes { covers_after(puzzle, closed, route, next) } by {
@@ -196,11 +199,26 @@ fn carried_on(puzzle: Puzzle, routes: Routes, earlier: Routes) -> Routes {
     if is_new(routes, earlier, at) { is_carried(puzzle, route, at, result) }
   }
 
+  by_person = stays_by(puzzle, stay => stay.person)
   var carried = List.filled(routes.size, Route {})
   for heard_in, heard in puzzle.stays {
+    invariant come_from(puzzle, carried, routes)
+    invariant every at in 0..heard_in {
+      if is_new(routes, earlier, at) { is_carried(puzzle, routes[at], at, carried) }
+    }
+
     if not is_new(routes, earlier, heard_in) { continue }
-    for told_in, stay in puzzle.stays {
-      if heard.leads_to(stay) {
+    own = by_person.get(heard.person) else panic("every stay is in a group")
+    spec before = carried
+    for done, told_in in own {
+      invariant come_from(puzzle, carried, routes) and is_no_later(carried, before)
+      invariant every at in own[..done] {
+        if at < routes.size and heard.leads_to(puzzle.stays[at]) {
+          carried[at].is_as_soon_as(routes[heard_in])
+        }
+      }
+
+      if heard.leads_to(puzzle.stays[told_in]) {
         carried[told_in] = carried[told_in].best_with(routes[heard_in])
       }
     }
@@ -213,25 +231,47 @@ fn is_new(routes: Routes, earlier: Routes, at: Size) -> Bool {
   not routes[at].trail.is_empty() and not (at < earlier.size and earlier[at] == routes[at])
 }
 
-fn tell_everyone(puzzle: Puzzle, closed: [Size], route: Route, told_in: Size, edit next: Routes) {
+// The positions of the stays that have each key.
+fn stays_by<K: Key + Copy>(puzzle: Puzzle, key: fn(Stay) -> K) -> Map<K, List<Size>> {
+  claim every at, stay in puzzle.stays { result.get(key(stay)) is some(group) and group.has(at) }
+
+  var groups = Map<K, List<Size>>()
+  for at, stay in puzzle.stays { groups.get_or_insert(key(stay), []).push(at) }
+  groups
+}
+
+// `neighbors` are the stays in the teller's place.
+fn tell_everyone(
+  puzzle: Puzzle,
+  closed: [Size],
+  route: Route,
+  told_in: Size,
+  neighbors: [Size],
+  edit next: Routes,
+) {
+  proved require told_in < puzzle.stays.size and every at, stay in puzzle.stays {
+    if stay.place == puzzle.stays[told_in].place { neighbors.has(at) }
+  }
+
   proved require puzzle.is_trail(route.trail) and avoids(route.trail, closed)
   proved require are_sound(puzzle, closed, next)
   claim is_extended(puzzle, closed, next, old next, route.trail)
   claim covers_from(puzzle, closed, route, told_in, next)
 
   before = route.trail[route.trail.size - 1]
-  (place, gone) = (puzzle.stays[told_in].place, puzzle.stays[told_in].left.last)
-  ready = max(before.day, puzzle.stays[told_in].first_day(puzzle.reading, puzzle.memory_age))
-  for heard_in, stay in puzzle.stays {
+  teller = puzzle.stays[told_in]
+  ready = max(before.day, teller.first_day(puzzle.reading, puzzle.memory_age))
+  for done, heard_in in neighbors {
     invariant every step: Step {
       if step.told_in == told_in
-          and step.heard_in < heard_in
+          and neighbors[..done].has(step.heard_in)
           and may_follow(puzzle, closed, route, step) {
         follows(puzzle, route, step, next)
       }
     }
 
-    if stay.place != place or stay.left.last < ready or stay.arrived.first > gone { continue }
+    stay = puzzle.stays[heard_in]
+    if stay.left.last < ready or stay.arrived.first > teller.left.last { continue }
     together = max(ready, stay.hears_from(puzzle.reading, puzzle.memory_age))
     step = Step { told_in, heard_in, day: max(together, route.day_without(stay.person)) }
     if next[heard_in].gains_from(route, step, stay.person)
