@@ -11,6 +11,12 @@ been tried only in Chromium.
     stet prove
     stet release        # writes the site to site/dist
 
+## An open question
+
+Should a search ever give up? It never does, so its answer is always right, but no limit on its time
+is proved, and a family can be built that freezes the page (see **How long a search takes**). A limit
+would prevent that, but the page would then sometimes say that it doesn't know.
+
 ## Using it
 
 - It opens on Maya's invented family. **My family** starts your own, which stays in the browser.
@@ -41,7 +47,7 @@ The brief left these open, so they were decided here.
 
 - A date is a day, a month, a year, or "about" a year, which is three years either way. An unknown
   death comes after the person's last move, no more than a year before their last child's birth, and
-  by the age of 100, unless they moved later than that.
+  by the age of 100, unless a move or a child came later than that.
 - "Old enough" is 5, and can be set from 2 to 12. It applies to the witness and to you as well.
 - The first teller has to be in the event's place when it happens, unless it was known everywhere.
 - Someone lives in one place until their next move. Places match by name, ignoring case, and a place
@@ -53,53 +59,100 @@ The brief left these open, so they were decided here.
   two people also have a stay with certain days, that one is preferred.
 - On 31 December a year of birth gives a single age, since that year's birthday has surely come.
 - Brothers and sisters are taken to have the same parents, so nobody is called a half-sister.
-- A family has up to 150 people, with 12 moves each. At both limits a search takes a second or two.
+- A family has up to 150 people, with 12 moves each.
+
+## How long a search takes
+
+These times were measured, and aren't proved. At both limits, a search took under a second for
+randomly drawn families. It has to try again only if the story seems to get through by using someone
+twice, and could also have gone round that person. That takes moves that overlap in time, such as
+several in one year. Aunts who each go to Leeds, then Cork, then home in one year need no retries,
+and 148 of them take under a second.
+
+The retries always end, but they can still multiply. Take pairs of aunts, where either could make
+any one of three journeys in the same year, all three are needed, and an uncle waits at each stop
+between. Ten such pairs took a second and fourteen took twelve, and each more about doubles that.
 
 ## What's proved
 
-These hold for any lives, once each date has been turned into the span of days that it could mean.
-The claims are in site/src/rules.
+The claims are in site/src/rules. They hold for any family and any event, starting from the dates
+and names as they're saved, and ending with the values that the views are given. "Real dates" are
+any days that fit what was typed, with each person's in order.
 
-- **Every chain that's found keeps rule 1,** starts with a witness, ends with the listener, and has
-  nobody in it twice (`find_chain`). The rule itself is written out in handover.stet, and that it
-  says what the brief means is tested.
-- **No chain that keeps those rules is shorter,** and if there's any such chain, one is found.
+**From what was typed to lives**
+
+- **A date's span has just the days that it could mean** (`spans_are_what_dates_mean`), and an
+  event's stops at today (`Event.days`).
+- **A life never rules out real dates, and allows no others** (`Lives.of`). That includes the rule
+  for an unknown death. If no real dates fit what was typed, it says nothing.
+- **Every life's dates are in order, and its homes fill it** (the type `Life`).
+- **Two homes are in the same place just when their names match,** and a blank one is nowhere
+  (`Lives.of`). An event's place is matched in the same way (`puzzle_for`). What counts as the same
+  name is left to Stet's `unicode.name_key`.
+
+**The chain** (`Story.of`)
+
+- **Every chain that's found keeps rule 1,** starts with a witness, ends with you, and has nobody in
+  it twice.
+- **The rule, as it's written in handover.stet, allows just the chains that could really have
+  happened,** with one real life for each person (possible_chains.stet).
+- **No such chain is shorter,** and if there's any, one is found.
 - **Every day of a link's shared years is a fair day for that handover,** and leaves time for the
-  next (`links_of`).
-- **An unmarked link works whatever the real dates are,** if the links before it did. There's a day,
-  once the teller has the story, when both are alive, there and old enough (`links_of`). So a chain
-  with no marks works from end to end (`sure_links_make_a_sure_chain`).
+  next. The days that are picked for the thread and the ages are in those years, and in order
+  (`likely_days`).
 - **On each of a link's certain days both people were alive, there and old enough.** Those days
-  start no earlier than the link before it, or for the first link, the event's last possible day
-  (`links_of`, `readings_surround_the_truth`).
-- **Two stays count as sure to meet just when** no real dates could keep the two people apart
-  (`sure_meetings_always_happen`). That takes each life's spans to be in order, which is tested.
-- **A witness is marked just when** some way that the dates could fall would make them too young,
-  dead, or away from the home that they're shown in (`witness_doubts`).
-- **An age range has the real age in it, and is no wider than it has to be** (`Life.ages`). Ages go
-  up on birthdays. Someone counts as alive just when they must have been, and as maybe alive just
-  when they otherwise could have been (`Life.presence`).
+  start no earlier than the link before it, or for the first link, the event's last possible day.
+- **The search always ends.**
 
-A proof is about a call that returns. That the search always ends, and doesn't panic, is only tested.
+**The guesses** (`Story.of`)
+
+- **A link is marked just when there are real dates on which it fails:** the two never overlap, or
+  for the first link, they part before the event.
+- **An unmarked link works whatever the real dates are,** if the links before it did.
+- **A witness is marked just when** some way that the dates could fall would make them too young,
+  dead, or away from the home that they're shown in.
+- **A chain has no marks just when it works from end to end,** whatever the real dates are.
+- **Leave out guesses leaves no marks, and misses no shorter chain that always works.** If such a
+  chain is as short as any, one with no marks is shown in the first place. As in rule 4, a chain
+  names one stay of each person for each handover.
+
+**Meetings and ages**
+
+- **Who met whom lists two people's stays just when they could have met,** earliest first, and marks
+  them just when they might not have. It gives the days that are certain, or if there are none, all
+  that are possible (`meetings_of`).
+- **An age range has the real age in it, and is no wider than it has to be,** on a day (`Life.ages`)
+  or for a witness at a vague event (`Life.ages_during`). The range goes by the birth alone, so a
+  marked witness's can start below the age for remembering. Ages go up on birthdays.
+- **Someone counts as alive just when they must have been,** and as maybe alive just when they
+  otherwise could have been (`Life.presence`).
+
+A proof is about a call that returns, and that none of this panics is only tested. Indexes and sums
+that aren't proved safe are checked as the page runs. So is the search's rule that a trail never
+comes back to the same stay.
 
 ## What's only tested
 
-- Reading dates, matching places, and turning what was typed into those spans of days.
-- That a link isn't marked needlessly, the reasons that a mark gives, and preferring a chain with no
-  guesses.
-- That **Leave out guesses** leaves no marks, and misses no shorter chain that always works.
-- The names of relations, the "Who met whom" list, and why a story couldn't arrive.
-- The forms, saving, files, zooming, and all that's drawn. Page tests read back the ages, lists and
-  the positions of the bars and the thread.
+- Reading a date from its text, and what the forms and files refuse.
+- The reasons that a mark gives, and which homes are shown when the same people had several.
+- That a meeting isn't listed twice, the names of relations, and why a story couldn't arrive. In a
+  family that needs retries, the "last person who could have known it" may be someone whom the story
+  could only reach by using a person twice.
+- That the families in tangles.tests, which have the aunts above, are searched in good time.
+- That the views pass the right values to the rules and show their answers, including which chain
+  the **Leave out guesses** switch picks. Page tests read back the ages, lists and the positions of
+  the bars and the thread.
+- The forms, saving, files and zooming.
 
-The search, with guesses and without, and the marks on links and meetings are also compared with a
-slow model, which tries every real life that the people in thousands of small families could have
-had. The printout and the dark colors have only been looked at.
+The search, with guesses and without, the marks on links and meetings, and where a lost story
+stopped are also compared with a slow model, which tries every real life that the people in thousands
+of small families could have had. The printout and the dark colors have only been looked at.
 
 ## The code
 
 site/src/rules has no vars or views. site/src/state has what the page remembers, and site/src/views
-draws it.
+draws it. What the claims mean by real dates is in rules/real_chains.stet. That file, worlds.stet,
+sure_chains.stet, possible_chains.stet and rules/proofs have only proofs.
 
 It uses Stet's look, dialogs, tabs, menus, toasts, tooltips, combobox, icons, uploads, data table,
 gestures and zoom buttons. It leaves out `Zoomable`, which scales a picture both ways where the

@@ -68,8 +68,8 @@ pub fn fewest_with(relatives: [Person]) -> Int? {
   }
 }
 
-// A search that tried each aunt both ways would never finish these. They're all at the limit
-// of 150.
+// A search that tried each aunt both ways would never finish these, which are at or near the limit
+// of 150. of 150.
 test "aunts who each go to Leeds before Cork can't bring the story back" {
   expect fewest_with(aunts(148)) is none
 }
