@@ -68,8 +68,7 @@ pub fn fewest_with(relatives: [Person]) -> Int? {
   }
 }
 
-// A search that tried each aunt both ways would never finish these, which are at or near the limit
-// of 150. of 150.
+// A search that tried each aunt both ways would never finish these, which have up to 150 people.
 test "aunts who each go to Leeds before Cork can't bring the story back" {
   expect fewest_with(aunts(148)) is none
 }
