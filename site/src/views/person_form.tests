@@ -132,3 +132,17 @@ test "two relatives with the same name can be told apart" {
   describe(tab, "Per", "father", "Ivy Lund, born 1985", "1950", "Leeds")
   expect tab.is_visible("That makes them your grandfather.")
 }
+
+test "adding a move that was forgotten doesn't turn a later visit round" {
+  tab = open_tab("/")
+  start_own_family(tab)
+  describe(tab, "Gran", "friend", "Ivy Lund", "1950", "Cork")
+  for at, (place, when) in [("Paris", "June 1990"), ("Leeds", "1990"), ("Hull", "1970")] {
+    tab.click("Add a move")
+    tab.type(css("#field-move-place-{at}"), place)
+    tab.type(css("#field-move-date-{at}"), when)
+  }
+
+  tab.click("Save")
+  expect tab.texts(css(".shared-years")) == ["Leeds, 2022–2027"]
+}
