@@ -75,3 +75,32 @@ test "moves are sorted only if they're plainly out of order" {
   visit.tidy()
   expect muddled.moves.map(it => it.row) == [1, 0] and visit.moves.map(it => it.row) == [0, 1]
 }
+
+type Blur = month | year | about
+
+// Each is the date of a move in one of the 36 months from January 1990.
+fn blurred(month: Int, blur: Blur) -> Text {
+  year = 1990 + month / 12
+  match blur {
+    :month => "{calendar.month_name(month % 12 + 1)} {year}"
+    :year => "{year}"
+    :about => "about {year}"
+  }
+}
+
+fn journey(stops: [(u8, Blur)]) -> List<Text> {
+  stops[..min(stops.size, 6)].sorted_by(it => it.0 % 36).map(it => blurred(Int(it.0) % 36, it.1))
+}
+
+test "moves that were forgotten find their places, and the others keep their order" (
+  remembered: List<(u8, Blur)>,
+  forgotten: List<(u8, Blur)>,
+) {
+  known = journey(remembered)
+  dates = known + journey(forgotten).reversed()
+  var entry = moving(dates.map(it => it[..]))
+  entry.tidy()
+  rows = entry.moves.map(it => it.row)
+  expect rows.filter(row => row < known.size) == List.filled_by(known.size, row => row)
+  expect rows.sorted() == List.filled_by(dates.size, row => row) and verdict(entry) == "fine"
+}
