@@ -1,6 +1,6 @@
 // What a form holds while it's being filled in, and how that becomes a person or an event.
 import unicode
-import ./calendar { Day }
+import ./calendar { Day, Span }
 import ./checks { Field, Problem, check_event, check_person, refuse }
 import ./dates { When, read_date }
 import ./family { Death, Event, Family, Move, Person, Tie }
@@ -48,17 +48,20 @@ pub fn PersonEntry.of(person: Person) -> PersonEntry {
   }
 }
 
-// Drops the moves that were left blank, and puts the rest in order if they plainly aren't. The form
-// shows the result, so that a problem's row is the one that the person sees.
+// Drops the moves that were left blank, and puts each of the rest before any that plainly came
+// after it. Where vague dates overlap, only the order of typing says which came first, so they
+// can't just be sorted. The form shows the result, so that a problem's row is the one that the
+// person sees.
 pub fn PersonEntry.tidy(edit self) {
   @moves.retain(move => not (move.place.is_blank() and move.when.is_blank()))
-  spans = @moves.filter_map(move => read_date(move.when)?.span())
-  if spans.size < @moves.size { return }
-  for at, span in spans {
-    if spans[..at].any(earlier => earlier.first > span.last) {
-      return @moves.sort_by(move => read_date(move.when)?.span().first else 0)
-    }
+  var placed = List<(Span, MoveEntry)>()
+  for move in @moves {
+    days = read_date(move.when)?.span() else return
+    at = placed.find_where(((other, _)) => other.first > days.last) else placed.size
+    placed.insert(at, (days, move))
   }
+
+  @moves = placed.map(((_, move)) => move)
 }
 
 pub fn PersonEntry.read(self, id: Int, family: Family, today: Day) -> Person fails Problem {
