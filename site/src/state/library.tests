@@ -1,6 +1,7 @@
 // The family can change while a form is open, by an Undo or in another tab.
 import test_tabs { BrowserTab, css, open_tab, role }
-import ../helpers { describe, names, start_own_family }
+import ../rules/family { Family, Person, max_people }
+import ../helpers { add_event, describe, names, start_own_family }
 
 with test_tabs
 
@@ -39,4 +40,88 @@ test "nor over someone whom another tab has added in their place" {
   other.click("Save")
   tab.click("Save")
   expect names(tab) == ["Dad", "Ivy Lund"]
+}
+
+type Subject = person | event
+type Meanwhile = changed | removed | replaced
+
+fn open_form(tab: BrowserTab, subject: Subject) {
+  if subject == :person { return change(tab, "Mum") }
+  tab.click("Halley’s Comet")
+  tab.click(css("button[aria-label='Change this event']"))
+}
+
+fn rename(tab: BrowserTab, subject: Subject, name: Str) {
+  tab.type(if subject == :person { "Name" } else { "What happened" }, name)
+}
+
+// Pressing the button loses nothing, whether that's saved or only typed, and the form says why.
+fn is_refused(tab: BrowserTab, button: Str) -> Bool {
+  saved = tab.stored(:local, "families")
+  tab.click(button)
+  tab.stored(:local, "families") == saved and tab.count(css("dialog .alert")) == 1
+}
+
+test "no form changes or removes what it didn't show" {
+  (subject, meanwhile) = (each(Subject.person, Subject.event), each(Meanwhile.all))
+  tab = with_mum()
+  open_form(tab, subject)
+  other = open_tab("/")
+  open_form(other, subject)
+  rename(other, subject, "Theirs")
+  other.click(if meanwhile == :changed { "Save" } else { "Remove" })
+  if meanwhile == :replaced and subject == :event { add_event(other, "The fire", "1990", "Leeds") }
+  if meanwhile == :replaced and subject == :person {
+    describe(other, "Dad", "father", "Ivy Lund", "1960", "Leeds")
+    other.click("Save")
+  }
+
+  expect is_refused(tab, each("Save", "Remove"))
+}
+
+test "a form is still saved if it was something else that changed" {
+  tab = with_mum()
+  other = open_tab("/")
+  open_form(tab, :person)
+  open_form(other, :event)
+  rename(tab, :person, "Mother")
+  rename(other, :event, "The comet")
+  for it in each([tab, other], [other, tab]) { it.click("Save") }
+  expect names(other) == ["Mother", "Ivy Lund"] and tab.is_visible("The comet on the timeline")
+}
+
+test "two tabs can't tie two people to each other" {
+  tab = with_mum()
+  describe(tab, "Jo", "friend", "Ivy Lund", "1960", "Leeds")
+  tab.click("Save")
+  other = open_tab("/")
+  for (it, name, friend) in [(tab, "Mum", "Jo"), (other, "Jo", "Mum")] {
+    change(it, name)
+    it.type("Of", friend)
+    it.type("Is the", "friend")
+  }
+
+  other.click("Save")
+  expect is_refused(tab, "Save")
+}
+
+test "nor can they both start a family" {
+  tab = open_tab("/")
+  tab.click("My family")
+  tab.type("Name", "Bo")
+  tab.type("Born", "2018")
+  start_own_family(open_tab("/"))
+  expect is_refused(tab, "Save")
+}
+
+test "an Undo doesn't let a family grow past what a file can hold" {
+  people = List.filled_by(max_people, id => Person { id, name: "Kin {id}", born: :year(1990) })
+  tab = open_tab("/")
+  tab.store(:local, "families", json.encode(Shelf { own: Family { people } }))
+  tab.reload()
+  change(tab, "Kin 1")
+  tab.click("Remove")
+  describe(tab, "Jo", "friend", "Kin 0", "1990", "Leeds")
+  tab.click("Undo")
+  expect is_refused(tab, "Save")
 }
