@@ -21,7 +21,8 @@ pub type Field =
   | when
   | place
 
-pub data Problem { field: Field, message: Text }
+// A problem with no field is with the whole form.
+pub data Problem { field: Field? = none, message: Text }
 
 pub fn refuse(field: Field, message: Str) -> never fails Problem { fail Problem { field, message } }
 

@@ -4,6 +4,7 @@ import ./calendar { Day, Span }
 import ./checks { Field, Problem, check_event, check_person, refuse }
 import ./dates { When, read_date }
 import ./family { Death, Event, Family, Move, Person, Tie }
+import ./kinship { is_tied_through }
 import ./roles { Role }
 
 pub table Fate | label: Str {
@@ -66,7 +67,7 @@ pub fn PersonEntry.tidy(edit self) {
 
 pub fn PersonEntry.read(self, id: Int, family: Family, today: Day) -> Person fails Problem {
   if unicode.trim(@name).is_empty() { refuse(:name, "Type a name.") }
-  tie = if family.people.is_empty() or family.is_child(id) { none } else { some(@tie(family)) }
+  tie = if family.people.is_empty() or family.is_child(id) { none } else { some(@tie(id, family)) }
   born = date_in(@born, :born)
   var moves = List<Move>()
   for at, move in @moves {
@@ -93,8 +94,11 @@ pub fn PersonEntry.read(self, id: Int, family: Family, today: Day) -> Person fai
   person
 }
 
-fn PersonEntry.tie(self, family: Family) -> Tie fails Problem {
-  if @role is some(role) and @tied_to is some(to) and family.person(to) is not none {
+fn PersonEntry.tie(self, id: Int, family: Family) -> Tie fails Problem {
+  if @role is some(role)
+      and @tied_to is some(to)
+      and family.person(to) is not none
+      and not is_tied_through(family, to, id) {
     return Tie { role, to }
   }
 

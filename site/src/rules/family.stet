@@ -49,31 +49,63 @@ pub fn Family.is_child(self, id: Int) -> Bool { @people.first()?.id == id }
 pub fn Family.new_person_id(self) -> Int { (@people.map(it => it.id).max() else 0) + 1 }
 pub fn Family.new_event_id(self) -> Int { (@events.map(it => it.id).max() else 0) + 1 }
 
-// Replaces whoever has this person's id, or else adds them.
-pub fn Family.put_person(edit self, person: Person) {
-  match @people.find_where(it => it.id == person.id) {
-    some(at) => @people[at] = person
-    none => @people.push(person)
-  }
+// An Undo or another tab can change the family while a form is open, and give an id to someone
+// else. So a change says what its form had `shown`, and is refused unless that's still there.
+pub table Clash | message: Str {
+  out_of_date   | "This was changed or removed after you opened it. Press Cancel, and look again."
+  full          | "There’s no room for anyone else in this family."
+  started       | "Your family has been started in another tab. Press Cancel, and then My family."
 }
 
-pub fn Family.put_event(edit self, event: Event) {
-  match @events.find_where(it => it.id == event.id) {
-    some(at) => @events[at] = event
-    none => @events.push(event)
+// Replaces the person who was shown, or adds one if nobody was. It returns the id that they get.
+pub fn Family.put_person(edit self, shown: Person?, person: Person) -> Int fails Clash {
+  claim every other in old @people { other == shown or @people.has(other) }
+  claim @people.size <= max(old @people.size, max_people)
+  claim if succeeds { @people.has(Person { ..person, id: result }) }
+  claim succeeds
+    == if shown is some(before) { old @people.has(before) } else { old @people.size < max_people }
+
+  id = shown?.id else @new_person_id()
+  match shown {
+    some(before) => @people[position_of(before, @people)] = Person { ..person, id }
+    none if @people.size >= max_people => fail Clash.full
+    none => @people.push(Person { ..person, id })
   }
+
+  id
+}
+
+pub fn Family.put_event(edit self, shown: Event?, event: Event) -> Int fails Clash {
+  claim every other in old @events { other == shown or @events.has(other) }
+  claim if succeeds { @events.has(Event { ..event, id: result }) }
+  claim fails == (shown is some(before) and not old @events.has(before))
+
+  id = shown?.id else @new_event_id()
+  match shown {
+    some(before) => @events[position_of(before, @events)] = Event { ..event, id }
+    none => @events.push(Event { ..event, id })
+  }
+
+  id
 }
 
 // Those who were tied to the person stay, with no tie. The child can't be removed.
-pub fn Family.remove_person(edit self, id: Int) {
-  if @is_child(id) { return }
-  @people.retain(it => it.id != id)
+pub fn Family.remove_person(edit self, shown: Person) fails Clash {
+  at = position_of(shown, @people)
+  if at == 0 { return }
+  _ = @people.remove(at)
   for edit person in @people {
-    if person.tie?.to == id { person.tie = none }
+    if person.tie?.to == shown.id { person.tie = none }
   }
 }
 
-pub fn Family.remove_event(edit self, id: Int) { @events.retain(it => it.id != id) }
+pub fn Family.remove_event(edit self, shown: Event) fails Clash {
+  _ = @events.remove(position_of(shown, @events))
+}
+
+fn position_of<T: Equal>(shown: T, saved: [T]) -> Size fails Clash {
+  saved.find(shown) else fail Clash.out_of_date
+}
 
 // Each place once, as it was first spelled. "Cork" and "cork " are the same place.
 pub fn Family.places(self) -> List<Text> {

@@ -65,11 +65,11 @@ test "ties are followed back to the child, unless they're broken or go in a circ
   expect is_tied_through(family, 3, 2) and not is_tied_through(family, 2, 3)
   expect path_to(family, 4) is none and not is_tied_through(family, 4, 1)
 
-  family.remove_person(2)
-  family.remove_person(1)
+  family.remove_person(relative(2, :father, 1))
+  family.remove_person(child)
   expect family.people.map(it => it.id) == [1, 3, 4, 5]
 
   // Whoever gets the removed person's id next doesn't inherit their relatives.
-  family.put_person(relative(2, :mother, 1))
+  family.people.push(relative(2, :mother, 1))
   expect path_to(family, 3) is none
 }

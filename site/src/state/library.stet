@@ -6,7 +6,7 @@ import time
 import widgets/toasts
 import ../rules/album { Album }
 import ../rules/calendar { Day }
-import ../rules/family { Event, Family, Person }
+import ../rules/family { Clash, Event, Family, Person }
 import ../rules/invented { famous_events, invented_family }
 
 // `invented` is none until someone changes the invented family.
@@ -45,50 +45,41 @@ task warn_of_damage {
 
 pub fn open_own(is_own: Bool) { @wants_own = is_own }
 
-pub fn start_own(child: Person) {
-  offer_undo.stop()
-  @shelf.change(it => if it.own.people.is_empty() {
+pub fn start_own(child: Person) fails Clash {
+  @shelf.change(it => {
+    if not it.own.people.is_empty() { fail Clash.started }
     it.own = Family { people: [child], events: famous_events }
   })
 
+  offer_undo.stop()
   @wants_own = true
 }
 
-// A new person has no id yet. This returns the one that they get.
-pub fn save_person(id: Int?, person: Person) -> Int {
-  offer_undo.stop()
+// `shown` is who the form was opened on, or none for someone new. This returns their id.
+pub fn save_person(shown: Person?, person: Person) -> Int fails Clash {
   is_own = @is_own_open
-  @shelf.change(it => {
-    edit opened = it.open(is_own)
-    given_id = id else opened.new_person_id()
-    opened.put_person(Person { ..person, id: given_id })
-    given_id
-  })
-}
-
-pub fn remove_person(id: Int) {
-  name = copy (@family.person(id) else return).name
-  (before, is_own) = (copy @shelf.value, @is_own_open)
-  @shelf.change(it => it.open(is_own).remove_person(id))
-  offer_undo("Removed {name}.", before)
-}
-
-pub fn save_event(id: Int?, event: Event) -> Int {
+  id = @shelf.change(it => it.open(is_own).put_person(shown, person))
   offer_undo.stop()
-  is_own = @is_own_open
-  @shelf.change(it => {
-    edit opened = it.open(is_own)
-    given_id = id else opened.new_event_id()
-    opened.put_event(Event { ..event, id: given_id })
-    given_id
-  })
+  id
 }
 
-pub fn remove_event(id: Int) {
-  title = copy (@family.event(id) else return).title
+pub fn remove_person(shown: Person) fails Clash {
   (before, is_own) = (copy @shelf.value, @is_own_open)
-  @shelf.change(it => it.open(is_own).remove_event(id))
-  offer_undo("Removed “{title}”.", before)
+  @shelf.change(it => it.open(is_own).remove_person(shown))
+  offer_undo("Removed {shown.name}.", before)
+}
+
+pub fn save_event(shown: Event?, event: Event) -> Int fails Clash {
+  is_own = @is_own_open
+  id = @shelf.change(it => it.open(is_own).put_event(shown, event))
+  offer_undo.stop()
+  id
+}
+
+pub fn remove_event(shown: Event) fails Clash {
+  (before, is_own) = (copy @shelf.value, @is_own_open)
+  @shelf.change(it => it.open(is_own).remove_event(shown))
+  offer_undo("Removed “{shown.title}”.", before)
 }
 
 pub fn replace_own(own: Family, message: Str) {

@@ -2,30 +2,41 @@
 import widgets/dialog
 import ../rules/checks { Problem }
 import ../rules/entries { EventEntry }
+import ../rules/family { Event }
 import ../state/forms
 import ../state/library
 import ../state/panel
-import ./form_parts { PlaceField, ProblemNote, TextField, id_of }
+import ./form_parts { PlaceField, ProblemNote, TextField, focus_on }
 
 pub view EventForm(id: Int?) {
-  var entry = if id is some(saved) and library.family.event(saved) is some(event) {
-    EventEntry.of(event)
-  } else {
-    EventEntry {}
-  }
-
+  var shown: Event? = if id is some(saved) { library.family.event(saved) } else { none }
+  var entry = @shown.map(EventEntry.of) else EventEntry {}
   var problem: Problem? = none
 
   live title = if id is none { "Add an event" } else { "Change this event" }
 
   fn save() {
     happening = @entry.read(id else library.family.new_event_id(), library.today) catch found {
-      Window.focus(id_of(found.field))
+      focus_on(found)
       @problem = found
       return
     }
 
-    panel.show_event(library.save_event(id, happening))
+    saved_id = library.save_event(@shown, happening) catch clash {
+      @problem = Problem { message: clash.message }
+      return
+    }
+
+    panel.show_event(saved_id)
+    forms.close()
+  }
+
+  fn remove(happening: Event) {
+    library.remove_event(happening) catch clash {
+      @problem = Problem { message: clash.message }
+      return
+    }
+
     forms.close()
   }
 
@@ -63,17 +74,8 @@ pub view EventForm(id: Int?) {
       </label>
       <ProblemNote problem={@problem}/>
       <footer>
-        if id is some(saved) {
-          <button
-            type="button"
-            class="ghost danger"
-            on.click={
-              library.remove_event(saved)
-              forms.close()
-            }
-          >
-            "Remove"
-          </button>
+        if @shown is some(saved) {
+          <button type="button" class="ghost danger" on.click={remove(saved)}>"Remove"</button>
         }
         <button type="button" on.click={forms.close()}>"Cancel"</button>
         <button class="primary">"Save"</button>

@@ -18,6 +18,11 @@ pub fn id_of(field: Field) -> HtmlName {
   }
 }
 
+// Moves the focus to the field that has to be put right, if there is one.
+pub fn focus_on(problem: Problem) {
+  if problem.field is some(field) { Window.focus(id_of(field)) }
+}
+
 pub view TextField(label: Str, field: Field, edit text: Text, problem: Problem?, ...input) {
   <label>
     {label}

@@ -9,11 +9,12 @@ import ../rules/roles { Role }
 import ../state/forms
 import ../state/library
 import ../state/viewing
-import ./form_parts { PlaceField, ProblemNote, TextField, id_of }
+import ./form_parts { PlaceField, ProblemNote, TextField, focus_on, id_of }
 
 // With an empty family, this asks the child about herself.
 pub view PersonForm(family: Family, id: Int?) {
-  var entry = first_entry(family, id)
+  var shown: Person? = if id is some(saved) { family.person(saved) } else { none }
+  var entry = @shown.map(PersonEntry.of) else PersonEntry { tied_to: family.people.first()?.id }
   var problem: Problem? = none
 
   live own_id = id else family.new_person_id()
@@ -23,15 +24,28 @@ pub view PersonForm(family: Family, id: Int?) {
   fn save() {
     @entry.tidy()
     person = @entry.read(@own_id, family, library.today) catch found {
-      Window.focus(id_of(found.field))
+      focus_on(found)
       @problem = found
       return
     }
 
-    if family.people.is_empty() {
-      library.start_own(person)
-    } else {
-      viewing.show_life(library.save_person(id, person))
+    store(person) catch clash {
+      @problem = Problem { message: clash.message }
+      return
+    }
+
+    forms.close()
+  }
+
+  fn store(person: Person) {
+    if family.people.is_empty() { return library.start_own(person) }
+    viewing.show_life(library.save_person(@shown, person))
+  }
+
+  fn remove(person: Person) {
+    library.remove_person(person) catch clash {
+      @problem = Problem { message: clash.message }
+      return
     }
 
     forms.close()
@@ -67,17 +81,8 @@ pub view PersonForm(family: Family, id: Int?) {
       if not @is_child { <DeathFields entry={edit @entry} problem={@problem}/> }
       <ProblemNote problem={@problem}/>
       <footer>
-        if id is some(saved) and not @is_child {
-          <button
-            type="button"
-            class="ghost danger"
-            on.click={
-              library.remove_person(saved)
-              forms.close()
-            }
-          >
-            "Remove"
-          </button>
+        if @shown is some(saved) and not @is_child {
+          <button type="button" class="ghost danger" on.click={remove(saved)}>"Remove"</button>
         }
         <button type="button" on.click={forms.close()}>"Cancel"</button>
         <button class="primary">"Save"</button>
@@ -90,11 +95,6 @@ fn title_for(family: Family, id: Int?) -> Text {
   if id is not none { return "Change details" }
   if family.people.is_empty() { return "Start with yourself" }
   if library.is_own_open { "Add to your family" } else { "Add to the invented family" }
-}
-
-fn first_entry(family: Family, id: Int?) -> PersonEntry {
-  if id is some(saved) and family.person(saved) is some(person) { return PersonEntry.of(person) }
-  PersonEntry { tied_to: family.people.first()?.id }
 }
 
 view TieFields(edit entry: PersonEntry, family: Family, id: Int, problem: Problem?) {
