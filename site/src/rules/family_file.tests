@@ -21,3 +21,9 @@ test "a file that has been spoiled is refused" {
     == "The file has a mistake in “Lily Flynn”. That’s before Lily Flynn was born."
   expect verdict("20 July 1969", "2969").contains("The Moon landing")
 }
+
+test "a file still opens after someone in it would have turned 121" {
+  text = `{"people": [{"id": 1, "name": "Ivy", "born": "2017"}, {"id": 2, "name": "Per", "born": "1906"}]}`
+  expect read_file(text, today).people.size == 2
+  expect read_file(text, calendar.day_of(2028, 1, 1)).people.size == 2
+}
