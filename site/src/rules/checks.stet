@@ -36,6 +36,13 @@ pub fn check_person(person: Person, family: Family, today: Day) fails Problem {
   for other in family.people { check_generations(person, other) }
 }
 
+// This is apart from the rest since it's the only check that time alone can make someone fail.
+pub fn check_living(person: Person, day: Day) fails Problem {
+  if person.death == :living and is_too_old(person, day) {
+    refuse(:born, "{too_old_text(person)} Check the year, or say that they’ve died.")
+  }
+}
+
 pub fn check_event(event: Event, today: Day) fails Problem {
   check_name(event.title, :name, "Say what happened.")
   check_length(event.place, :place)
@@ -75,22 +82,12 @@ fn check_moves(person: Person, today: Day) -> Day fails Problem {
 }
 
 fn check_death(person: Person, last_move: Day, today: Day) fails Problem {
-  match person.death {
-    :living => if is_too_old(person, today) {
-      refuse(:born, "{too_old_text(person)} Check the year, or say that they’ve died.")
-    }
-    :on(when) => {
-      days = when.span()
-      if days.first > today { refuse(:died, "That date hasn’t come yet.") }
-      if days.last < person.born.span().first {
-        refuse(:died, "That’s before {person.name} was born.")
-      }
-
-      if days.last < last_move { refuse(:died, "That’s before {person.name}’s last move.") }
-      if is_too_old(person, days.first) { refuse(:died, too_old_text(person)) }
-    }
-    :unknown => {}
-  }
+  :on(when) = person.death else return
+  days = when.span()
+  if days.first > today { refuse(:died, "That date hasn’t come yet.") }
+  if days.last < person.born.span().first { refuse(:died, "That’s before {person.name} was born.") }
+  if days.last < last_move { refuse(:died, "That’s before {person.name}’s last move.") }
+  if is_too_old(person, days.first) { refuse(:died, too_old_text(person)) }
 }
 
 fn is_too_old(person: Person, day: Day) -> Bool {

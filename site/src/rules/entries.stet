@@ -1,7 +1,7 @@
 // What a form holds while it's being filled in, and how that becomes a person or an event.
 import unicode
 import ./calendar { Day, Span }
-import ./checks { Field, Problem, check_event, check_person, refuse }
+import ./checks { Field, Problem, check_event, check_living, check_person, refuse }
 import ./dates { When, read_date }
 import ./family { Death, Event, Family, Move, Person, Tie }
 import ./kinship { is_tied_through }
@@ -90,6 +90,7 @@ pub fn PersonEntry.read(self, id: Int, family: Family, today: Day) -> Person fai
     death,
   }
 
+  check_living(person, today)
   check_person(person, family, today)
   person
 }

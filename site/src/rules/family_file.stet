@@ -1,10 +1,14 @@
 // A family as a file, to take to school or send to a relative.
 import json
 import ./calendar { Day }
-import ./checks { check_event, check_person }
+import ./checks { check_event, check_living, check_person }
 import ./family { Family, max_people }
 
 pub const max_file_size = 1_000_000
+
+// No file was saved before this. Whoever a file calls living need only have been young enough then,
+// or it would stop opening as they grew older.
+const first_saved = calendar.day_of(2027, 1, 1)
 
 pub data BadFile { reason: Text }
 
@@ -25,7 +29,12 @@ pub fn read_file(text: Str, today: Day) -> Family fails BadFile {
   }
 
   for person in family.people {
-    check_person(person, family, today) catch problem { fail mistake(person.name, problem.message) }
+    {
+      check_living(person, first_saved)
+      check_person(person, family, today)
+    } catch problem {
+      fail mistake(person.name, problem.message)
+    }
   }
 
   for event in family.events {

@@ -20,6 +20,7 @@ test "a file that has been spoiled is refused" {
   expect verdict("14 March 2016", "31 February 2016") == not_a_family().reason
   expect verdict(`"1987"`, `"1887"`)
     == "The file has a mistake in “Lily Flynn”. That’s before Lily Flynn was born."
+  expect verdict("14 March 2016", "14 March 1816").contains("over 120")
   expect verdict("20 July 1969", "2969").contains("The Moon landing")
 }
 
