@@ -1,4 +1,6 @@
-import ./model { Tale, random_tale, tales_of_both_kinds, tangled_tale }
+import ./model {
+  Sketch, Tale, exactly, random_tale, settler, tales_of_both_kinds, tangled_tale, traveler,
+}
 
 test "the days that the page picks come in order, each within its shared years" {
   set_time_limit(120s)
@@ -40,4 +42,14 @@ test "a story that's lost is left with the last person who could really have kno
   }
 
   expect lost_count > 200
+}
+
+// Someone who stays in one place, and outlives everyone in a tangled tale.
+fn survivor(place: Size) -> Sketch { Sketch { dates: [exactly(0), exactly(20)], places: [place] } }
+
+test "a lost story isn't left with someone whom two people would need three journeys to reach" {
+  twin = traveler([3, 0, 2, 3, 1, 2])
+  people = [survivor(9), survivor(0), settler(1), settler(2), settler(3), twin, twin]
+  expect dead_end(Tale { people, when: exactly(3), place: 1 }.puzzle(:hopeful)) is :lost(last)
+    and last.person != 1
 }
