@@ -40,6 +40,8 @@ pub fn Story.of(event: Event, lives: Lives, memory_age: MemoryAge, today: Day) -
     }
   }
 
+  // A story that's lost is left with someone who could really have known it.
+  claim if result is :untold(:lost(last)) { could_reach(asked, last.person) }
   claim terminates
 
   puzzle = puzzle_for(event, lives, memory_age, today)
@@ -51,6 +53,10 @@ pub fn Story.of(event: Event, lives: Lives, memory_age: MemoryAge, today: Day) -
   }
 
   :told(fewest, without_guesses)
+}
+
+spec fn could_reach(puzzle: Puzzle, person: Size) -> Bool {
+  any steps: List<Step> { Puzzle { ..puzzle, listener: person }.is_chain(steps) }
 }
 
 fn puzzle_for(event: Event, lives: Lives, memory_age: MemoryAge, today: Day) -> Puzzle {

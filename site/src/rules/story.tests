@@ -24,10 +24,22 @@ fn could_know(tale: Tale, person: Size, home: Size) -> Bool {
   Tale { ..tale, people }.fewest() is not none
 }
 
+// Someone who stays in one place, and outlives everyone in a tangled tale.
+fn survivor(place: Size) -> Sketch { Sketch { dates: [exactly(0), exactly(20)], places: [place] } }
+
+// The listener is out of reach, and a survivor waits beyond the tangle.
+fn stranded_tale(seed: u64) -> Tale {
+  tale = tangled_tale(seed)
+  Tale { ..tale, people: [survivor(9), survivor(0)].list() + tale.people[1..] }
+}
+
 test "a story that's lost is left with the last person who could really have known it" {
   set_time_limit(120s)
   var lost_count = 0
-  for number, tale in tales_of_both_kinds(2000) + List.filled_by(300, at => tangled_tale(u64(at))) {
+  tales = tales_of_both_kinds(2000)
+    + List.filled_by(300, at => tangled_tale(u64(at)))
+    + List.filled_by(300, at => stranded_tale(u64(at)))
+  for number, tale in tales {
     puzzle = tale.puzzle(:hopeful)
     if find_chain(puzzle) is not none { continue }
     bearers = puzzle.stays.filter(stay => could_know(tale, stay.person, stay.home))
@@ -43,9 +55,6 @@ test "a story that's lost is left with the last person who could really have kno
 
   expect lost_count > 200
 }
-
-// Someone who stays in one place, and outlives everyone in a tangled tale.
-fn survivor(place: Size) -> Sketch { Sketch { dates: [exactly(0), exactly(20)], places: [place] } }
 
 test "a lost story isn't left with someone whom two people would need three journeys to reach" {
   twin = traveler([3, 0, 2, 3, 1, 2])
