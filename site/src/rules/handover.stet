@@ -20,10 +20,12 @@ pub fn Reading.end(self, date: Span) -> Day {
   if self == :hopeful { date.last } else { date.first }
 }
 
-// One person's time in one place. `home` counts that person's homes from 0.
+// One person's time in one place. `home` counts that person's homes from 0, and `is_last` says
+// that they never moved again.
 pub data Stay {
   person: Size,
   home: Size,
+  is_last: Bool,
   place: Size?,
   born: Span,
   died: Span,
@@ -88,6 +90,7 @@ fn stay_at(lives: [Life], person: Size, home: Size) -> Stay {
   Stay {
     person,
     home,
+    is_last: home + 1 == life.homes.size,
     place: there.place,
     born: life.born,
     died: life.died,
@@ -141,6 +144,7 @@ pub data Puzzle {
 }
 
 pub fn Puzzle.read_as(self, reading: Reading) -> Puzzle { Puzzle { ..self, reading } }
+pub fn Puzzle.told_to(self, listener: Size) -> Puzzle { Puzzle { ..self, listener } }
 
 // All the stays of the person who had this one.
 pub fn Puzzle.stays_like(self, stay: Size) -> List<Size> {

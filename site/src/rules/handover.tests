@@ -8,6 +8,7 @@ fn lifelong(person: Size, place: Size?, born: Int, died: Int) -> Stay {
   Stay {
     person,
     home: 0,
+    is_last: true,
     place,
     born: year(born),
     died: year(died),

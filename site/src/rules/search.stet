@@ -130,7 +130,8 @@ fn shortest_trail(puzzle: Puzzle, closed: [Size], most: Size) -> Lead? {
   none
 }
 
-// For each stay, whether its person could have known the story by its end.
+// For each stay, whether a trail gets to its person by its end. The trail may have someone in it
+// twice.
 pub fn reached_stays(puzzle: Puzzle) -> List<Bool> {
   var routes = witness_routes(puzzle, []), earlier = Routes()
   for _ in puzzle.stays {

@@ -56,7 +56,7 @@ pub fn Story.of(event: Event, lives: Lives, memory_age: MemoryAge, today: Day) -
 }
 
 spec fn could_reach(puzzle: Puzzle, person: Size) -> Bool {
-  any steps: List<Step> { Puzzle { ..puzzle, listener: person }.is_chain(steps) }
+  any steps: List<Step> { puzzle.told_to(person).is_chain(steps) }
 }
 
 fn puzzle_for(event: Event, lives: Lives, memory_age: MemoryAge, today: Day) -> Puzzle {
@@ -85,14 +85,26 @@ fn dead_end(puzzle: Puzzle) -> DeadEnd {
   own_stays = puzzle.stays.filter(stay => stay.person == puzzle.listener)
   if not own_stays.any(stay => puzzle.is_old_enough(stay, stay.died.last)) { return :too_young }
 
+  last = last_bearer(puzzle) else return :no_witness
+  if own_stays.all(stay => stay.place is none) { :no_home } else { :lost(last) }
+}
+
+// The last home of whoever could have known the story latest. One pass rules most people out, but
+// it may get to someone by using a person twice, so it takes a search to be sure of them.
+fn last_bearer(puzzle: Puzzle) -> Stay? {
+  claim if result is some(last) { could_reach(puzzle, last.person) }
+
   reached = search.reached_stays(puzzle)
-  var bearers = List<Stay>()
+  var hopefuls = List<Stay>()
   for at, stay in puzzle.stays {
-    if reached[at] and stay.person != puzzle.listener { bearers.push(stay) }
+    if reached[at] and stay.is_last and stay.person != puzzle.listener { hopefuls.push(stay) }
   }
 
-  last = bearers.max_by(stay => (stay.last_day(:hopeful), stay.home)) else return :no_witness
-  if own_stays.all(stay => stay.place is none) { :no_home } else { :lost(last) }
+  for stay in hopefuls.sorted_by(it => (-it.last_day(:hopeful), -it.home)) {
+    if search.fewest_tellers(puzzle.told_to(stay.person)) is not none { return stay }
+  }
+
+  none
 }
 
 // One way that it could have gone: a day for the event, and then one in each link's shared years.
