@@ -29,7 +29,7 @@ pub fn doubts_about(puzzle: Puzzle, stay: Stay, other: Stay, from: Int) -> List<
     (
       Doubt.not_yet_left(stay.person),
       stay.left,
-      stay.left != stay.died and stay.left.first < earliest_end,
+      not stay.is_last and stay.left.first < earliest_end,
     ),
     (Doubt.still_alive(stay.person), stay.died, stay.died.first < earliest_end),
   ]
@@ -61,8 +61,8 @@ pub fn witness_doubts(puzzle: Puzzle, stay: Stay) -> List<Doubt> {
   if stay.died.first < last { doubts.push(:still_alive(stay.person)) }
   if puzzle.news.place is none { return doubts }
 
-  if stay.arrived != stay.born and stay.arrived.last > first { doubts.push(:arrived(stay.person)) }
-  if stay.left != stay.died and stay.left.first < last { doubts.push(:not_yet_left(stay.person)) }
+  if stay.home > 0 and stay.arrived.last > first { doubts.push(:arrived(stay.person)) }
+  if not stay.is_last and stay.left.first < last { doubts.push(:not_yet_left(stay.person)) }
   doubts
 }
 

@@ -31,7 +31,7 @@ pub data Stay {
   died: Span,
   arrived: Span,
   left: Span,
-}
+} where (home > 0 or arrived == born) and (not is_last or left == died)
 
 // Whether `later` is this stay, or one that the same person had after it.
 pub fn Stay.leads_to(self, later: Stay) -> Bool { later.person == @person and later.home >= @home }

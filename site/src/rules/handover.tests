@@ -51,6 +51,6 @@ test "a witness has to be there and old enough when it happens, and not only lat
   expect not puzzle_of([lifelong(0, 0, 1866, 1920)], :hopeful).is_witness(later)
   expect not puzzle_of([lifelong(0, 1, 1850, 1920)], :hopeful).is_witness(later)
 
-  newcomer = Stay { ..lifelong(0, 0, 1850, 1920), arrived: year(1871) }
+  newcomer = Stay { ..lifelong(0, 0, 1850, 1920), home: 1, arrived: year(1871) }
   expect not puzzle_of([newcomer], :hopeful).is_witness(later)
 }
