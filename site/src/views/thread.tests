@@ -1,5 +1,7 @@
 import test_tabs { BrowserTab, css, open_tab, wait }
-import ../helpers { covers, go_to, in_lane, point_at_year, x_of }
+import ../helpers {
+  add_event, covers, describe, go_to, in_lane, point_at_year, start_own_family, x_of,
+}
 
 with test_tabs
 
@@ -73,4 +75,17 @@ test "Play draws the thread down to today, unless the cursor is taken over" {
   tab.pointer_up()
   wait(3s)
   expect tab.texts(css(".flag")) == ["1800"] and tab.is_visible("Play")
+}
+
+test "a vague event's thread starts, with its pin and the cursor, when the witness could have seen it" {
+  tab = open_tab("/")
+  start_own_family(tab)
+  describe(tab, "Gran", "friend", "Ivy Lund", "1929", "Leeds")
+  tab.click("Save")
+  add_event(tab, "The fire", "about 1931", "Leeds")
+  expect tab.texts(css(".is-bearer .age")) == ["4–5"]
+  for target in [css(".thread .drop.is-guess"), css(".pin[aria-pressed='true']")] {
+    box = tab.bounding_box(target)
+    expect (box.x + box.width / 2.0 - x_of(tab, 1934.5)).abs() < 2.0
+  }
 }
