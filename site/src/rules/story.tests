@@ -15,6 +15,17 @@ test "the days that the page picks come in order, each within its shared years" 
   }
 }
 
+test "the first of those days is one on which the witness could have seen it" {
+  set_time_limit(120s)
+  for number, tale in tales_of_both_kinds(3000) {
+    puzzle = tale.puzzle(:hopeful)
+    chain = find_chain(puzzle) else continue
+    (day, stay) = (likely_days(chain, puzzle.news.when)[0], puzzle.stays[chain.steps[0].heard_in])
+    expect (number, puzzle.is_old_enough(stay, day) and day <= stay.died.last) == (number, true)
+    expect (number, tale.place is none or puzzle.is_present(stay, day)) == (number, true)
+  }
+}
+
 // Whether the model can get the story to this person, in one of their homes up to that one.
 fn could_know(tale: Tale, person: Size, home: Size) -> Bool {
   var people = copy tale.people
