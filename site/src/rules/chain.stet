@@ -1,7 +1,8 @@
 // The chain that the page shows: as short as can be, and as sure as we can make it at that length.
+import ./calendar { Day, Span }
 import ./doubts { Doubt, surely_witnessed, witness_doubts }
-import ./handover { Puzzle, Step, are_whole_lives }
-import ./links { Link, are_links_of, is_certain_trail, is_plainly_sure, links_of }
+import ./handover { Puzzle, Stay, Step, are_whole_lives }
+import ./links { Link, are_links_of, is_certain_trail, is_plainly_sure, leave_time, links_of }
 import ./real_chains {
   World, always_works, could_fail, is_true_to_life, never_fails, saw_it,
   sure_links_make_a_sure_chain, works,
@@ -12,7 +13,14 @@ import ./worlds
 
 part proofs/chain
 
-pub data Chain { steps: List<Step>, witness: Size, witness_doubts: List<Doubt>, links: List<Link> }
+// `seen` has those of the event's days on which the witness could have seen it.
+pub data Chain {
+  steps: List<Step>,
+  witness: Size,
+  seen: Span,
+  witness_doubts: List<Doubt>,
+  links: List<Link>,
+}
 
 // Everyone in the chain, from the witness to the listener.
 pub fn Chain.people(self) -> List<Size> { [@witness] + @links.map(link => link.listener) }
@@ -85,11 +93,22 @@ pub spec fn is_fair(puzzle: Puzzle, chain: Chain) -> Bool {
   puzzle.is_chain(chain.steps)
     and are_links_of(puzzle, chain.steps, chain.links)
     and puzzle.hearer(chain.steps[0]) == chain.witness
+    and (every day: Day {
+      chain.seen.has(day) == could_witness(puzzle, puzzle.stays[chain.steps[0].heard_in], day)
+    })
+    and leave_time(chain.seen, chain.links)
     and chain.witness_doubts.is_empty() == every day: Int {
       if puzzle.news.when.has(day) {
         surely_witnessed(puzzle, puzzle.stays[chain.steps[0].heard_in], day)
       }
     }
+}
+
+spec fn could_witness(puzzle: Puzzle, stay: Stay, day: Day) -> Bool {
+  puzzle.news.when.has(day)
+    and puzzle.is_old_enough(stay, day)
+    and day <= stay.died.last
+    and (puzzle.news.place is none or puzzle.is_present(stay, day))
 }
 
 // The search takes each pair's first chance to talk, which may be a doubtful few months before they
@@ -167,7 +186,19 @@ fn chain_of(puzzle: Puzzle, steps: [Step]) -> Chain {
   Chain {
     steps,
     witness: stay.person,
+    seen: days_seen(puzzle, stay),
     witness_doubts: witness_doubts(puzzle, stay),
     links: links_of(puzzle, steps),
   }
+}
+
+// News that was known everywhere could have reached the witness in any home.
+fn days_seen(puzzle: Puzzle, stay: Stay) -> Span {
+  (first, last) = if puzzle.news.place is none {
+    (stay.old_enough_from(:hopeful, puzzle.memory_age), stay.died.last)
+  } else {
+    (stay.first_day(:hopeful, puzzle.memory_age), stay.last_day(:hopeful))
+  }
+
+  Span { first: max(first, puzzle.news.when.first), last: min(last, puzzle.news.when.last) }
 }

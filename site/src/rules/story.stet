@@ -1,5 +1,5 @@
 // What became of one event's story in one family.
-import ./calendar { Day, Span }
+import ./calendar { Day }
 import ./chain { Chain, find_chain, has_true_marks, is_fair }
 import ./family { Event, is_same_place }
 import ./handover { MemoryAge, News, Puzzle, Stay, Step, are_stays_of, are_whole_lives }
@@ -108,19 +108,19 @@ fn last_bearer(puzzle: Puzzle) -> Stay? {
 }
 
 // One way that it could have gone: a day for the event, and then one in each link's shared years.
-pub fn likely_days(chain: Chain, event: Span) -> List<Day> {
+pub fn likely_days(chain: Chain) -> List<Day> {
   claim result.size == chain.links.size + 1
-  claim if leave_time(event, chain.links) {
-    event.has(result[0]) and every at, link in chain.links {
+  claim if leave_time(chain.seen, chain.links) {
+    chain.seen.has(result[0]) and every at, link in chain.links {
       link.years().has(result[at + 1]) and result[at] <= result[at + 1]
     }
   }
 
-  spans = [event] + chain.links.map(link => link.years())
+  spans = [chain.seen] + chain.links.map(link => link.years())
   var days = List<Day>()
   for at, span in spans {
     invariant days.size == at
-      and if leave_time(event, chain.links) {
+      and if leave_time(chain.seen, chain.links) {
         every done, day in days {
           spans[done].has(day)
             and (done == 0 or days[done - 1] <= day)

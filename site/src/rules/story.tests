@@ -7,7 +7,7 @@ test "the days that the page picks come in order, each within its shared years" 
   for seed in 0..3000 {
     puzzle = random_tale(u64(seed)).puzzle(:hopeful)
     chain = find_chain(puzzle) else continue
-    days = likely_days(chain, puzzle.news.when)
+    days = likely_days(chain)
     expect days == days.sorted() and puzzle.news.when.has(days[0])
     for at, link in chain.links {
       expect (seed, link.years().has(days[at + 1])) == (seed, true)
@@ -20,7 +20,7 @@ test "the first of those days is one on which the witness could have seen it" {
   for number, tale in tales_of_both_kinds(3000) {
     puzzle = tale.puzzle(:hopeful)
     chain = find_chain(puzzle) else continue
-    (day, stay) = (likely_days(chain, puzzle.news.when)[0], puzzle.stays[chain.steps[0].heard_in])
+    (day, stay) = (likely_days(chain)[0], puzzle.stays[chain.steps[0].heard_in])
     expect (number, puzzle.is_old_enough(stay, day) and day <= stay.died.last) == (number, true)
     expect (number, tale.place is none or puzzle.is_present(stay, day)) == (number, true)
   }

@@ -10,7 +10,7 @@ test "any family and event can be put into words" (people: List<Person>, event: 
   match Story.of(event, album.lives, 5, today) {
     :untold(dead_end) => expect not dead_end_text(album, dead_end, event, 5).is_empty()
     :told(chain, _) => {
-      days = likely_days(chain, event.days(today))
+      days = likely_days(chain)
       expect witness_text(album, chain, event, event.days(today)).starts_with("Could have")
       for at, link in chain.links {
         expect handover_text(album, link, days[at + 1]).starts_with("In ")

@@ -25,11 +25,7 @@ pub live chain: Chain? = match @story {
 }
 
 // The event's day, and then a day for each of the chain's links.
-pub live days: List<Day> = if @chain is some(chain) and @event is some(event) {
-  likely_days(chain, event.days(library.today))
-} else {
-  []
-}
+pub live days: List<Day> = @chain.map(likely_days) else []
 
 // Who has the story on the cursor's day, as the thread is drawn.
 pub live bearer: Size? = {
@@ -42,6 +38,12 @@ task start_at_the_first_event {
 
   @chosen_id = none
   show_event()
+}
+
+// The day that stands for an event. For the chosen one, that's where its thread starts.
+pub fn day_for(happening: Event) -> Day {
+  if happening.id == @event?.id and @days.first() is some(day) { return day }
+  happening.days(library.today).typical_day()
 }
 
 pub fn choose(id: Int) {
@@ -65,6 +67,6 @@ pub fn play_or_stop() {
 }
 
 fn show_event() {
-  viewing.move_cursor(@event?.days(library.today).typical_day() else library.today)
+  viewing.move_cursor(@event.map(day_for) else library.today)
   viewing.glide_to(none)
 }

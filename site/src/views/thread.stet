@@ -100,7 +100,7 @@ view Knot(at: Size, link: Link, day: Day) {
 // A pin on the ruler for each event. The chosen one is where the thread starts.
 pub view EventPins() {
   for happening in telling.events {
-    day = happening.days(library.today).typical_day()
+    day = telling.day_for(happening)
     if not viewing.frame.shows(day) { continue }
     is_chosen = happening.id == telling.event?.id
     <button
