@@ -11,11 +11,24 @@ been tried only in Chromium.
     stet prove
     stet release        # writes the site to site/dist
 
-## An open question
+## Open questions
 
-Should a search ever give up? It never does, so its answer is always right, but no limit on its time
-is proved, and a family can be built that freezes the page (see **How long a search takes**). A limit
-would prevent that, but the page would then sometimes say that it doesn't know.
+1. **Should a search ever give up?** It never does, so its answer is always right, but a family can
+   be built that freezes the page (see **How long a search takes**). A file with such a family is
+   saved as it's opened, so the page then freezes on every visit. A limit would prevent that, but the
+   page would sometimes say that it doesn't know.
+2. **Should a link be judged over all of two people's stays?** It's judged for one stay of each, so
+   some marks aren't needed. If Gran "moves" from Leeds to Leeds in 1956, she's only a guess as a
+   witness there that year. So is a meeting that had to happen in one town or the other. This never
+   leaves a real guess unmarked, but **Leave out guesses** can miss a chain because of it.
+3. **Should an uncle's birth show that Gran was alive?** Only a child who is tied straight to her
+   does. If he was typed as Mum's brother, and Gran's death is unknown, she stays "maybe alive" before
+   his birth. Counting him would remove some marks, but wrongly if he's a half-brother.
+4. **Should two ages allow for more than the birth?** A marked witness can be shown as "aged 0–6",
+   though they'd have to be 5. And someone who has died at an unknown date is still listed today,
+   with "if alive".
+5. **Should a file with a field that the page doesn't know be refused?** It's ignored, so someone
+   who is given a `"died"` by hand, in place of a `"death"`, is taken to be living.
 
 ## Using it
 
@@ -47,7 +60,9 @@ The brief left these open, so they were decided here.
 
 - A date is a day, a month, a year, or "about" a year, which is three years either way. An unknown
   death comes after the person's last move, no more than a year before their last child's birth, and
-  by the age of 100, unless a move or a child came later than that.
+  by the age of 100, unless a move or a child came later than that. Only children who are tied
+  straight to them count.
+- Moves keep the order that they were typed in, but one goes before any that were plainly later.
 - "Old enough" is 5, and can be set from 2 to 12. It applies to the witness and to you as well.
 - The first teller has to be in the event's place when it happens, unless it was known everywhere.
 - Someone lives in one place until their next move. Places match by name, ignoring case, and a place
@@ -59,7 +74,10 @@ The brief left these open, so they were decided here.
   two people also have a stay with certain days, that one is preferred.
 - On 31 December a year of birth gives a single age, since that year's birthday has surely come.
 - Brothers and sisters are taken to have the same parents, so nobody is called a half-sister.
-- A family has up to 150 people, with 12 moves each.
+- A family has up to 150 people, with 12 moves each. Nobody can be typed in as over 120, but a saved
+  file doesn't stop opening as its people grow older.
+- If an Undo or another tab changes someone while their form is open, that form can't be saved. The
+  same goes for an event.
 
 ## How long a search takes
 
@@ -72,12 +90,17 @@ and 148 of them take under a second.
 The retries always end, but they can still multiply. Take pairs of aunts, where either could make
 any one of three journeys in the same year, all three are needed, and an uncle waits at each stop
 between. Ten such pairs took a second and fourteen took twelve, and each more about doubles that.
+If the story is lost, that time is spent again on each person who only seems to be reached.
+
+A very long chain is slow too. With 12 vague moves each, 30 tellers took about a second, and 149 took
+over a minute.
 
 ## What's proved
 
 The claims are in site/src/rules. They hold for any family and any event, starting from the dates
 and names as they're saved, and ending with the values that the views are given. "Real dates" are
-any days that fit what was typed, with each person's in order.
+any days that fit what was typed, with each person's in order. Whatever is said of marks is about one
+stay of each person, as in rule 4.
 
 **From what was typed to lives**
 
@@ -98,10 +121,12 @@ any days that fit what was typed, with each person's in order.
   happened,** with one real life for each person (possible_chains.stet).
 - **No such chain is shorter,** and if there's any, one is found.
 - **Every day of a link's shared years is a fair day for that handover,** and leaves time for the
-  next. The days that are picked for the thread and the ages are in those years, and in order
-  (`likely_days`).
+  next. The days that are picked for the thread and the ages are in those years, and in order. The
+  thread starts on a day when the witness could have seen the event (`likely_days`).
 - **On each of a link's certain days both people were alive, there and old enough.** Those days
   start no earlier than the link before it, or for the first link, the event's last possible day.
+- **Whoever is named as the last to know a lost story could really have known it.** That nobody
+  could have known it later is only tested.
 - **The search always ends.**
 
 **The guesses** (`Story.of`)
@@ -113,8 +138,7 @@ any days that fit what was typed, with each person's in order.
   dead, or away from the home that they're shown in.
 - **A chain has no marks just when it works from end to end,** whatever the real dates are.
 - **Leave out guesses leaves no marks, and misses no shorter chain that always works.** If such a
-  chain is as short as any, one with no marks is shown in the first place. As in rule 4, a chain
-  names one stay of each person for each handover.
+  chain is as short as any, one with no marks is shown in the first place.
 
 **Meetings and ages**
 
@@ -127,24 +151,29 @@ any days that fit what was typed, with each person's in order.
 - **Someone counts as alive just when they must have been,** and as maybe alive just when they
   otherwise could have been (`Life.presence`).
 
+**Saving a form**
+
+- **Saving a person or an event replaces only the one that the form showed,** and is refused if that
+  has changed or gone. It never takes a family past 150 people (`Family.put_person`, `put_event`).
+
 A proof is about a call that returns, and that none of this panics is only tested. Indexes and sums
 that aren't proved safe are checked as the page runs. So is the search's rule that a trail never
 comes back to the same stay.
 
 ## What's only tested
 
-- Reading a date from its text, and what the forms and files refuse.
-- The reasons that a mark gives, and which homes are shown when the same people had several.
-- That a meeting isn't listed twice, the names of relations, and why a story couldn't arrive. In a
-  family that needs retries, the "last person who could have known it" may be someone whom the story
-  could only reach by using a person twice.
+- Reading a date from its text, putting moves in order, and what the forms and files refuse.
+- The reasons that a mark gives. They include each date that could spoil a link all alone, but may
+  leave out two that could only do so together.
+- Which homes are shown when the same people had several.
+- That a meeting isn't listed twice, the names of relations, and why a story couldn't arrive.
 - That the families in tangles.tests, which have the aunts above, are searched in good time.
 - That the views pass the right values to the rules and show their answers, including which chain
   the **Leave out guesses** switch picks. Page tests read back the ages, lists and the positions of
   the bars and the thread.
-- The forms, saving, files and zooming.
+- The forms, removing, Undo, the browser's storage, files and zooming.
 
-The search, with guesses and without, the marks on links and meetings, and where a lost story
+The search, with guesses and without, the marks and their reasons, and where a lost story
 stopped are also compared with a slow model, which tries every real life that the people in thousands
 of small families could have had. The printout and the dark colors have only been looked at.
 
