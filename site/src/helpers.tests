@@ -1,5 +1,8 @@
-// Ways for page tests to read the page back.
-import test_tabs { BrowserTab, css }
+// Ways for page tests to fill the page in, and to read it back.
+import json
+import test_tabs { BrowserTab, css, open_blank_tab }
+import ./rules/dates { When, read_date }
+import ./rules/family { Death, Event, Family, Move, Person }
 
 pub fn in_lane(name: Str, part: Str) -> Text { css(".plot .lane[data-name='{name}'] {part}") }
 
@@ -58,3 +61,35 @@ pub fn add_event(tab: BrowserTab, title: Str, when: Str, place: Str) {
 }
 
 pub fn names(tab: BrowserTab) -> List<Text> { tab.texts(css(".name strong")) }
+
+pub fn date(text: Str) -> When { read_date(text) else panic("that isn't a date") }
+pub fn died(when: Str) -> Death { :on(date(when)) }
+
+// Each move is a place and a date.
+pub fn kin(
+  name: Str,
+  born: Str,
+  birthplace: Str = "Leeds",
+  moves: List<(Text, Text)> = [],
+  death: Death = :living,
+) -> Person {
+  moved = moves.map(((place, when)) => Move { place, when: date(when) })
+  Person { id: 0, name, born: date(born), birthplace, moves: moved, death }
+}
+
+pub const ivy = kin("Ivy", "2 May 2017")
+
+// The first person is the child, and the family has one event.
+pub fn family_of(people: [Person], when: Str, place: Str) -> Family {
+  Family {
+    people: List.filled_by(people.size, id => Person { ..people[id], id }),
+    events: [Event { id: 1, title: "The fair", when: date(when), place }],
+  }
+}
+
+pub fn open_saved(family: Family) -> BrowserTab {
+  tab = open_blank_tab()
+  tab.store(:local, "families", "\{\"own\": {json.encode(family)}}")
+  tab.visit("/")
+  tab
+}
