@@ -17,6 +17,11 @@ pub fn Lives.of(family: Family, today: Day) -> Lives {
   claim every at, life in result.lives { is_life_of(life, family.people[at], family, today) }
   claim every at, life in result.lives { has_homes_of(life, family.people[at], result.places) }
 
+  // Nobody who was typed as having died is ever taken to be alive today.
+  claim every at, life in result.lives {
+    family.people[at].death == :living or not life.may_be_alive(today)
+  }
+
   places = family.places()
   keys = places.map(place => unicode.name_key(place))
   Lives { places, lives: family.people.map(person => life_of(person, family, places, keys, today)) }
