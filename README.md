@@ -24,9 +24,8 @@ been tried only in Chromium.
 3. **Should an uncle's birth show that Gran was alive?** Only a child who is tied straight to her
    does. If he was typed as Mum's brother, and Gran's death is unknown, she stays "maybe alive" before
    his birth. Counting him would remove some marks, but wrongly if he's a half-brother.
-4. **Should two ages allow for more than the birth?** A marked witness can be shown as "aged 0–6",
-   though they'd have to be 5. And someone who has died at an unknown date is still listed today,
-   with "if alive".
+4. **Should a witness's age allow for more than the birth?** A marked witness can be shown as
+   "aged 0–6", though they'd have to be 5.
 5. **Should a file with a field that the page doesn't know be refused?** It's ignored, so someone
    who is given a `"died"` by hand, in place of a `"death"`, is taken to be living.
 
@@ -62,6 +61,8 @@ The brief left these open, so they were decided here.
   death comes after the person's last move, no more than a year before their last child's birth, and
   by the age of 100, unless a move or a child came later than that. Only children who are tied
   straight to them count.
+- On today's date, nobody who has died is counted, listed or given an age at the cursor, however
+  late their death could have been. Other days, chains and meetings go by the dates alone.
 - Moves keep the order that they were typed in, but one goes before any that were plainly later.
 - "Old enough" is 5, and can be set from 2 to 12. It applies to the witness and to you as well.
 - The first teller has to be in the event's place when it happens, unless it was known everywhere.
@@ -149,7 +150,8 @@ stay of each person, as in rule 4.
   or for a witness at a vague event (`Life.ages_during`). The range goes by the birth alone, so a
   marked witness's can start below the age for remembering. Ages go up on birthdays.
 - **Someone counts as alive just when they must have been,** and as maybe alive just when they
-  otherwise could have been (`Life.presence`).
+  otherwise could have been (`Life.presence`). The one exception is that **nobody who has died
+  counts as either today** (`Lives.of`).
 
 **Saving a form**
 

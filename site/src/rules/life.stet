@@ -5,7 +5,13 @@ import ./calendar { Day, Span, age_on }
 pub data Home { place: Size?, arrived: Span, left: Span }
 
 // The homes are in the order that they were lived in. For someone who's living, `died` is today.
-pub type Life { pub readonly born: Span, pub readonly died: Span, pub readonly homes: List<Home> }
+// For someone who has died, `gone_on` is today: however late their death could be, it has happened.
+pub type Life {
+  pub readonly born: Span,
+  pub readonly died: Span,
+  pub readonly homes: List<Home>,
+  pub readonly gone_on: Day?,
+}
   // The homes fill the life, with no gaps.
   claim @homes.size > 0 and @homes[0].arrived == @born and @homes[@homes.size - 1].left == @died
   claim every at in 1..@homes.size { @homes[at - 1].left == @homes[at].arrived }
@@ -16,8 +22,9 @@ pub type Life { pub readonly born: Span, pub readonly died: Span, pub readonly h
   }
 
 // The dates are a birth, then a move to each place after the first, and then a death.
-pub fn Life.of(dates: [Span], places: [Size?]) -> Life {
+pub fn Life.of(dates: [Span], places: [Size?], gone_on: Day? = none) -> Life {
   proved require places.size > 0 and dates.size == places.size + 1 and are_in_order(dates)
+  claim result.gone_on == gone_on
   claim result.homes.size == places.size and every at, home in result.homes {
     home == Home { place: places[at], arrived: dates[at], left: dates[at + 1] }
   }
@@ -28,7 +35,7 @@ pub fn Life.of(dates: [Span], places: [Size?]) -> Life {
     left: dates[at + 1],
   })
 
-  Life { born: dates[0], died: dates[places.size], homes }
+  Life { born: dates[0], died: dates[places.size], homes, gone_on }
 }
 
 pub spec fn are_in_order(dates: [Span]) -> Bool {
@@ -52,20 +59,20 @@ pub fn Life.extent(self) -> Span {
 pub type Presence = unborn | maybe | alive | gone
 
 pub fn Life.presence(self, day: Day) -> Presence {
-  claim (result == :alive) == every birth: Day {
+  claim (result == :alive) == (day != @gone_on and every birth: Day {
     every death: Day {
       if @born.has(birth) and @died.has(death) { birth <= day <= death }
     }
-  }
+  })
 
-  claim (result is :alive | :maybe) == any birth: Day {
+  claim (result is :alive | :maybe) == (day != @gone_on and any birth: Day {
     any death: Day {
       @born.has(birth) and @died.has(death) and birth <= day <= death
     }
-  }
+  })
 
   if day < @born.first { return :unborn }
-  if day > @died.last { return :gone }
+  if day > @died.last or day == @gone_on { return :gone }
   if @born.last <= day <= @died.first { :alive } else { :maybe }
 }
 

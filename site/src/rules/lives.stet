@@ -17,9 +17,14 @@ pub fn Lives.of(family: Family, today: Day) -> Lives {
   claim every at, life in result.lives { is_life_of(life, family.people[at], family, today) }
   claim every at, life in result.lives { has_homes_of(life, family.people[at], result.places) }
 
-  // Nobody who was typed as having died is ever taken to be alive today.
+  // Nobody who was typed as having died is ever taken to be alive today. On any other day, and for
+  // anyone else, only the dates count.
   claim every at, life in result.lives {
-    family.people[at].death == :living or not life.may_be_alive(today)
+    if family.people[at].death == :living {
+      life.gone_on is none
+    } else {
+      life.gone_on == today and not life.may_be_alive(today)
+    }
   }
 
   places = family.places()
@@ -108,11 +113,9 @@ fn life_of(person: Person, family: Family, places: [Text], keys: [Text], today: 
   typed = [person.born.span()] + person.moves.map(move => move.when.span())
   dates = narrowed(typed + [death_span(person, family, today)], today)
   names = [person.birthplace] + person.moves.map(move => move.place)
-  Life.of(dates, names.map(name => if name.is_blank() {
-    none
-  } else {
-    keys.find(unicode.name_key(name))
-  }))
+  numbers: List<Size?> =
+    names.map(name => if name.is_blank() { none } else { keys.find(unicode.name_key(name)) })
+  Life.of(dates, numbers, gone_on: if person.death == :living { none } else { today })
 }
 
 fn death_span(person: Person, family: Family, today: Day) -> Span {
