@@ -2,6 +2,7 @@
 import ./calendar { Day, Span }
 import ./doubts { Doubt, surely_witnessed, witness_doubts }
 import ./handover { Puzzle, Stay, Step, are_whole_lives }
+import ./life { Ages }
 import ./links { Link, are_links_of, is_certain_trail, is_plainly_sure, leave_time, links_of }
 import ./real_chains {
   World, always_works, could_fail, is_true_to_life, never_fails, saw_it,
@@ -9,6 +10,7 @@ import ./real_chains {
 }
 import ./search { fewest_tellers }
 import ./sure_chains { sure_chains_are_certain }
+import ./witness { are_witness_ages, could_witness, witness_ages }
 import ./worlds
 
 part proofs/chain
@@ -18,6 +20,7 @@ pub data Chain {
   steps: List<Step>,
   witness: Size,
   seen: Span,
+  witness_ages: Ages,
   witness_doubts: List<Doubt>,
   links: List<Link>,
 }
@@ -96,19 +99,13 @@ pub spec fn is_fair(puzzle: Puzzle, chain: Chain) -> Bool {
     and (every day: Day {
       chain.seen.has(day) == could_witness(puzzle, puzzle.stays[chain.steps[0].heard_in], day)
     })
+    and are_witness_ages(puzzle, puzzle.stays[chain.steps[0].heard_in], chain.witness_ages)
     and leave_time(chain.seen, chain.links)
     and chain.witness_doubts.is_empty() == every day: Int {
       if puzzle.news.when.has(day) {
         surely_witnessed(puzzle, puzzle.stays[chain.steps[0].heard_in], day)
       }
     }
-}
-
-spec fn could_witness(puzzle: Puzzle, stay: Stay, day: Day) -> Bool {
-  puzzle.news.when.has(day)
-    and puzzle.is_old_enough(stay, day)
-    and day <= stay.died.last
-    and (puzzle.news.place is none or puzzle.is_present(stay, day))
 }
 
 // The search takes each pair's first chance to talk, which may be a doubtful few months before they
@@ -183,10 +180,12 @@ fn chain_of(puzzle: Puzzle, steps: [Step]) -> Chain {
   claim if is_certain_trail(puzzle, steps) { result.is_unmarked() }
 
   stay = puzzle.stays[steps[0].heard_in]
+  seen = days_seen(puzzle, stay)
   Chain {
     steps,
     witness: stay.person,
-    seen: days_seen(puzzle, stay),
+    seen,
+    witness_ages: witness_ages(puzzle, stay, seen),
     witness_doubts: witness_doubts(puzzle, stay),
     links: links_of(puzzle, steps),
   }

@@ -59,17 +59,19 @@ pub fn Life.extent(self) -> Span {
 pub type Presence = unborn | maybe | alive | gone
 
 pub fn Life.presence(self, day: Day) -> Presence {
-  claim (result == :alive) == (day != @gone_on and every birth: Day {
-    every death: Day {
-      if @born.has(birth) and @died.has(death) { birth <= day <= death }
-    }
-  })
+  claim (result == :alive)
+    == (day != @gone_on and every birth: Day {
+      every death: Day {
+        if @born.has(birth) and @died.has(death) { birth <= day <= death }
+      }
+    })
 
-  claim (result is :alive | :maybe) == (day != @gone_on and any birth: Day {
-    any death: Day {
-      @born.has(birth) and @died.has(death) and birth <= day <= death
-    }
-  })
+  claim (result is :alive | :maybe)
+    == (day != @gone_on and any birth: Day {
+      any death: Day {
+        @born.has(birth) and @died.has(death) and birth <= day <= death
+      }
+    })
 
   if day < @born.first { return :unborn }
   if day > @died.last or day == @gone_on { return :gone }

@@ -33,8 +33,8 @@ fn how_long(event: Span, today: Day) -> Text {
   if least == most { ", across {most} years" } else { ", across {least}–{most} years" }
 }
 
-pub fn witness_text(album: Album, chain: Chain, event: Event, days: Span) -> Text {
-  age = "aged {album.relatives[chain.witness].life.ages_during(days).text()}"
+pub fn witness_text(chain: Chain, event: Event) -> Text {
+  age = "aged {chain.witness_ages.text()}"
   if event.place.is_blank() {
     "Could have heard the news, {age}"
   } else {

@@ -11,7 +11,7 @@ test "any family and event can be put into words" (people: List<Person>, event: 
     :untold(dead_end) => expect not dead_end_text(album, dead_end, event, 5).is_empty()
     :told(chain, _) => {
       days = likely_days(chain)
-      expect witness_text(album, chain, event, event.days(today)).starts_with("Could have")
+      expect witness_text(chain, event).starts_with("Could have")
       for at, link in chain.links {
         expect handover_text(album, link, days[at + 1]).starts_with("In ")
       }

@@ -12,9 +12,7 @@ import ../state/viewing
 pub view Tellers(chain: Chain, event: Event) {
   <ol class="tellers">
     <Teller person={chain.witness}>
-      <p class="witness">
-        {wording.witness_text(library.album, chain, event, event.days(library.today))}
-      </p>
+      <p class="witness">{wording.witness_text(chain, event)}</p>
       if not chain.witness_doubts.is_empty() { <Guess doubts={chain.witness_doubts}/> }
     </Teller>
     for at, link in chain.links key at {
