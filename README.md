@@ -24,9 +24,7 @@ been tried only in Chromium.
 3. **Should an uncle's birth show that Gran was alive?** Only a child who is tied straight to her
    does. If he was typed as Mum's brother, and Gran's death is unknown, she stays "maybe alive" before
    his birth. Counting him would remove some marks, but wrongly if he's a half-brother.
-4. **Should a witness's age allow for more than the birth?** A marked witness can be shown as
-   "aged 0–6", though they'd have to be 5.
-5. **Should a file with a field that the page doesn't know be refused?** It's ignored, so someone
+4. **Should a file with a field that the page doesn't know be refused?** It's ignored, so someone
    who is given a `"died"` by hand, in place of a `"death"`, is taken to be living.
 
 ## Using it
@@ -66,6 +64,9 @@ The brief left these open, so they were decided here.
 - Moves keep the order that they were typed in, but one goes before any that were plainly later.
 - "Old enough" is 5, and can be set from 2 to 12. It applies to the witness and to you as well.
 - The first teller has to be in the event's place when it happens, unless it was known everywhere.
+- A witness's ages are those at which they could have been its witness: alive, old enough and,
+  unless it was known everywhere, in the home that they're shown in. Ages in a handover and at the
+  cursor go by the birth alone.
 - Someone lives in one place until their next move. Places match by name, ignoring case, and a place
   that's left blank matches nothing.
 - "Fewest" counts the chains that need a guess. One with no guesses is shown if it's as short, and
@@ -146,9 +147,10 @@ stay of each person, as in rule 4.
 - **Who met whom lists two people's stays just when they could have met,** earliest first, and marks
   them just when they might not have. It gives the days that are certain, or if there are none, all
   that are possible (`meetings_of`).
-- **An age range has the real age in it, and is no wider than it has to be,** on a day (`Life.ages`)
-  or for a witness at a vague event (`Life.ages_during`). The range goes by the birth alone, so a
-  marked witness's can start below the age for remembering. Ages go up on birthdays.
+- **An age range has the real age in it, and is no wider than it has to be,** on a day (`Life.ages`).
+  Ages go up on birthdays.
+- **If a witness did see it from that home, their real age is in the range shown,** and there are
+  real dates on which they saw it at each end of the range (`Story.of`, `witness_ages`).
 - **Someone counts as alive just when they must have been,** and as maybe alive just when they
   otherwise could have been (`Life.presence`). The one exception is that **nobody who has died
   counts as either today** (`Lives.of`).

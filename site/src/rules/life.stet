@@ -102,32 +102,6 @@ pub fn Life.ages(self, day: Day) -> Ages {
   Ages { youngest: age_on(day, min(@born.last, day)), oldest: age_on(day, @born.first) }
 }
 
-// How old someone could have been when something happened, on one of these days.
-pub fn Life.ages_during(self, days: Span) -> Ages {
-  claim every day: Day {
-    every birth: Day {
-      if days.has(day) and @born.has(birth) and birth <= day {
-        result.youngest <= age_on(day, birth) <= result.oldest
-      }
-    }
-  }
-
-  claim if @born.first <= days.last {
-    @could_be_aged(result.youngest, days) and @could_be_aged(result.oldest, days)
-  }
-
-  (first, last) = (max(days.first, @born.first), max(days.last, @born.first))
-  Ages { youngest: @ages(first).youngest, oldest: @ages(last).oldest }
-}
-
-spec fn Life.could_be_aged(self, age: Int, days: Span) -> Bool {
-  any day: Day {
-    any birth: Day {
-      days.has(day) and @born.has(birth) and birth <= day and age_on(day, birth) == age
-    }
-  }
-}
-
 pub fn Ages.text(self) -> Text {
   if @youngest == @oldest { "{@oldest}" } else { "{@youngest}–{@oldest}" }
 }

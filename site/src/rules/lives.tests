@@ -17,13 +17,6 @@ test "a year of birth gives two ages, until the year's last day" {
     == ["unborn", "maybe", "alive", "alive", "maybe", "gone"]
 }
 
-test "an age at a vague event runs from the youngest at its start to the oldest at its end" {
-  ada = life_for(Person { id: 1, name: "Ada", born: :year(1900), death: :on(:year(1950)) })
-  events: List<When> = [:year(1912), :month(1912, 12), :about(1912), :about(1902)]
-  expect events.map(when => ada.ages_during(when.span()).text())
-    == ["11–12", "11–12", "8–15", "0–5"]
-}
-
 test "a move narrows a guessed birth, and leaves two places for its year" {
   moves = [Move { place: "Cork", when: :year(1891) }, Move { place: " galway", when: :year(1900) }]
   ada = life_for(Person { id: 1, name: "Ada", born: :about(1890), birthplace: "Galway", moves })

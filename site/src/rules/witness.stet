@@ -8,11 +8,14 @@ pub fn witness_ages(puzzle: Puzzle, stay: Stay, seen: Span) -> Ages {
   proved require every day: Day { seen.has(day) == could_witness(puzzle, stay, day) }
   claim are_witness_ages(puzzle, stay, result)
 
-  (first, last) = (max(puzzle.news.when.first, stay.born.first), puzzle.news.when.last)
-  Ages {
-    youngest: age_on(first, min(stay.born.last, first)),
-    oldest: age_on(last, stay.born.first),
+  // They're youngest on the first of those days, if born as late as leaves them old enough.
+  latest_birth = min(stay.born.last, seen.first - puzzle.memory_age * year_length)
+  prove if stay.is_in_order() {
+    sees_it(puzzle, stay, longest_from(stay, latest_birth), seen.first)
+      and sees_it(puzzle, stay, longest_from(stay, stay.born.first), seen.last)
   }
+
+  Ages { youngest: age_on(seen.first, latest_birth), oldest: age_on(seen.last, stay.born.first) }
 }
 
 pub spec fn could_witness(puzzle: Puzzle, stay: Stay, day: Day) -> Bool {
@@ -48,4 +51,8 @@ spec fn sees_it(puzzle: Puzzle, stay: Stay, truth: Truth, day: Day) -> Bool {
     and truth.born <= day <= truth.died
     and age_on(day, truth.born) >= puzzle.memory_age
     and (puzzle.news.place is none or truth.arrived <= day <= truth.left)
+}
+
+spec fn longest_from(stay: Stay, born: Day) -> Truth {
+  Truth { born, arrived: max(born, stay.arrived.first), left: stay.left.last, died: stay.died.last }
 }

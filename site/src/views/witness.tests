@@ -43,3 +43,9 @@ test "news that was known everywhere could have come in any home" {
   gran = kin("Gran", "1 May 1930", birthplace: "Hull", moves: [("Leeds", "June 1951")])
   expect witness_among([gran], "about 1950", "") == ("Could have heard the news, aged 16–23", false)
 }
+
+test "an age at a vague event runs from the youngest at its start to the oldest at its end" {
+  (when, ages) =
+    each(("1952", "11–12"), ("December 1952", "11–12"), ("about 1952", "8–15"), ("about 1942", "5"))
+  expect witness_among([kin("Gran", "1940")], when, "Leeds").0 == "Could have seen it, aged {ages}"
+}
