@@ -1,7 +1,5 @@
 import ./calendar { year_length }
-import ./model {
-  Sketch, Tale, Vague, exactly, is_at_home, random_tale, real_lives, tales_of_both_kinds,
-}
+import ./model { Sketch, Tale, Vague, exactly, is_at_home, random_tale, tales_of_both_kinds }
 
 fn chain_for(tale: Tale) -> Chain {
   find_chain(tale.puzzle(:hopeful)) else panic("there's no chain")
@@ -50,7 +48,7 @@ test "an unmarked link is true of every real life, and a marked one says why it 
       for stay in [chain.steps[at + 1].told_in, chain.steps[at + 1].heard_in].map(
         it => puzzle.stays[it]
       ) {
-        for real in real_lives(tale.people[stay.person].dates) {
+        for real in tale.people[stay.person].real_lives() {
           expect [sure.first, sure.last].all(day => is_at_home(real, stay.home, day / year_length))
         }
       }

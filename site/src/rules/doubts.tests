@@ -2,7 +2,7 @@ import ./chain { Chain, find_chain }
 import ./dates { When }
 import ./family { Event, Family, Move, Person }
 import ./lives { Lives }
-import ./model { Tale, memory_age, real_lives, tales_of_both_kinds }
+import ./model { Tale, memory_age, tales_of_both_kinds }
 import ./story { Story }
 
 const today = calendar.day_of(2027, 3, 1)
@@ -40,10 +40,10 @@ fn mishaps(stay: Stay, real: [Int], first: Int, last: Int) -> List<Doubt> {
 
 // The mishaps that would keep someone from the other person, whichever life the other had.
 fn mishaps_with(tale: Tale, stay: Stay, other: Stay) -> List<Doubt> {
-  others = real_lives(tale.people[other.person].dates)
+  others = tale.people[other.person].real_lives()
   first = others.map(real => max(real[other.home], real[0] + memory_age)).min() else 0
   last = others.map(real => real[other.home + 1]).max() else 0
-  real_lives(tale.people[stay.person].dates).flat_map(real => mishaps(stay, real, first, last))
+  tale.people[stay.person].real_lives().flat_map(real => mishaps(stay, real, first, last))
 }
 
 test "a mark names each of a person's dates that could spoil things all alone" {

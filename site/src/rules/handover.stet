@@ -74,6 +74,15 @@ pub fn Stay.surely_lasts_for(self, other: Stay, memory_age: MemoryAge) -> Bool {
 pub fn stays_of(lives: [Life]) -> List<Stay> {
   claim are_stays_of(result, lives) and are_whole_lives(result)
 
+  // A stay never ends with a move to the same place.
+  claim every stay in result {
+    every next in result {
+      if stay.leads_to(next) and next.home == stay.home + 1 {
+        stay.place is none or stay.place != next.place
+      }
+    }
+  }
+
   var stays = List<Stay>()
   for person, life in lives {
     for home in 0..life.homes.size { stays.push(stay_at(lives, person, home)) }

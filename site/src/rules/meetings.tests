@@ -20,8 +20,8 @@ test "a meeting is listed if it could have happened, and marked just when it mig
   for number, tale in tales_of_both_kinds(2000) {
     (one, other) = (tale.people[0], tale.people[1])
     var expected = List<(Size, Bool)>()
-    for home, place in one.places {
-      for other_home, other_place in other.places {
+    for home, place in one.towns() {
+      for other_home, other_place in other.towns() {
         if other_place != place { continue }
         outcomes = other.hearings(other_home, one.bearers(exactly(0)), home)
         if outcomes.any(it => it is not none) { expected.push((place, outcomes.has(none))) }

@@ -118,14 +118,35 @@ pub fn Tale.puzzle(self, reading: Reading) -> Puzzle {
 }
 
 // Every way to pick real years, in order, for these dates.
-pub fn real_lives(dates: [Vague]) -> List<List<Int>> {
+fn real_years(dates: [Vague]) -> List<List<Int>> {
   date = dates.last() else return [[]]
   var lives = List<List<Int>>()
-  for earlier in real_lives(dates[..dates.size - 1]) {
+  for earlier in real_years(dates[..dates.size - 1]) {
     for year in max(date.first, earlier.last() else 0)..=date.last { lives.push(earlier + [year]) }
   }
 
   lives
+}
+
+// Which of the dates bring someone to a new town. Moving house within one doesn't.
+fn Sketch.arrivals(self) -> List<Size> {
+  List
+    .filled_by(@places.size, at => Size(at))
+    .filter(at => at == 0 or @places[at] != @places[at - 1])
+}
+
+pub fn Sketch.towns(self) -> List<Size> { @arrivals().map(at => @places[at]) }
+
+// The years of coming to each town and of dying, for every way that all the dates could fall.
+pub fn Sketch.real_lives(self) -> List<List<Int>> {
+  arrivals = @arrivals()
+  Set.of(real_years(@dates).map(real => arrivals.map(at => real[at]) + [real[@places.size]])).keys()
+}
+
+// The same person, up to when they leave that town.
+pub fn Sketch.until_leaving(self, town: Size) -> Sketch {
+  homes = @arrivals().get(town + 1) else @places.size
+  Sketch { dates: @dates[..homes + 1], places: @places[..homes] }
 }
 
 pub fn is_at_home(real: [Int], home: Size, year: Int) -> Bool {
@@ -162,7 +183,7 @@ fn Tale.fewest_after(self, heard: [Telling], used: [Size]) -> Int? {
 // Wherever this person could tell the story, having heard any one of these tellings.
 fn Sketch.retellings(self, heard: [Telling]) -> List<Telling> {
   var told = Set<Telling>()
-  for real in real_lives(@dates) {
+  for real in real_years(@dates) {
     var has_heard = false
     for home, place in @places {
       for year in real[home]..=real[home + 1] {
@@ -191,7 +212,7 @@ fn Bearer.tells(self, told_in: Size, listener: [Int], heard_in: Size) -> Int? {
 // Every way that telling this person could go. Where it doesn't work, there's a none.
 pub fn Sketch.hearings(self, heard_in: Size, tellers: [Bearer], told_in: Size) -> List<Bearer?> {
   var outcomes = Set<Bearer?>()
-  for real in real_lives(@dates) {
+  for real in @real_lives() {
     for teller in tellers {
       _ = outcomes.add(teller.tells(told_in, real, heard_in).map(heard => Bearer { real, heard }))
     }
@@ -202,7 +223,7 @@ pub fn Sketch.hearings(self, heard_in: Size, tellers: [Bearer], told_in: Size) -
 
 // Each of this person's real lives, with each year in which they might have got a story.
 pub fn Sketch.bearers(self, when: Vague) -> List<Bearer> {
-  real_lives(@dates).flat_map(real => {
+  @real_lives().flat_map(real => {
     List.filled_by(when.last - when.first + 1, at => Bearer { real, heard: when.first + at })
   })
 }
@@ -216,9 +237,9 @@ pub fn Tale.fewest_sure(self) -> Int? {
   var counts = List<Int>()
   for at, person in @people {
     bearers = person.bearers(@when)
-    for home, place in person.places {
+    for home, place in person.towns() {
       is_witness = bearers.all(it => if @place is none {
-        it.real[0] + memory_age <= it.heard <= it.real[person.places.size]
+        it.real[0] + memory_age <= it.heard <= it.real[it.real.size - 1]
       } else {
         place == @place and is_at_home(it.real, home, it.heard)
       })
@@ -235,10 +256,11 @@ fn Tale.fewest_sure_from(self, chain: [Size], home: Size, bearers: [Bearer]) -> 
   teller = chain[chain.size - 1]
   if teller == 0 { return chain.size }
   var counts = List<Int>()
-  for told_in in home..@people[teller].places.size {
+  towns = @people[teller].towns()
+  for told_in in home..towns.size {
     for at, person in @people {
-      for heard_in, place in person.places {
-        if chain.has(at) or place != @people[teller].places[told_in] { continue }
+      for heard_in, place in person.towns() {
+        if chain.has(at) or place != towns[told_in] { continue }
         outcomes = person.hearings(heard_in, bearers, told_in)
         if outcomes.has(none) { continue }
         count = @fewest_sure_from(chain + [at], heard_in, outcomes.filter_map(it => it))

@@ -30,8 +30,7 @@ test "the first of those days is one on which the witness could have seen it" {
 fn could_know(tale: Tale, person: Size, home: Size) -> Bool {
   var people = copy tale.people
   people.swap(0, person)
-  people[0].places.truncate(home + 1)
-  people[0].dates.truncate(home + 2)
+  people[0] = people[0].until_leaving(home)
   Tale { ..tale, people }.fewest() is not none
 }
 
