@@ -18,8 +18,7 @@ been tried only in Chromium.
    saved as it's opened, so the page then freezes on every visit. A limit would prevent that, but the
    page would sometimes say that it doesn't know.
 2. **Should a link be judged over all of two people's stays?** It's judged for one stay of each, so
-   some marks aren't needed. If Gran "moves" from Leeds to Leeds in 1956, she's only a guess as a
-   witness there that year. So is a meeting that had to happen in one town or the other. This never
+   some marks aren't needed, as for a meeting that had to happen in one town or the other. This never
    leaves a real guess unmarked, but **Leave out guesses** can miss a chain because of it.
 3. **Should an uncle's birth show that Gran was alive?** Only a child who is tied straight to her
    does. If he was typed as Mum's brother, and Gran's death is unknown, she stays "maybe alive" before
@@ -69,6 +68,8 @@ The brief left these open, so they were decided here.
   cursor go by the birth alone.
 - Someone lives in one place until their next move. Places match by name, ignoring case, and a place
   that's left blank matches nothing.
+- A move to the place where someone already lives carries on the same stay, for witnesses, links and
+  **Who met whom**. It's kept as it was typed, is drawn on their bar, and shows that they were alive.
 - "Fewest" counts the chains that need a guess. One with no guesses is shown if it's as short, and
   **Leave out guesses** asks for the shortest such chain, however long.
 - A sure link's years are those that hold however the dates fall, with a paler fringe for the rest.
@@ -114,6 +115,8 @@ stay of each person, as in rule 4.
 - **Two homes are in the same place just when their names match,** and a blank one is nowhere
   (`Lives.of`). An event's place is matched in the same way (`puzzle_for`). What counts as the same
   name is left to Stet's `unicode.name_key`.
+- **A stay ends just at a move to somewhere else, or at death** (`stays_of`, `by_town`). Leaving
+  out the moves within a town neither loses nor adds any real dates (proofs/towns.stet).
 
 **The chain** (`Story.of`)
 

@@ -1,6 +1,7 @@
 // The rules of passing a story on. Nothing here searches: these only say whether a chain is fair.
 import ./calendar { Day, Span, year_length }
 import ./life { Life }
+import ./towns { by_town }
 
 part proofs/handover
 
@@ -20,8 +21,8 @@ pub fn Reading.end(self, date: Span) -> Day {
   if self == :hopeful { date.last } else { date.first }
 }
 
-// One person's time in one place. `home` counts that person's homes from 0, and `is_last` says
-// that they never moved again.
+// One person's time in one place, however often they moved house there. `home` counts that person's
+// stays from 0, and `is_last` says that they never left.
 pub data Stay {
   person: Size,
   home: Size,
@@ -72,7 +73,7 @@ pub fn Stay.surely_lasts_for(self, other: Stay, memory_age: MemoryAge) -> Bool {
 }
 
 pub fn stays_of(lives: [Life]) -> List<Stay> {
-  claim are_stays_of(result, lives) and are_whole_lives(result)
+  claim are_stays_of(result, lives.map(by_town)) and are_whole_lives(result)
 
   // A stay never ends with a move to the same place.
   claim every stay in result {
@@ -83,9 +84,10 @@ pub fn stays_of(lives: [Life]) -> List<Stay> {
     }
   }
 
+  joined = lives.map(by_town)
   var stays = List<Stay>()
-  for person, life in lives {
-    for home in 0..life.homes.size { stays.push(stay_at(lives, person, home)) }
+  for person, life in joined {
+    for home in 0..life.homes.size { stays.push(stay_at(joined, person, home)) }
   }
 
   stays

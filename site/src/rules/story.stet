@@ -7,6 +7,7 @@ import ./links { leave_time }
 import ./lives { Lives, is_number_of }
 import ./real_chains { never_fails }
 import ./search
+import ./towns { by_town }
 
 // Why a story couldn't have got to the child. A story that's `lost` was last known in that stay.
 pub type DeadEnd = too_young | no_home | no_witness | lost(Stay)
@@ -60,7 +61,7 @@ spec fn could_reach(puzzle: Puzzle, person: Size) -> Bool {
 }
 
 fn puzzle_for(event: Event, lives: Lives, memory_age: MemoryAge, today: Day) -> Puzzle {
-  claim are_stays_of(result.stays, lives.lives) and are_whole_lives(result.stays)
+  claim are_stays_of(result.stays, lives.lives.map(by_town)) and are_whole_lives(result.stays)
   claim result.listener == 0 and result.memory_age == memory_age and result.reading == :hopeful
   claim result.news.when == event.days(today)
   claim (result.news.place is none) == event.place.is_blank()
