@@ -33,6 +33,12 @@ pub fn last_of_month(year: Int, month: Int) -> Day {
   day_of(year, month, time.days_in_month(year, month))
 }
 
+// The number is that of a day on the calendar.
+pub spec fn is_real(day: Int) -> Bool {
+  opaque
+  0 <= day <= last_day and day % month_length < time.days_in_month(year_of(day), month_of(day))
+}
+
 // Moves an unused number, such as 30 February's, back to the last day of its month.
 pub fn real_day(day: Day) -> Day { min(day, last_of_month(year_of(day), month_of(day))) }
 
@@ -66,6 +72,7 @@ pub fn Span.on(day: Day) -> Span { Span { first: day, last: day } }
 pub fn Span.has(self, day: Int) -> Bool { @first <= day <= @last }
 pub fn Span.middle(self) -> Day { (@first + @last) / 2 }
 pub fn Span.length(self) -> Int { @last - @first + 1 }
+pub spec fn Span.has_real_ends(self) -> Bool { is_real(@first) and is_real(@last) }
 pub fn Span.is_one_day(self) -> Bool { @first == @last }
 
 // This span neither starts nor ends after the other one does.
@@ -75,6 +82,8 @@ pub fn Span.leads(self, later: Span) -> Bool { @first <= later.first and @last <
 // a year of birth gives a single age, so this takes the 1st of July, or else the day after the
 // middle.
 pub fn Span.typical_day(self) -> Day {
+  claim @has(result) and if is_real(@last) { is_real(result) }
+
   july = day_of(year_of(@middle()), 7, 1)
   if @has(july) and @length() > month_length { july } else { min(@middle() + 1, @last) }
 }

@@ -51,6 +51,11 @@ pub spec fn Life.allows(self, real: [Day]) -> Bool {
   }
 }
 
+// None of its spans starts or ends on an unused number, such as 30 February's.
+pub spec fn Life.has_real_dates(self) -> Bool {
+  every home in @homes { home.arrived.has_real_ends() and home.left.has_real_ends() }
+}
+
 // From the first day that they may have been alive to the last.
 pub fn Life.extent(self) -> Span {
   Span { first: @born.first, last: max(@born.first, @died.last) }

@@ -1,6 +1,6 @@
 // Works out each person's life from what was typed about them.
 import unicode
-import ./calendar { Day, Span, year_length }
+import ./calendar { Day, Span, is_real, year_length }
 import ./family { Family, Person, is_same_place }
 import ./life { Life, are_in_order }
 
@@ -25,6 +25,10 @@ pub fn Lives.of(family: Family, today: Day) -> Lives {
     } else {
       life.gone_on == today and not life.may_be_alive(today)
     }
+  }
+
+  claim if is_real(today) {
+    every life in result.lives { life.has_real_dates() }
   }
 
   places = family.places()
