@@ -75,6 +75,9 @@ The brief left these open, so they were decided here.
 - A sure link's years are those that hold however the dates fall, with a paler fringe for the rest.
   If no single day is certain, it shows all the years in which it could have happened. When the same
   two people also have a stay with certain days, that one is preferred.
+- Someone born on 29 February has their birthday on 1 March in other years. A bound on an unknown
+  death that would fall on a missing 29 February is the 28th.
+- A day that's picked for a witness, a handover or a meeting is a real one, on which it could have been.
 - On 31 December a year of birth gives a single age, since that year's birthday has surely come.
 - Brothers and sisters are taken to have the same parents, so nobody is called a half-sister.
 - A family has up to 150 people, with 12 moves each. Nobody can be typed in as over 120, but a saved
@@ -126,8 +129,8 @@ stay of each person, as in rule 4.
   happened,** with one real life for each person (possible_chains.stet).
 - **No such chain is shorter,** and if there's any, one is found.
 - **Every day of a link's shared years is a fair day for that handover,** and leaves time for the
-  next. The days that are picked for the thread and the ages are in those years, and in order. The
-  thread starts on a day when the witness could have seen the event (`likely_days`).
+  next. The days that are picked for the thread and the ages are in those years, in order, and on the
+  real calendar. The thread starts on a day when the witness could have seen the event (`likely_days`).
 - **On each of a link's certain days both people were alive, there and old enough.** Those days
   start no earlier than the link before it, or for the first link, the event's last possible day.
 - **Whoever is named as the last to know a lost story could really have known it.** That nobody
@@ -173,7 +176,8 @@ comes back to the same stay.
 - The reasons that a mark gives. They include each date that could spoil a link all alone, but may
   leave out two that could only do so together.
 - Which homes are shown when the same people had several.
-- That a meeting isn't listed twice, the names of relations, and why a story couldn't arrive.
+- That a meeting isn't listed twice and has a real day for the cursor, the names of relations, and
+  why a story couldn't arrive.
 - That the families in tangles.tests, which have the aunts above, are searched in good time.
 - That the views pass the right values to the rules and show their answers, including which chain
   the **Leave out guesses** switch picks. Page tests read back the ages, lists and the positions of

@@ -40,7 +40,11 @@ pub spec fn is_real(day: Int) -> Bool {
 }
 
 // Moves an unused number, such as 30 February's, back to the last day of its month.
-pub fn real_day(day: Day) -> Day { min(day, last_of_month(year_of(day), month_of(day))) }
+pub fn real_day(day: Day) -> Day {
+  claim is_real(result) and result <= day and (result == day) == is_real(day)
+
+  min(day, last_of_month(year_of(day), month_of(day)))
+}
 
 pub fn day_text(day: Day) -> Text {
   "{real_day(day) % month_length + 1} {month_name(month_of(day))} {year_of(day)}"
@@ -78,14 +82,19 @@ pub fn Span.is_one_day(self) -> Bool { @first == @last }
 // This span neither starts nor ends after the other one does.
 pub fn Span.leads(self, later: Span) -> Bool { @first <= later.first and @last <= later.last }
 
-// A day to stand for them all. The exact middle is often New Year's Eve, which is the one day when
-// a year of birth gives a single age, so this takes the 1st of July, or else the day after the
+// A real day to stand for them all. The exact middle is often New Year's Eve, which is the one day
+// when a year of birth gives a single age, so this takes the 1st of July, or else the day after the
 // middle.
 pub fn Span.typical_day(self) -> Day {
   claim @has(result) and if is_real(@last) { is_real(result) }
 
   july = day_of(year_of(@middle()), 7, 1)
-  if @has(july) and @length() > month_length { july } else { min(@middle() + 1, @last) }
+  if @has(july) and @length() > month_length { return july }
+
+  // A span starts on an unused number if it waits for a 29 February birthday, which is then in
+  // March.
+  day = real_day(min(@middle() + 1, @last))
+  if day >= @first { day } else { min(day - day % month_length + month_length, @last) }
 }
 
 pub fn span_between(first: Int, last: Int) -> Span? {

@@ -1,9 +1,11 @@
 // The chain that the page shows: as short as can be, and as sure as we can make it at that length.
-import ./calendar { Day, Span }
+import ./calendar { Day, Span, is_real }
 import ./doubts { Doubt, surely_witnessed, witness_doubts }
 import ./handover { Puzzle, Stay, Step, are_whole_lives }
 import ./life { Ages }
-import ./links { Link, are_links_of, is_certain_trail, is_plainly_sure, leave_time, links_of }
+import ./links {
+  Link, are_links_of, end_on_real_days, is_certain_trail, is_plainly_sure, leave_time, links_of,
+}
 import ./real_chains {
   World, always_works, could_fail, is_true_to_life, never_fails, saw_it,
   sure_links_make_a_sure_chain, works,
@@ -37,6 +39,9 @@ pub fn Chain.guess_count(self) -> Int {
 pub spec fn Chain.is_unmarked(self) -> Bool {
   @witness_doubts.is_empty() and every link in @links { not link.is_guess() }
 }
+
+// The witness and each handover have a real day, since their days end on one.
+pub spec fn Chain.has_real_days(self) -> Bool { is_real(@seen.last) and end_on_real_days(@links) }
 
 // With the certain reading, this looks only among the chains that need no guess.
 pub fn find_chain(puzzle: Puzzle) -> Chain? {
@@ -101,6 +106,7 @@ pub spec fn is_fair(puzzle: Puzzle, chain: Chain) -> Bool {
     })
     and are_witness_ages(puzzle, puzzle.stays[chain.steps[0].heard_in], chain.witness_ages)
     and leave_time(chain.seen, chain.links)
+    and (if puzzle.has_real_dates() { chain.has_real_days() })
     and chain.witness_doubts.is_empty() == every day: Int {
       if puzzle.news.when.has(day) {
         surely_witnessed(puzzle, puzzle.stays[chain.steps[0].heard_in], day)

@@ -15,6 +15,8 @@ pub type When = about(Year) | year(Year) | month(Year, Month) | day(Exact)
 
 // All the days that the date could mean.
 pub fn When.span(self) -> Span {
+  claim result.has_real_ends()
+
   match self {
     :about(year) => whole_years(year - about_years, year + about_years)
     :year(year) => whole_years(year, year)

@@ -1,5 +1,5 @@
 // The rules of passing a story on. Nothing here searches: these only say whether a chain is fair.
-import ./calendar { Day, Span, year_length }
+import ./calendar { Day, Span, is_real, year_length }
 import ./life { Life }
 import ./towns { by_town }
 
@@ -74,6 +74,9 @@ pub fn Stay.surely_lasts_for(self, other: Stay, memory_age: MemoryAge) -> Bool {
 
 pub fn stays_of(lives: [Life]) -> List<Stay> {
   claim are_stays_of(result, lives.map(by_town)) and are_whole_lives(result)
+  claim if every life in lives { life.has_real_dates() } {
+    every stay in result { stay.has_real_end() }
+  }
 
   // A stay never ends with a move to the same place.
   claim every stay in result {
@@ -156,6 +159,13 @@ pub data Puzzle {
 
 pub fn Puzzle.read_as(self, reading: Reading) -> Puzzle { Puzzle { ..self, reading } }
 pub fn Puzzle.told_to(self, listener: Size) -> Puzzle { Puzzle { ..self, listener } }
+
+// The event and every stay end on real days, however they're read.
+pub spec fn Puzzle.has_real_dates(self) -> Bool {
+  is_real(@news.when.last) and every stay in @stays { stay.has_real_end() }
+}
+
+pub spec fn Stay.has_real_end(self) -> Bool { @left.has_real_ends() and @died.has_real_ends() }
 
 // All the stays of the person who had this one.
 pub fn Puzzle.stays_like(self, stay: Size) -> List<Size> {

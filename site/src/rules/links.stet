@@ -1,5 +1,5 @@
 // Turns a trail's steps into the shared years that the page shows, and marks the guesses.
-import ./calendar { Day, Span, span_between }
+import ./calendar { Day, Span, is_real, span_between }
 import ./doubts { Doubt, doubts_about }
 import ./handover { Puzzle, Reading, Step, are_whole_lives, surely_meet }
 import ./real_chains { World, always_works, gets_to, real_day }
@@ -26,6 +26,7 @@ pub fn Link.years(self) -> Span { @certain else @possible }
 pub fn links_of(puzzle: Puzzle, steps: [Step]) -> List<Link> {
   proved require puzzle.reading == :hopeful and puzzle.is_trail(steps)
   claim are_links_of(puzzle, steps, result)
+  claim if puzzle.has_real_dates() { end_on_real_days(result) }
   claim every at, link in result {
     if is_plainly_sure(puzzle, steps, at + 1) { link.is_sure }
   }
@@ -60,6 +61,7 @@ pub fn links_of(puzzle: Puzzle, steps: [Step]) -> List<Link> {
 
     invariant leave_time(puzzle.news.when, links) and puzzle.news.when.first <= steps[at - 1].day
     invariant every link in links { link.years().first <= min(heard_by, deadlines[at - 1]) }
+    invariant if puzzle.has_real_dates() { end_on_real_days(links) }
 
     // This is why an unmarked link always works.
     invariant has_heard_by(puzzle, steps, at, heard_by)
@@ -97,6 +99,10 @@ pub spec fn leave_time(event: Span, links: [Link]) -> Bool {
     event.first <= link.years().last
       and every earlier in 0..later { links[earlier].years().first <= link.years().last }
   }
+}
+
+pub spec fn end_on_real_days(links: [Link]) -> Bool {
+  every link in links { is_real(link.years().last) }
 }
 
 pub spec fn is_certain_trail(puzzle: Puzzle, steps: [Step]) -> Bool {
@@ -143,6 +149,7 @@ fn link_of(puzzle: Puzzle, steps: [Step], at: Size, heard_by: Int, deadline: Int
   proved require steps[at].day <= deadline <= together_until(puzzle, steps[at], :hopeful)
   claim shows_step(puzzle, steps[at - 1], steps[at], result) and result.possible.last == deadline
   claim if result.is_sure { always_works(puzzle, steps, at) }
+  claim if puzzle.has_real_dates() and is_real(deadline) { is_real(result.years().last) }
   claim if result.certain is some(certain) {
     certain.first == surely_told_by(puzzle, steps[at], heard_by)
   }
@@ -199,6 +206,10 @@ fn deadlines_of(puzzle: Puzzle, steps: [Step]) -> List<Int> {
   claim every at in 1..steps.size {
     steps[at].day <= result[at] <= together_until(puzzle, steps[at], :hopeful)
       and (at + 1 == steps.size or result[at] <= result[at + 1])
+  }
+
+  claim if puzzle.has_real_dates() {
+    every at in 1..steps.size { is_real(result[at]) }
   }
 
   var deadlines = List.filled(steps.size, 0)

@@ -1,6 +1,6 @@
 // Works out each person's life from what was typed about them.
 import unicode
-import ./calendar { Day, Span, is_real, year_length }
+import ./calendar { Day, Span, is_real, real_day, year_length }
 import ./family { Family, Person, is_same_place }
 import ./life { Life, are_in_order }
 
@@ -66,12 +66,12 @@ pub spec fn could_be(real: [Day], person: Person, family: Family, today: Day) ->
 // That's at most a year before any child's birth, and by 100 unless a move or a child came later.
 pub spec fn could_have_died(day: Day, person: Person, family: Family) -> Bool {
   (every child in family.people {
-    if is_parent_of(person, child) { day + year_length >= child.born.span().first }
+    if is_parent_of(person, child) { day >= real_day(child.born.span().first - year_length) }
   })
-    and (day <= person.born.span().last + guessed_lifetime * year_length
+    and (day <= real_day(person.born.span().last + guessed_lifetime * year_length)
       or (any move in person.moves { day <= move.when.span().last })
       or any child in family.people {
-        is_parent_of(person, child) and day + year_length <= child.born.span().first
+        is_parent_of(person, child) and day <= real_day(child.born.span().first - year_length)
       })
 }
 
@@ -113,6 +113,7 @@ fn life_of(person: Person, family: Family, places: [Text], keys: [Text], today: 
     and every at, key in keys { key == unicode.name_key(places[at]) }
   claim is_life_of(result, person, family, today)
   claim if person.is_listed_in(places) { has_homes_of(result, person, places) }
+  claim if is_real(today) { result.has_real_dates() }
 
   typed = [person.born.span()] + person.moves.map(move => move.when.span())
   dates = narrowed(typed + [death_span(person, family, today)], today)
@@ -127,12 +128,14 @@ fn death_span(person: Person, family: Family, today: Day) -> Span {
     if person.death == :unknown { result.has(day) == could_have_died(day, person, family) }
   }
 
+  claim if is_real(today) { result.has_real_ends() }
+
   match person.death {
     :living => Span.on(today)
     :on(when) => when.span()
     :unknown => {
       first = last_sign_of_life(person, family)
-      oldest = person.born.span().last + guessed_lifetime * year_length
+      oldest = real_day(person.born.span().last + guessed_lifetime * year_length)
       last_move = person.moves.map(move => move.when.span().last).max() else 0
       Span { first, last: max(max(first, oldest), last_move) }
     }
@@ -142,7 +145,7 @@ fn death_span(person: Person, family: Family, today: Day) -> Span {
 // A parent was still alive a year before their child was born, if no later.
 fn last_sign_of_life(person: Person, family: Family) -> Day {
   children = family.people.filter(other => is_parent_of(person, other))
-  children.map(child => child.born.span().first - year_length).max() else 0
+  children.map(child => real_day(child.born.span().first - year_length)).max() else 0
 }
 
 pub fn is_parent_of(parent: Person, child: Person) -> Bool {
@@ -154,6 +157,7 @@ pub fn is_parent_of(parent: Person, child: Person) -> Bool {
 // Someone born about 1890 who moved in 1891 wasn't born in 1893.
 fn narrowed(typed: [Span], today: Day) -> List<Span> {
   claim result.size == typed.size and are_in_order(result)
+  claim if is_real(today) and have_real_ends(typed) { have_real_ends(result) }
   claim every real: List<Day> {
     if fits(real, typed, today) {
       every at, date in result {
@@ -168,6 +172,7 @@ fn narrowed(typed: [Span], today: Day) -> List<Span> {
   for at, date in typed {
     invariant dates.size == at and starts_are_narrowed(dates, typed, today)
     invariant floor == if at == 0 { 0 } else { dates[at - 1].first }
+    invariant if have_real_ends(typed) { have_real_ends(dates) }
 
     floor = max(floor, date.first)
     dates.push(Span { first: floor, last: max(floor, date.last) })
@@ -175,6 +180,10 @@ fn narrowed(typed: [Span], today: Day) -> List<Span> {
 
   for at in reverse 0..dates.size {
     invariant dates.size == typed.size and starts_are_narrowed(dates, typed, today)
+    invariant if is_real(today) and have_real_ends(typed) {
+      is_real(ceiling) and have_real_ends(dates)
+    }
+
     invariant ceiling <= today and are_in_order(dates[at..])
     invariant every done in at..dates.size { ceiling <= dates[done].last }
     invariant every real: List<Day> {

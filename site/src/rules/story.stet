@@ -1,5 +1,5 @@
 // What became of one event's story in one family.
-import ./calendar { Day }
+import ./calendar { Day, is_real }
 import ./chain { Chain, find_chain, has_true_marks, is_fair }
 import ./family { Event, is_same_place }
 import ./handover { MemoryAge, News, Puzzle, Stay, Step, are_stays_of, are_whole_lives }
@@ -64,6 +64,10 @@ fn puzzle_for(event: Event, lives: Lives, memory_age: MemoryAge, today: Day) -> 
   claim are_stays_of(result.stays, lives.lives.map(by_town)) and are_whole_lives(result.stays)
   claim result.listener == 0 and result.memory_age == memory_age and result.reading == :hopeful
   claim result.news.when == event.days(today)
+  claim if is_real(today) and every life in lives.lives { life.has_real_dates() } {
+    result.has_real_dates()
+  }
+
   claim (result.news.place is none) == event.place.is_blank()
   claim if result.news.place is some(number) {
     is_number_of(number, event.place, lives.places)
@@ -117,6 +121,10 @@ pub fn likely_days(chain: Chain) -> List<Day> {
     }
   }
 
+  claim if chain.has_real_days() {
+    every day in result { is_real(day) }
+  }
+
   spans = [chain.seen] + chain.links.map(link => link.years())
   var days = List<Day>()
   for at, span in spans {
@@ -128,6 +136,10 @@ pub fn likely_days(chain: Chain) -> List<Day> {
             and every later in done..spans.size { day <= spans[later].last }
         }
       }
+
+    invariant if chain.has_real_days() {
+      every day in days { is_real(day) }
+    }
 
     deadline = spans[at..].map(later => later.last).min() else span.last
     days.push(min(max(span.typical_day(), days.last() else 0), deadline))

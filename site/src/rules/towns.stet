@@ -9,6 +9,7 @@ part proofs/towns
 pub fn by_town(life: Life) -> Life {
   claim is_joined_at(arrivals(life), result, life)
   claim every at in 1..result.homes.size { not is_local_move(result, at) }
+  claim if life.has_real_dates() { result.has_real_dates() }
 
   homes = arrivals(life).map(at => life.homes[at])
   dates = homes.map(home => home.arrived) + [life.died]

@@ -21,3 +21,7 @@ spec fn starts_are_narrowed(dates: [Span], typed: [Span], today: Day) -> Bool {
       }
     }
 }
+
+spec fn have_real_ends(dates: [Span]) -> Bool {
+  every date in dates { date.has_real_ends() }
+}
