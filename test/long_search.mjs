@@ -1,0 +1,77 @@
+#!/usr/bin/env node
+// The built page, while it runs a search that would take far longer than this test does.
+import assert from "node:assert/strict";
+import { withPage } from "./chromium.mjs";
+
+const ivy = { name: "Ivy", born: "2 May 2017", birthplace: "Leeds" };
+const nan = { name: "Nan", born: "1935", birthplace: "Cork" };
+const events = [
+  { id: 1, title: "The regatta", when: "1950", place: "Cork" },
+  { id: 2, title: "The eclipse", when: "1 June 2025" },
+];
+
+function familyOf(people) {
+  return { people: people.map((person, id) => ({ id, ...person })), events };
+}
+
+// The story needs three journeys in 2024, and either aunt could make any one of them.
+function group(at) {
+  const [a, b] = [`A${at}`, `B${at}`];
+  const moves = ["Leeds", a, b, "Cork", a].map((place) => ({ place, when: "2024" }));
+  const aunt = { name: `Aunt ${at}`, born: "1960", birthplace: b, moves };
+  const uncles = [a, b].map((town) => ({ name: `Uncle ${town}`, born: "1960", birthplace: town }));
+  return [...uncles, aunt, aunt];
+}
+
+function tangle(groups) {
+  return familyOf([ivy, nan, ...Array.from({ length: groups }, (_, at) => group(at)).flat()]);
+}
+
+async function checkStillLooking(page, people) {
+  await page.shows(".headline", "Still looking…");
+  assert.equal((await page.texts(".life")).length, people);
+  assert.deepEqual(await page.texts(".teller, .knot"), []);
+  await page.run(() => {
+    const field = document.querySelector(".moment input");
+    field.value = "1999";
+    field.dispatchEvent(new Event("change", { bubbles: true }));
+  });
+
+  await page.shows(".flag", "1999");
+}
+
+async function openFile(page, family) {
+  await page.click("More");
+  await page.click("Open a file");
+  await page.shows("dialog h2", "Open a file");
+  await page.run((text) => {
+    const [field, chosen] = [document.querySelector("input[type=file]"), new DataTransfer()];
+    chosen.items.add(new File([text], "family.json"));
+    field.files = chosen.files;
+    field.dispatchEvent(new Event("change", { bubbles: true }));
+  }, JSON.stringify(family));
+}
+
+await withPage(async (page) => {
+  await page.openSaved(tangle(2));
+  await page.shows(".headline", "Nobody here could have carried it to you");
+
+  await openFile(page, tangle(20));
+  await checkStillLooking(page, 82);
+  await page.click("Undo");
+  await page.shows(".headline", "Nobody here could have carried it to you");
+  assert.equal((await page.texts(".life")).length, 10);
+
+  // 37 groups make the largest family that's allowed.
+  for (const groups of [20, 37]) {
+    await page.openSaved(tangle(groups));
+    await checkStillLooking(page, 2 + 4 * groups);
+    await page.reload();
+    await checkStillLooking(page, 2 + 4 * groups);
+    const [searcher] = await page.workers();
+    assert.ok(searcher);
+    await page.click("The eclipse");
+    await page.shows(".headline", "You could remember this yourself");
+    await page.until("the search to stop", async () => !(await page.workers()).includes(searcher));
+  }
+});
