@@ -27,6 +27,26 @@ function tangle(groups) {
   return familyOf([ivy, nan, ...Array.from({ length: groups }, (_, at) => group(at)).flat()]);
 }
 
+// The child is plainly out of reach, but it takes as long to rule out a cousin beyond the tangle.
+function falseBearer(groups) {
+  const moves = ["Bray", "Ayr", "Bray", "Ayr", "Bray", "Ayr", "Leeds"]
+    .map((place, at) => ({ place, when: `${1970 + at}` }));
+  const cousin = { name: "Cousin", born: "1960", birthplace: "Ayr", moves };
+  const relatives = tangle(groups).people.slice(1).map(({ id, ...person }) => person);
+  return familyOf([{ ...ivy, birthplace: "York" }, cousin, ...relatives]);
+}
+
+// Nothing is tangled, but each teller has many homes to choose from, and all of them are needed.
+function relay(tellers) {
+  const town = (at) => at === 0 ? "Cork" : at === tellers ? "Leeds" : `Town ${at}`;
+  return familyOf([ivy, nan, ...Array.from({ length: tellers }, (_, at) => ({
+    name: `Teller ${at}`,
+    born: "1960",
+    birthplace: town(at),
+    moves: Array.from({ length: 12 }, (_, move) => ({ place: town(at + 1 - move % 2), when: "2024" })),
+  }))]);
+}
+
 async function checkStillLooking(page, people) {
   await page.shows(".headline", "Still looking…");
   assert.equal((await page.texts(".life")).length, people);
@@ -62,12 +82,12 @@ await withPage(async (page) => {
   await page.shows(".headline", "Nobody here could have carried it to you");
   assert.equal((await page.texts(".life")).length, 10);
 
-  // 37 groups make the largest family that's allowed.
-  for (const groups of [20, 37]) {
-    await page.openSaved(tangle(groups));
-    await checkStillLooking(page, 2 + 4 * groups);
+  // Each way that a search can be slow, with about as many people as are allowed.
+  for (const family of [tangle(20), tangle(37), falseBearer(36), relay(148)]) {
+    await page.openSaved(family);
+    await checkStillLooking(page, family.people.length);
     await page.reload();
-    await checkStillLooking(page, 2 + 4 * groups);
+    await checkStillLooking(page, family.people.length);
     const [searcher] = await page.workers();
     assert.ok(searcher);
     await page.click("The eclipse");
