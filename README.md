@@ -7,23 +7,19 @@ It's a web page with no server, written in Stet. Stet's pages are experimental, 
 been tried only in Chromium.
 
     stet run --watch    # serves it at http://127.0.0.1:8080
-    stet test           # needs Node 22.15 or later, and Chromium
+    stet test --scripts # needs Node 22.15 or later, and Chromium
     stet prove
     stet release        # writes the site to site/dist
 
 ## Open questions
 
-1. **Should a search ever give up?** It never does, so its answer is always right, but a family can
-   be built that freezes the page (see **How long a search takes**). A file with such a family is
-   saved as it's opened, so the page then freezes on every visit. A limit would prevent that, but the
-   page would sometimes say that it doesn't know.
-2. **Should a link be judged over all of two people's stays?** It's judged for one stay of each, so
+1. **Should a link be judged over all of two people's stays?** It's judged for one stay of each, so
    some marks aren't needed, as for a meeting that had to happen in one town or the other. This never
    leaves a real guess unmarked, but **Leave out guesses** can miss a chain because of it.
-3. **Should an uncle's birth show that Gran was alive?** Only a child who is tied straight to her
+2. **Should an uncle's birth show that Gran was alive?** Only a child who is tied straight to her
    does. If he was typed as Mum's brother, and Gran's death is unknown, she stays "maybe alive" before
    his birth. Counting him would remove some marks, but wrongly if he's a half-brother.
-4. **Should a file with a field that the page doesn't know be refused?** It's ignored, so someone
+3. **Should a file with a field that the page doesn't know be refused?** It's ignored, so someone
    who is given a `"died"` by hand, in place of a `"death"`, is taken to be living.
 
 ## Using it
@@ -87,6 +83,19 @@ The brief left these open, so they were decided here.
 
 ## How long a search takes
 
+A search never gives up, and the rest of the page works while it runs.
+
+- An ordinary family's story is worked out as the page is drawn. That's any with up to 400 stays in
+  all, where the story spreads in 16 rounds or fewer and needs none of the retries below. The slowest
+  of those that were tried held the page for a tenth of a second.
+- Any other is searched in a worker, with no chain or thread until its answer comes. After half a
+  second the story says "Still looking…". When the answer comes, the cursor goes to the witness's day,
+  unless it has been moved.
+- If the family, the event or the age for remembering changes, that search stops. Only the latest
+  answer from a worker is kept, and only until the page is reloaded.
+- If the worker can't be loaded, or breaks, the story says "The search couldn't be run". Reloading or
+  coming back to the event tries again.
+
 These times were measured, and aren't proved. At both limits, a search took under a second for
 randomly drawn families. It has to try again only if the story seems to get through by using someone
 twice, and could also have gone round that person. That takes moves that overlap in time, such as
@@ -100,6 +109,9 @@ If the story is lost, that time is spent again on each person who only seems to 
 
 A very long chain is slow too. With 12 vague moves each, 30 tellers took about a second, and 149 took
 over a minute.
+
+**Who met whom** isn't a search, and is worked out as it's drawn. For 150 people who all make 12 moves
+in one year, that holds the page for several seconds.
 
 ## What's proved
 
@@ -136,6 +148,8 @@ stay of each person, as in rule 4.
 - **Whoever is named as the last to know a lost story could really have known it.** That nobody
   could have known it later is only tested.
 - **The search always ends.**
+- **An answer gives its story only for the family, event and age that it was found for,** however
+  late it comes (`Answer`).
 
 **The guesses** (`Story.of`)
 
@@ -179,6 +193,8 @@ comes back to the same stay.
 - That a meeting isn't listed twice and has a real day for the cursor, the names of relations, and
   why a story couldn't arrive.
 - That the families in tangles.tests, which have the aunts above, are searched in good time.
+- That a search which is called quick needs no retries, that the page works during any other, and
+  that an old one stops. test/long_search.mjs tries those last two on the built site, in Chromium.
 - That the views pass the right values to the rules and show their answers, including which chain
   the **Leave out guesses** switch picks. Page tests read back the ages, lists and the positions of
   the bars and the thread.

@@ -1,6 +1,7 @@
 #!/usr/bin/env node
 // The built page, while it runs a search that would take far longer than this test does.
 import assert from "node:assert/strict";
+import { setTimeout as sleep } from "node:timers/promises";
 import { withPage } from "./chromium.mjs";
 
 const ivy = { name: "Ivy", born: "2 May 2017", birthplace: "Leeds" };
@@ -88,10 +89,29 @@ await withPage(async (page) => {
     await checkStillLooking(page, family.people.length);
     await page.reload();
     await checkStillLooking(page, family.people.length);
-    const [searcher] = await page.workers();
-    assert.ok(searcher);
+    const searchers = await page.workers();
+    assert.notDeepEqual(searchers, []);
     await page.click("The eclipse");
     await page.shows(".headline", "You could remember this yourself");
-    await page.until("the search to stop", async () => !(await page.workers()).includes(searcher));
+    await page.until("the search to stop", async () =>
+      !(await page.workers()).some((it) => searchers.includes(it)));
   }
+
+  // An answer that comes late is shown, and what was said of the search goes.
+  await page.openSaved(relay(40));
+  await page.until("a chain", async () => (await page.texts(".teller")).length === 42);
+  assert.match((await page.texts(".headline")).join(), /^41 tellers[^…]*$/);
+
+  page.refusesWorkers = true;
+  await page.openSaved(tangle(2));
+  await page.shows(".headline", "The search couldn’t be run");
+  await sleep(1000);
+  assert.deepEqual(await page.texts(".headline, .teller"), ["The search couldn’t be run"]);
+
+  // A quick question needs no worker, and going back to the other tries again.
+  await page.click("The eclipse");
+  await page.shows(".headline", "You could remember this yourself");
+  page.refusesWorkers = false;
+  await page.click("The regatta");
+  await page.shows(".headline", "Nobody here could have carried it to you");
 });

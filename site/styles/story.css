@@ -28,7 +28,7 @@
 .panel hgroup p { margin: 1px 0 0; color: var(--faint-ink); font-size: 0.82rem }
 
 .headline { margin: 8px 0; color: var(--thread); font: italic 600 1.05rem / 1.25 var(--font-heading); text-wrap: balance }
-.headline.is-lost { color: var(--ink) }
+.headline:is(.is-lost, .is-waiting) { color: var(--ink) }
 .aside { margin: 8px 0; color: var(--faint-ink); font-size: 0.85rem }
 
 /* The thread runs down the left of the list, with a knot at each person. */

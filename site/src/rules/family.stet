@@ -5,7 +5,7 @@ import ./calendar { Day, Span }
 import ./dates { When }
 import ./roles { Role }
 
-// This keeps the search for tellers quick enough to run on every change.
+// This keeps the page quick enough to work everything out again on every change.
 pub const max_people = 150
 
 pub type Death = living | on(When) | unknown

@@ -143,6 +143,24 @@ pub fn reached_stays(puzzle: Puzzle) -> List<Bool> {
   carried_on(puzzle, routes, []).map(route => not route.trail.is_empty())
 }
 
+// Whether the story has got everywhere that it can within this many rounds, and the first trail to
+// each person has nobody in it twice. If so, one short pass finds the chain to any listener.
+pub fn needs_no_retries(puzzle: Puzzle, rounds: Size) -> Bool {
+  var routes = witness_routes(puzzle, []), earlier = Routes(), reached = Set<Size>()
+  for _ in 0..rounds {
+    for at, route in routes {
+      is_first = not route.trail.is_empty() and reached.add(puzzle.stays[at].person)
+      if is_first and repeated_stays(puzzle, route.trail) is not none { return false }
+    }
+
+    next = spread(puzzle, [], routes, earlier)
+    if next == routes { return true }
+    (earlier, routes) = (routes, next)
+  }
+
+  false
+}
+
 fn witness_routes(puzzle: Puzzle, closed: [Size]) -> Routes {
   claim are_sound(puzzle, closed, result) and covers_witnesses(puzzle, closed, result)
   claim every route in result { route.trail.size <= 1 }

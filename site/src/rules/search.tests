@@ -1,4 +1,7 @@
-import ./model { Sketch, Tale, Vague, exactly, random_tale, settler, tangled_tale, traveler }
+import ./model {
+  Sketch, Tale, Vague, exactly, random_tale, settler, tales_of_both_kinds, tangled_tale, traveler,
+}
+import ./handover { Reading }
 import ./calendar
 
 fn people_in(tale: Tale) -> List<Size>? {
@@ -77,4 +80,22 @@ test "it agrees with the model when everyone moves at once, too" {
   }
 
   expect retry_count > 300
+}
+
+test "if a puzzle is said to need no retries, the first trail to each person is a chain" {
+  set_time_limit(120s)
+  var verdicts = List<Bool>()
+  for number, tale in tales_of_both_kinds(1000) + List.filled_by(500, at => tangled_tale(u64(at))) {
+    for reading in Reading.all {
+      puzzle = tale.puzzle(reading)
+      verdicts.push(needs_no_retries(puzzle, 16))
+      if verdicts.last() == false { continue }
+      for person in 0..tale.people.size {
+        trail = first_trail(puzzle.told_to(person)) else continue
+        expect (number, repeated_stays(puzzle, trail)) == (number, none)
+      }
+    }
+  }
+
+  expect verdicts.count(it => it) > 2000 and verdicts.count(it => not it) > 200
 }

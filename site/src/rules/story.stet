@@ -56,6 +56,18 @@ pub fn Story.of(event: Event, lives: Lives, memory_age: MemoryAge, today: Day) -
   :told(fewest, without_guesses)
 }
 
+// These don't limit a search. They only say which are short enough for the page to wait for.
+const quick_stays = 400
+const quick_rounds = 16
+
+// Whether `Story.of` takes only a few short passes. Finding that out is always quick too.
+pub fn is_quick(event: Event, lives: Lives, memory_age: MemoryAge, today: Day) -> Bool {
+  puzzle = puzzle_for(event, lives, memory_age, today)
+  puzzle.stays.size <= quick_stays
+    and search.needs_no_retries(puzzle, quick_rounds)
+    and search.needs_no_retries(puzzle.read_as(:certain), quick_rounds)
+}
+
 spec fn could_reach(puzzle: Puzzle, person: Size) -> Bool {
   any steps: List<Step> { puzzle.told_to(person).is_chain(steps) }
 }

@@ -76,11 +76,29 @@ view Outcome(event: Event) {
   } else if telling.story is some(:untold(dead_end)) {
     <p class="headline is-lost" role="status">"Nobody here could have carried it to you"</p>
     <p class="aside">{wording.dead_end_text(library.album, dead_end, event, telling.memory_age)}</p>
+  } else if telling.story is none {
+    <NoStoryYet/>
   } else {
     <p class="headline is-lost" role="status">"No chain is sure"</p>
     <p class="aside">
       "This story can only reach you by a guess. More exact dates might settle it."
     </p>
+  }
+}
+
+view NoStoryYet() {
+  match telling.delay {
+    :brief => {}
+    :long => {
+      <p class="headline is-waiting" role="status">"Still looking…"</p>
+      <p class="aside">
+        "This could take a long time. You can use the rest of the page meanwhile."
+      </p>
+    }
+    :cannot_search => {
+      <p class="headline is-waiting" role="status">"The search couldn’t be run"</p>
+      <p class="aside">"So we don’t know who could have told you. Reload the page to try again."</p>
+    }
   }
 }
 
