@@ -11,17 +11,6 @@ been tried only in Chromium.
     stet prove
     stet release        # writes the site to site/dist
 
-## Open questions
-
-1. **Should a link be judged over all of two people's stays?** It's judged for one stay of each, so
-   some marks aren't needed, as for a meeting that had to happen in one town or the other. This never
-   leaves a real guess unmarked, but **Leave out guesses** can miss a chain because of it.
-2. **Should an uncle's birth show that Gran was alive?** Only a child who is tied straight to her
-   does. If he was typed as Mum's brother, and Gran's death is unknown, she stays "maybe alive" before
-   his birth. Counting him would remove some marks, but wrongly if he's a half-brother.
-3. **Should a file with a field that the page doesn't know be refused?** It's ignored, so someone
-   who is given a `"died"` by hand, in place of a `"death"`, is taken to be living.
-
 ## Using it
 
 - It opens on Maya's invented family. **My family** starts your own, which stays in the browser.
@@ -44,16 +33,19 @@ been tried only in Chromium.
    dates fall independently. **Who met whom** marks its meetings in the same way.
 
 A link is judged for one stay of each person. So if Gran visited twice, and either visit might have
-missed you, the link is marked even if they can't both have. It's also judged supposing that the
-links before it worked, which settles only when its teller had the story: the two still have to be
-sure to meet. The first link has to work whichever day the event was, even if its witness is marked.
+missed you, the link is marked even if they can't both have. So is a meeting that had to happen in
+one town or the other. That never leaves a real guess unmarked, but **Leave out guesses** can miss a
+chain because of it. A link is also judged supposing that the links before it worked, which settles
+only when its teller had the story: the two still have to be sure to meet. The first link has to work
+whichever day the event was, even if its witness is marked.
 
 The brief left these open, so they were decided here.
 
 - A date is a day, a month, a year, or "about" a year, which is three years either way. An unknown
   death comes after the person's last move, no more than a year before their last child's birth, and
   by the age of 100, unless a move or a child came later than that. Only children who are tied
-  straight to them count.
+  straight to them count, since a brother may be a half-brother. So an uncle who is typed as Mum's
+  brother doesn't show that Gran was alive.
 - On today's date, nobody who has died is counted, listed or given an age at the cursor, however
   late their death could have been. Other days, chains and meetings go by the dates alone.
 - Moves keep the order that they were typed in, but one goes before any that were plainly later.
@@ -75,9 +67,12 @@ The brief left these open, so they were decided here.
   death that would fall on a missing 29 February is the 28th.
 - A day that's picked for a witness, a handover or a meeting is a real one, on which it could have been.
 - On 31 December a year of birth gives a single age, since that year's birthday has surely come.
-- Brothers and sisters are taken to have the same parents, so nobody is called a half-sister.
+- In naming relations, brothers and sisters are taken to have the same parents, so nobody is called
+  a half-sister.
 - A family has up to 150 people, with 12 moves each. Nobody can be typed in as over 120, but a saved
   file doesn't stop opening as its people grow older.
+- A file's unknown fields are ignored. So someone who is given a `"died"` by hand, in place of a
+  `"death"`, is taken to be living.
 - If an Undo or another tab changes someone while their form is open, that form can't be saved. The
   same goes for an event.
 
