@@ -114,6 +114,7 @@ fn life_of(person: Person, family: Family, places: [Text], keys: [Text], today: 
   claim is_life_of(result, person, family, today)
   claim if person.is_listed_in(places) { has_homes_of(result, person, places) }
   claim if is_real(today) { result.has_real_dates() }
+  claim result.gone_on == if person.death == :living { none } else { some(today) }
 
   typed = [person.born.span()] + person.moves.map(move => move.when.span())
   dates = narrowed(typed + [death_span(person, family, today)], today)

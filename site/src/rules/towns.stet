@@ -30,7 +30,7 @@ spec fn is_joined_at(starts: [Size], joined: Life, life: Life) -> Bool {
 }
 
 // Two places that nobody knows aren't taken to be the same.
-pub fn is_local_move(life: Life, to: Size) -> Bool {
+fn is_local_move(life: Life, to: Size) -> Bool {
   require to < life.homes.size
 
   to > 0 and life.homes[to].place is not none and life.homes[to].place == life.homes[to - 1].place
@@ -39,8 +39,10 @@ pub fn is_local_move(life: Life, to: Size) -> Bool {
 // The positions of the homes that begin a time in a place.
 fn arrivals(life: Life) -> List<Size> {
   claim result.size > 0 and result[0] == 0
-  claim every at: Size {
-    result.has(at) == (at < life.homes.size and not is_local_move(life, at))
+  claim every start in result { start < life.homes.size }
+  claim every at in 1..life.homes.size {
+    (from, to) = (life.homes[at - 1].place, life.homes[at].place)
+    result.has(at) == (to is none or to != from)
   }
 
   claim every later, start in result {
