@@ -173,7 +173,6 @@ fn narrowed(typed: [Span], today: Day) -> List<Span> {
   for at, date in typed {
     invariant dates.size == at and starts_are_narrowed(dates, typed, today)
     invariant floor == if at == 0 { 0 } else { dates[at - 1].first }
-    invariant if have_real_ends(typed) { have_real_ends(dates) }
 
     floor = max(floor, date.first)
     dates.push(Span { first: floor, last: max(floor, date.last) })

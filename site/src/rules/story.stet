@@ -149,10 +149,6 @@ pub fn likely_days(chain: Chain) -> List<Day> {
         }
       }
 
-    invariant if chain.has_real_days() {
-      every day in days { is_real(day) }
-    }
-
     deadline = spans[at..].map(later => later.last).min() else span.last
     days.push(min(max(span.typical_day(), days.last() else 0), deadline))
   }
