@@ -18,21 +18,26 @@ been tried only in Chromium.
   to you. Zoom with the buttons, the wheel or a pinch, and slide along with the box at the bottom.
 - **Choose an event,** or add one. A red thread shows the chain, and each numbered handover zooms to
   the years that the two people shared. **Play** follows the story down to today.
+- **Add a get-together,** under the story, for a wedding, a visit or every Christmas. Pick one there to
+  change it. On a guest's bar, a one-off is a diamond and a yearly one is a row of dots.
 - **Pick a name** to see everyone that person could have met, or to change their details.
 - The **⋯** menu prints the page, and saves or opens a family as a file.
 
 ## The rules
 
 1. A handover needs both people alive, in the same place and old enough to remember, on a day when
-   the teller could already have heard.
-2. The chain has the fewest people possible, and nobody is in it twice.
+   the teller could already have heard. They either live there, or are guests at a get-together, on
+   a day when it could have been held.
+2. The chain has the fewest people possible, and nobody is in it twice. So adding a get-together
+   never lengthens it.
 3. An age from a vague date is a range.
 4. A link that relies on a guess is marked, and says what it relies on. It's sure if, however the
    vague dates fall, there's some day on which the handover works. That needn't be the same day each
-   time, so a visit can be sure. Each person's own dates keep their order, and different people's
-   dates fall independently. **Who met whom** marks its meetings in the same way.
+   time, so a visit can be sure. Each person's own dates keep their order, a one-off's guests were
+   all alive at it, and otherwise dates fall independently. **Who met whom** marks its meetings in
+   the same way.
 
-A link is judged for one stay of each person. So if Gran visited twice, and either visit might have
+A link is judged for one get-together, or for one stay of each person. So if Gran visited twice, and either visit might have
 missed you, the link is marked even if they can't both have. So is a meeting that had to happen in
 one town or the other. That never leaves a real guess unmarked, but **Leave out guesses** can miss a
 chain because of it. A link is also judged supposing that the links before it worked, which settles
@@ -74,7 +79,34 @@ The brief left these open, so they were decided here.
 - A file's unknown fields are ignored. So someone who is given a `"died"` by hand, in place of a
   `"death"`, is taken to be living.
 - If an Undo or another tab changes someone while their form is open, that form can't be saved. The
-  same goes for an event.
+  same goes for an event or a get-together.
+
+### Get-togethers
+
+A family has up to 30. Each has a name, a place, a date that has come, and two or more guests.
+Removing a person takes them off every list, and one that's left with fewer than two guests stays.
+A get-together changes nobody's home, makes nobody a witness, and doesn't bring in people who only
+live in its place.
+
+- **A one-off** was held on a single day within its date, and every guest was there. That narrows its
+  date and their births and deaths, and bounds an unknown death as a move does. If no day suits all
+  the guests it's refused, and so is a change to a person, or a file, that would cause that.
+- **A yearly one** starts on a day, a month or a year, and was held once a year within that date, up
+  to its last year. After the first, each time counts only once its whole date has come. Guests came
+  whenever they were alive, so it narrows nothing.
+- A link there is marked just when the dates could fall so that it fails, which for a yearly one means
+  in every year. Being alive at a one-off is never a guess.
+- A link's years run from the first time that serves to the last, counting only the sure times if
+  there are any. **Who met whom** has such a row for each other guest and get-together.
+
+The ticket left these open, so they were decided here.
+
+- A yearly one on 29 February is on 1 March in other years, as a birthday is. Its last year can't be
+  one that hasn't come.
+- A chain can't need the same year's get-together to have been on two different days.
+- As with a move, a one-off is refused if a guest would have been over 120.
+- If two people could have told it at home or at a get-together, and neither is surer, home is shown.
+- One that's left with fewer than two guests needs two again before a change to it can be saved.
 
 ## How long a search takes
 
