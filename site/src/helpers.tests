@@ -2,7 +2,7 @@
 import json
 import test_tabs { BrowserTab, css, open_blank_tab }
 import ./rules/dates { When, read_date }
-import ./rules/family { Death, Event, Family, Move, Person }
+import ./rules/family { Death, Event, Family, GetTogether, Move, Person }
 
 pub fn in_lane(name: Str, part: Str) -> Text { css(".plot .lane[data-name='{name}'] {part}") }
 
@@ -92,4 +92,34 @@ pub fn open_saved(family: Family) -> BrowserTab {
   tab.store(:local, "families", "\{\"own\": {json.encode(family)}}")
   tab.visit("/")
   tab
+}
+
+// Ivy, Mum, Nana and Elsie, whose ids are 0 to 3. Only Elsie saw the event.
+pub fn four_generations(
+  get_togethers: List<GetTogether>,
+  elsie_died: Death = died("2025"),
+) -> Family {
+  people = [
+    kin("Ivy", "2 May 2017", birthplace: "Reading"),
+    kin("Mum", "1985", moves: [("Reading", "2014")]),
+    kin("Nana", "1955", birthplace: "Hull", moves: [("Leeds", "1976")]),
+    kin("Elsie", "1931", birthplace: "Hull", death: elsie_died),
+  ]
+
+  Family { ..family_of(people, "May 1941", "Hull"), get_togethers }
+}
+
+pub fn wedding(when: Str = "June 2023") -> GetTogether {
+  GetTogether { id: 1, name: "Kate’s wedding", place: "York", when: date(when), guests: [0, 1, 3] }
+}
+
+pub fn christmas(when: Str = "25 December 1990", guests: List<Int> = [0, 1, 2]) -> GetTogether {
+  GetTogether {
+    id: 2,
+    name: "Christmas",
+    place: "Leeds",
+    when: date(when),
+    repeat: :still_going,
+    guests,
+  }
 }

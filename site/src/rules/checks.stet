@@ -1,6 +1,7 @@
 // What a family has to be like, whether it's typed in or opened from a file.
-import ./calendar { Day, year_length }
-import ./family { Event, Family, Person }
+import ./calendar { Day, year_length, year_of }
+import ./family { Event, Family, GetTogether, Person }
+import ./get_togethers { guests_of, one_off_days }
 import ./lives { is_parent_of }
 
 pub const max_name_length = 50
@@ -20,6 +21,8 @@ pub type Field =
   | died
   | when
   | place
+  | last_year
+  | guests
 
 // A problem with no field is with the whole form.
 pub data Problem { field: Field? = none, message: Text }
@@ -47,6 +50,73 @@ pub fn check_event(event: Event, today: Day) fails Problem {
   check_name(event.title, :name, "Say what happened.")
   check_length(event.place, :place)
   if event.when.span().first > today { refuse(:when, "That date hasn’t come yet.") }
+}
+
+// A saved one may have fewer than two guests, so it's only the form that asks for two.
+pub fn check_get_together(party: GetTogether, family: Family, today: Day) fails Problem {
+  check_name(party.name, :name, "Type a name.")
+  check_name(party.place, :place, "Say where it was held.")
+  first = party.when.span().first
+  if party.repeat != :once and party.when is :about(_) {
+    refuse(:when, "A yearly get-together starts on a day, a month or a year, without “about”.")
+  }
+
+  if first > today { refuse(:when, "That date hasn’t come yet.") }
+  if party.repeat is :until(year) {
+    if year < year_of(first) { refuse(:last_year, "That’s before the first year.") }
+    if year > year_of(today) { refuse(:last_year, "That year hasn’t come yet.") }
+  }
+
+  if absence_from(party, family, today) is some(absence) {
+    refuse(:when, "No day suits all the guests. {absence.message}")
+  }
+}
+
+// Checks someone's new dates against each one-off that they were at.
+pub fn check_invitations(person: Person, family: Family, today: Day) fails Problem {
+  people = family.people.map(other => if other.id == person.id { person } else { other })
+  changed = Family { people }
+  for party in family.get_togethers {
+    if party.guests.has(person.id) and absence_from(party, changed, today) is some(absence) {
+      field: Field = if absence.too_early == person.id and person.death is :on(_) {
+        :died
+      } else {
+        :born
+      }
+
+      refuse(field, "No day would suit all the guests at “{party.name}”. {absence.message}")
+    }
+  }
+}
+
+// `too_early` is the id of a guest whose life was over too soon, if that's what is wrong.
+data Absence { too_early: Int? = none, message: Text }
+
+// Why a one-off's guests can't all have been there, if they can't.
+fn absence_from(party: GetTogether, family: Family, today: Day) -> Absence? {
+  if party.repeat != :once { return none }
+  guests = guests_of(party, family)
+  if one_off_days(party, family, today) is some(days) {
+    return Absence {
+      message: too_old_text(try guests.first_where(it => is_too_old(it, days.first))),
+    }
+  }
+
+  youngest = try guests.max_by(it => it.born.span().first)
+  (born, date) = (youngest.born.span().first, party.when.span())
+  if born > date.last {
+    return Absence { message: "{youngest.name} wasn’t born yet." }
+  }
+
+  gone =
+    try guests.first_where(it => it.death is :on(when) and when.span().last < max(born, date.first))
+  ending = if gone.death is :on(when) and when.span().last < date.first {
+    "had already died"
+  } else {
+    "died before {youngest.name} was born"
+  }
+
+  Absence { too_early: gone.id, message: "{gone.name} {ending}." }
 }
 
 fn check_name(name: Str, field: Field, if_blank: Str) fails Problem {

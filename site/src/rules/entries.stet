@@ -1,7 +1,9 @@
 // What a form holds while it's being filled in, and how that becomes a person or an event.
 import unicode
 import ./calendar { Day, Span }
-import ./checks { Field, Problem, check_event, check_living, check_person, refuse }
+import ./checks {
+  Field, Problem, check_event, check_invitations, check_living, check_person, refuse,
+}
 import ./dates { When, read_date }
 import ./family { Death, Event, Family, Move, Person, Tie }
 import ./kinship { is_tied_through }
@@ -92,6 +94,7 @@ pub fn PersonEntry.read(self, id: Int, family: Family, today: Day) -> Person fai
 
   check_living(person, today)
   check_person(person, family, today)
+  check_invitations(person, family, today)
   person
 }
 

@@ -2,11 +2,12 @@
 import json { Json }
 import unicode
 import ./calendar { Day, Span }
-import ./dates { When }
+import ./dates { When, Year }
 import ./roles { Role }
 
 // This keeps the page quick enough to work everything out again on every change.
 pub const max_people = 150
+pub const max_get_togethers = 30
 
 pub type Death = living | on(When) | unknown
 pub data Move { place: Text, when: When }
@@ -38,8 +39,26 @@ pub fn Event.days(self, today: Day) -> Span {
   Span { first, last: max(first, min(last, today)) }
 }
 
+// A yearly get-together is still going, or went on until its last year.
+pub type Repeat = once | still_going | until(Year)
+
+// `when` is a yearly one's first time. The guests are people's ids.
+pub data GetTogether {
+  key id: Int,
+  name: Text,
+  place: Text,
+  when: When,
+  repeat: Repeat = :once,
+  guests: List<Int>,
+}
+
 // The first person is the child whose family it is.
-pub data Family { people: List<Person> = [], events: List<Event> = [] }
+pub data Family {
+  people: List<Person> = [],
+  events: List<Event> = [],
+  get_togethers: List<GetTogether> = [],
+}
+
 pub Family is Json
 
 pub fn Family.person(self, id: Int) -> read Person? { @people.first_where(it => it.id == id) }
@@ -49,11 +68,16 @@ pub fn Family.is_child(self, id: Int) -> Bool { @people.first()?.id == id }
 pub fn Family.new_person_id(self) -> Int { (@people.map(it => it.id).max() else 0) + 1 }
 pub fn Family.new_event_id(self) -> Int { (@events.map(it => it.id).max() else 0) + 1 }
 
+pub fn Family.new_get_together_id(self) -> Int {
+  (@get_togethers.map(it => it.id).max() else 0) + 1
+}
+
 // An Undo or another tab can change the family while a form is open, and give an id to someone
 // else. So a change says what its form had `shown`, and is refused unless that's still there.
 pub table Clash | message: Str {
   out_of_date   | "This was changed or removed after you opened it. Press Cancel, and look again."
   full          | "There’s no room for anyone else in this family."
+  too_many      | "There’s no room for another get-together in this family."
   started       | "Your family has been started in another tab. Press Cancel, and then My family."
 }
 
@@ -89,18 +113,55 @@ pub fn Family.put_event(edit self, shown: Event?, event: Event) -> Int fails Cla
   id
 }
 
+pub fn Family.put_get_together(edit self, shown: GetTogether?, party: GetTogether) fails Clash {
+  claim every other in old @get_togethers { other == shown or @get_togethers.has(other) }
+  claim @get_togethers.size <= max(old @get_togethers.size, max_get_togethers)
+  claim if succeeds {
+    @get_togethers.has(GetTogether { ..party, id: shown?.id else old @new_get_together_id() })
+  }
+
+  claim succeeds
+    == if shown is some(before) {
+      old @get_togethers.has(before)
+    } else {
+      old @get_togethers.size < max_get_togethers
+    }
+
+  saved = GetTogether { ..party, id: shown?.id else @new_get_together_id() }
+  match shown {
+    some(before) => @get_togethers[position_of(before, @get_togethers)] = saved
+    none if @get_togethers.size >= max_get_togethers => fail Clash.too_many
+    none => @get_togethers.push(saved)
+  }
+}
+
 // Those who were tied to the person stay, with no tie. The child can't be removed.
 pub fn Family.remove_person(edit self, shown: Person) fails Clash {
+  // Their id may be given to someone new, who mustn't become a guest. Every other guest stays.
+  claim @get_togethers.size == old @get_togethers.size
+  claim if @people.size < old @people.size {
+    every at, party in old @get_togethers {
+      @get_togethers[at]
+        == GetTogether { ..party, guests: party.guests.filter(id => id != shown.id) }
+    }
+  }
+
   at = position_of(shown, @people)
   if at == 0 { return }
   _ = @people.remove(at)
   for edit person in @people {
     if person.tie?.to == shown.id { person.tie = none }
   }
+
+  for edit party in @get_togethers { party.guests = party.guests.filter(id => id != shown.id) }
 }
 
 pub fn Family.remove_event(edit self, shown: Event) fails Clash {
   _ = @events.remove(position_of(shown, @events))
+}
+
+pub fn Family.remove_get_together(edit self, shown: GetTogether) fails Clash {
+  _ = @get_togethers.remove(position_of(shown, @get_togethers))
 }
 
 fn position_of<T: Equal>(shown: T, saved: [T]) -> Size fails Clash {
@@ -113,6 +174,7 @@ pub fn Family.places(self) -> List<Text> {
 
   named = @people.flat_map(it => [it.birthplace] + it.moves.map(move => move.place))
     + @events.map(it => it.place)
+    + @get_togethers.map(it => it.place)
   var spellings = Map<Text, Text>()
   for at, place in named {
     invariant every key, spelling in spellings { key == unicode.name_key(spelling) }

@@ -1,4 +1,6 @@
 import ./entries { Fate, MoveEntry, PersonEntry }
+import ../helpers { christmas, date, died, four_generations, wedding }
+import ./family { GetTogether }
 import ./invented { invented_family }
 
 const today = calendar.day_of(2027, 3, 1)
@@ -51,4 +53,45 @@ test "whatever a form takes can be saved, and opened on any later day" (
   family.people.push(entry.read(2, family, calendar.day_of(year, 1, 1)) catch _ { return })
   later = calendar.day_of(year + Int(years_to_opening), 1, 1)
   expect read_file(file_text(family), later) == family
+}
+
+fn reason_for(family: Family) -> Text {
+  _ = read_file(file_text(family), today) catch bad { return bad.reason }
+  "fine"
+}
+
+test "a file keeps each kind of get-together, even one that has lost its guests" {
+  ended = GetTogether { ..christmas(), id: 3, repeat: :until(2021), guests: [] }
+  family = four_generations([wedding(), christmas(), ended])
+  expect read_file(file_text(family), today) == family
+}
+
+test "a file is refused if no day suits a one-off's guests, and someone is named" {
+  start = "The file has a mistake in “Kate’s wedding”. No day suits all the guests."
+  expect reason_for(four_generations([wedding()], elsie_died: died("2020")))
+    == "{start} Elsie had already died."
+  expect reason_for(four_generations([wedding(when: "1 May 2017")]))
+    == "{start} Ivy wasn’t born yet."
+  expect reason_for(four_generations([wedding(when: "2017")], elsie_died: died("1 May 2017")))
+    == "{start} Elsie died before Ivy was born."
+  expect reason_for(four_generations([wedding(when: "2017")], elsie_died: died("2 May 2017")))
+    == "fine"
+
+  var family = four_generations([wedding()], elsie_died: :unknown)
+  family.people[3].born = date("1901")
+  expect reason_for(family) == "{start} That would make Elsie over 120."
+}
+
+test "a file's guests are in the family, once each, and it has up to 30 get-togethers" {
+  for parties in [
+    [christmas(guests: [0, 4])].list(),
+    [christmas(guests: [0, 0])],
+    [wedding(), wedding()],
+  ] {
+    expect reason_for(four_generations(parties)) == not_a_family().reason
+  }
+
+  many = List.filled_by(31, id => GetTogether { ..christmas(), id })
+  expect reason_for(four_generations(many[1..])) == "fine"
+  expect reason_for(four_generations(many)) == "That family has over 30 get-togethers."
 }

@@ -15,6 +15,8 @@ pub fn id_of(field: Field) -> HtmlName {
     :died => "field-died"
     :when => "field-when"
     :place => "field-place"
+    :last_year => "field-last-year"
+    :guests => "field-guests"
   }
 }
 
