@@ -2,6 +2,7 @@
 import unicode
 import ./calendar { Day, Span, is_real, real_day, year_length }
 import ./family { Family, Person, is_same_place }
+import ./get_togethers { one_off_days }
 import ./life { Life, are_in_order }
 
 part proofs/lives
@@ -14,7 +15,13 @@ pub data Lives { places: List<Text>, lives: List<Life> }
 
 pub fn Lives.of(family: Family, today: Day) -> Lives {
   claim result.lives.size == family.people.size
-  claim every at, life in result.lives { is_life_of(life, family.people[at], family, today) }
+  claim every at, life in result.lives {
+    any one_offs: List<Span> {
+      are_one_offs_of(one_offs, family.people[at], family, today)
+        and is_life_of(life, family.people[at], one_offs, family, today)
+    }
+  }
+
   claim every at, life in result.lives { has_homes_of(life, family.people[at], result.places) }
 
   // Nobody who was typed as having died is ever taken to be alive today. On any other day, and for
@@ -33,43 +40,82 @@ pub fn Lives.of(family: Family, today: Day) -> Lives {
 
   places = family.places()
   keys = places.map(place => unicode.name_key(place))
-  Lives { places, lives: family.people.map(person => life_of(person, family, places, keys, today)) }
+  held = family.get_togethers.map(party => one_off_days(party, family, today))
+  lives = family.people.map(person => {
+    life_of(person, one_offs_of(person, family, held), family, places, keys, today)
+  })
+
+  Lives { places, lives }
+}
+
+// These are the days of each one-off that the person was at.
+pub spec fn are_one_offs_of(one_offs: [Span], person: Person, family: Family, today: Day) -> Bool {
+  every days: Span {
+    one_offs.has(days) == any party in family.get_togethers {
+      party.guests.has(person.id) and one_off_days(party, family, today) == days
+    }
+  }
+}
+
+// `held` has the days of each get-together that's a one-off.
+fn one_offs_of(person: Person, family: Family, held: [Span?]) -> List<Span> {
+  var one_offs = List<Span>()
+  for at, party in family.get_togethers {
+    if held[at] is some(days) and party.guests.has(person.id) { one_offs.push(days) }
+  }
+
+  one_offs
 }
 
 // The life allows all the real dates that fit what was typed, and no others unless nothing fits.
-pub spec fn is_life_of(life: Life, person: Person, family: Family, today: Day) -> Bool {
+pub spec fn is_life_of(
+  life: Life,
+  person: Person,
+  one_offs: [Span],
+  family: Family,
+  today: Day,
+) -> Bool {
   every real: List<Day> {
-    if could_be(real, person, family, today) {
+    if could_be(real, person, one_offs, family, today) {
       life.allows(real) and every other: List<Day> {
-        if life.allows(other) { could_be(other, person, family, today) }
+        if life.allows(other) { could_be(other, person, one_offs, family, today) }
       }
     }
   }
 }
 
 // These days of birth, of each move and of death fit what was typed. A living person's last is
-// today.
-pub spec fn could_be(real: [Day], person: Person, family: Family, today: Day) -> Bool {
+// today, and a guest was alive on some day of each one-off.
+pub spec fn could_be(
+  real: [Day],
+  person: Person,
+  one_offs: [Span],
+  family: Family,
+  today: Day,
+) -> Bool {
   if real.size != person.moves.size + 2 { return false }
   died = real[real.size - 1]
   person.born.span().has(real[0])
     and (every at, move in person.moves { move.when.span().has(real[at + 1]) })
     and (every at in 1..real.size { real[at - 1] <= real[at] })
     and died <= today
+    and (every days in one_offs { real[0] <= days.last and days.first <= died })
     and match person.death {
       :living => died == today
       :on(when) => when.span().has(died)
-      :unknown => could_have_died(died, person, family)
+      :unknown => could_have_died(died, person, one_offs, family)
     }
 }
 
-// That's at most a year before any child's birth, and by 100 unless a move or a child came later.
-pub spec fn could_have_died(day: Day, person: Person, family: Family) -> Bool {
+// That's at most a year before any child's birth, and by 100 unless a move, a one-off or a child
+// came later.
+pub spec fn could_have_died(day: Day, person: Person, one_offs: [Span], family: Family) -> Bool {
   (every child in family.people {
     if is_parent_of(person, child) { day >= real_day(child.born.span().first - year_length) }
   })
     and (day <= real_day(person.born.span().last + guessed_lifetime * year_length)
       or (any move in person.moves { day <= move.when.span().last })
+      or (any days in one_offs { day <= days.last })
       or any child in family.people {
         is_parent_of(person, child) and day <= real_day(child.born.span().first - year_length)
       })
@@ -108,28 +154,57 @@ pub fn Lives.find_place(self, name: Str) -> Size? {
 
 pub fn Lives.place_name(self, place: Size?) -> Text { @places[place else return "somewhere"] }
 
-fn life_of(person: Person, family: Family, places: [Text], keys: [Text], today: Day) -> Life {
+fn life_of(
+  person: Person,
+  one_offs: [Span],
+  family: Family,
+  places: [Text],
+  keys: [Text],
+  today: Day,
+) -> Life {
   proved require keys.size == places.size
     and every at, key in keys { key == unicode.name_key(places[at]) }
-  claim is_life_of(result, person, family, today)
+  claim is_life_of(result, person, one_offs, family, today)
   claim if person.is_listed_in(places) { has_homes_of(result, person, places) }
-  claim if is_real(today) { result.has_real_dates() }
+  claim if is_real(today) and have_real_ends(one_offs) { result.has_real_dates() }
   claim result.gone_on == if person.death == :living { none } else { some(today) }
 
-  typed = [person.born.span()] + person.moves.map(move => move.when.span())
-  dates = narrowed(typed + [death_span(person, family, today)], today)
+  (born, died) = alive_at(one_offs, person.born.span(), death_span(person, one_offs, family, today))
+  dates = narrowed([born] + person.moves.map(move => move.when.span()) + [died], today)
   names = [person.birthplace] + person.moves.map(move => move.place)
   numbers: List<Size?> =
     names.map(name => if name.is_blank() { none } else { keys.find(unicode.name_key(name)) })
   Life.of(dates, numbers, gone_on: if person.death == :living { none } else { today })
 }
 
-fn death_span(person: Person, family: Family, today: Day) -> Span {
+// What's left of a birth and a death, for someone who was at each of these one-offs.
+fn alive_at(one_offs: [Span], born: Span, died: Span) -> (Span, Span) {
   claim every day: Day {
-    if person.death == :unknown { result.has(day) == could_have_died(day, person, family) }
+    result.0.has(day) == (born.has(day) and every days in one_offs { day <= days.last })
+      and result.1.has(day) == (died.has(day) and every days in one_offs { days.first <= day })
   }
 
-  claim if is_real(today) { result.has_real_ends() }
+  claim if have_real_ends(one_offs) and born.has_real_ends() and died.has_real_ends() {
+    result.0.has_real_ends() and result.1.has_real_ends()
+  }
+
+  var born_by = born.last, alive_until = died.first
+  for days in one_offs {
+    born_by = min(born_by, days.last)
+    alive_until = max(alive_until, days.first)
+  }
+
+  (Span { first: born.first, last: born_by }, Span { first: alive_until, last: died.last })
+}
+
+fn death_span(person: Person, one_offs: [Span], family: Family, today: Day) -> Span {
+  claim every day: Day {
+    if person.death == :unknown {
+      result.has(day) == could_have_died(day, person, one_offs, family)
+    }
+  }
+
+  claim if is_real(today) and have_real_ends(one_offs) { result.has_real_ends() }
 
   match person.death {
     :living => Span.on(today)
@@ -138,7 +213,8 @@ fn death_span(person: Person, family: Family, today: Day) -> Span {
       first = last_sign_of_life(person, family)
       oldest = real_day(person.born.span().last + guessed_lifetime * year_length)
       last_move = person.moves.map(move => move.when.span().last).max() else 0
-      Span { first, last: max(max(first, oldest), last_move) }
+      last_one_off = one_offs.map(days => days.last).max() else 0
+      Span { first, last: max(max(first, oldest), max(last_move, last_one_off)) }
     }
   }
 }

@@ -1,3 +1,4 @@
+import ../helpers { christmas, date, died, four_generations, wedding }
 import ./calendar { day_of, day_text }
 import ./dates { When }
 import ./family { Death, Move, Tie }
@@ -44,6 +45,25 @@ test "an unknown death comes after the last sign of life, and by the age of 100"
   son = Person { id: 2, name: "Cy", born: :year(1880), tie: Tie { role: :son, to: 1 } }
   expect text_of(Lives.of(Family { people: [ada, son] }, today).lives[0].died)
     == "1 January 1879 to 31 December 1950"
+}
+
+test "a one-off narrows its guests' births and deaths, and nobody else's" {
+  var family = four_generations([wedding(when: "about 2018")], elsie_died: died("about 2016"))
+  family.people[0].born = date("about 2020")
+  family.people[2].death = died("about 2016")
+  [ivy, _, nana, elsie] = Lives.of(family, today).lives else panic("there are four")
+  expect text_of(ivy.born) == "1 January 2017 to 31 December 2019"
+  expect text_of(elsie.died) == "1 January 2017 to 31 December 2019"
+  expect text_of(nana.died) == "1 January 2013 to 31 December 2019"
+}
+
+test "a one-off bounds an unknown death as a move does, and a yearly one doesn't" {
+  var family = four_generations([wedding()], elsie_died: :unknown)
+  expect text_of(Lives.of(family, today).lives[3].died) == "1 June 2023 to 1 March 2027"
+  family.people[3].born = date("1920")
+  expect text_of(Lives.of(family, today).lives[3].died) == "1 June 2023 to 30 June 2023"
+  family.get_togethers = [christmas(guests: [0, 3])]
+  expect text_of(Lives.of(family, today).lives[3].died) == "1 January 1920 to 31 December 2020"
 }
 
 test "any family has lives, even one whose dates make no sense" (family: Family) {
