@@ -7,6 +7,7 @@ import ./state/forms
 import ./state/library
 import ./views/event_form { EventForm }
 import ./views/family_menu { OpenFileForm }
+import ./views/get_together_form { GetTogetherForm }
 import ./views/help { Help }
 import ./views/masthead { Masthead }
 import ./views/person_form { PersonForm }
@@ -24,6 +25,7 @@ view Page() {
       some(:first_person) => <PersonForm family={Family {}} id={none}/>
       some(:person(id)) => <PersonForm family={library.family} id={id}/>
       some(:event(id)) => <EventForm id={id}/>
+      some(:get_together(id)) => <GetTogetherForm id={id}/>
       some(:open_file) => <OpenFileForm/>
       some(:help) => <Help/>
       none => {}

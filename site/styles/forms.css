@@ -9,7 +9,7 @@ dialog.entry { width: min(31rem, 100vw - 20px); max-width: none }
 .pair { display: grid; grid-template-columns: repeat(2, minmax(0, 1fr)); align-items: start; gap: 10px }
 .pair.move { grid-template-columns: minmax(0, 1fr) minmax(0, 1fr) auto }
 .pair.move > button { align-self: end }
-.place-field > label { margin-bottom: 6px }
+:is(.place-field, .guest-field) > label { margin-bottom: 6px }
 
 .hint { color: var(--faint-ink); font-size: 0.8rem }
 .entry p.hint { margin: -6px 0 0 }

@@ -44,8 +44,8 @@
   .story { margin: 0; padding: 0; border: 0 }
   .tellers li { break-inside: avoid }
 
-  .masthead > :not(hgroup), .zoomable-buttons, .overview, .nudge, .events, .settings, [role="tablist"],
-  .panel header button, .panel button > svg {
+  .masthead > :not(hgroup), .zoomable-buttons, .overview, .nudge, .events, .get-togethers, .settings,
+  [role="tablist"], .panel header button, .panel button > svg {
     display: none !important;
   }
 }

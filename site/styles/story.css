@@ -1,4 +1,5 @@
-.events { display: flex; flex-wrap: wrap; gap: 5px }
+.events, .get-togethers { display: flex; flex-wrap: wrap; gap: 5px }
+.get-togethers { margin-top: 10px; padding-top: 10px; border-top: 1px solid var(--rule) }
 
 .chip-button {
   gap: 5px;

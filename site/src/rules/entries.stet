@@ -1,11 +1,13 @@
-// What a form holds while it's being filled in, and how that becomes a person or an event.
+// What a form holds while it's being filled in, and how that becomes a person, an event or a
+// get-together.
 import unicode
 import ./calendar { Day, Span }
 import ./checks {
-  Field, Problem, check_event, check_invitations, check_living, check_person, refuse,
+  Field, Problem, check_event, check_get_together, check_invitations, check_living, check_person,
+  refuse,
 }
 import ./dates { When, read_date }
-import ./family { Death, Event, Family, Move, Person, Tie }
+import ./family { Death, Event, Family, GetTogether, Move, Person, Repeat, Tie }
 import ./kinship { is_tied_through }
 import ./roles { Role }
 
@@ -69,7 +71,21 @@ pub fn PersonEntry.tidy(edit self) {
 
 pub fn PersonEntry.read(self, id: Int, family: Family, today: Day) -> Person fails Problem {
   if unicode.trim(@name).is_empty() { refuse(:name, "Type a name.") }
-  tie = if family.people.is_empty() or family.is_child(id) { none } else { some(@tie(id, family)) }
+  is_child = family.people.is_empty() or family.is_child(id)
+  tie = (if is_child { none } else { some(@tie(id, family)) }) catch untied {
+    // Someone may have been saved with no tie. A one-off that they'd now miss is the likelier slip.
+    check_invitations(@person(id, none) catch _ { fail untied }, family, today)
+    fail untied
+  }
+
+  person = @person(id, tie)
+  check_living(person, today)
+  check_person(person, family, today)
+  check_invitations(person, family, today)
+  person
+}
+
+fn PersonEntry.person(self, id: Int, tie: Tie?) -> Person fails Problem {
   born = date_in(@born, :born)
   var moves = List<Move>()
   for at, move in @moves {
@@ -82,7 +98,7 @@ pub fn PersonEntry.read(self, id: Int, family: Family, today: Day) -> Person fai
     :unknown => :unknown
   }
 
-  person = Person {
+  Person {
     id,
     name: unicode.trim(@name),
     tie,
@@ -91,11 +107,6 @@ pub fn PersonEntry.read(self, id: Int, family: Family, today: Day) -> Person fai
     moves,
     death,
   }
-
-  check_living(person, today)
-  check_person(person, family, today)
-  check_invitations(person, family, today)
-  person
 }
 
 fn PersonEntry.tie(self, id: Int, family: Family) -> Tie fails Problem {
@@ -136,6 +147,60 @@ pub fn EventEntry.read(self, id: Int, today: Day) -> Event fails Problem {
   event = Event { id, title: unicode.trim(@title), when, place }
   check_event(event, today)
   event
+}
+
+pub table HowOften | label: Str {
+  once             | "Just once"
+  still_going      | "Every year, still going"
+  ended            | "Every year, up to a last year"
+}
+
+pub data GetTogetherEntry {
+  name: Text = "",
+  place: Text = "",
+  when: Text = "",
+  how_often: HowOften = :once,
+  last_year: Text = "",
+  guests: List<Int> = [],
+}
+
+pub fn GetTogetherEntry.of(party: GetTogether) -> GetTogetherEntry {
+  (how_often, last_year) = match party.repeat {
+    :once => (HowOften.once, Text(""))
+    :still_going => (HowOften.still_going, Text(""))
+    :until(year) => (HowOften.ended, "{year}")
+  }
+
+  GetTogetherEntry {
+    name: party.name,
+    place: party.place,
+    when: "{party.when}",
+    how_often,
+    last_year,
+    guests: party.guests,
+  }
+}
+
+pub fn GetTogetherEntry.read(self, id: Int, family: Family, today: Day) -> GetTogether
+    fails Problem {
+  (name, place) = (unicode.trim(@name), unicode.trim(@place))
+  if name.is_empty() { refuse(:name, "Type a name.") }
+  when = date_in(@when, :when)
+  repeat: Repeat = match @how_often {
+    :once => :once
+    :still_going => :still_going
+    :ended => {
+      some(:year(year)) = read_date(@last_year) else refuse(:last_year, "Type a year such as 1998.")
+      :until(year)
+    }
+  }
+
+  // Another tab may have removed someone since they were picked.
+  guests = @guests.filter(guest => family.person(guest) is not none)
+  if guests.size < 2 { refuse(:guests, "Pick two or more guests.") }
+  party = GetTogether { id, name, place, when, repeat, guests }
+  check_get_together(party, family, today)
+  party
 }
 
 fn date_in(text: Str, field: Field) -> When fails Problem {

@@ -3,7 +3,7 @@ import ./album { Album }
 import ./calendar { Day, Span, year_length, year_of }
 import ./chain { Chain }
 import ./doubts { Doubt }
-import ./family { Event }
+import ./family { Event, GetTogether }
 import ./links { Link }
 import ./story { DeadEnd }
 
@@ -18,6 +18,16 @@ fn who_was(album: Album, person: Size) -> Text {
 
 pub fn event_text(event: Event) -> Text {
   "{if event.place.is_blank() { "Known everywhere" } else { event.place }}, {event.when}"
+}
+
+// Such as "2023", "1990–2021" or "From 1990".
+pub fn held_text(party: GetTogether) -> Text {
+  first = year_of(party.when.span().middle())
+  match party.repeat {
+    :still_going => "From {first}"
+    :until(last) if last > first => "{first}–{last}"
+    else => "{first}"
+  }
 }
 
 pub fn headline(chain: Chain, event: Span, today: Day) -> Text {

@@ -2,7 +2,7 @@
 import ./library
 
 // A form that has no id adds something new.
-pub type Form = first_person | person(Int?) | event(Int?) | open_file | help
+pub type Form = first_person | person(Int?) | event(Int?) | get_together(Int?) | open_file | help
 
 pub var current: Form? = none
 

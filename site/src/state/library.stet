@@ -6,7 +6,7 @@ import time
 import widgets/toasts
 import ../rules/album { Album }
 import ../rules/calendar { Day }
-import ../rules/family { Clash, Event, Family, Person }
+import ../rules/family { Clash, Event, Family, GetTogether, Person }
 import ../rules/invented { famous_events, invented_family }
 
 // `invented` is none until someone changes the invented family.
@@ -80,6 +80,18 @@ pub fn remove_event(shown: Event) fails Clash {
   (before, is_own) = (copy @shelf.value, @is_own_open)
   @shelf.change(it => it.open(is_own).remove_event(shown))
   offer_undo("Removed “{shown.title}”.", before)
+}
+
+pub fn save_get_together(shown: GetTogether?, party: GetTogether) fails Clash {
+  is_own = @is_own_open
+  @shelf.change(it => it.open(is_own).put_get_together(shown, party))
+  offer_undo.stop()
+}
+
+pub fn remove_get_together(shown: GetTogether) fails Clash {
+  (before, is_own) = (copy @shelf.value, @is_own_open)
+  @shelf.change(it => it.open(is_own).remove_get_together(shown))
+  offer_undo("Removed “{shown.name}”.", before)
 }
 
 pub fn replace_own(own: Family, message: Str) {

@@ -3,6 +3,7 @@ import text_search
 import unicode
 import widgets/combobox
 import ../rules/checks { Field, Problem }
+import ../rules/family { Family, Person }
 
 pub fn id_of(field: Field) -> HtmlName {
   match field {
@@ -23,6 +24,12 @@ pub fn id_of(field: Field) -> HtmlName {
 // Moves the focus to the field that has to be put right, if there is one.
 pub fn focus_on(problem: Problem) {
   if problem.field is some(field) { Window.focus(id_of(field)) }
+}
+
+// Names run in families, so two people who share one are told apart by their births.
+pub fn option_text(family: Family, person: Person) -> Text {
+  is_shared = family.people.count(other => other.name == person.name) > 1
+  if is_shared { "{person.name}, born {person.born}" } else { person.name }
 }
 
 pub view TextField(label: Str, field: Field, edit text: Text, problem: Problem?, ...input) {

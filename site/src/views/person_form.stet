@@ -9,7 +9,7 @@ import ../rules/roles { Role }
 import ../state/forms
 import ../state/library
 import ../state/viewing
-import ./form_parts { PlaceField, ProblemNote, TextField, focus_on, id_of }
+import ./form_parts { PlaceField, ProblemNote, TextField, focus_on, id_of, option_text }
 
 // With an empty family, this asks the child about herself.
 pub view PersonForm(family: Family, id: Int?) {
@@ -126,12 +126,6 @@ view TieFields(edit entry: PersonEntry, family: Family, id: Int, problem: Proble
       "That makes them your " <b>{kinship.relation_text(path + [role])}</b> "."
     </p>
   }
-}
-
-// Names run in families, so two people who share one are told apart by their births.
-fn option_text(family: Family, person: Person) -> Text {
-  is_shared = family.people.count(other => other.name == person.name) > 1
-  if is_shared { "{person.name}, born {person.born}" } else { person.name }
 }
 
 view MoveFields(edit moves: List<MoveEntry>, places: [Text], problem: Problem?) {

@@ -2,7 +2,7 @@
 import icons { Icon }
 import ../rules/chain { Chain }
 import ../rules/calendar { year_of }
-import ../rules/family { Event }
+import ../rules/family { Event, max_get_togethers }
 import ../rules/wording
 import ../state/forms
 import ../state/library
@@ -52,6 +52,29 @@ pub view StoryPanel() {
       "Add something that happened long ago, and see who could have told you about it."
     </p>
   }
+  <GetTogethers/>
+}
+
+view GetTogethers() {
+  live parties = library.family.get_togethers.sorted_by(it => it.when.span().middle())
+  live is_full = @parties.size >= max_get_togethers
+
+  <div class="get-togethers" role="group" aria-label="Get-togethers">
+    for party in @parties {
+      <button
+        class="chip-button"
+        data-tip="Change this get-together"
+        on.click={forms.open(:get_together(party.id))}
+      >
+        <b>{wording.held_text(party)}</b>
+        " {party.name}"
+      </button>
+    }
+    <button class="chip-button add" disabled={@is_full} on.click={forms.open(:get_together(none))}>
+      <Icon name={icons.plus}/>
+      if @is_full { "{max_get_togethers} get-togethers is the most" } else { "Add a get-together" }
+    </button>
+  </div>
 }
 
 view PlayButton() {

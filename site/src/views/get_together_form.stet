@@ -1,0 +1,143 @@
+// Adding a get-together, or changing one.
+import text_search
+import unicode
+import widgets/combobox { MultiSelect, Option }
+import widgets/dialog
+import ../rules/checks { Problem }
+import ../rules/entries { GetTogetherEntry, HowOften }
+import ../rules/family { GetTogether }
+import ../state/forms
+import ../state/library
+import ./form_parts { PlaceField, ProblemNote, TextField, focus_on, id_of, option_text }
+
+pub view GetTogetherForm(id: Int?) {
+  var shown: GetTogether? = library.family.get_togethers.first_where(it => it.id == id)
+  var entry = @shown.map(GetTogetherEntry.of) else GetTogetherEntry {}
+  var problem: Problem? = none
+
+  live title = if id is none { "Add a get-together" } else { "Change this get-together" }
+
+  fn save() {
+    own_id = id else library.family.new_get_together_id()
+    party = @entry.read(own_id, library.family, library.today) catch found {
+      focus_on(found)
+      @problem = found
+      return
+    }
+
+    library.save_get_together(@shown, party) catch clash {
+      @problem = Problem { message: clash.message }
+      return
+    }
+
+    forms.close()
+  }
+
+  fn remove(party: GetTogether) {
+    library.remove_get_together(party) catch clash {
+      @problem = Problem { message: clash.message }
+      return
+    }
+
+    forms.close()
+  }
+
+  <dialog.AlertDialog class="entry" role="dialog" aria-label={@title} on.close={forms.close()}>
+    <form on.submit={save()} on.input={@problem = none}>
+      <h2>{@title}</h2>
+      <TextField
+        label="Name"
+        field={:name}
+        text={edit @entry.name}
+        problem={@problem}
+        placeholder="A wedding, a visit, Christmas…"
+        autofocus
+      />
+      <GuestField guests={edit @entry.guests} problem={edit @problem}/>
+      <div class="pair">
+        <PlaceField
+          label="Where"
+          field={:place}
+          text={edit @entry.place}
+          places={library.family.places()}
+          problem={@problem}
+        />
+        <label>
+          "How often"
+          <select value={edit @entry.how_often}>
+            for choice in HowOften.all { <option value={choice.name}>{choice.label}</option> }
+          </select>
+        </label>
+      </div>
+      <DateFields entry={edit @entry} problem={@problem}/>
+      <ProblemNote problem={@problem}/>
+      <footer>
+        if @shown is some(saved) {
+          <button type="button" class="ghost danger" on.click={remove(saved)}>"Remove"</button>
+        }
+        <button type="button" on.click={forms.close()}>"Cancel"</button>
+        <button class="primary">"Save"</button>
+      </footer>
+    </form>
+  </dialog.AlertDialog>
+}
+
+view GuestField(edit guests: List<Int>, edit problem: Problem?) {
+  var typed = ""
+
+  live everyone = library.family.people.map(person => Option {
+    value: "{person.id}",
+    label: option_text(library.family, person),
+  })
+
+  live chosen = @guests.filter_map(id => @everyone.first_where(it => it.value == "{id}"))
+  live matches = @everyone.filter(it => text_search.contains(it.label, unicode.trim(@typed)))
+
+  fn choose(options: [Option]) {
+    @guests = options.filter_map(it => it.value.to_int())
+    @problem = none
+  }
+
+  <div class="guest-field">
+    <label for={id_of(:guests)}>"Guests"</label>
+    <MultiSelect
+      id={id_of(:guests)}
+      placeholder="Pick from the family"
+      aria-invalid={@problem?.field == :guests}
+      chosen={@chosen}
+      options={@matches}
+      no_options="Nobody else here has that name."
+      on.search={@typed = value}
+      on.change={choose(value)}
+    />
+  </div>
+}
+
+view DateFields(edit entry: GetTogetherEntry, problem: Problem?) {
+  live is_once = @entry.how_often == :once
+
+  <div class="pair">
+    <TextField
+      label={if @is_once { "When" } else { "First held" }}
+      field={:when}
+      text={edit @entry.when}
+      problem={problem}
+      placeholder={if @is_once { "June 2023" } else { "25 December 1990" }}
+    />
+    if @entry.how_often == :ended {
+      <TextField
+        label="Last year"
+        field={:last_year}
+        text={edit @entry.last_year}
+        problem={problem}
+      />
+    }
+  </div>
+  <p class="hint">
+    if @is_once {
+      "Every guest was there, so they were all alive that day."
+    } else {
+      "Give a day or a month if it was always then. Guests came whenever they were alive."
+    }
+  </p>
+}

@@ -1,0 +1,151 @@
+import test_tabs { BrowserTab, css, open_tab, role }
+import ../helpers { christmas, describe, died, four_generations, go_to, open_saved, wedding }
+import ../rules/family { GetTogether }
+
+with test_tabs
+
+// Leaves the form open, so that more can be filled in.
+fn describe_party(tab: BrowserTab, name: Str, when: Str, guests: [Text]) {
+  tab.click("Add a get-together")
+  tab.type("Name", name)
+  for guest in guests {
+    tab.type("Guests", guest)
+    tab.press("enter")
+  }
+
+  tab.type("Where", "York")
+  tab.type("When", when)
+}
+
+fn listed(tab: BrowserTab) -> List<Text> { tab.texts(css(".get-togethers button:not(.add)")) }
+fn open_party(tab: BrowserTab, name: Str) { tab.click(css(".get-togethers button", showing: name)) }
+
+fn guests(tab: BrowserTab) -> List<Text> {
+  tab.texts(css(".multi-select .chip")).map(chip => chip.replace(" ×", ""))
+}
+
+fn refusal(tab: BrowserTab) -> List<Text> {
+  tab.click("Save")
+  tab.texts(css("dialog .alert"))
+}
+
+test "a get-together can be added, changed and removed, and lasts through a reload" {
+  tab = open_saved(four_generations([]))
+  describe_party(tab, "The picnic", "June 2020", ["Ivy", "els"])
+  tab.click("Save")
+  tab.reload()
+  expect listed(tab) == ["2020 The picnic"]
+
+  open_party(tab, "The picnic")
+  expect guests(tab) == ["Ivy", "Elsie"] and tab.value("When") == "June 2020"
+  tab.type("How often", "Every year, up to a last year")
+  tab.type("Last year", "2024")
+  tab.click("Save")
+  expect listed(tab) == ["2020–2024 The picnic"]
+
+  open_party(tab, "The picnic")
+  expect tab.value("Last year") == "2024"
+  tab.click("Remove")
+  expect listed(tab).is_empty()
+  tab.click("Undo")
+  expect listed(tab) == ["2020–2024 The picnic"]
+}
+
+test "the form refuses one guest, a date to come, and years that make no sense" {
+  tab = open_saved(four_generations([]))
+  describe_party(tab, "The picnic", "2028", ["Ivy"])
+  expect refusal(tab) == ["Pick two or more guests."] and tab.is_focused("Guests")
+  tab.type("Guests", "Mum")
+  tab.press("enter")
+  tab.type("Where", "")
+  tab.type("How often", "Every year, up to a last year")
+  expect refusal(tab) == ["Type a year such as 1998."]
+  tab.type("Last year", "1989")
+  expect refusal(tab) == ["Say where it was held."]
+  tab.type("Where", "York")
+  tab.type("First held", "2028")
+  expect refusal(tab) == ["That date hasn’t come yet."]
+  tab.type("First held", "about 1990")
+  expect refusal(tab)
+    == ["A yearly get-together starts on a day, a month or a year, without “about”."]
+  tab.type("First held", "1990")
+  expect refusal(tab) == ["That’s before the first year."] and tab.is_focused("Last year")
+  tab.type("Last year", "2028")
+  expect refusal(tab) == ["That year hasn’t come yet."]
+
+  // Ivy wasn't born until long after, which only matters to a one-off.
+  tab.type("Last year", "1990")
+  expect refusal(tab).is_empty() and listed(tab) == ["1990 The picnic"]
+}
+
+test "a one-off is refused if a guest had died, and so is a death that would cause that" {
+  tab = open_saved(four_generations([], elsie_died: died("2020")))
+  describe_party(tab, "Kate’s wedding", "June 2023", ["Ivy", "Mum", "Elsie"])
+  expect refusal(tab) == ["No day suits all the guests. Elsie had already died."]
+  tab.close()
+
+  other = open_saved(four_generations([wedding()]))
+  other.click("Elsie")
+  other.click("Change")
+  other.type("Died", "2020")
+  expect refusal(other)
+    == ["No day would suit all the guests at “Kate’s wedding”. Elsie had already died."]
+  other.type("Is the", "friend")
+  other.type("Of", "Ivy")
+  expect refusal(other)[0].contains("Kate’s wedding") and other.is_focused("Died")
+  other.type("Died", "2023")
+  expect refusal(other).is_empty()
+}
+
+test "someone who's removed is off every list, so a newcomer doesn't take their place" {
+  tab = open_saved(four_generations([wedding(), christmas(guests: [0, 3])]))
+  tab.click("Elsie")
+  tab.click("Change")
+  tab.click("Remove")
+  describe(tab, "Pat", "friend", "Ivy", "1930", "Hull")
+  tab.click("Save")
+  tab.click("The story")
+  open_party(tab, "wedding")
+  expect guests(tab) == ["Ivy", "Mum"]
+  tab.click("Cancel")
+  open_party(tab, "Christmas")
+  expect guests(tab) == ["Ivy"]
+}
+
+test "a form isn't saved over another tab's change, or as a 31st get-together" {
+  tab = open_saved(
+    four_generations(
+      List.filled_by(28, id => GetTogether { ..christmas(), id: id + 2 }) + [wedding()]
+    )
+  )
+  other = open_tab("/")
+  open_party(tab, "wedding")
+  open_party(other, "wedding")
+  other.type("When", "2022")
+  other.click("Save")
+  expect refusal(tab)[0].starts_with("This was changed or removed")
+  tab.click("Cancel")
+
+  for each_tab in [tab, other] {
+    describe_party(each_tab, "The picnic", "2020", ["Ivy", "Mum"])
+  }
+
+  other.click("Save")
+  expect other.is_disabled("30 get-togethers is the most")
+  expect refusal(tab) == ["There’s no room for another get-together in this family."]
+}
+
+test "a one-off shows that a guest was alive, and a yearly one doesn't" {
+  tab = open_saved(four_generations([wedding()], elsie_died: :unknown))
+  tab.click("Who was alive")
+  go_to(tab, "1 January 2020")
+  expect tab.texts(css(".roll-call td"))[1] == "88–89"
+  go_to(tab, "1 January 2024")
+  expect tab.texts(css(".roll-call td"))[1] == "92–93 if alive"
+  tab.close()
+
+  other = open_saved(four_generations([christmas(guests: [0, 1, 2, 3])], elsie_died: :unknown))
+  other.click("Who was alive")
+  go_to(other, "1 January 2020")
+  expect other.texts(css(".roll-call td"))[1] == "88–89 if alive"
+}
