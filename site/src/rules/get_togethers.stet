@@ -1,6 +1,103 @@
 // When a get-together could have been held, going by what was typed.
-import ./calendar { Day, Span, is_real, span_between }
+import ./calendar { Day, Span, day_of, is_real, span_between, year_of }
+import ./dates { Exact, When, Year }
 import ./family { Family, GetTogether, Person }
+import ./times { Times }
+
+// A get-together as the rules see it. Its guests and its place are positions in the family's lists.
+pub data Gathering { name: Text, place: Size?, guests: Set<Size>, times: Times, is_one_off: Bool }
+
+pub fn Gathering.of(party: GetTogether, place: Size?, family: Family, today: Day) -> Gathering {
+  claim is_gathering_of(result, party, family, today)
+  claim if is_real(today) { result.times.have_real_ends() }
+
+  var guests = Set<Size>()
+  for at, person in family.people {
+    if party.guests.has(person.id) { _ = guests.add(at) }
+  }
+
+  times = if party.repeat != :once {
+    yearly_times(party, today)
+  } else if one_off_days(party, family, today) is some(days) {
+    Times.of([days])
+  } else {
+    Times.of([])
+  }
+
+  Gathering { name: party.name, place, guests, times, is_one_off: party.repeat == :once }
+}
+
+// It has just the guests who were listed, and just the times that were typed.
+pub spec fn is_gathering_of(
+  gathering: Gathering,
+  party: GetTogether,
+  family: Family,
+  today: Day,
+) -> Bool {
+  gathering.is_one_off == (party.repeat == :once)
+    and (every at: Size {
+      gathering.guests.has(at)
+        == (at < family.people.size and party.guests.has(family.people[at].id))
+    })
+    and every span: Span {
+      gathering.times.spans.has(span)
+        == if party.repeat == :once {
+          one_off_days(party, family, today) == span
+        } else {
+          any year: Year { time_in(year, party, today) == span }
+        }
+    }
+}
+
+fn yearly_times(party: GetTogether, today: Day) -> Times {
+  claim every span: Span {
+    result.spans.has(span) == any year: Year { time_in(year, party, today) == span }
+  }
+
+  claim if is_real(today) { result.have_real_ends() }
+
+  var spans = List<Span>()
+  for year in first_year(party.when)..min(year_of(today), 9999) + 1 {
+    if time_in(year, party, today) is some(span) { spans.push(span) }
+  }
+
+  Times.of(spans)
+}
+
+// The days on which a yearly one could have been held in that year, if it counts there.
+fn time_in(year: Year, party: GetTogether, today: Day) -> Span? {
+  claim if result is some(span) {
+    year_of(span.first) == year
+      and year_of(span.last) == year
+      and span.last <= today
+      and year >= first_year(party.when)
+      and (if party.repeat is :until(last) { year <= last })
+      and if is_real(today) { span.has_real_ends() }
+  }
+
+  if year < first_year(party.when) or (party.repeat is :until(last) and year > last) { return none }
+  date = date_in(year, party.when)
+  if year == first_year(party.when) { return span_between(date.first, min(date.last, today)) }
+  if date.last <= today { date } else { none }
+}
+
+fn first_year(when: When) -> Year {
+  match when {
+    :about(year) | :year(year) | :month(year, _) | :day(Exact { year, .. }) => year
+  }
+}
+
+// The same day or month in another year. As with a birthday, a missing 29 February is 1 March.
+fn date_in(year: Year, when: When) -> Span {
+  match when {
+    :about(_) | :year(_) => When.year(year).span()
+    :month(_, month) => When.month(year, month).span()
+    :day(Exact { month, day, .. }) => {
+      number = day_of(year, month, day)
+      Span.on(if calendar.real_day(number) == number { number } else { day_of(year, 3, 1) })
+    }
+  }
+}
 
 pub fn guests_of(party: GetTogether, family: Family) -> List<Person> {
   family.people.filter(person => party.guests.has(person.id))

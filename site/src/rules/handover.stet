@@ -1,5 +1,6 @@
 // The rules of passing a story on. Nothing here searches: these only say whether a chain is fair.
 import ./calendar { Day, Span, is_real, year_length }
+import ./get_togethers { Gathering }
 import ./life { Life }
 import ./towns { by_town }
 
@@ -59,6 +60,17 @@ pub fn Stay.last_day(self, reading: Reading) -> Day { min(reading.end(@died), re
 pub fn Stay.is_present(self, reading: Reading, memory_age: MemoryAge, day: Int) -> Bool {
   @old_enough_from(reading, memory_age) <= day <= reading.end(@died)
     and reading.start(@arrived) <= day <= reading.end(@left)
+}
+
+// The first day on which two people are both old enough.
+pub fn both_old_enough(a: Stay, b: Stay, reading: Reading, memory_age: MemoryAge) -> Int {
+  max(a.old_enough_from(reading, memory_age), b.old_enough_from(reading, memory_age))
+}
+
+// The last day on which two guests are both alive. At a one-off they were, whichever day it was.
+pub fn both_alive_until(a: Stay, b: Stay, gathering: Gathering, reading: Reading) -> Day {
+  if gathering.is_one_off { return min(a.died.last, b.died.last) }
+  min(reading.end(a.died), reading.end(b.died))
 }
 
 // Whether two stays share a day however the dates fall. It needn't be the same day each time.

@@ -49,8 +49,7 @@ test "each day that's picked is a real one, on which it could have happened" {
     memory_age: MemoryAge = 2 + rng.below(11)
     family = draw_family(edit rng, memory_age)
     lives = Lives.of(family, today)
-    var picks =
-      meetings_of(0, lives.lives, memory_age).map(it => (it.years.typical_day(), it.years))
+    var picks = meetings_of(0, lives.lives, memory_age).map(it => (it.day, it.years))
     if Story.of(family.events[0], lives, memory_age, today) is :told(chain, _) {
       spans = [chain.seen] + chain.links.map(link => link.years())
       for at, day in likely_days(chain) { picks.push((day, spans[at])) }

@@ -2,7 +2,7 @@
 import unicode
 import ./calendar { Day, Span, is_real, real_day, year_length }
 import ./family { Family, Person, is_same_place }
-import ./get_togethers { one_off_days }
+import ./get_togethers { Gathering, is_gathering_of, one_off_days }
 import ./life { Life, are_in_order }
 
 part proofs/lives
@@ -10,8 +10,8 @@ part proofs/lives
 // Someone whose death isn't known may have lived to this age.
 pub const guessed_lifetime = 100
 
-// `lives` is in the same order as the family's people.
-pub data Lives { places: List<Text>, lives: List<Life> }
+// `lives` and `gatherings` are in the same order as the family's people and get-togethers.
+pub data Lives { places: List<Text>, lives: List<Life>, gatherings: List<Gathering> }
 
 pub fn Lives.of(family: Family, today: Day) -> Lives {
   claim result.lives.size == family.people.size
@@ -34,9 +34,12 @@ pub fn Lives.of(family: Family, today: Day) -> Lives {
     }
   }
 
-  claim if is_real(today) {
-    every life in result.lives { life.has_real_dates() }
+  claim result.gatherings.size == family.get_togethers.size
+  claim every at, gathering in result.gatherings {
+    is_gathering_of(gathering, family.get_togethers[at], family, today)
   }
+
+  claim if is_real(today) { result.have_real_dates() }
 
   places = family.places()
   keys = places.map(place => unicode.name_key(place))
@@ -45,7 +48,16 @@ pub fn Lives.of(family: Family, today: Day) -> Lives {
     life_of(person, one_offs_of(person, family, held), family, places, keys, today)
   })
 
-  Lives { places, lives }
+  gatherings = family.get_togethers.map(party => {
+    Gathering.of(party, keys.find(unicode.name_key(party.place)), family, today)
+  })
+
+  Lives { places, lives, gatherings }
+}
+
+pub spec fn Lives.have_real_dates(self) -> Bool {
+  (every life in @lives { life.has_real_dates() })
+    and every gathering in @gatherings { gathering.times.have_real_ends() }
 }
 
 // These are the days of each one-off that the person was at.

@@ -1,13 +1,121 @@
 // Everyone whom one person could have met, whatever the story.
 import ./calendar { Day, Span, span_between }
-import ./handover { MemoryAge, Reading, Stay, Truth, always_meet, really_met, surely_meet }
+import ./get_togethers { Gathering }
+import ./handover {
+  MemoryAge, Reading, Stay, Truth, always_meet, both_alive_until, both_old_enough, really_met,
+  surely_meet,
+}
 import ./life { Life }
+import ./lives { Lives }
 
 // Years in one place, when both were old enough to remember. They're a guess if the vague dates
 // could have kept the two apart. If some days hold however the dates fall, only those are given.
-pub data Meeting { other: Size, place: Size?, years: Span, is_guess: Bool }
+// `day` stands for them all, and `gathering` is none if the two lived there.
+pub data Meeting {
+  other: Size,
+  place: Size?,
+  gathering: Size? = none,
+  years: Span,
+  day: Day,
+  is_guess: Bool,
+}
 
-// The earliest come first.
+// Those at home and those at get-togethers, with the earliest first.
+pub fn all_meetings_of(person: Size, lives: Lives, memory_age: MemoryAge) -> List<Meeting> {
+  claim is_permutation(
+    result,
+    meetings_of(person, lives.lives, memory_age) + guests_met_by(person, lives, memory_age),
+  )
+  claim every at in 1..result.size { result[at - 1].years.first <= result[at].years.first }
+
+  meetings = meetings_of(person, lives.lives, memory_age) + guests_met_by(person, lives, memory_age)
+  meetings.sorted_by(meeting => meeting.years.first)
+}
+
+fn guests_met_by(person: Size, lives: Lives, memory_age: MemoryAge) -> List<Meeting> {
+  // Only a birth and a death matter here, so one stay does for each person.
+  people = handover.stays_of(lives.lives).filter(stay => stay.home == 0)
+  own = people.first_where(stay => stay.person == person) else return []
+  var meetings = List<Meeting>()
+  for at, gathering in lives.gatherings {
+    for other in people {
+      if meeting_at(at, gathering, own, other, memory_age) is some(meeting) {
+        meetings.push(meeting)
+      }
+    }
+  }
+
+  meetings
+}
+
+fn meeting_at(
+  at: Size,
+  gathering: Gathering,
+  own: Stay,
+  other: Stay,
+  memory_age: MemoryAge,
+) -> Meeting? {
+  claim (result is not none)
+    == (own.person != other.person
+      and gathering.guests.has(own.person)
+      and gathering.guests.has(other.person)
+      and any day: Day { could_talk(gathering, own, other, memory_age, day) })
+  claim if result is some(meeting) {
+    meeting.years.has(meeting.day)
+      and could_talk(gathering, own, other, memory_age, meeting.day)
+      and meeting.is_guess == not any time in gathering.times.spans {
+        max(own.born.last, other.born.last) + memory_age * calendar.year_length <= time.first
+          and time.last
+            <= if gathering.is_one_off {
+              min(own.died.last, other.died.last)
+            } else {
+              min(own.died.first, other.died.first)
+            }
+      }
+  }
+
+  if own.person == other.person
+      or not gathering.guests.has(own.person)
+      or not gathering.guests.has(other.person) {
+    return none
+  }
+
+  possible = try gathering.times.days_within(
+    both_old_enough(own, other, :hopeful, memory_age),
+    both_alive_until(own, other, gathering, :hopeful),
+  )
+
+  certain = gathering.times.whole_within(
+    both_old_enough(own, other, :certain, memory_age),
+    both_alive_until(own, other, gathering, :certain),
+  )
+
+  years = certain else possible
+  Meeting {
+    other: other.person,
+    place: gathering.place,
+    gathering: at,
+    years,
+    day: gathering.times.typical_day(years),
+    is_guess: certain is none,
+  }
+}
+
+// It could have been held on that day, with both of them alive and old enough.
+spec fn could_talk(
+  gathering: Gathering,
+  a: Stay,
+  b: Stay,
+  memory_age: MemoryAge,
+  day: Day,
+) -> Bool {
+  gathering.times.has(day)
+    and max(a.born.first, b.born.first) + memory_age * calendar.year_length
+      <= day
+      <= min(a.died.last, b.died.last)
+}
+
+// Those where both lived. The earliest come first.
 pub fn meetings_of(person: Size, lives: [Life], memory_age: MemoryAge) -> List<Meeting> {
   spec all = handover.stays_of(lives)
   claim every meeting in result {
@@ -86,10 +194,12 @@ fn meeting_of(own: Stay, other: Stay, memory_age: MemoryAge) -> Meeting? {
   if other.place != own.place or own.place is none or other.person == own.person { return none }
   possible = try shared_days(own, other, :hopeful, memory_age)
   certain = shared_days(own, other, :certain, memory_age)
+  years = certain else possible
   Meeting {
     other: other.person,
     place: own.place,
-    years: certain else possible,
+    years,
+    day: years.typical_day(),
     is_guess: not surely_meet(own, other, memory_age),
   }
 }

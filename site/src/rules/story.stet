@@ -76,9 +76,7 @@ fn puzzle_for(event: Event, lives: Lives, memory_age: MemoryAge, today: Day) -> 
   claim are_stays_of(result.stays, lives.lives.map(by_town)) and are_whole_lives(result.stays)
   claim result.listener == 0 and result.memory_age == memory_age and result.reading == :hopeful
   claim result.news.when == event.days(today)
-  claim if is_real(today) and every life in lives.lives { life.has_real_dates() } {
-    result.has_real_dates()
-  }
+  claim if is_real(today) and lives.have_real_dates() { result.has_real_dates() }
 
   claim (result.news.place is none) == event.place.is_blank()
   claim if result.news.place is some(number) {

@@ -52,6 +52,12 @@ pub fn witness_text(chain: Chain, event: Event) -> Text {
   }
 }
 
+// Such as "Leeds, 1985–2014" or "Christmas, Leeds, 2022–2026".
+pub fn meeting_text(album: Album, gathering: Size?, place: Size?, years: Span) -> Text {
+  there = "{album.lives.place_name(place)}, {years.years_text()}"
+  if gathering is some(at) { "{album.lives.gatherings[at].name}, {there}" } else { there }
+}
+
 pub fn shared_years_text(album: Album, link: Link) -> Text {
   "{album.lives.place_name(link.place)}, {link.years().years_text()}"
 }

@@ -1,6 +1,6 @@
 // What the panel beside the timeline shows.
 import ../rules/album { Relative }
-import ../rules/meetings { Meeting, meetings_of }
+import ../rules/meetings { Meeting, all_meetings_of }
 import ./library
 import ./telling
 
@@ -17,7 +17,7 @@ pub live person: Relative? = library.album.relatives.first_where(it => it.id == 
   else library.album.relatives.first()
 
 pub live meetings: List<Meeting> = if @person is some(chosen) {
-  meetings_of(chosen.index, library.album.lives.lives, telling.memory_age)
+  all_meetings_of(chosen.index, library.album.lives, telling.memory_age)
 } else {
   []
 }

@@ -1,6 +1,7 @@
 // One person, and everyone they could have met.
 import icons { Icon }
 import ../rules/meetings { Meeting }
+import ../rules/wording
 import ../state/forms
 import ../state/library
 import ../state/panel
@@ -30,7 +31,7 @@ pub view PersonPanel() {
       for at, meeting in panel.meetings key at { <MeetingRow id={person.id} meeting={meeting}/> }
     </ul>
     <p class="aside">
-      "Two people count if they lived in the same place when both were at least {telling.memory_age}. "
+      "Two people count if they lived in the same place, or were at the same get-together, when both were at least {telling.memory_age}. "
       "Pick any name on the timeline to see whom they could have met."
     </p>
   </article>
@@ -48,14 +49,14 @@ view MeetingRow(id: Int, meeting: Meeting) {
   <li>
     <button
       class="meeting plain"
-      on.click={viewing.visit(meeting.years, meeting.years.typical_day(), [other.id, id])}
+      on.click={viewing.visit(meeting.years, meeting.day, [other.id, id])}
     >
       <span class="swatch" data-color={color_of(meeting.place)}></span>
       <span>
         <strong>{other.name}</strong>
         " "
         <small>
-          "{library.album.lives.place_name(meeting.place)}, {meeting.years.years_text()}"
+          {wording.meeting_text(library.album, meeting.gathering, meeting.place, meeting.years)}
         </small>
       </span>
       if meeting.is_guess { <span class="guess">" " <b>"Guess"</b></span> }
@@ -66,9 +67,7 @@ view MeetingRow(id: Int, meeting: Meeting) {
 
 // On the timeline, this outlines the years of one life that were shared with the chosen person.
 pub view MeetingMarks(person: Size) {
-  for at, meeting in panel.meetings key at {
-    if meeting.other == person {
-      <Stretch days={meeting.years} class="met" class.is-guess={meeting.is_guess}/>
-    }
+  for at, meeting in panel.meetings.filter(it => it.other == person) key at {
+    <Stretch days={meeting.years} class="met" class.is-guess={meeting.is_guess}/>
   }
 }

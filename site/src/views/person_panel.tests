@@ -1,5 +1,6 @@
 import test_tabs { css, open_tab, wait }
-import ../helpers { covers, in_lane }
+import ../helpers { christmas, covers, died, four_generations, in_lane, open_saved, wedding }
+import ../rules/family { Family }
 
 with test_tabs
 
@@ -38,4 +39,44 @@ test "someone met in two places is one person, and a toddler remembers nobody" {
   expect tab.is_visible("Couldn’t remember meeting anyone here")
   tab.click("The Moon landing on the timeline")
   expect tab.is_visible("Known everywhere, 20 July 1969")
+}
+
+fn rows_for_ivy(family: Family) -> List<Text> {
+  tab = open_saved(family)
+  tab.click("Ivy")
+  rows = tab.texts(css(".meeting"))
+  tab.close()
+  rows
+}
+
+test "there's a row for each other guest at each get-together, marked if it's a guess" {
+  expect rows_for_ivy(four_generations([christmas()])) == [
+    "Mum Reading, 2022–2027",
+    "Mum Christmas, Leeds, 2022–2026",
+    "Nana Christmas, Leeds, 2022–2026",
+  ]
+
+  expect rows_for_ivy(four_generations([
+    christmas(when: "1990", guests: [0, 3]),
+    wedding(when: "2022"),
+  ]))
+    == [
+      "Mum Reading, 2022–2027",
+      "Mum Kate’s wedding, York, 2022 Guess",
+      "Elsie Kate’s wedding, York, 2022 Guess",
+      "Elsie Christmas, Leeds, 2023–2024",
+    ]
+}
+
+test "a wedding that a guest's death shows to have been too early has no rows" {
+  expect rows_for_ivy(four_generations([wedding(when: "2022")], elsie_died: died("March 2022")))
+    == ["Mum Reading, 2022–2027"]
+}
+
+test "a get-together's row goes to a day when it was held" {
+  tab = open_saved(four_generations([christmas()]))
+  tab.click("Ivy")
+  expect tab.texts(css(".headline")) == ["Could have met 2 people here"]
+  tab.click(css(".meeting", showing: "Nana"))
+  expect tab.value("Cursor’s date") == "25 December 2024"
 }
