@@ -167,14 +167,17 @@ pub data Puzzle {
   listener: Size,
   memory_age: MemoryAge,
   reading: Reading,
+  gatherings: List<Gathering> = [],
 }
 
 pub fn Puzzle.read_as(self, reading: Reading) -> Puzzle { Puzzle { ..self, reading } }
 pub fn Puzzle.told_to(self, listener: Size) -> Puzzle { Puzzle { ..self, listener } }
 
-// The event and every stay end on real days, however they're read.
+// The event, every stay and every get-together end on real days, however they're read.
 pub spec fn Puzzle.has_real_dates(self) -> Bool {
-  is_real(@news.when.last) and every stay in @stays { stay.has_real_end() }
+  is_real(@news.when.last)
+    and (every stay in @stays { stay.has_real_end() })
+    and every gathering in @gatherings { gathering.times.have_real_ends() }
 }
 
 pub spec fn Stay.has_real_end(self) -> Bool { @left.has_real_ends() and @died.has_real_ends() }
@@ -189,10 +192,16 @@ pub fn Puzzle.stays_like(self, stay: Size) -> List<Size> {
   all.filter(at => @stays.get(stay)?.person == @stays[at].person)
 }
 
+// One of the times that a get-together was held. Both are positions in their lists.
+pub data Occasion { gathering: Size, time: Size }
+
 // Someone comes to know the story on `day`, during the stay `heard_in`, from a teller who is in the
 // stay `told_in`. A chain's first step is the witness's, and its `told_in` means nothing. With
 // the certain reading, they know it by `day` or else on arriving, however the dates fall.
-pub data Step { told_in: Size, heard_in: Size, day: Int }
+//
+// At a get-together, it doesn't matter where anyone lives. So `told_in` is where the teller heard
+// it, and `heard_in` is the listener's first stay, from which the story can go on in any of them.
+pub data Step { told_in: Size, heard_in: Size, day: Int, occasion: Occasion? = none }
 
 pub fn Puzzle.is_old_enough(self, stay: Stay, day: Int) -> Bool {
   day >= stay.old_enough_from(@reading, @memory_age)
@@ -207,20 +216,33 @@ fn Puzzle.can_hear(self, stay: Stay, day: Int) -> Bool {
 }
 
 // Someone whose stay has no certain day has still told the story by the last day they could come.
+// And whoever heard it at a one-off was alive then, however vague their death is.
 fn Puzzle.can_tell(self, stay: Stay, day: Int) -> Bool {
+  first = stay.first_day(@reading, @memory_age)
   @is_present(stay, day)
-    or (day == stay.first_day(@reading, @memory_age) and day <= stay.last_day(:hopeful))
+    or ((day == first or (day > first and stay.is_last and @has_one_off_from(stay.person, day)))
+      and day <= stay.last_day(:hopeful))
+}
+
+// Whether this person was at a one-off that could have been on that day, or later.
+fn Puzzle.has_one_off_from(self, person: Size, day: Int) -> Bool {
+  @gatherings.any(
+    it => it.is_one_off and it.guests.has(person) and it.times.spans.any(time => day <= time.last)
+  )
 }
 
 // A witness was there, and old enough, by the time that it happened, and is still there after it.
+// News that was known everywhere needs no home, so a first stay can stand for the whole life.
 pub fn Puzzle.is_witness(self, step: Step) -> Bool {
   stay = @stays.get(step.heard_in) else return false
   happened = @reading.end(@news.when)
   was_there = stay.place == @news.place and @reading.start(stay.arrived) <= happened
-  (@news.place is none or was_there)
+  is_anywhere = @news.place is none and stay.home == 0 and @is_old_enough(stay, step.day)
+  step.occasion is none
+    and (@news.place is none or was_there)
     and @is_old_enough(stay, happened)
     and step.day >= @reading.start(@news.when)
-    and @can_hear(stay, step.day)
+    and (@can_hear(stay, step.day) or (is_anywhere and step.day <= @reading.end(stay.died)))
 }
 
 // Whether the person who heard in `before` can tell the story in `step`.
@@ -228,6 +250,17 @@ pub fn Puzzle.is_handover(self, before: Step, step: Step) -> Bool {
   heard = @stays.get(before.heard_in) else return false
   teller = @stays.get(step.told_in) else return false
   listener = @stays.get(step.heard_in) else return false
+  if step.occasion is some(occasion) {
+    return step.told_in == before.heard_in
+      and listener.home == 0
+      and @is_told_at(
+        occasion,
+        teller,
+        listener,
+        @ready_from(before.day, teller, listener),
+        step.day,
+      )
+  }
 
   // In the year of a move a person could be in either home, but a story can't go back to the old
   // one.
@@ -239,7 +272,35 @@ pub fn Puzzle.is_handover(self, before: Step, step: Step) -> Bool {
     and @can_tell(teller, step.day)
     and @can_hear(listener, step.day)
     and (@reading == :hopeful
-      or (surely_meet(teller, listener, @memory_age) and before.day <= teller.last_day(:certain)))
+      or (surely_meet(teller, listener, @memory_age)
+        and (teller.is_last or before.day <= teller.last_day(:certain))))
+}
+
+// The first day on which one guest has the story, having `heard` it in that stay, and both are old
+// enough.
+pub fn Puzzle.ready_from(self, heard: Int, teller: Stay, listener: Stay) -> Int {
+  max(
+    max(heard, teller.first_day(@reading, @memory_age)),
+    listener.old_enough_from(@reading, @memory_age),
+  )
+}
+
+// To be certain, it has to work on whichever day that time was, and is then known by the last.
+fn Puzzle.is_told_at(
+  self,
+  occasion: Occasion,
+  teller: Stay,
+  listener: Stay,
+  ready: Int,
+  day: Int,
+) -> Bool {
+  gathering = @gatherings.get(occasion.gathering) else return false
+  time = gathering.times.spans.get(occasion.time) else return false
+  gathering.guests.has(teller.person)
+    and gathering.guests.has(listener.person)
+    and time.has(day)
+    and day <= both_alive_until(teller, listener, gathering, @reading)
+    and if @reading == :hopeful { ready <= day } else { ready <= time.first and day == time.last }
 }
 
 // A trail starts with a witness, and goes on by handovers.
@@ -259,13 +320,35 @@ pub fn Puzzle.is_trail(self, steps: [Step]) -> Bool {
 
 pub fn Puzzle.hearer(self, step: Step) -> Size? { @stays.get(step.heard_in)?.person }
 
-// A chain is a trail that ends with the listener, and has nobody in it twice.
+// Two steps need the same time of a get-together to have been on different days.
+pub fn Step.clashes_with(self, other: Step) -> Bool {
+  @occasion is not none and @occasion == other.occasion and @day != other.day
+}
+
 pub spec fn Puzzle.is_chain(self, steps: [Step]) -> Bool {
+  @is_loose_chain(steps) and every later in 0..steps.size {
+    every earlier in 0..later { not steps[earlier].clashes_with(steps[later]) }
+  }
+}
+
+// It's a trail that ends with the listener, and has nobody in it twice.
+pub spec fn Puzzle.is_loose_chain(self, steps: [Step]) -> Bool {
   @is_trail(steps)
     and @hearer(steps[steps.size - 1]) == some(@listener)
     and every later in 0..steps.size {
       every earlier in 0..later { @hearer(steps[earlier]) != @hearer(steps[later]) }
     }
+}
+
+// Two steps that clash, if any do.
+pub fn find_clash(steps: [Step]) -> (Step, Step)? {
+  for later in 0..steps.size {
+    for earlier in 0..later {
+      if steps[earlier].clashes_with(steps[later]) { return (steps[earlier], steps[later]) }
+    }
+  }
+
+  none
 }
 
 // The real dates of a stay, which the family knows only roughly.

@@ -98,7 +98,7 @@ pub fn tales_of_both_kinds(count: Size) -> List<Tale> {
   })
 }
 
-fn Vague.span(self) -> Span {
+pub fn Vague.span(self) -> Span {
   Span { first: @first * year_length, last: @last * year_length }
 }
 
@@ -118,7 +118,7 @@ pub fn Tale.puzzle(self, reading: Reading) -> Puzzle {
 }
 
 // Every way to pick real years, in order, for these dates.
-fn real_years(dates: [Vague]) -> List<List<Int>> {
+pub fn real_years(dates: [Vague]) -> List<List<Int>> {
   date = dates.last() else return [[]]
   var lives = List<List<Int>>()
   for earlier in real_years(dates[..dates.size - 1]) {
@@ -129,7 +129,7 @@ fn real_years(dates: [Vague]) -> List<List<Int>> {
 }
 
 // Which of the dates bring someone to a new town. Moving house within one doesn't.
-fn Sketch.arrivals(self) -> List<Size> {
+pub fn Sketch.arrivals(self) -> List<Size> {
   List
     .filled_by(@places.size, at => Size(at))
     .filter(at => at == 0 or @places[at] != @places[at - 1])

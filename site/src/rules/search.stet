@@ -6,7 +6,8 @@
 // Someone who moves within a vague year could seem to hear the story in one home, and then hear it
 // again in a home that they had already left. So each stay also keeps how soon the story could come
 // without each person on its trail, and nobody is told it before it could have come without them.
-import ./handover { Puzzle, Stay, Step }
+import ./calendar { Span }
+import ./handover { Occasion, Puzzle, Stay, Step, find_clash }
 import ./routes { Route }
 
 part proofs/search
@@ -18,7 +19,10 @@ type Routes = List<Route>
 // people.
 data Lead { trail: List<Step>, least: Size }
 
+// A get-together whose date is vague could seem to be held early for one handover and late for
+// another. It was really either before the later one's day or not, so this then tries both.
 pub fn fewest_tellers(puzzle: Puzzle) -> List<Step>? {
+  decreases vague_days(puzzle)
   claim if result is some(chain) { puzzle.is_chain(chain) }
   claim every rival: List<Step> {
     if puzzle.is_chain(rival) { result is some(chain) and chain.size <= rival.size }
@@ -32,7 +36,23 @@ pub fn fewest_tellers(puzzle: Puzzle) -> List<Step>? {
     chains_fit_the_stays(puzzle, rival)
   }
 
-  shortest_chain(puzzle, [], puzzle.stays.size)
+  steps = try shortest_chain(puzzle, [], puzzle.stays.size)
+  (one, other) = find_clash(steps) else return steps
+  occasion = one.occasion else panic("only steps at a get-together clash")
+  time = puzzle.gatherings[occasion.gathering].times.spans[occasion.time]
+  day = max(one.day, other.day)
+  early = held_within(puzzle, occasion, Span { first: time.first, last: day - 1 })
+  late = held_within(puzzle, occasion, Span { first: day, last: time.last })
+  first = fewest_tellers(early) else return fewest_tellers(late)
+  if first.size <= steps.size { return first }
+  second = fewest_tellers(late) else return first
+  if second.size < first.size { second } else { first }
+}
+
+fn held_within(take puzzle: Puzzle, occasion: Occasion, days: Span) -> Puzzle {
+  edit gathering = puzzle.gatherings[occasion.gathering]
+  gathering.times = gathering.times.narrowed(occasion.time, days)
+  puzzle
 }
 
 // Looks among the chains of at most `most` people in which nobody hears the story in a `closed`
@@ -43,7 +63,7 @@ pub fn fewest_tellers(puzzle: Puzzle) -> List<Step>? {
 // tries again both ways.
 fn shortest_chain(puzzle: Puzzle, closed: [Size], most: Size) -> List<Step>? {
   decreases open_count(puzzle, closed)
-  claim if result is some(chain) { puzzle.is_chain(chain) and chain.size <= most }
+  claim if result is some(chain) { puzzle.is_loose_chain(chain) and chain.size <= most }
   claim every rival: List<Step> {
     if puzzle.is_chain(rival) and avoids(rival, closed) and rival.size <= most {
       result is some(chain) and chain.size <= rival.size
@@ -144,13 +164,15 @@ pub fn reached_stays(puzzle: Puzzle) -> List<Bool> {
 }
 
 // Whether the story has got everywhere that it can within this many rounds, and the first trail to
-// each person has nobody in it twice. If so, one short pass finds the chain to any listener.
+// each person has nobody in it twice and no clash. If so, one short pass finds the chain to any
+// listener.
 pub fn needs_no_retries(puzzle: Puzzle, rounds: Size) -> Bool {
   var routes = witness_routes(puzzle, []), earlier = Routes(), reached = Set<Size>()
   for _ in 0..rounds {
     for at, route in routes {
       is_first = not route.trail.is_empty() and reached.add(puzzle.stays[at].person)
       if is_first and repeated_stays(puzzle, route.trail) is not none { return false }
+      if is_first and find_clash(route.trail) is not none { return false }
     }
 
     next = spread(puzzle, [], routes, earlier)
@@ -179,7 +201,8 @@ fn witness_routes(puzzle: Puzzle, closed: [Size]) -> Routes {
   routes
 }
 
-// Lets everyone who has the story tell it once more, in any home from the one where they heard it.
+// Lets everyone who has the story tell it once more, at a get-together or in any home from the one
+// where they heard it.
 fn spread(puzzle: Puzzle, closed: [Size], routes: Routes, earlier: Routes) -> Routes {
   proved require are_sound(puzzle, closed, routes)
     and covers_handovers(puzzle, closed, earlier, routes)
@@ -188,7 +211,7 @@ fn spread(puzzle: Puzzle, closed: [Size], routes: Routes, earlier: Routes) -> Ro
     and grew_by_one(result, routes)
   claim covers_handovers(puzzle, closed, routes, result)
 
-  var next = copy routes
+  var next = told_at_gatherings(puzzle, closed, routes, earlier)
   carried = carried_on(puzzle, routes, earlier)
   by_place = stays_by(puzzle, stay => stay.place)
   for told_in, route in carried {
@@ -299,4 +322,63 @@ fn tell_everyone(
       next[heard_in] = next[heard_in].best_with(route.then(step, stay.person))
     }
   }
+}
+
+// The routes, once each that's new has been told at all of its person's get-togethers.
+fn told_at_gatherings(puzzle: Puzzle, closed: [Size], routes: Routes, earlier: Routes) -> Routes {
+  var next = copy routes
+  for number, gathering in puzzle.gatherings {
+    guests = List.filled_by(puzzle.stays.size, at => Size(at)).filter(at => {
+      puzzle.stays[at].home == 0 and gathering.guests.has(puzzle.stays[at].person)
+    })
+
+    for at, route in routes {
+      if is_new(routes, earlier, at) and gathering.guests.has(puzzle.stays[at].person) {
+        tell_guests(puzzle, closed, route, number, guests, edit next)
+      }
+    }
+  }
+
+  next
+}
+
+// `guests` are the first stays of those at that get-together.
+fn tell_guests(
+  puzzle: Puzzle,
+  closed: [Size],
+  route: Route,
+  gathering: Size,
+  guests: [Size],
+  edit next: Routes,
+) {
+  before = route.trail[route.trail.size - 1]
+  for heard_in in guests {
+    hearer = puzzle.stays[heard_in].person
+    step =
+      first_chance(puzzle, before, gathering, heard_in, route.day_without(hearer)) else continue
+    if next[heard_in].gains_from(route, step, hearer)
+        and puzzle.is_handover(before, step)
+        and not closed.has(heard_in) {
+      next[heard_in] = next[heard_in].best_with(route.then(step, hearer))
+    }
+  }
+}
+
+// The soonest step at this get-together, on or after the day `from`. If it isn't fair, none is.
+pub fn first_chance(
+  puzzle: Puzzle,
+  before: Step,
+  gathering: Size,
+  heard_in: Size,
+  from: Int,
+) -> Step? {
+  times = puzzle.gatherings[gathering].times
+  ready = puzzle.ready_from(before.day, puzzle.stays[before.heard_in], puzzle.stays[heard_in])
+  soonest = max(ready, from)
+  time = max(
+    times.count_over(soonest),
+    if puzzle.reading == :certain { times.count_begun(ready) } else { 0 },
+  )
+  day = max(soonest, puzzle.reading.start(try times.spans.get(time)))
+  Step { told_in: before.heard_in, heard_in, day, occasion: Occasion { gathering, time } }
 }

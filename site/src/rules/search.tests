@@ -3,6 +3,7 @@ import ./model {
 }
 import ./handover { Reading }
 import ./calendar
+import ./party_model { random_saga }
 
 fn people_in(tale: Tale) -> List<Size>? {
   puzzle = tale.puzzle(:hopeful)
@@ -98,4 +99,28 @@ test "if a puzzle is said to need no retries, the first trail to each person is 
   }
 
   expect verdicts.count(it => it) > 2000 and verdicts.count(it => not it) > 200
+}
+
+test "with get-togethers, it agrees with trying every world, with guesses and without" {
+  set_time_limit(120s)
+  var lengths = Set<Int>(), gathered_count = 0, clash_count = 0
+  for seed in 0..6000 {
+    saga = random_saga(u64(seed))
+    for reading in Reading.all {
+      puzzle = saga.puzzle(reading)
+      steps = fewest_tellers(puzzle) else []
+      expect (seed, reading, steps.size)
+        == (seed, reading, saga.fewest(is_sure: reading == :certain) else 0)
+      _ = lengths.add(steps.size)
+      if steps.any(step => step.occasion is not none) { gathered_count += 1 }
+      if find_clash(first_trail(puzzle) else []) is not none {
+        expect not needs_no_retries(puzzle, 16)
+        clash_count += 1
+      }
+    }
+  }
+
+  expect [0, 2, 3, 4].all(length => lengths.has(length))
+    and gathered_count > 500
+    and clash_count > 5
 }

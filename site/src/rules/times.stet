@@ -18,6 +18,17 @@ pub fn Times.of(spans: [Span]) -> Times {
   Times { spans }
 }
 
+// The same times, knowing more closely when one of them was.
+pub fn Times.narrowed(self, at: Size, days: Span) -> Times {
+  proved require at < @spans.size
+    and @spans[at].first <= days.first
+    and days.last <= @spans[at].last
+
+  var spans = copy @spans
+  spans[at] = days
+  Times { spans }
+}
+
 // It could have been held on this day.
 pub spec fn Times.has(self, day: Int) -> Bool {
   any span in @spans { span.has(day) }
