@@ -1,7 +1,7 @@
 // The chain that the page shows: as short as can be, and as sure as we can make it at that length.
 import ./calendar { Day, Span, is_real }
 import ./doubts { Doubt, surely_witnessed, witness_doubts }
-import ./handover { Puzzle, Stay, Step, are_whole_lives }
+import ./handover { Occasion, Puzzle, Stay, Step, are_whole_lives, find_clash }
 import ./life { Ages }
 import ./links {
   Link, are_links_of, end_on_real_days, is_certain_trail, is_plainly_sure, leave_time, links_of,
@@ -10,7 +10,7 @@ import ./real_chains {
   World, always_works, could_fail, is_true_to_life, never_fails, saw_it,
   sure_links_make_a_sure_chain, works,
 }
-import ./search { fewest_tellers }
+import ./search { fewest_tellers, first_chance }
 import ./sure_chains { sure_chains_are_certain }
 import ./witness { are_witness_ages, could_witness, witness_ages }
 import ./worlds
@@ -115,7 +115,8 @@ pub spec fn is_fair(puzzle: Puzzle, chain: Chain) -> Bool {
 }
 
 // The search takes each pair's first chance to talk, which may be a doubtful few months before they
-// moved house together. So this tries the same people in their other homes.
+// moved house together. So this tries the same people in their other homes, and at each
+// get-together.
 fn with_best_homes(puzzle: Puzzle, steps: [Step]) -> Chain {
   proved require puzzle.reading == :hopeful and puzzle.is_chain(steps)
   claim is_fair(puzzle, result) and result.steps.size == steps.size
@@ -126,6 +127,7 @@ fn with_best_homes(puzzle: Puzzle, steps: [Step]) -> Chain {
   for at in reverse 0..steps.size {
     for other in other_homes(puzzle, best.steps, at) {
       if not (puzzle.is_trail(other) and has_same_people(puzzle, other, steps)) { continue }
+      if find_clash(other) is not none { continue }
       rival = chain_of(puzzle, other)
       if rival.rank() < best.rank() { best = rival }
     }
@@ -134,22 +136,36 @@ fn with_best_homes(puzzle: Puzzle, steps: [Step]) -> Chain {
   best
 }
 
-// Fewer guesses are better, then links that have days which are certain, and then more shared time.
-fn Chain.rank(self) -> (Int, Int, Int, Int) {
+// Fewer guesses are better, then links that have days which are certain, then those at home, and
+// then more shared time.
+fn Chain.rank(self) -> (Int, Int, Int, Int, Int) {
   (
     @guess_count(),
     @links.count(link => link.certain is none),
+    @links.count(link => link.gathering is not none),
     -@links.sum(link => link.years().length()),
     -@links.sum(link => link.possible.length()),
   )
 }
 
-// The steps with one of them moved to each pair of homes that its two people had, fair or not.
+// The steps with one of them moved to each pair of homes that its two people had, and to each
+// get-together that both were at, fair or not.
 fn other_homes(puzzle: Puzzle, steps: [Step], at: Size) -> List<List<Step>> {
   var others = List<List<Step>>(), moved = steps.list()
   for told_in in puzzle.stays_like(steps[at].told_in) {
     for heard_in in puzzle.stays_like(steps[at].heard_in) {
       moved[at] = Step { told_in, heard_in, day: 0 }
+      others.push(as_soon_as_possible(puzzle, moved))
+    }
+  }
+
+  if at == 0 { return others }
+  (teller, listener) = (puzzle.stays[steps[at].told_in], puzzle.stays[steps[at].heard_in])
+  heard_in =
+    puzzle.stays.find_where(it => it.person == listener.person and it.home == 0) else return others
+  for number, gathering in puzzle.gatherings {
+    if gathering.guests.has(teller.person) and gathering.guests.has(listener.person) {
+      moved[at] = Step { ..steps[at], heard_in, occasion: Occasion { gathering: number, time: 0 } }
       others.push(as_soon_as_possible(puzzle, moved))
     }
   }
@@ -161,6 +177,14 @@ fn as_soon_as_possible(puzzle: Puzzle, take steps: List<Step>) -> List<Step> {
   var day: Int = puzzle.news.when.first
   for at in 0..steps.size {
     step = steps[at]
+    if step.occasion is some(occasion) {
+      from = unused_from(puzzle, steps[..at], occasion.gathering)
+      steps[at] =
+        first_chance(puzzle, steps[at - 1], occasion.gathering, step.heard_in, from) else break
+      day = steps[at].day
+      continue
+    }
+
     for stay in [if at == 0 { step.heard_in } else { step.told_in }, step.heard_in] {
       day = max(day, puzzle.stays[stay].first_day(puzzle.reading, puzzle.memory_age))
     }
@@ -169,6 +193,13 @@ fn as_soon_as_possible(puzzle: Puzzle, take steps: List<Step>) -> List<Step> {
   }
 
   steps
+}
+
+// The day after the last time that these steps use the get-together, if they do.
+fn unused_from(puzzle: Puzzle, steps: [Step], gathering: Size) -> Int {
+  used = steps.filter_map(step => step.occasion).last_where(it => it.gathering == gathering)
+    else return 0
+  puzzle.gatherings[gathering].times.spans[used.time].last + 1
 }
 
 fn has_same_people(puzzle: Puzzle, a: [Step], b: [Step]) -> Bool {

@@ -1,18 +1,26 @@
 // Turns a trail's steps into the shared years that the page shows, and marks the guesses.
 import ./calendar { Day, Span, is_real, span_between }
-import ./doubts { Doubt, doubts_about }
-import ./handover { Puzzle, Reading, Step, are_whole_lives, surely_meet }
+import ./doubts { Doubt, doubts_about, doubts_at }
+import ./get_togethers { Gathering }
+import ./handover {
+  Occasion, Puzzle, Reading, Step, are_whole_lives, both_alive_until, both_old_enough, surely_meet,
+}
 import ./real_chains { World, always_works, gets_to, real_day }
+import ./times { Times }
 
 part proofs/links
 
 // One handover. It could have been on any day of `possible`, with time left for those after it. On
 // the days of `certain` that holds however the vague dates fall. A link can be sure without any
 // such day, if some day always works, as one does when somebody visits.
+//
+// At a get-together, only the days of its `times` count, and `certain` has the times that are sure.
 pub data Link {
   teller: Size,
   listener: Size,
   place: Size?,
+  gathering: Size? = none,
+  times: Times? = none,
   possible: Span,
   certain: Span?,
   is_sure: Bool,
@@ -22,13 +30,28 @@ pub data Link {
 pub fn Link.is_guess(self) -> Bool { not @is_sure }
 pub fn Link.years(self) -> Span { @certain else @possible }
 
+// It's in the link's years, and if that's at a get-together, it could have been held then.
+pub spec fn Link.could_be_on(self, day: Int) -> Bool {
+  @years().has(day) and if @times is some(times) { times.has(day) }
+}
+
+// From the first to the last day, between these two, on which it could be.
+pub fn Link.days_between(self, first: Int, last: Int) -> Span? {
+  (from, to) = (max(first, @years().first), min(last, @years().last))
+  if @times is some(times) { times.days_within(from, to) } else { span_between(from, to) }
+}
+
+pub fn Link.typical_day(self) -> Day {
+  if @times is some(times) { times.typical_day(@years()) } else { @years().typical_day() }
+}
+
 // There's a link for each step after the witness's.
 pub fn links_of(puzzle: Puzzle, steps: [Step]) -> List<Link> {
   proved require puzzle.reading == :hopeful and puzzle.is_trail(steps)
   claim are_links_of(puzzle, steps, result)
   claim if puzzle.has_real_dates() { end_on_real_days(result) }
   claim every at, link in result {
-    if is_plainly_sure(puzzle, steps, at + 1) { link.is_sure }
+    if puzzle.gatherings.is_empty() and is_plainly_sure(puzzle, steps, at + 1) { link.is_sure }
   }
 
   claim if is_certain_trail(puzzle, steps) {
@@ -38,40 +61,20 @@ pub fn links_of(puzzle: Puzzle, steps: [Step]) -> List<Link> {
   deadlines = deadlines_of(puzzle, steps)
 
   // `heard_by` is when the teller is sure to have had the story, if the links so far did work.
-  var links = List<Link>(), heard_by: Int = puzzle.news.when.last
+  // `shown_from` also waits for what those links only suppose, so that certain days come in order.
+  var links = List<Link>(), heard_by: Int = puzzle.news.when.last, shown_from = heard_by
   for at in 1..steps.size {
-    invariant if at == 1 {
-      heard_by == puzzle.news.when.last
-    } else {
-      heard_by >= links[at - 2].years().first and links[at - 2].possible.last == deadlines[at - 1]
-    }
+    step = steps[at]
+    links.push(
+      if step.occasion is some(occasion) {
+        link_at(puzzle, steps, at, occasion, heard_by, shown_from, deadlines[at])
+      } else {
+        link_of(puzzle, steps, at, heard_by, shown_from, deadlines[at])
+      }
+    )
 
-    invariant at == 1 or heard_by <= together_until(puzzle, steps[at - 1], :hopeful)
-    invariant every done, link in links {
-      if is_plainly_sure(puzzle, steps, done + 1) { link.is_sure }
-    }
-
-    invariant if is_certain_trail(puzzle, steps) {
-      (every link in links { link.is_sure })
-        and heard_by <= max(
-          steps[at - 1].day,
-          puzzle.stays[steps[at - 1].heard_in].first_day(:certain, puzzle.memory_age),
-        )
-    }
-
-    invariant leave_time(puzzle.news.when, links) and puzzle.news.when.first <= steps[at - 1].day
-    invariant every link in links { link.years().first <= min(heard_by, deadlines[at - 1]) }
-    invariant if puzzle.has_real_dates() { end_on_real_days(links) }
-
-    // This is why an unmarked link always works.
-    invariant has_heard_by(puzzle, steps, at, heard_by)
-    invariant every done, link in links {
-      if link.is_sure { always_works(puzzle, steps, done + 1) }
-    }
-
-    links.push(link_of(puzzle, steps, at, heard_by, deadlines[at]))
-    heard_by =
-      min(surely_told_by(puzzle, steps[at], heard_by), together_until(puzzle, steps[at], :hopeful))
+    heard_by = told_by(puzzle, step, max(heard_by, waits_until(puzzle, steps, at)))
+    shown_from = told_by(puzzle, step, max(shown_from, surely_together_from(puzzle, step)))
   }
 
   links
@@ -143,7 +146,14 @@ pub spec fn shows_step(puzzle: Puzzle, before: Step, step: Step, link: Link) -> 
     }
 }
 
-fn link_of(puzzle: Puzzle, steps: [Step], at: Size, heard_by: Int, deadline: Int) -> Link {
+fn link_of(
+  puzzle: Puzzle,
+  steps: [Step],
+  at: Size,
+  heard_by: Int,
+  shown_from: Int,
+  deadline: Int,
+) -> Link {
   proved require puzzle.reading == :hopeful and 1 <= at < steps.size
   proved require puzzle.is_trail(steps) and has_heard_by(puzzle, steps, at, heard_by)
   proved require steps[at].day <= deadline <= together_until(puzzle, steps[at], :hopeful)
@@ -151,7 +161,7 @@ fn link_of(puzzle: Puzzle, steps: [Step], at: Size, heard_by: Int, deadline: Int
   claim if result.is_sure { always_works(puzzle, steps, at) }
   claim if puzzle.has_real_dates() and is_real(deadline) { is_real(result.years().last) }
   claim if result.certain is some(certain) {
-    certain.first == surely_told_by(puzzle, steps[at], heard_by)
+    certain.first == surely_told_by(puzzle, steps[at], shown_from)
   }
 
   step = steps[at]
@@ -161,9 +171,9 @@ fn link_of(puzzle: Puzzle, steps: [Step], at: Size, heard_by: Int, deadline: Int
   var doubts = List<Doubt>()
   if not is_sure {
     // Dates that could break the link all alone come first. Failing those, it takes two together.
-    doubts = doubts_within(puzzle, steps, at, heard_by)
+    doubts = doubts_within(puzzle, steps, at, shown_from)
     if doubts.is_empty() {
-      doubts = doubts_within(puzzle.read_as(:certain), steps, at, heard_by)
+      doubts = doubts_within(puzzle.read_as(:certain), steps, at, shown_from)
     }
   }
 
@@ -173,16 +183,70 @@ fn link_of(puzzle: Puzzle, steps: [Step], at: Size, heard_by: Int, deadline: Int
     listener: listener.person,
     place: listener.place,
     possible: Span { first: step.day, last: deadline },
-    certain: span_between(surely_told_by(puzzle, step, heard_by), until),
+    certain: span_between(surely_told_by(puzzle, step, shown_from), until),
     is_sure,
     doubts,
   }
 }
 
-// The day by which the teller needs the story. Anyone who was told it had it before they left that
-// home or any later one, so only a witness can move on too soon.
+// The same for a handover at a get-together, which is sure if any one of its times is.
+fn link_at(
+  puzzle: Puzzle,
+  steps: [Step],
+  at: Size,
+  occasion: Occasion,
+  heard_by: Int,
+  shown_from: Int,
+  deadline: Int,
+) -> Link {
+  step = steps[at]
+  (teller, listener) = (puzzle.stays[step.told_in], puzzle.stays[step.heard_in])
+  gathering = puzzle.gatherings[occasion.gathering]
+  is_sure = sure_times(puzzle, step, gathering, heard_by) is not none
+  certain = if sure_times(puzzle, step, gathering, shown_from) is some(sure) {
+    gathering.times.days_within(max(sure.first, step.day), min(sure.last, deadline))
+  } else {
+    none
+  }
+
+  // A link isn't blamed for the times that it only loses to a later one.
+  chances = gathering.times.spans[
+    occasion.time..gathering.times.count_begun(together_until(puzzle, step, :hopeful) + 1)
+  ]
+  Link {
+    teller: teller.person,
+    listener: listener.person,
+    place: gathering.place,
+    gathering: occasion.gathering,
+    times: gathering.times,
+    possible: Span { first: step.day, last: deadline },
+    certain,
+    is_sure,
+    doubts: if is_sure {
+      []
+    } else {
+      doubts_at(puzzle, gathering, chances, teller, listener, heard_by)
+    },
+  }
+}
+
+// The times that serve however the dates fall, if the teller had the story by `heard_by`.
+fn sure_times(puzzle: Puzzle, step: Step, gathering: Gathering, heard_by: Int) -> Span? {
+  gathering.times.whole_within(
+    max(heard_by, surely_together_from(puzzle, step)),
+    together_until(puzzle, step, :certain),
+  )
+}
+
+// Anyone who was told the story at home had it before they left that home or any later one. So only
+// a witness, or a guest who later moved, can have moved on too soon.
+fn may_move_first(puzzle: Puzzle, steps: [Step], at: Size) -> Bool {
+  at == 1 or (steps[at - 1].occasion is not none and not puzzle.stays[steps[at].told_in].is_last)
+}
+
+// The day by which the teller needs the story, for a handover at home.
 fn needed_by(puzzle: Puzzle, steps: [Step], at: Size, reading: Reading) -> Int {
-  if at == 1 { return together_until(puzzle, steps[at], reading) }
+  if may_move_first(puzzle, steps, at) { return together_until(puzzle, steps[at], reading) }
   puzzle.stays[steps[at].heard_in].last_day(reading)
 }
 
@@ -190,7 +254,8 @@ fn doubts_within(puzzle: Puzzle, steps: [Step], at: Size, heard_by: Int) -> List
   (teller, listener) = (puzzle.stays[steps[at].told_in], puzzle.stays[steps[at].heard_in])
   soonest = steps[at - 1].day
   heard = if puzzle.reading == :hopeful { soonest } else { heard_by }
-  var doubts = doubts_about(puzzle, teller, listener, if at == 1 { heard } else { 0 })
+  from = if may_move_first(puzzle, steps, at) { heard } else { 0 }
+  var doubts = doubts_about(puzzle, teller, listener, from, was_guest: at > 1)
     + doubts_about(puzzle, listener, teller, heard)
   if heard_by > max(needed_by(puzzle, steps, at, puzzle.reading), soonest) {
     doubts.push(:had_heard(teller.person))
@@ -215,24 +280,76 @@ fn deadlines_of(puzzle: Puzzle, steps: [Step]) -> List<Int> {
   var deadlines = List.filled(steps.size, 0)
   for at in reverse 1..steps.size {
     until = together_until(puzzle, steps[at], :hopeful)
-    deadlines[at] = min(until, deadlines.get(at + 1) else until)
+    next = deadlines.get(at + 1) else until
+    deadlines[at] = last_chance(
+      puzzle,
+      steps[at],
+      min(min(until, next), before_reuse(puzzle, steps, at, deadlines)),
+    )
   }
 
   deadlines
 }
 
-// The last day that a handover could have had to wait for.
+// If a later handover is at the same get-together, this one has to leave it a time of its own.
+fn before_reuse(puzzle: Puzzle, steps: [Step], at: Size, deadlines: [Int]) -> Int {
+  occasion = steps[at].occasion else return calendar.last_day
+  times = puzzle.gatherings[occasion.gathering].times
+  for later in at + 1..steps.size {
+    needed = times.count_over(deadlines[later])
+    if steps[later].occasion?.gathering == occasion.gathering and needed > occasion.time {
+      return times.spans[needed - 1].last
+    }
+  }
+
+  calendar.last_day
+}
+
+// The last day up to `until` that this step could be moved to.
+fn last_chance(puzzle: Puzzle, step: Step, until: Int) -> Int {
+  occasion = step.occasion else return until
+  puzzle.gatherings[occasion.gathering].times.days_within(step.day, until)?.last
+    else panic("the step's own day is one of them")
+}
+
+// The last day that a handover could have been on, if it had nothing to wait for after `ready`.
+fn told_by(puzzle: Puzzle, step: Step, ready: Int) -> Int {
+  until = together_until(puzzle, step, :hopeful)
+  occasion = step.occasion else return min(max(ready, step.day), until)
+  times = puzzle.gatherings[occasion.gathering].times
+  next = times.spans.get(times.count_begun(ready))?.last else until
+  last_chance(puzzle, step, min(max(next, step.day), until))
+}
+
+// The last day that a handover could have had to wait for, if the one before it worked. Its teller
+// was then old enough, and had come to the home where they heard it.
+fn waits_until(puzzle: Puzzle, steps: [Step], at: Size) -> Int {
+  step = steps[at]
+  if at == 1 { return surely_together_from(puzzle, step) }
+  (teller, listener) = (puzzle.stays[step.told_in], puzzle.stays[step.heard_in])
+  arrived = if step.told_in == steps[at - 1].heard_in { 0 } else { teller.arrived.last }
+  max(arrived, listener.first_day(:certain, puzzle.memory_age))
+}
+
+// The first day that's certain for a handover at home.
 fn surely_told_by(puzzle: Puzzle, step: Step, heard_by: Int) -> Int {
   max(max(heard_by, step.day), surely_together_from(puzzle, step))
 }
 
 fn surely_together_from(puzzle: Puzzle, step: Step) -> Int {
+  (teller, listener) = (puzzle.stays[step.told_in], puzzle.stays[step.heard_in])
+  if step.occasion is not none {
+    return both_old_enough(teller, listener, :certain, puzzle.memory_age)
+  }
+
   max(
-    puzzle.stays[step.told_in].first_day(:certain, puzzle.memory_age),
-    puzzle.stays[step.heard_in].first_day(:certain, puzzle.memory_age),
+    teller.first_day(:certain, puzzle.memory_age),
+    listener.first_day(:certain, puzzle.memory_age),
   )
 }
 
 pub fn together_until(puzzle: Puzzle, step: Step, reading: Reading) -> Int {
-  min(puzzle.stays[step.told_in].last_day(reading), puzzle.stays[step.heard_in].last_day(reading))
+  (teller, listener) = (puzzle.stays[step.told_in], puzzle.stays[step.heard_in])
+  occasion = step.occasion else return min(teller.last_day(reading), listener.last_day(reading))
+  both_alive_until(teller, listener, puzzle.gatherings[occasion.gathering], reading)
 }

@@ -2,7 +2,7 @@
 // dates together, so this one lists every whole world, with a real year for each date.
 import random
 import ./get_togethers { Gathering }
-import ./handover { Puzzle, Reading }
+import ./handover { Puzzle, Reading, Step }
 import ./model { Sketch, Tale, Vague, is_at_home, memory_age, real_years }
 import ./times { Times }
 
@@ -128,6 +128,11 @@ pub fn Saga.puzzle(self, reading: Reading) -> Puzzle {
 
 // Where two people talk: in one home of each, or at a party.
 pub type Venue = homes(Size, Size) | party(Size)
+
+pub fn venue_of(puzzle: Puzzle, step: Step) -> Venue {
+  if step.occasion is some(occasion) { return :party(occasion.gathering) }
+  :homes(puzzle.stays[step.told_in].home, puzzle.stays[step.heard_in].home)
+}
 
 pub fn Saga.venues(self, teller: Size, listener: Size) -> List<Venue> {
   var venues = List<Venue>()

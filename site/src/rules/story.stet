@@ -1,7 +1,8 @@
 // What became of one event's story in one family.
-import ./calendar { Day, is_real }
+import ./calendar { Day, is_real, span_between }
 import ./chain { Chain, find_chain, has_true_marks, is_fair }
 import ./family { Event, is_same_place }
+import ./get_togethers { Gathering }
 import ./handover { MemoryAge, News, Puzzle, Stay, Step, are_stays_of, are_whole_lives }
 import ./links { leave_time }
 import ./lives { Lives, is_number_of }
@@ -59,13 +60,20 @@ pub fn Story.of(event: Event, lives: Lives, memory_age: MemoryAge, today: Day) -
 // These don't limit a search. They only say which are short enough for the page to wait for.
 const quick_stays = 400
 const quick_rounds = 16
+const quick_pairs = quick_stays * quick_stays
 
 // Whether `Story.of` takes only a few short passes. Finding that out is always quick too.
 pub fn is_quick(event: Event, lives: Lives, memory_age: MemoryAge, today: Day) -> Bool {
   puzzle = puzzle_for(event, lives, memory_age, today)
   puzzle.stays.size <= quick_stays
+    and puzzle.gatherings.sum(it => pairs_at(it, puzzle)) <= quick_pairs
     and search.needs_no_retries(puzzle, quick_rounds)
     and search.needs_no_retries(puzzle.read_as(:certain), quick_rounds)
+}
+
+// In one round, each guest may tell each other from every stay that they could have heard it in.
+fn pairs_at(gathering: Gathering, puzzle: Puzzle) -> Int {
+  puzzle.stays.count(stay => gathering.guests.has(stay.person)) * gathering.guests.size
 }
 
 spec fn could_reach(puzzle: Puzzle, person: Size) -> Bool {
@@ -75,7 +83,7 @@ spec fn could_reach(puzzle: Puzzle, person: Size) -> Bool {
 fn puzzle_for(event: Event, lives: Lives, memory_age: MemoryAge, today: Day) -> Puzzle {
   claim are_stays_of(result.stays, lives.lives.map(by_town)) and are_whole_lives(result.stays)
   claim result.listener == 0 and result.memory_age == memory_age and result.reading == :hopeful
-  claim result.news.when == event.days(today)
+  claim result.news.when == event.days(today) and result.gatherings == lives.gatherings
   claim if is_real(today) and lives.have_real_dates() { result.has_real_dates() }
 
   claim (result.news.place is none) == event.place.is_blank()
@@ -93,7 +101,14 @@ fn puzzle_for(event: Event, lives: Lives, memory_age: MemoryAge, today: Day) -> 
   }
 
   news = News { when: event.days(today), place }
-  Puzzle { stays: handover.stays_of(lives.lives), news, listener: 0, memory_age, reading: :hopeful }
+  Puzzle {
+    stays: handover.stays_of(lives.lives),
+    news,
+    listener: 0,
+    memory_age,
+    reading: :hopeful,
+    gatherings: lives.gatherings,
+  }
 }
 
 fn dead_end(puzzle: Puzzle) -> DeadEnd {
@@ -101,7 +116,8 @@ fn dead_end(puzzle: Puzzle) -> DeadEnd {
   if not own_stays.any(stay => puzzle.is_old_enough(stay, stay.died.last)) { return :too_young }
 
   last = last_bearer(puzzle) else return :no_witness
-  if own_stays.all(stay => stay.place is none) { :no_home } else { :lost(last) }
+  is_guest = puzzle.gatherings.any(it => it.guests.has(puzzle.listener))
+  if own_stays.all(stay => stay.place is none) and not is_guest { :no_home } else { :lost(last) }
 }
 
 // The last home of whoever could have known the story latest. One pass rules most people out, but
@@ -135,21 +151,24 @@ pub fn likely_days(chain: Chain) -> List<Day> {
     every day in result { is_real(day) }
   }
 
-  spans = [chain.seen] + chain.links.map(link => link.years())
-  var days = List<Day>()
-  for at, span in spans {
-    invariant days.size == at
-      and if leave_time(chain.seen, chain.links) {
-        every done, day in days {
-          spans[done].has(day)
-            and (done == 0 or days[done - 1] <= day)
-            and every later in done..spans.size { day <= spans[later].last }
-        }
-      }
-
-    deadline = spans[at..].map(later => later.last).min() else span.last
-    days.push(min(max(span.typical_day(), days.last() else 0), deadline))
+  latest = latest_days(chain) else panic("each link leaves time for the next")
+  var days: List<Day> = [min(chain.seen.typical_day(), latest[0])]
+  for at, link in chain.links {
+    from = min(max(link.typical_day(), days[at]), latest[at + 1])
+    days.push(link.days_between(from, latest[at + 1])?.first else panic("its latest day would do"))
   }
 
+  days
+}
+
+// The last day for the event, and for each link, that leaves a day for each link after it.
+fn latest_days(chain: Chain) -> List<Day>? {
+  var days = List.filled(chain.links.size + 1, Day(0)), deadline: Day = calendar.last_day
+  for at in reverse 0..chain.links.size {
+    deadline = (try chain.links[at].days_between(0, deadline)).last
+    days[at + 1] = deadline
+  }
+
+  days[0] = (try span_between(chain.seen.first, min(chain.seen.last, deadline))).last
   days
 }

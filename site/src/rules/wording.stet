@@ -59,7 +59,7 @@ pub fn meeting_text(album: Album, gathering: Size?, place: Size?, years: Span) -
 }
 
 pub fn shared_years_text(album: Album, link: Link) -> Text {
-  "{album.lives.place_name(link.place)}, {link.years().years_text()}"
+  meeting_text(album, link.gathering, link.place, link.years())
 }
 
 pub fn handover_text(album: Album, link: Link, day: Day) -> Text {
