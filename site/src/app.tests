@@ -8,6 +8,7 @@ test "the help gives the rules as they stand" {
   tab.type("Remembers from age", "7")
   tab.click("How it works")
   expect tab.is_visible("both are at least 7, so they can remember it,")
+  expect tab.is_visible("they live in the same place, or are guests at the same get-together,")
   tab.click("Got it")
   expect tab.count(css("dialog")) == 0
 }

@@ -86,14 +86,14 @@ pub fn dead_end_text(album: Album, dead_end: DeadEnd, event: Event, memory_age: 
   match dead_end {
     :too_young =>
       "You aren’t {memory_age} yet, so nobody can have told you a story that you’d remember."
-    :no_home => "Nobody can meet you until you say where you live. Pick your name, and then Change."
+    :no_home => "Nobody can meet you until you say where you live, or add a get-together that you were at. To say where, pick your name, and then Change."
     :no_witness if event.place.is_blank() =>
       "Nobody here was alive then and old enough to remember. Can you find an older relative?"
     :no_witness => "Nobody here was in {event.place} then and old enough to remember. Can you find someone who was?"
     :lost(stay) => {
       bearer = album.relatives[stay.person]
       place = if stay.place is none { "" } else { " in {album.lives.place_name(stay.place)}" }
-      "The last person who could have known it is {bearer.name}{place}. Is a relative or a move missing?"
+      "The last person who could have known it is {bearer.name}{place}. Is a relative, a move or a get-together missing?"
     }
   }
 }

@@ -15,12 +15,18 @@ pub view Help() {
       <h3>"A story can be handed over when"</h3>
       <ul>
         <li>"both people are alive,"</li>
-        <li>"they live in the same place,"</li>
+        <li>"they live in the same place, or are guests at the same get-together,"</li>
         <li>"both are at least {telling.memory_age}, so they can remember it,"</li>
         <li>"and the teller has already seen it or heard it."</li>
       </ul>
       <p>
         "That shows that they " <em>"could"</em> " have passed it on. To find out if they did, ask!"
+      </p>
+      <h3>"Get-togethers"</h3>
+      <p>
+        "Add a wedding, a visit or every Christmas under the story. "
+        "Every guest was at a one-off, which is a diamond on their bars. "
+        "Guests came to a yearly one whenever they were alive, and it’s a row of dots."
       </p>
       <h3>"When we aren’t sure"</h3>
       <p>

@@ -158,7 +158,7 @@ view MoveFields(edit moves: List<MoveEntry>, places: [Text], problem: Problem?) 
     <button type="button" class="small" disabled={@moves.size >= max_moves} on.click={add()}>
       <Icon name={icons.plus}/>"Add a move"
     </button>
-    <span class="hint">"A visit is a move there and a move back."</span>
+    <span class="hint">"For a visit or a wedding, add a get-together under the story."</span>
   </div>
 }
 
