@@ -19,7 +19,7 @@ been tried only in Chromium.
 - **Choose an event,** or add one. A red thread shows the chain, and each numbered handover zooms to
   the years that the two people shared. **Play** follows the story down to today.
 - **Add a get-together,** under the story, for a wedding, a visit or every Christmas. Pick one there to
-  change it. On a guest's bar, a one-off is a diamond and a yearly one is a row of dots.
+  change it. On a guest's bar, a one-off is a diamond and a yearly one is a line of dots.
 - **Pick a name** to see everyone that person could have met, or to change their details.
 - The **⋯** menu prints the page, and saves or opens a family as a file.
 

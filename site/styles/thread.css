@@ -1,6 +1,6 @@
 .plot .lane { scroll-margin-block: calc(var(--ruler-height) + 20px) 20px }
 .life { transition: opacity 0.3s }
-.is-bystander .life { opacity: 0.5 }
+.is-bystander :is(.life, .gathering) { opacity: 0.5 }
 .is-bearer .age { border-color: var(--thread); background: var(--thread); color: var(--paper) }
 
 /* The thread runs along the foot of each bar, so that it doesn't cross out the place names. */

@@ -98,6 +98,31 @@
   opacity: 0.85;
 }
 
+/* Get-togethers sit on the top edge of a bar, clear of its place names and of the thread. */
+.gathering { position: absolute; top: calc(50% - var(--bar-height) / 2 - 4px); z-index: 1; height: 6px }
+
+/* Where the years are too close for their dots to show, the line that joins them still does. */
+.gathering.yearly {
+  background:
+    radial-gradient(circle closest-side, var(--ink) 85%, transparent) 0 0 / calc(100% / var(--count)) 100%,
+    linear-gradient(var(--faint-ink) 0 0) center / calc(100% - 100% / var(--count)) 1px no-repeat;
+}
+
+.gathering.one-off { z-index: 2; background: linear-gradient(var(--faint-ink) 0 0) center / 100% 1px no-repeat }
+
+.gathering.one-off::after {
+  position: absolute;
+  top: 50%;
+  left: 50%;
+  width: 8px;
+  height: 8px;
+  translate: -50% -50%;
+  rotate: 45deg;
+  border: 1px solid var(--paper);
+  background: var(--ink);
+  content: "";
+}
+
 .overview {
   display: grid;
   grid-template-columns: var(--names-width) minmax(0, 1fr);

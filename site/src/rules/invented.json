@@ -53,5 +53,11 @@
     {"id": 4, "title": "The Titanic’s last stop", "when": "11 April 1912", "place": "Cobh"},
     {"id": 5, "title": "The molasses flood", "when": "15 January 1919", "place": "Boston"},
     {"id": 6, "title": "The Moon landing", "when": "20 July 1969"}
+  ],
+  "get_togethers": [
+    {"id": 1, "name": "Rose’s wedding", "place": "Liverpool", "when": "June 1979",
+     "guests": [8, 9, 10]},
+    {"id": 2, "name": "Christmas", "place": "Toronto", "when": "25 December 2011",
+     "repeat": "still_going", "guests": [1, 2, 3, 4, 8, 9]}
   ]
 }

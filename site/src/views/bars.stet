@@ -1,6 +1,8 @@
 // A life as a bar, colored by where it was lived, and striped where its dates are vague.
-import ../rules/calendar { Span }
+import ../rules/calendar { Span, year_length }
 import ../rules/life { Life }
+import ../rules/times { Times }
+import ../rules/wording
 import ../state/library
 import ../state/viewing
 
@@ -24,6 +26,49 @@ pub view LifeBar(life: Life) {
   for at, date in life.homes.map(home => home.arrived) + [life.died] key at {
     if not date.is_one_day() { <Stretch days={date} class="vague"/> }
   }
+}
+
+// Along the top of a guest's bar, a diamond for each one-off and a dot for each time of a yearly
+// one.
+pub view GatheringMarks(person: Size, life: Life) {
+  for at, gathering in library.album.lives.gatherings key at {
+    if not gathering.guests.has(person) { continue }
+    days = gathering.times.days_within(life.born.first, life.died.last) else continue
+    label = wording.meeting_text(library.album, at, gathering.place, days)
+    if gathering.is_one_off {
+      <Stretch
+        days={days}
+        class="gathering one-off"
+        role="img"
+        aria-label={label}
+        data-tip={label}
+      />
+    } else {
+      <Dots times={gathering.times} days={days} label={label}/>
+    }
+  }
+}
+
+// One box has all the dots that are in sight, a year apart, since there may be thousands of them.
+view Dots(times: Times, days: Span, label: Str) {
+  frame = viewing.frame
+  from = times.count_over(max(days.first, frame.day_at(0.0) - year_length))
+  to = times.count_begun(min(days.last, frame.day_at(1.0) + year_length) + 1)
+
+  if from >= to { return }
+
+  end = times.spans[to - 1].middle() + year_length / 2
+  left = frame.percent(end - (to - from) * year_length)
+
+  <div
+    class="gathering yearly"
+    role="img"
+    aria-label={label}
+    data-tip={label}
+    style.left="{left}%"
+    style.width="{frame.percent(end) - left}%"
+    style.--count="{to - from}"
+  ></div>
 }
 
 // A box that covers these days across the timeline, if any of them are in sight.

@@ -26,7 +26,7 @@ pub view Help() {
       <p>
         "Add a wedding, a visit or every Christmas under the story. "
         "Every guest was at a one-off, which is a diamond on their bars. "
-        "Guests came to a yearly one whenever they were alive, and it’s a row of dots."
+        "Guests came to a yearly one whenever they were alive, and it’s a line with a dot for each year."
       </p>
       <h3>"When we aren’t sure"</h3>
       <p>

@@ -6,7 +6,7 @@ import ../state/library
 import ../state/panel
 import ../state/telling
 import ../state/viewing
-import ./bars { LifeBar }
+import ./bars { GatheringMarks, LifeBar }
 import ./cursor { AgeTag, CursorFlag, CursorLine, DateField }
 import ./overview { Overview }
 import ./person_panel { MeetingMarks }
@@ -74,6 +74,7 @@ view Lane(relative: Relative) {
     data-name={relative.name}
   >
     <div class="life"><LifeBar life={relative.life}/></div>
+    <GatheringMarks person={relative.index} life={relative.life}/>
     if panel.tab == :person { <MeetingMarks person={relative.index}/> }
     <AgeTag life={relative.life}/>
   </div>

@@ -38,3 +38,22 @@ test "a bar runs from birth to death, changes color at a move, and is striped wh
   expect tab.attribute(in_lane("Bridget Flynn", ".is-last"), "data-color")
     == tab.attribute(in_lane("Nora Keane", ".is-first"), "data-color")
 }
+
+test "a get-together is on just its guests' bars, while they were alive, and above the homes" {
+  tab = open_tab("/")
+  expect tab.count(css(".one-off")) == 3 and tab.count(css(".yearly")) == 6
+  expect tab.attribute(in_lane("Frank Doyle", ".one-off"), "aria-label")
+    == "Rose’s wedding, Liverpool, 1979"
+  expect covers(tab, in_lane("Frank Doyle", ".one-off"), 1979.42, 1979.5)
+
+  // Each dot is in the middle of a year's width.
+  expect tab.attribute(in_lane("Rose Walsh", ".yearly"), "aria-label")
+    == "Christmas, Toronto, 2011–2018"
+  expect covers(tab, in_lane("Rose Walsh", ".yearly"), 2011.48, 2019.48)
+  expect covers(tab, in_lane("Theo Okafor", ".yearly"), 2023.48, 2027.48)
+  (dots, home) = (
+    tab.bounding_box(in_lane("Rose Walsh", ".yearly")),
+    tab.bounding_box(in_lane("Rose Walsh", ".home")),
+  )
+  expect dots.y + dots.height <= home.y + 2.5
+}
