@@ -1,6 +1,6 @@
 // Ways for page tests to fill the page in, and to read it back.
 import json
-import test_tabs { BrowserTab, css, open_blank_tab }
+import test_tabs { BoundingBox, BrowserTab, css, open_blank_tab }
 import ./rules/dates { When, read_date }
 import ./rules/family { Death, Event, Family, GetTogether, Move, Person }
 
@@ -23,6 +23,13 @@ pub fn x_of(tab: BrowserTab, year: F64) -> F64 {
 pub fn covers(tab: BrowserTab, target: Str, from: F64, to: F64) -> Bool {
   box = tab.bounding_box(target)
   (box.x - x_of(tab, from)).abs() < 1.5 and (box.x + box.width - x_of(tab, to)).abs() < 1.5
+}
+
+pub fn overlap(a: BoundingBox, b: BoundingBox) -> Bool {
+  a.x + 0.1 < b.x + b.width
+    and b.x + 0.1 < a.x + a.width
+    and a.y < b.y + b.height
+    and b.y < a.y + a.height
 }
 
 pub fn go_to(tab: BrowserTab, date: Str) {

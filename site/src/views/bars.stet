@@ -1,5 +1,6 @@
 // A life as a bar, colored by where it was lived, and striped where its dates are vague.
 import ../rules/calendar { Span, year_length }
+import ../rules/frame { Band }
 import ../rules/life { Life }
 import ../rules/times { Times }
 import ../rules/wording
@@ -13,19 +14,39 @@ pub view LifeBar(life: Life) {
     // A move is drawn in the middle of the days that it could have been on.
     first = if at == 0 { home.arrived.first } else { home.arrived.middle() }
     last = if at + 1 == life.homes.size { home.left.last } else { home.left.middle() }
+    days = Span { first, last: max(first, last) }
     <Stretch
-      days={Span { first, last: max(first, last) }}
+      days={days}
       class="home"
       class.is-first={at == 0 and viewing.frame.shows(first)}
       class.is-last={at + 1 == life.homes.size and viewing.frame.shows(last)}
       data-color={color_of(home.place)}
     >
-      if home.place is not none { <span>{library.album.lives.place_name(home.place)}</span> }
+      if home.place is not none and viewing.frame.band(days) is some(band) {
+        <PlaceName name={library.album.lives.place_name(home.place)} band={band}/>
+      }
     </Stretch>
   }
   for at, date in life.homes.map(home => home.arrived) + [life.died] key at {
     if not date.is_one_day() { <Stretch days={date} class="vague"/> }
   }
+}
+
+// There's room for any name in this much of the frame, in percent.
+const ample_width = 35.0
+
+// If its lane has an age tag, the style sheet keeps the name to one side of that.
+view PlaceName(name: Str, band: Band) {
+  live before_tag = viewing.frame.percent(viewing.cursor) - band.left
+
+  <div
+    class="place"
+    class.is-after-tag={@before_tag < min(band.width / 2.0, ample_width)}
+    style.--start="{band.left}"
+    style.--width="{band.width}"
+  >
+    <span>{name}</span>
+  </div>
 }
 
 // Along the top of a guest's bar, a diamond for each one-off and a dot for each time of a yearly

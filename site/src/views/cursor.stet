@@ -5,7 +5,7 @@ import ../rules/life { Life }
 import ../state/library
 import ../state/viewing
 
-live left = viewing.frame.percent(viewing.cursor)
+pub live left = viewing.frame.percent(viewing.cursor)
 live is_in_sight = viewing.frame.shows(viewing.cursor)
 
 // The cursor's date, which can be typed over, and how many people were alive then.
@@ -79,13 +79,21 @@ pub view CursorLine() {
   if @is_in_sight { <div class="cursor-line" style.left="{@left}%"></div> }
 }
 
-// A question mark says that they may not have been alive at all.
+// What someone's age tag says, if they have one. A question mark says that they may not have been
+// alive at all.
+pub fn age_text(life: Life) -> Text? {
+  if not (@is_in_sight and life.may_be_alive(viewing.cursor)) { return none }
+  "{life.ages(viewing.cursor).text()}{if life.presence(viewing.cursor) == :alive { "" } else { "?" }}"
+}
+
 pub view AgeTag(life: Life) {
-  if @is_in_sight and life.may_be_alive(viewing.cursor) {
-    is_sure = life.presence(viewing.cursor) == :alive
-    <span class="age" class.is-maybe={not is_sure} style.--across="{@left}%">
-      {life.ages(viewing.cursor).text()}
-      if not is_sure { "?" }
+  if age_text(life) is some(text) {
+    <span
+      class="age"
+      class.is-maybe={life.presence(viewing.cursor) != :alive}
+      style.--across="{@left}%"
+    >
+      {text}
     </span>
   }
 }

@@ -1,5 +1,5 @@
 import test_tabs { css, open_tab }
-import ../helpers { go_to, in_lane, point_at_year, x_of }
+import ../helpers { go_to, in_lane, overlap, point_at_year, x_of }
 
 with test_tabs
 
@@ -60,4 +60,20 @@ test "a date that can't be shown is explained, and the cursor stays put" {
 
   go_to(tab, "1769")
   expect tab.texts(css(".headcount")) == ["Maybe 1 person alive"]
+}
+
+test "an age tag never covers the name of a place" {
+  set_time_limit(120s)
+  tab = open_tab("/")
+  expect tab.texts(in_lane("Patrick Joyce", ".home")) == ["Killala", "Galway"]
+  for width in [1280, 390] {
+    tab.resize(width, 800)
+    for date in ["6 January 1839", "1825", "1905", "1945", "1995", "1 March 2027"] {
+      go_to(tab, date)
+      tags = tab.bounding_boxes(css(".age"))
+      for name in tab.bounding_boxes(css(".place")).filter(it => it.width >= 1.0) {
+        expect (width, date, tags.count(tag => overlap(tag, name))) == (width, date, 0)
+      }
+    }
+  }
 }
