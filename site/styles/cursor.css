@@ -14,12 +14,17 @@
 
 .plot { cursor: ew-resize; outline: none; touch-action: pan-y }
 
+.ruler {
+  --flag-at: clamp(var(--flag-width) / 2, var(--across) * 1cqw, 100cqw - var(--flag-width) / 2);
+  container: ruler / inline-size;
+}
+
 .flag {
   position: absolute;
   bottom: 0;
-  left: clamp(25px, var(--across), 100% - 25px);
+  left: var(--flag-at);
   z-index: 2;
-  width: 50px;
+  width: var(--flag-width);
   translate: -50%;
   border-radius: 7px;
   background: var(--ink);

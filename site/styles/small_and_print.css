@@ -22,7 +22,7 @@
 }
 
 @media screen and (width < 560px) {
-  .timeline { --names-width: 124px }
+  .timeline { --names-width: 124px; --flag-width: 40px }
   .tick.minor, .masthead .primary .words { display: none }
   .name { padding-inline: 5px 2px }
   .name strong { font-size: 0.76rem }

@@ -52,8 +52,9 @@
 .pin {
   position: absolute;
   top: 2px;
+  left: var(--narrow);
   display: block;
-  width: 20px;
+  width: 15px;
   height: 24px;
   min-height: 0;
   padding: 0;
@@ -64,7 +65,10 @@
   text-align: center;
 }
 
-.pin[aria-pressed="true"] { z-index: 1; background: none; color: var(--thread); font-size: 1.35rem }
+@container ruler (width >= 340px) { .pin { left: var(--medium) } }
+@container ruler (width >= 600px) { .pin { left: var(--wide) } }
+
+.pin[aria-pressed="true"] { z-index: 1; display: flex; justify-content: center; background: none; color: var(--thread); font-size: 1.35rem }
 
 .handover-card { cursor: zoom-in }
 .handover-card > svg { color: var(--faint-ink) }

@@ -1,6 +1,7 @@
 .timeline {
   --ruler-height: 50px;
   --bar-height: 18px;
+  --flag-width: 50px;
   --names-width: 178px;
   --least-row-height: 32px;
   display: flex;
@@ -52,7 +53,17 @@
   background: var(--paper);
 }
 
-.tick { position: absolute; bottom: 2px; translate: -50%; color: var(--faint-ink); font-size: 0.75rem }
+/* A year that the cursor's flag would cut shrinks to nothing. */
+.tick {
+  --from-flag: max(var(--at) * 1cqw - var(--flag-at), var(--flag-at) - var(--at) * 1cqw);
+  position: absolute;
+  bottom: 2px;
+  left: calc(var(--at) * 1%);
+  translate: -50%;
+  color: var(--faint-ink);
+  font-size: clamp(0px, (var(--from-flag) - var(--flag-width) / 2 - 0.9rem) * 1e6, 0.75rem);
+}
+
 .gridline { position: absolute; inset-block: 0; border-left: 1px solid var(--rule); opacity: 0.6 }
 
 .name {
@@ -114,7 +125,7 @@
 .gathering.yearly {
   background:
     radial-gradient(circle closest-side, var(--ink) 85%, transparent) 0 0 / calc(100% / var(--count)) 100%,
-    linear-gradient(var(--faint-ink) 0 0) center / calc(100% - 100% / var(--count)) 1px no-repeat;
+    linear-gradient(var(--faint-ink) 0 0) center / calc(100% - 100% / var(--count)) 2px no-repeat;
 }
 
 .gathering.one-off { z-index: 2; background: linear-gradient(var(--faint-ink) 0 0) center / 100% 1px no-repeat }

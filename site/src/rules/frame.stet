@@ -87,3 +87,25 @@ pub fn Frame.ticks(self) -> List<Tick> {
 
   ticks
 }
+
+// Moves places that are in order just enough to leave this gap between them, all in percent. The
+// one at `fixed` stays where it is, and the gap is less if they wouldn't all fit.
+pub fn spread_out(places: [F64], least_gap: F64, fixed: Size?) -> List<F64> {
+  gap = min(least_gap, 100.0 / F64(places.size + 1))
+
+  // With the gaps taken out, they only have to be in order.
+  packed = List.filled_by(places.size, at => places[at] - F64(at) * gap)
+  var pushed_on = copy packed, pushed_back = copy packed
+  for at in 1..packed.size { pushed_on[at] = max(pushed_on[at], pushed_on[at - 1]) }
+  for at in reverse 1..packed.size {
+    pushed_back[at - 1] = min(pushed_back[at - 1], pushed_back[at])
+  }
+
+  List.filled_by(places.size, at => {
+    var place =
+      ((pushed_on[at] + pushed_back[at]) / 2.0).clamp(0.0, 100.0 - F64(places.size - 1) * gap)
+    if fixed is some(anchor) and at <= anchor { place = min(place, packed[anchor]) }
+    if fixed is some(anchor) and at >= anchor { place = max(place, packed[anchor]) }
+    place + F64(at) * gap
+  })
+}

@@ -39,3 +39,7 @@ test "no run of zooms and pans loses the family" (moves: List<(u8, u8, i8)>) {
     expect frame.width() >= least_width - 0.001
   }
 }
+
+expect spread_out([10.0, 50.0, 51.0, 52.0], 5.0, none) == [10.0, 46.0, 51.0, 56.0]
+expect spread_out([10.0, 50.0, 51.0, 52.0], 5.0, 1) == [10.0, 50.0, 55.0, 60.0]
+expect spread_out([99.0, 100.0], 5.0, none) == [95.0, 100.0]

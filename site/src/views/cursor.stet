@@ -57,8 +57,6 @@ fn headcount() -> Text {
 
 // The flag waits at the ruler's edge while the cursor is out of sight.
 pub view CursorFlag() {
-  live across = @left.clamp(0.0, 100.0)
-
   <div
     class="flag"
     class.is-away={not @is_in_sight}
@@ -69,7 +67,6 @@ pub view CursorFlag() {
     aria-valuemax={library.today}
     aria-valuenow={viewing.cursor}
     aria-valuetext={day_text(viewing.cursor)}
-    style.--across="{@across}%"
   >
     "{calendar.year_of(viewing.cursor)}"
   </div>

@@ -1,6 +1,7 @@
 // The story's red thread, drawn over the lives that it passes through.
 import ../rules/calendar { Day }
 import ../rules/chain { Chain }
+import ../rules/frame { spread_out }
 import ../rules/links { Link }
 import ../rules/wording
 import ../state/library
@@ -97,18 +98,27 @@ view Knot(at: Size, link: Link, day: Day) {
   </button>
 }
 
-// A pin on the ruler for each event. The chosen one is where the thread starts.
+// A pin on the ruler for each event. The chosen one is where the thread starts, and the rest make
+// room for each other. That takes a bigger share of a narrow ruler, so the style sheet picks which.
 pub view EventPins() {
-  for happening in telling.events {
-    day = telling.day_for(happening)
-    if not viewing.frame.shows(day) { continue }
-    is_chosen = happening.id == telling.event?.id
+  live shown = telling.events
+    .filter(it => viewing.frame.shows(telling.day_for(it)))
+    .sorted_by(it => telling.day_for(it))
+  live chosen = @shown.find_where(it => it.id == telling.event?.id)
+  live places = @shown.map(it => across(telling.day_for(it)))
+  live narrow = spread_out(@places, 7.5, @chosen)
+  live medium = spread_out(@places, 4.5, @chosen)
+  live wide = spread_out(@places, 2.5, @chosen)
+
+  for at, happening in @shown {
     <button
       class="pin plain"
       aria-label="{happening.title} on the timeline"
-      aria-pressed={is_chosen}
+      aria-pressed={at == @chosen}
       data-tip={happening.title}
-      style.left="{across(day)}%"
+      style.--narrow="{@narrow[at]}%"
+      style.--medium="{@medium[at]}%"
+      style.--wide="{@wide[at]}%"
       on.pointerdown={event.stop_propagation()}
       on.click={panel.show_event(happening.id)}
     >

@@ -104,12 +104,12 @@ view Name(relative: Relative) {
 }
 
 view Ruler() {
-  <div class="ruler">
+  <div class="ruler" style.--across="{cursor.left.clamp(0.0, 100.0)}">
     for tick in viewing.frame.ticks() {
       left = viewing.frame.percent(tick.day)
       // A label at the very edge would be cut in half.
       if 2.0 < left < 98.0 {
-        <span class="tick" class.minor={not tick.is_major} style.left="{left}%">{tick.label}</span>
+        <span class="tick" class.minor={not tick.is_major} style.--at="{left}">{tick.label}</span>
       }
     }
     <EventPins/>

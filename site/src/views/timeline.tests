@@ -1,5 +1,5 @@
 import test_tabs { css, open_tab }
-import ../helpers { covers, in_lane }
+import ../helpers { covers, go_to, in_lane, overlap }
 
 with test_tabs
 
@@ -56,4 +56,21 @@ test "a get-together is on just its guests' bars, while they were alive, and abo
     tab.bounding_box(in_lane("Rose Walsh", ".home")),
   )
   expect dots.y + dots.height <= home.y + 2.5
+}
+
+test "on any screen, the flag cuts no year and the stars are apart" {
+  set_time_limit(120s)
+  tab = open_tab("/")
+  for width in [360, 390, 700, 1280] {
+    tab.resize(width, 800)
+    pins = tab.bounding_boxes(css(".pin"))
+    expect pins.size == 6 and pins.all(pin => pins.count(other => overlap(pin, other)) == 1)
+    for date in ["1839", "1850", "2026"] {
+      go_to(tab, date)
+      years = tab.bounding_boxes(css(".tick")).filter(it => it.width > 0.0)
+      flag = tab.bounding_box(css(".flag"))
+      expect (width, date, years.size >= 3, years.any(it => overlap(it, flag)))
+        == (width, date, true, false)
+    }
+  }
 }
