@@ -99,14 +99,14 @@
 .place { position: absolute; inset: 0; z-index: 1; container-type: inline-size; overflow: hidden; text-overflow: ellipsis }
 
 /* Here 100% is the home's width, and --unit is a hundredth of the timeline's. */
-.has-tag .place {
+.place.is-by-tag {
   --unit: 100% / var(--width);
   --tag: clamp(25px, var(--tag-at) * var(--unit), 100 * var(--unit) - 25px) - var(--start) * var(--unit);
   --reach: max(14px, 8px + var(--tag-letters) * 3.7px);
 }
 
-.has-tag .place.is-after-tag { left: max(0px, var(--tag) + var(--reach)) }
-.has-tag .place:not(.is-after-tag) { right: max(0px, 100% - (var(--tag)) + var(--reach)) }
+.place.is-after-tag { left: max(0px, var(--tag) + var(--reach)) }
+.place.is-by-tag:not(.is-after-tag) { right: max(0px, 100% - (var(--tag)) + var(--reach)) }
 
 .home.is-first { border-start-start-radius: 5px; border-end-start-radius: 5px }
 .home.is-last { border-start-end-radius: 5px; border-end-end-radius: 5px }

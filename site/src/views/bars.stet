@@ -6,10 +6,13 @@ import ../rules/times { Times }
 import ../rules/wording
 import ../state/library
 import ../state/viewing
+import ./cursor
 
 const place_colors = 10
 
 pub view LifeBar(life: Life) {
+  live tag = cursor.age_text(life)
+
   for at, home in life.homes key at {
     // A move is drawn in the middle of the days that it could have been on.
     first = if at == 0 { home.arrived.first } else { home.arrived.middle() }
@@ -23,7 +26,7 @@ pub view LifeBar(life: Life) {
       data-color={color_of(home.place)}
     >
       if home.place is not none and viewing.frame.band(days) is some(band) {
-        <PlaceName name={library.album.lives.place_name(home.place)} band={band}/>
+        <PlaceName name={library.album.lives.place_name(home.place)} band={band} tag={@tag}/>
       }
     </Stretch>
   }
@@ -32,18 +35,24 @@ pub view LifeBar(life: Life) {
   }
 }
 
-// There's room for any name in this much of the frame, in percent.
-const ample_width = 35.0
+// Even on a phone, any name or age tag fits in this much of the frame, in percent.
+const ample_width = 30.0
 
-// If its lane has an age tag, the style sheet keeps the name to one side of that.
-view PlaceName(name: Str, band: Band) {
-  live before_tag = viewing.frame.percent(viewing.cursor) - band.left
+// The style sheet keeps a name to one side of an age tag. Most are far from theirs, or have no room
+// to show anyway, and leaving those alone keeps the cursor quick.
+view PlaceName(name: Str, band: Band, tag: Text?) {
+  live before_tag = cursor.left - band.left
+  live is_near = band.width > 1.0 and -ample_width < @before_tag < band.width + ample_width
+  live letters = if @is_near { tag?.char_count() } else { none }
 
   <div
     class="place"
-    class.is-after-tag={@before_tag < min(band.width / 2.0, ample_width)}
+    class.is-by-tag={@letters is not none}
+    class.is-after-tag={@letters is not none and @before_tag < min(band.width / 2.0, ample_width)}
     style.--start="{band.left}"
     style.--width="{band.width}"
+    style.--tag-at="{if @letters is none { 0.0 } else { cursor.left }}"
+    style.--tag-letters="{@letters else 0}"
   >
     <span>{name}</span>
   </div>

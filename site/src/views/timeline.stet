@@ -7,7 +7,7 @@ import ../state/panel
 import ../state/telling
 import ../state/viewing
 import ./bars { GatheringMarks, LifeBar }
-import ./cursor { AgeTag, CursorFlag, CursorLine, DateField, age_text }
+import ./cursor { AgeTag, CursorFlag, CursorLine, DateField }
 import ./overview { Overview }
 import ./person_panel { MeetingMarks }
 import ./surface { Surface }
@@ -65,7 +65,6 @@ view Nudge(is_alone: Bool) {
 
 view Lane(relative: Relative) {
   live is_bystander = panel.featured is some(people) and not people.has(relative.index)
-  live tag_letters = age_text(relative.life)?.char_count() else 0
 
   <div
     id="lane-{relative.id}"
@@ -74,14 +73,7 @@ view Lane(relative: Relative) {
     class.is-bearer={panel.tab == :story and telling.bearer == relative.index}
     data-name={relative.name}
   >
-    <div
-      class="life"
-      class.has-tag={@tag_letters > 0}
-      style.--tag-at="{cursor.left}"
-      style.--tag-letters="{@tag_letters}"
-    >
-      <LifeBar life={relative.life}/>
-    </div>
+    <div class="life"><LifeBar life={relative.life}/></div>
     <GatheringMarks person={relative.index} life={relative.life}/>
     if panel.tab == :person { <MeetingMarks person={relative.index}/> }
     <AgeTag life={relative.life}/>
