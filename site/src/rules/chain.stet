@@ -50,14 +50,22 @@ pub fn find_chain(puzzle: Puzzle) -> Chain? {
     if puzzle.is_chain(rival) { result is some(chain) and chain.steps.size <= rival.size }
   }
 
+  claim if result is some(chain) and chain.is_unmarked() {
+    never_fails(puzzle.read_as(:hopeful), chain.steps)
+  }
+
   claim if are_whole_lives(puzzle.stays) and result is some(chain) {
+    puzzle.reading == :hopeful or chain.is_unmarked()
+  }
+
+  // With get-togethers, it's only tested that no mark is needless and no sure chain is missed.
+  claim if puzzle.has_only_homes() and result is some(chain) {
     has_true_marks(puzzle.read_as(:hopeful), chain)
-      and (puzzle.reading == :hopeful or chain.is_unmarked())
   }
 
   // No chain that's sure to work is missed, and one is shown if it's as short as any.
   claim every rival: List<Step> {
-    if are_whole_lives(puzzle.stays) and never_fails(puzzle.read_as(:hopeful), rival) {
+    if puzzle.has_only_homes() and never_fails(puzzle.read_as(:hopeful), rival) {
       result is some(chain)
         and (chain.steps.size < rival.size
           or (chain.steps.size == rival.size and chain.is_unmarked()))
@@ -65,7 +73,7 @@ pub fn find_chain(puzzle: Puzzle) -> Chain? {
   }
 
   prove every rival: List<Step> {
-    if are_whole_lives(puzzle.stays) and never_fails(puzzle.read_as(:hopeful), rival) {
+    if puzzle.has_only_homes() and never_fails(puzzle.read_as(:hopeful), rival) {
       any sure: List<Step> {
         puzzle.read_as(:certain).is_chain(sure) and sure.size == rival.size
       }
@@ -81,7 +89,8 @@ pub fn find_chain(puzzle: Puzzle) -> Chain? {
   }
 
   chain = with_best_homes(puzzle.read_as(:hopeful), steps)
-  proof if are_whole_lives(puzzle.stays) {
+  proof if chain.is_unmarked() { unmarked_chains_never_fail(puzzle.read_as(:hopeful), chain) }
+  proof if puzzle.has_only_homes() {
     if puzzle.reading == :hopeful { shortest_chains_need_their_marks(puzzle, chain) }
     marks_tell_the_truth(puzzle.read_as(:hopeful), chain)
   }
@@ -105,7 +114,7 @@ pub spec fn is_fair(puzzle: Puzzle, chain: Chain) -> Bool {
       chain.seen.has(day) == could_witness(puzzle, puzzle.stays[chain.steps[0].heard_in], day)
     })
     and are_witness_ages(puzzle, puzzle.stays[chain.steps[0].heard_in], chain.witness_ages)
-    and leave_time(chain.seen, chain.links)
+    and leave_time(chain.seen.first, chain.links)
     and (if puzzle.has_real_dates() { chain.has_real_days() })
     and chain.witness_doubts.is_empty() == every day: Int {
       if puzzle.news.when.has(day) {

@@ -2,10 +2,17 @@
 import ./calendar { Day, Span, day_of, is_real, span_between, year_of }
 import ./dates { Exact, When, Year }
 import ./family { Family, GetTogether, Person }
-import ./times { Times }
+import ./times { Times, are_apart }
 
 // A get-together as the rules see it. Its guests and its place are positions in the family's lists.
 pub data Gathering { name: Text, place: Size?, guests: Set<Size>, times: Times, is_one_off: Bool }
+
+// If it's a one-off and that person is a guest, they could have been alive on any of its days.
+pub spec fn Gathering.suits(self, person: Size, born: Span, died: Span) -> Bool {
+  if @is_one_off and @guests.has(person) {
+    every time in @times.spans { born.first <= time.first and time.last <= died.last }
+  }
+}
 
 pub fn Gathering.of(party: GetTogether, place: Size?, family: Family, today: Day) -> Gathering {
   claim is_gathering_of(result, party, family, today)
@@ -58,6 +65,14 @@ fn yearly_times(party: GetTogether, today: Day) -> Times {
 
   var spans = List<Span>()
   for year in first_year(party.when)..min(year_of(today), 9999) + 1 {
+    invariant are_apart(spans) and every span in spans {
+      1000 <= year_of(span.last) < year and time_in(year_of(span.last), party, today) == span
+    }
+
+    invariant every done: Year {
+      if done < year and time_in(done, party, today) is some(span) { spans.has(span) }
+    }
+
     if time_in(year, party, today) is some(span) { spans.push(span) }
   }
 
@@ -115,7 +130,15 @@ pub fn one_off_days(party: GetTogether, family: Family, today: Day) -> Span? {
         })
   }
 
-  claim if is_real(today) and result is some(days) { days.has_real_ends() }
+  claim if result is some(days) {
+    days.last <= today
+      and (if is_real(today) { days.has_real_ends() })
+      and every person in family.people {
+        if party.guests.has(person.id) {
+          could_come(person, days.first) and could_come(person, days.last)
+        }
+      }
+  }
 
   if party.repeat != :once { return none }
   var first = party.when.span().first, last = min(party.when.span().last, today)

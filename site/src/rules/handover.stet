@@ -142,8 +142,7 @@ pub spec fn are_whole_lives(stays: [Stay]) -> Bool {
   every stay in stays {
     stay.is_in_order()
       and (stay.home > 0 or stay.arrived == stay.born)
-      and (stay.left == stay.died
-        or any later in stays { stay.leads_to(later) and later.home > stay.home })
+      and stay.is_last == not any later in stays { stay.leads_to(later) and later.home > stay.home }
       and every later in stays {
         if stay.leads_to(later) { stay.agrees_with(later) }
       }
@@ -178,6 +177,18 @@ pub spec fn Puzzle.has_real_dates(self) -> Bool {
   is_real(@news.when.last)
     and (every stay in @stays { stay.has_real_end() })
     and every gathering in @gatherings { gathering.times.have_real_ends() }
+}
+
+// Its people lived whole lives, and it has no get-togethers.
+pub spec fn Puzzle.has_only_homes(self) -> Bool {
+  are_whole_lives(@stays) and @gatherings.is_empty()
+}
+
+// No one-off could have been before a guest's birth, or after their death, however those fall.
+pub spec fn Puzzle.has_living_guests(self) -> Bool {
+  every gathering in @gatherings {
+    every stay in @stays { gathering.suits(stay.person, stay.born, stay.died) }
+  }
 }
 
 pub spec fn Stay.has_real_end(self) -> Bool { @left.has_real_ends() and @died.has_real_ends() }
@@ -325,13 +336,17 @@ pub fn Step.clashes_with(self, other: Step) -> Bool {
   @occasion is not none and @occasion == other.occasion and @day != other.day
 }
 
-pub spec fn Puzzle.is_chain(self, steps: [Step]) -> Bool {
-  @is_loose_chain(steps) and every later in 0..steps.size {
+pub spec fn have_no_clash(steps: [Step]) -> Bool {
+  every later in 0..steps.size {
     every earlier in 0..later { not steps[earlier].clashes_with(steps[later]) }
   }
 }
 
-// It's a trail that ends with the listener, and has nobody in it twice.
+// A chain is a trail that ends with the listener, and has nobody in it twice and no clash.
+pub spec fn Puzzle.is_chain(self, steps: [Step]) -> Bool {
+  @is_loose_chain(steps) and have_no_clash(steps)
+}
+
 pub spec fn Puzzle.is_loose_chain(self, steps: [Step]) -> Bool {
   @is_trail(steps)
     and @hearer(steps[steps.size - 1]) == some(@listener)
@@ -342,6 +357,12 @@ pub spec fn Puzzle.is_loose_chain(self, steps: [Step]) -> Bool {
 
 // Two steps that clash, if any do.
 pub fn find_clash(steps: [Step]) -> (Step, Step)? {
+  claim if result is some((one, other)) {
+    steps.has(one) and steps.has(other) and one.clashes_with(other)
+  } else {
+    have_no_clash(steps)
+  }
+
   for later in 0..steps.size {
     for earlier in 0..later {
       if steps[earlier].clashes_with(steps[later]) { return (steps[earlier], steps[later]) }

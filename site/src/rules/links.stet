@@ -35,13 +35,35 @@ pub spec fn Link.could_be_on(self, day: Int) -> Bool {
   @years().has(day) and if @times is some(times) { times.has(day) }
 }
 
+// Its years end on a real day, and so does each time of its get-together.
+pub spec fn Link.has_real_days(self) -> Bool {
+  is_real(@years().last) and if @times is some(times) { times.have_real_ends() }
+}
+
 // From the first to the last day, between these two, on which it could be.
 pub fn Link.days_between(self, first: Int, last: Int) -> Span? {
+  claim every day: Int {
+    if first <= day <= last and @could_be_on(day) { result is some(days) and days.has(day) }
+  }
+
+  claim if result is some(days) {
+    first <= days.first
+      and days.last <= last
+      and @could_be_on(days.first)
+      and @could_be_on(days.last)
+      and (if @has_real_days() and is_real(first) and first >= @years().first {
+        is_real(days.first)
+      })
+      and if @has_real_days() and (is_real(last) or last >= @years().last) { is_real(days.last) }
+  }
+
   (from, to) = (max(first, @years().first), min(last, @years().last))
   if @times is some(times) { times.days_within(from, to) } else { span_between(from, to) }
 }
 
 pub fn Link.typical_day(self) -> Day {
+  claim @could_be_on(result) and if @has_real_days() { is_real(result) }
+
   if @times is some(times) { times.typical_day(@years()) } else { @years().typical_day() }
 }
 
@@ -63,8 +85,37 @@ pub fn links_of(puzzle: Puzzle, steps: [Step]) -> List<Link> {
   // `heard_by` is when the teller is sure to have had the story, if the links so far did work.
   // `shown_from` also waits for what those links only suppose, so that certain days come in order.
   var links = List<Link>(), heard_by: Int = puzzle.news.when.last, shown_from = heard_by
+  spec var days = List<Int>()
   for at in 1..steps.size {
+    invariant links.size + 1 == at and heard_by <= shown_from
+    invariant if at == 1 {
+      shown_from == puzzle.news.when.last and heard_by == shown_from
+    } else {
+      links[at - 2].possible.last == deadlines[at - 1]
+        and days[at - 2] <= min(shown_from, deadlines[at - 1])
+        and heard_by <= together_until(puzzle, steps[at - 1], :hopeful)
+    }
+
+    invariant are_days_for(days, steps[0].day, links) and steps[0].day <= steps[at - 1].day
+    invariant are_first_links_of(puzzle, steps, links)
+    invariant if puzzle.has_real_dates() { end_on_real_days(links) }
+    invariant every done, link in links {
+      if puzzle.gatherings.is_empty() and is_plainly_sure(puzzle, steps, done + 1) { link.is_sure }
+    }
+
+    invariant if is_certain_trail(puzzle, steps) {
+      (every link in links { link.is_sure }) and is_on_time(puzzle, steps[at - 1], heard_by)
+    }
+
+    // This is why an unmarked link always works.
+    invariant has_heard_by(puzzle, steps, at, heard_by)
+
     step = steps[at]
+    proof heard_by_is_kept(puzzle, steps, at, heard_by)
+    proof if is_certain_trail(puzzle, steps) {
+      certain_steps_are_on_time(puzzle, steps, at, heard_by)
+    }
+
     links.push(
       if step.occasion is some(occasion) {
         link_at(puzzle, steps, at, occasion, heard_by, shown_from, deadlines[at])
@@ -75,6 +126,7 @@ pub fn links_of(puzzle: Puzzle, steps: [Step]) -> List<Link> {
 
     heard_by = told_by(puzzle, step, max(heard_by, waits_until(puzzle, steps, at)))
     shown_from = told_by(puzzle, step, max(shown_from, surely_together_from(puzzle, step)))
+    spec days.push(min(shown_from, deadlines[at]))
   }
 
   links
@@ -82,11 +134,16 @@ pub fn links_of(puzzle: Puzzle, steps: [Step]) -> List<Link> {
 
 pub spec fn are_links_of(puzzle: Puzzle, steps: [Step], links: [Link]) -> Bool {
   links.size + 1 == steps.size
+    and are_first_links_of(puzzle, steps, links)
+    and leave_time(steps[0].day, links)
+}
+
+spec fn are_first_links_of(puzzle: Puzzle, steps: [Step], links: [Link]) -> Bool {
+  links.size < steps.size
     and (every at in 0..links.size { shows_step(puzzle, steps[at], steps[at + 1], links[at]) })
     and (every at, link in links {
       if not link.is_guess() { always_works(puzzle, steps, at + 1) }
     })
-    and leave_time(puzzle.news.when, links)
     // Each link leaves time for the next, and its certain days never start before its teller has
     // heard.
     and (every at in 1..links.size { links[at - 1].possible.last <= links[at].possible.last })
@@ -96,16 +153,19 @@ pub spec fn are_links_of(puzzle: Puzzle, steps: [Step], links: [Link]) -> Bool {
     }
 }
 
-// No link's years end before the event's start, or before an earlier link's do.
-pub spec fn leave_time(event: Span, links: [Link]) -> Bool {
-  every later, link in links {
-    event.first <= link.years().last
-      and every earlier in 0..later { links[earlier].years().first <= link.years().last }
+// There's a day for each link, in order, and no sooner than `from`.
+pub spec fn leave_time(from: Int, links: [Link]) -> Bool {
+  any days: List<Int> { are_days_for(days, from, links) }
+}
+
+pub spec fn are_days_for(days: [Int], from: Int, links: [Link]) -> Bool {
+  days.size == links.size and every at, link in links {
+    link.could_be_on(days[at]) and from <= days[at] and (at == 0 or days[at - 1] <= days[at])
   }
 }
 
 pub spec fn end_on_real_days(links: [Link]) -> Bool {
-  every link in links { is_real(link.years().last) }
+  every link in links { link.has_real_days() }
 }
 
 pub spec fn is_certain_trail(puzzle: Puzzle, steps: [Step]) -> Bool {
@@ -131,9 +191,53 @@ pub spec fn shows_step(puzzle: Puzzle, before: Step, step: Step, link: Link) -> 
   puzzle.hearer(before) == link.teller
     and step.told_in < puzzle.stays.size
     and puzzle.hearer(step) == link.listener
-    and puzzle.stays.get(step.heard_in)?.place == link.place
+    and link.gathering == step.occasion?.gathering
     and link.possible.first == step.day
     and (link.is_sure or link.certain is none)
+    and if link.gathering is some(number) {
+      shows_step_at(puzzle, before, step, number, link)
+    } else {
+      shows_home_step(puzzle, before, step, link)
+    }
+}
+
+spec fn shows_step_at(puzzle: Puzzle, before: Step, step: Step, number: Size, link: Link) -> Bool {
+  require step.told_in < puzzle.stays.size and step.heard_in < puzzle.stays.size
+
+  gathering = puzzle.gatherings.get(number) else return false
+  link.place == gathering.place
+    and link.times == gathering.times
+    and gathering.times.has(link.years().first)
+    and (link.is_guess() or any span in gathering.times.spans { surely_serves(puzzle, step, span) })
+    and every time, span in gathering.times.spans {
+      every day: Day {
+        if span.has(day) {
+          (if link.possible.has(day) {
+            puzzle.is_handover(before, Step {
+              ..step,
+              day,
+              occasion: Occasion { gathering: number, time },
+            })
+          })
+            and if link.certain is some(certain) and certain.has(day) {
+              link.possible.has(day) and surely_serves(puzzle, step, span)
+            }
+        }
+      }
+    }
+}
+
+// Whichever day that time was, both were alive and old enough.
+spec fn surely_serves(puzzle: Puzzle, step: Step, time: Span) -> Bool {
+  surely_together_from(puzzle, step) <= time.first
+    and time.last <= together_until(puzzle, step, :certain)
+}
+
+spec fn shows_home_step(puzzle: Puzzle, before: Step, step: Step, link: Link) -> Bool {
+  require step.told_in < puzzle.stays.size and step.heard_in < puzzle.stays.size
+
+  puzzle.stays[step.heard_in].place == link.place
+    and link.times is none
     and (link.is_guess()
       or surely_meet(puzzle.stays[step.told_in], puzzle.stays[step.heard_in], puzzle.memory_age))
     and every day: Day {
@@ -154,15 +258,11 @@ fn link_of(
   shown_from: Int,
   deadline: Int,
 ) -> Link {
-  proved require puzzle.reading == :hopeful and 1 <= at < steps.size
-  proved require puzzle.is_trail(steps) and has_heard_by(puzzle, steps, at, heard_by)
-  proved require steps[at].day <= deadline <= together_until(puzzle, steps[at], :hopeful)
-  claim shows_step(puzzle, steps[at - 1], steps[at], result) and result.possible.last == deadline
+  proved require can_link(puzzle, steps, at, heard_by, shown_from, deadline)
+    and steps[at].occasion is none
+  claim is_link_for(puzzle, steps, at, shown_from, deadline, result)
   claim if result.is_sure { always_works(puzzle, steps, at) }
-  claim if puzzle.has_real_dates() and is_real(deadline) { is_real(result.years().last) }
-  claim if result.certain is some(certain) {
-    certain.first == surely_told_by(puzzle, steps[at], shown_from)
-  }
+  claim result.is_sure == comes_in_time(puzzle, steps, at, heard_by)
 
   step = steps[at]
   (teller, listener) = (puzzle.stays[step.told_in], puzzle.stays[step.heard_in])
@@ -199,6 +299,12 @@ fn link_at(
   shown_from: Int,
   deadline: Int,
 ) -> Link {
+  proved require can_link(puzzle, steps, at, heard_by, shown_from, deadline)
+    and steps[at].occasion == occasion
+  claim is_link_for(puzzle, steps, at, shown_from, deadline, result)
+  claim if result.is_sure { always_works(puzzle, steps, at) }
+  claim result.is_sure == comes_in_time(puzzle, steps, at, heard_by)
+
   step = steps[at]
   (teller, listener) = (puzzle.stays[step.told_in], puzzle.stays[step.heard_in])
   gathering = puzzle.gatherings[occasion.gathering]
@@ -269,7 +375,7 @@ fn deadlines_of(puzzle: Puzzle, steps: [Step]) -> List<Int> {
   proved require puzzle.reading == :hopeful and puzzle.is_trail(steps)
   claim result.size == steps.size
   claim every at in 1..steps.size {
-    steps[at].day <= result[at] <= together_until(puzzle, steps[at], :hopeful)
+    could_wait_until(puzzle, steps[at], result[at])
       and (at + 1 == steps.size or result[at] <= result[at + 1])
   }
 
@@ -293,6 +399,10 @@ fn deadlines_of(puzzle: Puzzle, steps: [Step]) -> List<Int> {
 
 // If a later handover is at the same get-together, this one has to leave it a time of its own.
 fn before_reuse(puzzle: Puzzle, steps: [Step], at: Size, deadlines: [Int]) -> Int {
+  proved require puzzle.is_trail(steps) and 1 <= at < steps.size
+  claim steps[at].day <= result
+  claim if puzzle.has_real_dates() { is_real(result) or result == calendar.last_day }
+
   occasion = steps[at].occasion else return calendar.last_day
   times = puzzle.gatherings[occasion.gathering].times
   for later in at + 1..steps.size {
@@ -307,6 +417,14 @@ fn before_reuse(puzzle: Puzzle, steps: [Step], at: Size, deadlines: [Int]) -> In
 
 // The last day up to `until` that this step could be moved to.
 fn last_chance(puzzle: Puzzle, step: Step, until: Int) -> Int {
+  proved require is_held_on(puzzle, step, step.day) and step.day <= until
+  claim step.day <= result <= until and is_held_on(puzzle, step, result)
+  claim every day: Int {
+    if day <= until and is_held_on(puzzle, step, day) { day <= result }
+  }
+
+  claim if puzzle.has_real_dates() and is_real(until) { is_real(result) }
+
   occasion = step.occasion else return until
   puzzle.gatherings[occasion.gathering].times.days_within(step.day, until)?.last
     else panic("the step's own day is one of them")
@@ -314,6 +432,14 @@ fn last_chance(puzzle: Puzzle, step: Step, until: Int) -> Int {
 
 // The last day that a handover could have been on, if it had nothing to wait for after `ready`.
 fn told_by(puzzle: Puzzle, step: Step, ready: Int) -> Int {
+  proved require could_wait_until(puzzle, step, step.day)
+  claim could_wait_until(puzzle, step, result)
+  claim every day: Int {
+    if could_wait_until(puzzle, step, day) {
+      (day <= result) == (day == step.day or could_come_to(puzzle, step, ready, day))
+    }
+  }
+
   until = together_until(puzzle, step, :hopeful)
   occasion = step.occasion else return min(max(ready, step.day), until)
   times = puzzle.gatherings[occasion.gathering].times

@@ -15,13 +15,7 @@ pub data Lives { places: List<Text>, lives: List<Life>, gatherings: List<Gatheri
 
 pub fn Lives.of(family: Family, today: Day) -> Lives {
   claim result.lives.size == family.people.size
-  claim every at, life in result.lives {
-    any one_offs: List<Span> {
-      are_one_offs_of(one_offs, family.people[at], family, today)
-        and is_life_of(life, family.people[at], one_offs, family, today)
-    }
-  }
-
+  claim every at, life in result.lives { is_guests_life(life, family.people[at], family, today) }
   claim every at, life in result.lives { has_homes_of(life, family.people[at], result.places) }
 
   // Nobody who was typed as having died is ever taken to be alive today. On any other day, and for
@@ -39,15 +33,13 @@ pub fn Lives.of(family: Family, today: Day) -> Lives {
     is_gathering_of(gathering, family.get_togethers[at], family, today)
   }
 
+  claim result.has_living_guests()
   claim if is_real(today) { result.have_real_dates() }
 
   places = family.places()
   keys = places.map(place => unicode.name_key(place))
   held = family.get_togethers.map(party => one_off_days(party, family, today))
-  lives = family.people.map(person => {
-    life_of(person, one_offs_of(person, family, held), family, places, keys, today)
-  })
-
+  lives = family.people.map(person => life_of(person, family, held, places, keys, today))
   gatherings = family.get_togethers.map(party => {
     Gathering.of(party, keys.find(unicode.name_key(party.place)), family, today)
   })
@@ -55,9 +47,24 @@ pub fn Lives.of(family: Family, today: Day) -> Lives {
   Lives { places, lives, gatherings }
 }
 
+pub spec fn Lives.has_living_guests(self) -> Bool {
+  every gathering in @gatherings {
+    every person, life in @lives { gathering.suits(person, life.born, life.died) }
+  }
+}
+
 pub spec fn Lives.have_real_dates(self) -> Bool {
   (every life in @lives { life.has_real_dates() })
     and every gathering in @gatherings { gathering.times.have_real_ends() }
+}
+
+// It's the person's life, given the one-offs that they were at.
+pub spec fn is_guests_life(life: Life, person: Person, family: Family, today: Day) -> Bool {
+  opaque
+  any one_offs: List<Span> {
+    are_one_offs_of(one_offs, person, family, today)
+      and is_life_of(life, person, one_offs, family, today)
+  }
 }
 
 // These are the days of each one-off that the person was at.
@@ -71,6 +78,13 @@ pub spec fn are_one_offs_of(one_offs: [Span], person: Person, family: Family, to
 
 // `held` has the days of each get-together that's a one-off.
 fn one_offs_of(person: Person, family: Family, held: [Span?]) -> List<Span> {
+  proved require held.size == family.get_togethers.size
+  claim every days: Span {
+    result.has(days) == any at in 0..held.size {
+      held[at] == days and family.get_togethers[at].guests.has(person.id)
+    }
+  }
+
   var one_offs = List<Span>()
   for at, party in family.get_togethers {
     if held[at] is some(days) and party.guests.has(person.id) { one_offs.push(days) }
@@ -168,25 +182,51 @@ pub fn Lives.place_name(self, place: Size?) -> Text { @places[place else return 
 
 fn life_of(
   person: Person,
-  one_offs: [Span],
   family: Family,
+  held: [Span?],
   places: [Text],
   keys: [Text],
   today: Day,
 ) -> Life {
   proved require keys.size == places.size
     and every at, key in keys { key == unicode.name_key(places[at]) }
-  claim is_life_of(result, person, one_offs, family, today)
+  proved require held.size == family.get_togethers.size
+    and every at, party in family.get_togethers { held[at] == one_off_days(party, family, today) }
+  claim is_guests_life(result, person, family, today)
   claim if person.is_listed_in(places) { has_homes_of(result, person, places) }
-  claim if is_real(today) and have_real_ends(one_offs) { result.has_real_dates() }
+  claim if is_real(today) { result.has_real_dates() }
+  claim every at, party in family.get_togethers {
+    if held[at] is some(days) and party.guests.has(person.id) and family.people.has(person) {
+      result.born.first <= days.first and days.last <= result.died.last
+    }
+  }
+
   claim result.gone_on == if person.death == :living { none } else { some(today) }
 
-  (born, died) = alive_at(one_offs, person.born.span(), death_span(person, one_offs, family, today))
-  dates = narrowed([born] + person.moves.map(move => move.when.span()) + [died], today)
+  one_offs = one_offs_of(person, family, held)
+  dates = narrowed(typed_dates(person, one_offs, family, today), today)
   names = [person.birthplace] + person.moves.map(move => move.place)
   numbers: List<Size?> =
     names.map(name => if name.is_blank() { none } else { keys.find(unicode.name_key(name)) })
-  Life.of(dates, numbers, gone_on: if person.death == :living { none } else { today })
+  life = Life.of(dates, numbers, gone_on: if person.death == :living { none } else { today })
+  prove are_one_offs_of(one_offs, person, family, today)
+  prove is_life_of(life, person, one_offs, family, today)
+  life
+}
+
+// The birth, each move and the death, before they narrow each other.
+fn typed_dates(person: Person, one_offs: [Span], family: Family, today: Day) -> List<Span> {
+  claim result.size == person.moves.size + 2
+  claim every real: List<Day> {
+    could_be(real, person, one_offs, family, today) == fits(real, result, today)
+  }
+
+  claim if is_real(today) and have_real_ends(one_offs) { have_real_ends(result) }
+  claim result[0].first == person.born.span().first
+  claim result[result.size - 1].last == death_span(person, one_offs, family, today).last
+
+  (born, died) = alive_at(one_offs, person.born.span(), death_span(person, one_offs, family, today))
+  [born] + person.moves.map(move => move.when.span()) + [died]
 }
 
 // What's left of a birth and a death, for someone who was at each of these one-offs.
@@ -246,6 +286,11 @@ pub fn is_parent_of(parent: Person, child: Person) -> Bool {
 // Someone born about 1890 who moved in 1891 wasn't born in 1893.
 fn narrowed(typed: [Span], today: Day) -> List<Span> {
   claim result.size == typed.size and are_in_order(result)
+  claim if typed.size > 0 {
+    result[0].first == typed[0].first
+      and result[typed.size - 1].last >= min(typed[typed.size - 1].last, today)
+  }
+
   claim if is_real(today) and have_real_ends(typed) { have_real_ends(result) }
   claim every real: List<Day> {
     if fits(real, typed, today) {
@@ -261,6 +306,8 @@ fn narrowed(typed: [Span], today: Day) -> List<Span> {
   for at, date in typed {
     invariant dates.size == at and starts_are_narrowed(dates, typed, today)
     invariant floor == if at == 0 { 0 } else { dates[at - 1].first }
+    invariant at == 0
+      or (dates[0].first == typed[0].first and dates[at - 1].last >= typed[at - 1].last)
 
     floor = max(floor, date.first)
     dates.push(Span { first: floor, last: max(floor, date.last) })
@@ -270,6 +317,12 @@ fn narrowed(typed: [Span], today: Day) -> List<Span> {
     invariant dates.size == typed.size and starts_are_narrowed(dates, typed, today)
     invariant if is_real(today) and have_real_ends(typed) {
       is_real(ceiling) and have_real_ends(dates)
+    }
+
+    invariant at < dates.size or ceiling == today
+    invariant if typed.size > 0 {
+      dates[0].first == typed[0].first
+        and dates[typed.size - 1].last >= min(typed[typed.size - 1].last, today)
     }
 
     invariant ceiling <= today and are_in_order(dates[at..])

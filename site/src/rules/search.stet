@@ -41,8 +41,21 @@ pub fn fewest_tellers(puzzle: Puzzle) -> List<Step>? {
   occasion = one.occasion else panic("only steps at a get-together clash")
   time = puzzle.gatherings[occasion.gathering].times.spans[occasion.time]
   day = max(one.day, other.day)
-  early = held_within(puzzle, occasion, Span { first: time.first, last: day - 1 })
-  late = held_within(puzzle, occasion, Span { first: day, last: time.last })
+  (before, after) =
+    (Span { first: time.first, last: day - 1 }, Span { first: day, last: time.last })
+  (early, late) = (held_within(puzzle, occasion, before), held_within(puzzle, occasion, after))
+  proof narrowing_adds_no_chain(puzzle, early, occasion, before)
+  proof narrowing_adds_no_chain(puzzle, late, occasion, after)
+  prove every rival: List<Step> {
+    if puzzle.is_chain(rival) { early.is_chain(rival) or late.is_chain(rival) }
+  } by {
+    if rival.any(step => step.occasion == occasion and step.day >= day) {
+      narrowing_keeps_a_chain(puzzle, late, occasion, after, rival)
+    } else {
+      narrowing_keeps_a_chain(puzzle, early, occasion, before, rival)
+    }
+  }
+
   first = fewest_tellers(early) else return fewest_tellers(late)
   if first.size <= steps.size { return first }
   second = fewest_tellers(late) else return first
@@ -50,6 +63,11 @@ pub fn fewest_tellers(puzzle: Puzzle) -> List<Step>? {
 }
 
 fn held_within(take puzzle: Puzzle, occasion: Occasion, days: Span) -> Puzzle {
+  proved require is_within(puzzle, occasion, days)
+  claim is_narrowed(result, old puzzle, occasion, days)
+  claim vague_days(result)
+    == vague_days(old puzzle) - time_of(old puzzle, occasion).length() + days.length()
+
   edit gathering = puzzle.gatherings[occasion.gathering]
   gathering.times = gathering.times.narrowed(occasion.time, days)
   puzzle
@@ -212,11 +230,13 @@ fn spread(puzzle: Puzzle, closed: [Size], routes: Routes, earlier: Routes) -> Ro
   claim covers_handovers(puzzle, closed, routes, result)
 
   var next = told_at_gatherings(puzzle, closed, routes, earlier)
+  spec gathered = next
   carried = carried_on(puzzle, routes, earlier)
   by_place = stays_by(puzzle, stay => stay.place)
   for told_in, route in carried {
     invariant are_sound(puzzle, closed, next)
       and is_no_later(next, routes)
+      and is_no_later(next, gathered)
       and grew_by_one(next, routes)
     invariant every done in 0..told_in { covers_from(puzzle, closed, carried[done], done, next) }
 
@@ -306,6 +326,7 @@ fn tell_everyone(
   for done, heard_in in neighbors {
     invariant every step: Step {
       if step.told_in == told_in
+          and step.occasion is none
           and neighbors[..done].has(step.heard_in)
           and may_follow(puzzle, closed, route, step) {
         follows(puzzle, route, step, next)
@@ -326,13 +347,40 @@ fn tell_everyone(
 
 // The routes, once each that's new has been told at all of its person's get-togethers.
 fn told_at_gatherings(puzzle: Puzzle, closed: [Size], routes: Routes, earlier: Routes) -> Routes {
+  proved require are_sound(puzzle, closed, routes)
+  claim are_sound(puzzle, closed, result)
+    and is_no_later(result, routes)
+    and grew_by_one(result, routes)
+  claim every at, route in routes {
+    every number in 0..puzzle.gatherings.size {
+      if is_new(routes, earlier, at) { covers_at(puzzle, closed, route, number, result) }
+    }
+  }
+
   var next = copy routes
   for number, gathering in puzzle.gatherings {
+    invariant are_sound(puzzle, closed, next)
+      and is_no_later(next, routes)
+      and grew_by_one(next, routes)
+    invariant every at, route in routes {
+      every done in 0..number {
+        if is_new(routes, earlier, at) { covers_at(puzzle, closed, route, done, next) }
+      }
+    }
+
+    spec before = next
     guests = List.filled_by(puzzle.stays.size, at => Size(at)).filter(at => {
       puzzle.stays[at].home == 0 and gathering.guests.has(puzzle.stays[at].person)
     })
 
     for at, route in routes {
+      invariant are_sound(puzzle, closed, next)
+        and is_no_later(next, before)
+        and grew_by_one(next, routes)
+      invariant every done in 0..at {
+        if is_new(routes, earlier, done) { covers_at(puzzle, closed, routes[done], number, next) }
+      }
+
       if is_new(routes, earlier, at) and gathering.guests.has(puzzle.stays[at].person) {
         tell_guests(puzzle, closed, route, number, guests, edit next)
       }
@@ -351,8 +399,26 @@ fn tell_guests(
   guests: [Size],
   edit next: Routes,
 ) {
+  proved require gathering < puzzle.gatherings.size and every at, stay in puzzle.stays {
+    if stay.home == 0 and puzzle.gatherings[gathering].guests.has(stay.person) { guests.has(at) }
+  }
+
+  proved require puzzle.is_trail(route.trail) and avoids(route.trail, closed)
+  proved require are_sound(puzzle, closed, next)
+  claim is_extended(puzzle, closed, next, old next, route.trail)
+  claim covers_at(puzzle, closed, route, gathering, next)
+
   before = route.trail[route.trail.size - 1]
-  for heard_in in guests {
+  for done, heard_in in guests {
+    invariant is_extended(puzzle, closed, next, old next, route.trail)
+    invariant every step: Step {
+      if step.occasion?.gathering == gathering
+          and guests[..done].has(step.heard_in)
+          and may_follow(puzzle, closed, route, step) {
+        follows(puzzle, route, step, next)
+      }
+    }
+
     hearer = puzzle.stays[heard_in].person
     step =
       first_chance(puzzle, before, gathering, heard_in, route.day_without(hearer)) else continue
@@ -372,6 +438,19 @@ pub fn first_chance(
   heard_in: Size,
   from: Int,
 ) -> Step? {
+  claim if result is some(step) {
+    step.heard_in == heard_in and step.occasion?.gathering == gathering
+  }
+
+  claim every rival: Step {
+    if rival.heard_in == heard_in
+        and rival.occasion?.gathering == gathering
+        and from <= rival.day
+        and puzzle.is_handover(before, rival) {
+      result is some(step) and step.day <= rival.day and puzzle.is_handover(before, step)
+    }
+  }
+
   times = puzzle.gatherings[gathering].times
   ready = puzzle.ready_from(before.day, puzzle.stays[before.heard_in], puzzle.stays[heard_in])
   soonest = max(ready, from)

@@ -4,7 +4,7 @@ import ./chain { Chain, find_chain, has_true_marks, is_fair }
 import ./family { Event, is_same_place }
 import ./get_togethers { Gathering }
 import ./handover { MemoryAge, News, Puzzle, Stay, Step, are_stays_of, are_whole_lives }
-import ./links { leave_time }
+import ./links { are_days_for, leave_time }
 import ./lives { Lives, is_number_of }
 import ./real_chains { never_fails }
 import ./search
@@ -26,7 +26,11 @@ pub fn Story.of(event: Event, lives: Lives, memory_age: MemoryAge, today: Day) -
     }
   }
 
-  claim if result is :told(fewest, _) { is_fair(asked, fewest) and has_true_marks(asked, fewest) }
+  claim if result is :told(fewest, _) {
+    is_fair(asked, fewest)
+      and (if fewest.is_unmarked() { never_fails(asked, fewest.steps) })
+      and if lives.gatherings.is_empty() { has_true_marks(asked, fewest) }
+  }
 
   claim if result is :told(_, some(sure)) {
     is_fair(asked, sure) and sure.is_unmarked() and never_fails(asked, sure.steps)
@@ -35,7 +39,7 @@ pub fn Story.of(event: Event, lives: Lives, memory_age: MemoryAge, today: Day) -
   // If a chain is sure to work, leaving out guesses finds one as short, and only a shorter guess is
   // shown before it.
   claim every rival: List<Step> {
-    if never_fails(asked, rival) {
+    if lives.gatherings.is_empty() and never_fails(asked, rival) {
       result is :told(fewest, some(sure))
         and sure.steps.size <= rival.size
         and (fewest.is_unmarked() or fewest.steps.size < rival.size)
@@ -82,6 +86,7 @@ spec fn could_reach(puzzle: Puzzle, person: Size) -> Bool {
 
 fn puzzle_for(event: Event, lives: Lives, memory_age: MemoryAge, today: Day) -> Puzzle {
   claim are_stays_of(result.stays, lives.lives.map(by_town)) and are_whole_lives(result.stays)
+  claim if lives.has_living_guests() { result.has_living_guests() }
   claim result.listener == 0 and result.memory_age == memory_age and result.reading == :hopeful
   claim result.news.when == event.days(today) and result.gatherings == lives.gatherings
   claim if is_real(today) and lives.have_real_dates() { result.has_real_dates() }
@@ -141,10 +146,8 @@ fn last_bearer(puzzle: Puzzle) -> Stay? {
 // One way that it could have gone: a day for the event, and then one in each link's shared years.
 pub fn likely_days(chain: Chain) -> List<Day> {
   claim result.size == chain.links.size + 1
-  claim if leave_time(chain.seen, chain.links) {
-    chain.seen.has(result[0]) and every at, link in chain.links {
-      link.years().has(result[at + 1]) and result[at] <= result[at + 1]
-    }
+  claim chain.seen.has(result[0]) and every at, link in chain.links {
+    link.could_be_on(result[at + 1]) and result[at] <= result[at + 1]
   }
 
   claim if chain.has_real_days() {
@@ -154,6 +157,15 @@ pub fn likely_days(chain: Chain) -> List<Day> {
   latest = latest_days(chain) else panic("each link leaves time for the next")
   var days: List<Day> = [min(chain.seen.typical_day(), latest[0])]
   for at, link in chain.links {
+    invariant days.size == at + 1 and days[at] <= latest[at] and chain.seen.has(days[0])
+    invariant every done in 0..at {
+      chain.links[done].could_be_on(days[done + 1]) and days[done] <= days[done + 1]
+    }
+
+    invariant if chain.has_real_days() {
+      every day in days { is_real(day) }
+    }
+
     from = min(max(link.typical_day(), days[at]), latest[at + 1])
     days.push(link.days_between(from, latest[at + 1])?.first else panic("its latest day would do"))
   }
@@ -163,8 +175,34 @@ pub fn likely_days(chain: Chain) -> List<Day> {
 
 // The last day for the event, and for each link, that leaves a day for each link after it.
 fn latest_days(chain: Chain) -> List<Day>? {
+  claim if leave_time(chain.seen.first, chain.links) { result is not none }
+  claim if result is some(days) {
+    days.size == chain.links.size + 1
+      and chain.seen.has(days[0])
+      and (every at, link in chain.links {
+        link.could_be_on(days[at + 1]) and days[at] <= days[at + 1]
+      })
+      and if chain.has_real_days() {
+        every day in days { is_real(day) }
+      }
+  }
+
   var days = List.filled(chain.links.size + 1, Day(0)), deadline: Day = calendar.last_day
   for at in reverse 0..chain.links.size {
+    invariant days.size == chain.links.size + 1
+      and deadline == if at == chain.links.size { calendar.last_day } else { days[at + 1] }
+    invariant every done in at..chain.links.size {
+      chain.links[done].could_be_on(days[done + 1])
+        and (done + 1 == chain.links.size or days[done + 1] <= days[done + 2])
+        and if chain.has_real_days() { is_real(days[done + 1]) }
+    }
+
+    invariant every way: List<Int> {
+      if are_days_for(way, chain.seen.first, chain.links) {
+        at == chain.links.size or way[at] <= deadline
+      }
+    }
+
     deadline = (try chain.links[at].days_between(0, deadline)).last
     days[at + 1] = deadline
   }

@@ -2,13 +2,13 @@
 // this.
 import ./calendar { last_day }
 import ./doubts { surely_witnessed }
-import ./handover { Puzzle, Step, are_whole_lives, surely_meet }
+import ./handover { Puzzle, Step, surely_meet }
 import ./real_chains { World, never_fails, real_day, saw_it, works }
 import ./worlds { world_where }
 
 // The same people make a certain chain, on the days that they'd need if every date were late.
 pub proof fn sure_chains_are_certain(puzzle: Puzzle, steps: [Step]) {
-  require are_whole_lives(puzzle.stays) and never_fails(puzzle, steps)
+  require puzzle.has_only_homes() and never_fails(puzzle, steps)
   claim any sure: List<Step> {
     puzzle.read_as(:certain).is_chain(sure) and sure.size == steps.size
   }
@@ -34,7 +34,7 @@ pub proof fn sure_chains_are_certain(puzzle: Puzzle, steps: [Step]) {
 }
 
 proof fn lives_have_last_homes(puzzle: Puzzle, at: Size) {
-  require are_whole_lives(puzzle.stays) and at < puzzle.stays.size
+  require puzzle.has_only_homes() and at < puzzle.stays.size
   decreases (1 << 56) - puzzle.stays[at].home
   claim any last in puzzle.stays {
     last.person == puzzle.stays[at].person and last.left == last.died
@@ -48,7 +48,7 @@ proof fn lives_have_last_homes(puzzle: Puzzle, at: Size) {
 
 // The worst cases are an early event with a late life, and a late event with an early one.
 pub proof fn sure_witnesses(puzzle: Puzzle, steps: [Step]) {
-  require are_whole_lives(puzzle.stays) and never_fails(puzzle, steps)
+  require puzzle.has_only_homes() and never_fails(puzzle, steps)
   claim every day: Int {
     if puzzle.news.when.has(day) {
       surely_witnessed(puzzle, puzzle.stays[steps[0].heard_in], day)
@@ -61,14 +61,14 @@ pub proof fn sure_witnesses(puzzle: Puzzle, steps: [Step]) {
 }
 
 spec fn all_late(puzzle: Puzzle) -> World {
-  require are_whole_lives(puzzle.stays)
+  require puzzle.has_only_homes()
 
   world_where(puzzle, puzzle.news.when.last, 0, last_day)
 }
 
 // The worst case is that everyone before the listener is late, and the listener leaves early.
 proof fn sure_handovers(puzzle: Puzzle, steps: [Step], at: Size) {
-  require are_whole_lives(puzzle.stays) and never_fails(puzzle, steps) and 1 <= at < steps.size
+  require puzzle.has_only_homes() and never_fails(puzzle, steps) and 1 <= at < steps.size
 
   spec teller = puzzle.stays[steps[at].told_in]
   spec listener = puzzle.stays[steps[at].heard_in]
@@ -86,7 +86,7 @@ proof fn sure_handovers(puzzle: Puzzle, steps: [Step], at: Size) {
 }
 
 proof fn later_people_change_nothing(puzzle: Puzzle, steps: [Step], later: Size, at: Size) {
-  require are_whole_lives(puzzle.stays) and puzzle.is_chain(steps) and at < later < steps.size
+  require puzzle.has_only_homes() and puzzle.is_chain(steps) and at < later < steps.size
 
   spec person = puzzle.stays[steps[later].heard_in].person
   claim real_day(puzzle, steps, world_where(puzzle, puzzle.news.when.last, person, 0), at)
@@ -97,7 +97,7 @@ proof fn later_people_change_nothing(puzzle: Puzzle, steps: [Step], later: Size,
 
 // The witness hears the story in the stay `first`.
 spec fn certain_step(puzzle: Puzzle, steps: [Step], first: Size, at: Size) -> Step {
-  require are_whole_lives(puzzle.stays) and puzzle.is_trail(steps)
+  require puzzle.has_only_homes() and puzzle.is_trail(steps)
   require first < puzzle.stays.size and at < steps.size
 
   if at == 0 {
@@ -115,7 +115,7 @@ spec fn certain_step(puzzle: Puzzle, steps: [Step], first: Size, at: Size) -> St
 }
 
 spec fn can_start_in(puzzle: Puzzle, steps: [Step], first: Size) -> Bool {
-  are_whole_lives(puzzle.stays)
+  puzzle.has_only_homes()
     and puzzle.is_trail(steps)
     and first < puzzle.stays.size
     and puzzle.hearer(steps[0]) == puzzle.stays[first].person

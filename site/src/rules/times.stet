@@ -62,7 +62,9 @@ pub fn Times.days_within(self, first: Int, last: Int) -> Span? {
     first <= days.first and days.last <= last and @has(days.first) and @has(days.last)
   }
 
-  claim if result is some(days) and @have_real_ends() and is_real(last) { is_real(days.last) }
+  claim if result is some(days) and @have_real_ends() {
+    (if is_real(first) { is_real(days.first) }) and if is_real(last) { is_real(days.last) }
+  }
 
   (from, to) = (@count_over(first), @count_begun(last + 1))
   if first > last or from >= to { return none }
@@ -91,7 +93,7 @@ pub fn Times.whole_within(self, first: Int, last: Int) -> Span? {
 
 // A day to stand for the times within `days`. It's in the first only if there's no other.
 pub fn Times.typical_day(self, days: Span) -> Day {
-  proved require @has(days.last)
+  require @count_over(days.first) < @count_begun(days.last + 1)
   claim days.has(result) and @has(result)
   claim if @have_real_ends() and is_real(days.last) { is_real(result) }
 

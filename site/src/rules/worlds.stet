@@ -1,6 +1,6 @@
 // The worst ways that the dates could fall. Only proofs use these.
 import ./calendar { Day, Span, last_day }
-import ./handover { Puzzle, Stay, Step, Truth, are_whole_lives, surely_meet }
+import ./handover { Puzzle, Stay, Step, Truth, surely_meet }
 import ./real_chains { World, could_fail, is_true_to_life, works }
 
 pub spec fn nearest(date: Span, day: Day) -> Day { max(date.first, min(day, date.last)) }
@@ -18,7 +18,7 @@ pub spec fn dates_nearest(stay: Stay, day: Day) -> Truth {
 pub spec fn world_where(puzzle: Puzzle, happened: Day, person: Size, day: Day) -> World {
   opaque
 
-  require are_whole_lives(puzzle.stays) and puzzle.news.when.has(happened)
+  require puzzle.has_only_homes() and puzzle.news.when.has(happened)
   claim result.happened == happened and result.truths.size == puzzle.stays.size
   claim every at, stay in puzzle.stays {
     result.truths[at] == dates_nearest(stay, if stay.person == person { day } else { last_day })
@@ -34,7 +34,7 @@ pub spec fn world_where(puzzle: Puzzle, happened: Day, person: Size, day: Day) -
 
 // Two people miss each other if one leaves as early as can be, or is born as late and leaves then.
 pub proof fn doubtful_meetings_can_fail(puzzle: Puzzle, steps: [Step], at: Size) {
-  require are_whole_lives(puzzle.stays) and puzzle.is_chain(steps) and 1 <= at < steps.size
+  require puzzle.has_only_homes() and puzzle.is_chain(steps) and 1 <= at < steps.size
   require not surely_meet(
     puzzle.stays[steps[at].told_in],
     puzzle.stays[steps[at].heard_in],
@@ -62,7 +62,7 @@ pub proof fn doubtful_meetings_can_fail(puzzle: Puzzle, steps: [Step], at: Size)
 
 // The first handover fails if the event is as late as can be, and one of the two leaves as early.
 pub proof fn late_news_can_fail(puzzle: Puzzle, steps: [Step], leaver: Size) {
-  require are_whole_lives(puzzle.stays) and puzzle.is_trail(steps) and steps.size > 1
+  require puzzle.has_only_homes() and puzzle.is_trail(steps) and steps.size > 1
   require leaver == steps[1].told_in or leaver == steps[1].heard_in
   require puzzle.stays[leaver].last_day(:certain) < puzzle.news.when.last
   claim could_fail(puzzle, steps, 1)

@@ -5,7 +5,9 @@ spec fn leaves_plain_links_unmarked(puzzle: Puzzle, chain: Chain) -> Bool {
   puzzle.is_trail(chain.steps)
     and chain.links.size < chain.steps.size
     and every at, link in chain.links {
-      if is_plainly_sure(puzzle, chain.steps, at + 1) { link.is_sure }
+      if puzzle.gatherings.is_empty() and is_plainly_sure(puzzle, chain.steps, at + 1) {
+        link.is_sure
+      }
     }
 }
 
@@ -24,7 +26,7 @@ spec fn is_shortest(puzzle: Puzzle, steps: [Step]) -> Bool {
 }
 
 proof fn shortest_chains_need_their_marks(puzzle: Puzzle, chain: Chain) {
-  require are_whole_lives(puzzle.stays) and puzzle.reading == :hopeful
+  require puzzle.has_only_homes() and puzzle.reading == :hopeful
   require is_shortest(puzzle, chain.steps) and leaves_plain_links_unmarked(puzzle, chain)
   claim has_no_needless_marks(puzzle, chain)
 
@@ -36,7 +38,7 @@ proof fn shortest_chains_need_their_marks(puzzle: Puzzle, chain: Chain) {
 }
 
 proof fn other_links_can_fail(puzzle: Puzzle, steps: [Step], at: Size) {
-  require are_whole_lives(puzzle.stays) and puzzle.reading == :hopeful
+  require puzzle.has_only_homes() and puzzle.reading == :hopeful
   require is_shortest(puzzle, steps) and 1 <= at < steps.size
   require not is_plainly_sure(puzzle, steps, at)
   claim could_fail(puzzle, steps, at)
@@ -66,7 +68,8 @@ proof fn other_links_can_fail(puzzle: Puzzle, steps: [Step], at: Size) {
 }
 
 proof fn short_cuts_make_shorter_chains(puzzle: Puzzle, steps: [Step], at: Size, direct: Step) {
-  require puzzle.is_chain(steps)
+  require puzzle.gatherings.is_empty()
+    and puzzle.is_chain(steps)
     and 2 <= at < steps.size
     and puzzle.is_handover(steps[at - 2], direct)
   require direct.heard_in == steps[at].heard_in and direct.day <= steps[at].day
@@ -75,11 +78,12 @@ proof fn short_cuts_make_shorter_chains(puzzle: Puzzle, steps: [Step], at: Size,
   shorter = steps[..at - 1] + [direct] + steps[at + 1..]
 
   prove puzzle.is_trail(shorter)
+  prove every step in shorter { step.occasion is none }
   prove puzzle.is_chain(shorter)
 }
 
 proof fn marks_tell_the_truth(puzzle: Puzzle, chain: Chain) {
-  require are_whole_lives(puzzle.stays)
+  require puzzle.has_only_homes()
     and is_fair(puzzle, chain)
     and has_no_needless_marks(puzzle, chain)
   claim has_true_marks(puzzle, chain)
@@ -93,20 +97,25 @@ proof fn marks_tell_the_truth(puzzle: Puzzle, chain: Chain) {
     prove every at in 1..chain.steps.size { not could_fail(puzzle, chain.steps, at) }
   }
 
-  if chain.is_unmarked() {
-    prove every at in 1..chain.steps.size { always_works(puzzle, chain.steps, at) } by {
-      prove not chain.links[at - 1].is_guess()
-    }
+  if chain.is_unmarked() { unmarked_chains_never_fail(puzzle, chain) }
+}
 
-    prove every world: World {
-      if is_true_to_life(puzzle, world) {
-        saw_it(puzzle, chain.steps, world)
-          and every at in 1..chain.steps.size { works(puzzle, chain.steps, world, at) }
-      }
-    } by {
-      prove surely_witnessed(puzzle, puzzle.stays[chain.steps[0].heard_in], world.happened)
-      prove puzzle.stays[chain.steps[0].heard_in].allows(world.truths[chain.steps[0].heard_in])
-      sure_links_make_a_sure_chain(puzzle, chain.steps, world, chain.steps.size)
+proof fn unmarked_chains_never_fail(puzzle: Puzzle, chain: Chain) {
+  require is_fair(puzzle, chain) and chain.is_unmarked()
+  claim never_fails(puzzle, chain.steps)
+
+  prove every at in 1..chain.steps.size { always_works(puzzle, chain.steps, at) } by {
+    prove not chain.links[at - 1].is_guess()
+  }
+
+  prove every world: World {
+    if is_true_to_life(puzzle, world) {
+      saw_it(puzzle, chain.steps, world)
+        and every at in 1..chain.steps.size { works(puzzle, chain.steps, world, at) }
     }
+  } by {
+    prove surely_witnessed(puzzle, puzzle.stays[chain.steps[0].heard_in], world.happened)
+    prove puzzle.stays[chain.steps[0].heard_in].allows(world.truths[chain.steps[0].heard_in])
+    sure_links_make_a_sure_chain(puzzle, chain.steps, world, chain.steps.size)
   }
 }

@@ -104,7 +104,24 @@ spec fn covers_from(
   next: [Route],
 ) -> Bool {
   every step: Step {
-    if step.told_in == told_in and may_follow(puzzle, closed, route, step) {
+    if step.told_in == told_in
+        and step.occasion is none
+        and may_follow(puzzle, closed, route, step) {
+      follows(puzzle, route, step, next)
+    }
+  }
+}
+
+// The same for the steps at one get-together.
+spec fn covers_at(
+  puzzle: Puzzle,
+  closed: [Size],
+  route: Route,
+  gathering: Size,
+  next: [Route],
+) -> Bool {
+  every step: Step {
+    if step.occasion?.gathering == gathering and may_follow(puzzle, closed, route, step) {
       follows(puzzle, route, step, next)
     }
   }
@@ -143,7 +160,22 @@ proof fn carried_covers(
     and at < routes.size
   require is_carried(puzzle, routes[at], at, carried)
   require every told_in, route in carried { covers_from(puzzle, closed, route, told_in, next) }
+  require every gathering in 0..puzzle.gatherings.size {
+    covers_at(puzzle, closed, routes[at], gathering, next)
+  }
+
   claim covers_after(puzzle, closed, routes[at], next)
+
+  prove every step: Step {
+    if may_follow(puzzle, closed, routes[at], step) { follows(puzzle, routes[at], step, next) }
+  } by {
+    if step.occasion is some(occasion) {
+      prove covers_at(puzzle, closed, routes[at], occasion.gathering, next)
+    } else {
+      prove may_follow(puzzle, closed, carried[step.told_in], step)
+      prove follows(puzzle, carried[step.told_in], step, next)
+    }
+  }
 }
 
 // The routes keep up with a chain as far as one of its steps, and can spare all who come after it.
@@ -239,4 +271,75 @@ proof fn closing_leaves_fewer(puzzle: Puzzle, closed: [Size], more: [Size], stay
 // How many days the get-togethers could have been on. Each retry for a clash leaves fewer.
 spec fn vague_days(puzzle: Puzzle) -> Int {
   puzzle.gatherings.sum(gathering => gathering.times.spans.sum(span => span.length()))
+}
+
+spec fn time_of(puzzle: Puzzle, occasion: Occasion) -> Span {
+  require has_time(puzzle, occasion)
+
+  puzzle.gatherings[occasion.gathering].times.spans[occasion.time]
+}
+
+spec fn has_time(puzzle: Puzzle, occasion: Occasion) -> Bool {
+  occasion.gathering < puzzle.gatherings.size
+    and occasion.time < puzzle.gatherings[occasion.gathering].times.spans.size
+}
+
+spec fn is_within(puzzle: Puzzle, occasion: Occasion, days: Span) -> Bool {
+  has_time(puzzle, occasion)
+    and time_of(puzzle, occasion).first <= days.first
+    and days.last <= time_of(puzzle, occasion).last
+}
+
+// It's the same puzzle, except that this time has only these days.
+spec fn is_narrowed(narrow: Puzzle, puzzle: Puzzle, occasion: Occasion, days: Span) -> Bool {
+  narrow == Puzzle { ..puzzle, gatherings: narrow.gatherings }
+    and narrow.gatherings.size == puzzle.gatherings.size
+    and every number, gathering in narrow.gatherings {
+      wide = puzzle.gatherings[number]
+      gathering.guests == wide.guests
+        and gathering.is_one_off == wide.is_one_off
+        and gathering.times.spans.size == wide.times.spans.size
+        and every time, span in gathering.times.spans {
+          span
+            == if number == occasion.gathering and time == occasion.time {
+              days
+            } else {
+              wide.times.spans[time]
+            }
+        }
+    }
+}
+
+proof fn narrowing_adds_no_chain(puzzle: Puzzle, narrow: Puzzle, occasion: Occasion, days: Span) {
+  require puzzle.reading == :hopeful
+    and is_within(puzzle, occasion, days)
+    and is_narrowed(narrow, puzzle, occasion, days)
+  claim every chain: List<Step> {
+    if narrow.is_chain(chain) { puzzle.is_chain(chain) }
+  }
+
+  prove every before: Step {
+    every step: Step {
+      if narrow.is_handover(before, step) { puzzle.is_handover(before, step) }
+    }
+  }
+}
+
+proof fn narrowing_keeps_a_chain(
+  puzzle: Puzzle,
+  narrow: Puzzle,
+  occasion: Occasion,
+  days: Span,
+  chain: [Step],
+) {
+  require puzzle.reading == :hopeful
+    and is_narrowed(narrow, puzzle, occasion, days)
+    and puzzle.is_chain(chain)
+  require every step in chain {
+    if step.occasion == occasion { days.has(step.day) }
+  }
+
+  claim narrow.is_chain(chain)
+
+  prove every at in 1..chain.size { narrow.is_handover(chain[at - 1], chain[at]) }
 }
