@@ -195,10 +195,8 @@ pub fn GetTogetherEntry.read(self, id: Int, family: Family, today: Day) -> GetTo
     }
   }
 
-  // Another tab may have removed someone since they were picked.
-  guests = @guests.filter(guest => family.person(guest) is not none)
-  if guests.size < 2 { refuse(:guests, "Pick two or more guests.") }
-  party = GetTogether { id, name, place, when, repeat, guests }
+  if @guests.size < 2 { refuse(:guests, "Pick two or more guests.") }
+  party = GetTogether { id, name, place, when, repeat, guests: @guests }
   check_get_together(party, family, today)
   party
 }

@@ -5,7 +5,7 @@ import widgets/combobox { MultiSelect, Option }
 import widgets/dialog
 import ../rules/checks { Problem }
 import ../rules/entries { GetTogetherEntry, HowOften }
-import ../rules/family { GetTogether }
+import ../rules/family { Family, GetTogether }
 import ../state/forms
 import ../state/library
 import ./form_parts { PlaceField, ProblemNote, TextField, focus_on, id_of, option_text }
@@ -15,9 +15,20 @@ pub view GetTogetherForm(id: Int?) {
   var entry = @shown.map(GetTogetherEntry.of) else GetTogetherEntry {}
   var problem: Problem? = none
 
+  // An Undo or another tab can give a guest's id to someone else while this is open.
+  var offered = copy library.family
+
   live title = if id is none { "Add a get-together" } else { "Change this get-together" }
 
   fn save() {
+    if @entry.guests.any(guest => @offered.person(guest) != library.family.person(guest)) {
+      @problem = Problem {
+        message: "A guest was changed or removed after you opened this. Press Cancel, and look again.",
+      }
+
+      return
+    }
+
     own_id = id else library.family.new_get_together_id()
     party = @entry.read(own_id, library.family, library.today) catch found {
       focus_on(found)
@@ -53,7 +64,7 @@ pub view GetTogetherForm(id: Int?) {
         placeholder="A wedding, a visit, Christmas…"
         autofocus
       />
-      <GuestField guests={edit @entry.guests} problem={edit @problem}/>
+      <GuestField family={@offered} guests={edit @entry.guests} problem={edit @problem}/>
       <div class="pair">
         <PlaceField
           label="Where"
@@ -82,13 +93,11 @@ pub view GetTogetherForm(id: Int?) {
   </dialog.AlertDialog>
 }
 
-view GuestField(edit guests: List<Int>, edit problem: Problem?) {
+view GuestField(family: Family, edit guests: List<Int>, edit problem: Problem?) {
   var typed = ""
 
-  live everyone = library.family.people.map(person => Option {
-    value: "{person.id}",
-    label: option_text(library.family, person),
-  })
+  live everyone =
+    family.people.map(person => Option { value: "{person.id}", label: option_text(family, person) })
 
   live chosen = @guests.filter_map(id => @everyone.first_where(it => it.value == "{id}"))
   live matches = @everyone.filter(it => text_search.contains(it.label, unicode.trim(@typed)))

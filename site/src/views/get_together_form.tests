@@ -1,4 +1,4 @@
-import test_tabs { BrowserTab, css, open_tab, role }
+import test_tabs { BrowserTab, css, open_tab }
 import ../helpers { christmas, describe, died, four_generations, go_to, open_saved, wedding }
 import ../rules/family { GetTogether }
 
@@ -133,6 +133,18 @@ test "a form isn't saved over another tab's change, or as a 31st get-together" {
   other.click("Save")
   expect other.is_disabled("30 get-togethers is the most")
   expect refusal(tab) == ["There’s no room for another get-together in this family."]
+}
+
+test "a guest who's removed in another tab isn't saved as whoever gets their id" {
+  tab = open_saved(four_generations([]))
+  describe_party(tab, "The picnic", "2020", ["Ivy", "Elsie"])
+  other = open_tab("/")
+  other.click("Elsie")
+  other.click("Change")
+  other.click("Remove")
+  describe(other, "Pat", "friend", "Ivy", "1930", "Hull")
+  other.click("Save")
+  expect refusal(tab)[0].starts_with("A guest was changed or removed") and listed(tab).is_empty()
 }
 
 test "a one-off shows that a guest was alive, and a yearly one doesn't" {
