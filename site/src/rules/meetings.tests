@@ -1,6 +1,7 @@
 import ./family { Family, Person }
 import ./lives { Lives }
 import ./model { exactly, tales_of_both_kinds }
+import ./party_model { random_saga }
 
 fn meeting_count(first_place: Str, second_place: Str) -> Int {
   people = [
@@ -32,4 +33,30 @@ test "a meeting is listed if it could have happened, and marked just when it mig
     listed = meetings.map(it => (it.place else panic("a meeting has a place"), it.is_guess))
     expect (number, listed.sorted()) == (number, expected.sorted())
   }
+}
+
+test "so is each other guest at each get-together" {
+  set_time_limit(120s)
+  var marks = Set<Bool>()
+  for seed in 0..2000 {
+    saga = random_saga(u64(seed))
+    meetings =
+      all_meetings_of(1, saga.lives(), model.memory_age).filter(it => it.gathering is not none)
+    var expected = List<(Size?, Size, Bool)>()
+    for at, party in saga.parties {
+      for other in party.guests.filter(it => it != 1 and party.guests.has(1)) {
+        chances = saga.worlds.map(world => world.chances(1, other, :party(at), 0))
+        if chances.any(it => not it.is_empty()) { expected.push((at, other, chances.has([]))) }
+      }
+    }
+
+    expect (seed, meetings.size) == (seed, expected.size)
+    for meeting in meetings {
+      expect (seed, expected.has((meeting.gathering, meeting.other, meeting.is_guess)))
+        == (seed, true)
+      _ = marks.add(meeting.is_guess)
+    }
+  }
+
+  expect marks.size == 2
 }

@@ -3,6 +3,7 @@
 import random
 import ./get_togethers { Gathering }
 import ./handover { Puzzle, Reading, Step }
+import ./lives { Lives }
 import ./model { Sketch, Tale, Vague, is_at_home, memory_age, real_years }
 import ./times { Times }
 
@@ -107,7 +108,7 @@ fn Saga.range_of(self, date: fn(World) -> Int) -> Vague {
   Vague { first: years[0], last: years[years.size - 1] }
 }
 
-pub fn Saga.puzzle(self, reading: Reading) -> Puzzle {
+pub fn Saga.lives(self) -> Lives {
   people = List.filled_by(@tale.people.size, at => Sketch {
     dates: List.filled_by(@tale.people[at].dates.size, date => @range_of(it => it.lives[at][date])),
     places: @tale.people[at].places,
@@ -123,7 +124,12 @@ pub fn Saga.puzzle(self, reading: Reading) -> Puzzle {
     is_one_off: @parties[at].is_one_off,
   })
 
-  Puzzle { ..Tale { ..@tale, people }.puzzle(reading), gatherings }
+  Lives { places: [], lives: people.map(person => person.life()), gatherings }
+}
+
+pub fn Saga.puzzle(self, reading: Reading) -> Puzzle {
+  Lives { lives, gatherings, .. } = @lives()
+  Puzzle { ..@tale.puzzle(reading), stays: handover.stays_of(lives), gatherings }
 }
 
 // Where two people talk: in one home of each, or at a party.

@@ -70,6 +70,17 @@ test "Elsie comes to Christmas for as long as she's alive" {
   expect story_of(four_generations(parties, elsie_died: died("November 2022"))).size == 5
 }
 
+test "a yearly link that only fails if two things go wrong names both" {
+  var family = four_generations([christmas(guests: everyone)], elsie_died: died("2023"))
+  family.people[0].born = date("2017")
+  expect story_of(family) == [
+    "Elsie",
+    "Christmas, Leeds, 2022–2023",
+    "Guess Only if Elsie was still alive, and you were already old enough.",
+    "Ivy",
+  ]
+}
+
 test "an unknown death is no guess at a one-off, but is at a yearly one" {
   expect story_of(four_generations([wedding()], elsie_died: :unknown))
     == ["Elsie", "Kate’s wedding, York, 2023", "Ivy"]
