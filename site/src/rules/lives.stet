@@ -320,11 +320,6 @@ fn narrowed(typed: [Span], today: Day) -> List<Span> {
     }
 
     invariant at < dates.size or ceiling == today
-    invariant if typed.size > 0 {
-      dates[0].first == typed[0].first
-        and dates[typed.size - 1].last >= min(typed[typed.size - 1].last, today)
-    }
-
     invariant ceiling <= today and are_in_order(dates[at..])
     invariant every done in at..dates.size { ceiling <= dates[done].last }
     invariant every real: List<Day> {

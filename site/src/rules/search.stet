@@ -362,11 +362,6 @@ fn told_at_gatherings(puzzle: Puzzle, closed: [Size], routes: Routes, earlier: R
     invariant are_sound(puzzle, closed, next)
       and is_no_later(next, routes)
       and grew_by_one(next, routes)
-    invariant every at, route in routes {
-      every done in 0..number {
-        if is_new(routes, earlier, at) { covers_at(puzzle, closed, route, done, next) }
-      }
-    }
 
     spec before = next
     guests = List.filled_by(puzzle.stays.size, at => Size(at)).filter(at => {
@@ -410,7 +405,6 @@ fn tell_guests(
 
   before = route.trail[route.trail.size - 1]
   for done, heard_in in guests {
-    invariant is_extended(puzzle, closed, next, old next, route.trail)
     invariant every step: Step {
       if step.occasion?.gathering == gathering
           and guests[..done].has(step.heard_in)

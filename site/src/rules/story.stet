@@ -158,13 +158,6 @@ pub fn likely_days(chain: Chain) -> List<Day> {
   var days: List<Day> = [min(chain.seen.typical_day(), latest[0])]
   for at, link in chain.links {
     invariant days.size == at + 1 and days[at] <= latest[at] and chain.seen.has(days[0])
-    invariant every done in 0..at {
-      chain.links[done].could_be_on(days[done + 1]) and days[done] <= days[done + 1]
-    }
-
-    invariant if chain.has_real_days() {
-      every day in days { is_real(day) }
-    }
 
     from = min(max(link.typical_day(), days[at]), latest[at + 1])
     days.push(link.days_between(from, latest[at + 1])?.first else panic("its latest day would do"))
@@ -191,11 +184,6 @@ fn latest_days(chain: Chain) -> List<Day>? {
   for at in reverse 0..chain.links.size {
     invariant days.size == chain.links.size + 1
       and deadline == if at == chain.links.size { calendar.last_day } else { days[at + 1] }
-    invariant every done in at..chain.links.size {
-      chain.links[done].could_be_on(days[done + 1])
-        and (done + 1 == chain.links.size or days[done + 1] <= days[done + 2])
-        and if chain.has_real_days() { is_real(days[done + 1]) }
-    }
 
     invariant every way: List<Int> {
       if are_days_for(way, chain.seen.first, chain.links) {

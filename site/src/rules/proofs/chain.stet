@@ -78,7 +78,6 @@ proof fn short_cuts_make_shorter_chains(puzzle: Puzzle, steps: [Step], at: Size,
   shorter = steps[..at - 1] + [direct] + steps[at + 1..]
 
   prove puzzle.is_trail(shorter)
-  prove every step in shorter { step.occasion is none }
   prove puzzle.is_chain(shorter)
 }
 

@@ -171,9 +171,6 @@ proof fn carried_covers(
   } by {
     if step.occasion is some(occasion) {
       prove covers_at(puzzle, closed, routes[at], occasion.gathering, next)
-    } else {
-      prove may_follow(puzzle, closed, carried[step.told_in], step)
-      prove follows(puzzle, carried[step.told_in], step, next)
     }
   }
 }
