@@ -37,12 +37,12 @@ been tried only in Chromium.
    all alive at it, and otherwise dates fall independently. **Who met whom** marks its meetings in
    the same way.
 
-A link is judged for one get-together, or for one stay of each person. So if Gran visited twice, and either visit might have
-missed you, the link is marked even if they can't both have. So is a meeting that had to happen in
-one town or the other. That never leaves a real guess unmarked, but **Leave out guesses** can miss a
-chain because of it. A link is also judged supposing that the links before it worked, which settles
-only when its teller had the story: the two still have to be sure to meet. The first link has to work
-whichever day the event was, even if its witness is marked.
+A link is judged for one get-together, or for one stay of each person. So if Gran visited twice, and
+either visit might have missed you, the link is marked even if they can't both have. So is a meeting
+that had to happen in one town or the other. That never leaves a real guess unmarked, but **Leave out
+guesses** can miss a chain because of it. A link is also judged supposing that the links before it
+worked, which settles only when its teller had the story: the two still have to be sure to meet. The
+first link has to work whichever day the event was, even if its witness is marked.
 
 The brief left these open, so they were decided here.
 
@@ -79,7 +79,9 @@ The brief left these open, so they were decided here.
 - A file's unknown fields are ignored. So someone who is given a `"died"` by hand, in place of a
   `"death"`, is taken to be living.
 - If an Undo or another tab changes someone while their form is open, that form can't be saved. The
-  same goes for an event or a get-together.
+  same goes for an event, and for a get-together or one of its guests.
+- A place's name moves aside for an age tag, and isn't shown if that leaves it no room. Stars that
+  would overlap are moved apart, but the chosen one stays on its day.
 
 ### Get-togethers
 
@@ -105,6 +107,9 @@ The ticket left these open, so they were decided here.
   one that hasn't come.
 - A chain can't need the same year's get-together to have been on two different days.
 - As with a move, a one-off is refused if a guest would have been over 120.
+- Supposing that earlier links worked doesn't show that a teller was alive at a yearly one, even if
+  they heard it on that same date. Nor does it show that a listener outlived a one-off where someone
+  else heard it, so **Leave out guesses** can miss a chain that's only sure for that reason.
 - If two people could have told it at home or at a get-together, and neither is surer, home is shown.
 - One that's left with fewer than two guests needs two again before a change to it can be saved.
 
@@ -113,8 +118,9 @@ The ticket left these open, so they were decided here.
 A search never gives up, and the rest of the page works while it runs.
 
 - An ordinary family's story is worked out as the page is drawn. That's any with up to 400 stays in
-  all, where the story spreads in 16 rounds or fewer and needs none of the retries below. The slowest
-  of those that were tried held the page for a tenth of a second.
+  all, where the story spreads in 16 rounds or fewer and needs none of the retries below. Its
+  get-togethers may add as much work again, as 30 with 40 guests who each moved twice do. The slowest
+  of those that were tried held the page for under a fifth of a second.
 - Any other is searched in a worker, with no chain or thread until its answer comes. After half a
   second the story says "Still looking…". When the answer comes, the cursor goes to the witness's day,
   unless it has been moved.
@@ -134,6 +140,10 @@ any one of three journeys in the same year, all three are needed, and an uncle w
 between. Ten such pairs took a second and fourteen took twelve, and each more about doubles that.
 If the story is lost, that time is spent again on each person who only seems to be reached.
 
+It also tries again if the story seems to need one year's get-together both before one guest died and
+after another turned old enough. With 150 people at each of 30 yearly ones, the page drew in about a
+second, and the story came a second later.
+
 A very long chain is slow too. With 12 vague moves each, 30 tellers took about a second, and 149 took
 over a minute.
 
@@ -145,14 +155,19 @@ in one year, that holds the page for several seconds.
 The claims are in site/src/rules. They hold for any family and any event, starting from the dates
 and names as they're saved, and ending with the values that the views are given. "Real dates" are
 any days that fit what was typed, with each person's in order. Whatever is said of marks is about one
-stay of each person, as in rule 4.
+get-together, or one stay of each person, as in rule 4.
 
 **From what was typed to lives**
 
 - **A date's span has just the days that it could mean** (`spans_are_what_dates_mean`), and an
   event's stops at today (`Event.days`).
 - **A life never rules out real dates, and allows no others** (`Lives.of`). That includes the rule
-  for an unknown death. If no real dates fit what was typed, it says nothing.
+  for an unknown death, and being alive on some day of each one-off. If no real dates fit what was
+  typed, it says nothing.
+- **A one-off has just the days of its date that suit every guest** (`one_off_days`), and **a
+  get-together has just the guests who were listed** (`Gathering.of`). A yearly one has at most one
+  time in each year from its first to its last, and none after today. Which days those are is only
+  tested.
 - **Every life's dates are in order, and its homes fill it** (the type `Life`).
 - **Two homes are in the same place just when their names match,** and a blank one is nowhere
   (`Lives.of`). An event's place is matched in the same way (`puzzle_for`). What counts as the same
@@ -163,15 +178,19 @@ stay of each person, as in rule 4.
 **The chain** (`Story.of`)
 
 - **Every chain that's found keeps rule 1,** starts with a witness, ends with you, and has nobody in
-  it twice.
+  it twice. At a get-together it passes only between two guests, on a day when it could have been
+  held, and never needs one time of it to have been on two days.
 - **The rule, as it's written in handover.stet, allows just the chains that could really have
-  happened,** with one real life for each person (possible_chains.stet).
-- **No such chain is shorter,** and if there's any, one is found.
-- **Every day of a link's shared years is a fair day for that handover,** and leaves time for the
-  next. The days that are picked for the thread and the ages are in those years, in order, and on the
-  real calendar. The thread starts on a day when the witness could have seen the event (`likely_days`).
-- **On each of a link's certain days both people were alive, there and old enough.** Those days
-  start no earlier than the link before it, or for the first link, the event's last possible day.
+  happened,** with one real life for each person, and one real day for each time of a get-together
+  (possible_chains.stet).
+- **No such chain is shorter,** counting get-togethers, and if there's any, one is found.
+- **Every day of a link's shared years is a fair day for that handover,** or at a get-together, every
+  one on which it could have been held. The years leave time for the next link. The days that are
+  picked for the thread and the ages are such days, in order, and on the real calendar. The thread
+  starts on a day when the witness could have seen the event (`likely_days`).
+- **On each of a link's certain days both people were alive, there and old enough,** and so they were
+  at each sure time of a get-together, whichever day it was. Those days start no earlier than the link
+  before it, or for the first link, the event's last possible day.
 - **Whoever is named as the last to know a lost story could really have known it.** That nobody
   could have known it later is only tested.
 - **The search always ends.**
@@ -180,20 +199,28 @@ stay of each person, as in rule 4.
 
 **The guesses** (`Story.of`)
 
-- **A link is marked just when there are real dates on which it fails:** the two never overlap, or
-  for the first link, they part before the event.
-- **An unmarked link works whatever the real dates are,** if the links before it did.
+- **An unmarked link works whatever the real dates are,** if the links before it did. So a link that
+  relies on a guess is always marked, at home or at a get-together.
 - **A witness is marked just when** some way that the dates could fall would make them too young,
   dead, or away from the home that they're shown in.
-- **A chain has no marks just when it works from end to end,** whatever the real dates are.
-- **Leave out guesses leaves no marks, and misses no shorter chain that always works.** If such a
-  chain is as short as any, one with no marks is shown in the first place.
+- **A chain with no marks works from end to end,** whatever the real dates are, and **Leave out
+  guesses leaves no marks.**
+
+These two are proved for a family that has no get-togethers, and are only tested for one that has.
+
+- **A link is marked only when there are real dates on which it fails:** the two never overlap, or
+  for the first link, they part before the event. A chain that always works has no marks.
+- **Leave out guesses misses no shorter chain that always works.** If such a chain is as short as
+  any, one with no marks is shown in the first place.
 
 **Meetings and ages**
 
 - **Who met whom lists two people's stays just when they could have met,** earliest first, and marks
   them just when they might not have. It gives the days that are certain, or if there are none, all
   that are possible (`meetings_of`).
+- **Two guests have a meeting just when some day of the get-together could serve,** and it's marked
+  just when no time is sure (`meeting_at`). Its day is one that serves. Going through all the guests,
+  and the years that are given, are only tested.
 - **An age range has the real age in it, and is no wider than it has to be,** on a day (`Life.ages`).
   Ages go up on birthdays.
 - **If a witness did see it from that home, their real age is in the range shown,** and there are
@@ -204,8 +231,10 @@ stay of each person, as in rule 4.
 
 **Saving a form**
 
-- **Saving a person or an event replaces only the one that the form showed,** and is refused if that
-  has changed or gone. It never takes a family past 150 people (`Family.put_person`, `put_event`).
+- **Saving a person, an event or a get-together replaces only the one that the form showed,** and is
+  refused if that has changed or gone. It never takes a family past 150 people or 30 get-togethers
+  (`Family.put_person`, `put_event`, `put_get_together`).
+- **Removing a person takes them off every guest list, and nobody else** (`Family.remove_person`).
 
 A proof is about a call that returns, and that none of this panics is only tested. Indexes and sums
 that aren't proved safe are checked as the page runs. So is the search's rule that a trail never
@@ -216,7 +245,10 @@ comes back to the same stay.
 - Reading a date from its text, putting moves in order, and what the forms and files refuse.
 - The reasons that a mark gives. They include each date that could spoil a link all alone, but may
   leave out two that could only do so together.
-- Which homes are shown when the same people had several.
+- Which homes or get-together are shown when the same people had several.
+- That a get-together's link has every year that serves, that the picked days never put one time of
+  it on two days, and that adding one to a typed family never lengthens its chain.
+- That the page draws and works with 150 people at 30 get-togethers (test/crowded_parties.mjs).
 - That a meeting isn't listed twice and has a real day for the cursor, the names of relations, and
   why a story couldn't arrive.
 - That the families in tangles.tests, which have the aunts above, are searched in good time.
@@ -227,9 +259,11 @@ comes back to the same stay.
   the bars and the thread.
 - The forms, removing, Undo, the browser's storage, files and zooming.
 
-The search, with guesses and without, the marks and their reasons, and where a lost story
-stopped are also compared with a slow model, which tries every real life that the people in thousands
-of small families could have had. The printout and the dark colors have only been looked at.
+The search, with guesses and without, the marks and their reasons, and where a lost story stopped are
+also compared with a slow model, which tries every real life that the people in thousands of small
+families could have had. A second one has get-togethers, and tries every way that all of a family's
+dates could fall together, to check the search, the marks and the years. The printout and the dark
+colors have only been looked at.
 
 ## The code
 
@@ -237,8 +271,9 @@ site/src/rules has no vars or views. site/src/state has what the page remembers,
 draws it. What the claims mean by real dates is in rules/real_chains.stet. That file, worlds.stet,
 sure_chains.stet, possible_chains.stet and rules/proofs have only proofs.
 
-It uses Stet's look, dialogs, tabs, menus, toasts, tooltips, combobox, icons, uploads, data table,
-gestures and zoom buttons. It leaves out `Zoomable`, which scales a picture both ways where the
-timeline stretches only time, and the range slider, whose two thumbs can't be dragged along together
-as the overview's box is. It leaves out extra/undo, since only removing or replacing has an Undo, on a toast.
-Nor does it use panes or shortcuts, since the panel has one width and the few keys are the timeline's.
+It uses Stet's look, dialogs, tabs, menus, toasts, tooltips, combobox, MultiSelect, icons, uploads,
+data table, gestures and zoom buttons. It leaves out `Zoomable`, which scales a picture both ways
+where the timeline stretches only time, and the range slider, whose two thumbs can't be dragged along
+together as the overview's box is. It leaves out extra/undo, since only removing or replacing has an
+Undo, on a toast. Nor does it use panes or shortcuts, since the panel has one width and the few keys
+are the timeline's.
