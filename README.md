@@ -59,8 +59,7 @@ The brief left these open, so they were decided here.
 - A witness's ages are those at which they could have been its witness: alive, old enough and,
   unless it was known everywhere, in the home that they're shown in. Ages in a handover and at the
   cursor go by the birth alone.
-- Someone lives in one place until their next move. Places match by name, ignoring case, and a place
-  that's left blank matches nothing.
+- Someone lives in one place until their next move, and a place that's left blank matches nothing.
 - A move to the place where someone already lives carries on the same stay, for witnesses, links and
   **Who met whom**. It's kept as it was typed, is drawn on their bar, and shows that they were alive.
 - "Fewest" counts the chains that need a guess. One with no guesses is shown if it's as short, and
@@ -82,6 +81,33 @@ The brief left these open, so they were decided here.
   same goes for an event, and for a get-together or one of its guests.
 - A place's name moves aside for an age tag, and isn't shown if that leaves it no room. Stars that
   would overlap are moved apart, but the chosen one stays on its day.
+- A handover's number is by its teller's bar, and is never on the bar of someone who isn't in it.
+
+### How places match
+
+A town is one place whether or not its county, its country or both are typed after it, each after a
+comma. So "Leeds", "Leeds, Yorkshire", "leeds ,England" and "Leeds, Yorkshire, England" are all one,
+for birthplaces, moves, events and get-togethers.
+
+- The town's name comes first, and has to match in full. "Headingley, Leeds" isn't Leeds, and
+  "England" isn't "Leeds, England". Case and spaces round a comma don't matter, but spelling and
+  accents do.
+- A town has one color and one name, which is the shortest that was typed for it anywhere in the
+  family. Forms, files and the line under an event's title keep each place as it was typed.
+
+The ticket left these open, so they were decided here.
+
+- **Two towns can share a name,** and rule 1 keeps them apart. They're two if their countries differ,
+  as with "Perth, Scotland" and "Perth, Australia", or if their counties do.
+- To tell a county from a country, the page has a list of countries (site/src/rules/regions.stet). It
+  also knows the counties or states of the UK, Ireland, the USA, Canada and Australia, so "London,
+  Ontario" isn't "London, England". Any other name is taken for a county that could be in any country.
+- If a family has both Perths, a plain "Perth" could be either, so it's a place of its own until more
+  is typed. Only homes and events make a home's name unclear in this way. A get-together doesn't, so
+  that rule 2 holds.
+- Of two names that are as short, the first is shown, taking people before events and get-togethers.
+  A form suggests each town once, by that name.
+- A place that starts with a comma names no town, and matches only itself.
 
 ### Get-togethers
 
