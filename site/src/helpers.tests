@@ -69,6 +69,18 @@ pub fn add_event(tab: BrowserTab, title: Str, when: Str, place: Str) {
 
 pub fn names(tab: BrowserTab) -> List<Text> { tab.texts(css(".name strong")) }
 
+// Each teller, handover and mark, from the top.
+pub fn story_in(tab: BrowserTab) -> List<Text> {
+  tab.texts(css(".teller strong, .shared-years, .tellers .guess"))
+}
+
+pub fn story_of(family: Family) -> List<Text> {
+  tab = open_saved(family)
+  story = story_in(tab)
+  tab.close()
+  story
+}
+
 pub fn date(text: Str) -> When { read_date(text) else panic("that isn't a date") }
 pub fn died(when: Str) -> Death { :on(date(when)) }
 
@@ -115,6 +127,11 @@ pub fn four_generations(
 
   Family { ..family_of(people, "May 1941", "Hull"), get_togethers }
 }
+
+// Their story, when they have no get-togethers.
+pub const at_home: List<Text> = [
+  "Elsie", "Hull, 1960–1976", "Nana", "Leeds, 1990–2014", "Mum", "Reading, 2022–2027", "Ivy",
+]
 
 pub fn wedding(when: Str = "June 2023") -> GetTogether {
   GetTogether { id: 1, name: "Kate’s wedding", place: "York", when: date(when), guests: [0, 1, 3] }

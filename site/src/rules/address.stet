@@ -20,7 +20,7 @@ fn region_of(keys: [Text]) -> Region {
   var region = Region {}
   for key in keys.reversed() {
     part = Region.named(key)
-    for county in part.counties { _ = region.counties.add(county) }
+    region.counties += part.counties
 
     // A part can only narrow the country that follows it, so "Dover, Kent, USA" isn't in England.
     if is_within(region.countries, part.countries) { region.countries = part.countries }
@@ -36,8 +36,8 @@ pub fn Address.fits(self, other: Address) -> Bool {
     and agree(@region.countries, other.region.countries)
 }
 
-fn agree(a: Set<Text>, b: Set<Text>) -> Bool { is_within(a, b) or is_within(b, a) }
+fn agree(a: [Text], b: [Text]) -> Bool { is_within(a, b) or is_within(b, a) }
 
-fn is_within(some_names: Set<Text>, all_names: Set<Text>) -> Bool {
+fn is_within(some_names: [Text], all_names: [Text]) -> Bool {
   some_names.all(name => all_names.has(name))
 }

@@ -1,6 +1,5 @@
 // A family as it's typed in and saved.
 import json { Json }
-import unicode
 import ./calendar { Day, Span }
 import ./dates { When, Year }
 import ./roles { Role }
@@ -166,34 +165,4 @@ pub fn Family.remove_get_together(edit self, shown: GetTogether) fails Clash {
 
 fn position_of<T: Equal>(shown: T, saved: [T]) -> Size fails Clash {
   saved.find(shown) else fail Clash.out_of_date
-}
-
-// Each place once, as it was first spelled. "Cork" and "cork " are the same place.
-pub fn Family.places(self) -> List<Text> {
-  claim every person in @people { person.is_listed_in(result) }
-
-  named = @people.flat_map(it => [it.birthplace] + it.moves.map(move => move.place))
-    + @events.map(it => it.place)
-    + @get_togethers.map(it => it.place)
-  var spellings = Map<Text, Text>()
-  for at, place in named {
-    invariant every key, spelling in spellings { key == unicode.name_key(spelling) }
-    invariant every done in 0..at {
-      named[done].is_blank() or spellings.has(unicode.name_key(named[done]))
-    }
-
-    if not place.is_blank() { _ = spellings.get_or_insert(unicode.name_key(place), place) }
-  }
-
-  spellings.values()
-}
-
-pub spec fn is_same_place(a: Str, b: Str) -> Bool { unicode.name_key(a) == unicode.name_key(b) }
-
-pub spec fn Person.is_listed_in(self, places: [Text]) -> Bool {
-  is_listed(@birthplace, places) and every move in @moves { is_listed(move.place, places) }
-}
-
-spec fn is_listed(name: Str, places: [Text]) -> Bool {
-  name.is_blank() or any place in places { is_same_place(place, name) }
 }

@@ -1,9 +1,9 @@
 // Works out each person's life from what was typed about them.
-import unicode
 import ./calendar { Day, Span, is_real, real_day, year_length }
-import ./family { Family, Person, is_same_place }
+import ./family { Family, Person }
 import ./get_togethers { Gathering, is_gathering_of, one_off_days }
 import ./life { Life, are_in_order }
+import ./places { Places }
 
 part proofs/lives
 
@@ -11,10 +11,10 @@ part proofs/lives
 pub const guessed_lifetime = 100
 
 // `lives` and `gatherings` are in the same order as the family's people and get-togethers.
-pub data Lives { places: List<Text>, lives: List<Life>, gatherings: List<Gathering> }
+pub data Lives { places: Places, lives: List<Life>, gatherings: List<Gathering> }
 
 pub fn Lives.of(family: Family, today: Day) -> Lives {
-  claim result.lives.size == family.people.size
+  claim result.lives.size == family.people.size and result.places == Places.of(family)
   claim every at, life in result.lives { is_guests_life(life, family.people[at], family, today) }
   claim every at, life in result.lives { has_homes_of(life, family.people[at], result.places) }
 
@@ -31,17 +31,17 @@ pub fn Lives.of(family: Family, today: Day) -> Lives {
   claim result.gatherings.size == family.get_togethers.size
   claim every at, gathering in result.gatherings {
     is_gathering_of(gathering, family.get_togethers[at], family, today)
+      and gathering.place == result.places.find(family.get_togethers[at].place)
   }
 
   claim result.has_living_guests()
   claim if is_real(today) { result.have_real_dates() }
 
-  places = family.places()
-  keys = places.map(place => unicode.name_key(place))
+  places = Places.of(family)
   held = family.get_togethers.map(party => one_off_days(party, family, today))
-  lives = family.people.map(person => life_of(person, family, held, places, keys, today))
+  lives = family.people.map(person => life_of(person, family, held, places, today))
   gatherings = family.get_togethers.map(party => {
-    Gathering.of(party, keys.find(unicode.name_key(party.place)), family, today)
+    Gathering.of(party, places.find(party.place), family, today)
   })
 
   Lives { places, lives, gatherings }
@@ -148,52 +148,22 @@ pub spec fn could_have_died(day: Day, person: Person, one_offs: [Span], family: 
 }
 
 // Each home is in the place that was typed for it, and is nowhere just when that was left blank.
-pub spec fn has_homes_of(life: Life, person: Person, places: [Text]) -> Bool {
+pub spec fn has_homes_of(life: Life, person: Person, places: Places) -> Bool {
   life.homes.size == person.moves.size + 1 and every at, home in life.homes {
     name = if at == 0 { person.birthplace } else { person.moves[at - 1].place }
-    if home.place is some(number) {
-      not name.is_blank() and is_number_of(number, name, places)
-    } else {
-      name.is_blank()
-    }
+    home.place == places.find(name) and (home.place is none) == name.is_blank()
   }
 }
 
-// A name's number is that of the first place that matches it. So two names share one just when they
-// match.
-pub spec fn is_number_of(number: Size, name: Str, places: [Text]) -> Bool {
-  number < places.size
-    and is_same_place(places[number], name)
-    and every earlier in 0..number { not is_same_place(places[earlier], name) }
+pub fn Lives.place_name(self, place: Size?) -> Text {
+  @places.towns[place else return "somewhere"].name
 }
 
-pub fn Lives.find_place(self, name: Str) -> Size? {
-  claim if result is some(number) {
-    is_number_of(number, name, @places)
-  } else {
-    every place in @places { not is_same_place(place, name) }
-  }
-
-  key = unicode.name_key(name)
-  @places.find_where(place => unicode.name_key(place) == key)
-}
-
-pub fn Lives.place_name(self, place: Size?) -> Text { @places[place else return "somewhere"] }
-
-fn life_of(
-  person: Person,
-  family: Family,
-  held: [Span?],
-  places: [Text],
-  keys: [Text],
-  today: Day,
-) -> Life {
-  proved require keys.size == places.size
-    and every at, key in keys { key == unicode.name_key(places[at]) }
+fn life_of(person: Person, family: Family, held: [Span?], places: Places, today: Day) -> Life {
   proved require held.size == family.get_togethers.size
     and every at, party in family.get_togethers { held[at] == one_off_days(party, family, today) }
   claim is_guests_life(result, person, family, today)
-  claim if person.is_listed_in(places) { has_homes_of(result, person, places) }
+  claim if places.has_homes_of(person) { has_homes_of(result, person, places) }
   claim if is_real(today) { result.has_real_dates() }
   claim every at, party in family.get_togethers {
     if held[at] is some(days) and party.guests.has(person.id) and family.people.has(person) {
@@ -206,8 +176,7 @@ fn life_of(
   one_offs = one_offs_of(person, family, held)
   dates = narrowed(typed_dates(person, one_offs, family, today), today)
   names = [person.birthplace] + person.moves.map(move => move.place)
-  numbers: List<Size?> =
-    names.map(name => if name.is_blank() { none } else { keys.find(unicode.name_key(name)) })
+  numbers = names.map(name => places.find(name))
   life = Life.of(dates, numbers, gone_on: if person.death == :living { none } else { today })
   prove are_one_offs_of(one_offs, person, family, today)
   prove is_life_of(life, person, one_offs, family, today)

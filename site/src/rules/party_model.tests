@@ -5,6 +5,7 @@ import ./get_togethers { Gathering }
 import ./handover { Puzzle, Reading, Step }
 import ./lives { Lives }
 import ./model { Sketch, Tale, Vague, is_at_home, memory_age, real_years }
+import ./places { Places }
 import ./times { Times }
 
 pub data Party { guests: List<Size>, times: List<Vague>, is_one_off: Bool }
@@ -124,7 +125,7 @@ pub fn Saga.lives(self) -> Lives {
     is_one_off: @parties[at].is_one_off,
   })
 
-  Lives { places: [], lives: people.map(person => person.life()), gatherings }
+  Lives { places: Places {}, lives: people.map(person => person.life()), gatherings }
 }
 
 pub fn Saga.puzzle(self, reading: Reading) -> Puzzle {

@@ -1,12 +1,12 @@
-// The countries and counties that the page knows. They tell "Leeds, Yorkshire" and "Leeds, England",
-// which are one town, from "London, Ontario" and "London, England", which are two.
+// The countries and counties that the page knows. They tell "Leeds, Yorkshire" and "Leeds,
+// England", which are one town, from "London, Ontario" and "London, England", which are two.
 import unicode
 
 // Every name of a region, and of those that it lies in, as `unicode.name_key` gives them.
-pub data Region { counties: Set<Text> = Set(), countries: Set<Text> = Set() }
+pub data Region { counties: List<Text> = [], countries: List<Text> = [] }
 
 // A name that isn't listed is taken for a county, which could be in any country.
-pub fn Region.named(key: Str) -> Region { known.get(key) else Region { counties: Set.of([Text(key)]) } }
+pub fn Region.named(key: Str) -> Region { known.get(key) else Region { counties: [key] } }
 
 const known: Map<Text, Region> = {
   var regions = Map<Text, Region>()
@@ -25,10 +25,9 @@ fn add_listed(edit regions: Map<Text, Region>, list: Str, are_countries: Bool) {
       names = entry.split('/').list().map(name => unicode.name_key(name))
       for name in names {
         edit region = regions.get_or_insert(name, Region {})
-        for county in around.counties { _ = region.counties.add(county) }
-        for country in around.countries { _ = region.countries.add(country) }
-        edit own = if are_countries { region.countries } else { region.counties }
-        for other in names { _ = own.add(other) }
+        region.counties += around.counties
+        region.countries += around.countries
+        if are_countries { region.countries += names } else { region.counties += names }
       }
     }
   }

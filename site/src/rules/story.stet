@@ -1,11 +1,11 @@
 // What became of one event's story in one family.
 import ./calendar { Day, is_real, span_between }
 import ./chain { Chain, find_chain, has_true_marks, is_fair }
-import ./family { Event, is_same_place }
+import ./family { Event }
 import ./get_togethers { Gathering }
 import ./handover { MemoryAge, News, Puzzle, Stay, Step, are_stays_of, are_whole_lives }
 import ./links { are_days_for, leave_time }
-import ./lives { Lives, is_number_of }
+import ./lives { Lives }
 import ./real_chains { never_fails }
 import ./search
 import ./towns { by_town }
@@ -93,16 +93,14 @@ fn puzzle_for(event: Event, lives: Lives, memory_age: MemoryAge, today: Day) -> 
 
   claim (result.news.place is none) == event.place.is_blank()
   claim if result.news.place is some(number) {
-    is_number_of(number, event.place, lives.places)
-      or (number == lives.places.size
-        and every place in lives.places { not is_same_place(place, event.place) })
+    number == (lives.places.find(event.place) else lives.places.towns.size)
   }
 
   // A place that nobody has named gets a number of its own, so that it isn't taken for everywhere.
   place: Size? = if event.place.is_blank() {
     none
   } else {
-    lives.find_place(event.place) else lives.places.size
+    lives.places.find(event.place) else lives.places.towns.size
   }
 
   news = News { when: event.days(today), place }

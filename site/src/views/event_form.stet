@@ -64,7 +64,7 @@ pub view EventForm(id: Int?) {
             label="Where"
             field={:place}
             text={edit @entry.place}
-            places={library.family.places()}
+            places={library.album.lives.places.names()}
             problem={@problem}
           />
         }

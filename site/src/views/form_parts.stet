@@ -45,7 +45,7 @@ pub view TextField(label: Str, field: Field, edit text: Text, problem: Problem?,
   </label>
 }
 
-// Two people only meet if their place is spelled the same way, so this offers the known spellings.
+// Two people only meet if their town is spelled the same way, so this offers the known towns.
 pub view PlaceField(label: Str, field: Field, edit text: Text, places: [Text], problem: Problem?) {
   live matches =
     places.filter(place => text_search.contains(place, unicode.trim(@text)) and place != @text)

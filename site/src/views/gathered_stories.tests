@@ -1,25 +1,12 @@
 // The cases from the ticket that added get-togethers, as the page shows them.
-import test_tabs { BrowserTab, css, wait }
-import ../helpers { christmas, date, died, four_generations, in_lane, kin, open_saved, wedding }
+import test_tabs { css, wait }
+import ../helpers {
+  at_home, christmas, date, died, four_generations, in_lane, kin, open_saved, story_in, story_of,
+  wedding,
+}
 import ../rules/family { Family, GetTogether, Move, Person }
 
 with test_tabs
-
-// Each teller, handover and mark, from the top.
-fn story_in(tab: BrowserTab) -> List<Text> {
-  tab.texts(css(".teller strong, .shared-years, .tellers .guess"))
-}
-
-fn story_of(family: Family) -> List<Text> {
-  tab = open_saved(family)
-  story = story_in(tab)
-  tab.close()
-  story
-}
-
-const at_home: List<Text> = [
-  "Elsie", "Hull, 1960–1976", "Nana", "Leeds, 1990–2014", "Mum", "Reading, 2022–2027", "Ivy",
-]
 
 const everyone: List<Int> = [0, 1, 2, 3]
 

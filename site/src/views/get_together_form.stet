@@ -70,7 +70,7 @@ pub view GetTogetherForm(id: Int?) {
           label="Where"
           field={:place}
           text={edit @entry.place}
-          places={library.family.places()}
+          places={library.album.lives.places.names()}
           problem={@problem}
         />
         <label>

@@ -5,6 +5,7 @@ import ../rules/checks { Problem, max_moves }
 import ../rules/entries { Fate, MoveEntry, PersonEntry }
 import ../rules/family { Family, Person }
 import ../rules/kinship
+import ../rules/places { Places }
 import ../rules/roles { Role }
 import ../state/forms
 import ../state/library
@@ -20,6 +21,7 @@ pub view PersonForm(family: Family, id: Int?) {
   live own_id = id else family.new_person_id()
   live is_child = family.people.is_empty() or family.is_child(@own_id)
   live title = title_for(family, id)
+  live places = Places.of(family).names()
 
   fn save() {
     @entry.tidy()
@@ -70,14 +72,14 @@ pub view PersonForm(family: Family, id: Int?) {
           label="Birthplace"
           field={:birthplace}
           text={edit @entry.birthplace}
-          places={family.places()}
+          places={@places}
           problem={@problem}
         />
       </div>
       <p class="hint">
         "A year is enough. If you’re guessing, write “about 1931”. People can only meet if you say where they lived."
       </p>
-      <MoveFields moves={edit @entry.moves} places={family.places()} problem={@problem}/>
+      <MoveFields moves={edit @entry.moves} places={@places} problem={@problem}/>
       if not @is_child { <DeathFields entry={edit @entry} problem={@problem}/> }
       <ProblemNote problem={@problem}/>
       <footer>
