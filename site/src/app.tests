@@ -9,6 +9,7 @@ test "the help gives the rules as they stand" {
   tab.click("How it works")
   expect tab.is_visible("both are at least 7, so they can remember it,")
   expect tab.is_visible("they live in the same place, or are guests at the same get-together,")
+  expect tab.has_text(css(".help"), "“Leeds” and “Leeds, England” are one place")
   tab.click("Got it")
   expect tab.count(css("dialog")) == 0
 }

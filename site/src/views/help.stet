@@ -22,6 +22,14 @@ pub view Help() {
       <p>
         "That shows that they " <em>"could"</em> " have passed it on. To find out if they did, ask!"
       </p>
+      <h3>"How places match"</h3>
+      <p>
+        "Type the town first. You can add its county, its country or both, each after a comma, so “Leeds” and “Leeds, England” are one place. It’s shown by the shortest name that you typed. "
+        "Capitals don’t matter, but spelling and accents do, and “Headingley, Leeds” isn’t Leeds."
+      </p>
+      <p>
+        "“Perth, Scotland” and “Perth, Australia” are two places. If your family has both, say which one each time, since a plain “Perth” won’t match either."
+      </p>
       <h3>"Get-togethers"</h3>
       <p>
         "Add a wedding, a visit or every Christmas under the story. "
