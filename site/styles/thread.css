@@ -32,21 +32,33 @@
 .fringe { border: 0; opacity: 0.5 }
 .shared.is-guess { --tone: var(--guess); border: 1.5px dashed var(--guess) }
 
+/* A knot hangs in the gap under its teller's bar. In a narrow gap it shrinks, and then moves up. */
 .knot {
+  --row-height: 100% / var(--rows);
+  --size: clamp(14px, var(--row-height) - var(--bar-height) + 4px, 22px);
+  --room: var(--row-height) - (var(--bar-height) + var(--size)) / 2 - 0.5px;
+  --drop: min(var(--row-height) / 2, var(--bar-height) + 2px, var(--room));
   position: absolute;
-  top: calc((var(--row) + 0.5) / var(--rows) * 100%);
+  top: min((var(--row) + 0.5) * var(--row-height) + var(--drop), 100% - var(--size) / 2);
   z-index: 4;
   width: auto;
-  min-width: 22px;
-  height: 22px;
+  min-width: auto;
+  height: var(--size);
   min-height: 0;
-  padding: 0 4px;
+  aspect-ratio: 1;
+  padding: 0 2px;
   translate: -50% -50%;
-  border: 2px solid var(--paper);
+  border: 1px solid var(--paper);
   border-radius: 11px;
+  line-height: 1;
   cursor: zoom-in;
 }
 
+/* However small it's drawn, it's as easy to press. */
+.knot::after { position: absolute; inset: calc(50% - 11px); content: "" }
+
+.knot.is-above-listener { --drop: var(--row-height) / 2 }
+.knot.is-by-tag { translate: calc(-100% - 30px) -50% }
 .knot.is-guess { background: var(--guess) }
 
 .pin {

@@ -74,22 +74,25 @@ view SharedYears(link: Link) {
   </div>
 }
 
+// The knot hangs from the teller's bar, and the style sheet keeps it off the bars of other people.
 view Knot(at: Size, link: Link, day: Day) {
   // Zoomed in, the knot moves to the start of the shared years, and leaves their middle to the
-  // ages.
-  live left = if viewing.frame.band(link.years()) is some(band) and band.width > 40.0 {
+  // ages. If they're too short for that, it steps aside while the cursor is on its day.
+  live start: F64? = if viewing.frame.band(link.years()) is some(band) and band.width > 40.0 {
     max(band.left, 4.0)
   } else {
-    across(day)
+    none
   }
 
   <button
     class="knot step-number plain"
     class.is-guess={link.is_guess()}
+    class.is-above-listener={row_of(link.listener) == row_of(link.teller) + 1.0}
+    class.is-by-tag={@start is none and viewing.cursor == day}
     aria-label="Handover {at + 1} on the timeline"
     data-tip={wording.shared_years_text(library.album, link)}
-    style.left="{@left}%"
-    style.--row="{(row_of(link.teller) + row_of(link.listener)) / 2.0}"
+    style.left="{@start else across(day)}%"
+    style.--row="{row_of(link.teller)}"
     on.pointerdown={event.stop_propagation()}
     on.click={telling.zoom_to_link(at)}
   >

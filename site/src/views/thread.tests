@@ -1,7 +1,9 @@
 import test_tabs { BrowserTab, css, open_tab, wait }
 import ../helpers {
-  add_event, covers, describe, go_to, in_lane, point_at_year, start_own_family, x_of,
+  add_event, christmas, covers, describe, died, family_of, four_generations, go_to, in_lane, ivy,
+  kin, open_saved, overlap, point_at_year, start_own_family, wedding, x_of,
 }
+import ../rules/family { GetTogether }
 
 with test_tabs
 
@@ -49,6 +51,66 @@ test "the timeline's own pins and knots can be pressed, and a guess is marked th
   tab.click("Handover 1 on the timeline")
   wait(1s)
   expect tab.texts(css(".years-shown")) == ["Showing 1954–1967"]
+}
+
+// A tall window, one with the least room that rows get, a school laptop's, and a phone's.
+const windows = [(1366, 1200), (1000, 600), (1366, 600), (360, 740)]
+
+fn expect_knots_clear_of_others(tab: BrowserTab) {
+  chain = tab.texts(css(".teller strong"))
+  knots = tab.bounding_boxes(css(".knot"))
+  expect knots.size == chain.size - 1
+  for name in tab.texts(css(".name strong")) {
+    bars = tab.bounding_boxes(in_lane(name, ".home"))
+    for at, knot in knots {
+      if name == chain[at] { expect bars[0].y < knot.y < bars[0].y + 30.0 }
+      if chain[at..at + 2].has(name) { continue }
+      expect (name, at, bars.any(bar => overlap(bar, knot))) == (name, at, false)
+    }
+  }
+}
+
+test "the number of Nana's handover to Ivy isn't on Mum's bar" {
+  tab = open_saved(four_generations([GetTogether { ..christmas(), place: "Leeds, England" }]))
+  expect tab.texts(css(".teller strong")) == ["Elsie", "Nana", "Ivy"]
+  for (width, height) in windows {
+    tab.resize(width, height)
+    expect_knots_clear_of_others(tab)
+  }
+}
+
+test "no number in Maya's family is on someone else's bar, however close the rows are" {
+  set_time_limit(120s)
+  tab = open_tab("/")
+  for (width, height) in windows {
+    tab.resize(width, height)
+    for title in ["The Night of the Big Wind", "The great canoe race", "The Moon landing"] {
+      tab.click("{title} on the timeline")
+      expect_knots_clear_of_others(tab)
+    }
+  }
+}
+
+test "nor is it when the teller is the younger, among many rows" {
+  aunt = kin("Aunt", "1945", birthplace: "Ayr", moves: [("Hull", "1970"), ("Leeds", "1990")])
+  witness = kin("Cousin", "1950", birthplace: "Hull", death: died("2000"))
+  others = List.filled_by(22, at => kin("Friend {at}", "{1940 + at}", birthplace: "Bath"))
+  tab = open_saved(family_of([ivy, aunt, witness].list() + others, "1960", "Hull"))
+  expect tab.texts(css(".teller strong")) == ["Cousin", "Aunt", "Ivy"]
+  for (width, height) in windows {
+    tab.resize(width, height)
+    expect_knots_clear_of_others(tab)
+  }
+}
+
+test "a short handover's number leaves its teller's age in sight" {
+  tab = open_saved(four_generations([wedding()]))
+  tab.click(css(".handover-card"))
+  wait(1s)
+  expect_knots_clear_of_others(tab)
+  age = tab.bounding_box(in_lane("Elsie", ".age"))
+  knot = tab.bounding_box(css(".knot"))
+  expect age.x - 20.0 < knot.x + knot.width < age.x
 }
 
 test "the age of whoever has the story is picked out" {
