@@ -5,6 +5,9 @@ import ./regions { Region }
 pub data Address { town: Text, region: Region = Region {} }
 
 pub fn Address.of(name: Str) -> Address {
+  claim if town_in(name) != "" { result.town == town_in(name) }
+  claim if not name.has(',') { result == Address { town: unicode.name_key(name) } }
+
   (first, rest) = name.cut(',')
   town = unicode.name_key(first)
   after = rest else return Address { town }
@@ -15,6 +18,8 @@ pub fn Address.of(name: Str) -> Address {
     Address { town, region: region_of(keys) }
   }
 }
+
+pub spec fn town_in(name: Str) -> Text { unicode.name_key(name.cut(',').0) }
 
 fn region_of(keys: [Text]) -> Region {
   var region = Region {}
@@ -31,6 +36,10 @@ fn region_of(keys: [Text]) -> Region {
 
 // Whether the two could be one town: either may say more than the other, but nothing different.
 pub fn Address.fits(self, other: Address) -> Bool {
+  claim if result { @town == other.town }
+  claim if self == other { result }
+  claim if @town == other.town and (@region == Region {} or other.region == Region {}) { result }
+
   @town == other.town
     and agree(@region.counties, other.region.counties)
     and agree(@region.countries, other.region.countries)

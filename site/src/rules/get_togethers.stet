@@ -15,7 +15,7 @@ pub spec fn Gathering.suits(self, person: Size, born: Span, died: Span) -> Bool 
 }
 
 pub fn Gathering.of(party: GetTogether, place: Size?, family: Family, today: Day) -> Gathering {
-  claim is_gathering_of(result, party, family, today)
+  claim is_gathering_of(result, party, family, today) and result.place == place
   claim if is_real(today) { result.times.have_real_ends() }
 
   var guests = Set<Size>()

@@ -3,15 +3,74 @@ import unicode
 import ./address { Address }
 import ./family { Family, Person }
 
+part proofs/places
+
 // A place's number is its position in `towns`, which are in the order that they were first typed.
 pub data Places { spellings: Spellings = Spellings {}, towns: List<Town> = [] }
 pub data Town { name: Text, first: Address }
 
 pub fn Places.of(family: Family) -> Places {
+  spec lived = homes_and_events(family)
+  spec typed = lived + family.get_togethers.map(party => party.place)
+
+  claim every name in typed { (result.find(name) is none) == name.is_blank() }
+  claim every person in family.people { result.has_homes_of(person) }
+
+  // Two different towns are never one place, and one town is, unless a spelling tells them apart.
+  claim every a in typed {
+    every b in typed {
+      if result.joins(a, b) {
+        Address.of(a).fits(Address.of(b))
+      } else {
+        not are_alike(a, b, typed)
+      }
+    }
+  }
+
+  // Get-togethers have no say in where homes and events are.
+  claim every a in lived {
+    every b in lived { result.joins(a, b) == are_alike(a, b, lived) }
+  }
+
+  claim every a in typed {
+    every b in typed {
+      if not (a.has(',') or b.has(',') or a.is_blank() or b.is_blank()) {
+        result.joins(a, b) == (unicode.name_key(a) == unicode.name_key(b))
+      }
+    }
+  }
+
+  // A town's name is the shortest that was typed for it.
+  claim every number, town in result.towns {
+    typed.has(town.name) and result.find(town.name) == number
+  }
+
+  claim every name in typed {
+    if result.find(name) is some(number) { length(result.towns[number].name) <= length(name) }
+  }
+
   (settled, visited) = (homes_and_events(family), family.get_togethers.map(party => party.place))
   spellings = Spellings { settled: addresses_of(settled), visited: addresses_of(visited) }
+  places = numbered(settled[..] + visited[..], spellings)
+  prove are_addresses_of(spellings.settled, settled)
+    and are_addresses_of(spellings.visited, visited)
+  prove every a in typed {
+    every b in typed { is_matched_fairly(a, b, places, settled, visited) }
+  } by {
+    matches_fairly(a, b, places, settled, visited)
+  }
+
+  places
+}
+
+fn numbered(names: [Text], spellings: Spellings) -> Places {
+  proved require every name in names { name.is_blank() or spellings.has(Address.of(name)) }
+  claim result.spellings == spellings and result.has_towns_of(names)
+
   var places = Places { spellings }
-  for name in settled + visited {
+  for at, name in names {
+    invariant places.spellings == spellings and places.has_towns_of(names[..at])
+
     if name.is_blank() { continue }
     if places.find(name) is some(number) {
       if length(name) < length(places.towns[number].name) { places.towns[number].name = name }
@@ -24,9 +83,25 @@ pub fn Places.of(family: Family) -> Places {
 }
 
 pub fn Places.find(self, name: Str) -> Size? {
+  claim if result is some(number) {
+    @is_number_of(number, name)
+  } else {
+    name.is_blank()
+      or every town in @towns { not @spellings.are_one_place(town.first, Address.of(name)) }
+  }
+
   if name.is_blank() { return none }
   address = Address.of(name)
   @towns.find_where(town => @spellings.are_one_place(town.first, address))
+}
+
+spec fn Places.joins(self, a: Str, b: Str) -> Bool { @find(a) is not none and @find(a) == @find(b) }
+
+// Neither is blank, and each of these names fits both of them or neither.
+spec fn are_alike(a: Str, b: Str, names: [Text]) -> Bool {
+  not a.is_blank() and not b.is_blank() and every name in names {
+    name.is_blank() or Address.of(name).fits(Address.of(a)) == Address.of(name).fits(Address.of(b))
+  }
 }
 
 pub spec fn Places.has_homes_of(self, person: Person) -> Bool {
@@ -43,6 +118,8 @@ fn homes_and_events(family: Family) -> List<Text> {
 }
 
 fn addresses_of(names: [Text]) -> Set<Address> {
+  claim are_addresses_of(result, names)
+
   Set.of(names.filter(name => not name.is_blank()).map(name => Address.of(name)))
 }
 
