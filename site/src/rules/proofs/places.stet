@@ -63,8 +63,6 @@ proof fn numbers_match(a: Text, b: Text, places: Places, names: [Text]) {
   } by {
     matching_spreads(places.spellings, Address.of(a), Address.of(b), town.first)
     matching_spreads(places.spellings, town.first, Address.of(a), Address.of(b))
-    matching_spreads(places.spellings, Address.of(b), town.first, Address.of(a))
-    matching_spreads(places.spellings, Address.of(b), Address.of(a), town.first)
   }
 }
 
