@@ -81,7 +81,8 @@ The brief left these open, so they were decided here.
   same goes for an event, and for a get-together or one of its guests.
 - A place's name moves aside for an age tag, and isn't shown if that leaves it no room. Stars that
   would overlap are moved apart, but the chosen one stays on its day.
-- A handover's number is by its teller's bar, and is never on the bar of someone who isn't in it.
+- A handover's number hangs from its teller's bar, and is never on the bar of someone who isn't in it.
+  It's smaller where the rows are close.
 
 ### How places match
 
@@ -98,10 +99,13 @@ for birthplaces, moves, events and get-togethers.
 The ticket left these open, so they were decided here.
 
 - **Two towns can share a name,** and rule 1 keeps them apart. They're two if their countries differ,
-  as with "Perth, Scotland" and "Perth, Australia", or if their counties do.
+  as with "Perth, Scotland" and "Perth, Australia", or if their counties do. Spelling matters there
+  too, so "Leeds, Yorks" isn't "Leeds, Yorkshire".
 - To tell a county from a country, the page has a list of countries (site/src/rules/regions.stet). It
   also knows the counties or states of the UK, Ireland, the USA, Canada and Australia, so "London,
-  Ontario" isn't "London, England". Any other name is taken for a county that could be in any country.
+  Ontario" isn't "London, England". Any other name is taken for a county that could be in any country,
+  so "Lyon, Rhône" is "Lyon, France", but "Valencia, Carabobo" is also taken for "Valencia, Spain" until
+  "Venezuela" is added.
 - If a family has both Perths, a plain "Perth" could be either, so it's a place of its own until more
   is typed. Only homes and events make a home's name unclear in this way. A get-together doesn't, so
   that rule 2 holds.
@@ -195,9 +199,15 @@ get-together, or one stay of each person, as in rule 4.
   time in each year from its first to its last, and none after today. Which days those are is only
   tested.
 - **Every life's dates are in order, and its homes fill it** (the type `Life`).
-- **Two homes are in the same place just when their names match,** and a blank one is nowhere
-  (`Lives.of`). An event's place is matched in the same way (`puzzle_for`). What counts as the same
-  name is left to Stet's `unicode.name_key`.
+- **Each home, get-together and event is in the place that was typed for it,** and a blank one is
+  nowhere (`Lives.of`, `puzzle_for`).
+- **Two spellings are one place only if they fit,** which takes the same town's name. **They are one
+  if no spelling in the family fits just one of them,** and get-togethers have no say in that for homes
+  and events (`Places.of`). A town's name alone fits that town with any county or country
+  (`Address.of`, `fits`). Which counties and countries fit each other is only tested.
+- **Two places with no commas are one just when their names match,** and **a town's name is the
+  shortest that was typed for it** (`Places.of`). What counts as the same name, and so how many letters
+  it has, is left to Stet's `unicode.name_key`.
 - **A stay ends just at a move to somewhere else, or at death** (`stays_of`, `by_town`). Leaving
   out the moves within a town neither loses nor adds any real dates (proofs/towns.stet).
 
@@ -269,6 +279,9 @@ comes back to the same stay.
 ## What's only tested
 
 - Reading a date from its text, putting moves in order, and what the forms and files refuse.
+- Reading the county and country after a town, and that places are saved as they were typed. Matching
+  is also compared with a model that lists the real towns that each spelling could mean. The list of
+  regions has only been spot-checked, and test/many_towns.mjs tries 1,950 homes on the built site.
 - The reasons that a mark gives. They include each date that could spoil a link all alone, but may
   leave out two that could only do so together.
 - Which homes or get-together are shown when the same people had several.
@@ -282,7 +295,7 @@ comes back to the same stay.
   that an old one stops. test/long_search.mjs tries those last two on the built site, in Chromium.
 - That the views pass the right values to the rules and show their answers, including which chain
   the **Leave out guesses** switch picks. Page tests read back the ages, lists and the positions of
-  the bars and the thread.
+  the bars, the thread and its numbers.
 - The forms, removing, Undo, the browser's storage, files and zooming.
 
 The search, with guesses and without, the marks and their reasons, and where a lost story stopped are

@@ -16,7 +16,7 @@ pub fn Places.of(family: Family) -> Places {
   claim every name in typed { (result.find(name) is none) == name.is_blank() }
   claim every person in family.people { result.has_homes_of(person) }
 
-  // Two different towns are never one place, and one town is, unless a spelling tells them apart.
+  // Addresses that don't fit are never one place. Any others are, unless a third tells them apart.
   claim every a in typed {
     every b in typed {
       if result.joins(a, b) {
