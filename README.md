@@ -184,30 +184,36 @@ in one year, that holds the page for several seconds.
 
 The claims are in site/src/rules. They hold for any family and any event, starting from the dates
 and names as they're saved, and ending with the values that the views are given. "Real dates" are
-any days that fit what was typed, with each person's in order. Whatever is said of marks is about one
-get-together, or one stay of each person, as in rule 4.
+any days that fit what was typed, with each person's in order.
+
+Three limits apply to everything below.
+
+- **"The same place" means that the page took two spellings for one town.** Telling towns apart by
+  their counties and countries is only tested, and REVIEWS.md has cases where it goes wrong. A chain
+  can then join two towns with no mark, or be missed.
+- **Which days a yearly get-together falls on is only tested.** The proofs take those days as given.
+- **A link is judged for one get-together, or one stay of each person,** as in rule 4. Two people who
+  had to meet in one town or the other still get a mark, and theirs isn't a chain that "always works".
 
 **From what was typed to lives**
 
 - **A date's span has just the days that it could mean** (`spans_are_what_dates_mean`), and an
   event's stops at today (`Event.days`).
-- **A life never rules out real dates, and allows no others** (`Lives.of`). That includes the rule
-  for an unknown death, and being alive on some day of each one-off. If no real dates fit what was
-  typed, it says nothing.
+- **A life never rules out real dates, and allows no others** (`Lives.of`). That includes being
+  alive on some day of each one-off, and the rule for an unknown death, though finding a person's
+  children for that is only tested. If no real dates fit what was typed, it says nothing.
 - **A one-off has just the days of its date that suit every guest** (`one_off_days`), and **a
   get-together has just the guests who were listed** (`Gathering.of`). A yearly one has at most one
-  time in each year from its first to its last, and none after today. Which days those are is only
-  tested.
+  time in each year from its first to its last, and none after today.
 - **Every life's dates are in order, and its homes fill it** (the type `Life`).
 - **Each home, get-together and event is in the place that was typed for it,** and a blank one is
   nowhere (`Lives.of`, `puzzle_for`).
-- **Two spellings are one place only if they fit,** which takes the same town's name. **They are one
-  if no spelling in the family fits just one of them,** and get-togethers have no say in that for homes
-  and events (`Places.of`). A town's name alone fits that town with any county or country
-  (`Address.of`, `fits`). Which counties and countries fit each other is only tested.
-- **Two places with no commas are one just when their names match,** and **a town's name is the
-  shortest that was typed for it** (`Places.of`). What counts as the same name, and so how many letters
-  it has, is left to Stet's `unicode.name_key`.
+- **Towns with different names are never one place.** With no commas, two places are one just when
+  their names match (`Places.of`). Ignoring case and outer spaces is left to Stet's `unicode.name_key`.
+- **"Leeds" is the same place as "Leeds" with any county or country,** unless the page takes another
+  spelling in the family for a second Leeds. A get-together's spelling never parts two homes or events
+  (`Places.of`, `Address.of`, `fits`).
+- **A town's name is the shortest that was typed for it** (`Places.of`).
 - **A stay ends just at a move to somewhere else, or at death** (`stays_of`, `by_town`). Leaving
   out the moves within a town neither loses nor adds any real dates (proofs/towns.stet).
 
@@ -216,20 +222,20 @@ get-together, or one stay of each person, as in rule 4.
 - **Every chain that's found keeps rule 1,** starts with a witness, ends with you, and has nobody in
   it twice. At a get-together it passes only between two guests, on a day when it could have been
   held, and never needs one time of it to have been on two days.
-- **The rule, as it's written in handover.stet, allows just the chains that could really have
-  happened,** with one real life for each person, and one real day for each time of a get-together
-  (possible_chains.stet).
+- **The page allows a chain just when it could really have happened,** with one real life for each
+  person, and one real day for each time of a get-together (possible_chains.stet).
 - **No such chain is shorter,** counting get-togethers, and if there's any, one is found.
-- **Every day of a link's shared years is a fair day for that handover,** or at a get-together, every
-  one on which it could have been held. The years leave time for the next link. The days that are
-  picked for the thread and the ages are such days, in order, and on the real calendar. The thread
-  starts on a day when the witness could have seen the event (`likely_days`).
+- **A handover could have happened on any day of the stretch that's drawn for it,** or at a
+  get-together, on any of those when it could have been held. The stretch leaves time for the next
+  link. That it isn't too short is only tested.
+- **The days that are picked for the thread and the ages are such days,** in order, and on the real
+  calendar. The thread starts on a day when the witness could have seen the event (`likely_days`).
 - **On each of a link's certain days both people were alive, there and old enough,** and so they were
   at each sure time of a get-together, whichever day it was. Those days start no earlier than the link
   before it, or for the first link, the event's last possible day.
 - **Whoever is named as the last to know a lost story could really have known it.** That nobody
-  could have known it later is only tested.
-- **The search always ends.**
+  could have known it later is only tested, and REVIEWS.md has a case where it's wrong.
+- **The search always ends,** though not always soon.
 - **An answer gives its story only for the family, event and age that it was found for,** however
   late it comes (`Answer`).
 
@@ -242,7 +248,8 @@ get-together, or one stay of each person, as in rule 4.
 - **A chain with no marks works from end to end,** whatever the real dates are, and **Leave out
   guesses leaves no marks.**
 
-These two are proved for a family that has no get-togethers, and are only tested for one that has.
+The next two are proved only for a family that has no get-togethers. With get-togethers they're
+tested, and have the two exceptions under "Get-togethers" above, where the page is too cautious.
 
 - **A link is marked only when there are real dates on which it fails:** the two never overlap, or
   for the first link, they part before the event. A chain that always works has no marks.
@@ -257,20 +264,23 @@ These two are proved for a family that has no get-togethers, and are only tested
 - **Two guests have a meeting just when some day of the get-together could serve,** and it's marked
   just when no time is sure (`meeting_at`). Its day is one that serves. Going through all the guests,
   and the years that are given, are only tested.
-- **An age range has the real age in it, and is no wider than it has to be,** on a day (`Life.ages`).
-  Ages go up on birthdays.
+- **An age range has the real age in it, and is no wider than it has to be,** going by the birth
+  alone (`Life.ages`). Ages go up on birthdays.
 - **If a witness did see it from that home, their real age is in the range shown,** and there are
   real dates on which they saw it at each end of the range (`Story.of`, `witness_ages`).
-- **Someone counts as alive just when they must have been,** and as maybe alive just when they
-  otherwise could have been (`Life.presence`). The one exception is that **nobody who has died
-  counts as either today** (`Lives.of`).
+- **At the cursor, someone counts as alive just when they must have been,** and as maybe alive just
+  when they otherwise could have been (`Life.presence`). The one exception is that **nobody who has
+  died counts as either today** (`Lives.of`).
 
 **Saving a form**
 
-- **Saving a person, an event or a get-together replaces only the one that the form showed,** and is
-  refused if that has changed or gone. It never takes a family past 150 people or 30 get-togethers
-  (`Family.put_person`, `put_event`, `put_get_together`).
-- **Removing a person takes them off every guest list, and nobody else** (`Family.remove_person`).
+- **Saving a person stores them, and keeps every other person.** It's refused if the one that the form
+  showed has changed or gone. The same goes for an event and a get-together. Saving never takes a family
+  past 150 people or 30 get-togethers (`Family.put_person`, `put_event`, `put_get_together`).
+- **Someone who is removed comes off every guest list, and the other guests stay**
+  (`Family.remove_person`).
+
+It's only tested that the old entry goes, and that saving or removing changes nothing else.
 
 A proof is about a call that returns, and that none of this panics is only tested. Indexes and sums
 that aren't proved safe are checked as the page runs. So is the search's rule that a trail never
@@ -285,8 +295,8 @@ comes back to the same stay.
 - The reasons that a mark gives. They include each date that could spoil a link all alone, but may
   leave out two that could only do so together.
 - Which homes or get-together are shown when the same people had several.
-- That a get-together's link has every year that serves, that the picked days never put one time of
-  it on two days, and that adding one to a typed family never lengthens its chain.
+- That the picked days never put one time of a get-together on two days, and that adding a
+  get-together to a typed family never lengthens its chain.
 - That the page draws and works with 150 people at 30 get-togethers (test/crowded_parties.mjs).
 - That a meeting isn't listed twice and has a real day for the cursor, the names of relations, and
   why a story couldn't arrive.
