@@ -95,6 +95,8 @@ for birthplaces, moves, events and get-togethers.
   accents do.
 - A town has one color and one name, which is the shortest that was typed for it anywhere in the
   family. Forms, files and the line under an event's title keep each place as it was typed.
+- Towns in two different countries that the page knows are never one place, whatever is typed in
+  between. Northern Ireland is never the Republic of Ireland, though a plain "Ireland" can mean either.
 
 The ticket left these open, so they were decided here.
 
@@ -106,6 +108,9 @@ The ticket left these open, so they were decided here.
   Ontario" isn't "London, England". Any other name is taken for a county that could be in any country,
   so "Lyon, Rhône" is "Lyon, France", but "Valencia, Carabobo" is also taken for "Valencia, Spain" until
   "Venezuela" is added.
+- The last name that the page knows gives the country, and earlier ones can only narrow it. So
+  "Annville, Lebanon, Pennsylvania" is in the USA. "Éire" and the Republic's counties are in the
+  Republic, "UK" isn't "Ireland", and "Georgia" can be the country or the state.
 - If a family has both Perths, a plain "Perth" could be either, so it's a place of its own until more
   is typed. Only homes and events make a home's name unclear in this way. A get-together doesn't, so
   that rule 2 holds.

@@ -6,12 +6,16 @@ pub data Address { town: Text, region: Region = Region {} }
 
 pub fn Address.of(name: Str) -> Address {
   claim if town_in(name) != "" { result.town == town_in(name) }
+  claim if town_in(name) != "" and ending_of(name).last() is some(key) {
+    lies_in(result.region, Region.named(key))
+  }
+
   claim if not name.has(',') { result == Address { town: unicode.name_key(name) } }
 
   (first, rest) = name.cut(',')
   town = unicode.name_key(first)
-  after = rest else return Address { town }
-  keys = after.split(',').list().map(part => unicode.name_key(part)).filter(key => key != "")
+  if rest is none { return Address { town } }
+  keys = ending_of(name)
   if town == "" {
     Address { town: ",{keys.join(",")}" }
   } else {
@@ -21,17 +25,37 @@ pub fn Address.of(name: Str) -> Address {
 
 pub spec fn town_in(name: Str) -> Text { unicode.name_key(name.cut(',').0) }
 
+// What follows the town, a part at a time. A bare name has none.
+fn ending_of(name: Str) -> List<Text> {
+  after = name.cut(',').1 else return []
+  after.split(',').list().map(part => unicode.name_key(part)).filter(key => key != "")
+}
+
 fn region_of(keys: [Text]) -> Region {
+  claim if keys.last() is some(key) { lies_in(result, Region.named(key)) }
+
   var region = Region {}
-  for key in keys.reversed() {
+  for done, key in keys.reversed() {
+    invariant if done == 0 {
+      region.countries.is_empty()
+    } else {
+      lies_in(region, Region.named(keys[keys.size - 1]))
+    }
+
     part = Region.named(key)
     region.counties += part.counties
 
     // A part can only narrow the country that follows it, so "Dover, Kent, USA" isn't in England.
-    if is_within(region.countries, part.countries) { region.countries = part.countries }
+    if lies_in(part, region) { region.countries = part.countries }
   }
 
   region
+}
+
+// The inner one couldn't be in any country that the outer one rules out.
+fn lies_in(inner: Region, outer: Region) -> Bool {
+  outer.countries.is_empty()
+    or (not inner.countries.is_empty() and is_within(inner.countries, outer.countries))
 }
 
 // Whether the two could be one town: either may say more than the other, but nothing different.
@@ -43,6 +67,29 @@ pub fn Address.fits(self, other: Address) -> Bool {
   @town == other.town
     and agree(@region.counties, other.region.counties)
     and agree(@region.countries, other.region.countries)
+}
+
+// Towns that end in two different countries are two towns, whatever is typed in between.
+pub proof fn countries_keep_towns_apart(a: Str, b: Str) {
+  require town_in(a) != "" and town_in(b) != ""
+
+  spec (here, there) = (countries_of(a), countries_of(b))
+  claim if Address.of(a).fits(Address.of(b)) {
+    here.is_empty() or there.is_empty() or any country in here { there.has(country) }
+  }
+
+  (one, other) = (Address.of(a).region.countries, Address.of(b).region.countries)
+  if Address.of(a).fits(Address.of(b)) and not here.is_empty() and not there.is_empty() {
+    shared = if is_within(one, other) { one[0] } else { other[0] }
+    prove one.has(shared) and other.has(shared)
+    prove here.has(shared) and there.has(shared)
+  }
+}
+
+// The countries that a place's last part could mean, if the page knows it.
+spec fn countries_of(name: Str) -> [Text] {
+  last = ending_of(name).last() else return []
+  Region.named(last).countries
 }
 
 fn agree(a: [Text], b: [Text]) -> Bool { is_within(a, b) or is_within(b, a) }

@@ -2,7 +2,8 @@
 // England", which are one town, from "London, Ontario" and "London, England", which are two.
 import unicode
 
-// Every name of a region, and of those that it lies in, as `unicode.name_key` gives them.
+// `counties` has every name of a county, and of those that it lies in. `countries` has one name for
+// each country that it could be in, and is empty if that could be any. All are in lower case.
 pub data Region { counties: List<Text> = [], countries: List<Text> = [] }
 
 // A name that isn't listed is taken for a county, which could be in any country.
@@ -10,27 +11,46 @@ pub fn Region.named(key: Str) -> Region { known.get(key) else Region { counties:
 
 const known: Map<Text, Region> = {
   var regions = Map<Text, Region>()
-  add_listed(edit regions, countries, are_countries: true)
-  add_listed(edit regions, counties, are_countries: false)
+  add_countries(edit regions)
+  add_counties(edit regions)
   regions
 }
 
-// A line may start with the region that the rest lie in, and a slash joins names for one region.
-// A name that's listed twice, such as Georgia, could be either.
-fn add_listed(edit regions: Map<Text, Region>, list: Str, are_countries: Bool) {
-  for line in list.lines() {
+// A line may start with a wider name, which could mean any of the rest.
+fn add_countries(edit regions: Map<Text, Region>) {
+  for line in countries.lines() {
     (start, rest) = line.cut(':')
-    around = if rest is none { Region {} } else { copy regions[unicode.name_key(start)] }
+    wider = if rest is none { [] } else { names_in(start) }
     for entry in (rest else line).split(',') {
-      names = entry.split('/').list().map(name => unicode.name_key(name))
-      for name in names {
-        edit region = regions.get_or_insert(name, Region {})
-        region.counties += around.counties
-        region.countries += around.countries
-        if are_countries { region.countries += names } else { region.counties += names }
+      names = names_in(entry)
+      for name in names + copy wider {
+        regions.get_or_insert(name, Region {}).countries.push(names[0])
       }
     }
   }
+}
+
+// A line starts with the region that the rest lie in. A name that's listed twice, such as Georgia,
+// could be either.
+fn add_counties(edit regions: Map<Text, Region>) {
+  for line in counties.lines() {
+    (start, some(rest)) = line.cut(':') else panic("each line says where its counties are")
+    around = copy regions[unicode.name_key(start)]
+    for entry in rest.split(',') {
+      names = names_in(entry)
+      for name in names {
+        edit region = regions.get_or_insert(name, Region {})
+        region.counties += around.counties
+        region.counties += names
+        region.countries += around.countries
+      }
+    }
+  }
+}
+
+// A slash joins names for one region.
+fn names_in(entry: Str) -> List<Text> {
+  entry.split('/').list().map(name => unicode.name_key(name))
 }
 
 const countries = """
@@ -43,8 +63,8 @@ const countries = """
   Ecuador, Egypt, El Salvador, Equatorial Guinea, Eritrea, Estonia, Eswatini/Swaziland, Ethiopia
   Fiji, Finland, France, Gabon, Gambia/The Gambia, Georgia, Germany, Ghana, Greece, Grenada
   Guatemala, Guinea, Guinea-Bissau, Guyana, Haiti, Honduras, Hungary, Iceland, India, Indonesia
-  Iran, Iraq, Ireland/Republic of Ireland/Eire/Éire, Israel, Italy, Ivory Coast, Jamaica, Japan
-  Jordan, Kazakhstan, Kenya, Kiribati, Korea, Kosovo, Kuwait, Kyrgyzstan, Laos, Latvia, Lebanon
+  Iran, Iraq, Israel, Italy, Ivory Coast, Jamaica, Japan
+  Jordan, Kazakhstan, Kenya, Kiribati, Kosovo, Kuwait, Kyrgyzstan, Laos, Latvia, Lebanon
   Lesotho, Liberia, Libya, Liechtenstein, Lithuania, Luxembourg, Madagascar, Malawi, Malaysia
   Maldives, Mali, Malta, Marshall Islands, Mauritania, Mauritius, Mexico, Micronesia, Moldova
   Monaco, Mongolia, Montenegro, Morocco, Mozambique, Myanmar/Burma, Namibia, Nauru, Nepal
@@ -56,11 +76,11 @@ const countries = """
   St Kitts/Saint Kitts, St Lucia/Saint Lucia, St Vincent/Saint Vincent, Sudan, Suriname, Sweden
   Switzerland, Syria, Taiwan, Tajikistan, Tanzania, Thailand, Togo, Tonga
   Trinidad/Trinidad and Tobago, Tunisia, Turkey/Türkiye, Turkmenistan, Tuvalu
-  UAE/United Arab Emirates, Uganda, UK/U.K./United Kingdom/Britain/Great Britain/GB, Ukraine
+  UAE/United Arab Emirates, Uganda, Ukraine
   Uruguay, USA/U.S.A./US/U.S./United States/United States of America/America, Uzbekistan, Vanuatu
   Venezuela, Vietnam, Yemen, Zambia, Zimbabwe
-  UK: England, Scotland, Wales, Northern Ireland
-  Ireland: Northern Ireland
+  UK/U.K./United Kingdom/Britain/Great Britain/GB: England, Scotland, Wales, Northern Ireland
+  Ireland: Republic of Ireland/Eire/Éire, Northern Ireland
   Korea: North Korea, South Korea
   """
 
@@ -84,9 +104,9 @@ const counties = """
   Wales: Denbighshire, Dyfed, Flintshire, Glamorgan, Gwent, Gwynedd, Merionethshire, Monmouthshire
   Wales: Montgomeryshire, Pembrokeshire, Powys, Radnorshire
   Northern Ireland: Antrim, Armagh, Derry/Londonderry, Down, Fermanagh, Tyrone
-  Ireland: Carlow, Cavan, Clare, Cork, Donegal, Dublin, Galway, Kerry, Kildare, Kilkenny, Laois
-  Ireland: Leitrim, Limerick, Longford, Louth, Mayo, Meath, Monaghan, Offaly, Roscommon, Sligo
-  Ireland: Tipperary, Waterford, Westmeath, Wexford, Wicklow
+  Eire: Carlow, Cavan, Clare, Cork, Donegal, Dublin, Galway, Kerry, Kildare, Kilkenny, Laois
+  Eire: Leitrim, Limerick, Longford, Louth, Mayo, Meath, Monaghan, Offaly, Roscommon, Sligo
+  Eire: Tipperary, Waterford, Westmeath, Wexford, Wicklow
   USA: Alabama/AL, Alaska/AK, Arizona/AZ, Arkansas/AR, California/CA, Colorado/CO, Connecticut/CT
   USA: Delaware/DE, District of Columbia/DC/D.C., Florida/FL, Georgia/GA, Hawaii/HI, Idaho/ID
   USA: Illinois/IL, Indiana/IN, Iowa/IA, Kansas/KS, Kentucky/KY, Louisiana/LA, Maine/ME, Maryland/MD
