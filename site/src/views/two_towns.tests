@@ -44,3 +44,29 @@ test "it does pass between two names that could be one country" {
     ("Newcastle, Ireland", "Newcastle, Republic of Ireland"),
   ])
 }
+
+test "a story isn't lost over a kind of space or apostrophe" {
+  expect_each("told", [
+    ("St John's", "St John’s"),
+    ("New York", "New  York"),
+    ("New York", "New\u{a0}York"),
+    ("Leeds, England", "Leeds"),
+    ("Leeds, England", "leeds ,England"),
+  ])
+}
+
+test "each form keeps its own apostrophe and spaces" {
+  tab = open_saved(born_in("St  John's", "Hull"))
+  tab.click("Ivy")
+  tab.click("Change")
+  tab.type("Birthplace", "St\u{a0}John’s")
+  tab.click("Save")
+  tab.reload()
+  expect outcome(tab) == "told"
+  for (name, typed) in [("Nana", "St  John's"), ("Ivy", "St\u{a0}John’s")] {
+    tab.click(name)
+    tab.click("Change")
+    expect tab.value("Birthplace") == typed
+    tab.click("Cancel")
+  }
+}
