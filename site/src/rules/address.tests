@@ -1,3 +1,5 @@
+import random
+
 fn fit(a: Str, b: Str) -> Bool { Address.of(a).fits(Address.of(b)) }
 
 fn expect_one_town(names: List<Text>) {
@@ -66,4 +68,51 @@ test "a name that two regions share could be either, and no other" {
 
 test "any text has an address, which fits itself" (parts: List<Text>) {
   expect fit(parts.join(","), parts.join(" , "))
+}
+
+// Every character that Unicode calls white space, and the two spaces that have no width.
+const spaces: List<Text> = List
+    .filled_by(0x3001, code => Char.of(code) else ' ')
+    .filter(letter => letter.is_space())
+    .map(letter => "{letter}")
+  + ["\u{200b}", "\u{feff}"]
+
+const apostrophes: List<Text> = ["'", "’", "‘", "ʼ"]
+
+// The same place, as another keyboard or a paste from the web might give it.
+fn retyped(name: Str, edit rng: random.Rng) -> Text {
+  var text = ""
+  for letter in name.chars {
+    match letter {
+      ' ' => for _ in 0..=rng.below(3) { text.add(spaces[rng.below(spaces.size)]) }
+      '\'' => text.add(apostrophes[rng.below(apostrophes.size)])
+      else => text.push_char(letter)
+    }
+  }
+
+  text
+}
+
+test "the kind of space or apostrophe never matters in any part, but leaving one out does" {
+  names = [
+    "St John's",
+    "St Johns",
+    "StJohn's",
+    "St John s",
+    " 's Hertogenbosch , The Netherlands ",
+    "New York, New York, United States of America",
+    "New York, New Zealand",
+    "Port Laoise, Queen's County",
+    "Port Laoise, King's County",
+    " , Isle of Wight",
+  ]
+
+  var rng = random.new(1)
+  for _ in 0..100 {
+    for a in names {
+      typed = retyped(a, edit rng)
+      expect Address.of(typed) == Address.of(a)
+      for b in names { expect (typed, b, fit(typed, b)) == (typed, b, a == b) }
+    }
+  }
 }
