@@ -92,7 +92,7 @@ for birthplaces, moves, events and get-togethers.
 
 - The town's name comes first, and has to match in full. "Headingley, Leeds" isn't Leeds, and
   "England" isn't "Leeds, England". Case and spaces round a comma don't matter, but spelling and
-  accents do.
+  accents do. A run of spaces of any kind counts as one space, and a curly apostrophe as a straight one.
 - A town has one color and one name, which is the shortest that was typed for it anywhere in the
   family. Forms, files and the line under an event's title keep each place as it was typed.
 - Towns in two different countries that the page knows are never one place, whatever is typed in
@@ -214,7 +214,8 @@ Three limits apply to everything below.
 - **Each home, get-together and event is in the place that was typed for it,** and a blank one is
   nowhere (`Lives.of`, `puzzle_for`).
 - **Towns with different names are never one place.** With no commas, two places are one just when
-  their names match (`Places.of`). Ignoring case and outer spaces is left to Stet's `unicode.name_key`.
+  their names match (`Places.of`). Ignoring case, and the kind of space or apostrophe, is only
+  tested (`key_of`).
 - **"Leeds" is the same place as "Leeds" with any county or country,** unless the page takes another
   spelling in the family for a second Leeds. A get-together's spelling never parts two homes or events
   (`Places.of`, `Address.of`, `fits`).

@@ -1,6 +1,5 @@
 // A place as it's typed: a town, and then perhaps its county and its country, each after a comma.
-import unicode
-import ./regions { Region }
+import ./regions { Region, key_of }
 
 pub data Address { town: Text, region: Region = Region {} }
 
@@ -10,10 +9,10 @@ pub fn Address.of(name: Str) -> Address {
     lies_in(result.region, Region.named(key))
   }
 
-  claim if not name.has(',') { result == Address { town: unicode.name_key(name) } }
+  claim if not name.has(',') { result == Address { town: key_of(name) } }
 
   (first, rest) = name.cut(',')
-  town = unicode.name_key(first)
+  town = key_of(first)
   if rest is none { return Address { town } }
   keys = ending_of(name)
   if town == "" {
@@ -23,12 +22,12 @@ pub fn Address.of(name: Str) -> Address {
   }
 }
 
-pub spec fn town_in(name: Str) -> Text { unicode.name_key(name.cut(',').0) }
+pub spec fn town_in(name: Str) -> Text { key_of(name.cut(',').0) }
 
 // What follows the town, a part at a time. A bare name has none.
 fn ending_of(name: Str) -> List<Text> {
   after = name.cut(',').1 else return []
-  after.split(',').list().map(part => unicode.name_key(part)).filter(key => key != "")
+  after.split(',').list().map(part => key_of(part)).filter(key => key != "")
 }
 
 fn region_of(keys: [Text]) -> Region {

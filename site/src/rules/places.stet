@@ -2,6 +2,7 @@
 import unicode
 import ./address { Address }
 import ./family { Family, Person }
+import ./regions { key_of }
 
 part proofs/places
 
@@ -35,7 +36,7 @@ pub fn Places.of(family: Family) -> Places {
   claim every a in typed {
     every b in typed {
       if not (a.has(',') or b.has(',') or a.is_blank() or b.is_blank()) {
-        result.joins(a, b) == (unicode.name_key(a) == unicode.name_key(b))
+        result.joins(a, b) == (key_of(a) == key_of(b))
       }
     }
   }

@@ -3,8 +3,16 @@
 import unicode
 
 // `counties` has every name of a county, and of those that it lies in. `countries` has one name for
-// each country that it could be in, and is empty if that could be any. All are in lower case.
+// each country that it could be in, and is empty if that could be any. All come from `key_of`.
 pub data Region { counties: List<Text> = [], countries: List<Text> = [] }
+
+// What the name of a town, a county or a country is compared by. Case doesn't matter, a run of
+// spaces of any kind is one space, and a curly apostrophe is a straight one.
+pub fn key_of(name: Str) -> Text {
+  // Unicode doesn't count the zero-width space as a space.
+  spaced = unicode.words(name.replace("\u{200b}", " ")).join(" ")
+  unicode.name_key(spaced).replace("’", "'").replace("‘", "'").replace("ʼ", "'")
+}
 
 // A name that isn't listed is taken for a county, which could be in any country.
 pub fn Region.named(key: Str) -> Region { known.get(key) else Region { counties: [key] } }
@@ -35,7 +43,7 @@ fn add_countries(edit regions: Map<Text, Region>) {
 fn add_counties(edit regions: Map<Text, Region>) {
   for line in counties.lines() {
     (start, some(rest)) = line.cut(':') else panic("each line says where its counties are")
-    around = copy regions[unicode.name_key(start)]
+    around = copy regions[key_of(start)]
     for entry in rest.split(',') {
       names = names_in(entry)
       for name in names {
@@ -49,9 +57,7 @@ fn add_counties(edit regions: Map<Text, Region>) {
 }
 
 // A slash joins names for one region.
-fn names_in(entry: Str) -> List<Text> {
-  entry.split('/').list().map(name => unicode.name_key(name))
-}
+fn names_in(entry: Str) -> List<Text> { entry.split('/').list().map(name => key_of(name)) }
 
 const countries = """
   Afghanistan, Albania, Algeria, Andorra, Angola, Antigua/Antigua and Barbuda, Argentina, Armenia
