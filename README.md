@@ -97,6 +97,11 @@ for birthplaces, moves, events and get-togethers.
   family. Forms, files and the line under an event's title keep each place as it was typed.
 - Towns in two different countries that the page knows are never one place, whatever is typed in
   between. Northern Ireland is never the Republic of Ireland, though a plain "Ireland" can mean either.
+- **The page can't know every county, so it sometimes guesses wrong.** It parts "Cork, Co. Cork" from
+  "Cork, County Cork", and joins "Boston, Mass." to "Boston, England" with no mark. So if a town's name
+  has two different endings anywhere in the family, a note under every story gives its spellings, which
+  were taken as one place and which as different places, and how to put that right. A bare name isn't
+  an ending, but is listed with the rest. The note changes no chain or mark.
 
 The ticket left these open, so they were decided here.
 
@@ -116,6 +121,8 @@ The ticket left these open, so they were decided here.
   that rule 2 holds.
 - Of two names that are as short, the first is shown, taking people before events and get-togethers.
   A form suggests each town once, by that name.
+- Endings differ by their words, so "Leeds, UK" and "Leeds, United Kingdom" get a note. Spellings that
+  differ only in case, spaces, commas or apostrophes are listed once, as the first was typed.
 - A place that starts with a comma names no town, and matches only itself.
 
 ### Get-togethers

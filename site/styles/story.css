@@ -32,6 +32,20 @@
 .headline:is(.is-lost, .is-waiting) { color: var(--ink) }
 .aside { margin: 8px 0; color: var(--faint-ink); font-size: 0.85rem }
 
+.spellings {
+  margin-top: 10px;
+  padding: 8px 10px;
+  border: 1px solid var(--rule);
+  border-radius: 8px;
+  background: var(--desk);
+  font-size: 0.8rem;
+  overflow-wrap: anywhere;
+}
+
+.spellings :is(p, li) { margin: 0 }
+.spellings ul { margin: 2px 0 6px; padding-left: 20px; list-style: disc }
+.spellings > p { color: var(--faint-ink) }
+
 /* The thread runs down the left of the list, with a knot at each person. */
 .tellers { margin: 0 0 0 9px; padding: 0; list-style: none; overflow-wrap: anywhere }
 .tellers li { position: relative; margin: 0; padding-left: 18px; border-left: 3px solid var(--thread) }

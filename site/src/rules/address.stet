@@ -25,7 +25,7 @@ pub fn Address.of(name: Str) -> Address {
 pub spec fn town_in(name: Str) -> Text { key_of(name.cut(',').0) }
 
 // What follows the town, a part at a time. A bare name has none.
-fn ending_of(name: Str) -> List<Text> {
+pub fn ending_of(name: Str) -> List<Text> {
   after = name.cut(',').1 else return []
   after.split(',').list().map(part => key_of(part)).filter(key => key != "")
 }

@@ -113,7 +113,7 @@ spec fn Places.has(self, name: Str) -> Bool { name.is_blank() or @find(name) is 
 
 pub fn Places.names(self) -> List<Text> { @towns.map(town => town.name) }
 
-fn homes_and_events(family: Family) -> List<Text> {
+pub fn homes_and_events(family: Family) -> List<Text> {
   family.people.flat_map(it => [it.birthplace] + it.moves.map(move => move.place))
     + family.events.map(it => it.place)
 }

@@ -5,6 +5,7 @@ import ./chain { Chain }
 import ./doubts { Doubt }
 import ./family { Event, GetTogether }
 import ./links { Link }
+import ./namesakes { Namesakes }
 import ./story { DeadEnd }
 
 // The child is always "you".
@@ -96,4 +97,16 @@ pub fn dead_end_text(album: Album, dead_end: DeadEnd, event: Event, memory_age: 
       "The last person who could have known it is {bearer.name}{place}. Is a relative, a move or a get-together missing?"
     }
   }
+}
+
+pub fn namesakes_text(namesakes: Namesakes) -> Text {
+  count = namesakes.places.size
+  taken_as = if count == 1 { "one place" } else { "{count} different places" }
+  "“{namesakes.town}” is typed in more than one way. We took these as {taken_as}:"
+}
+
+// The spellings of one place.
+pub fn spellings_text(spellings: [Text]) -> Text {
+  quoted = spellings.map(name => "“{name}”").join(" and ")
+  if spellings.size == 1 { quoted } else { "{quoted}, which count as the same" }
 }

@@ -28,7 +28,8 @@ pub view Help() {
         "Capitals don’t matter, but spelling and accents do, and “Headingley, Leeds” isn’t Leeds."
       </p>
       <p>
-        "“Perth, Scotland” and “Perth, Australia” are two places. If your family has both, say which one each time, since a plain “Perth” won’t match either."
+        "“Perth, Scotland” and “Perth, Australia” are two places. If your family has both, say which one each time, since a plain “Perth” won’t match either. "
+        "We don’t know every county, so if a town is typed with two different endings, a note under the story says how we took them."
       </p>
       <h3>"Get-togethers"</h3>
       <p>

@@ -1,3 +1,4 @@
+import json
 import random
 import test_tabs { css }
 import ../helpers { christmas, family_of, ivy, kin, open_saved }
@@ -30,6 +31,7 @@ fn family_in(places: [Text]) -> Family {
 
 test "the note has each spelling of each name with two endings, grouped just as they were matched" {
   set_time_limit(120s)
+  tab = open_saved(family_of([ivy], "1970", ""))
   var rng = random.new(1), note_count = 0
   for _ in 0..100 {
     typed = List.filled_by(5, _ => spellings[rng.below(spellings.size)])
@@ -46,11 +48,10 @@ test "the note has each spelling of each name with two endings, grouped just as 
       }
     }
 
-    tab = open_saved(family)
+    tab.store(:local, "families", "\{\"own\": {json.encode(family)}}")
     shown = tab.texts(css(".story .namesakes li")).map(quoted_in)
     expect (typed, shown.sorted()) == (typed, expected.values().sorted())
     if not shown.is_empty() { note_count += 1 }
-    tab.close()
   }
 
   expect 30 < note_count < 90

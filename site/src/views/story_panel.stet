@@ -8,6 +8,7 @@ import ../state/forms
 import ../state/library
 import ../state/telling
 import ../state/viewing
+import ./spellings_note { SpellingsNote }
 import ./tellers { Tellers }
 
 pub view StoryPanel() {
@@ -45,6 +46,7 @@ pub view StoryPanel() {
         if telling.chain is not none { <PlayButton/> }
       </header>
       <Outcome event={event}/>
+      <SpellingsNote/>
     </article>
     <Settings/>
   } else {

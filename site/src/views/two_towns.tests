@@ -104,7 +104,7 @@ test "it gives two that were taken as one place, and its advice parts them" {
   expect outcome(tab) == "told"
   expect note_in(tab) == [
     "“Boston” is typed in more than one way. We took these as one place:",
-    "“Boston, England” and “Boston, Mass.”",
+    "“Boston, England” and “Boston, Mass.”, which count as the same",
   ]
 
   expect tab.has_text(css(".spellings"), "really two towns, give each its county and its country")
