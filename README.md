@@ -82,7 +82,9 @@ The brief left these open, so they were decided here.
 - A place's name moves aside for an age tag, and isn't shown if that leaves it no room. Stars that
   would overlap are moved apart, but the chosen one stays on its day.
 - A handover's number hangs from its teller's bar, and is never on the bar of someone who isn't in it.
-  It's smaller where the rows are close.
+  It's smaller where the rows are close, and on paper.
+- On paper, as on the screen, each name is level with its own bar and age, and the thread meets its
+  tellers' bars. No row is split between sheets. The years are only on the first sheet.
 
 ### How places match
 
@@ -319,13 +321,15 @@ comes back to the same stay.
 - That the views pass the right values to the rules and show their answers, including which chain
   the **Leave out guesses** switch picks. Page tests read back the ages, lists and the positions of
   the bars, the thread and its numbers.
+- The printout. test/printout.mjs prints 17 to 150 people to PDF, on Letter and A4 both ways up, and
+  reads back each name, bar and age, and the thread. No real printer has been tried.
 - The forms, removing, Undo, the browser's storage, files and zooming.
 
 The search, with guesses and without, the marks and their reasons, and where a lost story stopped are
 also compared with a slow model, which tries every real life that the people in thousands of small
 families could have had. A second one has get-togethers, and tries every way that all of a family's
-dates could fall together, to check the search, the marks and the years. The printout and the dark
-colors have only been looked at.
+dates could fall together, to check the search, the marks and the years. The dark colors have only been
+looked at.
 
 ## The code
 

@@ -137,4 +137,18 @@ await withPage(async (page) => {
       checkThread(chain, checkRows(rows, marks), marks);
     }
   }
+
+  // This stands in for the print dialog, which a script can't press Print in.
+  const pieces = () => page.run(() => document.querySelectorAll(".thread-piece").length);
+  await page.until("the screen's thread", async () => await pieces() === 0);
+  await page.run(() => window.print = () => {
+    dispatchEvent(new Event("beforeprint"));
+    window.printedPieces = document.querySelectorAll(".thread-piece").length;
+    dispatchEvent(new Event("afterprint"));
+  });
+
+  await page.click("More");
+  await page.click("Print");
+  await page.until("the menu to print each row's thread", () => page.run(() => window.printedPieces === 150));
+  await page.until("the screen's thread", async () => await pieces() === 0);
 });

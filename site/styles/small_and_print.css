@@ -38,7 +38,12 @@
   body { background: none }
   .page, .page > main, .timeline { display: block; height: auto; print-color-adjust: exact }
   .page > main { padding: 0 }
-  .chart { overflow: visible }
+  .chart { grid-template-rows: auto; overflow: visible }
+
+  /* A name and its life are as tall as each other and can't be split, so they change sheets together. */
+  .names, .plot, .lanes { display: block; max-height: none }
+  .lane { height: var(--least-row-height); break-inside: avoid; contain: size }
+
   .corner, .ruler { position: relative }
   .panel { width: auto; margin-top: 12px; padding-top: 12px; overflow: visible }
   .story { margin: 0; padding: 0; border: 0 }

@@ -15,6 +15,8 @@
   pointer-events: none;
 }
 
+.thread-piece { --rows: 1; position: absolute; inset: 0; overflow: clip }
+
 .thread line { stroke: var(--thread); stroke-linecap: round; stroke-width: 3px; vector-effect: non-scaling-stroke }
 .thread .is-guess { stroke: var(--guess); stroke-dasharray: 1 6 }
 
@@ -57,6 +59,7 @@
 /* However small it's drawn, it's as easy to press. */
 .knot::after { position: absolute; inset: calc(50% - 11px); content: "" }
 
+.thread-piece .knot { --size: 14px }
 .knot.is-above-listener { --drop: var(--row-height) / 2 }
 .knot.is-by-tag { translate: calc(-100% - 30px) -50% }
 .knot.is-guess { background: var(--guess) }

@@ -8,11 +8,12 @@ import ../rules/family { Family }
 import ../rules/family_file { file_text, max_file_size, read_file }
 import ../state/forms
 import ../state/library
+import ../state/printing
 
 pub view FamilyMenu() {
   <Menu class="icon" aria-label="More">
     view label() { <Icon name={icons.ellipsis}/> }
-    <MenuItem on.click={Window.print()}><Icon name={icons.printer}/>"Print"</MenuItem>
+    <MenuItem on.click={printing.start()}><Icon name={icons.printer}/>"Print"</MenuItem>
     <MenuItem on.click={Files.download(File([file_text(library.family)], "family.json"))}>
       <Icon name={icons.download}/>"Save to a file"
     </MenuItem>

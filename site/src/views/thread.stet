@@ -11,27 +11,28 @@ import ../state/viewing
 import ./bars { Stretch }
 
 // The thread drops to each person on the day that they hear, and runs along their life to the next.
-pub view Thread(chain: Chain) {
-  live rows = chain.people().map(row_of)
+// It's drawn over all the rows, or over `only_row`, from which the others are then counted.
+pub view Thread(chain: Chain, only_row: Size? = none) {
+  live top = F64(only_row else 0)
+  live row_count = if only_row is none { F64(library.album.relatives.size) } else { 1.0 }
+  live rows = chain.people().map(person => row_of(person) - @top)
   live days = telling.days + [library.today]
   live drawn_until = if viewing.is_playing { viewing.cursor } else { library.today }
 
-  for at, link in chain.links key at { <SharedYears link={link}/> }
-  <svg
-    class="thread"
-    viewBox="0 0 100 {library.album.relatives.size}"
-    preserveAspectRatio="none"
-    aria-hidden="true"
-  >
+  for at, link in chain.links key at {
+    (from, to) = (@rows[at], @rows[at + 1])
+    if crosses(from, to, @row_count) { <SharedYears link={link} from={from} to={to}/> }
+  }
+  <svg class="thread" viewBox="0 0 100 {@row_count}" preserveAspectRatio="none" aria-hidden="true">
     for at, row in @rows key at {
       (heard, told) = (@days.get(at) else continue, @days.get(at + 1) else continue)
-      if heard > @drawn_until { continue }
+      from = if at == 0 { -1.0 - @top } else { @rows[at - 1] + 0.5 }
+      if heard > @drawn_until or not crosses(from, row, @row_count) { continue }
       is_guess = if at == 0 {
         not chain.witness_doubts.is_empty()
       } else {
         chain.links[at - 1].is_guess()
       }
-      from = if at == 0 { -1.0 } else { @rows[at - 1] + 0.5 }
       <line
         class="drop"
         class.is-guess={is_guess}
@@ -51,8 +52,15 @@ pub view Thread(chain: Chain) {
   </svg>
   for at, link in chain.links key at {
     day = @days.get(at + 1) else continue
-    if day <= @drawn_until and viewing.frame.shows(day) { <Knot at={at} link={link} day={day}/> }
+    if day <= @drawn_until and viewing.frame.shows(day) and 0.0 <= @rows[at] < @row_count {
+      <Knot at={at} link={link} day={day} row={@rows[at]}/>
+    }
   }
+}
+
+// Whether a line between two rows touches any of those that are drawn.
+fn crosses(from: F64, to: F64, row_count: F64) -> Bool {
+  max(from, to) >= 0.0 and min(from, to) < row_count
 }
 
 // Far-off points are brought in close, since a browser draws very long dashed lines badly.
@@ -61,12 +69,10 @@ fn across(day: Day) -> F64 { viewing.frame.percent(day).clamp(-5.0, 105.0) }
 fn row_of(person: Size) -> F64 { F64(library.album.relatives.get(person)?.row else 0) }
 
 // A paler fringe shows how much longer a sure link's years may have been.
-view SharedYears(link: Link) {
-  live rows = [row_of(link.teller), row_of(link.listener)]
-
+view SharedYears(link: Link, from: F64, to: F64) {
   <div
-    style.--first-row="{min(@rows[0], @rows[1])}"
-    style.--last-row="{max(@rows[0], @rows[1])}"
+    style.--first-row="{min(from, to)}"
+    style.--last-row="{max(from, to)}"
     style.display="contents"
   >
     if not link.is_guess() { <Stretch days={link.possible} class="fringe"/> }
@@ -75,7 +81,7 @@ view SharedYears(link: Link) {
 }
 
 // The knot hangs from the teller's bar, and the style sheet keeps it off the bars of other people.
-view Knot(at: Size, link: Link, day: Day) {
+view Knot(at: Size, link: Link, day: Day, row: F64) {
   // Zoomed in, the knot moves to the start of the shared years, and leaves their middle to the
   // ages. If they're too short for that, it steps aside while the cursor is on its day.
   live start: F64? = if viewing.frame.band(link.years()) is some(band) and band.width > 40.0 {
@@ -92,7 +98,7 @@ view Knot(at: Size, link: Link, day: Day) {
     aria-label="Handover {at + 1} on the timeline"
     data-tip={wording.shared_years_text(library.album, link)}
     style.left="{@start else across(day)}%"
-    style.--row="{row_of(link.teller)}"
+    style.--row="{row}"
     on.pointerdown={event.stop_propagation()}
     on.click={telling.zoom_to_link(at)}
   >

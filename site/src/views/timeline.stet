@@ -4,6 +4,7 @@ import ../rules/album { Relative }
 import ../state/forms
 import ../state/library
 import ../state/panel
+import ../state/printing
 import ../state/telling
 import ../state/viewing
 import ./bars { GatheringMarks, LifeBar }
@@ -12,6 +13,8 @@ import ./overview { Overview }
 import ./person_panel { MeetingMarks }
 import ./surface { Surface }
 import ./thread { EventPins, Thread }
+
+live chain = if panel.tab == :story { telling.chain } else { none }
 
 pub view Timeline() {
   live rows = library.album.rows()
@@ -39,7 +42,7 @@ pub view Timeline() {
             <div class="gridline" style.left="{viewing.frame.percent(tick.day)}%"></div>
           }
           for relative in @rows { <Lane relative={relative}/> }
-          if panel.tab == :story and telling.chain is some(chain) { <Thread chain={chain}/> }
+          if not printing.is_on and @chain is some(chain) { <Thread chain={chain}/> }
           <CursorLine/>
         </div>
       </Surface>
@@ -77,6 +80,11 @@ view Lane(relative: Relative) {
     <GatheringMarks person={relative.index} life={relative.life}/>
     if panel.tab == :person { <MeetingMarks person={relative.index}/> }
     <AgeTag life={relative.life}/>
+    // On paper there's a gap wherever a sheet ends, so each row takes its piece of the thread
+    // along.
+    if printing.is_on and @chain is some(chain) {
+      <div class="thread-piece"><Thread chain={chain} only_row={relative.row}/></div>
+    }
   </div>
 }
 
