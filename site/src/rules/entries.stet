@@ -1,7 +1,7 @@
 // What a form holds while it's being filled in, and how that becomes a person, an event or a
 // get-together.
 import unicode
-import ./calendar { Day, Span }
+import ./calendar { Day, Span, real_day, year_length }
 import ./checks {
   Field, Problem, check_event, check_get_together, check_invitations, check_living, check_person,
   refuse,
@@ -9,6 +9,7 @@ import ./checks {
 import ./dates { When, read_date }
 import ./family { Death, Event, Family, GetTogether, Move, Person, Repeat, Tie }
 import ./kinship { is_tied_through }
+import ./lives { is_parent_of }
 import ./roles { Role }
 
 pub table Fate | label: Str {
@@ -70,6 +71,15 @@ pub fn PersonEntry.tidy(edit self) {
 }
 
 pub fn PersonEntry.read(self, id: Int, family: Family, today: Day) -> Person fails Problem {
+  // Whichever of the two is typed last, a form never gives anyone a parent who can't have been.
+  claim if succeeds {
+    every other in family.people {
+      other.id == id
+        or ((if is_parent_of(result, other) { could_be_parent(result, other) })
+          and if is_parent_of(other, result) { could_be_parent(other, result) })
+    }
+  }
+
   if unicode.trim(@name).is_empty() { refuse(:name, "Type a name.") }
   is_child = family.people.is_empty() or family.is_child(id)
   tie = (if is_child { none } else { some(@tie(id, family)) }) catch untied {
@@ -83,6 +93,21 @@ pub fn PersonEntry.read(self, id: Int, family: Family, today: Day) -> Person fai
   check_person(person, family, today)
   check_invitations(person, family, today)
   person
+}
+
+// The child could have been born when the parent was 100 or under, and not dead for over a year.
+spec fn could_be_parent(parent: Person, child: Person) -> Bool {
+  any birth: Day {
+    child.born.span().has(birth)
+      and (any own: Day {
+        parent.born.span().has(own) and birth - own < 101 * year_length
+      })
+      and if parent.death is :on(when) {
+        any died: Day {
+          when.span().has(died) and died >= real_day(birth - year_length)
+        }
+      }
+  }
 }
 
 fn PersonEntry.person(self, id: Int, tie: Tie?) -> Person fails Problem {
