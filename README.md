@@ -75,6 +75,10 @@ The brief left these open, so they were decided here.
   a half-sister.
 - A family has up to 150 people, with 12 moves each. Nobody can be typed in as over 120, but a saved
   file doesn't stop opening as its people grow older.
+- The form refuses a person, naming both, if however the dates fall a parent would have been over 100
+  at their child's birth, or had died more than a year before it. That holds whichever of the two is
+  typed or changed last, and only for those who are tied straight to each other. A family that's
+  already saved with such dates still opens, in the browser or from a file, so that it can be put right.
 - A file's unknown fields are ignored. So someone who is given a `"died"` by hand, in place of a
   `"death"`, is taken to be living.
 - If an Undo or another tab changes someone while their form is open, that form can't be saved. The

@@ -1,5 +1,5 @@
 // What a family has to be like, whether it's typed in or opened from a file.
-import ./calendar { Day, year_length, year_of }
+import ./calendar { Day, real_day, year_length, year_of }
 import ./family { Event, Family, GetTogether, Person }
 import ./get_togethers { guests_of, one_off_days }
 import ./lives { is_parent_of }
@@ -9,6 +9,7 @@ pub const max_moves = 12
 
 const oldest_age = 120
 const youngest_parent = 10
+const oldest_parent = 100
 
 // The part of a form that a problem is with.
 pub type Field =
@@ -74,8 +75,7 @@ pub fn check_get_together(party: GetTogether, family: Family, today: Day) fails 
 
 // Checks someone's new dates against each one-off that they were at.
 pub fn check_invitations(person: Person, family: Family, today: Day) fails Problem {
-  people = family.people.map(other => if other.id == person.id { person } else { other })
-  changed = Family { people }
+  changed = with_changes_to(person, family)
   for party in family.get_togethers {
     if party.guests.has(person.id) and absence_from(party, changed, today) is some(absence) {
       field: Field = if absence.too_early == person.id and person.death is :on(_) {
@@ -87,6 +87,11 @@ pub fn check_invitations(person: Person, family: Family, today: Day) fails Probl
       refuse(field, "No day would suit all the guests at “{party.name}”. {absence.message}")
     }
   }
+}
+
+fn with_changes_to(person: Person, family: Family) -> Family {
+  people = family.people.map(other => if other.id == person.id { person } else { other })
+  Family { ..family, people }
 }
 
 // `too_early` is the id of a guest whose life was over too soon, if that's what is wrong.
@@ -175,4 +180,78 @@ fn check_generations(person: Person, other: Person) fails Problem {
       refuse(:born, "{parent.name} would be too young to be {child.name}’s parent.")
     }
   }
+}
+
+// Checks someone against their parents and children. Only the form does this, so that a family that
+// was saved with such a slip still opens, and can be put right.
+pub fn check_parenthood(person: Person, family: Family, today: Day) fails Problem {
+  claim if succeeds { has_possible_ties(person, family) }
+
+  changed = with_changes_to(person, family)
+  for other in family.people {
+    if other.id == person.id { continue }
+    if is_parent_of(person, other) { check_parent(person, other, changed, today, :died) }
+    if is_parent_of(other, person) { check_parent(other, person, changed, today, :born) }
+  }
+}
+
+pub spec fn has_possible_ties(person: Person, family: Family) -> Bool {
+  every other in family.people {
+    other.id == person.id
+      or ((if is_parent_of(person, other) { could_be_parent(person, other) })
+        and if is_parent_of(other, person) { could_be_parent(other, person) })
+  }
+}
+
+// The child could have been born when the parent was 100 or under, and not dead for over a year.
+spec fn could_be_parent(parent: Person, child: Person) -> Bool {
+  any birth: Day {
+    child.born.span().has(birth)
+      and (any own: Day {
+        parent.born.span().has(own) and birth - own < 101 * year_length
+      })
+      and if parent.death is :on(when) {
+        any died: Day {
+          when.span().has(died) and died >= real_day(birth - year_length)
+        }
+      }
+  }
+}
+
+// `if_dead` is the field to put right if the parent died too soon.
+fn check_parent(parent: Person, child: Person, family: Family, today: Day, if_dead: Field)
+    fails Problem {
+  claim if succeeds { could_be_parent(parent, child) }
+
+  // Where no move or get-together narrows the parent's birth, nobody else is refused.
+  claim if parent.moves.is_empty() and family.get_togethers.is_empty() {
+    succeeds == could_be_parent(parent, child)
+  }
+
+  birth = child.born.span().first
+  if birth - latest_birth(parent, family, today) >= (oldest_parent + 1) * year_length {
+    refuse(:born, "{parent.name} would have been over {oldest_parent} when {child.name} was born.")
+  }
+
+  if parent.death is :on(when) and when.span().last < real_day(birth - year_length) {
+    refuse(if_dead, "{parent.name} would have died more than a year before {child.name} was born.")
+  }
+}
+
+// Someone had been born by each of their moves, and by each one-off that they were at.
+fn latest_birth(person: Person, family: Family, today: Day) -> Day {
+  claim result <= person.born.span().last
+  claim if person.moves.is_empty() and family.get_togethers.is_empty() {
+    result == person.born.span().last
+  }
+
+  var latest = person.born.span().last
+  for move in person.moves { latest = min(latest, move.when.span().last) }
+  for party in family.get_togethers {
+    if party.guests.has(person.id) and one_off_days(party, family, today) is some(days) {
+      latest = min(latest, days.last)
+    }
+  }
+
+  latest
 }

@@ -1,15 +1,14 @@
 // What a form holds while it's being filled in, and how that becomes a person, an event or a
 // get-together.
 import unicode
-import ./calendar { Day, Span, real_day, year_length }
+import ./calendar { Day, Span }
 import ./checks {
-  Field, Problem, check_event, check_get_together, check_invitations, check_living, check_person,
-  refuse,
+  Field, Problem, check_event, check_get_together, check_invitations, check_living,
+  check_parenthood, check_person, has_possible_ties, refuse,
 }
 import ./dates { When, read_date }
 import ./family { Death, Event, Family, GetTogether, Move, Person, Repeat, Tie }
 import ./kinship { is_tied_through }
-import ./lives { is_parent_of }
 import ./roles { Role }
 
 pub table Fate | label: Str {
@@ -72,13 +71,7 @@ pub fn PersonEntry.tidy(edit self) {
 
 pub fn PersonEntry.read(self, id: Int, family: Family, today: Day) -> Person fails Problem {
   // Whichever of the two is typed last, a form never gives anyone a parent who can't have been.
-  claim if succeeds {
-    every other in family.people {
-      other.id == id
-        or ((if is_parent_of(result, other) { could_be_parent(result, other) })
-          and if is_parent_of(other, result) { could_be_parent(other, result) })
-    }
-  }
+  claim if succeeds { has_possible_ties(result, family) }
 
   if unicode.trim(@name).is_empty() { refuse(:name, "Type a name.") }
   is_child = family.people.is_empty() or family.is_child(id)
@@ -92,22 +85,8 @@ pub fn PersonEntry.read(self, id: Int, family: Family, today: Day) -> Person fai
   check_living(person, today)
   check_person(person, family, today)
   check_invitations(person, family, today)
+  check_parenthood(person, family, today)
   person
-}
-
-// The child could have been born when the parent was 100 or under, and not dead for over a year.
-spec fn could_be_parent(parent: Person, child: Person) -> Bool {
-  any birth: Day {
-    child.born.span().has(birth)
-      and (any own: Day {
-        parent.born.span().has(own) and birth - own < 101 * year_length
-      })
-      and if parent.death is :on(when) {
-        any died: Day {
-          when.span().has(died) and died >= real_day(birth - year_length)
-        }
-      }
-  }
 }
 
 fn PersonEntry.person(self, id: Int, tie: Tie?) -> Person fails Problem {

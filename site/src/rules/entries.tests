@@ -1,3 +1,4 @@
+import ../helpers { family_of, ivy, kin, wedding }
 import ./invented { invented_family }
 
 const today = calendar.day_of(2027, 3, 1)
@@ -66,6 +67,64 @@ test "a parent has to be older than their child, whichever of them is being type
     == "Daniel Okafor would be too young to be Ada’s parent."
   daniel = PersonEntry { name: "Daniel", role: :father, tied_to: 1, born: "1951" }
   expect verdict(daniel, id: 4) == "Ngozi Okafor would be too young to be Daniel’s parent."
+}
+
+// She's the mother of someone who was born then.
+fn as_mother(entry: PersonEntry, birth: Str, get_togethers: List<GetTogether> = []) -> Text {
+  people = [ivy, kin("Nana", birth), kin("Ada", "1900")]
+  family = Family { ..family_of(people, "1970", ""), get_togethers }
+  _ = PersonEntry { ..entry, tied_to: 1 }.read(2, family, today) catch problem {
+    return problem.message
+  }
+
+  "fine"
+}
+
+const too_old = "Ada would have been over 100 when Nana was born."
+const long_gone = "Ada would have died more than a year before Nana was born."
+
+test "a parent is refused from their 101st birthday, however the dates fall" {
+  for (born, birth, expected) in [
+    ("2 May 1864", "1 May 1965", "fine"),
+    ("2 May 1864", "2 May 1965", too_old),
+    ("29 February 1864", "28 February 1965", "fine"),
+    ("29 February 1864", "1 March 1965", too_old),
+    ("about 1858", "about 1965", "fine"),
+    ("about 1857", "about 1965", too_old),
+  ] {
+    entry = PersonEntry { ..ada, born, fate: :unknown }
+    expect (born, birth, as_mother(entry, birth)) == (born, birth, expected)
+  }
+}
+
+test "a parent may have died a year before the birth, and not a day more" {
+  for (died, birth, expected) in [
+    ("2 May 1964", "2 May 1965", "fine"),
+    ("1 May 1964", "2 May 1965", long_gone),
+    ("28 February 1963", "29 February 1964", "fine"),
+    ("27 February 1963", "29 February 1964", long_gone),
+    ("about 1958", "about 1965", "fine"),
+    ("about 1957", "about 1965", long_gone),
+  ] {
+    entry = PersonEntry { ..ada, born: "1910", fate: :died, died }
+    expect (died, birth, as_mother(entry, birth)) == (died, birth, expected)
+  }
+}
+
+test "a move or a one-off can show that a parent was born too early" {
+  vague = PersonEntry { ..ada, born: "about 1862", fate: :unknown }
+  for (year, expected) in [("1864", "fine"), ("1863", too_old)] {
+    moves = [MoveEntry { row: 0, place: "Hull", when: year }]
+    expect as_mother(PersonEntry { ..vague, moves }, "1965") == expected
+    party = GetTogether { ..wedding(when: year), guests: [2] }
+    expect as_mother(vague, "1965", get_togethers: [party]) == expected
+  }
+}
+
+test "only a parent is held to that" {
+  for role in [Role.friend, Role.sister, Role.wife] {
+    expect as_mother(PersonEntry { ..ada, role, born: "1835", fate: :unknown }, "1965") == "fine"
+  }
 }
 
 test "moves are sorted only if they're plainly out of order" {

@@ -14,7 +14,8 @@ pub data BadFile { reason: Text }
 
 pub fn file_text(family: Family) -> Text { json.pretty(json.encode(family)) }
 
-// A file may have been edited by hand, so it's held to the same rules as the forms.
+// A file may have been edited by hand, so it's held to the forms' rules, but for
+// `check_parenthood`.
 pub fn read_file(text: Str, today: Day) -> Family fails BadFile {
   family = json.try_decode<Family>(text) else fail not_a_family()
   child = family.people.first() else fail not_a_family()
