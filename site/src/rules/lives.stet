@@ -155,6 +155,11 @@ pub spec fn has_homes_of(life: Life, person: Person, places: Places) -> Bool {
   }
 }
 
+// The dates can't tell this, since a vague death could have been as late as today.
+pub fn Lives.is_living(self, person: Size) -> Bool {
+  @lives.get(person) is some(life) and life.gone_on is none
+}
+
 pub fn Lives.place_name(self, place: Size?) -> Text {
   @places.towns[place else return "somewhere"].name
 }

@@ -48,6 +48,14 @@ pub fn Story.of(event: Event, lives: Lives, memory_age: MemoryAge, today: Day) -
 
   // A story that's lost is left with someone who could really have known it.
   claim if result is :untold(:lost(last)) { could_reach(asked, last.person) }
+
+  // That's never someone who has died, if there's anyone living whom the child could still ask.
+  claim if result is :untold(:lost(last)) and not lives.is_living(last.person) {
+    every person in 1..lives.lives.size {
+      if lives.is_living(person) { not could_reach(asked, person) }
+    }
+  }
+
   claim terminates
 
   puzzle = puzzle_for(event, lives, memory_age, today)
