@@ -64,6 +64,8 @@ The brief left these open, so they were decided here.
   **Who met whom**. It's kept as it was typed, is drawn on their bar, and shows that they were alive.
 - "Fewest" counts the chains that need a guess. One with no guesses is shown if it's as short, and
   **Leave out guesses** asks for the shortest such chain, however long.
+- A lost story names the last person who could have known it. Someone living who could know it today
+  comes before anyone who has died.
 - A sure link's years are those that hold however the dates fall, with a paler fringe for the rest.
   If no single day is certain, it shows all the years in which it could have happened. When the same
   two people also have a stay with certain days, that one is preferred.
@@ -252,8 +254,8 @@ Three limits apply to everything below.
 - **On each of a link's certain days both people were alive, there and old enough,** and so they were
   at each sure time of a get-together, whichever day it was. Those days start no earlier than the link
   before it, or for the first link, the event's last possible day.
-- **Whoever is named as the last to know a lost story could really have known it.** That nobody
-  could have known it later is only tested, and REVIEWS.md has a case where it's wrong.
+- **Whoever is named as the last to know a lost story could really have known it,** and has only died
+  if no living relative could know it. That they could have known it latest is only tested.
 - **The search always ends,** though not always soon.
 - **An answer gives its story only for the family, event and age that it was found for,** however
   late it comes (`Answer`).

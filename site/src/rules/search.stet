@@ -7,7 +7,7 @@
 // again in a home that they had already left. So each stay also keeps how soon the story could come
 // without each person on its trail, and nobody is told it before it could have come without them.
 import ./calendar { Span }
-import ./handover { Occasion, Puzzle, Stay, Step, find_clash }
+import ./handover { Occasion, Puzzle, Stay, Step, are_whole_lives, find_clash }
 import ./routes { Route }
 
 part proofs/search
@@ -171,11 +171,36 @@ fn shortest_trail(puzzle: Puzzle, closed: [Size], most: Size) -> Lead? {
 // For each stay, whether a trail gets to its person by its end. The trail may have someone in it
 // twice.
 pub fn reached_stays(puzzle: Puzzle) -> List<Bool> {
+  claim result.size == puzzle.stays.size
+  claim every at, stay in puzzle.stays {
+    every rival: List<Step> {
+      if are_whole_lives(puzzle.stays)
+          and stay.is_last
+          and puzzle.told_to(stay.person).is_chain(rival) {
+        result[at]
+      }
+    }
+  }
+
   var routes = witness_routes(puzzle, []), earlier = Routes()
-  for _ in puzzle.stays {
+  for round in 0..puzzle.stays.size {
+    invariant are_sound(puzzle, [], routes) and covers_witnesses(puzzle, [], routes)
+    invariant covers_handovers(puzzle, [], earlier, routes)
+    invariant covers_paths(puzzle, routes, round + 1)
+
     next = spread(puzzle, [], routes, earlier)
+    proof paths_go_further(puzzle, routes, next, round + 1)
     if next == routes { break }
     (earlier, routes) = (routes, next)
+  }
+
+  prove every rival: List<Step> {
+    if is_path(puzzle, rival) { covers(routes, last(rival)) }
+  } by {
+    chains_fit_the_stays(puzzle, rival)
+    if covers_handovers(puzzle, [], routes, routes) {
+      settled_covers_all(puzzle, [], routes, rival, rival.size - 1)
+    }
   }
 
   carried_on(puzzle, routes, []).map(route => not route.trail.is_empty())

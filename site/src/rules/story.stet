@@ -59,7 +59,7 @@ pub fn Story.of(event: Event, lives: Lives, memory_age: MemoryAge, today: Day) -
   claim terminates
 
   puzzle = puzzle_for(event, lives, memory_age, today)
-  fewest = find_chain(puzzle) else return :untold(dead_end(puzzle))
+  fewest = find_chain(puzzle) else return :untold(dead_end(puzzle, lives))
   without_guesses = if fewest.guess_count() == 0 {
     some(copy fewest)
   } else {
@@ -94,6 +94,10 @@ spec fn could_reach(puzzle: Puzzle, person: Size) -> Bool {
 
 fn puzzle_for(event: Event, lives: Lives, memory_age: MemoryAge, today: Day) -> Puzzle {
   claim are_stays_of(result.stays, lives.lives.map(by_town)) and are_whole_lives(result.stays)
+  claim every person in 0..lives.lives.size {
+    any stay in result.stays { stay.person == person and stay.is_last }
+  }
+
   claim if lives.has_living_guests() { result.has_living_guests() }
   claim result.listener == 0 and result.memory_age == memory_age and result.reading == :hopeful
   claim result.news.when == event.days(today) and result.gatherings == lives.gatherings
@@ -122,27 +126,52 @@ fn puzzle_for(event: Event, lives: Lives, memory_age: MemoryAge, today: Day) -> 
   }
 }
 
-fn dead_end(puzzle: Puzzle) -> DeadEnd {
+fn dead_end(puzzle: Puzzle, lives: Lives) -> DeadEnd {
   own_stays = puzzle.stays.filter(stay => stay.person == puzzle.listener)
   if not own_stays.any(stay => puzzle.is_old_enough(stay, stay.died.last)) { return :too_young }
 
-  last = last_bearer(puzzle) else return :no_witness
+  last = last_bearer(puzzle, lives) else return :no_witness
   is_guest = puzzle.gatherings.any(it => it.guests.has(puzzle.listener))
   if own_stays.all(stay => stay.place is none) and not is_guest { :no_home } else { :lost(last) }
 }
 
-// The last home of whoever could have known the story latest. One pass rules most people out, but
-// it may get to someone by using a person twice, so it takes a search to be sure of them.
-fn last_bearer(puzzle: Puzzle) -> Stay? {
+// The last home of whoever could have known the story latest, taking the living first. One pass
+// rules most people out, but it may get to someone by using a person twice, so it takes a search to
+// be sure of them.
+fn last_bearer(puzzle: Puzzle, lives: Lives) -> Stay? {
   claim if result is some(last) { could_reach(puzzle, last.person) }
+  claim if are_whole_lives(puzzle.stays)
+      and result is some(last)
+      and not lives.is_living(last.person) {
+    every stay in puzzle.stays {
+      if stay.is_last and stay.person != puzzle.listener and lives.is_living(stay.person) {
+        not could_reach(puzzle, stay.person)
+      }
+    }
+  }
 
   reached = search.reached_stays(puzzle)
   var hopefuls = List<Stay>()
   for at, stay in puzzle.stays {
+    invariant every done, other in puzzle.stays[..at] {
+      if reached[done] and other.is_last and other.person != puzzle.listener { hopefuls.has(other) }
+    }
+
     if reached[at] and stay.is_last and stay.person != puzzle.listener { hopefuls.push(stay) }
   }
 
-  for stay in hopefuls.sorted_by(it => (-it.last_day(:hopeful), -it.home)) {
+  hopefuls.sort_by(it => (not lives.is_living(it.person), -it.last_day(:hopeful), -it.home))
+  prove every at, stay in puzzle.stays {
+    if reached[at] and stay.is_last and stay.person != puzzle.listener { hopefuls.has(stay) }
+  }
+
+  for at, stay in hopefuls {
+    invariant every tried in hopefuls[..at] { not could_reach(puzzle, tried.person) }
+
+    prove every later in at..hopefuls.size {
+      lives.is_living(stay.person) or not lives.is_living(hopefuls[later].person)
+    }
+
     if search.fewest_tellers(puzzle.told_to(stay.person)) is not none { return stay }
   }
 

@@ -1,3 +1,5 @@
+import ./life { Life }
+import ./places { Places }
 import ./model {
   Sketch, Tale, exactly, random_tale, settler, tales_of_both_kinds, tangled_tale, traveler,
 }
@@ -43,7 +45,24 @@ fn stranded_tale(seed: u64) -> Tale {
   Tale { ..tale, people: [survivor(9), survivor(0)].list() + tale.people[1..] }
 }
 
-test "a story that's lost is left with the last person who could really have known it" {
+// Each bit of `living` says that one of the tale's people is still alive.
+fn lives_in(tale: Tale, living: Int) -> Lives {
+  lives = List.filled_by(tale.people.size, at => {
+    person = tale.people[at]
+    gone_on: Day? = if is_among(living, at) { none } else { calendar.last_day }
+    Life.of(
+      person.dates.map(date => date.span()),
+      person.places.map(it => some(it)),
+      gone_on: gone_on,
+    )
+  })
+
+  Lives { places: Places {}, lives, gatherings: [] }
+}
+
+fn is_among(living: Int, person: Int) -> Bool { (living >> person) % 2 == 1 }
+
+test "a story that's lost is left with the last who could really have known it, the living first" {
   set_time_limit(120s)
   var lost_count = 0
   tales = tales_of_both_kinds(2000)
@@ -53,22 +72,28 @@ test "a story that's lost is left with the last person who could really have kno
     puzzle = tale.puzzle(:hopeful)
     if find_chain(puzzle) is not none { continue }
     bearers = puzzle.stays.filter(stay => could_know(tale, stay.person, stay.home))
-    match dead_end(puzzle) {
-      :no_witness => expect (number, bearers.size) == (number, 0)
-      :lost(last) => {
-        expect (number, some(last)) == (number, bearers.max_by(it => (it.left.last, it.home)))
-        lost_count += 1
+    for living in [0, number] {
+      match dead_end(puzzle, lives_in(tale, living)) {
+        :no_witness => expect (number, bearers.size) == (number, 0)
+        :lost(last) => {
+          askable = bearers.filter(it => is_among(living, it.person))
+          latest = (if askable.is_empty() { bearers } else { askable }).max_by(
+            it => (it.left.last, it.home)
+          )
+          expect (number, some(last)) == (number, latest)
+          lost_count += 1
+        }
+        :too_young | :no_home => {}
       }
-      :too_young | :no_home => {}
     }
   }
 
-  expect lost_count > 200
+  expect lost_count > 400
 }
 
 test "a lost story isn't left with someone whom two people would need three journeys to reach" {
   twin = traveler([3, 0, 2, 3, 1, 2])
   people = [survivor(9), survivor(0), settler(1), settler(2), settler(3), twin, twin]
-  expect dead_end(Tale { people, when: exactly(3), place: 1 }.puzzle(:hopeful)) is :lost(last)
-    and last.person != 1
+  tale = Tale { people, when: exactly(3), place: 1 }
+  expect dead_end(tale.puzzle(:hopeful), lives_in(tale, 0)) is :lost(last) and last.person != 1
 }

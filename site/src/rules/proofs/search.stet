@@ -175,6 +175,13 @@ proof fn carried_covers(
   }
 }
 
+// It's a trail with nobody in it twice, as a chain is, but it may end with anyone.
+spec fn is_path(puzzle: Puzzle, steps: [Step]) -> Bool {
+  puzzle.is_trail(steps) and every later in 0..steps.size {
+    every earlier in 0..later { puzzle.hearer(steps[earlier]) != puzzle.hearer(steps[later]) }
+  }
+}
+
 // The routes keep up with a chain as far as one of its steps, and can spare all who come after it.
 spec fn keeps_up(puzzle: Puzzle, routes: [Route], chain: [Step], at: Size) -> Bool {
   require puzzle.is_trail(chain) and at < chain.size
@@ -201,7 +208,7 @@ proof fn keeps_up_once_more(
   at: Size,
 ) {
   require are_sound(puzzle, closed, routes) and covers_handovers(puzzle, closed, routes, next)
-  require puzzle.is_chain(chain) and avoids(chain, closed) and 1 <= at < chain.size
+  require is_path(puzzle, chain) and avoids(chain, closed) and 1 <= at < chain.size
   require keeps_up(puzzle, routes, chain, at - 1)
   claim keeps_up(puzzle, next, chain, at)
 
@@ -229,6 +236,27 @@ proof fn one_more_is_covered(
   }
 }
 
+// The routes keep up with every path for this many people, or to its end.
+spec fn covers_paths(puzzle: Puzzle, routes: [Route], people: Int) -> Bool {
+  people >= 1 and every rival: List<Step> {
+    if is_path(puzzle, rival) { keeps_up(puzzle, routes, rival, min(people, rival.size) - 1) }
+  }
+}
+
+proof fn paths_go_further(puzzle: Puzzle, routes: [Route], next: [Route], people: Int) {
+  require are_sound(puzzle, [], routes) and covers_handovers(puzzle, [], routes, next)
+  require is_no_later(next, routes) and covers_paths(puzzle, routes, people)
+  claim covers_paths(puzzle, next, people + 1)
+
+  prove every rival: List<Step> {
+    if is_path(puzzle, rival) {
+      keeps_up(puzzle, next, rival, min(people + 1, rival.size) - 1)
+    }
+  } by {
+    if people < rival.size { keeps_up_once_more(puzzle, [], routes, next, rival, people) }
+  }
+}
+
 proof fn settled_covers_all(
   puzzle: Puzzle,
   closed: [Size],
@@ -238,7 +266,7 @@ proof fn settled_covers_all(
 ) {
   require are_sound(puzzle, closed, routes) and covers_witnesses(puzzle, closed, routes)
   require covers_handovers(puzzle, closed, routes, routes)
-  require puzzle.is_chain(chain) and avoids(chain, closed) and at < chain.size
+  require is_path(puzzle, chain) and avoids(chain, closed) and at < chain.size
   claim keeps_up(puzzle, routes, chain, at)
 
   if at > 0 {
@@ -249,7 +277,7 @@ proof fn settled_covers_all(
 
 // Nobody is in a chain twice, so no stay is.
 proof fn chains_fit_the_stays(puzzle: Puzzle, chain: [Step]) {
-  require puzzle.is_chain(chain)
+  require is_path(puzzle, chain)
   claim chain.size <= puzzle.stays.size
 
   pigeonhole_in_range(chain, step => step.heard_in, 0, puzzle.stays.size)
