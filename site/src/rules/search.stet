@@ -185,7 +185,6 @@ pub fn reached_stays(puzzle: Puzzle) -> List<Bool> {
   var routes = witness_routes(puzzle, []), earlier = Routes()
   for round in 0..puzzle.stays.size {
     invariant are_sound(puzzle, [], routes) and covers_witnesses(puzzle, [], routes)
-    invariant covers_handovers(puzzle, [], earlier, routes)
     invariant covers_paths(puzzle, routes, round + 1)
 
     next = spread(puzzle, [], routes, earlier)

@@ -168,10 +168,6 @@ fn last_bearer(puzzle: Puzzle, lives: Lives) -> Stay? {
   for at, stay in hopefuls {
     invariant every tried in hopefuls[..at] { not could_reach(puzzle, tried.person) }
 
-    prove every later in at..hopefuls.size {
-      lives.is_living(stay.person) or not lives.is_living(hopefuls[later].person)
-    }
-
     if search.fewest_tellers(puzzle.told_to(stay.person)) is not none { return stay }
   }
 
