@@ -163,6 +163,29 @@ The ticket left these open, so they were decided here.
 - If two people could have told it at home or at a get-together, and neither is surer, home is shown.
 - One that's left with fewer than two guests needs two again before a change to it can be saved.
 
+## Known limits
+
+REVIEWS.md has the inputs for these. The first four are about places, and come with the note on
+spellings whenever a name has two endings.
+
+- One county can be taken for two: "Cork, Co. Cork" and "Cork, County Cork", "Liverpool, Lancashire"
+  and "Liverpool, Merseyside", or "Leeds, Yorkshire" and "Leeds, England." with its full stop.
+- An unlisted name fits any country, so a story can pass from "Bangor, County Down" to "Bangor, Wales"
+  with no mark.
+- A listed name is always taken for the listed region, so "Montego Bay, Cornwall" isn't "Montego Bay,
+  Jamaica". "Georgia" also counts as the state, so "Batumi, Adjara" isn't "Batumi, Georgia".
+- One more spelling can break a chain that worked, as "Leeds, Alabama" parts "Leeds" from "Leeds, England".
+- A meeting that had to happen in one town or the other is still called a guess (rule 4).
+- A family that was saved with a parent who can't have been gets no warning until one of the two is
+  changed, and that parent can still tell a story. In a file, `"died"` for `"death"` gets none either.
+- A tab that's left open stays on the day when it was loaded, and refuses later dates until it's reloaded.
+- A handover shortens "Nana's mum" to "Nana's", and can't tell apart two people who have one name.
+- **Put the invented family back** removes any relatives who were added there without asking, and
+  offers Undo for only ten seconds.
+- **Remembers from age** goes back to 5 on a reload, and a printout doesn't say which age it used.
+- With many moves, a form's reason for refusing can be scrolled out of sight.
+- A pinch doesn't zoom if one finger lands on a handover's number.
+
 ## How long a search takes
 
 A search never gives up, and the rest of the page works while it runs.
@@ -209,8 +232,8 @@ any days that fit what was typed, with each person's in order.
 Three limits apply to everything below.
 
 - **"The same place" means that the page took two spellings for one town.** Telling towns apart by
-  their counties and countries is only tested, and REVIEWS.md has cases where it goes wrong. A chain
-  can then join two towns with no mark, or be missed.
+  their counties is only tested, and "Known limits" has cases where it goes wrong. A chain can then
+  join two towns with no mark, or be missed.
 - **Which days a yearly get-together falls on is only tested.** The proofs take those days as given.
 - **A link is judged for one get-together, or one stay of each person,** as in rule 4. Two people who
   had to meet in one town or the other still get a mark, and theirs isn't a chain that "always works".
@@ -231,6 +254,9 @@ Three limits apply to everything below.
 - **Towns with different names are never one place.** With no commas, two places are one just when
   their names match (`Places.of`). Ignoring case, and the kind of space or apostrophe, is only
   tested (`key_of`).
+- **Towns that end in two different countries are never one place,** whatever is typed in between
+  (`countries_keep_towns_apart`, `Places.of`). Finding a place's last part, and the list of the
+  countries that each name could mean, are only tested.
 - **"Leeds" is the same place as "Leeds" with any county or country,** unless the page takes another
   spelling in the family for a second Leeds. A get-together's spelling never parts two homes or events
   (`Places.of`, `Address.of`, `fits`).
@@ -298,6 +324,9 @@ tested, and have the two exceptions under "Get-togethers" above, where the page 
 - **Saving a person stores them, and keeps every other person.** It's refused if the one that the form
   showed has changed or gone. The same goes for an event and a get-together. Saving never takes a family
   past 150 people or 30 get-togethers (`Family.put_person`, `put_event`, `put_get_together`).
+- **The form never takes a person whose dates rule out a parent or a child,** by an age over 100 or a
+  death over a year before (`PersonEntry.read`). Finding who is whose parent is only tested, and so is
+  allowing for moves and one-offs. Without those, this rule refuses nobody else (`check_parent`).
 - **Someone who is removed comes off every guest list, and the other guests stay**
   (`Family.remove_person`).
 
@@ -309,10 +338,11 @@ comes back to the same stay.
 
 ## What's only tested
 
-- Reading a date from its text, putting moves in order, and what the forms and files refuse.
+- Reading a date from its text, putting moves in order, and what else the forms and files refuse.
 - Reading the county and country after a town, and that places are saved as they were typed. Matching
   is also compared with a model that lists the real towns that each spelling could mean. The list of
   regions has only been spot-checked, and test/many_towns.mjs tries 1,950 homes on the built site.
+- The note on spellings, which is read back from the page for drawn families.
 - The reasons that a mark gives. They include each date that could spoil a link all alone, but may
   leave out two that could only do so together.
 - Which homes or get-together are shown when the same people had several.

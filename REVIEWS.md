@@ -1,5 +1,7 @@
 # Reviews
 
+These are as they were written. "Known limits" in README.md has the findings that remain.
+
 ## 9 January 2027, of commit 2829017
 
 **Tried,** on the built site in Chromium:
