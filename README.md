@@ -218,7 +218,7 @@ after another turned old enough. With 150 people at each of 30 yearly ones, the 
 second, and the story came a second later.
 
 A very long chain is slow too. With 12 vague moves each, 30 tellers took about a second, and 149 took
-over a minute.
+over a minute. Printing 150 people took two seconds, or ten with 149 tellers whose rows were far apart.
 
 **Who met whom** isn't a search, and is worked out as it's drawn. For 150 people who all make 12 moves
 in one year, that holds the page for several seconds.
