@@ -178,6 +178,11 @@ spellings whenever a name has two endings.
 - A meeting that had to happen in one town or the other is still called a guess (rule 4).
 - A family that was saved with a parent who can't have been gets no warning until one of the two is
   changed, and that parent can still tell a story. In a file, `"died"` for `"death"` gets none either.
+- If two generations in a row were both saved a century out, the form refuses either correction alone.
+  Say that Nana's mother Elsie was saved as born in 1831, and Elsie's mother Ada in 1805. Elsie can't be
+  given 1931, since Ada would have been over 100, and Ada can't be given 1905, since she'd be too young.
+  To get round it, save Ada as Elsie's friend, born in 1905. Then give Elsie 1931, and make Ada her
+  mother again.
 - A tab that's left open stays on the day when it was loaded, and refuses later dates until it's reloaded.
 - A handover shortens "Nana's mum" to "Nana's", and can't tell apart two people who have one name.
 - **Put the invented family back** removes any relatives who were added there without asking, and
