@@ -1,8 +1,12 @@
-// Ways for page tests to fill the page in, and to read it back.
+// What the tests share: ways to fill the page in and read it back, and families to try.
 import json
 import test_tabs { BoundingBox, BrowserTab, css, open_blank_tab }
+import ./rules/calendar
 import ./rules/dates { When, read_date }
 import ./rules/family { Death, Event, Family, GetTogether, Move, Person }
+
+// A page test's clock starts on this day too.
+pub const today = calendar.day_of(2027, 3, 1)
 
 pub fn in_lane(name: Str, part: Str) -> Text { css(".plot .lane[data-name='{name}'] {part}") }
 

@@ -1,3 +1,4 @@
+import ../helpers { today }
 import ./chain { Chain, find_chain }
 import ./dates { When }
 import ./family { Event, Family, Move, Person }
@@ -5,7 +6,6 @@ import ./lives { Lives }
 import ./model { Tale, memory_age, tales_of_both_kinds }
 import ./story { Story }
 
-const today = calendar.day_of(2027, 3, 1)
 const ivy = Person { id: 1, name: "Ivy", born: :year(2016), birthplace: "Leeds" }
 
 fn chain_from(gran: Person, when: When) -> Chain {

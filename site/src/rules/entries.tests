@@ -1,7 +1,5 @@
-import ../helpers { family_of, ivy, kin, wedding }
+import ../helpers { family_of, ivy, kin, today, wedding }
 import ./invented { invented_family }
-
-const today = calendar.day_of(2027, 3, 1)
 
 // She's the mother of Daniel, who was born on 21 January 1981.
 const ada = PersonEntry { name: "Ada", role: :mother, tied_to: 4, born: "1950" }

@@ -1,9 +1,7 @@
 import ./entries { Fate, MoveEntry, PersonEntry }
-import ../helpers { christmas, date, died, four_generations, wedding }
+import ../helpers { christmas, date, died, four_generations, today, wedding }
 import ./family { GetTogether }
 import ./invented { invented_family }
-
-const today = calendar.day_of(2027, 3, 1)
 
 fn verdict(from: Str, to: Str) -> Text {
   _ = read_file(json.encode(invented_family).replace(from, to), today) catch bad {

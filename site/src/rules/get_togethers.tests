@@ -1,7 +1,5 @@
-import ../helpers { christmas, died, four_generations, wedding }
+import ../helpers { christmas, died, four_generations, today, wedding }
 import ./calendar { day_text }
-
-const today = day_of(2027, 3, 1)
 
 fn times_for(party: GetTogether, family: Family = four_generations([])) -> List<Text> {
   Gathering.of(party, none, family, today).times.spans.map(it => {

@@ -1,6 +1,7 @@
 // Families whose dates all crowd round the end of February, where days have unused numbers.
 import random
 import time
+import ../helpers { today }
 import ./calendar { Day, day_of, month_length, month_of, year_of }
 import ./dates { When }
 import ./family { Death, Event, Family, Move, Person, Tie }
@@ -8,8 +9,6 @@ import ./handover { MemoryAge }
 import ./lives { Lives }
 import ./meetings { meetings_of }
 import ./story { Story, likely_days }
-
-const today = day_of(2027, 3, 1)
 
 fn draw_date(edit rng: random.Rng, year: Int) -> When {
   day = ["28 February", "29 February", "29 February", "1 March", "2 March", "February"][rng.below(

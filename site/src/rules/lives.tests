@@ -1,9 +1,7 @@
-import ../helpers { christmas, date, died, four_generations, wedding }
+import ../helpers { christmas, date, died, four_generations, today, wedding }
 import ./calendar { day_of, day_text }
 import ./dates { When }
 import ./family { Death, Move, Tie }
-
-const today = day_of(2027, 3, 1)
 
 fn life_for(person: Person) -> Life { Lives.of(Family { people: [person] }, today).lives[0] }
 fn text_of(span: Span) -> Text { "{day_text(span.first)} to {day_text(span.last)}" }

@@ -1,3 +1,4 @@
+import ../helpers { today }
 import ./family { Family, Person }
 import ./lives { Lives }
 import ./model { exactly, tales_of_both_kinds }
@@ -9,7 +10,7 @@ fn meeting_count(first_place: Str, second_place: Str) -> Int {
     Person { id: 2, name: "Mum", born: :year(1980), birthplace: second_place },
   ]
 
-  meetings_of(0, Lives.of(Family { people }, calendar.day_of(2027, 3, 1)).lives, 5).size
+  meetings_of(0, Lives.of(Family { people }, today).lives, 5).size
 }
 
 expect meeting_count("Tromsø", "TROMSØ") == 1

@@ -1,13 +1,11 @@
 // Ordinary families with real dates, which get one get-together after another.
 import random
-import ../helpers { date, died, family_of, kin }
+import ../helpers { date, died, family_of, kin, today }
 import ./calendar { day_of, real_day }
 import ./checks { check_get_together }
 import ./family { Death, Family, GetTogether }
 import ./lives { Lives }
 import ./story { Story, is_quick, likely_days }
-
-const today = day_of(2027, 3, 1)
 
 fn draw_date(edit rng: random.Rng, year: Int) -> Text {
   "{["", "", "about ", "February ", "28 February ", "25 December "][rng.below(6)]}{year}"

@@ -1,20 +1,16 @@
 // Large families in which the story seems to get through by being told to someone twice. The event
 // is in Cork in 1950, where only Nan saw it, and Ivy lives in Leeds.
-import ./calendar { day_of }
-import ./family { Event, Family, Move, Person }
+import ../helpers { family_of, ivy, kin, today }
+import ./family { Family, Person }
 import ./lives { Lives }
 import ./story { Story }
-import ./dates
 
-pub const today = day_of(2027, 3, 1)
-pub const regatta = Event { id: 1, title: "The regatta", when: :year(1950), place: "Cork" }
-
-pub fn trips(year: Int, places: [Text]) -> List<Move> {
-  places.map(place => Move { place, when: :year(year) })
+pub fn trips(year: Int, places: [Text]) -> List<(Text, Text)> {
+  places.map(place => (place, "{year}"))
 }
 
-pub fn adult(name: Str, birthplace: Str, moves: List<Move> = []) -> Person {
-  Person { id: 0, name, born: :year(1960), birthplace, moves }
+pub fn adult(name: Str, birthplace: Str, moves: List<(Text, Text)> = []) -> Person {
+  kin(name, "1960", birthplace: birthplace, moves: moves)
 }
 
 // Each goes to Leeds, then Cork, and then back to a town of her own, all in 2024.
@@ -46,23 +42,13 @@ pub fn relay(places: [Text], year: Int) -> List<Person> {
 }
 
 pub fn family_with(relatives: [Person]) -> Family {
-  ivy = Person {
-    id: 0,
-    name: "Ivy",
-    born: dates.read_date("2 May 2017") else panic("that's a date"),
-    birthplace: "Leeds",
-  }
-
-  people = [ivy, Person { id: 0, name: "Nan", born: :year(1935), birthplace: "Cork" }] + relatives
-  Family {
-    people: List.filled_by(people.size, id => Person { ..people[id], id }),
-    events: [regatta],
-  }
+  family_of([ivy, kin("Nan", "1935", birthplace: "Cork")] + relatives, "1950", "Cork")
 }
 
 // How many people the shortest chain has, if there is one.
 pub fn fewest_with(relatives: [Person]) -> Int? {
-  match Story.of(regatta, Lives.of(family_with(relatives), today), 5, today) {
+  family = family_with(relatives)
+  match Story.of(family.events[0], Lives.of(family, today), 5, today) {
     :told(chain, _) => chain.steps.size
     :untold(_) => none
   }

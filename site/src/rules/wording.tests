@@ -1,7 +1,6 @@
+import ../helpers { today }
 import ./family { Family, Person }
 import ./story { Story, likely_days }
-
-const today = calendar.day_of(2027, 3, 1)
 
 // Saved text isn't held to the forms' rules, since the clock may have been put back.
 test "any family and event can be put into words" (people: List<Person>, event: Event) {

@@ -11,7 +11,7 @@ with test_tabs
 const lost = "Nobody here could have carried it to you"
 const told = "4 tellers could have carried it to you, across 76–77 years"
 
-// The story of the regatta needs three journeys, so three couriers can carry it and two can't.
+// The story needs three journeys, so three couriers can carry it and two can't.
 fn tangle(count: Size) -> Family { family_with(couriers(count, 3)) }
 
 fn headlines(tab: BrowserTab) -> List<Text> { tab.texts(css(".story .headline")) }
