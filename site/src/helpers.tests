@@ -1,6 +1,6 @@
 // What the tests share: ways to fill the page in and read it back, and families to try.
 import json
-import test_tabs { BoundingBox, BrowserTab, css, open_blank_tab }
+import test_tabs { BoundingBox, BrowserTab, css, open_blank_tab, role }
 import ./rules/calendar
 import ./rules/dates { When, read_date }
 import ./rules/family { Death, Event, Family, GetTogether, Move, Person }
@@ -63,6 +63,53 @@ pub fn describe(tab: BrowserTab, name: Str, role: Str, of: Str, born: Str, birth
   tab.type("Born", born)
 }
 
+// Each move is a place and a date. The form has none yet.
+pub fn add_moves(tab: BrowserTab, moves: [(Text, Text)]) {
+  for at, (place, when) in moves {
+    tab.click("Add a move")
+    tab.type(css("#field-move-place-{at}"), place)
+    tab.type(css("#field-move-date-{at}"), when)
+  }
+}
+
+pub fn open_person(tab: BrowserTab, name: Str) {
+  tab.click(name)
+  tab.click("Change")
+}
+
+pub fn remove_relative(tab: BrowserTab, name: Str) {
+  open_person(tab, name)
+  tab.click("Remove")
+}
+
+// Presses a form's button. If the form stays open, it must have saved nothing and must give one
+// reason, which this returns.
+pub fn refusal(tab: BrowserTab, button: Str = "Save") -> Text? {
+  before = tab.stored(:local, "families")
+  tab.click(button)
+  if tab.count(css("dialog")) == 0 { return none }
+  reasons = tab.texts(css("dialog .alert"))
+  expect reasons.size == 1 and tab.stored(:local, "families") == before
+  reasons[0]
+}
+
+pub fn pick_from_menu(tab: BrowserTab, item: Str) {
+  tab.click("More")
+  tab.click(role(:menuitem, item))
+}
+
+pub fn save_file(tab: BrowserTab) -> List<u8> {
+  before = tab.downloads().size
+  pick_from_menu(tab, "Save to a file")
+  tab.downloads()[before].body
+}
+
+pub fn open_file(tab: BrowserTab, bytes: [u8]) {
+  pick_from_menu(tab, "Open a file")
+  tab.add_file("family.json", "application/json", bytes)
+  tab.drop_files(css(".drop-zone"), ["family.json"])
+}
+
 pub fn add_event(tab: BrowserTab, title: Str, when: Str, place: Str) {
   tab.click("Add an event")
   tab.type("What happened", title)
@@ -110,9 +157,14 @@ pub fn family_of(people: [Person], when: Str, place: Str) -> Family {
   }
 }
 
+// A page that's open takes this for another tab's work.
+pub fn store_family(tab: BrowserTab, family: Family) {
+  tab.store(:local, "families", "\{\"own\": {json.encode(family)}}")
+}
+
 pub fn open_saved(family: Family) -> BrowserTab {
   tab = open_blank_tab()
-  tab.store(:local, "families", "\{\"own\": {json.encode(family)}}")
+  store_family(tab, family)
   tab.visit("/")
   tab
 }

@@ -1,7 +1,10 @@
 // The family can change while a form is open, by an Undo or in another tab.
-import test_tabs { BrowserTab, css, open_tab, role }
+import test_tabs { BrowserTab, css, open_tab }
 import ../rules/family { Family, Person, max_people }
-import ../helpers { add_event, describe, names, start_own_family }
+import ../helpers {
+  add_event, describe, names, open_file, open_person, open_saved, refusal, remove_relative,
+  start_own_family,
+}
 
 with test_tabs
 
@@ -13,18 +16,10 @@ fn with_mum() -> BrowserTab {
   tab
 }
 
-fn change(tab: BrowserTab, name: Str) {
-  tab.click(name)
-  tab.click("Change")
-}
-
 test "a form that was opened before an Undo isn't saved over someone who has come back" {
   tab = with_mum()
-  tab.click("More")
-  tab.click(role(:menuitem, "Open a file"))
-  tab.add_file("family.json", "application/json", json.encode(invented_family).bytes)
-  tab.drop_files(css(".drop-zone"), ["family.json"])
-  change(tab, "Theo Okafor")
+  open_file(tab, json.encode(invented_family).bytes)
+  open_person(tab, "Theo Okafor")
   tab.click("Undo")
   tab.click("Save")
   expect names(tab) == ["Mum", "Ivy Lund"]
@@ -32,10 +27,9 @@ test "a form that was opened before an Undo isn't saved over someone who has com
 
 test "nor over someone whom another tab has added in their place" {
   tab = with_mum()
-  change(tab, "Mum")
+  open_person(tab, "Mum")
   other = open_tab("/")
-  change(other, "Mum")
-  other.click("Remove")
+  remove_relative(other, "Mum")
   describe(other, "Dad", "father", "Ivy Lund", "1960", "Leeds")
   other.click("Save")
   tab.click("Save")
@@ -46,20 +40,13 @@ type Subject = person | event
 type Meanwhile = changed | removed | replaced
 
 fn open_form(tab: BrowserTab, subject: Subject) {
-  if subject == :person { return change(tab, "Mum") }
+  if subject == :person { return open_person(tab, "Mum") }
   tab.click("Halley’s Comet")
   tab.click(css("button[aria-label='Change this event']"))
 }
 
 fn rename(tab: BrowserTab, subject: Subject, name: Str) {
   tab.type(if subject == :person { "Name" } else { "What happened" }, name)
-}
-
-// Pressing the button loses nothing, whether that's saved or only typed, and the form says why.
-fn is_refused(tab: BrowserTab, button: Str) -> Bool {
-  saved = tab.stored(:local, "families")
-  tab.click(button)
-  tab.stored(:local, "families") == saved and tab.count(css("dialog .alert")) == 1
 }
 
 test "no form changes or removes what it didn't show" {
@@ -76,7 +63,7 @@ test "no form changes or removes what it didn't show" {
     other.click("Save")
   }
 
-  expect is_refused(tab, each("Save", "Remove"))
+  expect refusal(tab, button: each("Save", "Remove")) is not none
 }
 
 test "a form is still saved if it was something else that changed" {
@@ -96,13 +83,13 @@ test "two tabs can't tie two people to each other" {
   tab.click("Save")
   other = open_tab("/")
   for (it, name, friend) in [(tab, "Mum", "Jo"), (other, "Jo", "Mum")] {
-    change(it, name)
+    open_person(it, name)
     it.type("Of", friend)
     it.type("Is the", "friend")
   }
 
   other.click("Save")
-  expect is_refused(tab, "Save")
+  expect refusal(tab) is not none
 }
 
 test "nor can they both start a family" {
@@ -111,17 +98,14 @@ test "nor can they both start a family" {
   tab.type("Name", "Bo")
   tab.type("Born", "2018")
   start_own_family(open_tab("/"))
-  expect is_refused(tab, "Save")
+  expect refusal(tab) is not none
 }
 
 test "an Undo doesn't let a family grow past what a file can hold" {
   people = List.filled_by(max_people, id => Person { id, name: "Kin {id}", born: :year(1990) })
-  tab = open_tab("/")
-  tab.store(:local, "families", json.encode(Shelf { own: Family { people } }))
-  tab.reload()
-  change(tab, "Kin 1")
-  tab.click("Remove")
+  tab = open_saved(Family { people })
+  remove_relative(tab, "Kin 1")
   describe(tab, "Jo", "friend", "Kin 0", "1990", "Leeds")
   tab.click("Undo")
-  expect is_refused(tab, "Save")
+  expect refusal(tab) is not none
 }

@@ -1,10 +1,9 @@
 // Searches that are left to a worker. Here one always takes 10 ms, so test/long_search.mjs has
 // those that are slow or can't be run.
-import json
 import test_tabs { BrowserTab, css, open_tab, wait }
 import ../rules/family { Family }
 import ../rules/tangles { couriers, family_with }
-import ../helpers { add_event, go_to, names, open_saved }
+import ../helpers { add_event, go_to, names, open_saved, store_family }
 
 with test_tabs
 
@@ -29,7 +28,7 @@ type Change = family | event | memory_age
 fn make(tab: BrowserTab, change: Change) {
   match change {
     // Another tab takes a courier away.
-    :family => tab.store(:local, "families", "\{\"own\": {json.encode(tangle(2))}}")
+    :family => store_family(tab, tangle(2))
     :event => add_event(tab, "The gale", "2026", "Cork")
     :memory_age => tab.type("Remembers from age", "11")
   }

@@ -1,5 +1,5 @@
 import test_tabs { css, open_tab }
-import ../helpers { add_event, start_own_family }
+import ../helpers { add_event, open_person, start_own_family }
 
 with test_tabs
 
@@ -55,8 +55,7 @@ test "with every event removed, the page asks for one" {
 test "a witness's age allows for every day that a guessed event could have been on" {
   tab = open_tab("/")
   add_event(tab, "The big snow", "about 1940", "Boston")
-  tab.click("Lily Flynn")
-  tab.click("Change")
+  open_person(tab, "Lily Flynn")
   tab.click("Add a move")
   tab.type("Moved to", "Liverpool")
   tab.type("When", "1960")

@@ -1,28 +1,18 @@
-import test_tabs { BrowserTab, css, open_tab, role }
-import ../helpers { describe, names, start_own_family }
+import test_tabs { css, open_tab }
+import ../helpers {
+  describe, names, open_file, pick_from_menu, remove_relative, save_file, start_own_family,
+}
 
 with test_tabs
-
-fn pick(tab: BrowserTab, item: Str) {
-  tab.click("More")
-  tab.click(role(:menuitem, item))
-}
-
-fn open_file(tab: BrowserTab, bytes: [u8]) {
-  pick(tab, "Open a file")
-  tab.add_file("family.json", "application/json", bytes)
-  tab.drop_files(css(".drop-zone"), ["family.json"])
-}
 
 test "a family that's saved at home opens at school" {
   home = open_tab("/")
   start_own_family(home)
   describe(home, "Mum", "mother", "Ivy Lund", "1960", "Leeds")
   home.click("Save")
-  pick(home, "Save to a file")
 
   school = open_tab("/", browser: "school")
-  open_file(school, home.downloads()[0].body)
+  open_file(school, save_file(home))
   expect names(school) == ["Mum", "Ivy Lund"] and school.value("Cursor’s date") == "20 July 1969"
   expect school.texts(css(".shared-years")) == ["Leeds, 2022–2027"]
 }
@@ -39,10 +29,10 @@ test "the wrong file is refused, and the family stays" {
 test "clearing a family asks first, and can be undone" {
   tab = open_tab("/")
   start_own_family(tab)
-  pick(tab, "Clear my family")
+  pick_from_menu(tab, "Clear my family")
   tab.click("Cancel")
   expect names(tab) == ["Ivy Lund"]
-  pick(tab, "Clear my family")
+  pick_from_menu(tab, "Clear my family")
   tab.click("Clear")
   expect names(tab).size == 17
   tab.click("Undo")
@@ -55,18 +45,16 @@ test "a form isn't saved into the invented family after another tab has cleared 
   describe(tab, "Mum", "mother", "Ivy Lund", "1960", "Leeds")
   expect tab.count(css("dialog")) == 1
   other = open_tab("/")
-  pick(other, "Clear my family")
+  pick_from_menu(other, "Clear my family")
   other.click("Clear")
   expect tab.count(css("dialog")) == 0
 }
 
 test "changes to the invented family last until it's put back" {
   tab = open_tab("/")
-  tab.click("Frank Doyle")
-  tab.click("Change")
-  tab.click("Remove")
+  remove_relative(tab, "Frank Doyle")
   tab.reload()
   expect names(tab).size == 16 and tab.count(css(".handover")) == 4
-  pick(tab, "Put the invented family back")
+  pick_from_menu(tab, "Put the invented family back")
   expect names(tab).size == 17 and tab.count(css(".handover")) == 3
 }

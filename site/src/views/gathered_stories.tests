@@ -1,8 +1,8 @@
 // The cases from the ticket that added get-togethers, as the page shows them.
 import test_tabs { css, wait }
 import ../helpers {
-  at_home, christmas, date, died, four_generations, in_lane, kin, open_saved, story_in, story_of,
-  wedding,
+  at_home, christmas, date, died, four_generations, in_lane, kin, open_saved, remove_relative,
+  story_in, story_of, wedding,
 }
 import ../rules/family { Family, GetTogether, Move, Person }
 
@@ -154,9 +154,7 @@ test "a yearly one isn't held both before Elsie died and after Ivy turned five, 
 
 test "Undo puts someone back on their lists" {
   tab = open_saved(four_generations([wedding()]))
-  tab.click("Elsie")
-  tab.click("Change")
-  tab.click("Remove")
+  remove_relative(tab, "Elsie")
   tab.click("The story")
   expect story_in(tab).is_empty()
   tab.click("Undo")

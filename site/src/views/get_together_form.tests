@@ -1,5 +1,8 @@
 import test_tabs { BrowserTab, css, open_tab }
-import ../helpers { christmas, describe, died, four_generations, go_to, open_saved, wedding }
+import ../helpers {
+  christmas, describe, died, four_generations, go_to, open_person, open_saved, refusal,
+  remove_relative, wedding,
+}
 import ../rules/family { GetTogether }
 
 with test_tabs
@@ -22,11 +25,6 @@ fn open_party(tab: BrowserTab, name: Str) { tab.click(css(".get-togethers button
 
 fn guests(tab: BrowserTab) -> List<Text> {
   tab.texts(css(".multi-select .chip")).map(chip => chip.replace(" ×", ""))
-}
-
-fn refusal(tab: BrowserTab) -> List<Text> {
-  tab.click("Save")
-  tab.texts(css("dialog .alert"))
 }
 
 test "a get-together can be added, changed and removed, and lasts through a reload" {
@@ -54,54 +52,51 @@ test "a get-together can be added, changed and removed, and lasts through a relo
 test "the form refuses one guest, a date to come, and years that make no sense" {
   tab = open_saved(four_generations([]))
   describe_party(tab, "The picnic", "2028", ["Ivy"])
-  expect refusal(tab) == ["Pick two or more guests."] and tab.is_focused("Guests")
+  expect refusal(tab) == "Pick two or more guests." and tab.is_focused("Guests")
   tab.type("Guests", "Mum")
   tab.press("enter")
   tab.type("Where", "")
   tab.type("How often", "Every year, up to a last year")
-  expect refusal(tab) == ["Type a year such as 1998."]
+  expect refusal(tab) == "Type a year such as 1998."
   tab.type("Last year", "1989")
-  expect refusal(tab) == ["Say where it was held."]
+  expect refusal(tab) == "Say where it was held."
   tab.type("Where", "York")
   tab.type("First held", "2028")
-  expect refusal(tab) == ["That date hasn’t come yet."]
+  expect refusal(tab) == "That date hasn’t come yet."
   tab.type("First held", "about 1990")
   expect refusal(tab)
-    == ["A yearly get-together starts on a day, a month or a year, without “about”."]
+    == "A yearly get-together starts on a day, a month or a year, without “about”."
   tab.type("First held", "1990")
-  expect refusal(tab) == ["That’s before the first year."] and tab.is_focused("Last year")
+  expect refusal(tab) == "That’s before the first year." and tab.is_focused("Last year")
   tab.type("Last year", "2028")
-  expect refusal(tab) == ["That year hasn’t come yet."]
+  expect refusal(tab) == "That year hasn’t come yet."
 
   // Ivy wasn't born until long after, which only matters to a one-off.
   tab.type("Last year", "1990")
-  expect refusal(tab).is_empty() and listed(tab) == ["1990 The picnic"]
+  expect refusal(tab) is none and listed(tab) == ["1990 The picnic"]
 }
 
 test "a one-off is refused if a guest had died, and so is a death that would cause that" {
   tab = open_saved(four_generations([], elsie_died: died("2020")))
   describe_party(tab, "Kate’s wedding", "June 2023", ["Ivy", "Mum", "Elsie"])
-  expect refusal(tab) == ["No day suits all the guests. Elsie had already died."]
+  expect refusal(tab) == "No day suits all the guests. Elsie had already died."
   tab.close()
 
   other = open_saved(four_generations([wedding()]))
-  other.click("Elsie")
-  other.click("Change")
+  open_person(other, "Elsie")
   other.type("Died", "2020")
-  expect refusal(other)
-    == ["No day would suit all the guests at “Kate’s wedding”. Elsie had already died."]
+  missed = "No day would suit all the guests at “Kate’s wedding”. Elsie had already died."
+  expect refusal(other) == missed
   other.type("Is the", "friend")
   other.type("Of", "Ivy")
-  expect refusal(other)[0].contains("Kate’s wedding") and other.is_focused("Died")
+  expect refusal(other) == missed and other.is_focused("Died")
   other.type("Died", "2023")
-  expect refusal(other).is_empty()
+  expect refusal(other) is none
 }
 
 test "someone who's removed is off every list, so a newcomer doesn't take their place" {
   tab = open_saved(four_generations([wedding(), christmas(guests: [0, 3])]))
-  tab.click("Elsie")
-  tab.click("Change")
-  tab.click("Remove")
+  remove_relative(tab, "Elsie")
   describe(tab, "Pat", "friend", "Ivy", "1930", "Hull")
   tab.click("Save")
   tab.click("The story")
@@ -123,7 +118,8 @@ test "a form isn't saved over another tab's change, or as a 31st get-together" {
   open_party(other, "wedding")
   other.type("When", "2022")
   other.click("Save")
-  expect refusal(tab)[0].starts_with("This was changed or removed")
+  expect refusal(tab)
+    == "This was changed or removed after you opened it. Press Cancel, and look again."
   tab.click("Cancel")
 
   for each_tab in [tab, other] {
@@ -132,19 +128,19 @@ test "a form isn't saved over another tab's change, or as a 31st get-together" {
 
   other.click("Save")
   expect other.is_disabled("30 get-togethers is the most")
-  expect refusal(tab) == ["There’s no room for another get-together in this family."]
+  expect refusal(tab) == "There’s no room for another get-together in this family."
 }
 
 test "a guest who's removed in another tab isn't saved as whoever gets their id" {
   tab = open_saved(four_generations([]))
   describe_party(tab, "The picnic", "2020", ["Ivy", "Elsie"])
   other = open_tab("/")
-  other.click("Elsie")
-  other.click("Change")
-  other.click("Remove")
+  remove_relative(other, "Elsie")
   describe(other, "Pat", "friend", "Ivy", "1930", "Hull")
   other.click("Save")
-  expect refusal(tab)[0].starts_with("A guest was changed or removed") and listed(tab).is_empty()
+  expect refusal(tab)
+    == "A guest was changed or removed after you opened this. Press Cancel, and look again."
+  expect listed(tab).is_empty()
 }
 
 test "a one-off shows that a guest was alive, and a yearly one doesn't" {

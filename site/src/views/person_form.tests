@@ -1,5 +1,7 @@
 import test_tabs { BrowserTab, css, open_tab, role }
-import ../helpers { describe, in_lane, names, start_own_family }
+import ../helpers {
+  add_moves, describe, in_lane, names, open_person, remove_relative, start_own_family,
+}
 
 with test_tabs
 
@@ -57,8 +59,7 @@ test "a form that's left half filled changes nothing, and starts afresh" {
 
 test "moves are put in order, and a known place is offered" {
   tab = open_tab("/")
-  tab.click("Lily Flynn")
-  tab.click("Change")
+  open_person(tab, "Lily Flynn")
   tab.click("Add a move")
   tab.type("Moved to", "liv")
   tab.click(role(:option, "Liverpool"))
@@ -79,8 +80,7 @@ test "nobody can be tied to themselves, or to someone who is tied through them" 
   tab = open_tab("/")
   start_own_family(tab)
   add_mum_and_gran(tab)
-  tab.click("Mum")
-  tab.click("Change")
+  open_person(tab, "Mum")
   expect tab.count(css("option", text: "Ivy Lund")) == 1
   expect tab.count(css("option", text: "Mum")) + tab.count(css("option", text: "Gran")) == 0
 }
@@ -90,9 +90,7 @@ test "a removal can be undone, until something else changes" {
   start_own_family(tab)
   add_mum_and_gran(tab)
   for undoes in [true, false] {
-    tab.click("Mum")
-    tab.click("Change")
-    tab.click("Remove")
+    remove_relative(tab, "Mum")
     expect tab.texts(css(".name small")) == ["not linked yet", "that’s you"]
     expect tab.is_visible("Undo")
     if undoes {
@@ -137,12 +135,7 @@ test "adding a move that was forgotten doesn't turn a later visit round" {
   tab = open_tab("/")
   start_own_family(tab)
   describe(tab, "Gran", "friend", "Ivy Lund", "1950", "Cork")
-  for at, (place, when) in [("Paris", "June 1990"), ("Leeds", "1990"), ("Hull", "1970")] {
-    tab.click("Add a move")
-    tab.type(css("#field-move-place-{at}"), place)
-    tab.type(css("#field-move-date-{at}"), when)
-  }
-
+  add_moves(tab, [("Paris", "June 1990"), ("Leeds", "1990"), ("Hull", "1970")])
   tab.click("Save")
   expect tab.texts(css(".shared-years")) == ["Leeds, 2022–2027"]
 }

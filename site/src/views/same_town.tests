@@ -1,7 +1,8 @@
 // A town is one place, with or without its county and country, as the page shows it.
-import test_tabs { BrowserTab, css, open_tab, role }
+import test_tabs { BrowserTab, css, open_tab }
 import ../helpers {
-  at_home, christmas, date, four_generations, go_to, in_lane, kin, open_saved, story_in, story_of,
+  at_home, christmas, date, four_generations, go_to, in_lane, kin, open_file, open_person,
+  open_saved, save_file, story_in, story_of,
 }
 import ../rules/family { Family, GetTogether, Move, Person }
 
@@ -103,35 +104,25 @@ test "Christmas in Leeds, England is in Leeds, and its form keeps what was typed
   expect tab.value("Where") == "Leeds, England"
 }
 
-fn change_nana(tab: BrowserTab) {
-  tab.click("Nana")
-  tab.click("Change")
-}
-
 test "Nana's form says what was typed, after a reload and after a trip through a file" {
-  for round, place in ["Leeds, England", "leeds ,England"] {
+  for place in ["Leeds, England", "leeds ,England"] {
     home = open_saved(four_generations([]))
-    change_nana(home)
+    open_person(home, "Nana")
     home.type("Is the", "mother")
     home.type("Of", "Mum")
     home.type("Moved to", place)
     home.click("Save")
     for _ in 0..2 {
-      change_nana(home)
+      open_person(home, "Nana")
       expect home.value("Moved to") == place
       home.click("Save")
       home.reload()
     }
 
-    home.click("More")
-    home.click(role(:menuitem, "Save to a file"))
     school = open_tab("/", browser: place)
-    school.click("More")
-    school.click(role(:menuitem, "Open a file"))
-    school.add_file("family.json", "application/json", home.downloads()[round].body)
-    school.drop_files(css(".drop-zone"), ["family.json"])
+    open_file(school, save_file(home))
     expect story_in(school) == at_home
-    change_nana(school)
+    open_person(school, "Nana")
     expect school.value("Moved to") == place
     home.close()
   }

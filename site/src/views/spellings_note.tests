@@ -1,7 +1,6 @@
-import json
 import random
 import test_tabs { css }
-import ../helpers { christmas, family_of, ivy, kin, open_saved }
+import ../helpers { christmas, family_of, ivy, kin, open_saved, store_family }
 import ../rules/family { Family, GetTogether, Person }
 import ../rules/places { Places }
 
@@ -48,7 +47,7 @@ test "the note has each spelling of each name with two endings, grouped just as 
       }
     }
 
-    tab.store(:local, "families", "\{\"own\": {json.encode(family)}}")
+    store_family(tab, family)
     shown = tab.texts(css(".story .namesakes li")).map(quoted_in)
     expect (typed, shown.sorted()) == (typed, expected.values().sorted())
     if not shown.is_empty() { note_count += 1 }

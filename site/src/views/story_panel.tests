@@ -1,5 +1,5 @@
-import json
 import test_tabs { css, open_tab }
+import ../helpers { open_saved }
 import ../rules/tangles { aunts, family_with }
 
 with test_tabs
@@ -72,9 +72,7 @@ test "the age for remembering applies to witnesses and to the child" {
 }
 
 test "a saved family of aunts who all move in one year opens, and has no chain" {
-  tab = open_tab("/")
-  tab.store(:local, "families", "\{\"own\": {json.encode(family_with(aunts(40)))}}")
-  tab.reload()
+  tab = open_saved(family_with(aunts(40)))
   expect tab.count(css(".name")) == 42
     and tab.is_visible("Nobody here could have carried it to you")
 }

@@ -1,18 +1,13 @@
 // Which handovers are marked when a stay is so short that no one day of it is certain.
 import test_tabs { BrowserTab, css, open_tab }
-import ../helpers { add_event, covers, describe, start_own_family }
+import ../helpers { add_event, add_moves, covers, describe, open_person, start_own_family }
 
 with test_tabs
 
 const visit_to_leeds: List<(Text, Text)> = [("Leeds", "2024"), ("Hull", "2024")]
 
 fn save_with_moves(tab: BrowserTab, moves: [(Text, Text)]) {
-  for at, (place, when) in moves {
-    tab.click("Add a move")
-    tab.type(css("#field-move-place-{at}"), place)
-    tab.type(css("#field-move-date-{at}"), when)
-  }
-
+  add_moves(tab, moves)
   tab.click("Save")
 }
 
@@ -91,8 +86,7 @@ test "a visit in the year that the child turned 5 is a guess" {
 
 test "two visitors may have missed each other" {
   tab = ivy_and_gran([("York", "2024"), ("Hull", "2024")])
-  tab.click("Ivy Lund")
-  tab.click("Change")
+  open_person(tab, "Ivy Lund")
   save_with_moves(tab, [("York", "2024"), ("Leeds", "2024")])
   tab.click("Gran")
   expect tab.texts(css(".meeting")) == ["Ivy Lund York, 2024 Guess"]

@@ -1,6 +1,6 @@
 // Nana and Ivy have each always lived in one place, and the story needs those to be one town.
 import test_tabs { BrowserTab, css }
-import ../helpers { add_event, died, family_of, ivy, kin, open_saved, story_in }
+import ../helpers { add_event, died, family_of, ivy, kin, open_person, open_saved, story_in }
 import ../rules/family { Family, Person }
 
 with test_tabs
@@ -67,15 +67,13 @@ test "a story isn't lost over a kind of space or apostrophe, and needs no note" 
 
 test "each form keeps its own apostrophe and spaces" {
   tab = open_saved(born_in("St  John's", "Hull"))
-  tab.click("Ivy")
-  tab.click("Change")
+  open_person(tab, "Ivy")
   tab.type("Birthplace", "St\u{a0}John’s")
   tab.click("Save")
   tab.reload()
   expect outcome(tab) == "told"
   for (name, typed) in [("Nana", "St  John's"), ("Ivy", "St\u{a0}John’s")] {
-    tab.click(name)
-    tab.click("Change")
+    open_person(tab, name)
     expect tab.value("Birthplace") == typed
     tab.click("Cancel")
   }
@@ -91,8 +89,7 @@ test "a note gives two spellings that were taken as different places, until that
   ]
 
   expect tab.has_text(css(".spellings"), "really one town, type them just the same way")
-  tab.click("Ivy")
-  tab.click("Change")
+  open_person(tab, "Ivy")
   tab.type("Birthplace", "Cork, Co. Cork")
   tab.click("Save")
   tab.click("The story")
