@@ -74,6 +74,18 @@ export async function withPage(steps) {
     return Boolean(control);
   }, label));
 
+  page.type = (css, text, event = "input") => page.run((css, text, event) => {
+    const field = document.querySelector(css);
+    field.value = text;
+    field.dispatchEvent(new Event(event, { bubbles: true }));
+  }, css, text, event);
+
+  // The date ends with its year, which the cursor's flag then shows.
+  page.goTo = async (date) => {
+    await page.type(".moment input", date, "change");
+    await page.shows(".flag", date.slice(-4));
+  };
+
   page.workers = async () => (await page.send("Target.getTargets")).targetInfos
     .filter((it) => it.type === "worker").map((it) => it.targetId);
 

@@ -29,14 +29,6 @@ function crowd(moveCount) {
   return { people, get_togethers, events: [{ id: 1, title: "The comet", when: "May 1910" }] };
 }
 
-function type(page, css, text, event) {
-  return page.run((css, text, event) => {
-    const field = document.querySelector(css);
-    field.value = text;
-    field.dispatchEvent(new Event(event, { bubbles: true }));
-  }, css, text, event);
-}
-
 await withPage(async (page) => {
   let last = Date.now();
   const lap = (what) => console.log(`${what}: ${-last + (last = Date.now())} ms`);
@@ -46,8 +38,7 @@ await withPage(async (page) => {
     await page.openSaved(crowd(moveCount));
     await page.until("the bars", async () => await count(".yearly") === 150 * 30);
     lap(`Drawn, with ${moveCount} moves each`);
-    await type(page, ".moment input", "1999", "change");
-    await page.shows(".flag", "1999");
+    await page.goTo("1999");
     lap("Cursor moved");
 
     // The story goes from 1892's generation to 1942's, to one that is still alive, to the child.
@@ -57,7 +48,7 @@ await withPage(async (page) => {
 
     await page.run(() => document.querySelector(".get-togethers button").click());
     await page.until("the guests", async () => await count(".multi-select .chip") === 150);
-    await type(page, "#field-name", "The feast", "input");
+    await page.type("#field-name", "The feast");
     await page.click("Save");
     await page.until("the new name", async () =>
       (await page.texts(".get-togethers")).join().includes("The feast"));

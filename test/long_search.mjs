@@ -52,13 +52,7 @@ async function checkStillLooking(page, people) {
   await page.shows(".headline", "Still looking…");
   assert.equal((await page.texts(".life")).length, people);
   assert.deepEqual(await page.texts(".teller, .knot"), []);
-  await page.run(() => {
-    const field = document.querySelector(".moment input");
-    field.value = "1999";
-    field.dispatchEvent(new Event("change", { bubbles: true }));
-  });
-
-  await page.shows(".flag", "1999");
+  await page.goTo("1999");
 }
 
 async function openFile(page, family) {

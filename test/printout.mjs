@@ -20,13 +20,7 @@ const middle = (mark) => (mark.top + mark.bottom) / 2;
 async function open(page, family) {
   await page.openSaved(family);
   await page.shows(".teller strong", "Ivy");
-  await page.run(() => {
-    const field = document.querySelector(".moment input");
-    field.value = "1 July 2020";
-    field.dispatchEvent(new Event("change", { bubbles: true }));
-  });
-
-  await page.shows(".flag", "2020");
+  await page.goTo("1 July 2020");
 }
 
 // The marks on the timeline, which ends where the story's title starts.
