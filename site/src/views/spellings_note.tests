@@ -1,10 +1,65 @@
 import random
 import test_tabs { css }
-import ../helpers { christmas, family_of, ivy, kin, open_saved, store_family }
+import ../helpers {
+  add_event, christmas, died, family_of, ivy, kin, open_person, open_saved, store_family,
+}
 import ../rules/family { Family, GetTogether, Person }
 import ../rules/places { Places }
+import ./town_helpers { born_in, note_in, outcome, outcome_for }
 
 with test_tabs
+
+test "a note gives two spellings that were taken as different places, until that's put right" {
+  tab = open_saved(born_in("Cork, Co. Cork", "Cork, County Cork"))
+  expect outcome(tab) == "lost"
+  expect note_in(tab) == [
+    "“Cork” is typed in more than one way. We took these as 2 different places:",
+    "“Cork, County Cork”",
+    "“Cork, Co. Cork”",
+  ]
+
+  expect tab.has_text(css(".spellings"), "really one town, type them just the same way")
+  open_person(tab, "Ivy")
+  tab.type("Birthplace", "Cork, Co. Cork")
+  tab.click("Save")
+  tab.click("The story")
+  expect outcome(tab) == "told" and tab.count(css(".spellings")) == 0
+}
+
+test "it gives two that were taken as one place, and its advice parts them" {
+  tab = open_saved(born_in("Boston, Mass.", "Boston, England"))
+  expect outcome(tab) == "told"
+  expect note_in(tab) == [
+    "“Boston” is typed in more than one way. We took these as one place:",
+    "“Boston, England” and “Boston, Mass.”, which count as the same",
+  ]
+
+  expect tab.has_text(css(".spellings"), "really two towns, give each its county and its country")
+  expect outcome_for("Boston, Mass., USA", "Boston, Lincs., England").0 == "lost"
+}
+
+test "a second Leeds parts the other two, and every story says so" {
+  tab = open_saved(born_in("Leeds, England", "Leeds"))
+  add_event(tab, "The parade", "1980", "Leeds, Alabama")
+  for title in ["The parade", "The fair"] {
+    tab.click(title)
+    expect outcome(tab) == "lost"
+    expect note_in(tab) == [
+      "“Leeds” is typed in more than one way. We took these as 3 different places:",
+      "“Leeds”",
+      "“Leeds, England”",
+      "“Leeds, Alabama”",
+    ]
+  }
+}
+
+test "the note is there when leaving out guesses leaves no chain" {
+  var family = born_in("Boston, Mass.", "Boston, England")
+  family.people[1].death = died("2022")
+  tab = open_saved(family)
+  tab.click("Leave out guesses")
+  expect tab.is_visible("No chain is sure") and note_in(tab).size == 2
+}
 
 // A model with no parsing. Each town and each ending has a number, and a bare name's ending is 0.
 data Spelling { text: Text, town: Int, ending: Int }
