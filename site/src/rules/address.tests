@@ -28,7 +28,7 @@ test "a town's county, its country or both can be left out" {
   expect_one_town(["Belfast, Antrim", "Belfast, Ireland", "Belfast, Northern Ireland"])
 }
 
-test "so can a county that the page has never heard of" {
+test "a county that the page has never heard of can be left out" {
   expect_one_town(["Lyon", "Lyon, Rhône", "Lyon, France", "Lyon, Rhône, France"])
 }
 

@@ -24,4 +24,4 @@ test "what isn't a date, or could be two, isn't read" {
 
 test "a date reads back as it's printed" (date: When) { expect read_date("{date}") == date }
 
-test "any text can be tried" (text: Text) { _ = read_date(text) }
+test "any text can be tried as a date" (text: Text) { _ = read_date(text) }

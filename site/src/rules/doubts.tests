@@ -21,7 +21,7 @@ test "a guess names a move that was in the same year as a death" {
   expect chain_from(gran, :year(1956)).links[0].doubts.has(:not_yet_left(1))
 }
 
-test "or in the same years as a birth" {
+test "a guess names a move that was in the same years as a birth" {
   moves = [Move { place: "Leeds", when: :about(1950) }]
   gran = Person { id: 2, name: "Gran", born: :about(1950), birthplace: "Cork", moves }
   expect chain_from(gran, :year(1953)).witness_doubts == [:old_enough(1), :arrived(1)]

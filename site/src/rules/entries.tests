@@ -31,7 +31,7 @@ test "everyone in the invented family comes back from a form unchanged" {
   for event in invented_family.events { expect EventEntry.of(event).read(event.id, today) == event }
 }
 
-test "what's missing is asked for" {
+test "a form asks for whatever is missing" {
   expect verdict(ada) == "fine"
   expect verdict(PersonEntry { ..ada, name: " " }) == "Type a name."
   expect verdict(PersonEntry { ..ada, name: "a".repeat(51) }) == "Use 50 letters or fewer."
@@ -119,7 +119,7 @@ test "a move or a one-off can show that a parent was born too early" {
   }
 }
 
-test "only a parent is held to that" {
+test "a friend, a sister or a wife may be over 100 years older, though a parent may not" {
   for role in [Role.friend, Role.sister, Role.wife] {
     expect as_mother(PersonEntry { ..ada, role, born: "1835", fate: :unknown }, "1965") == "fine"
   }

@@ -7,7 +7,7 @@ fn times_for(party: GetTogether, family: Family = four_generations([])) -> List<
   })
 }
 
-test "a yearly one is on its day, in its month or at any time, up to its last year" {
+test "a yearly get-together is on its day, in its month or at any time, up to its last year" {
   expect times_for(christmas(when: "25 December 2025")) == ["25 December 2025", "25 December 2026"]
   expect times_for(GetTogether { ..christmas(when: "February 2019"), repeat: :until(2020) })
     == ["1 February 2019 to 28 February 2019", "1 February 2020 to 29 February 2020"]
@@ -15,7 +15,7 @@ test "a yearly one is on its day, in its month or at any time, up to its last ye
     == ["29 February 2024", "1 March 2025", "1 March 2026", "1 March 2027"]
 }
 
-test "after the first time, each counts only once its whole date has come" {
+test "after its first time, a yearly get-together counts only once its whole date has come" {
   expect times_for(christmas(when: "2026")) == ["1 January 2026 to 31 December 2026"]
   expect times_for(christmas(when: "March 2026")) == ["1 March 2026 to 31 March 2026"]
   expect times_for(christmas(when: "February 2026")).size == 2

@@ -4,7 +4,7 @@ fn called(path: Str) -> Text {
   relation_text(path.words().list().map(word => Role.from_name(word) else panic("no such role")))
 }
 
-test "ancestors and descendants" {
+test "ancestors and descendants are named by their generation" {
   expect called("father") == "father"
   expect called("father mother") == "grandmother"
   expect called("mother mother parent") == "great-grandparent"
@@ -13,7 +13,7 @@ test "ancestors and descendants" {
   expect called("son daughter") == "granddaughter"
 }
 
-test "aunts, nieces and cousins" {
+test "aunts, nieces and cousins are named by the ancestor that they share" {
   expect called("mother son") == "brother"
   expect called("mother brother") == "uncle"
   expect called("mother mother daughter") == "aunt"

@@ -36,7 +36,7 @@ test "a meeting is listed if it could have happened, and marked just when it mig
   }
 }
 
-test "so is each other guest at each get-together" {
+test "each other guest at a get-together is listed if they could have met, and marked if in doubt" {
   set_time_limit(120s)
   var marks = Set<Bool>()
   for seed in 0..2000 {

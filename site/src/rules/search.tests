@@ -41,7 +41,7 @@ test "a story can't go back to a home that its teller has left" {
   expect people_in(Tale { people: [listener, witness], when: exactly(10), place: 1 }) is none
 }
 
-test "nor can it get back there by being told to the same person twice" {
+test "a story can't get back to an old home by being told to the same person twice" {
   wanderer = Sketch {
     dates: [exactly(0), exactly(11), exactly(11), exactly(11)],
     places: [2, 1, 0],
@@ -70,7 +70,7 @@ test "two people can't make three journeys, though either could make any one of 
   expect people_in(Tale { ..tale, people: tale.people + [twin] })?.size == 5
 }
 
-test "it agrees with the model when everyone moves at once, too" {
+test "the search agrees with the model when everyone moves at once" {
   set_time_limit(120s)
   var retry_count = 0
   for seed in 0..1000 {
@@ -101,7 +101,7 @@ test "if a puzzle is said to need no retries, the first trail to each person is 
   expect verdicts.count(it => it) > 2000 and verdicts.count(it => not it) > 200
 }
 
-test "with get-togethers, it agrees with trying every world, with guesses and without" {
+test "with get-togethers, the search agrees with trying every world, with guesses and without" {
   set_time_limit(120s)
   var lengths = Set<Int>(), gathered_count = 0, clash_count = 0
   for seed in 0..6000 {

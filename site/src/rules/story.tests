@@ -17,7 +17,7 @@ test "the days that the page picks come in order, each within its shared years" 
   }
 }
 
-test "the first of those days is one on which the witness could have seen it" {
+test "the first day that the page picks is one on which the witness could have seen the event" {
   set_time_limit(120s)
   for number, tale in tales_of_both_kinds(3000) {
     puzzle = tale.puzzle(:hopeful)

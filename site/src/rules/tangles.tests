@@ -59,19 +59,19 @@ test "aunts who each go to Leeds before Cork can't bring the story back" {
   expect fewest_with(aunts(148)) is none
 }
 
-test "nor can they by hearing it at home from someone whom they told there later" {
+test "aunts can't bring the story back by hearing it at home from someone whom they told later" {
   expect fewest_with(aunts(74) + uncles(74)) is none
 }
 
-test "nor if the story also gets to their towns without them, but too late" {
+test "aunts can't bring the story back if it gets to their towns without them, but too late" {
   expect fewest_with(aunts(71) + uncles(71) + pedlars(71, "Cork", 2026)) is none
 }
 
-test "they can if it gets there in time" {
+test "aunts can bring the story back if it gets to their towns in time" {
   expect fewest_with(aunts(71) + uncles(71) + pedlars(71, "Cork", 2000)) == 4
 }
 
-test "a long way round isn't hidden by their short cuts" {
+test "a long way round isn't hidden by the aunts' short cuts" {
   cousins = relay(["Cork", "Cobh", "Bray", "Hull", "York", "Leeds"], 1980)
   expect fewest_with(aunts(71) + uncles(71) + cousins) == 7
 }
@@ -90,6 +90,6 @@ test "the retries stop at a chain that's as short as any could be" {
   expect fewest_with(couriers(40, 6)) == 8
 }
 
-test "one courier too few can't do it, however they share out the legs" {
+test "one courier too few can't carry the story, however they share out the legs" {
   expect fewest_with(couriers(4, 5)) is none
 }

@@ -25,7 +25,7 @@ test "a form that was opened before an Undo isn't saved over someone who has com
   expect names(tab) == ["Mum", "Ivy Lund"]
 }
 
-test "nor over someone whom another tab has added in their place" {
+test "a person's form isn't saved over someone whom another tab has added in their place" {
   tab = with_mum()
   open_person(tab, "Mum")
   other = open_tab("/")
@@ -92,7 +92,7 @@ test "two tabs can't tie two people to each other" {
   expect refusal(tab) is not none
 }
 
-test "nor can they both start a family" {
+test "two tabs can't both start a family" {
   tab = open_tab("/")
   tab.click("My family")
   tab.type("Name", "Bo")

@@ -1,7 +1,7 @@
 import test_tabs { BrowserTab, css, open_tab }
 import ../helpers {
   christmas, describe, died, four_generations, go_to, open_person, open_saved, refusal,
-  remove_relative, wedding,
+  remove_relative, story_in, wedding,
 }
 import ../rules/family { GetTogether }
 
@@ -107,6 +107,15 @@ test "someone who's removed is off every list, so a newcomer doesn't take their 
   expect guests(tab) == ["Ivy"]
 }
 
+test "Undo puts someone who was removed back on their guest lists" {
+  tab = open_saved(four_generations([wedding()]))
+  remove_relative(tab, "Elsie")
+  tab.click("The story")
+  expect story_in(tab).is_empty()
+  tab.click("Undo")
+  expect story_in(tab) == ["Elsie", "Kate’s wedding, York, 2023", "Ivy"]
+}
+
 test "a form isn't saved over another tab's change, or as a 31st get-together" {
   tab = open_saved(
     four_generations(
@@ -143,7 +152,7 @@ test "a guest who's removed in another tab isn't saved as whoever gets their id"
   expect listed(tab).is_empty()
 }
 
-test "a one-off shows that a guest was alive, and a yearly one doesn't" {
+test "a one-off shows that a guest was alive, and a yearly get-together doesn't" {
   tab = open_saved(four_generations([wedding()], elsie_died: :unknown))
   tab.click("Who was alive")
   go_to(tab, "1 January 2020")

@@ -33,7 +33,7 @@ test "a town goes by the shortest name that was typed for it, wherever that was"
   expect story_of(family)[3] == "Leeds, 1990–2014"
 }
 
-test "one may have its county and the other its country" {
+test "a town with its county is the same as that town with its country" {
   expect story_of(with_nana_in("Leeds, England", mum_born_in: "Leeds, Yorkshire"))
     == at_home[..3] + ["Leeds, England, 1990–2014"] + at_home[4..]
 }
@@ -65,7 +65,7 @@ test "Christmas in Leeds, England is in Leeds, and its form keeps what was typed
   expect tab.value("Where") == "Leeds, England"
 }
 
-test "it does pass between two names that could be one country" {
+test "a story passes between two names that could be one country" {
   expect_each("told", [
     ("Albany, WA, Australia", "Albany, Australia"),
     ("Leeds, England", "Leeds, UK"),

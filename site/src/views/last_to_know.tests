@@ -17,14 +17,14 @@ fn expect_last(relatives: List<Person>, name: Str) {
   tab.close()
 }
 
-test "someone living comes before someone who has died, however late that could have been" {
+test "someone living is named as the last to know, before anyone who has died, however late" {
   for gone in [elsie, elsie_of_hull] {
     expect_last([nana, gone], "Nana")
     expect_last([gone, nana], "Nana")
   }
 }
 
-test "someone who has died is named if nobody living could know it" {
+test "someone who has died is named as the last to know, if nobody living could know the story" {
   expect_last([elsie], "Elsie")
   expect_last([Person { ..nana, birthplace: "Ayr" }, elsie_of_hull], "Elsie")
 }

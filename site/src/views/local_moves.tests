@@ -18,7 +18,7 @@ test "moving house within a town isn't leaving it" {
   expect tab.texts(css(".shared-years")) == ["Leeds, 2022–2027"]
 }
 
-test "it's one meeting, and the form keeps the moves as they were typed" {
+test "moves within a town leave one meeting, and the form keeps them as they were typed" {
   tab = with_gran(house_moves)
   tab.click("Gran")
   expect tab.texts(css(".meeting")) == ["Ivy Leeds, 2022–2027"]
@@ -29,12 +29,12 @@ test "it's one meeting, and the form keeps the moves as they were typed" {
   }
 }
 
-test "such a move still shows that they were alive" {
+test "a move within a town still shows that someone was alive" {
   tab = with_gran(house_moves, death: :unknown)
   expect tab.texts(css(".shared-years")) == ["Leeds, 2022–2024"] and tab.texts(css(".guess")) == []
 }
 
-test "going away and coming back is leaving" {
+test "going away from a town and coming back is leaving it" {
   tab = with_gran([("Hull", "1956"), ("Leeds", "1956"), ("Leeds", "2024")])
   expect tab.count(css(".teller .guess")) == 1
 }

@@ -22,19 +22,19 @@ fn add_nanas_mother(born: Str, death: Str? = none) -> Text? {
   reason
 }
 
-test "a mother can't have been over 100" {
+test "a mother can't have been over 100 at her child's birth" {
   expect ["1835", "1863", "1864", "1935"].map(born => add_nanas_mother(born))
     == [too_old, too_old, none, none]
 }
 
-test "a mother can't have died over a year before" {
+test "a mother can't have died over a year before her child's birth" {
   expect ["1935", "1963", "1964"].map(death => add_nanas_mother("1910", death: death))
     == [long_gone, long_gone, none]
 }
 
 const elsie = kin("Elsie", "1910", death: died("1935"))
 
-test "a son is refused too, if it's he who is typed last" {
+test "a son is refused if he's typed last, and was born long after his mother died" {
   tab = open_saved(family_of([ivy, elsie], "1970", "Leeds"))
   describe(tab, "Tom", "son", "Elsie", "1965", "Leeds")
   expect refusal(tab) == "Elsie would have died more than a year before Tom was born."
@@ -56,7 +56,7 @@ test "a change to a parent is checked against a child who is tied to them" {
   expect tab.is_focused("Died")
 }
 
-test "a family that was saved with such dates opens, here and from its file, and can be put right" {
+test "a family with an impossible parent opens, here and from its file, and can be put right" {
   home = open_saved(with_tom("1965"))
   home.reload()
   school = open_tab("/", browser: "school")

@@ -17,14 +17,14 @@ test "a handover puts the cursor on a day when it could have happened" {
   expect tab.attribute(css(".handover-card"), "aria-current") == "true"
 }
 
-test "so does a meeting" {
+test "a meeting puts the cursor on a day when it could have happened" {
   tab = with_one_shared_day()
   tab.click("Gran")
   tab.click(css(".meeting"))
   expect tab.value("Cursor’s date") == "1 March 2021"
 }
 
-test "and so does an event, for its witness" {
+test "an event puts the cursor on a day when its witness could have seen it" {
   gran = kin("Gran", "29 February 1940", moves: [("Hull", "1 March 1945"), ("Leeds", "2000")])
   tab = open_saved(family_of([kin("Ivy", "2 May 2017"), gran], "1945", "Leeds"))
   expect tab.value("Cursor’s date") == "1 March 1945" and tab.texts(css(".is-bearer .age")) == ["5"]

@@ -26,7 +26,7 @@ test "a note gives two spellings that were taken as different places, until that
   expect outcome(tab) == "told" and tab.count(css(".spellings")) == 0
 }
 
-test "it gives two that were taken as one place, and its advice parts them" {
+test "a note gives two spellings that were taken as one place, and its advice parts them" {
   tab = open_saved(born_in("Boston, Mass.", "Boston, England"))
   expect outcome(tab) == "told"
   expect note_in(tab) == [
@@ -38,7 +38,7 @@ test "it gives two that were taken as one place, and its advice parts them" {
   expect outcome_for("Boston, Mass., USA", "Boston, Lincs., England").0 == "lost"
 }
 
-test "a second Leeds parts the other two, and every story says so" {
+test "Leeds, Alabama parts Leeds from Leeds, England, and every story says so" {
   tab = open_saved(born_in("Leeds, England", "Leeds"))
   add_event(tab, "The parade", "1980", "Leeds, Alabama")
   for title in ["The parade", "The fair"] {
@@ -53,7 +53,7 @@ test "a second Leeds parts the other two, and every story says so" {
   }
 }
 
-test "the note is there when leaving out guesses leaves no chain" {
+test "the note on spellings is there when leaving out guesses leaves no chain" {
   var family = born_in("Boston, Mass.", "Boston, England")
   family.people[1].death = died("2022")
   tab = open_saved(family)

@@ -91,7 +91,7 @@ test "no number in Maya's family is on someone else's bar, however close the row
   }
 }
 
-test "nor is it when the teller is the younger, among many rows" {
+test "a handover's number is on nobody else's bar when the teller is the younger, among many rows" {
   aunt = kin("Aunt", "1945", birthplace: "Ayr", moves: [("Hull", "1970"), ("Leeds", "1990")])
   witness = kin("Cousin", "1950", birthplace: "Hull", death: died("2000"))
   others = List.filled_by(22, at => kin("Friend {at}", "{1940 + at}", birthplace: "Bath"))

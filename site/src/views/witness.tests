@@ -18,7 +18,7 @@ test "a witness is never too young to remember" {
     == ("Could have seen it, aged 5", true)
 }
 
-test "nor older than they were when they left" {
+test "a witness is never older than they were when they left" {
   for (moved, death, ages) in [("June 1950", "1950", "66–70"), ("June 1949", "1960", "66–69")] {
     alf = kin(
       "Alf",
@@ -32,7 +32,7 @@ test "nor older than they were when they left" {
   }
 }
 
-test "nor younger than they were when they came" {
+test "a witness is never younger than they were when they came" {
   gran = kin("Gran", "1 May 1930", birthplace: "Hull", moves: [("Leeds", "June 1951")])
   expect witness_among([gran], "about 1950", "Leeds") == ("Could have seen it, aged 21–23", true)
   expect witness_among([kin("Gran", "1 May 1930")], "about 1950", "Leeds")

@@ -51,7 +51,7 @@ test "a visit is no guess if the child was there whichever days it was" {
   expect tab.texts(css(".knot")) == ["1"] and covers(tab, css(".shared"), 2024.0, 2025.0)
 }
 
-test "nor is it one in Who met whom" {
+test "a visit that was sure to find the child at home is no guess in Who met whom" {
   tab = ivy_and_gran(visit_to_leeds)
   tab.click("Gran")
   expect tab.texts(css(".meeting")) == ["Ivy Lund Leeds, 2024"]
@@ -111,7 +111,7 @@ test "a story heard on one visit can be told on the next, since moves keep their
   expect_sure_chain(tab, ["Nan", "Gran", "Ivy Lund"], ["Cork, 2024", "Leeds, 2024"])
 }
 
-test "it can't be told on the visit before" {
+test "a story heard on one visit can't be told on the visit before" {
   tab = ivy_and_gran([("Leeds", "2024"), ("Cork", "2024"), ("Hull", "2024")])
   add_nan_and_her_story(tab)
   expect tab.is_visible("Nobody here could have carried it to you")

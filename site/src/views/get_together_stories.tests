@@ -1,8 +1,8 @@
-// The cases from the ticket that added get-togethers, as the page shows them.
+// Stories that are passed on at get-togethers, as the page shows them.
 import test_tabs { css, wait }
 import ../helpers {
-  at_home, christmas, date, died, four_generations, in_lane, kin, open_saved, remove_relative,
-  story_in, story_of, wedding,
+  at_home, christmas, date, died, four_generations, in_lane, kin, open_saved, story_in, story_of,
+  wedding,
 }
 import ../rules/family { Family, GetTogether, Move, Person }
 
@@ -24,7 +24,7 @@ test "a wedding lets Elsie tell Ivy, wherever Ivy lives" {
   expect tab.texts(css(".years-shown")) == ["Showing 2022–2024"]
 }
 
-test "if Ivy was too young for it Mum tells her, and if she may have been it's a guess" {
+test "if Ivy was too young for the wedding Mum tells her, and if she may have been it's a guess" {
   expect story_of(four_generations([wedding(when: "June 2021")]))
     == ["Elsie", "Kate’s wedding, York, 2021", "Mum", "Reading, 2022–2027", "Ivy"]
 
@@ -114,7 +114,7 @@ test "a get-together doesn't bring in someone who only lives there" {
   expect tab.has_text(css(".story"), "Is a relative, a move or a get-together missing?")
 }
 
-test "nor does it make anyone a witness" {
+test "a get-together doesn't make its guests witnesses of an event in its place" {
   var family = four_generations([wedding()])
   (family.events[0].when, family.events[0].place) = (date("June 2023"), "York")
   expect open_saved(family).has_text(css(".story"), "Nobody here was in York then")
@@ -125,7 +125,7 @@ test "a guest's death can show that a wedding was before Ivy was old enough" {
     == ["Elsie", "Kate’s wedding, York, 2022", "Mum", "Reading, 2022–2027", "Ivy"]
 }
 
-test "whoever heard it at a one-off was alive to take it home, but may have moved away first" {
+test "whoever heard a story at a one-off was alive to take it home, but may have moved away first" {
   var family = four_generations([GetTogether { ..wedding(when: "2023"), guests: [1, 3] }])
   family.people[1].death = died("2023")
   expect story_of(family) == ["Elsie", "Kate’s wedding, York, 2023", "Mum", "Reading, 2023", "Ivy"]
@@ -134,7 +134,7 @@ test "whoever heard it at a one-off was alive to take it home, but may have move
     == "Guess Only if Mum hadn’t moved away yet, and Mum had heard in time."
 }
 
-test "a yearly one isn't held both before Elsie died and after Ivy turned five, in the same year" {
+test "one year's Christmas isn't both before Elsie died and after Ivy turned five" {
   party = GetTogether { ..christmas(when: "2022", guests: everyone), repeat: :until(2022) }
   var family = four_generations([party], elsie_died: died("March 2022"))
   family.people[0].birthplace = "Bath"
@@ -150,15 +150,6 @@ test "a yearly one isn't held both before Elsie died and after Ivy turned five, 
   longer = open_saved(family)
   wait(100ms)
   expect longer.texts(css(".shared-years")) == ["Christmas, Leeds, 2022", "Christmas, Leeds, 2023"]
-}
-
-test "Undo puts someone back on their lists" {
-  tab = open_saved(four_generations([wedding()]))
-  remove_relative(tab, "Elsie")
-  tab.click("The story")
-  expect story_in(tab).is_empty()
-  tab.click("Undo")
-  expect story_in(tab) == ["Elsie", "Kate’s wedding, York, 2023", "Ivy"]
 }
 
 test "ten yearly get-togethers don't make an ordinary family wait" {

@@ -1,4 +1,4 @@
-// Ordinary families with real dates, which get one get-together after another.
+// What adding a get-together does to a chain, in ordinary families that get one after another.
 import random
 import ../helpers { date, died, family_of, kin, today }
 import ./calendar { day_of, real_day }
