@@ -3,7 +3,7 @@ import json
 import test_tabs { BoundingBox, BrowserTab, css, open_blank_tab, role }
 import ./rules/calendar
 import ./rules/dates { When, read_date }
-import ./rules/family { Death, Event, Family, GetTogether, Move, Person }
+import ./rules/family { Death, Event, Family, GetTogether, Move, Person, Tie }
 
 // A page test's clock starts on this day too.
 pub const today = calendar.day_of(2027, 3, 1)
@@ -118,6 +118,27 @@ pub fn add_event(tab: BrowserTab, title: Str, when: Str, place: Str) {
   tab.click("Save")
 }
 
+// Leaves the form open, so that more can be filled in.
+pub fn describe_get_together(tab: BrowserTab, name: Str, when: Str, guests: [Text]) {
+  tab.click("Add a get-together")
+  tab.type("Name", name)
+  for guest in guests {
+    tab.type("Guests", guest)
+    tab.press("enter")
+  }
+
+  tab.type("Where", "York")
+  tab.type("When", when)
+}
+
+pub fn open_get_together(tab: BrowserTab, name: Str) {
+  tab.click(css(".get-togethers button", showing: name))
+}
+
+pub fn get_togethers_in(tab: BrowserTab) -> List<Text> {
+  tab.texts(css(".get-togethers button:not(.add)"))
+}
+
 pub fn names(tab: BrowserTab) -> List<Text> { tab.texts(css(".name strong")) }
 
 // Each teller, handover and mark, from the top.
@@ -167,6 +188,16 @@ pub fn open_saved(family: Family) -> BrowserTab {
   store_family(tab, family)
   tab.visit("/")
   tab
+}
+
+pub fn mother_of(child: Int, person: Person) -> Person {
+  Person { ..person, tie: Tie { role: :mother, to: child } }
+}
+
+// Ivy, her mother Mum and Mum's mother Nana have always lived in Leeds. Their ids are 0 to 2.
+pub fn three_generations(others: List<Person> = []) -> Family {
+  people = [ivy, mother_of(0, kin("Mum", "1985")), mother_of(1, kin("Nana", "1955"))]
+  family_of(people.list() + others, "May 1970", "Leeds")
 }
 
 // Ivy, Mum, Nana and Elsie, whose ids are 0 to 3. Only Elsie saw the event.

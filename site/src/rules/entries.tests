@@ -46,6 +46,26 @@ test "a form asks for whatever is missing" {
   }
 }
 
+test "a name that can't be seen is refused too, though only once the dates have been read" {
+  unseen = PersonEntry { ..ada, name: "\u{200b}" }
+  expect verdict(unseen) == "Type a name."
+  expect verdict(PersonEntry { ..unseen, born: "soon" }).starts_with("Type a date")
+}
+
+test "a missing tie is refused first, unless the dates can all be read and would miss a one-off" {
+  // This takes the place of Frank, who was at a wedding in 1979.
+  frank = PersonEntry { name: "Frank", born: "1980" }
+  expect verdict(frank, id: 9).starts_with("No day would suit all the guests")
+  for other in [
+    PersonEntry { ..frank, born: "soon" },
+    PersonEntry { ..frank, moves: [MoveEntry { row: 0, place: "Hull", when: "soon" }] },
+    PersonEntry { ..frank, fate: :died, died: "soon" },
+    PersonEntry { ..frank, born: "1950", fate: :died, died: "2030" },
+  ] {
+    expect verdict(other, id: 9) == "Choose how they’re related, and to whom."
+  }
+}
+
 test "dates that can't be right are refused, and those that just could be aren't" {
   expect verdict(PersonEntry { ..ada, born: "2 March 2027" }) == "That date hasn’t come yet."
   expect verdict(PersonEntry { ..ada, born: "1905" }).starts_with("That would make Ada over 120.")

@@ -31,6 +31,10 @@ test "the shortest name has the fewest letters, and the first wins a tie" {
   expect shown(["York, UK", "YORK"], events: ["york"]) == ["YORK", "YORK", "YORK"]
 }
 
+test "a stray space inside a name makes it longer, so the tidy one is shown" {
+  expect shown(["New  York", "New York"]) == ["New York", "New York"]
+}
+
 test "a plain name that could be either of two towns is neither" {
   expect shown(["Perth", "Perth, Scotland", "Perth, Australia", "Perth, Perthshire", "perth"])
     == ["Perth", "Perth, Scotland", "Perth, Australia", "Perth, Scotland", "Perth"]

@@ -1,9 +1,10 @@
-// The family can change while a form is open, by an Undo or in another tab.
+// Saving, removing and Undo. The family can change while a form is open, by an Undo or in another
+// tab.
 import test_tabs { BrowserTab, css, open_tab }
 import ../rules/family { Family, Person, max_people }
 import ../helpers {
-  add_event, describe, names, open_file, open_person, open_saved, refusal, remove_relative,
-  start_own_family,
+  add_event, christmas, describe, describe_get_together, names, open_file, open_get_together,
+  open_person, open_saved, refusal, remove_relative, start_own_family, three_generations,
 }
 
 with test_tabs
@@ -14,6 +15,26 @@ fn with_mum() -> BrowserTab {
   describe(tab, "Mum", "mother", "Ivy Lund", "1960", "Leeds")
   tab.click("Save")
   tab
+}
+
+test "a removed event's Undo goes as soon as a get-together is saved" {
+  tab = open_saved(three_generations())
+  tab.click("Change this event")
+  tab.click("Remove")
+  describe_get_together(tab, "Picnic", "2024", ["Ivy", "Mum"])
+  expect tab.is_visible("Undo")
+  expect refusal(tab) is none and not tab.is_visible("Undo")
+}
+
+test "a removed get-together's Undo goes as soon as a change to the event is saved" {
+  tab = open_saved(Family { ..three_generations(), get_togethers: [christmas()] })
+  open_get_together(tab, "Christmas")
+  tab.click("Remove")
+  tab.click("Change this event")
+  tab.type("When", "soon")
+  expect refusal(tab) is not none and tab.is_visible("Undo")
+  tab.type("When", "June 1970")
+  expect refusal(tab) is none and not tab.is_visible("Undo")
 }
 
 test "a form that was opened before an Undo isn't saved over someone who has come back" {

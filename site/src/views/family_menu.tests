@@ -1,6 +1,7 @@
 import test_tabs { css, open_tab }
 import ../helpers {
-  describe, names, open_file, pick_from_menu, remove_relative, save_file, start_own_family,
+  describe, describe_get_together, get_togethers_in, kin, names, open_file, open_saved,
+  pick_from_menu, remove_relative, save_file, start_own_family, three_generations,
 }
 
 with test_tabs
@@ -57,4 +58,30 @@ test "changes to the invented family last until it's put back" {
   expect names(tab).size == 16 and tab.count(css(".handover")) == 4
   pick_from_menu(tab, "Put the invented family back")
   expect names(tab).size == 17 and tab.count(css(".handover")) == 3
+}
+
+test "a get-together stays in the invented family until that's put back, which can be undone" {
+  tab = open_saved(three_generations())
+  tab.click("Invented family")
+  describe_get_together(tab, "Picnic", "2024", ["Maya", "Theo"])
+  tab.click("Save")
+  tab.reload()
+  expect names(tab) == ["Nana", "Mum", "Ivy"] and get_togethers_in(tab).is_empty()
+
+  tab.click("Invented family")
+  listed: List<Text> = ["1979 Rose’s wedding", "From 2011 Christmas", "2024 Picnic"]
+  expect get_togethers_in(tab) == listed
+  pick_from_menu(tab, "Put the invented family back")
+  expect get_togethers_in(tab) == listed[..2]
+  tab.click("Undo")
+  expect get_togethers_in(tab) == listed
+}
+
+test "a file with 151 people is refused" {
+  tab = open_saved(three_generations())
+  friends = List.filled_by(148, at => kin("Friend {at}", "1990"))
+  open_file(tab, file_text(three_generations(others: friends)).bytes)
+  expect tab.texts(css("dialog .alert")) == ["That family has over 150 people."]
+  tab.click("Cancel")
+  expect names(tab) == ["Nana", "Mum", "Ivy"]
 }

@@ -1,27 +1,11 @@
 import test_tabs { BrowserTab, css, open_tab }
 import ../helpers {
-  christmas, describe, died, four_generations, go_to, open_person, open_saved, refusal,
-  remove_relative, story_in, wedding,
+  christmas, describe, describe_get_together, died, four_generations, get_togethers_in, go_to,
+  open_get_together, open_person, open_saved, refusal, remove_relative, story_in, wedding,
 }
 import ../rules/family { GetTogether }
 
 with test_tabs
-
-// Leaves the form open, so that more can be filled in.
-fn describe_party(tab: BrowserTab, name: Str, when: Str, guests: [Text]) {
-  tab.click("Add a get-together")
-  tab.type("Name", name)
-  for guest in guests {
-    tab.type("Guests", guest)
-    tab.press("enter")
-  }
-
-  tab.type("Where", "York")
-  tab.type("When", when)
-}
-
-fn listed(tab: BrowserTab) -> List<Text> { tab.texts(css(".get-togethers button:not(.add)")) }
-fn open_party(tab: BrowserTab, name: Str) { tab.click(css(".get-togethers button", showing: name)) }
 
 fn guests(tab: BrowserTab) -> List<Text> {
   tab.texts(css(".multi-select .chip")).map(chip => chip.replace(" ×", ""))
@@ -29,29 +13,29 @@ fn guests(tab: BrowserTab) -> List<Text> {
 
 test "a get-together can be added, changed and removed, and lasts through a reload" {
   tab = open_saved(four_generations([]))
-  describe_party(tab, "The picnic", "June 2020", ["Ivy", "els"])
+  describe_get_together(tab, "The picnic", "June 2020", ["Ivy", "els"])
   tab.click("Save")
   tab.reload()
-  expect listed(tab) == ["2020 The picnic"]
+  expect get_togethers_in(tab) == ["2020 The picnic"]
 
-  open_party(tab, "The picnic")
+  open_get_together(tab, "The picnic")
   expect guests(tab) == ["Ivy", "Elsie"] and tab.value("When") == "June 2020"
   tab.type("How often", "Every year, up to a last year")
   tab.type("Last year", "2024")
   tab.click("Save")
-  expect listed(tab) == ["2020–2024 The picnic"]
+  expect get_togethers_in(tab) == ["2020–2024 The picnic"]
 
-  open_party(tab, "The picnic")
+  open_get_together(tab, "The picnic")
   expect tab.value("Last year") == "2024"
   tab.click("Remove")
-  expect listed(tab).is_empty()
+  expect get_togethers_in(tab).is_empty()
   tab.click("Undo")
-  expect listed(tab) == ["2020–2024 The picnic"]
+  expect get_togethers_in(tab) == ["2020–2024 The picnic"]
 }
 
 test "the form refuses one guest, a date to come, and years that make no sense" {
   tab = open_saved(four_generations([]))
-  describe_party(tab, "The picnic", "2028", ["Ivy"])
+  describe_get_together(tab, "The picnic", "2028", ["Ivy"])
   expect refusal(tab) == "Pick two or more guests." and tab.is_focused("Guests")
   tab.type("Guests", "Mum")
   tab.press("enter")
@@ -73,12 +57,12 @@ test "the form refuses one guest, a date to come, and years that make no sense" 
 
   // Ivy wasn't born until long after, which only matters to a one-off.
   tab.type("Last year", "1990")
-  expect refusal(tab) is none and listed(tab) == ["1990 The picnic"]
+  expect refusal(tab) is none and get_togethers_in(tab) == ["1990 The picnic"]
 }
 
 test "a one-off is refused if a guest had died, and so is a death that would cause that" {
   tab = open_saved(four_generations([], elsie_died: died("2020")))
-  describe_party(tab, "Kate’s wedding", "June 2023", ["Ivy", "Mum", "Elsie"])
+  describe_get_together(tab, "Kate’s wedding", "June 2023", ["Ivy", "Mum", "Elsie"])
   expect refusal(tab) == "No day suits all the guests. Elsie had already died."
   tab.close()
 
@@ -100,10 +84,10 @@ test "someone who's removed is off every list, so a newcomer doesn't take their 
   describe(tab, "Pat", "friend", "Ivy", "1930", "Hull")
   tab.click("Save")
   tab.click("The story")
-  open_party(tab, "wedding")
+  open_get_together(tab, "wedding")
   expect guests(tab) == ["Ivy", "Mum"]
   tab.click("Cancel")
-  open_party(tab, "Christmas")
+  open_get_together(tab, "Christmas")
   expect guests(tab) == ["Ivy"]
 }
 
@@ -123,8 +107,8 @@ test "a form isn't saved over another tab's change, or as a 31st get-together" {
     )
   )
   other = open_tab("/")
-  open_party(tab, "wedding")
-  open_party(other, "wedding")
+  open_get_together(tab, "wedding")
+  open_get_together(other, "wedding")
   other.type("When", "2022")
   other.click("Save")
   expect refusal(tab)
@@ -132,7 +116,7 @@ test "a form isn't saved over another tab's change, or as a 31st get-together" {
   tab.click("Cancel")
 
   for each_tab in [tab, other] {
-    describe_party(each_tab, "The picnic", "2020", ["Ivy", "Mum"])
+    describe_get_together(each_tab, "The picnic", "2020", ["Ivy", "Mum"])
   }
 
   other.click("Save")
@@ -142,14 +126,14 @@ test "a form isn't saved over another tab's change, or as a 31st get-together" {
 
 test "a guest who's removed in another tab isn't saved as whoever gets their id" {
   tab = open_saved(four_generations([]))
-  describe_party(tab, "The picnic", "2020", ["Ivy", "Elsie"])
+  describe_get_together(tab, "The picnic", "2020", ["Ivy", "Elsie"])
   other = open_tab("/")
   remove_relative(other, "Elsie")
   describe(other, "Pat", "friend", "Ivy", "1930", "Hull")
   other.click("Save")
   expect refusal(tab)
     == "A guest was changed or removed after you opened this. Press Cancel, and look again."
-  expect listed(tab).is_empty()
+  expect get_togethers_in(tab).is_empty()
 }
 
 test "a one-off shows that a guest was alive, and a yearly get-together doesn't" {

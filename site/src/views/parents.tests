@@ -1,10 +1,11 @@
-// The form refuses a parent who can't have been one.
+// What a form, and a file, say of a parent who can't have been one.
 import test_tabs { BrowserTab, css, open_tab }
 import ../helpers {
-  describe, died, family_of, ivy, kin, names, open_file, open_person, open_saved, refusal,
-  save_file,
+  describe, died, family_of, ivy, kin, mother_of, names, open_file, open_person, open_saved,
+  refusal, save_file, three_generations,
 }
-import ../rules/family { Family, Person, Tie }
+import ../rules/family { Death, Family, Person, Tie }
+import ../rules/family_file { file_text }
 
 with test_tabs
 
@@ -68,4 +69,48 @@ test "a family with an impossible parent opens, here and from its file, and can 
     expect refusal(tab) is none
     expect tab.has_text(css(".panel"), "Born 1930")
   }
+}
+
+fn file_with_elsie(born: Str, death: Death = :living) -> Text {
+  file_text(three_generations(others: [mother_of(2, kin("Elsie", born, death: death))]))
+}
+
+test "a file is refused if a parent was too young, and the open family stays" {
+  tab = open_saved(three_generations())
+  open_file(tab, file_with_elsie("1946").bytes)
+  expect tab.texts(css("dialog .alert"))
+    == ["The file has a mistake in “Nana”. Elsie would be too young to be Nana’s parent."]
+  tab.click("Cancel")
+  expect names(tab) == ["Nana", "Mum", "Ivy"]
+}
+
+test "a file opens if a parent was just old enough, or was over 100" {
+  tab = open_saved(three_generations())
+  open_file(tab, each(file_with_elsie("1945"), file_with_elsie("1835", death: :unknown)).bytes)
+  expect tab.count(css("dialog")) == 0 and names(tab) == ["Elsie", "Nana", "Mum", "Ivy"]
+}
+
+test "two generations that were saved a century out can be put right by untying them" {
+  tab = open_saved(three_generations(others: [
+    mother_of(2, kin("Elsie", "1831", death: :unknown)),
+    mother_of(3, kin("Ada", "1805", death: :unknown)),
+  ]))
+
+  open_person(tab, "Elsie")
+  tab.type("Born", "1931")
+  expect refusal(tab) == "Ada would have been over 100 when Elsie was born."
+  tab.click("Cancel")
+  open_person(tab, "Ada")
+  tab.type("Born", "1905")
+  expect refusal(tab) == "Ada would be too young to be Elsie’s parent."
+  tab.type("Is the", "friend")
+  expect refusal(tab) is none
+
+  open_person(tab, "Elsie")
+  tab.type("Born", "1931")
+  expect refusal(tab) is none
+  open_person(tab, "Ada")
+  tab.type("Is the", "mother")
+  expect refusal(tab) is none
+  expect names(tab)[0] == "Ada" and tab.texts(css(".name small"))[0] == "great-great-grandmother"
 }

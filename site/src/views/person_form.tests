@@ -1,7 +1,9 @@
 import test_tabs { BrowserTab, css, open_tab, role }
 import ../helpers {
-  add_moves, describe, in_lane, names, open_person, remove_relative, start_own_family,
+  add_moves, describe, in_lane, kin, mother_of, names, open_person, open_saved, refusal,
+  remove_relative, start_own_family, three_generations,
 }
+import ../rules/family { Move }
 
 with test_tabs
 
@@ -138,4 +140,51 @@ test "adding a move that was forgotten doesn't turn a later visit round" {
   add_moves(tab, [("Paris", "June 1990"), ("Leeds", "1990"), ("Hull", "1970")])
   tab.click("Save")
   expect tab.texts(css(".shared-years")) == ["Leeds, 2022–2027"]
+}
+
+test "a new relative's form gives its refusals in order" {
+  tab = open_saved(three_generations())
+  tab.click("Add a relative")
+  tab.type("Name", " ")
+  tab.type("Born", "soon")
+  expect refusal(tab) == "Type a name."
+  tab.type("Name", "a".repeat(51))
+  expect refusal(tab) == "Choose how they’re related, and to whom."
+  tab.type("Is the", "mother")
+  tab.type("Of", "Nana")
+  expect refusal(tab) == "Type a date such as 1931, about 1931 or 14 March 1931."
+  tab.type("Born", "2030")
+  expect refusal(tab) == "Use 50 letters or fewer."
+  tab.type("Name", "Elsie")
+  expect refusal(tab) == "That date hasn’t come yet."
+  tab.type("Born", "1950")
+  expect refusal(tab) == "Elsie would be too young to be Nana’s parent."
+  tab.type("Born", "1931")
+  expect refusal(tab) is none and names(tab) == ["Elsie", "Nana", "Mum", "Ivy"]
+}
+
+test "no relative can be added to 150 people" {
+  friends = List.filled_by(147, at => kin("Friend {at}", "1990"))
+  tab = open_saved(three_generations(others: friends))
+  expect tab.is_disabled("150 people is the most") and not tab.is_visible("Add a relative")
+  remove_relative(tab, "Friend 0")
+  expect tab.is_enabled("Add a relative")
+}
+
+test "no move can be added to 12, until one is removed" {
+  var family = three_generations()
+  family.people[2].moves =
+    List.filled_by(12, at => Move { place: "Town {at}", when: :year(1975 + at) })
+  tab = open_saved(family)
+  open_person(tab, "Nana")
+  expect tab.is_disabled("Add a move")
+  tab.click("Remove move 12")
+  expect tab.is_enabled("Add a move")
+}
+
+test "someone new is checked against a tie that a file had left to the id that they'll get" {
+  tab = open_saved(three_generations(others: [mother_of(4, kin("Ada", "1980"))]))
+  describe(tab, "Jo", "friend", "Ivy", "1985", "Leeds")
+  expect tab.count(css("option", text: "Nana")) == 1 and tab.count(css("option", text: "Ada")) == 0
+  expect refusal(tab) == "Ada would be too young to be Jo’s parent."
 }

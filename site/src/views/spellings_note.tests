@@ -61,6 +61,20 @@ test "the note on spellings is there when leaving out guesses leaves no chain" {
   expect tab.is_visible("No chain is sure") and note_in(tab).size == 2
 }
 
+test "the last name that the page knows gives the country, and the note is there either way" {
+  for (nana, child, expected) in [
+    ("Annville, Lebanon, Pennsylvania", "Annville, USA", "told"),
+    ("Athens, Georgia", "Athens, USA", "told"),
+    ("Bray, Wicklow", "Bray, Éire", "told"),
+    ("Annville, Lebanon, Pennsylvania", "Annville, Lebanon", "lost"),
+    ("Belfast, UK", "Belfast, Ireland", "lost"),
+  ] {
+    (seen, note) = outcome_for(nana, child)
+    quoted = note.filter(line => not line.contains("We took these")).flat_map(quoted_in)
+    expect (child, seen, quoted) == (child, expected, [child, nana])
+  }
+}
+
 // A model with no parsing. Each town and each ending has a number, and a bare name's ending is 0.
 data Spelling { text: Text, town: Int, ending: Int }
 

@@ -67,3 +67,18 @@ test "taking hold of the overview's box near its edge doesn't move it" {
   tab.pointer_down()
   expect shown(tab) == "Showing 1824–1962"
 }
+
+test "the +, minus and 0 keys zoom about the cursor, and back out" {
+  tab = open_tab("/")
+  go_to(tab, "1890")
+  expect shown(tab) == "Showing 1758–2027"
+  tab.press_in(css(".flag"), "+")
+  expect shown(tab) == "Showing 1824–1962"
+  tab.press("-")
+  expect shown(tab) == "Showing 1758–2027"
+  for _ in 0..2 { tab.press("+") }
+  expect shown(tab) == "Showing 1857–1926"
+  tab.press("0")
+  wait(1s)
+  expect shown(tab) == "Showing 1758–2027"
+}
