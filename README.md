@@ -331,7 +331,7 @@ tested, and have the two exceptions under "Get-togethers" above, where the page 
   past 150 people or 30 get-togethers (`Family.put_person`, `put_event`, `put_get_together`).
 - **The form never takes a person whose dates rule out a parent or a child,** by an age over 100 or a
   death over a year before (`PersonEntry.read`). Finding who is whose parent is only tested, and so is
-  allowing for moves and one-offs. Without those, this rule refuses nobody else (`check_parent`).
+  allowing for moves and one-offs. Without those, this rule refuses nobody else (`check_not_too_old_or_dead`).
 - **Someone who is removed comes off every guest list, and the other guests stay**
   (`Family.remove_person`).
 

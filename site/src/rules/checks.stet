@@ -1,70 +1,79 @@
-// What a family has to be like, whether it's typed in or opened from a file.
-import ./calendar { Day, real_day, year_length, year_of }
+// What a person, an event or a get-together has to be like. A check is for forms and files alike,
+// unless its name says which. Dates are only refused if they can't be right however they fall.
+import unicode
+import ./calendar { Day, Span, day_of, year_length, year_of }
+import ./dates { When }
 import ./family { Event, Family, GetTogether, Person }
 import ./get_togethers { guests_of, one_off_days }
-import ./lives { is_parent_of }
+import ./parents { check_parents_in_form, check_parents_in_form_or_file, has_possible_ties }
+import ./problem { Field, Problem, refuse }
 
 pub const max_name_length = 50
 pub const max_moves = 12
 
 const oldest_age = 120
-const youngest_parent = 10
-const oldest_parent = 100
 
-// The part of a form that a problem is with.
-pub type Field =
-  | name
-  | tie
-  | born
-  | birthplace
-  | move_place(Size)
-  | move_date(Size)
-  | died
-  | when
-  | place
-  | last_year
-  | guests
+// No file was saved before this. Whoever a file calls living need only have been young enough then,
+// or it would stop opening as they grew older.
+const first_saved = day_of(2027, 1, 1)
 
-// A problem with no field is with the whole form.
-pub data Problem { field: Field? = none, message: Text }
+pub table Named | if_blank: Str {
+  person        | "Type a name."
+  event         | "Say what happened."
+  get_together  | "Type a name."
+}
 
-pub fn refuse(field: Field, message: Str) -> never fails Problem { fail Problem { field, message } }
+pub fn check_person_in_form(person: Person, family: Family, today: Day) fails Problem {
+  claim if succeeds { has_possible_ties(person, family) }
 
-// Dates are only refused if they can't be right however they fall.
-pub fn check_person(person: Person, family: Family, today: Day) fails Problem {
-  check_name(person.name, :name, "Type a name.")
+  check_living(person, today)
+  check_person(person, family, today)
+  check_one_offs_in_form(person, family, today)
+  check_parents_in_form(person, family, today)
+}
+
+// A file's one-offs are checked with its get-togethers.
+pub fn check_person_in_file(person: Person, family: Family, today: Day) fails Problem {
+  check_living(person, first_saved)
+  check_person(person, family, today)
+}
+
+fn check_person(person: Person, family: Family, today: Day) fails Problem {
+  check_name(person.name, :person)
   check_length(person.birthplace, :birthplace)
-  if person.born.span().first > today { refuse(:born, "That date hasn’t come yet.") }
+  check_has_come(person.born, :born, today)
   last_move = check_moves(person, today)
   check_death(person, last_move, today)
-  for other in family.people { check_generations(person, other) }
+  check_parents_in_form_or_file(person, family)
 }
 
 // This is apart from the rest since it's the only check that time alone can make someone fail.
-pub fn check_living(person: Person, day: Day) fails Problem {
+fn check_living(person: Person, day: Day) fails Problem {
   if person.death == :living and is_too_old(person, day) {
     refuse(:born, "{too_old_text(person)} Check the year, or say that they’ve died.")
   }
 }
 
 pub fn check_event(event: Event, today: Day) fails Problem {
-  check_name(event.title, :name, "Say what happened.")
+  check_name(event.title, :event)
   check_length(event.place, :place)
-  if event.when.span().first > today { refuse(:when, "That date hasn’t come yet.") }
+  check_has_come(event.when, :when, today)
 }
 
 // A saved one may have fewer than two guests, so it's only the form that asks for two.
 pub fn check_get_together(party: GetTogether, family: Family, today: Day) fails Problem {
-  check_name(party.name, :name, "Type a name.")
-  check_name(party.place, :place, "Say where it was held.")
-  first = party.when.span().first
+  check_name(party.name, :get_together)
+  check_filled_in(party.place, :place, "Say where it was held.")
   if party.repeat != :once and party.when is :about(_) {
     refuse(:when, "A yearly get-together starts on a day, a month or a year, without “about”.")
   }
 
-  if first > today { refuse(:when, "That date hasn’t come yet.") }
+  check_has_come(party.when, :when, today)
   if party.repeat is :until(year) {
-    if year < year_of(first) { refuse(:last_year, "That’s before the first year.") }
+    if year < year_of(party.when.span().first) {
+      refuse(:last_year, "That’s before the first year.")
+    }
+
     if year > year_of(today) { refuse(:last_year, "That year hasn’t come yet.") }
   }
 
@@ -74,8 +83,8 @@ pub fn check_get_together(party: GetTogether, family: Family, today: Day) fails 
 }
 
 // Checks someone's new dates against each one-off that they were at.
-pub fn check_invitations(person: Person, family: Family, today: Day) fails Problem {
-  changed = with_changes_to(person, family)
+pub fn check_one_offs_in_form(person: Person, family: Family, today: Day) fails Problem {
+  changed = family.with_changes_to(person)
   for party in family.get_togethers {
     if party.guests.has(person.id) and absence_from(party, changed, today) is some(absence) {
       field: Field = if absence.too_early == person.id and person.death is :on(_) {
@@ -89,33 +98,31 @@ pub fn check_invitations(person: Person, family: Family, today: Day) fails Probl
   }
 }
 
-fn with_changes_to(person: Person, family: Family) -> Family {
-  people = family.people.map(other => if other.id == person.id { person } else { other })
-  Family { ..family, people }
-}
-
 // `too_early` is the id of a guest whose life was over too soon, if that's what is wrong.
 data Absence { too_early: Int? = none, message: Text }
 
-// Why a one-off's guests can't all have been there, if they can't.
+// Why a one-off's guests can't all have been there. It's none if nothing is wrong.
 fn absence_from(party: GetTogether, family: Family, today: Day) -> Absence? {
   if party.repeat != :once { return none }
   guests = guests_of(party, family)
-  if one_off_days(party, family, today) is some(days) {
-    return Absence {
-      message: too_old_text(try guests.first_where(it => is_too_old(it, days.first))),
-    }
+  days = one_off_days(party, family, today) else return why_no_day_suits(guests, party.when.span())
+  if guests.first_where(it => is_too_old(it, days.first)) is some(guest) {
+    return Absence { message: too_old_text(guest) }
   }
 
-  youngest = try guests.max_by(it => it.born.span().first)
-  (born, date) = (youngest.born.span().first, party.when.span())
+  none
+}
+
+// It's none if the only trouble is a date that hasn't come yet, which `check_has_come` refuses.
+fn why_no_day_suits(guests: [Person], date: Span) -> Absence? {
+  youngest = guests.max_by(it => it.born.span().first) else return none
+  born = youngest.born.span().first
   if born > date.last {
     return Absence { message: "{youngest.name} wasn’t born yet." }
   }
 
-  gone =
-    try guests.first_where(it => it.death is :on(when) and when.span().last < max(born, date.first))
-  ending = if gone.death is :on(when) and when.span().last < date.first {
+  gone = guests.first_where(it => died_before(it, max(born, date.first))) else return none
+  ending = if died_before(gone, date.first) {
     "had already died"
   } else {
     "died before {youngest.name} was born"
@@ -124,15 +131,35 @@ fn absence_from(party: GetTogether, family: Family, today: Day) -> Absence? {
   Absence { too_early: gone.id, message: "{gone.name} {ending}." }
 }
 
-fn check_name(name: Str, field: Field, if_blank: Str) fails Problem {
-  if name.is_blank() { refuse(field, if_blank) }
-  check_length(name, field)
+fn died_before(person: Person, day: Day) -> Bool {
+  person.death is :on(when) and when.span().last < day
 }
 
-fn check_length(name: Str, field: Field) fails Problem {
-  if name.char_count() > max_name_length {
+// A form asks for an empty name before anything else. One that's too long, or has only characters
+// that can't be seen, is left for `check_name`.
+pub fn name_in_form(typed: Str, named: Named) -> Text fails Problem {
+  name = unicode.trim(typed)
+  if name.is_empty() { refuse(:name, named.if_blank) }
+  name
+}
+
+fn check_name(name: Str, named: Named) fails Problem {
+  check_filled_in(name, :name, named.if_blank)
+}
+
+fn check_filled_in(text: Str, field: Field, if_blank: Str) fails Problem {
+  if text.is_blank() { refuse(field, if_blank) }
+  check_length(text, field)
+}
+
+fn check_length(text: Str, field: Field) fails Problem {
+  if text.char_count() > max_name_length {
     refuse(field, "Use {max_name_length} letters or fewer.")
   }
+}
+
+fn check_has_come(when: When, field: Field, today: Day) fails Problem {
+  if when.span().first > today { refuse(field, "That date hasn’t come yet.") }
 }
 
 // Returns the earliest day that all the moves could have been made by.
@@ -141,9 +168,9 @@ fn check_moves(person: Person, today: Day) -> Day fails Problem {
   born = person.born.span()
   var earliest = born.first
   for at, move in person.moves {
-    check_name(move.place, :move_place(at), "Say where the move was to.")
+    check_filled_in(move.place, :move_place(at), "Say where the move was to.")
+    check_has_come(move.when, :move_date(at), today)
     days = move.when.span()
-    if days.first > today { refuse(:move_date(at), "That date hasn’t come yet.") }
     if days.last < born.first {
       refuse(:move_date(at), "That’s before {person.name} was born.")
     }
@@ -158,8 +185,8 @@ fn check_moves(person: Person, today: Day) -> Day fails Problem {
 
 fn check_death(person: Person, last_move: Day, today: Day) fails Problem {
   :on(when) = person.death else return
+  check_has_come(when, :died, today)
   days = when.span()
-  if days.first > today { refuse(:died, "That date hasn’t come yet.") }
   if days.last < person.born.span().first { refuse(:died, "That’s before {person.name} was born.") }
   if days.last < last_move { refuse(:died, "That’s before {person.name}’s last move.") }
   if is_too_old(person, days.first) { refuse(:died, too_old_text(person)) }
@@ -170,88 +197,3 @@ fn is_too_old(person: Person, day: Day) -> Bool {
 }
 
 fn too_old_text(person: Person) -> Text { "That would make {person.name} over {oldest_age}." }
-
-// This catches a mistyped century, or a mother who was meant to be a daughter.
-fn check_generations(person: Person, other: Person) fails Problem {
-  if other.id == person.id { return }
-  for (parent, child) in [(person, other), (other, person)] {
-    gap = child.born.span().last - parent.born.span().first
-    if is_parent_of(parent, child) and gap < youngest_parent * year_length {
-      refuse(:born, "{parent.name} would be too young to be {child.name}’s parent.")
-    }
-  }
-}
-
-// Checks someone against their parents and children. Only the form does this, so that a family that
-// was saved with such a slip still opens, and can be put right.
-pub fn check_parenthood(person: Person, family: Family, today: Day) fails Problem {
-  claim if succeeds { has_possible_ties(person, family) }
-
-  changed = with_changes_to(person, family)
-  for other in family.people {
-    if other.id == person.id { continue }
-    if is_parent_of(person, other) { check_parent(person, other, changed, today, :died) }
-    if is_parent_of(other, person) { check_parent(other, person, changed, today, :born) }
-  }
-}
-
-pub spec fn has_possible_ties(person: Person, family: Family) -> Bool {
-  every other in family.people {
-    other.id == person.id
-      or ((if is_parent_of(person, other) { could_be_parent(person, other) })
-        and if is_parent_of(other, person) { could_be_parent(other, person) })
-  }
-}
-
-// The child could have been born when the parent was 100 or under, and not dead for over a year.
-spec fn could_be_parent(parent: Person, child: Person) -> Bool {
-  any birth: Day {
-    child.born.span().has(birth)
-      and (any own: Day {
-        parent.born.span().has(own) and birth - own < 101 * year_length
-      })
-      and if parent.death is :on(when) {
-        any died: Day {
-          when.span().has(died) and died >= real_day(birth - year_length)
-        }
-      }
-  }
-}
-
-// `if_dead` is the field to put right if the parent died too soon.
-fn check_parent(parent: Person, child: Person, family: Family, today: Day, if_dead: Field)
-    fails Problem {
-  claim if succeeds { could_be_parent(parent, child) }
-
-  // Where no move or get-together narrows the parent's birth, nobody else is refused.
-  claim if parent.moves.is_empty() and family.get_togethers.is_empty() {
-    succeeds == could_be_parent(parent, child)
-  }
-
-  birth = child.born.span().first
-  if birth - latest_birth(parent, family, today) >= (oldest_parent + 1) * year_length {
-    refuse(:born, "{parent.name} would have been over {oldest_parent} when {child.name} was born.")
-  }
-
-  if parent.death is :on(when) and when.span().last < real_day(birth - year_length) {
-    refuse(if_dead, "{parent.name} would have died more than a year before {child.name} was born.")
-  }
-}
-
-// Someone had been born by each of their moves, and by each one-off that they were at.
-fn latest_birth(person: Person, family: Family, today: Day) -> Day {
-  claim result <= person.born.span().last
-  claim if person.moves.is_empty() and family.get_togethers.is_empty() {
-    result == person.born.span().last
-  }
-
-  var latest = person.born.span().last
-  for move in person.moves { latest = min(latest, move.when.span().last) }
-  for party in family.get_togethers {
-    if party.guests.has(person.id) and one_off_days(party, family, today) is some(days) {
-      latest = min(latest, days.last)
-    }
-  }
-
-  latest
-}

@@ -3,12 +3,13 @@
 import unicode
 import ./calendar { Day, Span }
 import ./checks {
-  Field, Problem, check_event, check_get_together, check_invitations, check_living,
-  check_parenthood, check_person, has_possible_ties, refuse,
+  check_event, check_get_together, check_one_offs_in_form, check_person_in_form, name_in_form,
 }
 import ./dates { When, read_date }
 import ./family { Death, Event, Family, GetTogether, Move, Person, Repeat, Tie }
 import ./kinship { is_tied_through }
+import ./parents { has_possible_ties }
+import ./problem { Field, Problem, refuse }
 import ./roles { Role }
 
 pub table Fate | label: Str {
@@ -73,23 +74,30 @@ pub fn PersonEntry.read(self, id: Int, family: Family, today: Day) -> Person fai
   // Whichever of the two is typed last, a form never gives anyone a parent who can't have been.
   claim if succeeds { has_possible_ties(result, family) }
 
-  if unicode.trim(@name).is_empty() { refuse(:name, "Type a name.") }
+  name = name_in_form(@name, :person)
   is_child = family.people.is_empty() or family.is_child(id)
-  tie = (if is_child { none } else { some(@tie(id, family)) }) catch untied {
+  tie = if is_child { none } else { @tie(id, family) }
+  if tie is none and not is_child {
     // Someone may have been saved with no tie. A one-off that they'd now miss is the likelier slip.
-    check_invitations(@person(id, none) catch _ { fail untied }, family, today)
-    fail untied
+    if @has_readable_dates() {
+      check_one_offs_in_form(@person(id, name, none), family, today)
+    }
+
+    refuse(:tie, "Choose how they’re related, and to whom.")
   }
 
-  person = @person(id, tie)
-  check_living(person, today)
-  check_person(person, family, today)
-  check_invitations(person, family, today)
-  check_parenthood(person, family, today)
+  person = @person(id, name, tie)
+  check_person_in_form(person, family, today)
   person
 }
 
-fn PersonEntry.person(self, id: Int, tie: Tie?) -> Person fails Problem {
+fn PersonEntry.has_readable_dates(self) -> Bool {
+  read_date(@born) is not none
+    and @moves.all(move => read_date(move.when) is not none)
+    and (@fate != :died or read_date(@died) is not none)
+}
+
+fn PersonEntry.person(self, id: Int, name: Str, tie: Tie?) -> Person fails Problem {
   born = date_in(@born, :born)
   var moves = List<Move>()
   for at, move in @moves {
@@ -102,26 +110,14 @@ fn PersonEntry.person(self, id: Int, tie: Tie?) -> Person fails Problem {
     :unknown => :unknown
   }
 
-  Person {
-    id,
-    name: unicode.trim(@name),
-    tie,
-    born,
-    birthplace: unicode.trim(@birthplace),
-    moves,
-    death,
-  }
+  Person { id, name, tie, born, birthplace: unicode.trim(@birthplace), moves, death }
 }
 
-fn PersonEntry.tie(self, id: Int, family: Family) -> Tie fails Problem {
-  if @role is some(role)
-      and @tied_to is some(to)
-      and family.person(to) is not none
-      and not is_tied_through(family, to, id) {
-    return Tie { role, to }
-  }
-
-  fail Problem { field: :tie, message: "Choose how they’re related, and to whom." }
+// It's none if no tie has been chosen, or the one that was can't be made.
+fn PersonEntry.tie(self, id: Int, family: Family) -> Tie? {
+  (role, to) = (try @role, try @tied_to)
+  if family.person(to) is none or is_tied_through(family, to, id) { return none }
+  Tie { role, to }
 }
 
 pub data EventEntry {
@@ -141,14 +137,14 @@ pub fn EventEntry.of(event: Event) -> EventEntry {
 }
 
 pub fn EventEntry.read(self, id: Int, today: Day) -> Event fails Problem {
-  if unicode.trim(@title).is_empty() { refuse(:name, "Say what happened.") }
+  title = name_in_form(@title, :event)
   when = date_in(@when, :when)
   place = if @is_everywhere { "" } else { unicode.trim(@place) }
   if place.is_empty() and not @is_everywhere {
     refuse(:place, "Say where it happened, or tick that it was known everywhere.")
   }
 
-  event = Event { id, title: unicode.trim(@title), when, place }
+  event = Event { id, title, when, place }
   check_event(event, today)
   event
 }
@@ -187,8 +183,7 @@ pub fn GetTogetherEntry.of(party: GetTogether) -> GetTogetherEntry {
 
 pub fn GetTogetherEntry.read(self, id: Int, family: Family, today: Day) -> GetTogether
     fails Problem {
-  (name, place) = (unicode.trim(@name), unicode.trim(@place))
-  if name.is_empty() { refuse(:name, "Type a name.") }
+  name = name_in_form(@name, :get_together)
   when = date_in(@when, :when)
   repeat: Repeat = match @how_often {
     :once => :once
@@ -200,7 +195,7 @@ pub fn GetTogetherEntry.read(self, id: Int, family: Family, today: Day) -> GetTo
   }
 
   if @guests.size < 2 { refuse(:guests, "Pick two or more guests.") }
-  party = GetTogether { id, name, place, when, repeat, guests: @guests }
+  party = GetTogether { id, name, place: unicode.trim(@place), when, repeat, guests: @guests }
   check_get_together(party, family, today)
   party
 }

@@ -64,6 +64,14 @@ pub fn Family.person(self, id: Int) -> read Person? { @people.first_where(it => 
 pub fn Family.event(self, id: Int) -> read Event? { @events.first_where(it => it.id == id) }
 pub fn Family.is_child(self, id: Int) -> Bool { @people.first()?.id == id }
 
+// The family as it would be if this person's new details were saved.
+pub fn Family.with_changes_to(self, person: Person) -> Family {
+  Family {
+    ..self,
+    people: @people.map(other => if other.id == person.id { person } else { other }),
+  }
+}
+
 pub fn Family.new_person_id(self) -> Int { (@people.map(it => it.id).max() else 0) + 1 }
 pub fn Family.new_event_id(self) -> Int { (@events.map(it => it.id).max() else 0) + 1 }
 

@@ -1,21 +1,16 @@
 // A family as a file, to take to school or send to a relative.
 import json
 import ./calendar { Day }
-import ./checks { check_event, check_get_together, check_living, check_person }
+import ./checks { check_event, check_get_together, check_person_in_file }
 import ./family { Family, max_get_togethers, max_people }
 
 pub const max_file_size = 1_000_000
-
-// No file was saved before this. Whoever a file calls living need only have been young enough then,
-// or it would stop opening as they grew older.
-const first_saved = calendar.day_of(2027, 1, 1)
 
 pub data BadFile { reason: Text }
 
 pub fn file_text(family: Family) -> Text { json.pretty(json.encode(family)) }
 
-// A file may have been edited by hand, so it's held to the forms' rules, but for
-// `check_parenthood`.
+// A file may have been edited by hand, so it's checked much as a form is.
 pub fn read_file(text: Str, today: Day) -> Family fails BadFile {
   family = json.try_decode<Family>(text) else fail not_a_family()
   child = family.people.first() else fail not_a_family()
@@ -36,10 +31,7 @@ pub fn read_file(text: Str, today: Day) -> Family fails BadFile {
   }
 
   for person in family.people {
-    {
-      check_living(person, first_saved)
-      check_person(person, family, today)
-    } catch problem {
+    check_person_in_file(person, family, today) catch problem {
       fail mistake(person.name, problem.message)
     }
   }

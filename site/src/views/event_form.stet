@@ -1,8 +1,8 @@
 // Adding an event, or changing one.
 import widgets/dialog
-import ../rules/checks { Problem }
 import ../rules/entries { EventEntry }
 import ../rules/family { Event }
+import ../rules/problem { Problem }
 import ../state/forms
 import ../state/library
 import ../state/panel

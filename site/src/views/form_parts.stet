@@ -2,8 +2,8 @@
 import text_search
 import unicode
 import widgets/combobox
-import ../rules/checks { Field, Problem }
 import ../rules/family { Family, Person }
+import ../rules/problem { Field, Problem }
 
 pub fn id_of(field: Field) -> HtmlName {
   match field {

@@ -3,9 +3,9 @@ import text_search
 import unicode
 import widgets/combobox { MultiSelect, Option }
 import widgets/dialog
-import ../rules/checks { Problem }
 import ../rules/entries { GetTogetherEntry, HowOften }
 import ../rules/family { Family, GetTogether }
+import ../rules/problem { Problem }
 import ../state/forms
 import ../state/library
 import ./form_parts { PlaceField, ProblemNote, TextField, focus_on, id_of, option_text }

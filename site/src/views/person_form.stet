@@ -1,11 +1,12 @@
 // Adding a relative, or changing one.
 import icons { Icon }
 import widgets/dialog
-import ../rules/checks { Problem, max_moves }
+import ../rules/checks { max_moves }
 import ../rules/entries { Fate, MoveEntry, PersonEntry }
 import ../rules/family { Family, Person }
 import ../rules/kinship
 import ../rules/places { Places }
+import ../rules/problem { Problem }
 import ../rules/roles { Role }
 import ../state/forms
 import ../state/library
