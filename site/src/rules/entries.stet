@@ -1,12 +1,12 @@
-// What a form holds while it's being filled in, and how that becomes a person, an event or a
-// get-together.
+// What a form holds while it's being filled in, and how that's saved as a person, an event or a
+// get-together. A `save` is given what its form had `shown`, or none for something new.
 import unicode
 import ./calendar { Day, Span }
 import ./checks {
   check_event, check_get_together, check_one_offs_in_form, check_person_in_form, name_in_form,
 }
 import ./dates { When, read_date }
-import ./family { Death, Event, Family, GetTogether, Move, Person, Repeat, Tie }
+import ./family { Clash, Death, Event, Family, GetTogether, Move, Person, Repeat, Tie }
 import ./kinship { is_tied_through }
 import ./parents { has_possible_ties }
 import ./problem { Field, Problem, refuse }
@@ -68,6 +68,16 @@ pub fn PersonEntry.tidy(edit self) {
   }
 
   @moves = placed.map(((_, move)) => move)
+}
+
+// Returns the person's id.
+pub fn PersonEntry.save(self, shown: Person?, edit family: Family, today: Day) -> Int
+    fails Problem | Clash {
+  claim if succeeds { family.people.has(@read(result, old family, today)) }
+
+  id = shown?.id else family.new_person_id()
+  family.put_person(shown, @read(id, family, today))
+  id
 }
 
 pub fn PersonEntry.read(self, id: Int, family: Family, today: Day) -> Person fails Problem {
@@ -136,7 +146,17 @@ pub fn EventEntry.of(event: Event) -> EventEntry {
   }
 }
 
-pub fn EventEntry.read(self, id: Int, today: Day) -> Event fails Problem {
+// Returns the event's id.
+pub fn EventEntry.save(self, shown: Event?, edit family: Family, today: Day) -> Int
+    fails Problem | Clash {
+  claim if succeeds { family.events.has(@read(result, today)) }
+
+  id = shown?.id else family.new_event_id()
+  family.put_event(shown, @read(id, today))
+  id
+}
+
+fn EventEntry.read(self, id: Int, today: Day) -> Event fails Problem {
   title = name_in_form(@title, :event)
   when = date_in(@when, :when)
   place = if @is_everywhere { "" } else { unicode.trim(@place) }
@@ -181,8 +201,26 @@ pub fn GetTogetherEntry.of(party: GetTogether) -> GetTogetherEntry {
   }
 }
 
-pub fn GetTogetherEntry.read(self, id: Int, family: Family, today: Day) -> GetTogether
-    fails Problem {
+// `offered` is the family that the guests were picked from.
+pub fn GetTogetherEntry.save(
+  self,
+  shown: GetTogether?,
+  offered: Family,
+  edit family: Family,
+  today: Day,
+) fails Problem | Clash {
+  claim if succeeds {
+    family.get_togethers.has(
+      @read(shown?.id else old family.new_get_together_id(), old family, today)
+    )
+  }
+
+  family.check_same_guests(offered, @guests)
+  id = shown?.id else family.new_get_together_id()
+  family.put_get_together(shown, @read(id, family, today))
+}
+
+fn GetTogetherEntry.read(self, id: Int, family: Family, today: Day) -> GetTogether fails Problem {
   name = name_in_form(@name, :get_together)
   when = date_in(@when, :when)
   repeat: Repeat = match @how_often {

@@ -83,50 +83,36 @@ pub fn Family.new_get_together_id(self) -> Int {
 // else. So a change says what its form had `shown`, and is refused unless that's still there.
 pub table Clash | message: Str {
   out_of_date   | "This was changed or removed after you opened it. Press Cancel, and look again."
+  guest_changed | "A guest was changed or removed after you opened this. Press Cancel, and look again."
   full          | "There’s no room for anyone else in this family."
   too_many      | "There’s no room for another get-together in this family."
   started       | "Your family has been started in another tab. Press Cancel, and then My family."
 }
 
-// Replaces the person who was shown, or adds one if nobody was. It returns the id that they get.
-pub fn Family.put_person(edit self, shown: Person?, person: Person) -> Int fails Clash {
+// Replaces the person who was shown, or adds one if nobody was.
+pub fn Family.put_person(edit self, shown: Person?, person: Person) fails Clash {
   claim every other in old @people { other == shown or @people.has(other) }
   claim @people.size <= max(old @people.size, max_people)
-  claim if succeeds { @people.has(Person { ..person, id: result }) }
+  claim if succeeds { @people.has(person) }
   claim succeeds
     == if shown is some(before) { old @people.has(before) } else { old @people.size < max_people }
 
-  id = shown?.id else @new_person_id()
-  match shown {
-    some(before) => @people[position_of(before, @people)] = Person { ..person, id }
-    none if @people.size >= max_people => fail Clash.full
-    none => @people.push(Person { ..person, id })
-  }
-
-  id
+  if shown is none and @people.size >= max_people { fail Clash.full }
+  put(edit @people, shown, person)
 }
 
-pub fn Family.put_event(edit self, shown: Event?, event: Event) -> Int fails Clash {
+pub fn Family.put_event(edit self, shown: Event?, event: Event) fails Clash {
   claim every other in old @events { other == shown or @events.has(other) }
-  claim if succeeds { @events.has(Event { ..event, id: result }) }
+  claim if succeeds { @events.has(event) }
   claim fails == (shown is some(before) and not old @events.has(before))
 
-  id = shown?.id else @new_event_id()
-  match shown {
-    some(before) => @events[position_of(before, @events)] = Event { ..event, id }
-    none => @events.push(Event { ..event, id })
-  }
-
-  id
+  put(edit @events, shown, event)
 }
 
 pub fn Family.put_get_together(edit self, shown: GetTogether?, party: GetTogether) fails Clash {
   claim every other in old @get_togethers { other == shown or @get_togethers.has(other) }
   claim @get_togethers.size <= max(old @get_togethers.size, max_get_togethers)
-  claim if succeeds {
-    @get_togethers.has(GetTogether { ..party, id: shown?.id else old @new_get_together_id() })
-  }
-
+  claim if succeeds { @get_togethers.has(party) }
   claim succeeds
     == if shown is some(before) {
       old @get_togethers.has(before)
@@ -134,12 +120,13 @@ pub fn Family.put_get_together(edit self, shown: GetTogether?, party: GetTogethe
       old @get_togethers.size < max_get_togethers
     }
 
-  saved = GetTogether { ..party, id: shown?.id else @new_get_together_id() }
-  match shown {
-    some(before) => @get_togethers[position_of(before, @get_togethers)] = saved
-    none if @get_togethers.size >= max_get_togethers => fail Clash.too_many
-    none => @get_togethers.push(saved)
-  }
+  if shown is none and @get_togethers.size >= max_get_togethers { fail Clash.too_many }
+  put(edit @get_togethers, shown, party)
+}
+
+// `offered` is the family that a form picked these guests from.
+pub fn Family.check_same_guests(self, offered: Family, guests: [Int]) fails Clash {
+  if guests.any(id => offered.person(id) != @person(id)) { fail Clash.guest_changed }
 }
 
 // Those who were tied to the person stay, with no tie. The child can't be removed.
@@ -169,6 +156,13 @@ pub fn Family.remove_event(edit self, shown: Event) fails Clash {
 
 pub fn Family.remove_get_together(edit self, shown: GetTogether) fails Clash {
   _ = @get_togethers.remove(position_of(shown, @get_togethers))
+}
+
+fn put<T: Equal + Copy + Owned>(edit saved: List<T>, shown: T?, changed: T) fails Clash {
+  match shown {
+    some(before) => saved[position_of(before, saved)] = changed
+    none => saved.push(changed)
+  }
 }
 
 fn position_of<T: Equal>(shown: T, saved: [T]) -> Size fails Clash {

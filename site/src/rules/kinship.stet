@@ -28,6 +28,14 @@ pub fn is_tied_through(family: Family, id: Int, other: Int) -> Bool {
   false
 }
 
+// Those whom this person can be tied to. Anyone who is tied through them would cut both off from
+// the child. A file may have left a tie to an id that nobody has, so that can be so of someone new
+// too.
+pub fn possible_ties(family: Family, id: Int?) -> List<Person> {
+  own = id else family.new_person_id()
+  family.people.filter(other => not is_tied_through(family, other.id, own))
+}
+
 // Spells a path out, as in "mother’s father’s sister".
 pub fn path_text(path: [Role]) -> Text { path.map(role => Text(role.name)).join("’s ") }
 

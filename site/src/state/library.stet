@@ -6,8 +6,10 @@ import time
 import widgets/toasts
 import ../rules/album { Album }
 import ../rules/calendar { Day }
+import ../rules/entries { EventEntry, GetTogetherEntry, PersonEntry }
 import ../rules/family { Clash, Event, Family, GetTogether, Person }
 import ../rules/invented { famous_events, invented_family }
+import ../rules/problem { Problem }
 
 // `invented` is none until someone changes the invented family.
 data Shelf { own: Family = Family {}, invented: Family? = none }
@@ -45,67 +47,74 @@ task warn_of_damage {
 
 pub fn open_own(is_own: Bool) { @wants_own = is_own }
 
-pub fn start_own(child: Person) fails Clash {
-  @shelf.change(it => {
+pub fn start_own(child: PersonEntry) fails Problem | Clash {
+  var own = Family { events: famous_events }
+  _ = child.save(none, edit own, @today)
+  change(it => {
     if not it.own.people.is_empty() { fail Clash.started }
-    it.own = Family { people: [child], events: famous_events }
+    it.own = own
   })
 
-  offer_undo.stop()
   @wants_own = true
 }
 
-// `shown` is who the form was opened on, or none for someone new. This returns their id.
-pub fn save_person(shown: Person?, person: Person) -> Int fails Clash {
-  is_own = @is_own_open
-  id = @shelf.change(it => it.open(is_own).put_person(shown, person))
-  offer_undo.stop()
-  id
+pub fn save_person(shown: Person?, entry: PersonEntry) -> Int fails Problem | Clash {
+  save((family, day) => entry.save(shown, edit family, day))
+}
+
+pub fn save_event(shown: Event?, entry: EventEntry) -> Int fails Problem | Clash {
+  save((family, day) => entry.save(shown, edit family, day))
+}
+
+pub fn save_get_together(shown: GetTogether?, offered: Family, entry: GetTogetherEntry)
+    fails Problem | Clash {
+  save((family, day) => entry.save(shown, offered, edit family, day))
 }
 
 pub fn remove_person(shown: Person) fails Clash {
-  (before, is_own) = (copy @shelf.value, @is_own_open)
-  @shelf.change(it => it.open(is_own).remove_person(shown))
-  offer_undo("Removed {shown.name}.", before)
-}
-
-pub fn save_event(shown: Event?, event: Event) -> Int fails Clash {
-  is_own = @is_own_open
-  id = @shelf.change(it => it.open(is_own).put_event(shown, event))
-  offer_undo.stop()
-  id
+  remove(shown.name, it => it.remove_person(shown))
 }
 
 pub fn remove_event(shown: Event) fails Clash {
-  (before, is_own) = (copy @shelf.value, @is_own_open)
-  @shelf.change(it => it.open(is_own).remove_event(shown))
-  offer_undo("Removed “{shown.title}”.", before)
-}
-
-pub fn save_get_together(shown: GetTogether?, party: GetTogether) fails Clash {
-  is_own = @is_own_open
-  @shelf.change(it => it.open(is_own).put_get_together(shown, party))
-  offer_undo.stop()
+  remove("“{shown.title}”", it => it.remove_event(shown))
 }
 
 pub fn remove_get_together(shown: GetTogether) fails Clash {
-  (before, is_own) = (copy @shelf.value, @is_own_open)
-  @shelf.change(it => it.open(is_own).remove_get_together(shown))
-  offer_undo("Removed “{shown.name}”.", before)
+  remove("“{shown.name}”", it => it.remove_get_together(shown))
 }
 
 pub fn replace_own(own: Family, message: Str) {
-  before = copy @shelf.value
-  @shelf.change(it => it.own = own)
+  change_with_undo(message, it => it.own = own)
   @wants_own = true
   @times_replaced += 1
-  offer_undo(message, before)
 }
 
 pub fn restore_invented() {
+  change_with_undo("The invented family is back as it was.", it => it.invented = none)
+}
+
+// `put` is given the open family, as it was last saved by any tab, and today.
+fn save<R: Owned, E>(put: pure fn(edit Family, Day) -> R fails E) -> R fails E {
+  (is_own, day) = (@is_own_open, @today)
+  change(it => put(edit it.open(is_own), day))
+}
+
+fn remove(name: Str, take_out: pure fn(edit Family) fails Clash) fails Clash {
+  is_own = @is_own_open
+  change_with_undo("Removed {name}.", it => take_out(edit it.open(is_own)))
+}
+
+fn change_with_undo<E>(message: Str, make: pure fn(edit Shelf) fails E) fails E {
   before = copy @shelf.value
-  @shelf.change(it => it.invented = none)
-  offer_undo("The invented family is back as it was.", before)
+  change(make)
+  offer_undo(message, before)
+}
+
+// Every change comes through here. It ends any offer of an Undo, which would take it back too.
+fn change<R: Owned, E>(make: pure fn(edit Shelf) -> R fails E) -> R fails E {
+  made = @shelf.change(make)
+  offer_undo.stop()
+  made
 }
 
 fn Shelf.open(edit self, is_own: Bool) -> edit Family {
@@ -114,7 +123,6 @@ fn Shelf.open(edit self, is_own: Bool) -> edit Family {
   @invented else panic("it has just been set")
 }
 
-// Any later change stops this, since Undo would take that back too.
 action offer_undo(message: Text, before: Shelf) {
   restart if running
 

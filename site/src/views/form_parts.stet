@@ -1,4 +1,4 @@
-// The pieces that the forms share.
+// The fields that the forms share.
 import text_search
 import unicode
 import widgets/combobox
@@ -19,11 +19,6 @@ pub fn id_of(field: Field) -> HtmlName {
     :last_year => "field-last-year"
     :guests => "field-guests"
   }
-}
-
-// Moves the focus to the field that has to be put right, if there is one.
-pub fn focus_on(problem: Problem) {
-  if problem.field is some(field) { Window.focus(id_of(field)) }
 }
 
 // Names run in families, so two people who share one are told apart by their births.
@@ -65,8 +60,4 @@ pub view PlaceField(label: Str, field: Field, edit text: Text, places: [Text], p
       view row(place) { {place} }
     </combobox.Combobox>
   </div>
-}
-
-pub view ProblemNote(problem: Problem?) {
-  if problem is some(found) { <p class="alert danger" role="alert">{found.message}</p> }
 }

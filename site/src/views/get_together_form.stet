@@ -2,98 +2,59 @@
 import text_search
 import unicode
 import widgets/combobox { MultiSelect, Option }
-import widgets/dialog
 import ../rules/entries { GetTogetherEntry, HowOften }
 import ../rules/family { Family, GetTogether }
 import ../rules/problem { Problem }
-import ../state/forms
 import ../state/library
-import ./form_parts { PlaceField, ProblemNote, TextField, focus_on, id_of, option_text }
+import ./entry_form { EntryForm, form_status }
+import ./form_parts { PlaceField, TextField, id_of, option_text }
 
 pub view GetTogetherForm(id: Int?) {
   var shown: GetTogether? = library.family.get_togethers.first_where(it => it.id == id)
   var entry = @shown.map(GetTogetherEntry.of) else GetTogetherEntry {}
-  var problem: Problem? = none
+  live status = form_status()
 
   // An Undo or another tab can give a guest's id to someone else while this is open.
   var offered = copy library.family
 
   live title = if id is none { "Add a get-together" } else { "Change this get-together" }
 
-  fn save() {
-    if @entry.guests.any(guest => @offered.person(guest) != library.family.person(guest)) {
-      @problem = Problem {
-        message: "A guest was changed or removed after you opened this. Press Cancel, and look again.",
-      }
-
-      return
-    }
-
-    own_id = id else library.family.new_get_together_id()
-    party = @entry.read(own_id, library.family, library.today) catch found {
-      focus_on(found)
-      @problem = found
-      return
-    }
-
-    library.save_get_together(@shown, party) catch clash {
-      @problem = Problem { message: clash.message }
-      return
-    }
-
-    forms.close()
-  }
-
-  fn remove(party: GetTogether) {
-    library.remove_get_together(party) catch clash {
-      @problem = Problem { message: clash.message }
-      return
-    }
-
-    forms.close()
-  }
-
-  <dialog.AlertDialog class="entry" role="dialog" aria-label={@title} on.close={forms.close()}>
-    <form on.submit={save()} on.input={@problem = none}>
-      <h2>{@title}</h2>
-      <TextField
-        label="Name"
-        field={:name}
-        text={edit @entry.name}
-        problem={@problem}
-        placeholder="A wedding, a visit, Christmas…"
-        autofocus
+  <EntryForm
+    title={@title}
+    status={@status}
+    removable={@shown}
+    on.save={@status.submit(() => library.save_get_together(@shown, @offered, @entry))}
+    on.remove={@status.submit(() => library.remove_get_together(value))}
+  >
+    <TextField
+      label="Name"
+      field={:name}
+      text={edit @entry.name}
+      problem={@status.problem}
+      placeholder="A wedding, a visit, Christmas…"
+      autofocus
+    />
+    <GuestField family={@offered} guests={edit @entry.guests} status={@status}/>
+    <div class="pair">
+      <PlaceField
+        label="Where"
+        field={:place}
+        text={edit @entry.place}
+        places={library.album.lives.places.names()}
+        problem={@status.problem}
       />
-      <GuestField family={@offered} guests={edit @entry.guests} problem={edit @problem}/>
-      <div class="pair">
-        <PlaceField
-          label="Where"
-          field={:place}
-          text={edit @entry.place}
-          places={library.album.lives.places.names()}
-          problem={@problem}
-        />
-        <label>
-          "How often"
-          <select value={edit @entry.how_often}>
-            for choice in HowOften.all { <option value={choice.name}>{choice.label}</option> }
-          </select>
-        </label>
-      </div>
-      <DateFields entry={edit @entry} problem={@problem}/>
-      <ProblemNote problem={@problem}/>
-      <footer>
-        if @shown is some(saved) {
-          <button type="button" class="ghost danger" on.click={remove(saved)}>"Remove"</button>
-        }
-        <button type="button" on.click={forms.close()}>"Cancel"</button>
-        <button class="primary">"Save"</button>
-      </footer>
-    </form>
-  </dialog.AlertDialog>
+      <label>
+        "How often"
+        <select value={edit @entry.how_often}>
+          for choice in HowOften.all { <option value={choice.name}>{choice.label}</option> }
+        </select>
+      </label>
+    </div>
+    <DateFields entry={edit @entry} problem={@status.problem}/>
+  </EntryForm>
 }
 
-view GuestField(family: Family, edit guests: List<Int>, edit problem: Problem?) {
+view GuestField(family: Family, edit guests: List<Int>, status: form_status) {
   var typed = ""
 
   live everyone =
@@ -104,7 +65,7 @@ view GuestField(family: Family, edit guests: List<Int>, edit problem: Problem?) 
 
   fn choose(options: [Option]) {
     @guests = options.filter_map(it => it.value.to_int())
-    @problem = none
+    status.clear()
   }
 
   <div class="guest-field">
@@ -112,7 +73,7 @@ view GuestField(family: Family, edit guests: List<Int>, edit problem: Problem?) 
     <MultiSelect
       id={id_of(:guests)}
       placeholder="Pick from the family"
-      aria-invalid={@problem?.field == :guests}
+      aria-invalid={status.problem?.field == :guests}
       chosen={@chosen}
       options={@matches}
       no_options="Nobody else here has that name."

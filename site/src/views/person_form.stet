@@ -1,6 +1,5 @@
 // Adding a relative, or changing one.
 import icons { Icon }
-import widgets/dialog
 import ../rules/checks { max_moves }
 import ../rules/entries { Fate, MoveEntry, PersonEntry }
 import ../rules/family { Family, Person }
@@ -8,90 +7,68 @@ import ../rules/kinship
 import ../rules/places { Places }
 import ../rules/problem { Problem }
 import ../rules/roles { Role }
-import ../state/forms
 import ../state/library
 import ../state/viewing
-import ./form_parts { PlaceField, ProblemNote, TextField, focus_on, id_of, option_text }
+import ./entry_form { EntryForm, form_status }
+import ./form_parts { PlaceField, TextField, id_of, option_text }
 
 // With an empty family, this asks the child about herself.
 pub view PersonForm(family: Family, id: Int?) {
   var shown: Person? = if id is some(saved) { family.person(saved) } else { none }
   var entry = @shown.map(PersonEntry.of) else PersonEntry { tied_to: family.people.first()?.id }
-  var problem: Problem? = none
+  live status = form_status()
 
-  live own_id = id else family.new_person_id()
-  live is_child = family.people.is_empty() or family.is_child(@own_id)
+  live is_child = family.people.is_empty() or (id is some(saved) and family.is_child(saved))
   live title = title_for(family, id)
   live places = Places.of(family).names()
 
   fn save() {
     @entry.tidy()
-    person = @entry.read(@own_id, family, library.today) catch found {
-      focus_on(found)
-      @problem = found
-      return
-    }
-
-    store(person) catch clash {
-      @problem = Problem { message: clash.message }
-      return
-    }
-
-    forms.close()
+    if family.people.is_empty() { return library.start_own(@entry) }
+    viewing.show_life(library.save_person(@shown, @entry))
   }
 
-  fn store(person: Person) {
-    if family.people.is_empty() { return library.start_own(person) }
-    viewing.show_life(library.save_person(@shown, person))
-  }
-
-  fn remove(person: Person) {
-    library.remove_person(person) catch clash {
-      @problem = Problem { message: clash.message }
-      return
+  <EntryForm
+    title={@title}
+    status={@status}
+    removable={if @is_child { none } else { @shown }}
+    on.save={@status.submit(() => save())}
+    on.remove={@status.submit(() => library.remove_person(value))}
+  >
+    <TextField
+      label="Name"
+      field={:name}
+      text={edit @entry.name}
+      problem={@status.problem}
+      autofocus
+    />
+    if not @is_child {
+      <TieFields entry={edit @entry} family={family} id={id} problem={@status.problem}/>
     }
-
-    forms.close()
-  }
-
-  <dialog.AlertDialog class="entry" role="dialog" aria-label={@title} on.close={forms.close()}>
-    <form on.submit={save()} on.input={@problem = none}>
-      <h2>{@title}</h2>
-      <TextField label="Name" field={:name} text={edit @entry.name} problem={@problem} autofocus/>
-      if not @is_child {
-        <TieFields entry={edit @entry} family={family} id={@own_id} problem={@problem}/>
-      }
-      <div class="pair">
-        <TextField
-          label="Born"
-          field={:born}
-          text={edit @entry.born}
-          problem={@problem}
-          placeholder={if @is_child { "14 March 2016" } else { "1931" }}
-        />
-        <PlaceField
-          label="Birthplace"
-          field={:birthplace}
-          text={edit @entry.birthplace}
-          places={@places}
-          problem={@problem}
-        />
-      </div>
-      <p class="hint">
-        "A year is enough. If you’re guessing, write “about 1931”. People can only meet if you say where they lived."
-      </p>
-      <MoveFields moves={edit @entry.moves} places={@places} problem={@problem}/>
-      if not @is_child { <DeathFields entry={edit @entry} problem={@problem}/> }
-      <ProblemNote problem={@problem}/>
-      <footer>
-        if @shown is some(saved) and not @is_child {
-          <button type="button" class="ghost danger" on.click={remove(saved)}>"Remove"</button>
-        }
-        <button type="button" on.click={forms.close()}>"Cancel"</button>
-        <button class="primary">"Save"</button>
-      </footer>
-    </form>
-  </dialog.AlertDialog>
+    <div class="pair">
+      <TextField
+        label="Born"
+        field={:born}
+        text={edit @entry.born}
+        problem={@status.problem}
+        placeholder={if @is_child { "14 March 2016" } else { "1931" }}
+      />
+      <PlaceField
+        label="Birthplace"
+        field={:birthplace}
+        text={edit @entry.birthplace}
+        places={@places}
+        problem={@status.problem}
+      />
+    </div>
+    <p class="hint">
+      "A year is enough. If you’re guessing, write “about 1931”. People can only meet if you say where they lived."
+    </p>
+    <MoveFields moves={edit @entry.moves} places={@places} problem={@status.problem}/>
+    if not @is_child {
+      <DeathFields entry={edit @entry} problem={@status.problem}/>
+    }
+  </EntryForm>
 }
 
 fn title_for(family: Family, id: Int?) -> Text {
@@ -100,9 +77,8 @@ fn title_for(family: Family, id: Int?) -> Text {
   if library.is_own_open { "Add to your family" } else { "Add to the invented family" }
 }
 
-view TieFields(edit entry: PersonEntry, family: Family, id: Int, problem: Problem?) {
-  // Tying someone to a person who is tied through them would cut both off from the child.
-  live others = family.people.filter(other => not kinship.is_tied_through(family, other.id, id))
+view TieFields(edit entry: PersonEntry, family: Family, id: Int?, problem: Problem?) {
+  live others = kinship.possible_ties(family, id)
 
   <div class="pair">
     <label>
