@@ -32,6 +32,12 @@ pub fn check_parents_in_form(person: Person, family: Family, today: Day) fails P
 
 // Each parent and child who are tied straight to each other, where this person is one of the two.
 fn parents_and_children(person: Person, family: Family) -> List<(Person, Person)> {
+  claim every other in family.people {
+    other.id == person.id
+      or ((if is_parent_of(person, other) { result.has((person, other)) })
+        and if is_parent_of(other, person) { result.has((other, person)) })
+  }
+
   var pairs = List<(Person, Person)>()
   for other in family.people {
     if other.id == person.id { continue }
