@@ -284,7 +284,7 @@ Three limits apply to everything below.
   calendar. The thread starts on a day when the witness could have seen the event (`likely_days`).
 - **On each of a link's certain days both people were alive, there and old enough,** and so they were
   at each sure time of a get-together, whichever day it was. Those days start no earlier than the link
-  before it, or for the first link, the event's last possible day.
+  before it, or for the first link, the event's last possible day (`readings_surround_the_truth`).
 - **Whoever is named as the last to know a lost story could really have known it,** and has only died
   if no living relative could know it. That they could have known it latest is only tested.
 - **The search always ends,** though not always soon.

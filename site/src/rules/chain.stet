@@ -1,7 +1,7 @@
 // The chain that the page shows: as short as can be, and as sure as we can make it at that length.
 import ./calendar { Day, Span, is_real }
 import ./doubts { Doubt, surely_witnessed, witness_doubts }
-import ./handover { Occasion, Puzzle, Stay, Step, are_whole_lives, find_clash }
+import ./handover { Occasion, Puzzle, Step, find_clash }
 import ./life { Ages }
 import ./links {
   Link, are_links_of, end_on_real_days, is_certain_trail, is_plainly_sure, leave_time, links_of,
@@ -11,6 +11,7 @@ import ./real_chains {
   sure_links_make_a_sure_chain, works,
 }
 import ./search { fewest_tellers, first_chance }
+import ./stays { Stay, are_whole_lives, surely_meet }
 import ./sure_chains { sure_chains_are_certain }
 import ./witness { are_witness_ages, could_witness, witness_ages }
 import ./worlds

@@ -1,7 +1,8 @@
 // Says which vague dates a link in a chain is relying on.
 import ./calendar { Span, last_day, year_length }
 import ./get_togethers { Gathering }
-import ./handover { Puzzle, Stay }
+import ./handover { Puzzle }
+import ./stays { Stay }
 
 // What has to have gone the right way, and for which person.
 pub type Doubt =

@@ -1,7 +1,8 @@
 // Chains that go through get-togethers, against the model that tries every world.
 import ./calendar { year_length }
 import ./chain { Chain, find_chain }
-import ./handover { Puzzle, Reading }
+import ./handover { Puzzle }
+import ./stays { Reading }
 import ./party_model { Holder, Saga, World, random_saga, venue_of }
 import ./story { likely_days }
 

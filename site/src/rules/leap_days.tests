@@ -5,7 +5,7 @@ import ../helpers { today }
 import ./calendar { Day, day_of, month_length, month_of, year_of }
 import ./dates { When }
 import ./family { Death, Event, Family, Move, Person, Tie }
-import ./handover { MemoryAge }
+import ./stays { MemoryAge }
 import ./lives { Lives }
 import ./meetings { meetings_of }
 import ./story { Story, likely_days }

@@ -1,12 +1,12 @@
 // Everyone whom one person could have met, whatever the story.
 import ./calendar { Day, Span, span_between }
 import ./get_togethers { Gathering }
-import ./handover {
-  MemoryAge, Reading, Stay, Truth, always_meet, both_alive_until, both_old_enough, really_met,
-  surely_meet,
-}
 import ./life { Life }
 import ./lives { Lives }
+import ./stays {
+  MemoryAge, Reading, Stay, Truth, always_meet, both_alive_until, both_old_enough, really_met,
+  stays_of, sure_meetings_always_happen, surely_meet,
+}
 
 // Years in one place, when both were old enough to remember. They're a guess if the vague dates
 // could have kept the two apart. If some days hold however the dates fall, only those are given.
@@ -34,7 +34,7 @@ pub fn all_meetings_of(person: Size, lives: Lives, memory_age: MemoryAge) -> Lis
 
 fn guests_met_by(person: Size, lives: Lives, memory_age: MemoryAge) -> List<Meeting> {
   // Only a birth and a death matter here, so one stay does for each person.
-  people = handover.stays_of(lives.lives).filter(stay => stay.home == 0)
+  people = stays_of(lives.lives).filter(stay => stay.home == 0)
   own = people.first_where(stay => stay.person == person) else return []
   var meetings = List<Meeting>()
   for at, gathering in lives.gatherings {
@@ -117,7 +117,7 @@ spec fn could_talk(
 
 // Those where both lived. The earliest come first.
 pub fn meetings_of(person: Size, lives: [Life], memory_age: MemoryAge) -> List<Meeting> {
-  spec all = handover.stays_of(lives)
+  spec all = stays_of(lives)
   claim every meeting in result {
     any own in all {
       any other in all {
@@ -136,7 +136,7 @@ pub fn meetings_of(person: Size, lives: [Life], memory_age: MemoryAge) -> List<M
 
   claim every at in 1..result.size { result[at - 1].years.first <= result[at].years.first }
 
-  stays = handover.stays_of(lives)
+  stays = stays_of(lives)
   var meetings = List<Meeting>()
   for own in stays {
     if own.person != person { continue }
@@ -189,7 +189,7 @@ fn meeting_of(own: Stay, other: Stay, memory_age: MemoryAge) -> Meeting? {
   claim (result is not none) == could_meet(own, other, memory_age)
   claim if result is some(meeting) { tells_of(meeting, own, other, memory_age) }
 
-  proof handover.sure_meetings_always_happen(own, other, memory_age)
+  proof sure_meetings_always_happen(own, other, memory_age)
   prove own.allows(longest(own)) and other.allows(longest(other))
   if other.place != own.place or own.place is none or other.person == own.person { return none }
   possible = try shared_days(own, other, :hopeful, memory_age)

@@ -2,7 +2,8 @@
 // readings: it tries every real life that each person could have had, a year at a time.
 import random
 import ./calendar { Span, year_length }
-import ./handover { News, Puzzle, Reading }
+import ./handover { News, Puzzle }
+import ./stays { Reading, stays_of }
 import ./life { Life }
 
 pub const memory_age = 2
@@ -107,7 +108,7 @@ pub fn Sketch.life(self) -> Life {
 }
 
 pub fn Tale.puzzle(self, reading: Reading) -> Puzzle {
-  stays = handover.stays_of(@people.map(person => person.life()))
+  stays = stays_of(@people.map(person => person.life()))
   Puzzle {
     stays,
     news: News { when: @when.span(), place: @place },

@@ -2,7 +2,8 @@
 // dates together, so this one lists every whole world, with a real year for each date.
 import random
 import ./get_togethers { Gathering }
-import ./handover { Puzzle, Reading, Step }
+import ./handover { Puzzle, Step }
+import ./stays { Reading, stays_of }
 import ./lives { Lives }
 import ./model { Sketch, Tale, Vague, is_at_home, memory_age, real_years }
 import ./places { Places }
@@ -130,7 +131,7 @@ pub fn Saga.lives(self) -> Lives {
 
 pub fn Saga.puzzle(self, reading: Reading) -> Puzzle {
   Lives { lives, gatherings, .. } = @lives()
-  Puzzle { ..@tale.puzzle(reading), stays: handover.stays_of(lives), gatherings }
+  Puzzle { ..@tale.puzzle(reading), stays: stays_of(lives), gatherings }
 }
 
 // Where two people talk: in one home of each, or at a party.

@@ -1,8 +1,8 @@
 // All that a story depends on, and an answer that can't be taken for another question's.
 import ./calendar { Day }
 import ./family { Event, Family }
-import ./handover { MemoryAge }
 import ./lives { Lives }
+import ./stays { MemoryAge }
 import ./story { Story }
 
 pub data Question { family: Family, event: Event, memory_age: MemoryAge, today: Day }

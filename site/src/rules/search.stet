@@ -7,8 +7,9 @@
 // again in a home that they had already left. So each stay also keeps how soon the story could come
 // without each person on its trail, and nobody is told it before it could have come without them.
 import ./calendar { Span }
-import ./handover { Occasion, Puzzle, Stay, Step, are_whole_lives, find_clash }
+import ./handover { Occasion, Puzzle, Step, find_clash }
 import ./routes { Route }
+import ./stays { Stay, are_whole_lives }
 
 part proofs/search
 

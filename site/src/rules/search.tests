@@ -1,7 +1,7 @@
 import ./model {
   Sketch, Tale, Vague, exactly, random_tale, settler, tales_of_both_kinds, tangled_tale, traveler,
 }
-import ./handover { Reading }
+import ./stays { Reading }
 import ./calendar
 import ./party_model { random_saga }
 

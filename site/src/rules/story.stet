@@ -3,11 +3,12 @@ import ./calendar { Day, is_real, span_between }
 import ./chain { Chain, find_chain, has_true_marks, is_fair }
 import ./family { Event }
 import ./get_togethers { Gathering }
-import ./handover { MemoryAge, News, Puzzle, Stay, Step, are_stays_of, are_whole_lives }
+import ./handover { News, Puzzle, Step }
 import ./links { are_days_for, leave_time }
 import ./lives { Lives }
 import ./real_chains { never_fails }
 import ./search
+import ./stays { MemoryAge, Stay, are_stays_of, are_whole_lives, stays_of }
 import ./towns { by_town }
 
 // Why a story couldn't have got to the child. A story that's `lost` was last known in that stay.
@@ -117,7 +118,7 @@ fn puzzle_for(event: Event, lives: Lives, memory_age: MemoryAge, today: Day) -> 
 
   news = News { when: event.days(today), place }
   Puzzle {
-    stays: handover.stays_of(lives.lives),
+    stays: stays_of(lives.lives),
     news,
     listener: 0,
     memory_age,

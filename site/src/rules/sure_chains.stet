@@ -2,8 +2,9 @@
 // this.
 import ./calendar { last_day }
 import ./doubts { surely_witnessed }
-import ./handover { Puzzle, Step, surely_meet }
+import ./handover { Puzzle, Step }
 import ./real_chains { World, never_fails, real_day, saw_it, works }
+import ./stays { surely_meet }
 import ./worlds { world_where }
 
 // The same people make a certain chain, on the days that they'd need if every date were late.

@@ -1,7 +1,8 @@
 // How old the first person in a chain was when it happened.
 import ./calendar { Day, Span, age_on, year_length }
-import ./handover { Puzzle, Stay, Truth }
+import ./handover { Puzzle }
 import ./life { Ages }
+import ./stays { Stay, Truth }
 
 // `seen` has the days on which they could have been its witness.
 pub fn witness_ages(puzzle: Puzzle, stay: Stay, seen: Span) -> Ages {

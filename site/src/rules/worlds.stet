@@ -1,7 +1,8 @@
 // The worst ways that the dates could fall. Only proofs use these.
 import ./calendar { Day, Span, last_day }
-import ./handover { Puzzle, Stay, Step, Truth, surely_meet }
+import ./handover { Puzzle, Step }
 import ./real_chains { World, could_fail, is_true_to_life, works }
+import ./stays { Stay, Truth, really_met, surely_meet }
 
 pub spec fn nearest(date: Span, day: Day) -> Day { max(date.first, min(day, date.last)) }
 
@@ -53,7 +54,7 @@ pub proof fn doubtful_meetings_can_fail(puzzle: Puzzle, steps: [Step], at: Size)
     if is_too_young { leaver.born.last } else { 0 },
   )
   prove is_true_to_life(puzzle, world)
-    and not handover.really_met(
+    and not really_met(
       world.truths[steps[at].told_in],
       world.truths[steps[at].heard_in],
       puzzle.memory_age,

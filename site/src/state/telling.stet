@@ -4,8 +4,8 @@ import worker
 import ../rules/calendar { Day }
 import ../rules/chain { Chain }
 import ../rules/family { Event }
-import ../rules/handover { MemoryAge }
 import ../rules/question { Answer, Question }
+import ../rules/stays { MemoryAge }
 import ../rules/story { Story, likely_days }
 import ./library
 import ./viewing

@@ -45,7 +45,7 @@ proof fn other_links_can_fail(puzzle: Puzzle, steps: [Step], at: Size) {
 
   step = steps[at]
   (teller, listener) = (puzzle.stays[step.told_in], puzzle.stays[step.heard_in])
-  if not handover.surely_meet(teller, listener, puzzle.memory_age) {
+  if not surely_meet(teller, listener, puzzle.memory_age) {
     worlds.doubtful_meetings_can_fail(puzzle, steps, at)
   } else if at == 1 {
     leaves_first = teller.last_day(:certain) < listener.last_day(:certain)

@@ -1,24 +1,19 @@
-// Real dates that keep two people apart, for any two who don't surely meet.
+// Why being present, as a puzzle reads it, can be trusted.
 part of handover
 
-// If `a` leaves as early as can be, then `b` comes too late, or `a` is too young.
-proof fn can_be_missed(a: Stay, b: Stay, memory_age: MemoryAge) {
-  require a.is_in_order() and b.is_in_order() and not a.surely_lasts_for(b, memory_age)
-  claim any one: Truth {
-    any other: Truth {
-      a.allows(one) and b.allows(other) and not really_met(one, other, memory_age)
-    }
-  }
+// Whatever the real dates are, the certain reading never puts someone where they weren't, and the
+// hopeful one never misses someone who was there.
+//
+// No other proof calls this, but none covers it. The claims about the days of a link (`shows_step`)
+// and of a meeting (`tells_of`) are stated with `is_present`, and only this says what that means
+// for real dates. README.md's words on a link's certain days rest on it.
+pub proof fn readings_surround_the_truth(puzzle: Puzzle, stay: Stay, truth: Truth, day: Day) {
+  require stay.born.has(truth.born) and stay.died.has(truth.died)
+  require stay.arrived.has(truth.arrived) and stay.left.has(truth.left)
 
-  is_too_young = a.old_enough_from(:certain, memory_age) > a.last_day(:certain)
-  born = if is_too_young { a.born.last } else { a.born.first }
-  early = Truth {
-    born,
-    arrived: max(born, a.arrived.first),
-    left: max(born, a.left.first),
-    died: a.died.last,
-  }
-
-  late = Truth { born: b.born.last, arrived: b.arrived.last, left: b.left.last, died: b.died.last }
-  prove a.allows(early) and b.allows(late) and not really_met(early, late, memory_age)
+  spec was_there = truth.born <= day <= truth.died
+    and truth.arrived <= day <= truth.left
+    and calendar.age_on(day, truth.born) >= puzzle.memory_age
+  claim if puzzle.reading == :certain and puzzle.is_present(stay, day) { was_there }
+  claim if puzzle.reading == :hopeful and was_there { puzzle.is_present(stay, day) }
 }
