@@ -275,7 +275,7 @@ Three limits apply to everything below.
   it twice. At a get-together it passes only between two guests, on a day when it could have been
   held, and never needs one time of it to have been on two days.
 - **The page allows a chain just when it could really have happened,** with one real life for each
-  person, and one real day for each time of a get-together (possible_chains.stet).
+  person, and one real day for each time of a get-together (proofs/possible_chains.stet).
 - **No such chain is shorter,** counting get-togethers, and if there's any, one is found.
 - **A handover could have happened on any day of the stretch that's drawn for it,** or at a
   get-together, on any of those when it could have been held. The stretch leaves time for the next
@@ -375,8 +375,8 @@ looked at.
 ## The code
 
 site/src/rules has no vars or views. site/src/state has what the page remembers, and site/src/views
-draws it. What the claims mean by real dates is in rules/real_chains.stet. That file, worlds.stet,
-sure_chains.stet, possible_chains.stet and rules/proofs have only proofs.
+draws it. Every lemma is in rules/proofs, where nothing runs. What the claims mean by real dates
+is in rules/proofs/real_chains.stet.
 
 It uses Stet's look, dialogs, tabs, menus, toasts, tooltips, combobox, MultiSelect, icons, uploads,
 data table, gestures and zoom buttons. It leaves out `Zoomable`, which scales a picture both ways

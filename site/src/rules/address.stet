@@ -1,6 +1,8 @@
 // A place as it's typed: a town, and then perhaps its county and its country, each after a comma.
 import ./regions { Region, key_of }
 
+part proofs/address
+
 pub data Address { town: Text, region: Region = Region {} }
 
 pub fn Address.of(name: Str) -> Address {
@@ -66,29 +68,6 @@ pub fn Address.fits(self, other: Address) -> Bool {
   @town == other.town
     and agree(@region.counties, other.region.counties)
     and agree(@region.countries, other.region.countries)
-}
-
-// Towns that end in two different countries are two towns, whatever is typed in between.
-pub proof fn countries_keep_towns_apart(a: Str, b: Str) {
-  require town_in(a) != "" and town_in(b) != ""
-
-  spec (here, there) = (countries_of(a), countries_of(b))
-  claim if Address.of(a).fits(Address.of(b)) {
-    here.is_empty() or there.is_empty() or any country in here { there.has(country) }
-  }
-
-  (one, other) = (Address.of(a).region.countries, Address.of(b).region.countries)
-  if Address.of(a).fits(Address.of(b)) and not here.is_empty() and not there.is_empty() {
-    shared = if is_within(one, other) { one[0] } else { other[0] }
-    prove one.has(shared) and other.has(shared)
-    prove here.has(shared) and there.has(shared)
-  }
-}
-
-// The countries that a place's last part could mean, if the page knows it.
-spec fn countries_of(name: Str) -> [Text] {
-  last = ending_of(name).last() else return []
-  Region.named(last).countries
 }
 
 fn agree(a: [Text], b: [Text]) -> Bool { is_within(a, b) or is_within(b, a) }

@@ -1,6 +1,8 @@
 // Days as numbers, and stretches of them.
 import time
 
+part proofs/calendar
+
 // Every month is given 31 numbers, and a short month leaves its last few unused. Days still compare
 // in the right order, and a birthday always comes exactly one `year_length` after the last.
 pub const month_length = 31
@@ -56,17 +58,6 @@ pub fn age_on(day: Day, born: Day) -> Int {
   claim result * year_length <= day - born < (result + 1) * year_length
 
   (day - born) / year_length
-}
-
-// Ages go up on birthdays, just as they do on a real calendar.
-pub proof fn ages_follow_birthdays(born: time.Date, now: time.Date) {
-  require 0 <= born.year and now.year <= 9999 and born.year <= now.year
-  require day_from(born) <= day_from(now)
-
-  spec has_had_birthday =
-    now.month > born.month or (now.month == born.month and now.day >= born.day)
-  claim age_on(day_from(now), day_from(born))
-    == now.year - born.year - (if has_had_birthday { 0 } else { 1 })
 }
 
 // The days from `first` to `last`, including both.

@@ -6,15 +6,15 @@ import ./life { Ages }
 import ./links {
   Link, are_links_of, end_on_real_days, is_certain_trail, is_plainly_sure, leave_time, links_of,
 }
-import ./real_chains {
+import ./proofs/real_chains {
   World, always_works, could_fail, is_true_to_life, never_fails, saw_it,
   sure_links_make_a_sure_chain, works,
 }
+import ./proofs/sure_chains { sure_chains_are_certain }
+import ./proofs/worlds
 import ./search { fewest_tellers, first_chance }
 import ./stays { Stay, are_whole_lives, surely_meet }
-import ./sure_chains { sure_chains_are_certain }
 import ./witness { are_witness_ages, could_witness, witness_ages }
-import ./worlds
 
 part proofs/chain
 

@@ -2,6 +2,8 @@
 import time
 import ./calendar { Span, day_of }
 
+part proofs/dates
+
 // "About 1890" stands for any day from this many years before 1890 to this many after.
 pub const about_years = 3
 
@@ -25,18 +27,6 @@ pub fn When.span(self) -> Span {
       last: calendar.last_of_month(year, month),
     }
     :day(Exact { year, month, day }) => Span.on(day_of(year, month, day))
-  }
-}
-
-// A day of the real calendar is in a date's span just when the date could mean it.
-pub proof fn spans_are_what_dates_mean(when: When, date: time.Date) {
-  require 0 <= date.year <= 9999
-  claim when.span().has(calendar.day_from(date)) == match when {
-    :about(year) => year - 3 <= date.year <= year + 3
-    :year(year) => date.year == year
-    :month(year, month) => date.year == year and date.month == month
-    :day(Exact { year, month, day }) =>
-      date.year == year and date.month == month and date.day == day
   }
 }
 

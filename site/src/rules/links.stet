@@ -3,7 +3,7 @@ import ./calendar { Day, Span, is_real, span_between }
 import ./doubts { Doubt, doubts_about, doubts_at }
 import ./get_togethers { Gathering }
 import ./handover { Occasion, Puzzle, Step }
-import ./real_chains { World, always_works, gets_to, real_day }
+import ./proofs/real_chains { World, always_works, gets_to, real_day }
 import ./stays { Reading, are_whole_lives, both_alive_until, both_old_enough, surely_meet }
 import ./times { Times }
 

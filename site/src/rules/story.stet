@@ -6,7 +6,7 @@ import ./get_togethers { Gathering }
 import ./handover { News, Puzzle, Step }
 import ./links { are_days_for, leave_time }
 import ./lives { Lives }
-import ./real_chains { never_fails }
+import ./proofs/real_chains { never_fails }
 import ./search
 import ./stays { MemoryAge, Stay, are_stays_of, are_whole_lives, stays_of }
 import ./towns { by_town }

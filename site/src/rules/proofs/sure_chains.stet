@@ -1,10 +1,9 @@
-// Why the certain reading misses no chain that works whatever the real dates are. Only proofs use
-// this.
-import ./calendar { last_day }
-import ./doubts { surely_witnessed }
-import ./handover { Puzzle, Step }
+// Why the certain reading misses no chain that works whatever the real dates are.
+import ../calendar { last_day }
+import ../doubts { surely_witnessed }
+import ../handover { Puzzle, Step }
+import ../stays { surely_meet }
 import ./real_chains { World, never_fails, real_day, saw_it, works }
-import ./stays { surely_meet }
 import ./worlds { world_where }
 
 // The same people make a certain chain, on the days that they'd need if every date were late.

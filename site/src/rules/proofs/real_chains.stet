@@ -1,8 +1,8 @@
-// What it means for a chain to work, given everyone's real dates. Only claims use this.
-import ./calendar { Day, last_day, year_length }
-import ./get_togethers { Gathering }
-import ./handover { Puzzle, Step }
-import ./stays { Truth, both_ready, really_met }
+// What it means for a chain to work, given everyone's real dates.
+import ../calendar { Day, last_day, year_length }
+import ../get_togethers { Gathering }
+import ../handover { Puzzle, Step }
+import ../stays { Truth, both_ready, really_met }
 
 // One way that all the dates could fall: the event's day, the real dates of each stay, and the real
 // day of each time that each get-together was held.

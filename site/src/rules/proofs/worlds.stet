@@ -1,8 +1,8 @@
-// The worst ways that the dates could fall. Only proofs use these.
-import ./calendar { Day, Span, last_day }
-import ./handover { Puzzle, Step }
+// The worst ways that the dates could fall.
+import ../calendar { Day, Span, last_day }
+import ../handover { Puzzle, Step }
+import ../stays { Stay, Truth, really_met, surely_meet }
 import ./real_chains { World, could_fail, is_true_to_life, works }
-import ./stays { Stay, Truth, really_met, surely_meet }
 
 pub spec fn nearest(date: Span, day: Day) -> Day { max(date.first, min(day, date.last)) }
 

@@ -1,9 +1,9 @@
 // The rule in handover.stet takes one vague date at a time. This shows that it allows just the
-// chains that could really have happened, with one real life for each person. Only proofs use this.
-import ./calendar { Day, age_on, last_day }
-import ./handover { Puzzle, Step, Occasion, have_no_clash }
+// chains that could really have happened, with one real life for each person.
+import ../calendar { Day, age_on, last_day }
+import ../handover { Puzzle, Step, Occasion, have_no_clash }
+import ../stays { Stay, Truth, are_whole_lives }
 import ./real_chains { World, is_true_to_life, saw_it }
-import ./stays { Stay, Truth, are_whole_lives }
 import ./worlds { dates_nearest }
 
 // Alive, and old enough to remember.
