@@ -1,7 +1,7 @@
 // The chain that the page shows: as short as can be, and as sure as we can make it at that length.
 import ./calendar { Day, Span, is_real }
 import ./doubts { Doubt, surely_witnessed, witness_doubts }
-import ./handover { Occasion, Puzzle, Step, find_clash }
+import ./handover { Occasion, Puzzle, Step, find_contradiction }
 import ./life { Ages }
 import ./links {
   Link, are_links_of, end_on_real_days, is_certain_trail, is_plainly_sure, leave_time, links_of,
@@ -137,7 +137,7 @@ fn with_best_homes(puzzle: Puzzle, steps: [Step]) -> Chain {
   for at in reverse 0..steps.size {
     for other in other_homes(puzzle, best.steps, at) {
       if not (puzzle.is_trail(other) and has_same_people(puzzle, other, steps)) { continue }
-      if find_clash(other) is not none { continue }
+      if find_contradiction(other) is not none { continue }
       rival = chain_of(puzzle, other)
       if rival.rank() < best.rank() { best = rival }
     }

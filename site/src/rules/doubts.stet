@@ -14,8 +14,8 @@ pub type Doubt =
 
 // Which of a stay's dates could keep it from overlapping `other` on or after `from`, when the rest
 // go by the puzzle's reading. Its arrival can't come after its own end, so those two aren't
-// compared. A date that's known exactly is never in doubt, and nor is being alive on a day `from`
-// when they were at a get-together.
+// compared. A date that's known exactly is never in doubt. `was_guest` says that they heard
+// the story at a get-together on the day `from`, so being alive then isn't in doubt either.
 pub fn doubts_about(
   puzzle: Puzzle,
   stay: Stay,

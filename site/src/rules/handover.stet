@@ -178,19 +178,19 @@ pub fn Puzzle.is_trail(self, steps: [Step]) -> Bool {
 pub fn Puzzle.hearer(self, step: Step) -> Size? { @stays.get(step.heard_in)?.person }
 
 // Two steps need the same time of a get-together to have been on different days.
-pub fn Step.clashes_with(self, other: Step) -> Bool {
+pub fn Step.contradicts(self, other: Step) -> Bool {
   @occasion is not none and @occasion == other.occasion and @day != other.day
 }
 
-pub spec fn have_no_clash(steps: [Step]) -> Bool {
+pub spec fn have_no_contradiction(steps: [Step]) -> Bool {
   every later in 0..steps.size {
-    every earlier in 0..later { not steps[earlier].clashes_with(steps[later]) }
+    every earlier in 0..later { not steps[earlier].contradicts(steps[later]) }
   }
 }
 
-// A chain is a trail that ends with the listener, and has nobody in it twice and no clash.
+// A chain is a trail that ends with the listener, and has nobody in it twice and no contradiction.
 pub spec fn Puzzle.is_chain(self, steps: [Step]) -> Bool {
-  @is_loose_chain(steps) and have_no_clash(steps)
+  @is_loose_chain(steps) and have_no_contradiction(steps)
 }
 
 pub spec fn Puzzle.is_loose_chain(self, steps: [Step]) -> Bool {
@@ -201,17 +201,17 @@ pub spec fn Puzzle.is_loose_chain(self, steps: [Step]) -> Bool {
     }
 }
 
-// Two steps that clash, if any do.
-pub fn find_clash(steps: [Step]) -> (Step, Step)? {
+// Two steps that contradict each other, if any do.
+pub fn find_contradiction(steps: [Step]) -> (Step, Step)? {
   claim if result is some((one, other)) {
-    steps.has(one) and steps.has(other) and one.clashes_with(other)
+    steps.has(one) and steps.has(other) and one.contradicts(other)
   } else {
-    have_no_clash(steps)
+    have_no_contradiction(steps)
   }
 
   for later in 0..steps.size {
     for earlier in 0..later {
-      if steps[earlier].clashes_with(steps[later]) { return (steps[earlier], steps[later]) }
+      if steps[earlier].contradicts(steps[later]) { return (steps[earlier], steps[later]) }
     }
   }
 

@@ -3,7 +3,7 @@ import ./calendar { Day, Span, is_real, span_between }
 import ./doubts { Doubt, doubts_about, doubts_at }
 import ./get_togethers { Gathering }
 import ./handover { Occasion, Puzzle, Step }
-import ./proofs/real_chains { World, always_works, gets_to, real_day }
+import ./proofs/real_chains { World, always_works, gets_to, soonest_day }
 import ./stays { Reading, are_whole_lives, both_alive_until, both_old_enough, surely_meet }
 import ./times { Times }
 
@@ -117,9 +117,9 @@ pub fn links_of(puzzle: Puzzle, steps: [Step]) -> List<Link> {
 
     links.push(
       if step.occasion is some(occasion) {
-        link_at(puzzle, steps, at, occasion, heard_by, shown_from, deadlines[at])
+        link_at_gathering(puzzle, steps, at, occasion, heard_by, shown_from, deadlines[at])
       } else {
-        link_of(puzzle, steps, at, heard_by, shown_from, deadlines[at])
+        link_at_home(puzzle, steps, at, heard_by, shown_from, deadlines[at])
       }
     )
 
@@ -194,13 +194,19 @@ pub spec fn shows_step(puzzle: Puzzle, before: Step, step: Step, link: Link) -> 
     and link.possible.first == step.day
     and (link.is_sure or link.certain is none)
     and if link.gathering is some(number) {
-      shows_step_at(puzzle, before, step, number, link)
+      shows_gathering_step(puzzle, before, step, number, link)
     } else {
       shows_home_step(puzzle, before, step, link)
     }
 }
 
-spec fn shows_step_at(puzzle: Puzzle, before: Step, step: Step, number: Size, link: Link) -> Bool {
+spec fn shows_gathering_step(
+  puzzle: Puzzle,
+  before: Step,
+  step: Step,
+  number: Size,
+  link: Link,
+) -> Bool {
   require step.told_in < puzzle.stays.size and step.heard_in < puzzle.stays.size
 
   gathering = puzzle.gatherings.get(number) else return false
@@ -249,7 +255,7 @@ spec fn shows_home_step(puzzle: Puzzle, before: Step, step: Step, link: Link) ->
     }
 }
 
-fn link_of(
+fn link_at_home(
   puzzle: Puzzle,
   steps: [Step],
   at: Size,
@@ -289,7 +295,7 @@ fn link_of(
 }
 
 // The same for a handover at a get-together, which is sure if any one of its times is.
-fn link_at(
+fn link_at_gathering(
   puzzle: Puzzle,
   steps: [Step],
   at: Size,
@@ -335,10 +341,10 @@ fn link_at(
   }
 }
 
-// The times that serve however the dates fall, if the teller had the story by `heard_by`.
-fn sure_times(puzzle: Puzzle, step: Step, gathering: Gathering, heard_by: Int) -> Span? {
+// The times that serve however the dates fall, among those that start no sooner than `from`.
+fn sure_times(puzzle: Puzzle, step: Step, gathering: Gathering, from: Int) -> Span? {
   gathering.times.whole_within(
-    max(heard_by, surely_together_from(puzzle, step)),
+    max(from, surely_together_from(puzzle, step)),
     together_until(puzzle, step, :certain),
   )
 }
@@ -355,14 +361,15 @@ fn needed_by(puzzle: Puzzle, steps: [Step], at: Size, reading: Reading) -> Int {
   puzzle.stays[steps[at].heard_in].last_day(reading)
 }
 
-fn doubts_within(puzzle: Puzzle, steps: [Step], at: Size, heard_by: Int) -> List<Doubt> {
+fn doubts_within(puzzle: Puzzle, steps: [Step], at: Size, shown_from: Int) -> List<Doubt> {
   (teller, listener) = (puzzle.stays[steps[at].told_in], puzzle.stays[steps[at].heard_in])
   soonest = steps[at - 1].day
-  heard = if puzzle.reading == :hopeful { soonest } else { heard_by }
+  heard = if puzzle.reading == :hopeful { soonest } else { shown_from }
   from = if may_move_first(puzzle, steps, at) { heard } else { 0 }
-  var doubts = doubts_about(puzzle, teller, listener, from, was_guest: at > 1)
+  was_guest = steps[at - 1].occasion is not none
+  var doubts = doubts_about(puzzle, teller, listener, from, was_guest: was_guest)
     + doubts_about(puzzle, listener, teller, heard)
-  if heard_by > max(needed_by(puzzle, steps, at, puzzle.reading), soonest) {
+  if shown_from > max(needed_by(puzzle, steps, at, puzzle.reading), soonest) {
     doubts.push(:had_heard(teller.person))
   }
 
@@ -457,8 +464,8 @@ fn waits_until(puzzle: Puzzle, steps: [Step], at: Size) -> Int {
 }
 
 // The first day that's certain for a handover at home.
-fn surely_told_by(puzzle: Puzzle, step: Step, heard_by: Int) -> Int {
-  max(max(heard_by, step.day), surely_together_from(puzzle, step))
+fn surely_told_by(puzzle: Puzzle, step: Step, shown_from: Int) -> Int {
+  max(max(shown_from, step.day), surely_together_from(puzzle, step))
 }
 
 fn surely_together_from(puzzle: Puzzle, step: Step) -> Int {

@@ -7,7 +7,7 @@
 // again in a home that they had already left. So each stay also keeps how soon the story could come
 // without each person on its trail, and nobody is told it before it could have come without them.
 import ./calendar { Span }
-import ./handover { Occasion, Puzzle, Step, find_clash }
+import ./handover { Occasion, Puzzle, Step, find_contradiction }
 import ./routes { Route }
 import ./stays { Stay, are_whole_lives }
 
@@ -38,8 +38,8 @@ pub fn fewest_tellers(puzzle: Puzzle) -> List<Step>? {
   }
 
   steps = try shortest_chain(puzzle, [], puzzle.stays.size)
-  (one, other) = find_clash(steps) else return steps
-  occasion = one.occasion else panic("only steps at a get-together clash")
+  (one, other) = find_contradiction(steps) else return steps
+  occasion = one.occasion else panic("only steps at a get-together contradict each other")
   time = puzzle.gatherings[occasion.gathering].times.spans[occasion.time]
   day = max(one.day, other.day)
   (before, after) =
@@ -207,15 +207,15 @@ pub fn reached_stays(puzzle: Puzzle) -> List<Bool> {
 }
 
 // Whether the story has got everywhere that it can within this many rounds, and the first trail to
-// each person has nobody in it twice and no clash. If so, one short pass finds the chain to any
-// listener.
+// each person has nobody in it twice and no contradiction. If so, one short pass finds the chain to
+// any listener.
 pub fn needs_no_retries(puzzle: Puzzle, rounds: Size) -> Bool {
   var routes = witness_routes(puzzle, []), earlier = Routes(), reached = Set<Size>()
   for _ in 0..rounds {
     for at, route in routes {
       is_first = not route.trail.is_empty() and reached.add(puzzle.stays[at].person)
       if is_first and repeated_stays(puzzle, route.trail) is not none { return false }
-      if is_first and find_clash(route.trail) is not none { return false }
+      if is_first and find_contradiction(route.trail) is not none { return false }
     }
 
     next = spread(puzzle, [], routes, earlier)

@@ -103,7 +103,7 @@ test "if a puzzle is said to need no retries, the first trail to each person is 
 
 test "with get-togethers, the search agrees with trying every world, with guesses and without" {
   set_time_limit(120s)
-  var lengths = Set<Int>(), gathered_count = 0, clash_count = 0
+  var lengths = Set<Int>(), gathered_count = 0, contradiction_count = 0
   for seed in 0..6000 {
     saga = random_saga(u64(seed))
     for reading in Reading.all {
@@ -113,14 +113,14 @@ test "with get-togethers, the search agrees with trying every world, with guesse
         == (seed, reading, saga.fewest(is_sure: reading == :certain) else 0)
       _ = lengths.add(steps.size)
       if steps.any(step => step.occasion is not none) { gathered_count += 1 }
-      if find_clash(first_trail(puzzle) else []) is not none {
+      if find_contradiction(first_trail(puzzle) else []) is not none {
         expect not needs_no_retries(puzzle, 16)
-        clash_count += 1
+        contradiction_count += 1
       }
     }
   }
 
   expect [0, 2, 3, 4].all(length => lengths.has(length))
     and gathered_count > 500
-    and clash_count > 5
+    and contradiction_count > 5
 }

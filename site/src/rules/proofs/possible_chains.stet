@@ -1,7 +1,7 @@
 // The rule in handover.stet takes one vague date at a time. This shows that it allows just the
 // chains that could really have happened, with one real life for each person.
 import ../calendar { Day, age_on, last_day }
-import ../handover { Puzzle, Step, Occasion, have_no_clash }
+import ../handover { Puzzle, Step, Occasion, have_no_contradiction }
 import ../stays { Stay, Truth, are_whole_lives }
 import ./real_chains { World, is_true_to_life, saw_it }
 import ./worlds { dates_nearest }
@@ -91,7 +91,7 @@ pub spec fn really_happens(puzzle: Puzzle, steps: [Step], world: World) -> Bool 
 // So the page never says that nobody could have carried a story that somebody really did.
 pub proof fn real_chains_are_allowed(puzzle: Puzzle, steps: [Step], world: World) {
   require puzzle.reading == :hopeful and really_happens(puzzle, steps, world)
-  claim puzzle.is_trail(steps) and have_no_clash(steps)
+  claim puzzle.is_trail(steps) and have_no_contradiction(steps)
 }
 
 // And it never shows a chain whose links need dates that can't all be true.

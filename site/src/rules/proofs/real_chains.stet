@@ -85,13 +85,13 @@ pub spec fn is_true_to_life(puzzle: Puzzle, world: World) -> Bool {
 }
 
 // The day of a step, if everyone passes the story on as soon as they can.
-pub spec fn real_day(puzzle: Puzzle, steps: [Step], world: World, at: Size) -> Int {
+pub spec fn soonest_day(puzzle: Puzzle, steps: [Step], world: World, at: Size) -> Int {
   require at < steps.size and puzzle.is_trail(steps) and world.truths.size == puzzle.stays.size
   require world.held.size == puzzle.gatherings.size
 
   if at == 0 { return world.happened }
   (teller, listener) = (world.truths[steps[at].told_in], world.truths[steps[at].heard_in])
-  heard = real_day(puzzle, steps, world, at - 1)
+  heard = soonest_day(puzzle, steps, world, at - 1)
   occasion =
     steps[at].occasion else return max(heard, both_ready(teller, listener, puzzle.memory_age))
   old_enough = max(teller.born, listener.born) + puzzle.memory_age * year_length
@@ -101,7 +101,7 @@ pub spec fn real_day(puzzle: Puzzle, steps: [Step], world: World, at: Size) -> I
 // On that day, neither has died, or left the home that it's in.
 pub spec fn works(puzzle: Puzzle, steps: [Step], world: World, at: Size) -> Bool {
   (teller, listener) = (world.truths[steps[at].told_in], world.truths[steps[at].heard_in])
-  real_day(puzzle, steps, world, at)
+  soonest_day(puzzle, steps, world, at)
     <= if steps[at].occasion is none {
       min(teller.left, listener.left)
     } else {

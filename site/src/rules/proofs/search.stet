@@ -293,7 +293,7 @@ proof fn closing_leaves_fewer(puzzle: Puzzle, closed: [Size], more: [Size], stay
   claim open_count(puzzle, closed + more) < open_count(puzzle, closed)
 }
 
-// How many days the get-togethers could have been on. Each retry for a clash leaves fewer.
+// How many days the get-togethers could have been on. Each retry for a contradiction leaves fewer.
 spec fn vague_days(puzzle: Puzzle) -> Int {
   puzzle.gatherings.sum(gathering => gathering.times.spans.sum(span => span.length()))
 }

@@ -3,7 +3,7 @@ import ../calendar { last_day }
 import ../doubts { surely_witnessed }
 import ../handover { Puzzle, Step }
 import ../stays { surely_meet }
-import ./real_chains { World, never_fails, real_day, saw_it, works }
+import ./real_chains { World, never_fails, soonest_day, saw_it, works }
 import ./worlds { world_where }
 
 // The same people make a certain chain, on the days that they'd need if every date were late.
@@ -73,7 +73,7 @@ proof fn sure_handovers(puzzle: Puzzle, steps: [Step], at: Size) {
   spec teller = puzzle.stays[steps[at].told_in]
   spec listener = puzzle.stays[steps[at].heard_in]
   claim surely_meet(teller, listener, puzzle.memory_age)
-  claim real_day(puzzle, steps, all_late(puzzle), at - 1) <= listener.last_day(:certain)
+  claim soonest_day(puzzle, steps, all_late(puzzle), at - 1) <= listener.last_day(:certain)
   claim at > 1 or puzzle.news.when.last <= teller.last_day(:certain)
 
   if not surely_meet(teller, listener, puzzle.memory_age) {
@@ -89,8 +89,8 @@ proof fn later_people_change_nothing(puzzle: Puzzle, steps: [Step], later: Size,
   require puzzle.has_only_homes() and puzzle.is_chain(steps) and at < later < steps.size
 
   spec person = puzzle.stays[steps[later].heard_in].person
-  claim real_day(puzzle, steps, world_where(puzzle, puzzle.news.when.last, person, 0), at)
-    == real_day(puzzle, steps, all_late(puzzle), at)
+  claim soonest_day(puzzle, steps, world_where(puzzle, puzzle.news.when.last, person, 0), at)
+    == soonest_day(puzzle, steps, all_late(puzzle), at)
 
   if at > 0 { later_people_change_nothing(puzzle, steps, later, at - 1) }
 }
@@ -110,7 +110,7 @@ spec fn certain_step(puzzle: Puzzle, steps: [Step], first: Size, at: Size) -> St
     puzzle.stays[steps[at].heard_in].hears_from(:certain, puzzle.memory_age),
   )
 
-  heard = real_day(puzzle, steps, all_late(puzzle), at - 1)
+  heard = soonest_day(puzzle, steps, all_late(puzzle), at - 1)
   Step { ..steps[at], day: min(max(heard, together), last_day) }
 }
 
