@@ -266,8 +266,8 @@ Three limits apply to everything below.
   spelling in the family for a second Leeds. A get-together's spelling never parts two homes or events
   (`Places.of`, `Address.of`, `fits`).
 - **A town's name is the shortest that was typed for it** (`Places.of`).
-- **A stay ends just at a move to somewhere else, or at death** (`stays_of`, `by_town`). Leaving
-  out the moves within a town neither loses nor adds any real dates (proofs/towns.stet).
+- **A stay ends just at a move to somewhere else, or at death** (`stays_of`, `without_local_moves`). Leaving
+  out the moves within a town neither loses nor adds any real dates (proofs/local_moves.stet).
 
 **The chain** (`Story.of`)
 

@@ -1,5 +1,6 @@
 // A place as it's typed: a town, and then perhaps its county and its country, each after a comma.
-import ./regions { Region, key_of }
+import ./place_keys { key_of }
+import ./regions { Region }
 
 part proofs/address
 

@@ -3,7 +3,7 @@
 import unicode
 import ./address { Address, ending_of }
 import ./family { Family }
-import ./places { Places, homes_and_events }
+import ./places { Places, get_together_places, homes_and_events }
 
 // Each of `places` has the spellings that were taken for one place.
 pub data Namesakes { key town: Text, places: List<List<Text>> }
@@ -11,7 +11,7 @@ pub data Namesakes { key town: Text, places: List<List<Text>> }
 // Spellings that have the same ending, as places are matched, are given once, as first typed.
 pub fn namesakes_in(family: Family, places: Places) -> List<Namesakes> {
   var by_town = Map<Text, Map<List<Text>, Text>>()
-  for name in homes_and_events(family) + family.get_togethers.map(party => party.place) {
+  for name in homes_and_events(family) + get_together_places(family) {
     if name.is_blank() { continue }
     _ = by_town.get_or_insert(Address.of(name).town, Map()).get_or_insert(ending_of(name), name)
   }

@@ -1,18 +1,10 @@
 // The countries and counties that the page knows. They tell "Leeds, Yorkshire" and "Leeds,
 // England", which are one town, from "London, Ontario" and "London, England", which are two.
-import unicode
+import ./place_keys { key_of }
 
 // `counties` has every name of a county, and of those that it lies in. `countries` has one name for
 // each country that it could be in, and is empty if that could be any. All come from `key_of`.
 pub data Region { counties: List<Text> = [], countries: List<Text> = [] }
-
-// What the name of a town, a county or a country is compared by. Case doesn't matter, a run of
-// spaces of any kind is one space, and a curly apostrophe is a straight one.
-pub fn key_of(name: Str) -> Text {
-  // Unicode doesn't count the zero-width space as a space.
-  spaced = unicode.words(name.replace("\u{200b}", " ")).join(" ")
-  unicode.name_key(spaced).replace("’", "'").replace("‘", "'").replace("ʼ", "'")
-}
 
 // A name that isn't listed is taken for a county, which could be in any country.
 pub fn Region.named(key: Str) -> Region { known.get(key) else Region { counties: [key] } }

@@ -2,7 +2,7 @@
 import ./calendar { Day, Span, year_length }
 import ./get_togethers { Gathering }
 import ./life { Life }
-import ./towns { by_town }
+import ./local_moves { without_local_moves }
 
 part proofs/stays
 
@@ -85,7 +85,7 @@ pub fn Stay.surely_lasts_for(self, other: Stay, memory_age: MemoryAge) -> Bool {
 }
 
 pub fn stays_of(lives: [Life]) -> List<Stay> {
-  claim are_stays_of(result, lives.map(by_town)) and are_whole_lives(result)
+  claim are_stays_of(result, lives.map(without_local_moves)) and are_whole_lives(result)
   claim if every life in lives { life.has_real_dates() } {
     every stay in result { stay.has_real_end() }
   }
@@ -99,7 +99,7 @@ pub fn stays_of(lives: [Life]) -> List<Stay> {
     }
   }
 
-  joined = lives.map(by_town)
+  joined = lives.map(without_local_moves)
   var stays = List<Stay>()
   for person, life in joined {
     for home in 0..life.homes.size { stays.push(stay_at(joined, person, home)) }

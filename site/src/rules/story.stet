@@ -6,10 +6,10 @@ import ./get_togethers { Gathering }
 import ./handover { News, Puzzle, Step }
 import ./links { are_days_for, leave_time }
 import ./lives { Lives }
+import ./local_moves { without_local_moves }
 import ./proofs/real_chains { never_fails }
 import ./search
 import ./stays { MemoryAge, Stay, are_stays_of, are_whole_lives, stays_of }
-import ./towns { by_town }
 
 // Why a story couldn't have got to the child. A story that's `lost` was last known in that stay.
 pub type DeadEnd = too_young | no_home | no_witness | lost(Stay)
@@ -94,7 +94,8 @@ spec fn could_reach(puzzle: Puzzle, person: Size) -> Bool {
 }
 
 fn puzzle_for(event: Event, lives: Lives, memory_age: MemoryAge, today: Day) -> Puzzle {
-  claim are_stays_of(result.stays, lives.lives.map(by_town)) and are_whole_lives(result.stays)
+  claim are_stays_of(result.stays, lives.lives.map(without_local_moves))
+    and are_whole_lives(result.stays)
   claim every person in 0..lives.lives.size {
     any stay in result.stays { stay.person == person and stay.is_last }
   }

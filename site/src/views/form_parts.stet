@@ -40,7 +40,8 @@ pub view TextField(label: Str, field: Field, edit text: Text, problem: Problem?,
   </label>
 }
 
-// Two people only meet if their town is spelled the same way, so this offers the known towns.
+// A misspelled town, or another name for its county, can keep two people apart. So this offers the
+// towns that the family already has.
 pub view PlaceField(label: Str, field: Field, edit text: Text, places: [Text], problem: Problem?) {
   live matches =
     places.filter(place => text_search.contains(place, unicode.trim(@text)) and place != @text)

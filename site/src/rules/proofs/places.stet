@@ -8,7 +8,7 @@ spec fn are_addresses_of(addresses: Set<Address>, names: [Text]) -> Bool {
     }
 }
 
-spec fn Spellings.has(self, address: Address) -> Bool {
+spec fn Addresses.has(self, address: Address) -> Bool {
   @settled.has(address) or @visited.has(address)
 }
 
@@ -16,16 +16,16 @@ spec fn Spellings.has(self, address: Address) -> Bool {
 spec fn Places.is_number_of(self, number: Size, name: Str) -> Bool {
   not name.is_blank()
     and number < @towns.size
-    and @spellings.are_one_place(@towns[number].first, Address.of(name))
+    and @addresses.are_one_place(@towns[number].first, Address.of(name))
     and every earlier in 0..number {
-      not @spellings.are_one_place(@towns[earlier].first, Address.of(name))
+      not @addresses.are_one_place(@towns[earlier].first, Address.of(name))
     }
 }
 
 // Each of these names has a town, which goes by the shortest of them.
 spec fn Places.has_towns_of(self, names: [Text]) -> Bool {
   (every number, town in @towns {
-    @spellings.has(town.first) and names.has(town.name) and @is_number_of(number, town.name)
+    @addresses.has(town.first) and names.has(town.name) and @is_number_of(number, town.name)
   })
     and every name in names {
       name.is_blank() or any number, town in @towns {
@@ -34,35 +34,35 @@ spec fn Places.has_towns_of(self, names: [Text]) -> Bool {
     }
 }
 
-proof fn matching_spreads(spellings: Spellings, a: Address, b: Address, c: Address) {
-  require spellings.has(a) and spellings.has(b) and spellings.has(c)
-  claim spellings.are_one_place(a, b) == spellings.are_one_place(b, a)
-  claim if spellings.are_one_place(a, b) {
-    spellings.are_one_place(c, a) == spellings.are_one_place(c, b)
+proof fn matching_spreads(addresses: Addresses, a: Address, b: Address, c: Address) {
+  require addresses.has(a) and addresses.has(b) and addresses.has(c)
+  claim addresses.are_one_place(a, b) == addresses.are_one_place(b, a)
+  claim if addresses.are_one_place(a, b) {
+    addresses.are_one_place(c, a) == addresses.are_one_place(c, b)
   }
 }
 
-proof fn visits_part_no_homes(spellings: Spellings, a: Address, b: Address) {
-  require spellings.settled.has(a) and spellings.settled.has(b)
-  claim spellings.are_one_place(a, b) == spellings.look_alike(a, b)
+proof fn visits_part_no_homes(addresses: Addresses, a: Address, b: Address) {
+  require addresses.settled.has(a) and addresses.settled.has(b)
+  claim addresses.are_one_place(a, b) == addresses.look_alike(a, b)
 }
 
 proof fn numbers_match(a: Text, b: Text, places: Places, names: [Text]) {
   require places.has_towns_of(names) and names.has(a) and names.has(b)
-  require places.spellings.has(Address.of(a)) and places.spellings.has(Address.of(b))
+  require places.addresses.has(Address.of(a)) and places.addresses.has(Address.of(b))
   require not a.is_blank() and not b.is_blank()
-  claim places.joins(a, b) == places.spellings.are_one_place(Address.of(a), Address.of(b))
+  claim places.joins(a, b) == places.addresses.are_one_place(Address.of(a), Address.of(b))
 
   prove every town in places.towns {
-    if places.spellings.are_one_place(town.first, Address.of(a))
-        or places.spellings.are_one_place(town.first, Address.of(b)) {
-      places.spellings.are_one_place(Address.of(a), Address.of(b))
-        == (places.spellings.are_one_place(town.first, Address.of(a))
-          and places.spellings.are_one_place(town.first, Address.of(b)))
+    if places.addresses.are_one_place(town.first, Address.of(a))
+        or places.addresses.are_one_place(town.first, Address.of(b)) {
+      places.addresses.are_one_place(Address.of(a), Address.of(b))
+        == (places.addresses.are_one_place(town.first, Address.of(a))
+          and places.addresses.are_one_place(town.first, Address.of(b)))
     }
   } by {
-    matching_spreads(places.spellings, Address.of(a), Address.of(b), town.first)
-    matching_spreads(places.spellings, town.first, Address.of(a), Address.of(b))
+    matching_spreads(places.addresses, Address.of(a), Address.of(b), town.first)
+    matching_spreads(places.addresses, town.first, Address.of(a), Address.of(b))
   }
 }
 
@@ -81,8 +81,8 @@ spec fn is_matched_fairly(
 }
 
 proof fn matches_fairly(a: Text, b: Text, places: Places, settled: [Text], visited: [Text]) {
-  require are_addresses_of(places.spellings.settled, settled)
-    and are_addresses_of(places.spellings.visited, visited)
+  require are_addresses_of(places.addresses.settled, settled)
+    and are_addresses_of(places.addresses.visited, visited)
   require places.has_towns_of(settled + visited)
     and (settled + visited).has(a)
     and (settled + visited).has(b)
@@ -91,7 +91,7 @@ proof fn matches_fairly(a: Text, b: Text, places: Places, settled: [Text], visit
   if not a.is_blank() and not b.is_blank() {
     numbers_match(a, b, places, settled + visited)
     if settled.has(a) and settled.has(b) {
-      visits_part_no_homes(places.spellings, Address.of(a), Address.of(b))
+      visits_part_no_homes(places.addresses, Address.of(a), Address.of(b))
     }
   }
 }

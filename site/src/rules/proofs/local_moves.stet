@@ -1,5 +1,5 @@
-// Why going by town neither loses nor adds any real dates.
-part of towns
+// Why leaving out the moves within a town neither loses nor adds any real dates.
+part of local_moves
 
 // Someone's real dates, without the moves that were within a town.
 spec fn town_dates(starts: [Size], real: [Day]) -> [Day] {

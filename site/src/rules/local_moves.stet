@@ -2,11 +2,11 @@
 import ./calendar { Day }
 import ./life { Life }
 
-part proofs/towns
+part proofs/local_moves
 
 // The same life, with one home for each unbroken time in a place. The moves that are left out have
 // already narrowed the other dates, so they still show that the person was alive.
-pub fn by_town(life: Life) -> Life {
+pub fn without_local_moves(life: Life) -> Life {
   claim is_joined_at(arrivals(life), result, life)
   claim every at in 1..result.homes.size { not is_local_move(result, at) }
   claim if life.has_real_dates() { result.has_real_dates() }
