@@ -353,7 +353,7 @@ comes back to the same stay.
 - Which homes or get-together are shown when the same people had several.
 - That the picked days never put one time of a get-together on two days, and that adding a
   get-together to a typed family never lengthens its chain.
-- That the page draws and works with 150 people at 30 get-togethers (test/crowded_parties.mjs).
+- That the page draws and works with 150 people at 30 get-togethers (test/crowded_get_togethers.mjs).
 - That a meeting isn't listed twice and has a real day for the cursor, the names of relations, and
   why a story couldn't arrive.
 - That the families in tangles.tests, which have the aunts above, are searched in good time.

@@ -28,7 +28,7 @@ fn draw_family(edit rng: random.Rng) -> Family {
   family_of(people, "1910", "")
 }
 
-fn draw_party(edit rng: random.Rng, id: Int) -> GetTogether {
+fn draw_get_together(edit rng: random.Rng, id: Int) -> GetTogether {
   youngest = rng.below(9)
   GetTogether {
     id,
@@ -46,9 +46,9 @@ test "adding a get-together never lengthens a chain, or makes the page wait for 
   for number in 0..400 {
     var family = draw_family(edit rng), fewest = 99, fewest_sure = 99
     for id in 0..15 {
-      party = draw_party(edit rng, id)
-      check_get_together(party, family, today) catch _ { continue }
-      family.get_togethers.push(party)
+      get_together = draw_get_together(edit rng, id)
+      check_get_together(get_together, family, today) catch _ { continue }
+      family.get_togethers.push(get_together)
       lives = Lives.of(family, today)
       expect (number, is_quick(family.events[0], lives, 5, today)) == (number, true)
       :told(chain, sure) = Story.of(family.events[0], lives, 5, today) else {

@@ -61,23 +61,23 @@ pub fn check_event(event: Event, today: Day) fails Problem {
 }
 
 // A saved one may have fewer than two guests, so it's only the form that asks for two.
-pub fn check_get_together(party: GetTogether, family: Family, today: Day) fails Problem {
-  check_name(party.name, :get_together)
-  check_filled_in(party.place, :place, "Say where it was held.")
-  if party.repeat != :once and party.when is :about(_) {
+pub fn check_get_together(get_together: GetTogether, family: Family, today: Day) fails Problem {
+  check_name(get_together.name, :get_together)
+  check_filled_in(get_together.place, :place, "Say where it was held.")
+  if get_together.repeat != :once and get_together.when is :about(_) {
     refuse(:when, "A yearly get-together starts on a day, a month or a year, without “about”.")
   }
 
-  check_has_come(party.when, :when, today)
-  if party.repeat is :until(year) {
-    if year < year_of(party.when.span().first) {
+  check_has_come(get_together.when, :when, today)
+  if get_together.repeat is :until(year) {
+    if year < year_of(get_together.when.span().first) {
       refuse(:last_year, "That’s before the first year.")
     }
 
     if year > year_of(today) { refuse(:last_year, "That year hasn’t come yet.") }
   }
 
-  if absence_from(party, family, today) is some(absence) {
+  if absence_from(get_together, family, today) is some(absence) {
     refuse(:when, "No day suits all the guests. {absence.message}")
   }
 }
@@ -85,15 +85,16 @@ pub fn check_get_together(party: GetTogether, family: Family, today: Day) fails 
 // Checks someone's new dates against each one-off that they were at.
 pub fn check_one_offs_in_form(person: Person, family: Family, today: Day) fails Problem {
   changed = family.with_changes_to(person)
-  for party in family.get_togethers {
-    if party.guests.has(person.id) and absence_from(party, changed, today) is some(absence) {
+  for get_together in family.get_togethers {
+    if get_together.guests.has(person.id)
+        and absence_from(get_together, changed, today) is some(absence) {
       field: Field = if absence.too_early == person.id and person.death is :on(_) {
         :died
       } else {
         :born
       }
 
-      refuse(field, "No day would suit all the guests at “{party.name}”. {absence.message}")
+      refuse(field, "No day would suit all the guests at “{get_together.name}”. {absence.message}")
     }
   }
 }
@@ -102,10 +103,11 @@ pub fn check_one_offs_in_form(person: Person, family: Family, today: Day) fails 
 data Absence { too_early: Int? = none, message: Text }
 
 // Why a one-off's guests can't all have been there. It's none if nothing is wrong.
-fn absence_from(party: GetTogether, family: Family, today: Day) -> Absence? {
-  if party.repeat != :once { return none }
-  guests = guests_of(party, family)
-  days = one_off_days(party, family, today) else return why_no_day_suits(guests, party.when.span())
+fn absence_from(get_together: GetTogether, family: Family, today: Day) -> Absence? {
+  if get_together.repeat != :once { return none }
+  guests = guests_of(get_together, family)
+  days = one_off_days(get_together, family, today)
+    else return why_no_day_suits(guests, get_together.when.span())
   if guests.first_where(it => is_too_old(it, days.first)) is some(guest) {
     return Absence { message: too_old_text(guest) }
   }

@@ -184,20 +184,20 @@ pub data GetTogetherEntry {
   guests: List<Int> = [],
 }
 
-pub fn GetTogetherEntry.of(party: GetTogether) -> GetTogetherEntry {
-  (how_often, last_year) = match party.repeat {
+pub fn GetTogetherEntry.of(get_together: GetTogether) -> GetTogetherEntry {
+  (how_often, last_year) = match get_together.repeat {
     :once => (HowOften.once, Text(""))
     :still_going => (HowOften.still_going, Text(""))
     :until(year) => (HowOften.ended, "{year}")
   }
 
   GetTogetherEntry {
-    name: party.name,
-    place: party.place,
-    when: "{party.when}",
+    name: get_together.name,
+    place: get_together.place,
+    when: "{get_together.when}",
     how_often,
     last_year,
-    guests: party.guests,
+    guests: get_together.guests,
   }
 }
 
@@ -233,9 +233,17 @@ fn GetTogetherEntry.read(self, id: Int, family: Family, today: Day) -> GetTogeth
   }
 
   if @guests.size < 2 { refuse(:guests, "Pick two or more guests.") }
-  party = GetTogether { id, name, place: unicode.trim(@place), when, repeat, guests: @guests }
-  check_get_together(party, family, today)
-  party
+  get_together = GetTogether {
+    id,
+    name,
+    place: unicode.trim(@place),
+    when,
+    repeat,
+    guests: @guests,
+  }
+
+  check_get_together(get_together, family, today)
+  get_together
 }
 
 fn date_in(text: Str, field: Field) -> When fails Problem {

@@ -134,8 +134,8 @@ test "a move or a one-off can show that a parent was born too early" {
   for (year, expected) in [("1864", "fine"), ("1863", too_old)] {
     moves = [MoveEntry { row: 0, place: "Hull", when: year }]
     expect as_mother(PersonEntry { ..vague, moves }, "1965") == expected
-    party = GetTogether { ..wedding(when: year), guests: [2] }
-    expect as_mother(vague, "1965", get_togethers: [party]) == expected
+    get_together = GetTogether { ..wedding(when: year), guests: [2] }
+    expect as_mother(vague, "1965", get_togethers: [get_together]) == expected
   }
 }
 

@@ -109,10 +109,11 @@ pub fn Family.put_event(edit self, shown: Event?, event: Event) fails Clash {
   put(edit @events, shown, event)
 }
 
-pub fn Family.put_get_together(edit self, shown: GetTogether?, party: GetTogether) fails Clash {
+pub fn Family.put_get_together(edit self, shown: GetTogether?, get_together: GetTogether)
+    fails Clash {
   claim every other in old @get_togethers { other == shown or @get_togethers.has(other) }
   claim @get_togethers.size <= max(old @get_togethers.size, max_get_togethers)
-  claim if succeeds { @get_togethers.has(party) }
+  claim if succeeds { @get_togethers.has(get_together) }
   claim succeeds
     == if shown is some(before) {
       old @get_togethers.has(before)
@@ -121,7 +122,7 @@ pub fn Family.put_get_together(edit self, shown: GetTogether?, party: GetTogethe
     }
 
   if shown is none and @get_togethers.size >= max_get_togethers { fail Clash.too_many }
-  put(edit @get_togethers, shown, party)
+  put(edit @get_togethers, shown, get_together)
 }
 
 // `offered` is the family that a form picked these guests from.
@@ -134,9 +135,9 @@ pub fn Family.remove_person(edit self, shown: Person) fails Clash {
   // Their id may be given to someone new, who mustn't become a guest. Every other guest stays.
   claim @get_togethers.size == old @get_togethers.size
   claim if @people.size < old @people.size {
-    every at, party in old @get_togethers {
+    every at, get_together in old @get_togethers {
       @get_togethers[at]
-        == GetTogether { ..party, guests: party.guests.filter(id => id != shown.id) }
+        == GetTogether { ..get_together, guests: get_together.guests.filter(id => id != shown.id) }
     }
   }
 
@@ -147,7 +148,9 @@ pub fn Family.remove_person(edit self, shown: Person) fails Clash {
     if person.tie?.to == shown.id { person.tie = none }
   }
 
-  for edit party in @get_togethers { party.guests = party.guests.filter(id => id != shown.id) }
+  for edit get_together in @get_togethers {
+    get_together.guests = get_together.guests.filter(id => id != shown.id)
+  }
 }
 
 pub fn Family.remove_event(edit self, shown: Event) fails Clash {

@@ -40,9 +40,9 @@ pub fn read_file(text: Str, today: Day) -> Family fails BadFile {
     check_event(event, today) catch problem { fail mistake(event.title, problem.message) }
   }
 
-  for party in family.get_togethers {
-    check_get_together(party, family, today) catch problem {
-      fail mistake(party.name, problem.message)
+  for get_together in family.get_togethers {
+    check_get_together(get_together, family, today) catch problem {
+      fail mistake(get_together.name, problem.message)
     }
   }
 

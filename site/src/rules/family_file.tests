@@ -81,12 +81,12 @@ test "a file is refused if no day suits a one-off's guests, and someone is named
 }
 
 test "a file's guests are in the family, once each, and it has up to 30 get-togethers" {
-  for parties in [
+  for get_togethers in [
     [christmas(guests: [0, 4])].list(),
     [christmas(guests: [0, 0])],
     [wedding(), wedding()],
   ] {
-    expect reason_for(four_generations(parties)) == not_a_family().reason
+    expect reason_for(four_generations(get_togethers)) == not_a_family().reason
   }
 
   many = List.filled_by(31, id => GetTogether { ..christmas(), id })

@@ -1,8 +1,8 @@
 import ../helpers { christmas, died, four_generations, today, wedding }
 import ./calendar { day_text }
 
-fn times_for(party: GetTogether, family: Family = four_generations([])) -> List<Text> {
-  Gathering.of(party, none, family, today).times.spans.map(it => {
+fn times_for(get_together: GetTogether, family: Family = four_generations([])) -> List<Text> {
+  Gathering.of(get_together, none, family, today).times.spans.map(it => {
     if it.is_one_day() { day_text(it.first) } else { "{day_text(it.first)} to {day_text(it.last)}" }
   })
 }

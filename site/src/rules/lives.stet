@@ -38,10 +38,10 @@ pub fn Lives.of(family: Family, today: Day) -> Lives {
   claim if is_real(today) { result.have_real_dates() }
 
   places = Places.of(family)
-  held = family.get_togethers.map(party => one_off_days(party, family, today))
+  held = family.get_togethers.map(get_together => one_off_days(get_together, family, today))
   lives = family.people.map(person => life_of(person, family, held, places, today))
-  gatherings = family.get_togethers.map(party => {
-    Gathering.of(party, places.find(party.place), family, today)
+  gatherings = family.get_togethers.map(get_together => {
+    Gathering.of(get_together, places.find(get_together.place), family, today)
   })
 
   Lives { places, lives, gatherings }
@@ -70,8 +70,8 @@ pub spec fn is_guests_life(life: Life, person: Person, family: Family, today: Da
 // These are the days of each one-off that the person was at.
 pub spec fn are_one_offs_of(one_offs: [Span], person: Person, family: Family, today: Day) -> Bool {
   every days: Span {
-    one_offs.has(days) == any party in family.get_togethers {
-      party.guests.has(person.id) and one_off_days(party, family, today) == days
+    one_offs.has(days) == any get_together in family.get_togethers {
+      get_together.guests.has(person.id) and one_off_days(get_together, family, today) == days
     }
   }
 }
@@ -86,8 +86,8 @@ fn one_offs_of(person: Person, family: Family, held: [Span?]) -> List<Span> {
   }
 
   var one_offs = List<Span>()
-  for at, party in family.get_togethers {
-    if held[at] is some(days) and party.guests.has(person.id) { one_offs.push(days) }
+  for at, get_together in family.get_togethers {
+    if held[at] is some(days) and get_together.guests.has(person.id) { one_offs.push(days) }
   }
 
   one_offs
@@ -166,12 +166,15 @@ pub fn Lives.place_name(self, place: Size?) -> Text {
 
 fn life_of(person: Person, family: Family, held: [Span?], places: Places, today: Day) -> Life {
   proved require held.size == family.get_togethers.size
-    and every at, party in family.get_togethers { held[at] == one_off_days(party, family, today) }
+    and every at, get_together in family.get_togethers {
+      held[at] == one_off_days(get_together, family, today)
+    }
+
   claim is_guests_life(result, person, family, today)
   claim if places.has_homes_of(person) { has_homes_of(result, person, places) }
   claim if is_real(today) { result.has_real_dates() }
-  claim every at, party in family.get_togethers {
-    if held[at] is some(days) and party.guests.has(person.id) and family.people.has(person) {
+  claim every at, get_together in family.get_togethers {
+    if held[at] is some(days) and get_together.guests.has(person.id) and family.people.has(person) {
       result.born.first <= days.first and days.last <= result.died.last
     }
   }

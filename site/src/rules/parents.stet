@@ -105,8 +105,9 @@ fn latest_birth(person: Person, family: Family, today: Day) -> Day {
 
   var latest = person.born.span().last
   for move in person.moves { latest = min(latest, move.when.span().last) }
-  for party in family.get_togethers {
-    if party.guests.has(person.id) and one_off_days(party, family, today) is some(days) {
+  for get_together in family.get_togethers {
+    if get_together.guests.has(person.id)
+        and one_off_days(get_together, family, today) is some(days) {
       latest = min(latest, days.last)
     }
   }

@@ -9,6 +9,7 @@ import ./model { Sketch, Tale, Vague, is_at_home, memory_age, real_years }
 import ./places { Places }
 import ./times { Times }
 
+// The model's own picture of a get-together, which shares nothing with the code's.
 pub data Party { guests: List<Size>, times: List<Vague>, is_one_off: Bool }
 
 // Each life has the years of coming to each town and of dying, and `held` has each party's years.

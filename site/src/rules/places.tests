@@ -2,18 +2,18 @@ import random
 import ../helpers { christmas, date, kin }
 import ./family { Event, GetTogether }
 
-fn family_in(homes: List<Text>, events: List<Text> = [], parties: List<Text> = []) -> Family {
+fn family_in(homes: List<Text>, events: List<Text> = [], get_togethers: List<Text> = []) -> Family {
   Family {
     people: homes.map(home => kin("Someone", "1950", birthplace: home)),
     events: events.map(place => Event { id: 1, title: "The fair", when: date("1960"), place }),
-    get_togethers: parties.map(place => GetTogether { ..christmas(), place }),
+    get_togethers: get_togethers.map(place => GetTogether { ..christmas(), place }),
   }
 }
 
 // The name that each place is shown by.
-fn shown(homes: List<Text>, events: List<Text> = [], parties: List<Text> = []) -> List<Text> {
-  places = Places.of(family_in(homes, events: events, parties: parties))
-  (homes + events + parties).map(
+fn shown(homes: List<Text>, events: List<Text> = [], get_togethers: List<Text> = []) -> List<Text> {
+  places = Places.of(family_in(homes, events: events, get_togethers: get_togethers))
+  (homes + events + get_togethers).map(
     name => places.names()[places.find(name) else return Text("nowhere")]
   )
 }
@@ -43,10 +43,11 @@ test "a plain name that could be either of two towns is neither" {
 }
 
 test "get-togethers in two towns of one name stay apart, and leave the homes as they were" {
-  expect shown(["Perth", "perth"], parties: ["Perth, Scotland", "Perth, Australia", "PERTH"])
+  expect shown(["Perth", "perth"], get_togethers: ["Perth, Scotland", "Perth, Australia", "PERTH"])
     == ["Perth", "Perth", "Perth, Scotland", "Perth, Australia", "Perth"]
-  expect shown(["Perth", "Perth, Scotland"], parties: ["Perth, Australia", "Perth, Perthshire"])
-    == ["Perth", "Perth", "Perth, Australia", "Perth"]
+  expect shown(["Perth", "Perth, Scotland"], get_togethers: [
+    "Perth, Australia", "Perth, Perthshire",
+  ]) == ["Perth", "Perth", "Perth, Australia", "Perth"]
 }
 
 // A model with no parsing: each spelling, and the real towns that someone could mean by it.
@@ -72,10 +73,10 @@ fn draw(edit rng: random.Rng, most: Int) -> List<Text> {
 test "places match as the towns that they could mean do, in whatever order they were typed" {
   var rng = random.new(1)
   for _ in 0..1500 {
-    (homes, events, parties) = (draw(edit rng, 5), draw(edit rng, 2), draw(edit rng, 3))
-    (settled, typed) = (homes + events, homes + events + parties)
-    places = Places.of(family_in(homes, events: events, parties: parties))
-    backwards = Places.of(family_in(settled.reversed(), parties: parties.reversed()))
+    (homes, events, get_togethers) = (draw(edit rng, 5), draw(edit rng, 2), draw(edit rng, 3))
+    (settled, typed) = (homes + events, homes + events + get_togethers)
+    places = Places.of(family_in(homes, events: events, get_togethers: get_togethers))
+    backwards = Places.of(family_in(settled.reversed(), get_togethers: get_togethers.reversed()))
     for a in typed {
       name = places.names()[places.find(a) else panic("it was typed")]
       expect typed.has(name) and places.find(name) == places.find(a)

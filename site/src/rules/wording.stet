@@ -22,9 +22,9 @@ pub fn event_text(event: Event) -> Text {
 }
 
 // Such as "2023", "1990–2021" or "From 1990".
-pub fn held_text(party: GetTogether) -> Text {
-  first = year_of(party.when.span().middle())
-  match party.repeat {
+pub fn held_text(get_together: GetTogether) -> Text {
+  first = year_of(get_together.when.span().middle())
+  match get_together.repeat {
     :still_going => "From {first}"
     :until(last) if last > first => "{first}–{last}"
     else => "{first}"

@@ -50,11 +50,12 @@ test "Christmas lets Nana tell Ivy, in the years that are sure" {
 }
 
 test "Elsie comes to Christmas for as long as she's alive" {
-  parties = [christmas(guests: everyone)].list()
-  expect story_of(four_generations(parties)) == ["Elsie", "Christmas, Leeds, 2022–2024", "Ivy"]
-  expect story_of(four_generations(parties, elsie_died: died("2022")))
+  get_togethers = [christmas(guests: everyone)].list()
+  expect story_of(four_generations(get_togethers))
+    == ["Elsie", "Christmas, Leeds, 2022–2024", "Ivy"]
+  expect story_of(four_generations(get_togethers, elsie_died: died("2022")))
     == ["Elsie", "Christmas, Leeds, 2022", "Guess Only if Elsie was still alive.", "Ivy"]
-  expect story_of(four_generations(parties, elsie_died: died("November 2022"))).size == 5
+  expect story_of(four_generations(get_togethers, elsie_died: died("November 2022"))).size == 5
 }
 
 test "a yearly link that only fails if two things go wrong names both" {
@@ -135,8 +136,8 @@ test "whoever heard a story at a one-off was alive to take it home, but may have
 }
 
 test "one year's Christmas isn't both before Elsie died and after Ivy turned five" {
-  party = GetTogether { ..christmas(when: "2022", guests: everyone), repeat: :until(2022) }
-  var family = four_generations([party], elsie_died: died("March 2022"))
+  get_together = GetTogether { ..christmas(when: "2022", guests: everyone), repeat: :until(2022) }
+  var family = four_generations([get_together], elsie_died: died("March 2022"))
   family.people[0].birthplace = "Bath"
   family.people[2].birthplace = "Ayr"
 
@@ -154,8 +155,8 @@ test "one year's Christmas isn't both before Elsie died and after Ivy turned fiv
 
 test "ten yearly get-togethers don't make an ordinary family wait" {
   for when in ["1950", "June 1950", "25 December 1950"] {
-    parties =
+    get_togethers =
       List.filled_by(10, id => GetTogether { ..christmas(when: when, guests: everyone), id })
-    expect story_of(four_generations(parties)).size == 3
+    expect story_of(four_generations(get_togethers)).size == 3
   }
 }

@@ -93,8 +93,8 @@ fn family_in(places: [Text]) -> Family {
     kin("Nana", "1955", birthplace: places[1], moves: [(places[2], "1980")]),
   ]
 
-  party = GetTogether { ..christmas(guests: [0, 1]), place: places[4] }
-  Family { ..family_of(people, "May 1970", places[3]), get_togethers: [party] }
+  get_together = GetTogether { ..christmas(guests: [0, 1]), place: places[4] }
+  Family { ..family_of(people, "May 1970", places[3]), get_togethers: [get_together] }
 }
 
 test "the note has each spelling of each name with two endings, grouped just as they were matched" {

@@ -58,18 +58,18 @@ pub view StoryPanel() {
 }
 
 view GetTogethers() {
-  live parties = library.family.get_togethers.sorted_by(it => it.when.span().middle())
-  live is_full = @parties.size >= max_get_togethers
+  live get_togethers = library.family.get_togethers.sorted_by(it => it.when.span().middle())
+  live is_full = @get_togethers.size >= max_get_togethers
 
   <div class="get-togethers" role="group" aria-label="Get-togethers">
-    for party in @parties {
+    for get_together in @get_togethers {
       <button
         class="chip-button"
         data-tip="Change this get-together"
-        on.click={forms.open(:get_together(party.id))}
+        on.click={forms.open(:get_together(get_together.id))}
       >
-        <b>{wording.held_text(party)}</b>
-        " {party.name}"
+        <b>{wording.held_text(get_together)}</b>
+        " {get_together.name}"
       </button>
     }
     <button class="chip-button add" disabled={@is_full} on.click={forms.open(:get_together(none))}>
