@@ -1,7 +1,53 @@
 import test_tabs { css, open_tab, wait }
-import ./helpers { describe }
+import ./helpers { add_event, add_moves, describe, describe_get_together, story_in }
 
 with test_tabs
+
+test "the example in README.md runs as it's shown" {
+  tab = open_tab("/")
+  tab.click("My family")
+  tab.type("Name", "Ivy")
+  tab.type("Born", "2 May 2017")
+  tab.type("Birthplace", "Reading")
+  tab.click("Save")
+  describe(tab, "Mum", "mother", "Ivy", "1985", "Leeds")
+  add_moves(tab, [("Reading", "2014")])
+  tab.click("Save")
+  describe(tab, "Nana", "mother", "Mum", "1955", "Hull")
+  add_moves(tab, [("Leeds", "1976")])
+  tab.click("Save")
+  describe(tab, "Elsie", "mother", "Nana", "1931", "Hull")
+  tab.type("Today", "Has died")
+  tab.type("Died", "2010")
+  tab.click("Save")
+  add_event(tab, "The Hull Blitz", "May 1941", "Hull")
+
+  expect tab.texts(
+    css(".headline, .teller :is(strong, small), .witness, .shared-years, .ages, .guess")
+  )
+    == [
+      "3 tellers could have carried it to you, across 85 years",
+      "Elsie",
+      "great-grandmother",
+      "Could have seen it, aged 9–10",
+      "Hull, 1960–1976",
+      "In 1968, Elsie was 36–37 and Nana was 12–13.",
+      "Nana",
+      "grandmother",
+      "Leeds, 1990–2014",
+      "In 2002, Nana was 46–47 and Mum was 16–17.",
+      "Mum",
+      "mother",
+      "Reading, 2022–2027",
+      "In 2024, Mum was 38–39 and you were 7.",
+      "Ivy",
+      "that’s you",
+    ]
+
+  describe_get_together(tab, "Picnic", "June 2024", ["Ivy", "Nana"])
+  tab.click("Save")
+  expect story_in(tab) == ["Elsie", "Hull, 1960–1976", "Nana", "Picnic, York, 2024", "Ivy"]
+}
 
 test "the help gives the rules as they stand" {
   tab = open_tab("/")
